@@ -1,0 +1,31 @@
+// The two descriptions of a grid. Everything is referred to by its position in its list.
+import ./groups { Link }
+
+// A nominal voltage in kilovolts, to the nearest volt.
+pub type Kilovolts = Decimal(3)
+
+pub table Kind | end_count: Int {
+  line         | 2
+  transformer  | 2
+  generator    | 1
+  load         | 1
+  shunt        | 1
+}
+
+// A terminal of the switchyard, or a junction of the plan.
+pub data Point { name: Text, voltage: Kilovolts }
+
+// Anything that's attached to points, apart from a switch. One with two ends is called a branch.
+pub data Device { name: Text, kind: Kind, ends: List<Size> } where ends.size == kind.end_count
+
+// The whole plan, or all of the switchyard but its switches.
+pub data Model { points: List<Point>, devices: List<Device> }
+
+pub data Switch { name: Text, link: Link }
+
+pub data Switchyard { model: Model, switches: List<Switch> }
+
+pub fn voltage_text(voltage: Kilovolts) -> Text { "{voltage.text().without_trailing_zeros()} kV" }
+
+// The switches, in the positions that the operator recorded.
+pub fn Switchyard.positions(self) -> List<Link> { @switches.map(switch => switch.link) }

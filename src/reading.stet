@@ -1,0 +1,128 @@
+// Reads the input files. Each line is a keyword, a name and some values, in any order of lines.
+import shlex
+import ./grid { Device, Kilovolts, Kind, Model, Point, Switch, Switchyard, voltage_text }
+import ./groups { Link }
+
+pub data Mistake { line_number: Int, message: Text }
+
+type Record { line_number: Int, keyword: Text, values: List<Text> }
+
+fn Record.mistake(self, message: Str) -> Mistake { Mistake { line_number: @line_number, message } }
+
+fn Record.misshapen(self, form: Str) -> Mistake { @mistake("expected: {@keyword} {form}") }
+
+fn records_of(text: Str) -> List<Record> {
+  var records = List<Record>()
+  for index, line in text.trim_prefix("\u{FEFF}").lines() {
+    line_number = index + 1
+    words = shlex.split(line, skip_comments: true)
+      else fail Mistake { line_number, message: "a quote is left open, or the line ends in \\" }
+    keyword = words.first() else continue
+
+    // Names are printed in the report, so they mustn't be able to garble it.
+    if words.any(word => word.is_blank() or word.char_list().any(c => c.is_unsafe_to_print())) {
+      fail Mistake { line_number, message: "a word is blank, or has a control character" }
+    }
+
+    records.push(Record { line_number, keyword, values: copy words[1..] })
+  }
+
+  records
+}
+
+// The records of a description, in which a keyword and a name may only be declared once.
+fn declarations_of(text: Str) -> List<Record> {
+  records = records_of(text)
+  var first_lines = Map<(Text, Text), Int>()
+  for record in records {
+    name = record.values.first() else continue
+    first_line = first_lines.get_or_insert((record.keyword, name), record.line_number)
+    if first_line != record.line_number {
+      fail record.mistake("{record.keyword} {name} was already declared on line {first_line}")
+    }
+  }
+
+  records
+}
+
+// A description's points. `noun` is what they're called there.
+type Points { noun: Text, list: List<Point>, by_name: Map<Text, Size> }
+
+fn Points.new(noun: Str, take list: List<Point>) -> Points {
+  var by_name = Map<Text, Size>()
+  for number, point in list { by_name[point.name] = number }
+  Points { noun, list, by_name }
+}
+
+fn Points.find(self, record: Record, name: Str) -> Size {
+  @by_name.get(name) else fail record.mistake("there's no {@noun} called {name}")
+}
+
+// Finds the ends of a branch or a switch.
+fn Points.find_two(self, record: Record, from: Str, to: Str) -> (Size, Size) {
+  (a, b) = (@find(record, from), @find(record, to))
+  if a == b { fail record.mistake("both ends are at {from}") }
+  if @list[a].voltage != @list[b].voltage and record.keyword != Kind.transformer.name {
+    voltages = "{voltage_text(@list[a].voltage)} and {voltage_text(@list[b].voltage)}"
+    fail record.mistake("only a transformer can join {voltages}")
+  }
+
+  (a, b)
+}
+
+fn read_point(record: Record) -> Point {
+  [name, number] = record.values else fail record.misshapen("NAME KILOVOLTS")
+  if Kilovolts.read(number) is some(voltage) and voltage > 0 { return Point { name, voltage } }
+  fail record.mistake("{number} isn't a voltage: expected kV above 0, with up to 3 decimal places")
+}
+
+fn read_points(records: [Record], noun: Str) -> Points {
+  var list = List<Point>()
+  for record in records {
+    if record.keyword == noun { list.push(read_point(record)) }
+  }
+
+  Points.new(noun, list)
+}
+
+fn read_device(record: Record, kind: Kind, points: Points) -> Device {
+  place = points.noun.upper_ascii()
+  if kind.end_count == 1 {
+    [name, at] = record.values else fail record.misshapen("NAME {place}")
+    return Device { name, kind, ends: [points.find(record, at)] }
+  }
+
+  [name, from, to] = record.values else fail record.misshapen("NAME {place} {place}")
+  (a, b) = points.find_two(record, from, to)
+  Device { name, kind, ends: [a, b] }
+}
+
+fn read_switch(record: Record, terminals: Points) -> Switch {
+  form = "NAME TERMINAL TERMINAL open|closed"
+  [name, first, second, position] = record.values else fail record.misshapen(form)
+  if position != "open" and position != "closed" { fail record.misshapen(form) }
+  (from, to) = terminals.find_two(record, first, second)
+  Switch { name, link: Link { from, to, is_closed: position == "closed" } }
+}
+
+// `others` lists the file's keywords that aren't kinds of device, for the message.
+fn Record.kind(self, others: Str) -> Kind {
+  if Kind.from_name(@keyword) is some(kind) { return kind }
+  kinds = Kind.all.map(kind => kind.name).join(", ")
+  fail @mistake("{@keyword} isn't one of: {others}, {kinds}")
+}
+
+pub fn read_switchyard(text: Str) -> Switchyard {
+  records = declarations_of(text)
+  terminals = read_points(records, "terminal")
+  var devices = List<Device>(), switches = List<Switch>()
+  for record in records {
+    match record.keyword {
+      "terminal" => {}
+      "switch" => switches.push(read_switch(record, terminals))
+      else => devices.push(read_device(record, record.kind("terminal, switch"), terminals))
+    }
+  }
+
+  Switchyard { model: Model { points: terminals.list, devices }, switches }
+}
