@@ -25,7 +25,16 @@ pub data Switch { name: Text, link: Link }
 
 pub data Switchyard { model: Model, switches: List<Switch> }
 
+// The analyst's matches, from the switchyard to the plan. Several may lead to the same place.
+pub data Known { terminals: Map<Size, Size> = Map(), devices: Map<Size, Size> = Map() }
+
+pub data Inputs { switchyard: Switchyard, plan: Model, known: Known }
+
 pub fn voltage_text(voltage: Kilovolts) -> Text { "{voltage.text().without_trailing_zeros()} kV" }
 
 // The switches, in the positions that the operator recorded.
 pub fn Switchyard.positions(self) -> List<Link> { @switches.map(switch => switch.link) }
+
+pub fn Model.voltages_of(self, device: Size) -> List<Kilovolts> {
+  @devices[device].ends.map(end => @points[end].voltage).sorted()
+}

@@ -1,6 +1,6 @@
 // Reads the input files. Each line is a keyword, a name and some values, in any order of lines.
 import shlex
-import ./grid { Device, Kilovolts, Kind, Model, Point, Switch, Switchyard, voltage_text }
+import ./grid { Device, Kilovolts, Kind, Known, Model, Point, Switch, Switchyard, voltage_text }
 import ./groups { Link }
 
 pub data Mistake { line_number: Int, message: Text }
@@ -30,7 +30,7 @@ fn records_of(text: Str) -> List<Record> {
   records
 }
 
-// The records of a description, in which a keyword and a name may only be declared once.
+// The records of a file, in which no two may have the same keyword and name.
 fn declarations_of(text: Str) -> List<Record> {
   records = records_of(text)
   var first_lines = Map<(Text, Text), Int>()
@@ -38,7 +38,7 @@ fn declarations_of(text: Str) -> List<Record> {
     name = record.values.first() else continue
     first_line = first_lines.get_or_insert((record.keyword, name), record.line_number)
     if first_line != record.line_number {
-      fail record.mistake("{record.keyword} {name} was already declared on line {first_line}")
+      fail record.mistake("{record.keyword} {name} was already given on line {first_line}")
     }
   }
 
@@ -125,4 +125,60 @@ pub fn read_switchyard(text: Str) -> Switchyard {
   }
 
   Switchyard { model: Model { points: terminals.list, devices }, switches }
+}
+
+pub fn read_plan(text: Str) -> Model {
+  records = declarations_of(text)
+  junctions = read_points(records, "junction")
+  var devices = List<Device>()
+  for record in records {
+    if record.keyword == "junction" { continue }
+    devices.push(read_device(record, record.kind("junction"), junctions))
+  }
+
+  Model { points: junctions.list, devices }
+}
+
+// A description's devices. `owner` is what the description is called in a message.
+type Devices { owner: Text, by_name: Map<(Kind, Text), Size> }
+
+fn Devices.new(owner: Str, devices: [Device]) -> Devices {
+  var by_name = Map<(Kind, Text), Size>()
+  for number, device in devices { by_name[(device.kind, device.name)] = number }
+  Devices { owner, by_name }
+}
+
+fn Devices.find(self, record: Record, kind: Kind, name: Str) -> Size {
+  @by_name.get((kind, name))
+    else fail record.mistake("the {@owner} has no {kind.name} called {name}")
+}
+
+fn Record.require_same(self, actual: [Kilovolts], planned: [Kilovolts]) {
+  if actual == planned { return }
+  texts = [actual, planned].map(voltages => voltages.map(voltage_text).join(" to "))
+  fail @mistake("{texts[0]} in the switchyard can't match {texts[1]} in the plan")
+}
+
+pub fn read_known(text: Str, switchyard: Model, plan: Model) -> Known {
+  terminals = Points.new("terminal", switchyard.points)
+  junctions = Points.new("junction", plan.points)
+  actual_devices = Devices.new("switchyard", switchyard.devices)
+  planned_devices = Devices.new("plan", plan.devices)
+  var known = Known {}
+  for record in declarations_of(text) {
+    kind = if record.keyword == "terminal" { none } else { some(record.kind("terminal")) }
+    [name, plan_name] = record.values else fail record.misshapen("SWITCHYARD_NAME PLAN_NAME")
+    if kind is some(device_kind) {
+      actual = actual_devices.find(record, device_kind, name)
+      planned = planned_devices.find(record, device_kind, plan_name)
+      record.require_same(switchyard.voltages_of(actual), plan.voltages_of(planned))
+      known.devices[actual] = planned
+    } else {
+      (terminal, junction) = (terminals.find(record, name), junctions.find(record, plan_name))
+      record.require_same([switchyard.points[terminal].voltage], [plan.points[junction].voltage])
+      known.terminals[terminal] = junction
+    }
+  }
+
+  known
 }

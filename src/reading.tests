@@ -19,7 +19,7 @@ test "lines come in any order, with comments and quoted names" {
 
 test "a mistake in a switchyard is reported with its line" {
   (line, message) = each(
-    ("terminal A 115", "terminal A was already declared on line 1"),
+    ("terminal A 115", "terminal A was already given on line 1"),
     ("terminal C", "expected: terminal NAME KILOVOLTS"),
     ("switch S A B shut", "expected: switch NAME TERMINAL TERMINAL open|closed"),
     ("switch S A C open", "there's no terminal called C"),
@@ -44,4 +44,65 @@ test "only a transformer joins two voltages" {
   expect switchyard_mistake(terminals + "transformer T A B") == "accepted"
   expect switchyard_mistake(terminals + each("line L A B", "switch S A B open"))
     == "3: only a transformer can join 230 kV and 13.8 kV"
+}
+
+const yard_text: Str = """
+  terminal A 230
+  terminal B 230
+  terminal C 13.8
+  switch S A B closed
+  line L1 A B
+  line L2 A B
+  transformer T B C
+  load D C
+  """
+
+const plan_text: Str = """
+  junction Q 230
+  junction P 230
+  junction R 13.8
+  transformer U R Q
+  line M P Q
+  load E P
+  """
+
+fn known_from(text: Str) -> Known {
+  read_known(text, read_switchyard(yard_text).model, read_plan(plan_text))
+}
+
+test "a plan has junctions and devices, but no switches" {
+  expect read_plan(plan_text).devices[0] == Device { name: "U", kind: :transformer, ends: [2, 0] }
+  expect read_plan("switch S A B open") fails Mistake {
+    line_number: 1,
+    message: "switch isn't one of: junction, line, transformer, generator, load, shunt",
+  }
+}
+
+test "several names of the switchyard may match one of the plan" {
+  known = known_from("terminal A P\nterminal B P\nline L1 M\nline L2 M\ntransformer T U")
+  expect known.terminals == Map.of_pairs([(0, 1), (1, 1)])
+  expect known.devices == Map.of_pairs([(0, 1), (1, 1), (2, 0)])
+}
+
+test "a match that can't be followed is refused" {
+  (line, message) = each(
+    ("terminal A Q", "terminal A was already given on line 1"),
+    ("terminal C P", "13.8 kV in the switchyard can't match 230 kV in the plan"),
+    ("load D E", "13.8 kV in the switchyard can't match 230 kV in the plan"),
+    ("terminal B X", "there's no junction called X"),
+    ("line T M", "the switchyard has no line called T"),
+    ("line L1 U", "the plan has no line called U"),
+    ("line L1", "expected: line SWITCHYARD_NAME PLAN_NAME"),
+  )
+  expect known_from("terminal A P\n{line}") fails Mistake { line_number: 2, message }
+}
+
+test "damaged input is read or refused" (position: u16, new_byte: u8?) {
+  var bytes = copy each(yard_text, plan_text, "terminal A P\nline L1 M").bytes
+  index = Int(position) % bytes.size
+  if new_byte is some(byte) { bytes[index] = byte } else { bytes.truncate(index) }
+  text = bytes.utf8_lossy()
+  _ = read_switchyard(text) catch _ {}
+  _ = read_plan(text) catch _ {}
+  _ = known_from(text) catch _ {}
 }
