@@ -1,0 +1,65 @@
+// The electrical junctions that the switches form, and what's attached to each.
+import ./grid { Kind, Model }
+import ./groups { Link }
+
+// One end of a device. `end` says which, and `far` is the point at a branch's other end.
+pub data Attachment { device: Size, kind: Kind, end: Size, point: Size, far: Size? }
+
+// Lists what's attached at each point, or at each group of points.
+pub fn attachments_by(model: Model, group_of: fn(Size) -> Size) -> List<List<Attachment>> {
+  var lists = List.filled(model.points.size, List<Attachment>())
+  for number, device in model.devices {
+    for end, point in device.ends {
+      far = if device.ends.size == 2 { some(device.ends[1 - end]) } else { none }
+      lists[group_of(point)].push(Attachment { device: number, kind: device.kind, end, point, far })
+    }
+  }
+
+  lists
+}
+
+// A junction goes by the number of its first terminal, so each of these lists has an entry for
+// every terminal.
+pub data Junctions {
+  of_terminal: List<Size>,
+  attachments: List<List<Attachment>>,
+  has_open_switch: List<Bool>,  // Whether one leads from the junction to another.
+}
+
+pub fn Junctions.new(model: Model, positions: [Link]) -> Junctions {
+  claim result.of_terminal.size == model.points.size
+
+  // Two terminals share a junction exactly when closed switches connect them.
+  claim every a in 0..model.points.size {
+    every b in 0..model.points.size {
+      (result.of_terminal[a] == result.of_terminal[b]) == groups.is_connected(positions, a, b)
+    }
+  }
+
+  of_terminal = groups.label(model.points.size, positions)
+  var has_open_switch = List.filled(model.points.size, false)
+  for link in positions {
+    (from, to) = (of_terminal[link.from], of_terminal[link.to])
+    if from != to {
+      has_open_switch[from] = true
+      has_open_switch[to] = true
+    }
+  }
+
+  attachments = attachments_by(model, terminal => of_terminal[terminal])
+  Junctions { of_terminal, attachments, has_open_switch }
+}
+
+pub fn Junctions.far_junction(self, attachment: Attachment) -> Size? {
+  @of_terminal[try attachment.far]
+}
+
+// Whether this is just the loose end of a device, or of parallel circuits, behind an open switch.
+pub fn Junctions.is_loose_end(self, junction: Size) -> Bool {
+  attached = @attachments[junction]
+  first = attached.first() else return false
+  far = @far_junction(first)
+  is_alone =
+    attached.size == 1 or (far is not none and attached.all(other => @far_junction(other) == far))
+  is_alone and @has_open_switch[junction]
+}

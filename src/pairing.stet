@@ -1,0 +1,243 @@
+// Chooses each planned junction's main junction in the switchyard: the one in its site that has the
+// most of its equipment. Planned junctions that are merged get the same one.
+import ./grid { Kind }
+import ./junctions { Attachment, Junctions }
+import ./survey { Survey }
+
+// Both lists have an entry for each planned junction. A guess was one of several equal choices.
+pub data Pairing { main: List<Size?>, is_guess: List<Bool> }
+
+// Above this many planned junctions in a site, they aren't all tried again whenever one is paired,
+// which would take cubic time.
+const crowded_site_size = 32
+
+pub fn pair(survey: Survey, junctions: Junctions) -> Pairing {
+  var work = Work.new(survey, junctions)
+  contested = work.pair_uncontested()
+  for planned in contested {
+    if work.is_known(planned) {
+      work.accept(work.choice_for(planned) else panic("a known junction fits"))
+    }
+  }
+
+  // Every clear choice is made before any guess. Both lists are stacks, so that the next guess is
+  // beside the last one, and is consistent with it.
+  var to_try = contested.reversed(), to_guess = contested.reversed()
+  loop {
+    may_guess = to_try.is_empty()
+    planned = to_try.pop() else to_guess.pop() else break
+    if work.pairing.main[planned] is not none { continue }
+    choice = work.mutual_choice(planned) else continue
+    if choice.is_tied() and not may_guess { continue }
+
+    work.accept(choice)
+    site_mates = work.site_mates(planned)
+    if site_mates.size <= crowded_site_size { to_try.extend(site_mates) }
+    affected = [planned] + survey.planned_attachments[choice.planned].filter_map(end => end.far)
+    to_try.extend(affected)
+    to_guess.extend(affected)
+  }
+
+  work.mark_guesses()
+  take work.pairing
+}
+
+// What an attachment is, as far as both descriptions can agree.
+type Feature = known(Size) | equipment(Kind) | branch_to_site(Kind, Size)
+
+type Features = Map<Feature, Int>
+
+// What a junction has that no planned junction has accounted for yet.
+type Offer { features: Features, far_junctions: Set<(Kind, Size)>, is_taken: Bool = false }
+
+// How well a junction suits a planned one. A field only counts if those before it are equal.
+type Fit {
+  shared: Int,
+  is_free: Bool,
+  agreeing_neighbors: Int,  // Branches that lead to junctions that are already paired.
+  tidiness: Int,            // Zero, less one for each feature that the plan doesn't have here.
+}
+
+Fit is Ordered
+
+// `rivals` are the other planned junctions that suit the first of `junctions` just as well.
+type Choice { planned: Size, fit: Fit, junctions: List<Size>, rivals: List<Size> = [] }
+
+fn Choice.is_tied(self) -> Bool { @junctions.size > 1 or @rivals.size > 0 }
+
+type Work {
+  survey: read Survey,
+  junctions: read Junctions,
+  in_site: List<List<Size>>,
+  pairing: Pairing,
+  wants: Map<Size, Features> = Map(),
+  offers: Map<Size, Offer> = Map(),
+  ties: List<Choice> = [],
+}
+
+fn Work.new(survey: Survey, junctions: Junctions) -> Work {
+  // A junction with nothing attached is only a candidate in a site that has no others.
+  var in_site = List.filled(survey.sites.count, List<Size>())
+  for terminal, site in survey.sites.of_terminal {
+    if not junctions.attachments[terminal].is_empty() { in_site[site].push(terminal) }
+  }
+
+  is_bare = in_site.map(found => found.is_empty())
+  for terminal, site in survey.sites.of_terminal {
+    if is_bare[site] and junctions.of_terminal[terminal] == terminal {
+      in_site[site].push(terminal)
+    }
+  }
+
+  count = survey.plan().points.size
+  pairing = Pairing { main: List<Size?>.filled(count, none), is_guess: List.filled(count, false) }
+  Work { survey, junctions, in_site, pairing }
+}
+
+fn Work.is_known(self, planned: Size) -> Bool { not @survey.known_terminals[planned].is_empty() }
+
+fn Work.site_mates(self, planned: Size) -> List<Size> {
+  @survey.planned_in_site[@survey.sites.of_planned[planned]]
+}
+
+fn Work.candidates(self, planned: Size) -> List<Size> {
+  if not @is_known(planned) { return @in_site[@survey.sites.of_planned[planned]] }
+  Set.of(@survey.known_terminals[planned].map(terminal => @junctions.of_terminal[terminal])).keys()
+}
+
+// Pairs the planned junctions that have one candidate to themselves, as most do. It returns the
+// others, and gets ready to weigh their candidates.
+fn Work.pair_uncontested(edit self) -> List<Size> {
+  var contested = List<Size>()
+  for site_mates in @survey.planned_in_site {
+    for planned in site_mates {
+      candidates = @candidates(planned)
+      if site_mates.size == 1 and candidates.size == 1 {
+        @pairing.main[planned] = candidates[0]
+        continue
+      }
+
+      contested.push(planned)
+      @wants[planned] = @features_wanted(planned)
+      for junction in candidates {
+        if not @offers.has(junction) { @offers[junction] = @offer_of(junction) }
+      }
+    }
+  }
+
+  contested
+}
+
+fn feature_of(attachment: Attachment, known: Size?, site_of: [Size]) -> Feature {
+  if known is some(device) { return :known(device) }
+  far = attachment.far else return :equipment(attachment.kind)
+  :branch_to_site(attachment.kind, site_of[far])
+}
+
+fn Work.features_wanted(self, planned: Size) -> Features {
+  var features = Features()
+  for attachment in @survey.planned_attachments[planned] {
+    known = if @survey.named.has(attachment.device) { some(attachment.device) } else { none }
+    features.increment(feature_of(attachment, known, @survey.sites.of_planned))
+  }
+
+  features
+}
+
+fn Work.offer_of(self, junction: Size) -> Offer {
+  var offer = Offer { features: Features(), far_junctions: Set() }
+  for attachment in @junctions.attachments[junction] {
+    known = @survey.inputs.known.devices.get(attachment.device)
+    offer.features.increment(feature_of(attachment, known, @survey.sites.of_terminal))
+    if @junctions.far_junction(attachment) is some(far) {
+      offer.far_junctions.add((attachment.kind, far))
+    }
+  }
+
+  offer
+}
+
+// This is none if there's no reason at all to pair the two.
+fn Work.fit(self, planned: Size, junction: Size) -> Fit? {
+  wanted = @wants[planned]
+  offer = @offers[junction]
+  var shared = 0, tidiness = 0
+  for feature, count in offer.features {
+    wanted_count = wanted.get(feature) else 0
+    shared += min(count, wanted_count)
+
+    // Further circuits of a planned line are no sign of a bad fit.
+    if count > wanted_count and (wanted_count == 0 or feature is :equipment(_)) { tidiness -= 1 }
+  }
+
+  if shared == 0 and not @is_known(planned) {
+    are_both_bare = wanted.is_empty() and offer.features.is_empty()
+    is_alone = @survey.planned_in_site[@survey.sites.of_planned[planned]].size == 1
+    if offer.is_taken or not (are_both_bare or is_alone) { return none }
+  }
+
+  agreeing_neighbors = @survey.planned_attachments[planned].count(attachment => {
+    attachment.far is some(far)
+      and @pairing.main[far] is some(far_junction)
+      and offer.far_junctions.has((attachment.kind, far_junction))
+  })
+
+  Fit { shared, is_free: not offer.is_taken, agreeing_neighbors, tidiness }
+}
+
+fn Work.choice_for(self, planned: Size) -> Choice? {
+  var best: Choice? = none
+  for junction in @candidates(planned) {
+    fit = @fit(planned, junction) else continue
+    if best is not some(so_far) or fit > so_far.fit {
+      best = Choice { planned, fit, junctions: [] }
+    }
+
+    if edit best is some(top) and fit == top.fit { top.junctions.push(junction) }
+  }
+
+  best
+}
+
+// If this planned junction's best choice suits another one better, this is that other one's choice.
+fn Work.mutual_choice(self, planned: Size) -> Choice? {
+  var choice = try @choice_for(planned)
+  loop {
+    var stronger: Size? = none, best_fit = choice.fit
+    for rival in @site_mates(planned) {
+      if rival == choice.planned or @pairing.main[rival] is not none { continue }
+      fit = @fit(rival, choice.junctions[0]) else continue
+      if fit == choice.fit { choice.rivals.push(rival) }
+      if fit > best_fit { (stronger, best_fit) = (rival, fit) }
+    }
+
+    winner = stronger else return choice
+    choice = @choice_for(winner) else panic("a stronger rival fits a junction of its site")
+  }
+}
+
+fn Work.accept(edit self, choice: Choice) {
+  junction = choice.junctions[0]
+  @pairing.main[choice.planned] = junction
+
+  if choice.is_tied() { @ties.push(choice) }
+
+  edit offer = @offers[junction]
+  offer.is_taken = true
+  for feature, count in @wants[choice.planned] {
+    if edit offer.features.get(feature) is some(left) { left = max(left - count, 0) }
+  }
+}
+
+// A tie leaves no doubt if it was between the pieces of one yard, or the rivals turned out to be
+// merged.
+fn Work.mark_guesses(edit self) {
+  for tie in @ties {
+    junction = tie.junctions[0]
+    spans_yards = tie.junctions.any(other => not @survey.is_same_yard(junction, other))
+    has_loser = tie.rivals.any(rival => @pairing.main[rival] != junction)
+    if has_loser or (spans_yards and not @is_known(tie.planned)) {
+      for planned in [tie.planned] + tie.rivals { @pairing.is_guess[planned] = true }
+    }
+  }
+}
