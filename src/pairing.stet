@@ -53,6 +53,7 @@ type Offer { features: Features, far_junctions: Set<(Kind, Size)>, is_taken: Boo
 // How well a junction suits a planned one. A field only counts if those before it are equal.
 type Fit {
   shared: Int,
+  known_devices: Int,
   is_free: Bool,
   agreeing_neighbors: Int,  // Branches that lead to junctions that are already paired.
   tidiness: Int,            // Zero, less one for each feature that the plan doesn't have here.
@@ -128,17 +129,19 @@ fn Work.pair_uncontested(edit self) -> List<Size> {
   contested
 }
 
-fn feature_of(attachment: Attachment, known: Size?, site_of: [Size]) -> Feature {
-  if known is some(device) { return :known(device) }
-  far = attachment.far else return :equipment(attachment.kind)
-  :branch_to_site(attachment.kind, site_of[far])
+fn add_features(edit features: Features, attachment: Attachment, known: Size?, site_of: [Size]) {
+  if known is some(device) { features[:known(device)] = 1 }
+  match attachment.far {
+    some(far) => features.increment(:branch_to_site(attachment.kind, site_of[far]))
+    none => features.increment(:equipment(attachment.kind))
+  }
 }
 
 fn Work.features_wanted(self, planned: Size) -> Features {
   var features = Features()
   for attachment in @survey.planned_attachments[planned] {
     known = if @survey.named.has(attachment.device) { some(attachment.device) } else { none }
-    features.increment(feature_of(attachment, known, @survey.sites.of_planned))
+    add_features(edit features, attachment, known, @survey.sites.of_planned)
   }
 
   features
@@ -148,7 +151,7 @@ fn Work.offer_of(self, junction: Size) -> Offer {
   var offer = Offer { features: Features(), far_junctions: Set() }
   for attachment in @junctions.attachments[junction] {
     known = @survey.inputs.known.devices.get(attachment.device)
-    offer.features.increment(feature_of(attachment, known, @survey.sites.of_terminal))
+    add_features(edit offer.features, attachment, known, @survey.sites.of_terminal)
     if @junctions.far_junction(attachment) is some(far) {
       offer.far_junctions.add((attachment.kind, far))
     }
@@ -161,16 +164,17 @@ fn Work.offer_of(self, junction: Size) -> Offer {
 fn Work.fit(self, planned: Size, junction: Size) -> Fit? {
   wanted = @wants[planned]
   offer = @offers[junction]
-  var shared = 0, tidiness = 0
+  var shared = 0, known_devices = 0, tidiness = 0
   for feature, count in offer.features {
     wanted_count = wanted.get(feature) else 0
-    shared += min(count, wanted_count)
+    common = min(count, wanted_count)
+    if feature is :known(_) { known_devices += common } else { shared += common }
 
     // Further circuits of a planned line are no sign of a bad fit.
     if count > wanted_count and (wanted_count == 0 or feature is :equipment(_)) { tidiness -= 1 }
   }
 
-  if shared == 0 and not @is_known(planned) {
+  if shared + known_devices == 0 and not @is_known(planned) {
     are_both_bare = wanted.is_empty() and offer.features.is_empty()
     is_alone = @survey.planned_in_site[@survey.sites.of_planned[planned]].size == 1
     if offer.is_taken or not (are_both_bare or is_alone) { return none }
@@ -182,7 +186,7 @@ fn Work.fit(self, planned: Size, junction: Size) -> Fit? {
       and offer.far_junctions.has((attachment.kind, far_junction))
   })
 
-  Fit { shared, is_free: not offer.is_taken, agreeing_neighbors, tidiness }
+  Fit { shared, known_devices, is_free: not offer.is_taken, agreeing_neighbors, tidiness }
 }
 
 fn Work.choice_for(self, planned: Size) -> Choice? {

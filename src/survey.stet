@@ -1,4 +1,5 @@
 // All that can be worked out before the switches' positions are looked at.
+import ./connections { Connections }
 import ./grid { Inputs, Model }
 import ./junctions { Attachment }
 import ./sites { Sites }
@@ -6,6 +7,7 @@ import ./sites { Sites }
 pub data Survey {
   inputs: Inputs,
   sites: Sites,
+  connections: Connections,
   planned_in_site: List<List<Size>>,
 
   // For each planned junction.
@@ -26,7 +28,16 @@ pub fn Survey.new(take inputs: Inputs) -> Survey {
 
   planned_attachments = junctions.attachments_by(inputs.plan, planned => planned)
   named = Set.of(inputs.known.devices.values())
-  Survey { inputs, sites: located, planned_in_site, planned_attachments, known_terminals, named }
+  grouped = Connections.new(inputs, located, named)
+  Survey {
+    inputs,
+    sites: located,
+    connections: grouped,
+    planned_in_site,
+    planned_attachments,
+    known_terminals,
+    named,
+  }
 }
 
 pub fn Survey.actual(self) -> read Model { @inputs.switchyard.model }

@@ -1,0 +1,120 @@
+// Lists the ways in which the switchyard differs from the plan.
+import ./groups { Link }
+import ./islands { Area, Islands }
+import ./matching { Matching }
+import ./survey { Survey }
+
+// A junction is given by its first terminal, so a difference can be described without its Matching.
+pub type Difference =
+  | split(planned: Size, pieces: List<Size>)  // The main junction is the first piece.
+  | merged(junction: Size, planned: List<Size>)
+  | disconnected(connection: Size, devices: List<Size>)  // They exist, but are out of place.
+  | absent(connection: Size, count: Size)
+  | unplanned(device: Size)
+  | isolated(Area)
+  | isolated_in_plan(Area)
+  | unpaired_planned(planned: Size)
+  | unpaired(junction: Size)
+
+pub data Comparison { matching: Matching, islands: Islands, differences: List<Difference> }
+
+pub fn compare(survey: Survey, positions: [Link]) -> Comparison {
+  matching = Matching.new(survey, positions)
+  islands = Islands.new(matching)
+  isolated = islands.isolated(matching)
+  differences = splits(matching)
+    + merges(matching)
+    + missing(matching)
+    + unplanned(matching)
+    + isolated.in_switchyard.map(area => Difference.isolated(area))
+    + isolated.in_plan.map(area => Difference.isolated_in_plan(area))
+    + unpaired(matching)
+  Comparison { matching, islands, differences }
+}
+
+fn splits(matching: Matching) -> List<Difference> {
+  var pieces = Map<Size, List<Size>>()
+  for junction, owners in matching.owners {
+    for planned in owners {
+      main = matching.pairing.main[planned] else panic("an owner has a main junction")
+      if junction != main { pieces.get_or_insert(planned, [main]).push(junction) }
+    }
+  }
+
+  pieces.map((planned, junctions) => Difference.split(planned, junctions))
+}
+
+fn merges(matching: Matching) -> List<Difference> {
+  var found = List<Difference>()
+  for junction, owners in matching.owners {
+    if owners.size > 1 { found.push(:merged(junction, owners)) }
+  }
+
+  found
+}
+
+fn missing(matching: Matching) -> List<Difference> {
+  var displaced = Map<Size, List<Size>>()
+  for device, part in matching.roles {
+    if part is some(role) and not matching.is_in_place(device, role) {
+      displaced.get_or_insert(role.connection, []).push(device)
+    }
+  }
+
+  var found = displaced.map((connection, devices) => Difference.disconnected(connection, devices))
+  for connection, count in matching.unfilled {
+    if count == 0 { continue }
+
+    // What's only attached to unpaired junctions is reported with them.
+    ends = matching.survey.connections.all[connection].ends
+    if ends.any(end => matching.pairing.main[end] is not none) {
+      found.push(:absent(connection, count))
+    }
+  }
+
+  found
+}
+
+// Whether open switches cut this junction off, and the plan does without it. Planners leave out
+// what's switched out, so that's no difference.
+fn is_switched_out(matching: Matching, junction: Size) -> Bool {
+  junctions = matching.junctions
+  has_no_branch = junctions.attachments[junction].all(attachment => attachment.far is none)
+  matching.owners[junction].is_empty()
+    and (junctions.is_loose_end(junction)
+      or (has_no_branch and junctions.has_open_switch[junction]))
+}
+
+// Whether a device that isn't in the plan is switched out, or bypassed by closed switches.
+pub fn is_idle(matching: Matching, device: Size) -> Bool {
+  if matching.roles[device] is not none { return false }
+  ends =
+    matching.survey.actual().devices[device].ends.map(end => matching.junctions.of_terminal[end])
+  (ends is [a, b] and a == b) or ends.any(junction => is_switched_out(matching, junction))
+}
+
+fn unplanned(matching: Matching) -> List<Difference> {
+  var found = List<Difference>()
+  for number, device in matching.survey.actual().devices {
+    if matching.roles[number] is not none or is_idle(matching, number) { continue }
+    if device.ends.any(end => not matching.owners_at(end).is_empty()) {
+      found.push(:unplanned(number))
+    }
+  }
+
+  found
+}
+
+fn unpaired(matching: Matching) -> List<Difference> {
+  var found = List<Difference>()
+  for planned, main in matching.pairing.main {
+    if main is none { found.push(:unpaired_planned(planned)) }
+  }
+
+  for junction, attached in matching.junctions.attachments {
+    if attached.is_empty() or not matching.owners[junction].is_empty() { continue }
+    if not is_switched_out(matching, junction) { found.push(:unpaired(junction)) }
+  }
+
+  found
+}

@@ -1,0 +1,225 @@
+// Matches the switchyard with the plan, for one setting of the switches: which planned junctions
+// each junction is part of, and which planned connection each device makes.
+import ./connections { Corridor }
+import ./groups { Link }
+import ./junctions { Attachment, Junctions }
+import ./pairing { Pairing }
+import ./survey { Survey }
+
+// A device's part in the plan. One that isn't required is a further circuit of a planned branch.
+pub data Role { connection: Size, is_reversed: Bool, is_required: Bool }
+
+pub type Matching {
+  pub survey: read Survey,
+  pub readonly junctions: Junctions,
+  pub readonly pairing: Pairing,
+  pub readonly owners: List<List<Size>>,  // For each junction, the planned ones it's paired with.
+  pub readonly roles: List<Role?>,        // For each device.
+  pub readonly unfilled: List<Size>,      // For each connection, how many devices it still lacks.
+}
+
+pub fn Matching.new(survey: Survey, positions: [Link]) -> Matching {
+  // Junctions at different voltages are never paired.
+  claim result.has_matching_voltages()
+
+  merged = Junctions.new(survey.actual(), positions)
+  paired = pairing.pair(survey, merged)
+  var matching = Matching {
+    survey,
+    junctions: merged,
+    pairing: paired,
+    owners: List.filled(survey.actual().points.size, List<Size>()),
+    roles: List<Role?>.filled(survey.actual().devices.size, none),
+    unfilled: survey.connections.all.map(connection => connection.unnamed_count),
+  }
+
+  matching.follow_pairs()
+
+  // Branches go first, since their far ends say whose piece a junction is, and equipment can't.
+  for end_count in [2, 1] {
+    matching.fill_corridors(end_count)
+    matching.adopt_pieces()
+  }
+
+  matching.drop_stray_circuits()
+  if not matching.has_matching_voltages() { panic("a site has only one voltage") }
+  matching
+}
+
+pub fn Matching.has_matching_voltages(self) -> Bool {
+  for terminal, point in @survey.actual().points {
+    for planned in @owners[@junctions.of_terminal[terminal]] {
+      if @survey.plan().points[planned].voltage != point.voltage { return false }
+    }
+  }
+
+  true
+}
+
+// The planned junction that this end of a device belongs at.
+pub fn Matching.home(self, role: Role, end: Size) -> Size {
+  @survey.connections.all[role.connection].ends[if role.is_reversed { 1 - end } else { end }]
+}
+
+pub fn Matching.required_home(self, attachment: Attachment) -> Size? {
+  role = try @roles[attachment.device]
+  if role.is_required { @home(role, attachment.end) } else { none }
+}
+
+pub fn Matching.owners_at(self, terminal: Size) -> [Size] {
+  @owners[@junctions.of_terminal[terminal]]
+}
+
+pub fn Matching.is_in_place(self, device: Size, role: Role) -> Bool {
+  for end, terminal in @survey.actual().devices[device].ends {
+    if not @owners_at(terminal).has(@home(role, end)) { return false }
+  }
+
+  true
+}
+
+fn Matching.follow_pairs(edit self) {
+  for planned, main in @pairing.main {
+    if main is some(junction) { @owners[junction].push(planned) }
+  }
+
+  for terminal, planned in @survey.inputs.known.terminals {
+    @owners[@junctions.of_terminal[terminal]].push_unique(planned)
+  }
+
+  for device, planned in @survey.inputs.known.devices {
+    @roles[device] = @candidacy(device, @survey.connections.of_planned[planned]).role
+  }
+}
+
+// Where a terminal is, seen from the planned junction that it should be at. Each distance is over
+// twice the one before, so a branch is judged by its worse end.
+table Whereabouts | distance: Int {
+  main_junction   | 0
+  piece           | 1
+  loose_end       | 3
+  other_bus       | 7
+  other_yard      | 20
+  other_site      | 100
+  other_voltage   | 1000
+}
+
+fn Matching.whereabouts(self, terminal: Size, home: Size) -> Whereabouts {
+  junction = @junctions.of_terminal[terminal]
+  if @pairing.main[home] == junction { return :main_junction }
+  if @owners[junction].has(home) { return :piece }
+  if @survey.actual().points[terminal].voltage != @survey.plan().points[home].voltage {
+    return :other_voltage
+  }
+
+  if @survey.sites.of_terminal[terminal] != @survey.sites.of_planned[home] { return :other_site }
+  if @pairing.main[home] is not some(main) or not @survey.is_same_yard(main, terminal) {
+    return :other_yard
+  }
+
+  if not @owners[junction].is_empty() { return :other_bus }
+  if @junctions.is_loose_end(junction) { :loose_end } else { :piece }
+}
+
+pub data Candidacy { device: Size, role: Role, distance: Int }
+
+// How far a device is from making a connection, whichever way round is nearer.
+pub fn Matching.candidacy(self, device: Size, connection: Size) -> Candidacy {
+  ends = @survey.actual().devices[device].ends
+  homes = @survey.connections.all[connection].ends
+  var forward = 0, backward = 0
+  for end, terminal in ends {
+    forward += @whereabouts(terminal, homes[end]).distance
+    backward += @whereabouts(terminal, homes[ends.size - 1 - end]).distance
+  }
+
+  role = Role { connection, is_reversed: backward < forward, is_required: true }
+  Candidacy { device, role, distance: min(forward, backward) }
+}
+
+fn Matching.is_paired(self, connection: Size) -> Bool {
+  @survey.connections.all[connection].ends.all(end => @pairing.main[end] is not none)
+}
+
+fn Matching.fill_corridors(edit self, end_count: Int) {
+  survey = @survey
+  for corridor in survey.connections.corridors {
+    if survey.connections.all[corridor.connections[0]].ends.size != end_count { continue }
+    @fill(corridor)
+    if end_count == 2 { @add_circuits(corridor) }
+  }
+}
+
+// Gives each connection the nearest devices, until it has as many as the plan does.
+fn Matching.fill(edit self, corridor: Corridor) {
+  var displaced = List<Candidacy>()
+  for connection in corridor.connections {
+    if not @is_paired(connection) { continue }
+    for device in corridor.devices {
+      if @unfilled[connection] == 0 { break }
+      if @roles[device] is not none { continue }
+      candidacy = @candidacy(device, connection)
+      if candidacy.distance == 0 { @appoint(candidacy) } else { displaced.push(candidacy) }
+    }
+  }
+
+  displaced.retain(candidacy => @is_open(candidacy))
+  displaced.sort_by(candidacy => candidacy.distance)
+  for candidacy in displaced {
+    if @is_open(candidacy) { @appoint(candidacy) }
+  }
+}
+
+fn Matching.is_open(self, candidacy: Candidacy) -> Bool {
+  @roles[candidacy.device] is none and @unfilled[candidacy.role.connection] > 0
+}
+
+fn Matching.appoint(edit self, candidacy: Candidacy) {
+  @roles[candidacy.device] = candidacy.role
+  @unfilled[candidacy.role.connection] -= 1
+}
+
+// Takes each branch that's left over for a further circuit of the nearest planned one.
+fn Matching.add_circuits(edit self, corridor: Corridor) {
+  for device in corridor.devices {
+    if @roles[device] is not none { continue }
+    paired = corridor.connections.filter(connection => @is_paired(connection))
+    candidacies = paired.map(connection => @candidacy(device, connection))
+    nearest = candidacies.min_by(candidacy => candidacy.distance) else continue
+    @roles[device] = Role { ..nearest.role, is_required: false }
+  }
+}
+
+// A further circuit has to be parallel to the planned one.
+fn Matching.drop_stray_circuits(edit self) {
+  for device in 0..@roles.size {
+    if @roles[device] is some(role) and not role.is_required and not @is_in_place(device, role) {
+      @roles[device] = none
+    }
+  }
+}
+
+// Makes each unpaired junction a piece of the planned junction that most of its devices belong at.
+fn Matching.adopt_pieces(edit self) {
+  for junction in 0..@owners.size {
+    if not @owners[junction].is_empty() or @junctions.is_loose_end(junction) { continue }
+    homes = @junctions.attachments[junction].filter_map(attachment => @vote(attachment))
+    winner = homes.max_by(home => homes.count(other => other == home)) else continue
+    @owners[junction].push(winner)
+  }
+}
+
+// A further circuit only counts in the same yard. Elsewhere, it may lead to another substation.
+fn Matching.vote(self, attachment: Attachment) -> Size? {
+  role = try @roles[attachment.device]
+  home = @home(role, attachment.end)
+  main = try @pairing.main[home]
+  is_same_site = @survey.sites.of_terminal[attachment.point] == @survey.sites.of_planned[home]
+  is_near = if role.is_required {
+    is_same_site
+  } else {
+    @survey.is_same_yard(main, attachment.point)
+  }
+
+  if is_near { home } else { none }
+}
