@@ -1,19 +1,27 @@
-// gridmatch SWITCHYARD
+// gridmatch SWITCHYARD PLAN [MATCHES]
 //
 // Reads the files, and prints the report.
 import cli
 import io
 import system
-import ./grid
-import ./groups
+import ./differences
+import ./grid { Inputs, Known }
 import ./reading
+import ./report
+import ./survey { Survey }
 
-// Merges a switchyard's terminals into junctions.
+// Merges a switchyard's terminals into junctions, and compares them with a planning model. Exits
+// with 0 if the two agree, and with 1 if they differ.
 data Options {
   switchyard: cli.File,  // the operator's terminals, switches and equipment
+  plan: cli.File,        // the planner's junctions and equipment
+  matches: cli.File?,    // names in the two that are known to be the same thing
+  brief: Bool,           // leave out the table of junctions
 }
 
-Options is cli.Cli { switchyard as "SWITCHYARD" }
+Options is cli.Cli {
+  switchyard as "SWITCHYARD", plan as "PLAN", matches as "MATCHES"
+}
 
 // The ways that a run can fail. Each one holds the message for the user.
 type Failure = bad_input(Text) | write_failed(Text)
@@ -25,19 +33,27 @@ fn load<T: Owned>(file: cli.File, parse: fn(Str) -> T fails reading.Mistake) -> 
   }
 }
 
-fn run(options: Options) {
+fn load_inputs(options: Options) -> Inputs {
   switchyard = load(options.switchyard, reading.read_switchyard)
-  terminals = switchyard.model.points
-  junctions = groups.label(terminals.size, switchyard.positions())
-  var output = ""
-  for number, terminal in terminals {
-    voltage = grid.voltage_text(terminal.voltage)
-    output.add("{terminal.name} is in junction {terminals[junctions[number]].name}, {voltage}\n")
+  plan = load(options.plan, reading.read_plan)
+  known = match options.matches {
+    some(file) => load(file, text => reading.read_known(text, switchyard.model, plan))
+    none => Known {}
   }
 
+  Inputs { switchyard, plan, known }
+}
+
+// Returns whether the two descriptions agree.
+fn run(options: Options) -> Bool {
+  survey = Survey.new(load_inputs(options))
+  comparison = differences.compare(survey, survey.inputs.switchyard.positions())
+  output = report.write(comparison, lists_junctions: not options.brief)
   io.with_stdout(printer => printer(output)) catch e {
     fail Failure.write_failed("the output is incomplete: {e.text()}")
   }
+
+  comparison.differences.is_empty()
 }
 
 // Prints the message on standard error, with any control characters escaped, and returns the code.
@@ -47,12 +63,12 @@ fn report_error(exit_code: u8, message: Str) -> u8 {
 
 fn main() -> u8 {
   options = cli.read<Options>("gridmatch") catch e { return cli.report(e) }
-  run(options) catch failure {
+  is_agreed = run(options) catch failure {
     return match failure {
       :bad_input(message) => report_error(2, message)
       :write_failed(message) => report_error(3, message)
     }
   }
 
-  0
+  if is_agreed { 0 } else { 1 }
 }

@@ -1,36 +1,48 @@
 // These tests run the real main on a simulated machine.
 import server/scenarios { CommandResult, run_command, start_command, write_file }
 
-const switchyard_text: Str = """
-  terminal A 230
-  terminal B 230
-  switch S A B closed
-  """
+const example_switchyard: Str = embed "../example/switchyard.txt"
+const example_plan: Str = embed "../example/plan.txt"
+const example_matches: Str = embed "../example/matches.txt"
+const example_report: Str = embed "../example/report.txt"
 
-fn with_tool(scene: fn()) {
-  scenarios.run(main, autostart: false, files: [("yard", switchyard_text)], scene)
+fn with_example(scene: fn()) {
+  files = [("yard", example_switchyard), ("plan", example_plan), ("matches", example_matches)]
+  scenarios.run(main, autostart: false, files: files.map(x => (x.0, x.1.bytes)), scene)
 }
 
-test "terminals are listed with their junctions" with scenarios {
-  with_tool(() => {
-    expect run_command("yard")
-      == CommandResult { stdout: "A is in junction A, 230 kV\nB is in junction A, 230 kV\n" }
+test "the example's report" with scenarios {
+  with_example(() => {
+    expect run_command("yard plan matches")
+      == CommandResult { exit_code: 1, stdout: example_report }
+  })
+}
+
+test "descriptions that agree end with 0" with scenarios {
+  with_example(() => {
+    write_file("empty", "")
+    expect run_command("--brief empty empty")
+      == CommandResult { stdout: "No differences. Planned junctions paired: 0 of 0.\n" }
   })
 }
 
 test "input that can't be used ends with 2, and says where" with scenarios {
-  with_tool(() => {
+  with_example(() => {
     write_file("bad", "\nload L X")
-    expect run_command("bad")
-      == CommandResult { exit_code: 2, stderr: "gridmatch: bad:2: there's no terminal called X\n" }
-    expect run_command("x")
-      == CommandResult { exit_code: 2, stderr: "gridmatch: x: no such file or folder\n" }
+    (arguments, message) = each(
+      ("bad plan", "bad:2: there's no terminal called X"),
+      ("yard bad", "bad:2: there's no junction called X"),
+      ("yard plan bad", "bad:2: the switchyard has no load called L"),
+      ("yard x", "x: no such file or folder"),
+    )
+    expect run_command(arguments)
+      == CommandResult { exit_code: 2, stderr: "gridmatch: {message}\n" }
   })
 }
 
 test "a reader that goes away ends the tool with 141" with scenarios {
-  with_tool(() => {
-    process = start_command("yard")
+  with_example(() => {
+    process = start_command("yard plan")
     process.close_output()
     expect process.wait_for_exit(1m) == 141
   })

@@ -19,10 +19,15 @@ expect_text() {
 }
 
 printf 'terminal A 230\n' > yard
-expect_exit 0 "$PROGRAM" yard
-expect_text out 'A is in junction A'
+printf 'junction P 230\n' > plan
+printf 'junction P 115\n' > other
+expect_exit 0 "$PROGRAM" yard plan
+expect_text out 'No differences'
 
-expect_exit 2 "$PROGRAM" missing
+expect_exit 1 "$PROGRAM" yard other
+expect_text out 'P is only in the plan'
+
+expect_exit 2 "$PROGRAM" yard missing
 expect_text err 'no such file or folder'
 
 expect_exit 0 "$PROGRAM" --help

@@ -1,0 +1,1 @@
+terminal N.bus1 NORTH

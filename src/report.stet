@@ -1,0 +1,96 @@
+// Writes the report: the differences, some notes, and then every junction.
+import unicode
+import ./differences { Comparison }
+import ./grid { voltage_text }
+import ./matching { Matching }
+import ./wording { point_name }
+
+pub fn write(comparison: Comparison, lists_junctions: Bool) -> Text {
+  var sections: List<Text> = [summary(comparison)]
+  for index in 0..comparison.differences.size { sections.push(entry(comparison, index)) }
+  sections += notes(comparison)
+  if lists_junctions { sections.push(junction_table(comparison.matching)) }
+  sections.join("\n")
+}
+
+fn summary(comparison: Comparison) -> Text {
+  main = comparison.matching.pairing.main
+  count = comparison.differences.size
+  verdict = if count == 0 { "No differences" } else { count.with_noun("difference", "differences") }
+  paired_count = main.count(junction => junction is not none)
+  "{verdict}. Planned junctions paired: {paired_count.with_commas()} of {main.size.with_commas()}.\n"
+}
+
+fn entry(comparison: Comparison, index: Size) -> Text {
+  difference = comparison.differences[index]
+  number = "{index + 1}. "
+  var text = number + wording.headline(comparison.matching.survey, difference) + "\n"
+  lines = wording.details(comparison.matching, difference)
+  for line in lines { text.add(" ".repeat(number.size) + line + "\n") }
+  text
+}
+
+// What isn't a difference, but might be taken for one, or hide one.
+fn notes(comparison: Comparison) -> List<Text> {
+  matching = comparison.matching
+  actual = matching.survey.actual()
+  var guesses = List<Text>(), idle = List<Text>()
+  for planned, main in matching.pairing.main {
+    if main is not none and matching.pairing.is_guess[planned] {
+      guesses.push(point_name(matching.survey.plan(), planned))
+    }
+  }
+
+  for device in 0..actual.devices.size {
+    if differences.is_idle(matching, device) { idle.push(wording.device_name(actual, device)) }
+  }
+
+  note("Paired by a guess among equal choices, which a known match would settle:", guesses)
+    + note("Out of service, and not needed by the plan:", idle)
+    + note(
+      "Areas that are apart from the main grid in both descriptions:",
+      planned_islands(comparison),
+    )
+}
+
+fn note(title: Str, items: [Text]) -> List<Text> {
+  if items.is_empty() { [] } else { ["{title}\n" + items.map(item => "  {item}\n").join("")] }
+}
+
+// The plan's islands, apart from the largest, that the switchyard doesn't connect to another.
+fn planned_islands(comparison: Comparison) -> List<Text> {
+  var members = Map<Size, List<Text>>()
+  for planned, island in comparison.islands.planned {
+    if comparison.matching.pairing.main[planned] is none { continue }
+    members.get_or_insert(island, []).push(point_name(comparison.matching.survey.plan(), planned))
+  }
+
+  largest = members.keys().max_by(island => members[island].size) else return []
+  members.retain((island, _) => island != largest)
+  var connected = Set<Size>()
+  for difference in comparison.differences {
+    if difference is :isolated_in_plan(area) {
+      connected.add(comparison.islands.planned[area.planned[0]])
+    }
+  }
+
+  members.retain((island, _) => not connected.has(island))
+  members.map((_, names) => names.join(", "))
+}
+
+fn junction_table(matching: Matching) -> Text {
+  actual = matching.survey.actual()
+  var terminals = Map<Size, List<Text>>()
+  for terminal, junction in matching.junctions.of_terminal {
+    terminals.get_or_insert(junction, []).push(point_name(actual, terminal))
+  }
+
+  var rows: List<List<Text>> = [["In the plan", "Voltage", "Terminals"]]
+  for junction, names in terminals {
+    owners = matching.owners[junction].map(planned => point_name(matching.survey.plan(), planned))
+    planned_text = if owners.is_empty() { "-" } else { owners.join(" ") }
+    rows.push([planned_text, voltage_text(actual.points[junction].voltage), names.join(" ")])
+  }
+
+  unicode.format_table(rows, [:left, :right, :left])
+}

@@ -1,0 +1,48 @@
+import ./samples { inputs_of }
+import ./survey { Survey }
+
+fn report_of(switchyard: Str, plan: Str, known: Str = "") -> Text {
+  survey = Survey.new(inputs_of(switchyard, plan, known))
+  write(differences.compare(survey, survey.inputs.switchyard.positions()), lists_junctions: false)
+}
+
+test "extra equipment and unpaired junctions" {
+  switchyard = "terminal a 230; load d a; load e a; terminal 'b 1' 13.8; transformer t a 'b 1'"
+  plan = "junction A 230; load D A; junction B 11; transformer T A B"
+  expect report_of(switchyard, plan, "terminal a A") == """
+    5 differences. Planned junctions paired: 1 of 2.
+
+    1. Missing connection: transformer T between A and B
+       The switchyard has no such transformer.
+
+    2. Extra connection: load e isn't in the plan
+       It's at A.
+       The extra one could instead be: load d.
+
+    3. Extra connection: transformer t isn't in the plan
+       It's between A and unpaired 'b 1'.
+
+    4. Unpaired junction: B is only in the plan
+       B (11 kV) has transformer T.
+
+    5. Unpaired junction: 'b 1' is only in the switchyard
+       'b 1' (13.8 kV) has transformer t.
+
+    """
+}
+
+test "guesses, and areas that both descriptions isolate, are noted" {
+  switchyard = "terminal a 230; terminal b 230; line l a b; terminal c 69; load d c"
+  plan = "junction A 230; junction B 230; line L A B; junction C 69; load D C"
+  expect report_of(switchyard, plan) == """
+    No differences. Planned junctions paired: 3 of 3.
+
+    Paired by a guess among equal choices, which a known match would settle:
+      A
+      B
+
+    Areas that are apart from the main grid in both descriptions:
+      C
+
+    """
+}

@@ -1,0 +1,150 @@
+// Puts differences into words. A junction of the switchyard is called by its first terminal.
+import shlex
+import ./differences { Difference }
+import ./grid { Model, voltage_text }
+import ./junctions { Attachment }
+import ./matching { Matching }
+import ./survey { Survey }
+
+// A name with a space is quoted, as it is in the input, so that a list of names reads one way.
+pub fn name_text(name: Str) -> Text {
+  if name.has(' ') { shlex.quote(name) } else { name }
+}
+
+pub fn point_name(model: Model, point: Size) -> Text { name_text(model.points[point].name) }
+
+fn point_names(model: Model, points: [Size]) -> Text {
+  points.map(point => point_name(model, point)).join(", ")
+}
+
+pub fn device_name(model: Model, device: Size) -> Text {
+  "{model.devices[device].kind.name} {name_text(model.devices[device].name)}"
+}
+
+fn device_names(model: Model, attachments: [Attachment]) -> Text {
+  if attachments.is_empty() { return "nothing" }
+  attachments.map(attachment => device_name(model, attachment.device)).join(", ")
+}
+
+fn place_text(ends: [Text]) -> Text {
+  if ends is [a, b] { "between {a} and {b}" } else { "at {ends[0]}" }
+}
+
+// Such as "line L1, L2 between A and B".
+fn connection_text(survey: Survey, number: Size) -> Text {
+  connection = survey.connections.all[number]
+  names = connection.devices.map(device => name_text(survey.plan().devices[device].name))
+  noun = connection.kind.name + if names.size == 1 { "" } else { "s" }
+  place = place_text(connection.ends.map(end => point_name(survey.plan(), end)))
+  "{noun} {names.join(", ")} {place}"
+}
+
+pub fn headline(survey: Survey, difference: Difference) -> Text {
+  actual = survey.actual()
+  plan = survey.plan()
+  match difference {
+    :split(planned, pieces) =>
+      "Split junction: {point_name(plan, planned)} is in {pieces.size} pieces"
+    :merged(_, planned) =>
+      "Merged junctions: {point_names(plan, planned)} are one in the switchyard"
+    :disconnected(connection, _) | :absent(connection, _) =>
+      "Missing connection: {connection_text(survey, connection)}"
+    :unplanned(device) => "Extra connection: {device_name(actual, device)} isn't in the plan"
+    :isolated(area) =>
+      "Isolated area: cut off in the switchyard, at {point_names(plan, area.planned)}"
+    :isolated_in_plan(area) =>
+      "Isolated area: cut off in the plan, at {point_names(plan, area.planned)}"
+    :unpaired_planned(planned) =>
+      "Unpaired junction: {point_name(plan, planned)} is only in the plan"
+    :unpaired(junction) =>
+      "Unpaired junction: {point_name(actual, junction)} is only in the switchyard"
+  }
+}
+
+// The lines that go below the headline.
+pub fn details(matching: Matching, difference: Difference) -> List<Text> {
+  survey = matching.survey
+  match difference {
+    :split(_, pieces) => pieces.map(piece => contents_text(matching, piece))
+    :merged(junction, _) | :unpaired(junction) => [contents_text(matching, junction)]
+    :disconnected(_, devices) => devices.flat_map(device => stray_ends(matching, device))
+    :absent(connection, count) => [shortfall_text(survey, connection, count)]
+    :unplanned(device) => unplanned_details(matching, device)
+    :isolated(area) => ["Only the plan connects it to {place_name(matching, area.rest)}."]
+    :isolated_in_plan(area) => [
+      "Only the switchyard connects it to {place_name(matching, area.rest)}.",
+    ]
+    :unpaired_planned(planned) => {
+      attached = device_names(survey.plan(), survey.planned_attachments[planned])
+      ["{labeled(survey.plan(), planned)} has {attached}."]
+    }
+  }
+}
+
+fn labeled(model: Model, point: Size) -> Text {
+  "{point_name(model, point)} ({voltage_text(model.points[point].voltage)})"
+}
+
+fn contents_text(matching: Matching, junction: Size) -> Text {
+  actual = matching.survey.actual()
+  "{labeled(actual, junction)} has {device_names(actual, matching.junctions.attachments[junction])}."
+}
+
+// Calls a terminal's junction by its name in the plan, if it has one.
+fn place_name(matching: Matching, terminal: Size) -> Text {
+  owners = matching.owners_at(terminal)
+  if owners.is_empty() {
+    return "unpaired {point_name(matching.survey.actual(), matching.junctions.of_terminal[terminal])}"
+  }
+
+  owners.map(owner => point_name(matching.survey.plan(), owner)).join("+")
+}
+
+fn stray_ends(matching: Matching, device: Size) -> List<Text> {
+  actual = matching.survey.actual()
+  role = matching.roles[device] else panic("a disconnected device has a role")
+  var lines = List<Text>()
+  for end, terminal in actual.devices[device].ends {
+    home = matching.home(role, end)
+    if matching.owners_at(terminal).has(home) { continue }
+    is_elsewhere = not matching.owners_at(terminal).is_empty()
+    state = if is_elsewhere {
+      "is on {place_name(matching, terminal)} instead of"
+    } else {
+      "is cut off from"
+    }
+
+    subject = "The switchyard's {device_name(actual, device)}, at {point_name(actual, terminal)},"
+    lines.push("{subject} {state} {point_name(matching.survey.plan(), home)}.")
+  }
+
+  lines
+}
+
+fn shortfall_text(survey: Survey, number: Size, missing_count: Size) -> Text {
+  connection = survey.connections.all[number]
+  if missing_count == connection.devices.size {
+    return "The switchyard has no such {connection.kind.name}."
+  }
+
+  "The switchyard has only {connection.devices.size - missing_count} of these {connection.devices.size}."
+}
+
+// One of several like devices is extra, and nothing says which, so the others are named too.
+fn unplanned_details(matching: Matching, number: Size) -> List<Text> {
+  actual = matching.survey.actual()
+  device = actual.devices[number]
+  var lines: List<Text> = ["It's {place_text(device.ends.map(end => place_name(matching, end)))}."]
+  [terminal] = device.ends else return lines
+  alike = matching.junctions.attachments[matching.junctions.of_terminal[terminal]].filter(other => {
+    other.kind == device.kind
+      and matching.roles[other.device] is not none
+      and not matching.survey.inputs.known.devices.has(other.device)
+  })
+
+  if not alike.is_empty() {
+    lines.push("The extra one could instead be: {device_names(actual, alike)}.")
+  }
+
+  lines
+}
