@@ -16,6 +16,33 @@ pub type Difference =
   | unpaired_planned(planned: Size)
   | unpaired(junction: Size)
 
+// What a difference is about. Junctions come and go as switches move, so two differences from
+// different comparisons count as the same one if they share a subject.
+pub type Subject =
+  | split(Size)
+  | merged(Size)
+  | disconnected(Size)
+  | absent(Size)
+  | unplanned(Size)
+  | isolated(Size)
+  | isolated_in_plan(Size)
+  | unpaired_planned(Size)
+  | unpaired(Size)
+
+pub fn Difference.subjects(self) -> List<Subject> {
+  match self {
+    :split(planned, _) => [:split(planned)]
+    :merged(_, planned) => planned.map(each => Subject.merged(each))
+    :disconnected(connection, _) => [:disconnected(connection)]
+    :absent(connection, _) => [:absent(connection)]
+    :unplanned(device) => [:unplanned(device)]
+    :isolated(area) => area.planned.map(each => Subject.isolated(each))
+    :isolated_in_plan(area) => area.planned.map(each => Subject.isolated_in_plan(each))
+    :unpaired_planned(planned) => [:unpaired_planned(planned)]
+    :unpaired(junction) => [:unpaired(junction)]
+  }
+}
+
 pub data Comparison { matching: Matching, islands: Islands, differences: List<Difference> }
 
 pub fn compare(survey: Survey, positions: [Link]) -> Comparison {
@@ -30,6 +57,30 @@ pub fn compare(survey: Survey, positions: [Link]) -> Comparison {
     + isolated.in_plan.map(area => Difference.isolated_in_plan(area))
     + unpaired(matching)
   Comparison { matching, islands, differences }
+}
+
+// Whether a difference from another comparison is in this one too.
+pub fn Comparison.still_has(self, difference: Difference) -> Bool {
+  subjects = Set.of(difference.subjects())
+  @differences.any(other => other.subjects().any(subject => subjects.has(subject)))
+    or @hides(difference)
+}
+
+// A difference can also drop out of the list without being mended, if a change upsets the pairing,
+// or makes an isolated area the larger part.
+fn Comparison.hides(self, difference: Difference) -> Bool {
+  junction_of = @matching.junctions.of_terminal
+  main = @matching.pairing.main
+  match difference {
+    :split(_, pieces) => pieces.any(piece => junction_of[piece] != junction_of[pieces[0]])
+    :merged(_, planned) => planned.any(each => main[each] is none)
+    :disconnected(connection, _) =>
+      @matching.survey.connections.all[connection].ends.any(end => main[end] is none)
+    :isolated(area) =>
+      area.junctions.any(junction => @islands.actual[junction] != @islands.actual[area.rest])
+    :isolated_in_plan(area) => area.planned.any(each => main[each] is none)
+    :absent(_, _) | :unplanned(_) | :unpaired_planned(_) | :unpaired(_) => false
+  }
 }
 
 fn splits(matching: Matching) -> List<Difference> {

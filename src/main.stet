@@ -5,6 +5,7 @@ import cli
 import io
 import system
 import ./differences
+import ./explanations
 import ./grid { Inputs, Known }
 import ./reading
 import ./report
@@ -47,8 +48,10 @@ fn load_inputs(options: Options) -> Inputs {
 // Returns whether the two descriptions agree.
 fn run(options: Options) -> Bool {
   survey = Survey.new(load_inputs(options))
-  comparison = differences.compare(survey, survey.inputs.switchyard.positions())
-  output = report.write(comparison, lists_junctions: not options.brief)
+  positions = survey.inputs.switchyard.positions()
+  comparison = differences.compare(survey, positions)
+  findings = explanations.explain_all(comparison, positions)
+  output = report.write(comparison, positions, findings, lists_junctions: not options.brief)
   io.with_stdout(printer => printer(output)) catch e {
     fail Failure.write_failed("the output is incomplete: {e.text()}")
   }

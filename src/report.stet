@@ -1,13 +1,23 @@
 // Writes the report: the differences, some notes, and then every junction.
 import unicode
 import ./differences { Comparison }
+import ./explanations { Finding }
 import ./grid { voltage_text }
+import ./groups { Link }
 import ./matching { Matching }
 import ./wording { point_name }
 
-pub fn write(comparison: Comparison, lists_junctions: Bool) -> Text {
+pub fn write(
+  comparison: Comparison,
+  positions: [Link],
+  findings: [Finding],
+  lists_junctions: Bool,
+) -> Text {
   var sections: List<Text> = [summary(comparison)]
-  for index in 0..comparison.differences.size { sections.push(entry(comparison, index)) }
+  for index, finding in findings {
+    sections.push(entry(comparison.matching, positions, index, finding))
+  }
+
   sections += notes(comparison)
   if lists_junctions { sections.push(junction_table(comparison.matching)) }
   sections.join("\n")
@@ -21,11 +31,20 @@ fn summary(comparison: Comparison) -> Text {
   "{verdict}. Planned junctions paired: {paired_count.with_commas()} of {main.size.with_commas()}.\n"
 }
 
-fn entry(comparison: Comparison, index: Size) -> Text {
-  difference = comparison.differences[index]
+fn entry(matching: Matching, positions: [Link], index: Size, finding: Finding) -> Text {
+  survey = matching.survey
+  var lines = wording.details(matching, finding.difference)
+  if finding.explanation is some(explanation) {
+    lines.push("To remove it: {wording.change_text(survey, positions, explanation.change)}")
+    for other in explanation.side_effects {
+      lines.push("That would add: {wording.headline(survey, other)}")
+    }
+  } else {
+    lines.push("No switch change was found that removes it.")
+  }
+
   number = "{index + 1}. "
-  var text = number + wording.headline(comparison.matching.survey, difference) + "\n"
-  lines = wording.details(comparison.matching, difference)
+  var text = number + wording.headline(survey, finding.difference) + "\n"
   for line in lines { text.add(" ".repeat(number.size) + line + "\n") }
   text
 }

@@ -3,7 +3,14 @@ import ./survey { Survey }
 
 fn report_of(switchyard: Str, plan: Str, known: Str = "") -> Text {
   survey = Survey.new(inputs_of(switchyard, plan, known))
-  write(differences.compare(survey, survey.inputs.switchyard.positions()), lists_junctions: false)
+  positions = survey.inputs.switchyard.positions()
+  comparison = differences.compare(survey, positions)
+  write(
+    comparison,
+    positions,
+    explanations.explain_all(comparison, positions),
+    lists_junctions: false,
+  )
 }
 
 test "extra equipment and unpaired junctions" {
@@ -12,21 +19,26 @@ test "extra equipment and unpaired junctions" {
   expect report_of(switchyard, plan, "terminal a A") == """
     5 differences. Planned junctions paired: 1 of 2.
 
-    1. Missing connection: transformer T between A and B
+    1. Missing connection: transformer T between A and B, not found
        The switchyard has no such transformer.
+       No switch change was found that removes it.
 
     2. Extra connection: load e isn't in the plan
        It's at A.
        The extra one could instead be: load d.
+       No switch change was found that removes it.
 
     3. Extra connection: transformer t isn't in the plan
        It's between A and unpaired 'b 1'.
+       No switch change was found that removes it.
 
     4. Unpaired junction: B is only in the plan
        B (11 kV) has transformer T.
+       No switch change was found that removes it.
 
     5. Unpaired junction: 'b 1' is only in the switchyard
        'b 1' (13.8 kV) has transformer t.
+       No switch change was found that removes it.
 
     """
 }

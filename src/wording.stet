@@ -2,6 +2,7 @@
 import shlex
 import ./differences { Difference }
 import ./grid { Model, voltage_text }
+import ./groups { Link }
 import ./junctions { Attachment }
 import ./matching { Matching }
 import ./survey { Survey }
@@ -47,8 +48,9 @@ pub fn headline(survey: Survey, difference: Difference) -> Text {
       "Split junction: {point_name(plan, planned)} is in {pieces.size} pieces"
     :merged(_, planned) =>
       "Merged junctions: {point_names(plan, planned)} are one in the switchyard"
-    :disconnected(connection, _) | :absent(connection, _) =>
-      "Missing connection: {connection_text(survey, connection)}"
+    :disconnected(connection, _) =>
+      "Missing connection: {connection_text(survey, connection)}, disconnected"
+    :absent(connection, _) => "Missing connection: {connection_text(survey, connection)}, not found"
     :unplanned(device) => "Extra connection: {device_name(actual, device)} isn't in the plan"
     :isolated(area) =>
       "Isolated area: cut off in the switchyard, at {point_names(plan, area.planned)}"
@@ -147,4 +149,16 @@ fn unplanned_details(matching: Matching, number: Size) -> List<Text> {
   }
 
   lines
+}
+
+// Such as "open S1, and close S2, S3".
+pub fn change_text(survey: Survey, positions: [Link], change: [Size]) -> Text {
+  var parts = List<Text>()
+  for (verb, is_closed_now) in [("open", true), ("close", false)] {
+    switches = change.filter(switch => positions[switch].is_closed == is_closed_now)
+    names = switches.map(switch => name_text(survey.inputs.switchyard.switches[switch].name))
+    if not names.is_empty() { parts.push("{verb} {names.join(", ")}") }
+  }
+
+  parts.join(", and ")
 }

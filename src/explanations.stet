@@ -1,0 +1,53 @@
+// Explains a difference by a switch change, once a whole new comparison shows that it works.
+import parallel
+import ./differences { Comparison, Difference, Subject, compare }
+import ./groups { Link }
+import ./remedies
+import ./survey { Survey }
+import ./switching { Change, applied }
+
+// `side_effects` are the differences that the change would bring in.
+pub data Explanation { change: Change, side_effects: List<Difference> }
+
+pub data Finding { difference: Difference, explanation: Explanation? }
+
+// `comparison` has to be the one for these positions.
+pub fn explain_all(comparison: Comparison, positions: [Link]) -> List<Finding> {
+  subjects = Set.of(comparison.differences.flat_map(difference => difference.subjects()))
+  parallel.map(comparison.differences, difference => {
+    changes = remedies.propose(comparison.matching, positions, difference)
+    explanation = best_of(comparison.matching.survey, positions, subjects, difference, changes)
+    Finding { difference, explanation }
+  })
+}
+
+pub fn removes(survey: Survey, positions: [Link], change: [Size], difference: Difference) -> Bool {
+  not compare(survey, applied(positions, change)).still_has(difference)
+}
+
+// Of the changes that work, this is the first with the fewest side effects. `subjects` are those of
+// the differences that there are already.
+fn best_of(
+  survey: Survey,
+  positions: [Link],
+  subjects: Set<Subject>,
+  difference: Difference,
+  changes: [Change],
+) -> Explanation? {
+  // A change that's offered removes the difference.
+  claim if result is some(offered) { removes(survey, positions, offered.change, difference) }
+
+  var best: Explanation? = none
+  for change in changes {
+    after = compare(survey, applied(positions, change))
+    if after.still_has(difference) { continue }
+    side_effects =
+      after.differences.filter(other => other.subjects().any(subject => not subjects.has(subject)))
+    if side_effects.is_empty() { return Explanation { change, side_effects } }
+    if best is not some(so_far) or side_effects.size < so_far.side_effects.size {
+      best = Explanation { change, side_effects }
+    }
+  }
+
+  best
+}

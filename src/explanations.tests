@@ -1,0 +1,74 @@
+import ./samples { inputs_of }
+import ./wording
+
+// Lists each difference's explanation, or "-" for none. One with side effects ends with a "!".
+fn explained(switchyard: Str, plan: Str, known: Str = "terminal z Z") -> List<Text> {
+  survey = Survey.new(inputs_of(terminals + switchyard, plan, known))
+  positions = survey.inputs.switchyard.positions()
+  explain_all(compare(survey, positions), positions).map(finding => {
+    explanation = finding.explanation else return "-"
+    wording.change_text(survey, positions, explanation.change)
+      + if explanation.side_effects.is_empty() { "" } else { "!" }
+  })
+}
+
+const terminals: Str =
+  "terminal z 230; terminal a 230; terminal b 230; terminal t 230; terminal u 230;"
+
+const one_bus: Str = "junction Z 230; junction A 230; line L Z A; load D A; shunt K A"
+const two_buses: Str = one_bus + "; junction B 230; line M Z B; generator G B"
+const bus_a: Str = "line l z a; load d a; shunt k a;"
+const bus_b: Str = "line m z b; generator g b;"
+
+test "a split is explained by every open switch on the shortest way across it" {
+  coupler = "switch s1 a t open; switch s2 t u closed; switch s3 u b open"
+  expect explained(bus_a + bus_b + coupler, one_bus + "; generator G A") == ["close s1, s3"]
+}
+
+test "a split with no switch across it has no explanation" {
+  known = "terminal z Z; terminal a A; terminal b A"
+  expect explained(bus_a + bus_b, one_bus + "; generator G A", known) == ["-"]
+}
+
+test "a line that's open at both ends needs both closed" {
+  switchyard = bus_a + "line m t u; switch s1 z t open; switch s2 a u open"
+  expect explained(switchyard, one_bus + "; line M Z A") == ["close s1, s2"]
+}
+
+test "a device on the wrong bus is moved by its selectors, and its breaker stays closed" {
+  bay = "shunt h u; switch cb t u closed; switch to_a a t open; switch to_b b t closed"
+  expect explained(bus_a + bus_b + bay, two_buses + "; shunt H A") == ["open to_b, and close to_a"]
+}
+
+test "a device isn't reconnected by way of another bus" {
+  bay = "shunt h t; switch to_b b t open; switch coupler a b open"
+  expect explained(bus_a + bus_b + bay, two_buses + "; shunt H A") == ["-"]
+}
+
+test "of two like devices on the wrong bus, the one that can be moved is" {
+  bay = "load e b; load f t; switch to_a a t open; switch to_b b t closed"
+  bay_first = "load f t; load e b; switch to_a a t open; switch to_b b t closed"
+  expect explained(bus_a + bus_b + each(bay, bay_first), two_buses + "; load E A; load F B")
+    == ["open to_b, and close to_a"]
+}
+
+test "an extra device is switched out, with all the breakers that feed it" {
+  bay = "generator g t; switch s1 a t closed; switch s2 t b closed; switch s3 a b closed"
+  expect explained(bus_a + bay, one_bus) == ["open s1, s2"]
+}
+
+test "a change that would cut off an area says so" {
+  switchyard = bus_a + "line m a t; switch s t b closed; generator g b; load e b"
+  plan = two_buses + "; load E B"
+  expect explained(switchyard, plan, "terminal z Z; terminal b B") == ["-", "open s!"]
+}
+
+test "a proposal that doesn't work isn't offered" {
+  switchyard = terminals + bus_a + bus_b + "switch spare a t open; switch coupler a b open"
+  survey = Survey.new(inputs_of(switchyard, one_bus + "; generator G A", "terminal z Z"))
+  positions = survey.inputs.switchyard.positions()
+  split = compare(survey, positions).differences[0]
+  expect best_of(survey, positions, Set(), split, [[0]]) is none
+  expect best_of(survey, positions, Set(), split, [[0], [1]])
+    == Explanation { change: [1], side_effects: [] }
+}

@@ -1,0 +1,115 @@
+// Proposes switch changes that might remove a difference. Nothing here has to be right, since each
+// proposal is tried before it's offered.
+import ./differences { Difference }
+import ./groups { Link }
+import ./matching { Candidacy, Matching }
+import ./switching { Change, Draft }
+
+// The likeliest comes first.
+pub fn propose(matching: Matching, positions: [Link], difference: Difference) -> List<Change> {
+  blank = Draft.new(positions, matching.survey.sites.yard_of)
+  drafts: List<Draft?> = match difference {
+    :split(planned, pieces) => [rejoined(matching, blank, planned, pieces)]
+    :disconnected(connection, devices) => [reconnected(matching, blank, connection, devices)]
+    :unplanned(device) =>
+      matching.survey.actual().devices[device].ends.map(end => switched_out(matching, blank, end))
+    :merged(_, _) | :isolated(_) | :isolated_in_plan(_) => []
+    :absent(_, _) | :unpaired_planned(_) | :unpaired(_) => []
+  }
+
+  changes = drafts.filter_map(draft => draft?.change()).filter(change => not change.is_empty())
+  changes.sorted_by(change => change.size)
+}
+
+// The terminals of a yard that shouldn't be joined to a planned junction. Those that are barred are
+// part of another one, and those that are shunned have some device that it doesn't need.
+type Strangers { barred: List<Size> = [], shunned: List<Size> = [] }
+
+fn strangers(matching: Matching, planned: Size, start: Size) -> Strangers {
+  survey = matching.survey
+  var found = Strangers {}
+  for junction, owners in matching.owners {
+    if not survey.is_same_yard(junction, start) or owners.has(planned) { continue }
+    for attachment in matching.junctions.attachments[junction] {
+      if attachment.point == start or matching.required_home(attachment) == planned { continue }
+      if owners.is_empty() {
+        found.shunned.push(attachment.point)
+      } else {
+        found.barred.push(attachment.point)
+      }
+    }
+
+    for owner in owners { found.barred.extend(survey.known_terminals[owner]) }
+  }
+
+  found
+}
+
+fn rejoined(matching: Matching, take start: Draft, planned: Size, pieces: [Size]) -> Draft? {
+  var draft = start
+  others = strangers(matching, planned, pieces[0])
+  for piece in pieces[1..] {
+    if not draft.join(piece, pieces[0], others.barred, others.shunned) { return none }
+  }
+
+  draft
+}
+
+fn reconnected(matching: Matching, take start: Draft, connection: Size, devices: [Size]) -> Draft? {
+  var draft = start, used = Set.of(devices)
+  for device in devices {
+    candidates =
+      [device] + stand_ins(matching, connection, device).filter(other => not used.has(other))
+    candidacies = candidates.map(each => matching.candidacy(each, connection))
+    chosen = try candidacies.first_where(each => moved(matching, copy draft, each) is not none)
+    used.add(chosen.device)
+    draft = try moved(matching, take draft, chosen)
+  }
+
+  draft
+}
+
+// The devices that would do as well as this one: spares, and its twins at the same junctions.
+fn stand_ins(matching: Matching, connection: Size, device: Size) -> List<Size> {
+  survey = matching.survey
+  if survey.inputs.known.devices.has(device) { return [] }
+  place = junctions_of(matching, device)
+  corridor = survey.connections.corridors[survey.connections.corridor_of[connection]]
+  corridor.devices.filter(other => {
+    role = matching.roles[other] else return true
+    role.connection != connection
+      and (not role.is_required or junctions_of(matching, other) == place)
+  })
+}
+
+fn junctions_of(matching: Matching, device: Size) -> List<Size> {
+  ends = matching.survey.actual().devices[device].ends
+  ends.map(end => matching.junctions.of_terminal[end]).sorted()
+}
+
+// Takes each stray end of a device off any other bus, and joins it to its own.
+fn moved(matching: Matching, take start: Draft, candidacy: Candidacy) -> Draft? {
+  var draft = start
+  for end, terminal in matching.survey.actual().devices[candidacy.device].ends {
+    home = matching.home(candidacy.role, end)
+    if matching.owners_at(terminal).has(home) { continue }
+    main = try matching.pairing.main[home]
+    others = strangers(matching, home, terminal)
+
+    // The cut is beside the other bus, so that the device keeps its whole bay.
+    if not draft.separate(others.barred, [terminal]) { return none }
+    if not draft.join(terminal, main, others.barred, others.shunned) { return none }
+  }
+
+  draft
+}
+
+// Cuts a terminal off from all that's planned at its junction.
+fn switched_out(matching: Matching, take start: Draft, terminal: Size) -> Draft? {
+  var draft = start
+  attached = matching.junctions.attachments[matching.junctions.of_terminal[terminal]]
+  planned =
+    attached.filter(other => matching.roles[other.device] is not none).map(other => other.point)
+  known = matching.owners_at(terminal).flat_map(owner => matching.survey.known_terminals[owner])
+  if draft.separate([terminal], planned + known) { draft } else { none }
+}
