@@ -72,3 +72,32 @@ test "a proposal that doesn't work isn't offered" {
   expect best_of(survey, positions, Set(), split, [[0], [1]])
     == Explanation { change: [1], side_effects: [] }
 }
+
+test "a merge is explained by every switch across it" {
+  expect explained(bus_a + bus_b + "switch s1 a b closed", two_buses) == ["open s1"]
+  ring = "switch s1 a b closed; switch s2 a t closed; switch s3 t b closed"
+  expect explained(bus_a + bus_b + ring, two_buses) == ["open s1, s2"]
+}
+
+test "each side of a merge keeps the like devices that are nearest to it" {
+  loads = each("load e t; load f u;", "load f u; load e t;")
+  bays = "switch cb1 a t closed; switch cb2 b u closed; switch coupler a b closed"
+  expect explained(bus_a + bus_b + loads + bays, two_buses + "; load E A; load F B")
+    == ["open coupler"]
+}
+
+test "three merged junctions are all parted" {
+  third = "line n z t; load e t; switch s1 a b closed; switch s2 b t closed"
+  plan = two_buses + "; junction C 230; line N Z C; load E C"
+  expect explained(bus_a + bus_b + third, plan) == ["open s1, s2"]
+}
+
+test "a merge at one terminal has no explanation" {
+  expect explained(bus_a + "line m z a; generator g a", two_buses) == ["-"]
+}
+
+test "a bypass that shorts out a planned line is opened" {
+  switchyard = bus_a + "line reactor a b; generator g b; switch bypass a b closed"
+  plan = one_bus + "; junction B 230; line R A B; generator G B"
+  expect explained(switchyard, plan) == ["open bypass"]
+}

@@ -3,6 +3,7 @@
 import ./differences { Difference }
 import ./groups { Link }
 import ./matching { Candidacy, Matching }
+import ./parting
 import ./switching { Change, Draft }
 
 // The likeliest comes first.
@@ -13,7 +14,8 @@ pub fn propose(matching: Matching, positions: [Link], difference: Difference) ->
     :disconnected(connection, devices) => [reconnected(matching, blank, connection, devices)]
     :unplanned(device) =>
       matching.survey.actual().devices[device].ends.map(end => switched_out(matching, blank, end))
-    :merged(_, _) | :isolated(_) | :isolated_in_plan(_) => []
+    :merged(junction, planned) => [parting.parted(matching, blank, junction, planned)]
+    :isolated(_) | :isolated_in_plan(_) => []
     :absent(_, _) | :unpaired_planned(_) | :unpaired(_) => []
   }
 

@@ -1,0 +1,96 @@
+// Proposes how to part a junction that holds several planned ones.
+import ./grid { Kind }
+import ./matching { Matching }
+import ./switching { Draft }
+
+// Cuts off one planned junction at a time.
+pub fn parted(matching: Matching, take start: Draft, junction: Size, planned: [Size]) -> Draft? {
+  var draft = start, settled = List<Size>()
+  for index in 0..planned.size - 1 {
+    sides = sides_of(matching, draft, junction, planned[index], planned[index + 1..], settled)
+    if not draft.separate(sides.ours, sides.theirs) { return none }
+    settled.extend(sides.ours)
+  }
+
+  draft
+}
+
+// The terminals that belong on each side of a cut.
+type Sides { ours: List<Size>, theirs: List<Size> }
+
+// Attachments that could stand for one another, and how many of them each side needs.
+type Twins { terminals: List<Size> = [], our_count: Size = 0, their_count: Size = 0 }
+
+// What twins have in common: their kind, far junction and known match.
+type Likeness { kind: Kind, far: Size?, known: Size? }
+
+// `settled` are the terminals that earlier cuts have given to other planned junctions.
+fn twins_at(
+  matching: Matching,
+  junction: Size,
+  ours: Size,
+  theirs: [Size],
+  settled: [Size],
+) -> List<Twins> {
+  var groups = Map<Likeness, Twins>()
+  for attachment in matching.junctions.attachments[junction] {
+    far = matching.junctions.far_junction(attachment)
+    known = matching.survey.inputs.known.devices.get(attachment.device)
+    edit twins = groups.get_or_insert(Likeness { kind: attachment.kind, far, known }, Twins {})
+    if not settled.has(attachment.point) { twins.terminals.push(attachment.point) }
+    home = matching.required_home(attachment) else continue
+    if home == ours { twins.our_count += 1 }
+    if theirs.has(home) { twins.their_count += 1 }
+  }
+
+  groups.values()
+}
+
+// While the junction is whole, nothing says which of two loads is whose. So the terminals that
+// plainly belong to one side are placed first, and each side then takes the twins nearest to them.
+fn sides_of(
+  matching: Matching,
+  draft: Draft,
+  junction: Size,
+  ours: Size,
+  theirs: [Size],
+  settled: [Size],
+) -> Sides {
+  known = matching.survey.known_terminals
+  junction_of = matching.junctions.of_terminal
+  var sides = Sides {
+    ours: known[ours].filter(terminal => junction_of[terminal] == junction),
+    theirs: theirs.flat_map(
+      planned => known[planned].filter(terminal => junction_of[terminal] == junction)
+    ),
+  }
+
+  var shared = List<Twins>()
+  for twins in twins_at(matching, junction, ours, theirs, settled) {
+    match (twins.our_count > 0, twins.their_count > 0) {
+      (true, true) => shared.push(twins)
+      (true, false) => sides.ours.extend(twins.terminals)
+      (false, true) => sides.theirs.extend(twins.terminals)
+      (false, false) => {}
+    }
+  }
+
+  for twins in shared {
+    ranked = ours_first(draft, sides, twins.terminals)
+    sides.ours.extend(ranked.first_items(twins.our_count))
+    sides.theirs.extend(ranked.last_items(twins.their_count))
+  }
+
+  sides
+}
+
+fn ours_first(draft: Draft, sides: Sides, terminals: [Size]) -> List<Size> {
+  is_unanchored = sides.ours.is_empty() and sides.theirs.is_empty()
+  from_ours = draft.distances(if is_unanchored { terminals.first_items(1) } else { sides.ours })
+  from_theirs = draft.distances(sides.theirs)
+
+  // A side that has no terminals yet has no pull.
+  terminals.sorted_by(
+    terminal => (from_ours.get(terminal) else 0) - (from_theirs.get(terminal) else 0)
+  )
+}
