@@ -15,7 +15,7 @@
 
 4. Isolated area: cut off in the switchyard, at MILL
    Only the plan connects it to NORTH.
-   No switch change was found that removes it.
+   To remove it: close S.cb2
 
 Out of service, and not needed by the plan:
   shunt capacitor

@@ -1,5 +1,6 @@
 // Explains a difference by a switch change, once a whole new comparison shows that it works.
 import parallel
+import ./borders { Remedy }
 import ./differences { Comparison, Difference, Subject, compare }
 import ./groups { Link }
 import ./remedies
@@ -14,11 +15,37 @@ pub data Finding { difference: Difference, explanation: Explanation? }
 // `comparison` has to be the one for these positions.
 pub fn explain_all(comparison: Comparison, positions: [Link]) -> List<Finding> {
   subjects = Set.of(comparison.differences.flat_map(difference => difference.subjects()))
-  parallel.map(comparison.differences, difference => {
-    changes = remedies.propose(comparison.matching, positions, difference)
+  proposals = proposals_for(comparison, positions)
+  parallel.filled_by(comparison.differences.size, index => {
+    difference = comparison.differences[index]
+    changes = proposals[index]
     explanation = best_of(comparison.matching.survey, positions, subjects, difference, changes)
     Finding { difference, explanation }
   })
+}
+
+// The changes to try for each difference.
+fn proposals_for(comparison: Comparison, positions: [Link]) -> List<List<Change>> {
+  var proposals = parallel.map(comparison.differences, difference => {
+    remedies.propose(comparison.matching, positions, difference)
+  })
+
+  var likeliest = List<Remedy>()
+  for index, difference in comparison.differences {
+    if proposals[index].first() is some(change) { likeliest.push(Remedy { difference, change }) }
+  }
+
+  for index, difference in comparison.differences {
+    if difference is :isolated(area) {
+      proposals[index] = borders.reconnect(comparison, area, likeliest)
+    }
+
+    if difference is :isolated_in_plan(area) {
+      proposals[index] = borders.cut_off(comparison, area, likeliest)
+    }
+  }
+
+  proposals
 }
 
 pub fn removes(survey: Survey, positions: [Link], change: [Size], difference: Difference) -> Bool {

@@ -101,3 +101,27 @@ test "a bypass that shorts out a planned line is opened" {
   plan = one_bus + "; junction B 230; line R A B; generator G B"
   expect explained(switchyard, plan) == ["open bypass"]
 }
+
+test "an isolated area is reconnected by its planned line, and not by a nearer switch" {
+  switchyard = bus_a
+    + "generator g b; load e b; line m t u; switch s1 z t open; switch s2 u b open;"
+    + "terminal v 230; line spare a v; switch s3 v b open"
+  expect explained(switchyard, two_buses + "; load E B") == ["close s1, s2", "close s1, s2"]
+}
+
+test "an area beyond another isolated area needs both feeders" {
+  switchyard = bus_a
+    + "generator g b; load e b; line m z t; switch s1 t b open;"
+    + "terminal c 230; load f c; line n u c; switch s2 b u open"
+  plan = two_buses + "; load E B; junction C 230; load F C; line N B C"
+  expect explained(switchyard, plan) == ["close s1", "close s2", "close s1", "close s1, s2"]
+}
+
+test "an area that only the plan isolates is explained by all that feeds it" {
+  switchyard = bus_a
+    + "generator g b; load e b; line m z t; switch s1 t b closed;"
+    + "line n a u; switch s2 u b closed"
+  plan = one_bus + "; junction B 230; generator G B; load E B"
+  expect explained(switchyard, plan, "terminal z Z; terminal b B")
+    == ["open s1", "open s2", "open s1, s2"]
+}

@@ -15,7 +15,7 @@ pub fn propose(matching: Matching, positions: [Link], difference: Difference) ->
     :unplanned(device) =>
       matching.survey.actual().devices[device].ends.map(end => switched_out(matching, blank, end))
     :merged(junction, planned) => [parting.parted(matching, blank, junction, planned)]
-    :isolated(_) | :isolated_in_plan(_) => []
+    :isolated(_) | :isolated_in_plan(_) => []  // See borders.stet.
     :absent(_, _) | :unpaired_planned(_) | :unpaired(_) => []
   }
 

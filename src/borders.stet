@@ -1,0 +1,64 @@
+// Proposes how to mend an isolated area, from the remedies for the differences on its border. That
+// restores the plan's own connections, where the nearest open switch might make a new one.
+import graph
+import ./differences { Comparison, Difference }
+import ./islands { Area }
+import ./matching { Matching }
+import ./switching { Change }
+
+pub data Remedy { difference: Difference, change: Change }
+
+// The smallest chain of remedies that leads from an area to the rest, maybe through other islands.
+pub fn reconnect(comparison: Comparison, area: Area, remedies: [Remedy]) -> List<Change> {
+  island_of = comparison.islands.actual
+  var edges = List<(Int, Int)>(), changes = List<Change>()
+  for remedy in remedies {
+    joined = junctions_joined(comparison.matching, remedy.difference)
+    for junction in joined {
+      if island_of[junction] == island_of[joined[0]] { continue }
+      edges.push((island_of[joined[0]], island_of[junction]))
+      changes.push(remedy.change)
+    }
+  }
+
+  network =
+    graph.Network.undirected(island_of.size, edges) else panic("an island goes by a terminal")
+  costs = changes.map(change => u32(change.size))
+  path =
+    network.shortest_path(island_of[area.junctions[0]], island_of[area.rest], costs) else return []
+  [combined(path.edges.map(edge => changes[edge]))]
+}
+
+// The junctions that are in one island once a difference is mended.
+fn junctions_joined(matching: Matching, difference: Difference) -> List<Size> {
+  if difference is :split(_, pieces) { return pieces }
+  :disconnected(connection, _) = difference else return []
+  matching.survey.connections.all[connection].ends.filter_map(end => matching.pairing.main[end])
+}
+
+// All the remedies for what joins an area to junctions that the plan has in other islands.
+pub fn cut_off(comparison: Comparison, area: Area, remedies: [Remedy]) -> List<Change> {
+  island_of = comparison.islands.planned
+  crossing = remedies.filter(remedy => {
+    joined = planned_joined(comparison.matching, remedy.difference)
+    inside_count =
+      joined.count(end => end is some(planned) and island_of[planned] == island_of[area.planned[0]])
+    0 < inside_count < joined.size
+  })
+
+  if crossing.is_empty() { [] } else { [combined(crossing.map(remedy => remedy.change))] }
+}
+
+// The planned junctions that a difference joins. None stands for an unpaired junction.
+fn planned_joined(matching: Matching, difference: Difference) -> List<Size?> {
+  if difference is :merged(_, planned) { return planned.map(each => some(each)) }
+  var devices = List<Size>()
+  if difference is :unplanned(device) { devices.push(device) }
+  if difference is :disconnected(_, displaced) { devices.extend(displaced) }
+  ends = devices.flat_map(device => matching.survey.actual().devices[device].ends)
+  ends.map(end => matching.owners_at(end).first())
+}
+
+fn combined(changes: [Change]) -> Change {
+  Set.of(changes.flat_map(change => change)).keys().sorted()
+}
