@@ -1,4 +1,4 @@
-// gridmatch SWITCHYARD PLAN [MATCHES]
+// gridmatch [options] SWITCHYARD PLAN [MATCHES]
 //
 // Reads the files, and prints the report.
 import cli
@@ -6,7 +6,7 @@ import io
 import system
 import ./differences
 import ./explanations
-import ./grid { Inputs, Known }
+import ./grid { Inputs, Known, Switchyard }
 import ./reading
 import ./report
 import ./survey { Survey }
@@ -17,6 +17,8 @@ data Options {
   switchyard: cli.File,  // the operator's terminals, switches and equipment
   plan: cli.File,        // the planner's junctions and equipment
   matches: cli.File?,    // names in the two that are known to be the same thing
+  open: List<Text>,      // compare as if this switch were open
+  close: List<Text>,     // compare as if this switch were closed
   brief: Bool,           // leave out the table of junctions
 }
 
@@ -34,8 +36,21 @@ fn load<T: Owned>(file: cli.File, parse: fn(Str) -> T fails reading.Mistake) -> 
   }
 }
 
+fn set_switches(edit switchyard: Switchyard, options: Options) {
+  if options.open.first_where(name => options.close.has(name)) is some(name) {
+    fail Failure.bad_input("switch {name} can't be both open and closed")
+  }
+
+  for name in options.open + options.close {
+    edit switch = switchyard.switches.first_where(each => each.name == name)
+      else fail Failure.bad_input("there's no switch called {name}")
+    switch.link.is_closed = options.close.has(name)
+  }
+}
+
 fn load_inputs(options: Options) -> Inputs {
-  switchyard = load(options.switchyard, reading.read_switchyard)
+  var switchyard = load(options.switchyard, reading.read_switchyard)
+  set_switches(edit switchyard, options)
   plan = load(options.plan, reading.read_plan)
   known = match options.matches {
     some(file) => load(file, text => reading.read_known(text, switchyard.model, plan))

@@ -18,6 +18,14 @@ test "the example's report" with scenarios {
   })
 }
 
+test "the example's explanations work, and a switch can be opened too" with scenarios {
+  with_example(() => {
+    mended = "--brief yard plan matches --close N.coupler --close S.cb2"
+    expect run_command(mended).stdout.starts_with("1 difference. ")
+    expect run_command(mended + " --open N.cb1").stdout.contains("To remove it: close N.cb1\n")
+  })
+}
+
 test "descriptions that agree end with 0" with scenarios {
   with_example(() => {
     write_file("empty", "")
@@ -33,6 +41,8 @@ test "input that can't be used ends with 2, and says where" with scenarios {
       ("bad plan", "bad:2: there's no terminal called X"),
       ("yard bad", "bad:2: there's no junction called X"),
       ("yard plan bad", "bad:2: the switchyard has no load called L"),
+      ("yard plan --open X", "there's no switch called X"),
+      ("yard plan --open N.cb1 --close N.cb1", "switch N.cb1 can't be both open and closed"),
       ("yard x", "x: no such file or folder"),
     )
     expect run_command(arguments)
