@@ -1,5 +1,4 @@
 // Lists the ways in which the switchyard differs from the plan.
-import ./groups { Link }
 import ./islands { Area, Islands }
 import ./matching { Matching }
 import ./survey { Survey }
@@ -45,8 +44,8 @@ pub fn Difference.subjects(self) -> List<Subject> {
 
 pub data Comparison { matching: Matching, islands: Islands, differences: List<Difference> }
 
-pub fn compare(survey: Survey, positions: [Link]) -> Comparison {
-  matching = Matching.new(survey, positions)
+pub fn compare(survey: Survey) -> Comparison {
+  matching = Matching.new(survey)
   islands = Islands.new(matching)
   isolated = islands.isolated(matching)
   differences = splits(matching)

@@ -6,8 +6,9 @@ const one_bus: Str = "junction Z 230; junction A 230; line L Z A; load D A"
 const two_buses: Str = one_bus + "; junction B 230; line M Z B; generator G B"
 
 fn differences_of(switchyard: Str, plan: Str, known: Str = "") -> List<Difference> {
-  survey = Survey.new(inputs_of(terminals + switchyard, plan, "terminal z Z;" + known))
-  compare(survey, survey.inputs.switchyard.positions()).differences
+  inputs = inputs_of(terminals + switchyard, plan, "terminal z Z;" + known)
+  survey = Survey.new(inputs, inputs.switchyard.positions())
+  compare(survey).differences
 }
 
 test "a coupler's position makes a split or a merge" {

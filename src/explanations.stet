@@ -2,7 +2,6 @@
 import parallel
 import ./borders { Remedy }
 import ./differences { Comparison, Difference, Subject, compare }
-import ./groups { Link }
 import ./remedies
 import ./survey { Survey }
 import ./switching { Change, applied }
@@ -12,22 +11,21 @@ pub data Explanation { change: Change, side_effects: List<Difference> }
 
 pub data Finding { difference: Difference, explanation: Explanation? }
 
-// `comparison` has to be the one for these positions.
-pub fn explain_all(comparison: Comparison, positions: [Link]) -> List<Finding> {
+pub fn explain_all(comparison: Comparison) -> List<Finding> {
   subjects = Set.of(comparison.differences.flat_map(difference => difference.subjects()))
-  proposals = proposals_for(comparison, positions)
+  proposals = proposals_for(comparison)
   parallel.filled_by(comparison.differences.size, index => {
     difference = comparison.differences[index]
     changes = proposals[index]
-    explanation = best_of(comparison.matching.survey, positions, subjects, difference, changes)
+    explanation = best_of(comparison.matching.survey, subjects, difference, changes)
     Finding { difference, explanation }
   })
 }
 
 // The changes to try for each difference.
-fn proposals_for(comparison: Comparison, positions: [Link]) -> List<List<Change>> {
+fn proposals_for(comparison: Comparison) -> List<List<Change>> {
   var proposals = parallel.map(comparison.differences, difference => {
-    remedies.propose(comparison.matching, positions, difference)
+    remedies.propose(comparison.matching, difference)
   })
 
   var likeliest = List<Remedy>()
@@ -48,25 +46,29 @@ fn proposals_for(comparison: Comparison, positions: [Link]) -> List<List<Change>
   proposals
 }
 
-pub fn removes(survey: Survey, positions: [Link], change: [Size], difference: Difference) -> Bool {
-  not compare(survey, applied(positions, change)).still_has(difference)
+fn changed(survey: Survey, change: [Size]) -> Survey {
+  Survey.new(survey.inputs, applied(survey.positions, change))
+}
+
+pub fn removes(survey: Survey, change: [Size], difference: Difference) -> Bool {
+  not compare(changed(survey, change)).still_has(difference)
 }
 
 // Of the changes that work, this is the first with the fewest side effects. `subjects` are those of
 // the differences that there are already.
 fn best_of(
   survey: Survey,
-  positions: [Link],
   subjects: Set<Subject>,
   difference: Difference,
   changes: [Change],
 ) -> Explanation? {
   // A change that's offered removes the difference.
-  claim if result is some(offered) { removes(survey, positions, offered.change, difference) }
+  claim if result is some(offered) { removes(survey, offered.change, difference) }
 
   var best: Explanation? = none
   for change in changes {
-    after = compare(survey, applied(positions, change))
+    new_survey = changed(survey, change)
+    after = compare(new_survey)
     if after.still_has(difference) { continue }
     side_effects =
       after.differences.filter(other => other.subjects().any(subject => not subjects.has(subject)))

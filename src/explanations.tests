@@ -3,11 +3,11 @@ import ./wording
 
 // Lists each difference's explanation, or "-" for none. One with side effects ends with a "!".
 fn explained(switchyard: Str, plan: Str, known: Str = "terminal z Z") -> List<Text> {
-  survey = Survey.new(inputs_of(terminals + switchyard, plan, known))
-  positions = survey.inputs.switchyard.positions()
-  explain_all(compare(survey, positions), positions).map(finding => {
+  inputs = inputs_of(terminals + switchyard, plan, known)
+  survey = Survey.new(inputs, inputs.switchyard.positions())
+  explain_all(compare(survey)).map(finding => {
     explanation = finding.explanation else return "-"
-    wording.change_text(survey, positions, explanation.change)
+    wording.change_text(survey, explanation.change)
       + if explanation.side_effects.is_empty() { "" } else { "!" }
   })
 }
@@ -65,12 +65,11 @@ test "a change that would cut off an area says so" {
 
 test "a proposal that doesn't work isn't offered" {
   switchyard = terminals + bus_a + bus_b + "switch spare a t open; switch coupler a b open"
-  survey = Survey.new(inputs_of(switchyard, one_bus + "; generator G A", "terminal z Z"))
-  positions = survey.inputs.switchyard.positions()
-  split = compare(survey, positions).differences[0]
-  expect best_of(survey, positions, Set(), split, [[0]]) is none
-  expect best_of(survey, positions, Set(), split, [[0], [1]])
-    == Explanation { change: [1], side_effects: [] }
+  inputs = inputs_of(switchyard, one_bus + "; generator G A", "terminal z Z")
+  survey = Survey.new(inputs, inputs.switchyard.positions())
+  split = compare(survey).differences[0]
+  expect best_of(survey, Set(), split, [[0]]) is none
+  expect best_of(survey, Set(), split, [[0], [1]]) == Explanation { change: [1], side_effects: [] }
 }
 
 test "a merge is explained by every switch across it" {

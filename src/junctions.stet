@@ -22,6 +22,7 @@ pub fn attachments_by(model: Model, group_of: fn(Size) -> Size) -> List<List<Att
 // every terminal.
 pub data Junctions {
   of_terminal: List<Size>,
+  yard_of: List<Size>,  // A yard is all that switches could join, and goes by its first terminal.
   attachments: List<List<Attachment>>,
   has_open_switch: List<Bool>,  // Whether one leads from the junction to another.
 }
@@ -47,8 +48,11 @@ pub fn Junctions.new(model: Model, positions: [Link]) -> Junctions {
   }
 
   attachments = attachments_by(model, terminal => of_terminal[terminal])
-  Junctions { of_terminal, attachments, has_open_switch }
+  yard_of = groups.label(model.points.size, positions.map(link => Link { ..link, is_closed: true }))
+  Junctions { of_terminal, yard_of, attachments, has_open_switch }
 }
+
+pub fn Junctions.is_same_yard(self, a: Size, b: Size) -> Bool { @yard_of[a] == @yard_of[b] }
 
 pub fn Junctions.far_junction(self, attachment: Attachment) -> Size? {
   @of_terminal[try attachment.far]

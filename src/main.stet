@@ -62,11 +62,11 @@ fn load_inputs(options: Options) -> Inputs {
 
 // Returns whether the two descriptions agree.
 fn run(options: Options) -> Bool {
-  survey = Survey.new(load_inputs(options))
-  positions = survey.inputs.switchyard.positions()
-  comparison = differences.compare(survey, positions)
-  findings = explanations.explain_all(comparison, positions)
-  output = report.write(comparison, positions, findings, lists_junctions: not options.brief)
+  inputs = load_inputs(options)
+  survey = Survey.new(inputs, inputs.switchyard.positions())
+  comparison = differences.compare(survey)
+  findings = explanations.explain_all(comparison)
+  output = report.write(comparison, findings, lists_junctions: not options.brief)
   io.with_stdout(printer => printer(output)) catch e {
     fail Failure.write_failed("the output is incomplete: {e.text()}")
   }

@@ -1,7 +1,6 @@
 // Matches the switchyard with the plan, for one setting of the switches: which planned junctions
 // each junction is part of, and which planned connection each device makes.
 import ./connections { Corridor }
-import ./groups { Link }
 import ./junctions { Attachment, Junctions }
 import ./pairing { Pairing }
 import ./survey { Survey }
@@ -11,23 +10,21 @@ pub data Role { connection: Size, is_reversed: Bool, is_required: Bool }
 
 pub type Matching {
   pub survey: read Survey,
-  pub readonly junctions: Junctions,
+  pub junctions: read Junctions,
   pub readonly pairing: Pairing,
   pub readonly owners: List<List<Size>>,  // For each junction, the planned ones it's paired with.
   pub readonly roles: List<Role?>,        // For each device.
   pub readonly unfilled: List<Size>,      // For each connection, how many devices it still lacks.
 }
 
-pub fn Matching.new(survey: Survey, positions: [Link]) -> Matching {
+pub fn Matching.new(survey: Survey) -> Matching {
   // Junctions at different voltages are never paired.
   claim result.has_matching_voltages()
 
-  merged = Junctions.new(survey.actual(), positions)
-  paired = pairing.pair(survey, merged)
   var matching = Matching {
     survey,
-    junctions: merged,
-    pairing: paired,
+    junctions: survey.junctions,
+    pairing: pairing.pair(survey),
     owners: List.filled(survey.actual().points.size, List<Size>()),
     roles: List<Role?>.filled(survey.actual().devices.size, none),
     unfilled: survey.connections.all.map(connection => connection.unnamed_count),
@@ -113,7 +110,7 @@ fn Matching.whereabouts(self, terminal: Size, home: Size) -> Whereabouts {
   }
 
   if @survey.sites.of_terminal[terminal] != @survey.sites.of_planned[home] { return :other_site }
-  if @pairing.main[home] is not some(main) or not @survey.is_same_yard(main, terminal) {
+  if @pairing.main[home] is not some(main) or not @junctions.is_same_yard(main, terminal) {
     return :other_yard
   }
 
@@ -218,7 +215,7 @@ fn Matching.vote(self, attachment: Attachment) -> Size? {
   is_near = if role.is_required {
     is_same_site
   } else {
-    @survey.is_same_yard(main, attachment.point)
+    @junctions.is_same_yard(main, attachment.point)
   }
 
   if is_near { home } else { none }

@@ -3,8 +3,9 @@ import ./samples { inputs_of }
 // Lists the junctions' owners and the devices' roles, as in "a=A l=L m=L? n=L! o=". There m is a
 // further circuit, n is out of place, and o has no role.
 fn matching_of(switchyard: Str, plan: Str, known: Str = "terminal z Z") -> Text {
-  survey = Survey.new(inputs_of(switchyard, plan, known))
-  matching = Matching.new(survey, survey.inputs.switchyard.positions())
+  inputs = inputs_of(switchyard, plan, known)
+  survey = Survey.new(inputs, inputs.switchyard.positions())
+  matching = Matching.new(survey)
   var texts = List<Text>()
   for junction, owners in matching.owners {
     for planned in owners {

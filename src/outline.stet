@@ -1,12 +1,10 @@
 // Both descriptions as one graph, and how alike two of its nodes look.
-//
-// A yard is all the terminals that switches could join, whatever their positions. The graph has a
-// node for each yard and each planned junction, so an open switch doesn't change how a node looks.
 import ./grid { Device, Inputs, Kilovolts, Kind }
-import ./groups { Link }
+import ./junctions { Junctions }
 
+// A junction of either description.
 pub data Node {
-  is_planned: Bool,
+  yard: Size?,  // This is none for a planned junction.
   voltage: Kilovolts,
   equipment: List<Kind> = [],
   branches: List<(Kind, Size)> = [],  // Each has the node at its far end.
@@ -14,20 +12,25 @@ pub data Node {
 }
 
 // The planned junctions come first among the nodes, and keep their numbers.
-pub data Outline { nodes: List<Node>, yard_of: List<Size> }
+pub data Outline {
+  nodes: List<Node>,
+  node_of: List<Size?>,     // For each junction of the switchyard.
+  yards: List<List<Size>>,  // The nodes in each yard.
+}
 
-pub fn Outline.new(inputs: Inputs) -> Outline {
-  var nodes = inputs.plan.points.map(point => Node { is_planned: true, voltage: point.voltage })
+pub fn Outline.new(inputs: Inputs, junctions: Junctions) -> Outline {
+  var nodes = inputs.plan.points.map(point => Node { yard: none, voltage: point.voltage })
   terminals = inputs.switchyard.model.points
-  all_closed = inputs.switchyard.positions().map(link => Link { ..link, is_closed: true })
-  var yards = Map<Size, Size>(), yard_of = List<Size>()
-  for terminal, first in groups.label(terminals.size, all_closed) {
-    yard = yards.get_or_insert(first, nodes.size)
-    if yard == nodes.size {
-      nodes.push(Node { is_planned: false, voltage: terminals[terminal].voltage })
-    }
-
-    yard_of.push(yard)
+  var node_of = List<Size?>.filled(terminals.size, none), yards = List<List<Size>>()
+  var yard_numbers = List<Size?>.filled(terminals.size, none)
+  for junction in junctions_in_use(inputs, junctions) {
+    edit number = yard_numbers[junctions.yard_of[junction]]
+    yard = number else yards.size
+    if yard == yards.size { yards.push([]) }
+    number = yard
+    yards[yard].push(nodes.size)
+    node_of[junction] = nodes.size
+    nodes.push(Node { yard, voltage: terminals[junction].voltage })
   }
 
   named = Set.of(inputs.known.devices.values())
@@ -39,12 +42,28 @@ pub fn Outline.new(inputs: Inputs) -> Outline {
     attach(
       edit nodes,
       device.kind,
-      device.ends.map(end => yard_of[end]),
+      device.ends.map(end => node_of[junctions.of_terminal[end]] else panic("it's in use")),
       inputs.known.devices.get(number),
     )
   }
 
-  Outline { nodes, yard_of }
+  Outline { nodes, node_of, yards }
+}
+
+// Idle busbars and the gaps between open switches are left out, unless a yard has nothing else.
+fn junctions_in_use(inputs: Inputs, junctions: Junctions) -> List<Size> {
+  var is_used = junctions.attachments.map(attached => not attached.is_empty())
+  for terminal, _ in inputs.known.terminals { is_used[junctions.of_terminal[terminal]] = true }
+  var is_bare = List.filled(is_used.size, true), found = List<Size>()
+  for junction, yard in junctions.yard_of {
+    if is_used[junction] { is_bare[yard] = false }
+  }
+
+  for junction, yard in junctions.yard_of {
+    if is_used[junction] or (junction == yard and is_bare[yard]) { found.push(junction) }
+  }
+
+  found
 }
 
 fn attach(edit nodes: [Node], kind: Kind, ends: [Size], known: Size?) {
@@ -62,20 +81,20 @@ fn attach(edit nodes: [Node], kind: Kind, ends: [Size], known: Size?) {
 pub type Feature =
   | equipment(Kind)
   | known(Size)
-  | branch_to_site(Kind, Size)
+  | branch_to_cluster(Kind, Size)
   | branch_to_unplaced(Kind, Kilovolts)
 
 // What's attached to a node, and how many times.
 pub type Profile = Map<Feature, Int>
 
-// `site_of` has the site of each node that has been placed so far.
-pub fn Outline.profile(self, node: Size, site_of: [Size?]) -> Profile {
+// `cluster_of` has the cluster of each node that has been placed so far.
+pub fn Outline.profile(self, node: Size, cluster_of: [Size?]) -> Profile {
   var profile = Profile(), seen = Set<(Kind, Size)>()
   for kind in @nodes[node].equipment { profile.increment(:equipment(kind)) }
   for planned in @nodes[node].known { profile.increment(:known(planned)) }
   for (kind, far) in @nodes[node].branches {
-    if site_of[far] is some(site) {
-      profile.increment(:branch_to_site(kind, site))
+    if cluster_of[far] is some(cluster) {
+      profile.increment(:branch_to_cluster(kind, cluster))
     } else if seen.add((kind, far)) {
       profile.increment(:branch_to_unplaced(kind, @nodes[far].voltage))
     }
@@ -88,7 +107,7 @@ pub fn Outline.profile(self, node: Size, site_of: [Size?]) -> Profile {
 fn Feature.weight(self) -> Int {
   match self {
     :equipment(_) | :branch_to_unplaced(_, _) => 1
-    :branch_to_site(_, _) => 3
+    :branch_to_cluster(_, _) => 3
     :known(_) => 8
   }
 }
@@ -97,7 +116,7 @@ fn Feature.weight(self) -> Int {
 fn Feature.counted(self, count: Int) -> Int {
   match self {
     :equipment(_) | :branch_to_unplaced(_, _) => count
-    :branch_to_site(_, _) | :known(_) => min(count, 1)
+    :branch_to_cluster(_, _) | :known(_) => min(count, 1)
   }
 }
 

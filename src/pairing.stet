@@ -11,8 +11,8 @@ pub data Pairing { main: List<Size?>, is_guess: List<Bool> }
 // which would take cubic time.
 const crowded_site_size = 32
 
-pub fn pair(survey: Survey, junctions: Junctions) -> Pairing {
-  var work = Work.new(survey, junctions)
+pub fn pair(survey: Survey) -> Pairing {
+  var work = Work.new(survey)
   contested = work.pair_uncontested()
   for planned in contested {
     if work.is_known(planned) {
@@ -54,6 +54,7 @@ type Offer { features: Features, far_junctions: Set<(Kind, Size)>, is_taken: Boo
 type Fit {
   shared: Int,
   known_devices: Int,
+  is_same_cluster: Bool,
   is_free: Bool,
   agreeing_neighbors: Int,  // Branches that lead to junctions that are already paired.
   tidiness: Int,            // Zero, less one for each feature that the plan doesn't have here.
@@ -76,7 +77,9 @@ type Work {
   ties: List<Choice> = [],
 }
 
-fn Work.new(survey: Survey, junctions: Junctions) -> Work {
+fn Work.new(survey: Survey) -> Work {
+  junctions = survey.junctions
+
   // A junction with nothing attached is only a candidate in a site that has no others.
   var in_site = List.filled(survey.sites.count, List<Size>())
   for terminal, site in survey.sites.of_terminal {
@@ -186,7 +189,16 @@ fn Work.fit(self, planned: Size, junction: Size) -> Fit? {
       and offer.far_junctions.has((attachment.kind, far_junction))
   })
 
-  Fit { shared, known_devices, is_free: not offer.is_taken, agreeing_neighbors, tidiness }
+  cluster = @survey.sites.cluster_of_planned[planned]
+  is_same_cluster = cluster is not none and cluster == @survey.sites.cluster_of_junction[junction]
+  Fit {
+    shared,
+    known_devices,
+    is_same_cluster,
+    is_free: not offer.is_taken,
+    agreeing_neighbors,
+    tidiness,
+  }
 }
 
 fn Work.choice_for(self, planned: Size) -> Choice? {
@@ -238,7 +250,7 @@ fn Work.accept(edit self, choice: Choice) {
 fn Work.mark_guesses(edit self) {
   for tie in @ties {
     junction = tie.junctions[0]
-    spans_yards = tie.junctions.any(other => not @survey.is_same_yard(junction, other))
+    spans_yards = tie.junctions.any(other => not @junctions.is_same_yard(junction, other))
     has_loser = tie.rivals.any(rival => @pairing.main[rival] != junction)
     if has_loser or (spans_yards and not @is_known(tie.planned)) {
       for planned in [tie.planned] + tie.rivals { @pairing.is_guess[planned] = true }

@@ -2,8 +2,9 @@ import ./samples { inputs_of }
 
 // Lists each planned junction with its main junction, as in "A=a B=b? C=", where b is a guess.
 fn pairs_of(switchyard: Str, plan: Str, known: Str = "") -> Text {
-  survey = Survey.new(inputs_of(switchyard, plan, known))
-  pairing = pair(survey, Junctions.new(survey.actual(), survey.inputs.switchyard.positions()))
+  inputs = inputs_of(switchyard, plan, known)
+  survey = Survey.new(inputs, inputs.switchyard.positions())
+  pairing = pair(survey)
   var texts = List<Text>()
   for planned, point in survey.plan().points {
     name = if pairing.main[planned] is some(main) { survey.actual().points[main].name } else { "" }

@@ -1,14 +1,13 @@
 // Proposes switch changes that might remove a difference. Nothing here has to be right, since each
 // proposal is tried before it's offered.
 import ./differences { Difference }
-import ./groups { Link }
 import ./matching { Candidacy, Matching }
 import ./parting
 import ./switching { Change, Draft }
 
 // The likeliest comes first.
-pub fn propose(matching: Matching, positions: [Link], difference: Difference) -> List<Change> {
-  blank = Draft.new(positions, matching.survey.sites.yard_of)
+pub fn propose(matching: Matching, difference: Difference) -> List<Change> {
+  blank = Draft.new(matching.survey.positions, matching.junctions.yard_of)
   drafts: List<Draft?> = match difference {
     :split(planned, pieces) => [rejoined(matching, blank, planned, pieces)]
     :disconnected(connection, devices) => [reconnected(matching, blank, connection, devices)]
@@ -31,7 +30,7 @@ fn strangers(matching: Matching, planned: Size, start: Size) -> Strangers {
   survey = matching.survey
   var found = Strangers {}
   for junction, owners in matching.owners {
-    if not survey.is_same_yard(junction, start) or owners.has(planned) { continue }
+    if not matching.junctions.is_same_yard(junction, start) or owners.has(planned) { continue }
     for attachment in matching.junctions.attachments[junction] {
       if attachment.point == start or matching.required_home(attachment) == planned { continue }
       if owners.is_empty() {

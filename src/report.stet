@@ -3,20 +3,12 @@ import unicode
 import ./differences { Comparison }
 import ./explanations { Finding }
 import ./grid { voltage_text }
-import ./groups { Link }
 import ./matching { Matching }
 import ./wording { point_name }
 
-pub fn write(
-  comparison: Comparison,
-  positions: [Link],
-  findings: [Finding],
-  lists_junctions: Bool,
-) -> Text {
+pub fn write(comparison: Comparison, findings: [Finding], lists_junctions: Bool) -> Text {
   var sections: List<Text> = [summary(comparison)]
-  for index, finding in findings {
-    sections.push(entry(comparison.matching, positions, index, finding))
-  }
+  for index, finding in findings { sections.push(entry(comparison.matching, index, finding)) }
 
   sections += notes(comparison)
   if lists_junctions { sections.push(junction_table(comparison.matching)) }
@@ -31,11 +23,11 @@ fn summary(comparison: Comparison) -> Text {
   "{verdict}. Planned junctions paired: {paired_count.with_commas()} of {main.size.with_commas()}.\n"
 }
 
-fn entry(matching: Matching, positions: [Link], index: Size, finding: Finding) -> Text {
+fn entry(matching: Matching, index: Size, finding: Finding) -> Text {
   survey = matching.survey
   var lines = wording.details(matching, finding.difference)
   if finding.explanation is some(explanation) {
-    lines.push("To remove it: {wording.change_text(survey, positions, explanation.change)}")
+    lines.push("To remove it: {wording.change_text(survey, explanation.change)}")
     for other in explanation.side_effects {
       lines.push("That would add: {wording.headline(survey, other)}")
     }

@@ -2,15 +2,10 @@ import ./samples { inputs_of }
 import ./survey { Survey }
 
 fn report_of(switchyard: Str, plan: Str, known: Str = "") -> Text {
-  survey = Survey.new(inputs_of(switchyard, plan, known))
-  positions = survey.inputs.switchyard.positions()
-  comparison = differences.compare(survey, positions)
-  write(
-    comparison,
-    positions,
-    explanations.explain_all(comparison, positions),
-    lists_junctions: false,
-  )
+  inputs = inputs_of(switchyard, plan, known)
+  survey = Survey.new(inputs, inputs.switchyard.positions())
+  comparison = differences.compare(survey)
+  write(comparison, explanations.explain_all(comparison), lists_junctions: false)
 }
 
 test "extra equipment and unpaired junctions" {

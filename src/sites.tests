@@ -3,13 +3,14 @@ import ./samples { inputs_of }
 // Lists each site's terminals and planned junctions, as in "a b=A, c=".
 fn sites_of(switchyard: Str, plan: Str, known: Str = "") -> Text {
   inputs = inputs_of(switchyard, plan, known)
-  sites = locate(inputs)
+  sites = locate(inputs, Junctions.new(inputs.switchyard.model, inputs.switchyard.positions()))
   var texts = List.filled(sites.count, (List<Text>(), List<Text>()))
   for number, point in inputs.switchyard.model.points {
     texts[sites.of_terminal[number]].0.push(point.name)
   }
 
   for number, point in inputs.plan.points { texts[sites.of_planned[number]].1.push(point.name) }
+  texts.retain(((actual, planned)) => actual.size + planned.size > 0)
   texts.map(((actual, planned)) => actual.join(" ") + "=" + planned.join(" ")).sorted().join(", ")
 }
 

@@ -1,11 +1,15 @@
-// All that can be worked out before the switches' positions are looked at.
+// What's known of the two descriptions, for one setting of the switches, before junctions are
+// paired.
 import ./connections { Connections }
 import ./grid { Inputs, Model }
-import ./junctions { Attachment }
+import ./groups { Link }
+import ./junctions { Attachment, Junctions }
 import ./sites { Sites }
 
 pub data Survey {
-  inputs: Inputs,
+  inputs: read Inputs,
+  positions: List<Link>,
+  junctions: Junctions,
   sites: Sites,
   connections: Connections,
   planned_in_site: List<List<Size>>,
@@ -18,8 +22,9 @@ pub data Survey {
   named: Set<Size>,
 }
 
-pub fn Survey.new(take inputs: Inputs) -> Survey {
-  located = sites.locate(inputs)
+pub fn Survey.new(inputs: Inputs, take positions: List<Link>) -> Survey {
+  merged = Junctions.new(inputs.switchyard.model, positions)
+  located = sites.locate(inputs, merged)
   var planned_in_site = List.filled(located.count, List<Size>())
   for planned, site in located.of_planned { planned_in_site[site].push(planned) }
 
@@ -31,6 +36,8 @@ pub fn Survey.new(take inputs: Inputs) -> Survey {
   grouped = Connections.new(inputs, located, named)
   Survey {
     inputs,
+    positions,
+    junctions: merged,
     sites: located,
     connections: grouped,
     planned_in_site,
@@ -43,7 +50,3 @@ pub fn Survey.new(take inputs: Inputs) -> Survey {
 pub fn Survey.actual(self) -> read Model { @inputs.switchyard.model }
 
 pub fn Survey.plan(self) -> read Model { @inputs.plan }
-
-pub fn Survey.is_same_yard(self, a: Size, b: Size) -> Bool {
-  @sites.yard_of[a] == @sites.yard_of[b]
-}

@@ -2,7 +2,6 @@
 import shlex
 import ./differences { Difference }
 import ./grid { Model, voltage_text }
-import ./groups { Link }
 import ./junctions { Attachment }
 import ./matching { Matching }
 import ./survey { Survey }
@@ -152,10 +151,10 @@ fn unplanned_details(matching: Matching, number: Size) -> List<Text> {
 }
 
 // Such as "open S1, and close S2, S3".
-pub fn change_text(survey: Survey, positions: [Link], change: [Size]) -> Text {
+pub fn change_text(survey: Survey, change: [Size]) -> Text {
   var parts = List<Text>()
   for (verb, is_closed_now) in [("open", true), ("close", false)] {
-    switches = change.filter(switch => positions[switch].is_closed == is_closed_now)
+    switches = change.filter(switch => survey.positions[switch].is_closed == is_closed_now)
     names = switches.map(switch => name_text(survey.inputs.switchyard.switches[switch].name))
     if not names.is_empty() { parts.push("{verb} {names.join(", ")}") }
   }

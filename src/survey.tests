@@ -1,0 +1,230 @@
+// The rules in NOTES.md, tried on small grids that are wired at random. Each check works from the
+// drawn lists, and not from the program's own idea of them.
+import random { Rng }
+import ./differences { Comparison, compare }
+import ./explanations { explain_all }
+import ./grid { Inputs, Kind }
+import ./samples { inputs_of }
+import ./wording
+
+const terminal_count = 9
+
+type Wire { kind: Kind, ends: List<Int> }
+type Tie { from: Int, to: Int, is_closed: Bool }
+
+type World {
+  ties: List<Tie>,
+  wires: List<Wire>,
+  planned_wires: List<Wire>,
+  planned: List<Int>,  // Each planned junction has the number and the voltage of some terminal.
+  known_terminals: Map<Int, Int>,
+  known_wires: Map<Int, Int>,
+}
+
+fn voltage_of(terminal: Int) -> Int {
+  if terminal < 7 { 230 } else { 115 }
+}
+
+fn peer_of(edit rng: Rng, terminal: Int) -> Int {
+  if terminal < 7 { (terminal + 1 + rng.below(6)) % 7 } else { 15 - terminal }
+}
+
+fn random_wire(edit rng: Rng) -> Wire {
+  from = rng.below(terminal_count)
+  match rng.below(7) {
+    0 | 1 => Wire { kind: :load, ends: [from] }
+    2 => Wire { kind: :generator, ends: [from] }
+    3 => Wire { kind: :transformer, ends: [rng.below(7), 7 + rng.below(2)] }
+    else => Wire { kind: :line, ends: [from, peer_of(edit rng, from)] }
+  }
+}
+
+// Each terminal's junction, by spreading the lower number across closed switches.
+fn merged(ties: [Tie]) -> List<Int> {
+  var lowest = List.filled_by(terminal_count, terminal => Int(terminal))
+  for _ in 0..terminal_count {
+    for tie in ties.filter(each => each.is_closed) {
+      lower = min(lowest[tie.from], lowest[tie.to])
+      lowest[tie.from] = lower
+      lowest[tie.to] = lower
+    }
+  }
+
+  lowest
+}
+
+// The plan is a true picture of the switchyard, until some switches move and some devices change.
+fn random_world(seed: Int, upsets: Int) -> World {
+  var rng = random.new(seed)
+  var ties = List.filled_by(rng.below(9), _ => {
+    from = rng.below(terminal_count)
+    Tie { from, to: peer_of(edit rng, from), is_closed: rng.below(3) > 0 }
+  })
+
+  junction_of = merged(ties)
+  var wires = List.filled_by(rng.below(11), _ => random_wire(edit rng))
+  wires.retain(wire => wire.ends is not [a, b] or junction_of[a] != junction_of[b])
+  planned_wires = wires.map(wire => Wire { ..wire, ends: wire.ends.map(end => junction_of[end]) })
+  planned = Set.of(planned_wires.flat_map(wire => wire.ends)).keys()
+
+  var known_terminals = Map<Int, Int>(), known_wires = Map<Int, Int>()
+  for _ in 0..rng.below(4) {
+    terminal = rng.below(terminal_count)
+    if planned.has(junction_of[terminal]) { known_terminals[terminal] = junction_of[terminal] }
+  }
+
+  for _ in 0..upsets {
+    match rng.below(8) {
+      0 => wires.push(random_wire(edit rng))
+      1 => _ = wires.pop()
+      2 if planned.size > 0 => {
+        (terminal, junction) = (rng.below(terminal_count), planned[rng.below(planned.size)])
+        if voltage_of(terminal) == voltage_of(junction) { known_terminals[terminal] = junction }
+      }
+      else => if ties.size > 0 {
+        edit tie = ties[rng.below(ties.size)]
+        tie.is_closed = not tie.is_closed
+      }
+    }
+  }
+
+  for number, wire in wires {
+    if planned_wires.is_empty() or rng.below(6) > 0 { continue }
+    other = if upsets == 0 { number } else { rng.below(planned_wires.size) }
+    if wire.kind == planned_wires[other].kind
+        and voltage_of(wire.ends[0]) == voltage_of(planned_wires[other].ends[0]) {
+      known_wires[number] = other
+    }
+  }
+
+  World { ties, wires, planned_wires, planned, known_terminals, known_wires }
+}
+
+fn wires_text(wires: [Wire], prefix: Str) -> Text {
+  var text = ""
+  for number, wire in wires {
+    text.add("{wire.kind.name} w{number} {wire.ends.map(end => "{prefix}{end}").join(" ")};")
+  }
+
+  text
+}
+
+fn World.inputs(self) -> Inputs {
+  var switchyard = wires_text(@wires, "t"), plan = wires_text(@planned_wires, "P"), known = ""
+  for terminal in 0..terminal_count {
+    switchyard.add("terminal t{terminal} {voltage_of(terminal)};")
+  }
+
+  for number, tie in @ties {
+    switchyard.add(
+      "switch s{number} t{tie.from} t{tie.to} {if tie.is_closed { "closed" } else { "open" }};"
+    )
+  }
+
+  for junction in @planned { plan.add("junction P{junction} {voltage_of(junction)};") }
+  for terminal, junction in @known_terminals { known.add("terminal t{terminal} P{junction};") }
+  for wire, planned in @known_wires { known.add("{@wires[wire].kind.name} w{wire} w{planned};") }
+  inputs_of(switchyard, plan, known)
+}
+
+fn surveyed(inputs: Inputs) -> Survey { Survey.new(inputs, inputs.switchyard.positions()) }
+
+fn World.owners(self, comparison: Comparison, terminal: Int) -> List<Int> {
+  comparison.matching.owners_at(terminal).map(owner => @planned[owner])
+}
+
+fn World.is_wired_as(self, comparison: Comparison, wire: Wire, planned: Wire) -> Bool {
+  wire.kind == planned.kind
+    and wire.ends.flat_map(end => @owners(comparison, end)).sorted() == planned.ends.sorted()
+}
+
+// Each test tries this many grids in each of its runs.
+const grids_per_run = 10
+
+test "junctions follow the switches, and pairs follow voltages and known matches" (seed: u32) {
+  for run in 0..grids_per_run {
+    world = random_world(Int(seed) * grids_per_run + run, run % 5)
+    inputs = world.inputs()
+    survey = surveyed(inputs)
+    comparison = compare(survey)
+    for terminal, junction in merged(world.ties) {
+      expect comparison.matching.junctions.of_terminal[terminal] == junction
+      expect world.owners(comparison, terminal)
+        .all(owner => voltage_of(owner) == voltage_of(terminal))
+    }
+
+    for terminal, junction in world.known_terminals {
+      expect world.owners(comparison, terminal).has(junction)
+    }
+
+    for wire, planned in world.known_wires {
+      expect comparison.matching.roles[wire]?.connection == survey.connections.of_planned[planned]
+    }
+  }
+}
+
+test "with no differences, every planned device is really there" (seed: u32) {
+  for run in 0..grids_per_run {
+    world = random_world(Int(seed) * grids_per_run + run, run % 3)
+    inputs = world.inputs()
+    survey = surveyed(inputs)
+    comparison = compare(survey)
+    if not comparison.differences.is_empty() { continue }
+    for planned in world.planned_wires {
+      twins = world.planned_wires.count(
+        other => other.kind == planned.kind and other.ends.sorted() == planned.ends.sorted()
+      )
+      expect world.wires.count(wire => world.is_wired_as(comparison, wire, planned)) >= twins
+    }
+
+    for wire, planned in world.known_wires {
+      expect world.is_wired_as(comparison, world.wires[wire], world.planned_wires[planned])
+    }
+
+    junction_of = merged(world.ties)
+    for junction in world.planned {
+      pieces = junction_of.filter(each => world.owners(comparison, each).has(junction))
+      expect Set.of(pieces).size == 1
+    }
+  }
+}
+
+// This starts again from the files, as a user would.
+test "a change that's offered removes its difference, and adds only what it says" (seed: u32) {
+  for run in 0..grids_per_run {
+    world = random_world(Int(seed) * grids_per_run + run, 1 + run % 4)
+    inputs = world.inputs()
+    survey = surveyed(inputs)
+    comparison = compare(survey)
+    before = comparison.differences.flat_map(difference => difference.subjects())
+    for finding in explain_all(comparison) {
+      _ = wording.details(comparison.matching, finding.difference)
+      explanation = finding.explanation else continue
+      var changed = copy world
+      for switch in explanation.change {
+        changed.ties[switch].is_closed = not world.ties[switch].is_closed
+      }
+
+      new_inputs = changed.inputs()
+      new_survey = surveyed(new_inputs)
+      for other in compare(new_survey).differences {
+        expect wording.headline(new_survey, other) != wording.headline(survey, finding.difference)
+        expect explanation.side_effects.has(other)
+          or other.subjects().all(subject => before.has(subject))
+      }
+
+      junction_of = merged(changed.ties)
+      if finding.difference is :split(_, pieces) {
+        expect pieces.all(piece => junction_of[piece] == junction_of[pieces[0]])
+      }
+    }
+  }
+}
+
+test "a true plan has no differences" (seed: u32) {
+  for run in 0..grids_per_run {
+    inputs = random_world(Int(seed) * grids_per_run + run, 0).inputs()
+    survey = surveyed(inputs)
+    expect compare(survey).differences == []
+  }
+}
