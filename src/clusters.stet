@@ -92,9 +92,13 @@ fn Search.joining(self, node: Size, cluster: Size) -> outline.Likeness? {
   outline.Likeness { score: covered.weight - covered.lacking - 1, is_exact: false }
 }
 
-// The other junctions that switches could join to this one.
+const large_yard_size = 64
+
+// The junctions that switches could join to this one. In a very large yard, that says little about
+// where a junction belongs, and trying them all would take cubic time.
 fn Search.yard_mates(self, node: Size) -> [Size] {
-  if @outline.nodes[node].yard is some(yard) { @outline.yards[yard] } else { [] }
+  yard = @outline.nodes[node].yard else return []
+  if @outline.yards[yard].size <= large_yard_size { @outline.yards[yard] } else { [] }
 }
 
 fn Search.choices(self, node: Size) -> Choices? {
@@ -179,22 +183,25 @@ fn Search.place(edit self, move: Move) -> List<Size> {
     if branches.size <= busy_branch_count { affected.extend(branches.map(((_, far)) => far)) }
   }
 
-  for node in move.nodes { affected.extend(@yard_mates(node)) }
+  for member in @members[cluster] { affected.extend(@yard_mates(member)) }
   affected.keys()
 }
 
 // Places every node that evidence leads to from these, the surest first.
 fn Search.spread(edit self, take starts: List<Size>) {
   var changed = starts, waiting = Heap<((Int, Int), Size)>()
+  var at_front = Set<Size>()  // These wait with an exact match, so ranking them again gains little.
   loop {
     for node in changed {
-      if @cluster_of[node] is none and @propose(node) is some(proposal) {
-        waiting.push((proposal.rank(), node), (a, b) => a > b)
-      }
+      if @cluster_of[node] is not none or at_front.has(node) { continue }
+      proposal = @propose(node) else continue
+      waiting.push((proposal.rank(), node), (a, b) => a > b)
+      if proposal.certainty is :exact { at_front.add(node) }
     }
 
     changed.clear()
     (rank, node) = waiting.pop((a, b) => a > b) else return
+    _ = at_front.swap_remove(node)
     if @cluster_of[node] is not none { continue }
     proposal = @propose(node) else continue
 

@@ -124,3 +124,19 @@ test "an area that only the plan isolates is explained by all that feeds it" {
   expect explained(switchyard, plan, "terminal z Z; terminal b B")
     == ["open s1", "open s2", "open s1, s2"]
 }
+
+test "each of two like units that are out has its own explanation" {
+  units =
+    "line l z a; generator g t; switch s1 a t open; line m z b; generator h u; switch s2 b u open"
+  plan = "junction Z 230; junction A 230; junction B 230; line L Z A; line M Z B; generator G A; generator H B"
+  loads = "; load d a; load e b"
+  expect explained(units + loads, plan + "; load D A; load E B") == ["close s1", "close s2"]
+}
+
+test "a bay that's on both buses doesn't hide which side the others are on" {
+  switchyard =
+    "line l z b; line m z a; load d a; load e t; switch to_a a t closed; switch to_b b t closed"
+  plan =
+    "junction Z 230; junction A 230; junction B 230; line L Z A; line M Z B; load D A; load E A"
+  expect explained(switchyard, plan) == ["open to_b"]
+}

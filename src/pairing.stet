@@ -39,6 +39,7 @@ pub fn pair(survey: Survey) -> Pairing {
   }
 
   work.mark_guesses()
+  work.order_twins(contested)
   take work.pairing
 }
 
@@ -54,6 +55,7 @@ type Offer { features: Features, far_junctions: Set<(Kind, Size)>, is_taken: Boo
 type Fit {
   shared: Int,
   known_devices: Int,
+  within_reach: Int,  // The planned features that are somewhere in its yard.
   is_same_cluster: Bool,
   is_free: Bool,
   agreeing_neighbors: Int,  // Branches that lead to junctions that are already paired.
@@ -74,6 +76,7 @@ type Work {
   pairing: Pairing,
   wants: Map<Size, Features> = Map(),
   offers: Map<Size, Offer> = Map(),
+  yard_features: Map<Size, Features> = Map(),
   ties: List<Choice> = [],
 }
 
@@ -124,7 +127,7 @@ fn Work.pair_uncontested(edit self) -> List<Size> {
       contested.push(planned)
       @wants[planned] = @features_wanted(planned)
       for junction in candidates {
-        if not @offers.has(junction) { @offers[junction] = @offer_of(junction) }
+        if not @offers.has(junction) { @add_offer(junction) }
       }
     }
   }
@@ -150,7 +153,7 @@ fn Work.features_wanted(self, planned: Size) -> Features {
   features
 }
 
-fn Work.offer_of(self, junction: Size) -> Offer {
+fn Work.add_offer(edit self, junction: Size) {
   var offer = Offer { features: Features(), far_junctions: Set() }
   for attachment in @junctions.attachments[junction] {
     known = @survey.inputs.known.devices.get(attachment.device)
@@ -160,7 +163,9 @@ fn Work.offer_of(self, junction: Size) -> Offer {
     }
   }
 
-  offer
+  edit in_yard = @yard_features.get_or_insert(@junctions.yard_of[junction], Features())
+  for feature, count in offer.features { in_yard.get_or_insert(feature, 0) += count }
+  @offers[junction] = offer
 }
 
 // This is none if there's no reason at all to pair the two.
@@ -189,11 +194,15 @@ fn Work.fit(self, planned: Size, junction: Size) -> Fit? {
       and offer.far_junctions.has((attachment.kind, far_junction))
   })
 
+  in_yard = @yard_features[@junctions.yard_of[junction]]
+  var within_reach = 0
+  for feature, count in wanted { within_reach += min(count, in_yard.get(feature) else 0) }
   cluster = @survey.sites.cluster_of_planned[planned]
   is_same_cluster = cluster is not none and cluster == @survey.sites.cluster_of_junction[junction]
   Fit {
     shared,
     known_devices,
+    within_reach,
     is_same_cluster,
     is_free: not offer.is_taken,
     agreeing_neighbors,
@@ -254,6 +263,27 @@ fn Work.mark_guesses(edit self) {
     has_loser = tie.rivals.any(rival => @pairing.main[rival] != junction)
     if has_loser or (spans_yards and not @is_known(tie.planned)) {
       for planned in [tie.planned] + tie.rivals { @pairing.is_guess[planned] = true }
+    }
+  }
+}
+
+// Planned junctions with the same attachments, such as the units of a power station, can trade
+// places freely. Pairing them in the order of their yards keeps each one's name on the same unit as
+// switches move, so that mending one unit doesn't hand its name to another that's still out.
+fn Work.order_twins(edit self, contested: [Size]) {
+  var by_look = Map<(Size, List<(Int, Int)>), List<Size>>()
+  for planned in contested {
+    attached = @survey.planned_attachments[planned]
+    is_named = @is_known(planned) or attached.any(end => @survey.named.has(end.device))
+    if is_named or @pairing.main[planned] is none { continue }
+    look = attached.map(end => (Int(end.kind), end.far.map(far => Int(far)) else -1)).sorted()
+    by_look.get_or_insert((@survey.sites.of_planned[planned], look), []).push(planned)
+  }
+
+  for _, twins in by_look {
+    mains = twins.filter_map(planned => @pairing.main[planned])
+    for index, main in mains.sorted_by(junction => (@junctions.yard_of[junction], junction)) {
+      @pairing.main[twins[index]] = main
     }
   }
 }

@@ -56,3 +56,8 @@ test "the main junction is the larger piece, unless a known terminal is in anoth
   expect pairs_of(switchyard, plan) == "A=b"
   expect pairs_of(switchyard, plan, "terminal a A") == "A=a"
 }
+
+test "twins are told apart by what could be switched in" {
+  switchyard = two_buses + "; terminal t 230; switch s a t open; generator g t"
+  expect pairs_of(switchyard, two_planned + "; generator G B", "terminal z Z") == "Z=z A=b B=a"
+}

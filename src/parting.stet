@@ -21,7 +21,7 @@ type Sides { ours: List<Size>, theirs: List<Size> }
 // Attachments that could stand for one another, and how many of them each side needs.
 type Twins { terminals: List<Size> = [], our_count: Size = 0, their_count: Size = 0 }
 
-// What twins have in common: their kind, far junction and known match.
+// What twins have in common: their kind, the cluster at their far end, and their known match.
 type Likeness { kind: Kind, far: Size?, known: Size? }
 
 // `settled` are the terminals that earlier cuts have given to other planned junctions.
@@ -34,7 +34,13 @@ fn twins_at(
 ) -> List<Twins> {
   var groups = Map<Likeness, Twins>()
   for attachment in matching.junctions.attachments[junction] {
-    far = matching.junctions.far_junction(attachment)
+    far_junction = matching.junctions.far_junction(attachment)
+    far = if far_junction is some(other) {
+      matching.survey.sites.cluster_of_junction[other]
+    } else {
+      none
+    }
+
     known = matching.survey.inputs.known.devices.get(attachment.device)
     edit twins = groups.get_or_insert(Likeness { kind: attachment.kind, far, known }, Twins {})
     if not settled.has(attachment.point) { twins.terminals.push(attachment.point) }
@@ -89,8 +95,9 @@ fn ours_first(draft: Draft, sides: Sides, terminals: [Size]) -> List<Size> {
   from_ours = draft.distances(if is_unanchored { terminals.first_items(1) } else { sides.ours })
   from_theirs = draft.distances(sides.theirs)
 
-  // A side that has no terminals yet has no pull.
-  terminals.sorted_by(
-    terminal => (from_ours.get(terminal) else 0) - (from_theirs.get(terminal) else 0)
-  )
+  // This compares mean distances. A side that has no terminals yet has no pull.
+  terminals.sorted_by(terminal => {
+    (from_ours.get(terminal) else 0) * max(sides.theirs.size, 1)
+      - (from_theirs.get(terminal) else 0) * max(sides.ours.size, 1)
+  })
 }

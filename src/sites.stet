@@ -17,13 +17,43 @@ pub data Sites {
 
 pub fn locate(inputs: Inputs, junctions: Junctions) -> Sites {
   outline = Outline.new(inputs, junctions)
-  cluster_of = clusters.find(outline, inputs.known.terminals.map((terminal, planned) => {
-    Link {
-      from: outline.node_of[junctions.of_terminal[terminal]] else panic("it's in use"),
-      to: planned,
-    }
-  }))
+  known = inputs.known.terminals.map((terminal, planned) => {
+    node = outline.node_of[junctions.of_terminal[terminal]] else panic("a known terminal is in use")
+    Link { from: node, to: planned }
+  })
 
+  planned_count = inputs.plan.points.size
+  cluster_of = clusters.find(outline, known)
+  var site_of = sites_of_nodes(outline, cluster_of)
+
+  // A feeder on the wrong bus of a yard leads to the wrong cluster, but to the right site. So if
+  // any planned junction is left over, the search is repeated with the sites as its known matches.
+  if cluster_of[..planned_count].has(none) {
+    var settled = List<Link>()
+    for node, site in site_of {
+      if cluster_of[site] is not none { settled.push(Link { from: node, to: site }) }
+    }
+
+    site_of = sites_of_nodes(outline, clusters.find(outline, settled))
+  }
+
+  // Every yard has a node, so each yard's entry is set.
+  var site_of_yard = List<Size>.filled(junctions.yard_of.size, 0)
+  for junction, found in outline.node_of {
+    if found is some(node) { site_of_yard[junctions.yard_of[junction]] = site_of[node] }
+  }
+
+  Sites {
+    count: site_of.size,
+    of_terminal: junctions.yard_of.map(yard => site_of_yard[yard]),
+    of_planned: copy site_of[..planned_count],
+    cluster_of_junction: outline.node_of.map(node => cluster_of[try node]),
+    cluster_of_planned: copy cluster_of[..planned_count],
+  }
+}
+
+// A site goes by the number of its first node, which is a planned one if it has any.
+fn sites_of_nodes(outline: Outline, cluster_of: [Size?]) -> List<Size> {
   var links = List<Link>(), first_of = Map<Size, Size>()
   for node, found in cluster_of {
     if found is some(cluster) {
@@ -35,19 +65,5 @@ pub fn locate(inputs: Inputs, junctions: Junctions) -> Sites {
     }
   }
 
-  // A site goes by the number of its first node. Every yard has a node, so all of these are set.
-  site_of = groups.label(outline.nodes.size, links)
-  var site_of_yard = List<Size>.filled(junctions.yard_of.size, 0)
-  for junction, found in outline.node_of {
-    if found is some(node) { site_of_yard[junctions.yard_of[junction]] = site_of[node] }
-  }
-
-  planned_count = inputs.plan.points.size
-  Sites {
-    count: site_of.size,
-    of_terminal: junctions.yard_of.map(yard => site_of_yard[yard]),
-    of_planned: copy site_of[..planned_count],
-    cluster_of_junction: outline.node_of.map(node => cluster_of[try node]),
-    cluster_of_planned: copy cluster_of[..planned_count],
-  }
+  groups.label(outline.nodes.size, links)
 }

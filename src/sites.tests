@@ -50,3 +50,13 @@ test "a substation that's only planned joins nothing" {
   plan = planned_chain + "; junction N 230; line Z B N; generator G N"
   expect sites_of(chain, plan, "terminal a A") == "=N, a=A, b=B, c=C"
 }
+
+test "a feeder on the wrong bus still leads to its far end" {
+  buses = "terminal a 230; terminal b 230; switch s a b open; terminal low 69; load d low;"
+  planned_buses = "junction A 230; junction B 230; junction LOW 69; load D LOW;"
+  expect sites_of(
+    buses + "transformer t a low",
+    planned_buses + "transformer T B LOW",
+    "terminal a A; terminal b B",
+  ) == "a b=A B, low=LOW"
+}

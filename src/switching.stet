@@ -117,15 +117,19 @@ pub fn Draft.separate(edit self, ours: [Size], theirs: [Size]) -> Bool {
   true
 }
 
-// For each terminal that's joined to one of these, how many closed switches away the nearest is.
+// For each terminal that's joined to some of these, the closed switches between it and each, in
+// all.
 pub fn Draft.distances(self, starts: [Size]) -> Map<Size, Int> {
   var distances = Map<Size, Int>()
   yard = @yard_around(starts.first() else return distances)
   edges = edges_of(yard.links.filter(link => link.is_closed))
-  paths = network_of(yard.numbers.size, edges)
-    .shortest_paths(yard.numbers_of(starts), List.filled(edges.size, u32(1)))
-  for terminal, number in yard.numbers {
-    if paths.cost(number) is some(cost) { distances[terminal] = cost }
+  network = network_of(yard.numbers.size, edges)
+  costs = List.filled(edges.size, u32(1))
+  for start in yard.numbers_of(starts) {
+    paths = network.shortest_paths([start], costs)
+    for terminal, number in yard.numbers {
+      if paths.cost(number) is some(cost) { distances.get_or_insert(terminal, 0) += cost }
+    }
   }
 
   distances
