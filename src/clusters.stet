@@ -88,8 +88,12 @@ fn Search.joining(self, node: Size, cluster: Size) -> outline.Likeness? {
   covered = cover(@profiles[node], spare)
   if covered.shared <= covered.lacking { return none }
 
-  // The extra point makes a partner of its own win a tie.
-  outline.Likeness { score: covered.weight - covered.lacking - 1, is_exact: false }
+  // Other things being equal, a partner of its own is best, and then a cluster in its own yard.
+  yard = @outline.nodes[node].yard
+  is_elsewhere =
+    yard is not none and @members[cluster].all(member => @outline.nodes[member].yard != yard)
+  penalty = if is_elsewhere { 2 } else { 1 }
+  outline.Likeness { score: covered.weight - covered.lacking - penalty, is_exact: false }
 }
 
 const large_yard_size = 64

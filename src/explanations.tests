@@ -140,3 +140,11 @@ test "a bay that's on both buses doesn't hide which side the others are on" {
     "junction Z 230; junction A 230; junction B 230; line L Z A; line M Z B; load D A; load E A"
   expect explained(switchyard, plan) == ["open to_b"]
 }
+
+test "two lines from one bus that are open at their far ends each keep their own yard" {
+  lines = each("line l z t; line m z u;", "line m z u; line l z t;")
+  switchyard = lines + "switch s1 a t open; switch s2 b u open; load d a; generator g b"
+  plan = "junction Z 230; junction A 230; junction B 230; line L Z A; line M Z B; load D A; generator G B"
+  found = explained(switchyard, plan, "terminal z Z; terminal a A; terminal b B")
+  expect found.sorted() == ["close s1", "close s1", "close s2", "close s2"]
+}

@@ -59,7 +59,7 @@ type Fit {
   is_same_cluster: Bool,
   is_free: Bool,
   agreeing_neighbors: Int,  // Branches that lead to junctions that are already paired.
-  tidiness: Int,            // Zero, less one for each feature that the plan doesn't have here.
+  tidiness: Int,            // Zero, less one for a loose end and each unplanned feature.
 }
 
 Fit is Ordered
@@ -172,7 +172,7 @@ fn Work.add_offer(edit self, junction: Size) {
 fn Work.fit(self, planned: Size, junction: Size) -> Fit? {
   wanted = @wants[planned]
   offer = @offers[junction]
-  var shared = 0, known_devices = 0, tidiness = 0
+  var shared = 0, known_devices = 0, tidiness = -Int(@junctions.is_loose_end(junction))
   for feature, count in offer.features {
     wanted_count = wanted.get(feature) else 0
     common = min(count, wanted_count)

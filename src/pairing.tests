@@ -61,3 +61,9 @@ test "twins are told apart by what could be switched in" {
   switchyard = two_buses + "; terminal t 230; switch s a t open; generator g t"
   expect pairs_of(switchyard, two_planned + "; generator G B", "terminal z Z") == "Z=z A=b B=a"
 }
+
+test "the loose end of a spare line isn't taken for a junction" {
+  switchyard = two_buses + "; terminal t 230; switch s a t open"
+  expect pairs_of(switchyard, "junction Z 230; junction B 230; line Y Z B", "terminal z Z")
+    == "Z=z B=b"
+}

@@ -2,7 +2,8 @@
 """Runs the built program, $PROGRAM, on a made-up grid of a real one's size.
 
 The two descriptions share no names and no order, and three matches are known. By hand, it takes
-the number of substations, the number of switches to flip, and a seed.
+the number of substations, the number of switches to flip, and a seed. The pairing is a heuristic,
+so some other grids do have a difference that it leaves unexplained.
 """
 import os
 import random
