@@ -84,13 +84,8 @@ proof fn merge_is_sound(links: [Link], link: Link, before: [Int], after: [Int]) 
   claim is_sound(links, after)
 
   across(links, link.from, link.to)
-  onwards(links, link.from, link.to, before[link.to])
   backwards(links, link.from, before[link.from])
   onwards(links, before[link.from], link.from, before[link.to])
-  backwards(links, before[link.from], before[link.to])
-  prove every a in 0..before.size { is_connected(links, a, after[a]) } by {
-    if after[a] != before[a] { onwards(links, a, before[a], after[a]) }
-  }
 }
 
 // The first `steps` steps of a walk stay inside one group.
