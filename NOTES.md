@@ -17,3 +17,22 @@
 4. A match that I supplied is followed or refused, and never ignored.
 5. Parallel lines that the plan has as one line aren't a difference.
 6. I'm never told that the models agree when a planned connection isn't there.
+
+## Other rules
+- A switch or a line between two voltages is refused, and so is one with both ends at one point, or
+  a known match between different voltages.
+- A voltage is above 0, and has at most three decimal places. A name has no control characters.
+- A name has to be unique only among things of the same keyword in one file.
+- A junction of the switchyard is called by its first terminal in the file.
+- A device that's switched out or bypassed, and that the plan doesn't need, is noted and is no
+  difference. Nor is an area that both descriptions isolate.
+- Each of several parallel lines in the plan needs a circuit of its own.
+- One device that's cut off by an open switch is a missing connection. Two or more that are cut off
+  together are a piece of a split junction, unless they're all branches to the same junction.
+- If a known terminal is cut off from the rest of its planned junction, the junction is split, even
+  if nothing is attached to that terminal.
+- Of the parts of an island that the other description divides, the one with the most planned
+  junctions is the main grid, and the others are isolated areas.
+- A planned junction with nothing attached is unpaired, unless a known match names it, or the
+  switchyard has a terminal at its voltage that no switch could join to any device.
+- Each difference gets at most one explanation, even if other changes would do as well.
