@@ -23,7 +23,11 @@ data Options {
 }
 
 Options is cli.Cli {
-  switchyard as "SWITCHYARD", plan as "PLAN", matches as "MATCHES"
+  switchyard as "SWITCHYARD",
+  plan as "PLAN",
+  matches as "MATCHES",
+  open as "--open SWITCH",
+  close as "--close SWITCH"
 }
 
 // The ways that a run can fail. Each one holds the message for the user.

@@ -126,6 +126,7 @@ pub fn Draft.distances(self, starts: [Size]) -> Map<Size, Int> {
   network = network_of(yard.numbers.size, edges)
   costs = List.filled(edges.size, u32(1))
   for start in yard.numbers_of(starts) {
+    // allow(slow-guard): the list that it checks has one item.
     paths = network.shortest_paths([start], costs)
     for terminal, number in yard.numbers {
       if paths.cost(number) is some(cost) { distances.get_or_insert(terminal, 0) += cost }

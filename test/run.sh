@@ -27,8 +27,14 @@ expect_text out 'No differences'
 expect_exit 1 "$PROGRAM" yard other
 expect_text out 'P is only in the plan'
 
+if [ -w /dev/full ]; then
+  expect_exit 3 sh -c '"$PROGRAM" yard plan > /dev/full'
+  expect_text err 'the output is incomplete'
+fi
+
 expect_exit 2 "$PROGRAM" yard missing
 expect_text err 'no such file or folder'
 
 expect_exit 0 "$PROGRAM" --help
 expect_text out usage
+expect_text out "--open SWITCH"
