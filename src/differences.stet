@@ -58,30 +58,6 @@ pub fn compare(survey: Survey) -> Comparison {
   Comparison { matching, islands, differences }
 }
 
-// Whether a difference from another comparison is in this one too.
-pub fn Comparison.still_has(self, difference: Difference) -> Bool {
-  subjects = Set.of(difference.subjects())
-  @differences.any(other => other.subjects().any(subject => subjects.has(subject)))
-    or @hides(difference)
-}
-
-// A difference can also drop out of the list without being mended, if a change upsets the pairing,
-// or makes an isolated area the larger part.
-fn Comparison.hides(self, difference: Difference) -> Bool {
-  junction_of = @matching.junctions.of_terminal
-  main = @matching.pairing.main
-  match difference {
-    :split(_, pieces) => pieces.any(piece => junction_of[piece] != junction_of[pieces[0]])
-    :merged(_, planned) => planned.any(each => main[each] is none)
-    :disconnected(connection, _) =>
-      @matching.survey.connections.all[connection].ends.any(end => main[end] is none)
-    :isolated(area) =>
-      area.junctions.any(junction => @islands.actual[junction] != @islands.actual[area.rest])
-    :isolated_in_plan(area) => area.planned.any(each => main[each] is none)
-    :absent(_, _) | :unplanned(_) | :unpaired_planned(_) | :unpaired(_) => false
-  }
-}
-
 fn splits(matching: Matching) -> List<Difference> {
   var pieces = Map<Size, List<Size>>()
   for junction, owners in matching.owners {

@@ -3,6 +3,7 @@ import parallel
 import ./borders { Remedy }
 import ./differences { Comparison, Difference, Subject, compare }
 import ./remedies
+import ./removal { has_removed }
 import ./survey { Survey }
 import ./switching { Change, applied }
 
@@ -17,7 +18,7 @@ pub fn explain_all(comparison: Comparison) -> List<Finding> {
   parallel.filled_by(comparison.differences.size, index => {
     difference = comparison.differences[index]
     changes = proposals[index]
-    explanation = best_of(comparison.matching.survey, subjects, difference, changes)
+    explanation = best_of(comparison, subjects, difference, changes)
     Finding { difference, explanation }
   })
 }
@@ -50,26 +51,26 @@ fn changed(survey: Survey, change: [Size]) -> Survey {
   Survey.new(survey.inputs, applied(survey.positions, change))
 }
 
-pub fn removes(survey: Survey, change: [Size], difference: Difference) -> Bool {
-  not compare(changed(survey, change)).still_has(difference)
+pub fn removes(before: Comparison, change: [Size], difference: Difference) -> Bool {
+  has_removed(before, difference, compare(changed(before.matching.survey, change)))
 }
 
 // Of the changes that work, this is the first with the fewest side effects. `subjects` are those of
 // the differences that there are already.
 fn best_of(
-  survey: Survey,
+  before: Comparison,
   subjects: Set<Subject>,
   difference: Difference,
   changes: [Change],
 ) -> Explanation? {
   // A change that's offered removes the difference.
-  claim if result is some(offered) { removes(survey, offered.change, difference) }
+  claim if result is some(offered) { removes(before, offered.change, difference) }
 
   var best: Explanation? = none
   for change in changes {
-    new_survey = changed(survey, change)
+    new_survey = changed(before.matching.survey, change)
     after = compare(new_survey)
-    if after.still_has(difference) { continue }
+    if not has_removed(before, difference, after) { continue }
     side_effects =
       after.differences.filter(other => other.subjects().any(subject => not subjects.has(subject)))
     if side_effects.is_empty() { return Explanation { change, side_effects } }

@@ -67,9 +67,10 @@ test "a proposal that doesn't work isn't offered" {
   switchyard = terminals + bus_a + bus_b + "switch spare a t open; switch coupler a b open"
   inputs = inputs_of(switchyard, one_bus + "; generator G A", "terminal z Z")
   survey = Survey.new(inputs, inputs.switchyard.positions())
-  split = compare(survey).differences[0]
-  expect best_of(survey, Set(), split, [[0]]) is none
-  expect best_of(survey, Set(), split, [[0], [1]]) == Explanation { change: [1], side_effects: [] }
+  before = compare(survey)
+  split = before.differences[0]
+  expect best_of(before, Set(), split, [[0]]) is none
+  expect best_of(before, Set(), split, [[0], [1]]) == Explanation { change: [1], side_effects: [] }
 }
 
 test "a merge is explained by every switch across it" {

@@ -189,6 +189,15 @@ test "with no differences, every planned device is really there" (seed: u32) {
   }
 }
 
+// How many of a connection's devices the report calls missing, for either reason.
+fn missing_count(comparison: Comparison, connection: Size) -> Int {
+  comparison.differences.sum(difference => match difference {
+    :disconnected(other, devices) if other == connection => devices.size
+    :absent(other, count) if other == connection => count
+    else => 0
+  })
+}
+
 // This starts again from the files, as a user would.
 test "a change that's offered removes its difference, and adds only what it says" (seed: u32) {
   for run in 0..grids_per_run {
@@ -211,6 +220,11 @@ test "a change that's offered removes its difference, and adds only what it says
         expect wording.headline(new_survey, other) != wording.headline(survey, finding.difference)
         expect explanation.side_effects.has(other)
           or other.subjects().all(subject => before.has(subject))
+      }
+
+      if finding.difference is :disconnected(connection, devices) {
+        expect missing_count(compare(new_survey), connection)
+          <= missing_count(comparison, connection) - devices.size
       }
 
       junction_of = merged(changed.ties)
