@@ -1,6 +1,6 @@
 // Matches the switchyard with the plan, for one setting of the switches: which planned junctions
 // each junction is part of, and which planned connection each device makes.
-import ./connections { Corridor }
+import ./corridors { Corridor }
 import ./junctions { Attachment, Junctions }
 import ./pairing { Pairing }
 import ./survey { Survey }
@@ -12,6 +12,7 @@ pub type Matching {
   pub survey: read Survey,
   pub junctions: read Junctions,
   pub readonly pairing: Pairing,
+  pub readonly corridors: List<Corridor>,
   pub readonly owners: List<List<Size>>,  // For each junction, the planned ones it's paired with.
   pub readonly roles: List<Role?>,        // For each device.
   pub readonly unfilled: List<Size>,      // For each connection, how many devices it still lacks.
@@ -21,10 +22,13 @@ pub fn Matching.new(survey: Survey) -> Matching {
   // Junctions at different voltages are never paired.
   claim result.has_matching_voltages()
 
+  paired = pairing.pair(survey)
+  found = corridors.find(survey, paired.main)
   var matching = Matching {
     survey,
     junctions: survey.junctions,
-    pairing: pairing.pair(survey),
+    pairing: paired,
+    corridors: [],
     owners: List.filled(survey.actual().points.size, List<Size>()),
     roles: List<Role?>.filled(survey.actual().devices.size, none),
     unfilled: survey.connections.all.map(connection => connection.unnamed_count),
@@ -34,10 +38,11 @@ pub fn Matching.new(survey: Survey) -> Matching {
 
   // Branches go first, since their far ends say whose piece a junction is, and equipment can't.
   for end_count in [2, 1] {
-    matching.fill_corridors(end_count)
+    matching.fill_corridors(found, end_count)
     matching.adopt_pieces()
   }
 
+  matching.corridors = found
   matching.drop_stray_circuits()
   if not matching.has_matching_voltages() { panic("a site has only one voltage") }
   matching
@@ -101,6 +106,11 @@ table Whereabouts | distance: Int {
   other_voltage   | 1000
 }
 
+fn Matching.site_of(self, planned: Size) -> Size {
+  main = @pairing.main[planned] else return @survey.sites.of_planned[planned]
+  @survey.sites.of_terminal[main]
+}
+
 fn Matching.whereabouts(self, terminal: Size, home: Size) -> Whereabouts {
   junction = @junctions.of_terminal[terminal]
   if @pairing.main[home] == junction { return :main_junction }
@@ -109,7 +119,7 @@ fn Matching.whereabouts(self, terminal: Size, home: Size) -> Whereabouts {
     return :other_voltage
   }
 
-  if @survey.sites.of_terminal[terminal] != @survey.sites.of_planned[home] { return :other_site }
+  if @survey.sites.of_terminal[terminal] != @site_of(home) { return :other_site }
   if @pairing.main[home] is not some(main) or not @junctions.is_same_yard(main, terminal) {
     return :other_yard
   }
@@ -134,14 +144,9 @@ pub fn Matching.candidacy(self, device: Size, connection: Size) -> Candidacy {
   Candidacy { device, role, distance: min(forward, backward) }
 }
 
-fn Matching.is_paired(self, connection: Size) -> Bool {
-  @survey.connections.all[connection].ends.all(end => @pairing.main[end] is not none)
-}
-
-fn Matching.fill_corridors(edit self, end_count: Int) {
-  survey = @survey
-  for corridor in survey.connections.corridors {
-    if survey.connections.all[corridor.connections[0]].ends.size != end_count { continue }
+fn Matching.fill_corridors(edit self, found: [Corridor], end_count: Int) {
+  for corridor in found {
+    if @survey.connections.all[corridor.connections[0]].ends.size != end_count { continue }
     @fill(corridor)
     if end_count == 2 { @add_circuits(corridor) }
   }
@@ -151,7 +156,6 @@ fn Matching.fill_corridors(edit self, end_count: Int) {
 fn Matching.fill(edit self, corridor: Corridor) {
   var displaced = List<Candidacy>()
   for connection in corridor.connections {
-    if not @is_paired(connection) { continue }
     for device in corridor.devices {
       if @unfilled[connection] == 0 { break }
       if @roles[device] is not none { continue }
@@ -180,8 +184,7 @@ fn Matching.appoint(edit self, candidacy: Candidacy) {
 fn Matching.add_circuits(edit self, corridor: Corridor) {
   for device in corridor.devices {
     if @roles[device] is not none { continue }
-    paired = corridor.connections.filter(connection => @is_paired(connection))
-    candidacies = paired.map(connection => @candidacy(device, connection))
+    candidacies = corridor.connections.map(connection => @candidacy(device, connection))
     nearest = candidacies.min_by(candidacy => candidacy.distance) else continue
     @roles[device] = Role { ..nearest.role, is_required: false }
   }
@@ -211,7 +214,7 @@ fn Matching.vote(self, attachment: Attachment) -> Size? {
   role = try @roles[attachment.device]
   home = @home(role, attachment.end)
   main = try @pairing.main[home]
-  is_same_site = @survey.sites.of_terminal[attachment.point] == @survey.sites.of_planned[home]
+  is_same_site = @survey.sites.of_terminal[attachment.point] == @site_of(home)
   is_near = if role.is_required {
     is_same_site
   } else {

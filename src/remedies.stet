@@ -75,7 +75,7 @@ fn stand_ins(matching: Matching, connection: Size, device: Size) -> List<Size> {
   survey = matching.survey
   if survey.inputs.known.devices.has(device) { return [] }
   place = junctions_of(matching, device)
-  corridor = survey.connections.corridors[survey.connections.corridor_of[connection]]
+  corridor = matching.corridors.first_where(each => each.connections.has(connection)) else return []
   corridor.devices.filter(other => {
     role = matching.roles[other] else return true
     role.connection != connection

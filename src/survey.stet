@@ -33,7 +33,7 @@ pub fn Survey.new(inputs: Inputs, take positions: List<Link>) -> Survey {
 
   planned_attachments = junctions.attachments_by(inputs.plan, planned => planned)
   named = Set.of(inputs.known.devices.values())
-  grouped = Connections.new(inputs, located, named)
+  grouped = Connections.new(inputs.plan, named)
   Survey {
     inputs,
     positions,
