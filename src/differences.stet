@@ -104,11 +104,7 @@ fn missing(matching: Matching) -> List<Difference> {
 // Whether open switches cut this junction off, and the plan does without it. Planners leave out
 // what's switched out, so that's no difference.
 fn is_switched_out(matching: Matching, junction: Size) -> Bool {
-  junctions = matching.junctions
-  has_no_branch = junctions.attachments[junction].all(attachment => attachment.far is none)
-  matching.owners[junction].is_empty()
-    and (junctions.is_loose_end(junction)
-      or (has_no_branch and junctions.has_open_switch[junction]))
+  matching.owners[junction].is_empty() and matching.junctions.is_cut_off(junction)
 }
 
 // Whether a device that isn't in the plan is switched out, or bypassed by closed switches.

@@ -67,3 +67,9 @@ pub fn Junctions.is_loose_end(self, junction: Size) -> Bool {
     attached.size == 1 or (far is not none and attached.all(other => @far_junction(other) == far))
   is_alone and @has_open_switch[junction]
 }
+
+// Whether this is a loose end, or just equipment behind an open switch.
+pub fn Junctions.is_cut_off(self, junction: Size) -> Bool {
+  has_no_branch = @attachments[junction].all(attachment => attachment.far is none)
+  @is_loose_end(junction) or (has_no_branch and @has_open_switch[junction])
+}

@@ -3,6 +3,7 @@
 import ./corridors { Corridor }
 import ./junctions { Attachment, Junctions }
 import ./pairing { Pairing }
+import ./refitting
 import ./survey { Survey }
 
 // A device's part in the plan. One that isn't required is a further circuit of a planned branch.
@@ -22,7 +23,7 @@ pub fn Matching.new(survey: Survey) -> Matching {
   // Junctions at different voltages are never paired.
   claim result.has_matching_voltages()
 
-  paired = pairing.pair(survey)
+  paired = refitting.refit(survey, pairing.pair(survey))
   found = corridors.find(survey, paired.main)
   var matching = Matching {
     survey,

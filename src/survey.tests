@@ -53,7 +53,8 @@ fn merged(ties: [Tie]) -> List<Int> {
   lowest
 }
 
-// The plan is a true picture of the switchyard, until some switches move and some devices change.
+// The plan is a true picture of the switchyard, with some parallel circuits as one, until some
+// switches move and some devices change.
 fn random_world(seed: Int, upsets: Int) -> World {
   var rng = random.new(seed)
   var ties = List.filled_by(rng.below(9), _ => {
@@ -66,6 +67,19 @@ fn random_world(seed: Int, upsets: Int) -> World {
   wires.retain(wire => wire.ends is not [a, b] or junction_of[a] != junction_of[b])
   planned_wires = wires.map(wire => Wire { ..wire, ends: wire.ends.map(end => junction_of[end]) })
   planned = Set.of(planned_wires.flat_map(wire => wire.ends)).keys()
+
+  // Some branches get a further circuit, between any terminals of the same two junctions.
+  var planned_as = List.filled_by(wires.size, number => Int(number))
+  for number, wire in planned_wires {
+    if wire.ends.size == 1 or rng.below(3) > 0 { continue }
+    ends = wire.ends.map(junction => {
+      terminal = rng.below(terminal_count)
+      if junction_of[terminal] == junction { terminal } else { junction }
+    })
+
+    wires.push(Wire { ..wire, ends })
+    planned_as.push(number)
+  }
 
   var known_terminals = Map<Int, Int>(), known_wires = Map<Int, Int>()
   for _ in 0..rng.below(4) {
@@ -90,7 +104,7 @@ fn random_world(seed: Int, upsets: Int) -> World {
 
   for number, wire in wires {
     if planned_wires.is_empty() or rng.below(6) > 0 { continue }
-    other = if upsets == 0 { number } else { rng.below(planned_wires.size) }
+    other = if upsets == 0 { planned_as[number] } else { rng.below(planned_wires.size) }
     if wire.kind == planned_wires[other].kind
         and voltage_of(wire.ends[0]) == voltage_of(planned_wires[other].ends[0]) {
       known_wires[number] = other

@@ -1,0 +1,274 @@
+// Corrects the pairing where it has made differences up. The pairing never takes a choice back, and
+// hardly counts circuits. So around each junction that doesn't fit, this tries every other way to
+// pair its neighborhood, and takes one only if it leaves no difference there.
+import ./connections { Place }
+import ./junctions { Junctions }
+import ./pairing { Pairing }
+import ./survey { Survey }
+
+// A search takes exponential time at worst, so these limit the planned junctions in one, and the
+// pairs that it tries.
+const max_region_size = 64
+const max_tries = 5_000
+
+pub fn refit(survey: Survey, take pairing: Pairing) -> Pairing {
+  var layout = Layout.new(survey, pairing.main), is_guess = take pairing.is_guess
+  in_use = List
+    .filled_by(is_guess.size, planned => Size(planned))
+    .filter(planned => not survey.planned_attachments[planned].is_empty())
+  var misfits = Set.of(in_use.filter(planned => not layout.fits(planned))), tried = Set<Size>()
+  for start in misfits.keys() {
+    if tried.has(start) or not misfits.has(start) { continue }
+    var region = layout.with_misfits([start], misfits)
+    tried.extend(region)
+    while region.size <= max_region_size {
+      if layout.pair_again(region, [], edit is_guess) {
+        for planned in region { _ = misfits.swap_remove(planned) }
+        break
+      }
+
+      region = layout.widened(region, misfits) else break
+    }
+  }
+
+  // One island may have been taken for another, which no neighborhood shows.
+  if in_use.size <= max_region_size and not (misfits.is_empty() and layout.covers(layout.spares)) {
+    _ = layout.pair_again(in_use, copy layout.spares, edit is_guess)
+  }
+
+  Pairing { main: take layout.main, is_guess }
+}
+
+// A pairing that's being changed.
+type Layout {
+  survey: read Survey,
+  junctions: read Junctions,
+  main: List<Size?>,
+  owners: List<List<Size>>,  // For each junction, the planned ones that it's the main one of.
+  known_terminal_counts: List<Int>,  // For each junction.
+  known_device_counts: List<Int>,  // For each planned junction, the devices matched to its own.
+  spares: List<Size>,  // The junctions with devices that were unpaired at first.
+}
+
+fn Layout.new(survey: Survey, main: [Size?]) -> Layout {
+  junctions = survey.junctions
+  var owners = List.filled(junctions.of_terminal.size, List<Size>())
+  for planned, found in main {
+    if found is some(junction) { owners[junction].push(planned) }
+  }
+
+  var known_terminal_counts = List.filled(owners.size, 0)
+  for terminal, _ in survey.inputs.known.terminals {
+    known_terminal_counts[junctions.of_terminal[terminal]] += 1
+  }
+
+  var known_device_counts = List.filled(main.size, 0), spares = List<Size>()
+  for _, device in survey.inputs.known.devices {
+    for end in survey.plan().devices[device].ends { known_device_counts[end] += 1 }
+  }
+
+  for junction, attached in junctions.attachments {
+    if not attached.is_empty() and owners[junction].is_empty() { spares.push(junction) }
+  }
+
+  Layout { survey, junctions, main, owners, known_terminal_counts, known_device_counts, spares }
+}
+
+fn Layout.set_main(edit self, planned: Size, junction: Size?) {
+  if @main[planned] is some(former) { @owners[former].retain(owner => owner != planned) }
+  if junction is some(chosen) { @owners[chosen].push(planned) }
+  @main[planned] = junction
+}
+
+fn Layout.neighbors(self, planned: Size) -> List<Size> {
+  @survey.planned_attachments[planned].filter_map(attachment => attachment.far)
+}
+
+fn Layout.far_junctions(self, junction: Size) -> List<Size> {
+  @junctions.attachments[junction].filter_map(attachment => @junctions.far_junction(attachment))
+}
+
+fn Layout.can_be_unpaired(self, junction: Size) -> Bool {
+  @known_terminal_counts[junction] == 0
+    and (@junctions.attachments[junction].is_empty() or @junctions.is_cut_off(junction))
+}
+
+fn Layout.covers(self, junctions: [Size]) -> Bool {
+  junctions.all(junction => not @owners[junction].is_empty() or @can_be_unpaired(junction))
+}
+
+// Whether a planned junction and its main one have no difference, as far as their neighbors have
+// been paired.
+fn Layout.fits(self, planned: Size) -> Bool {
+  junction = @main[planned] else return false
+  known = @survey.known_terminals[planned]
+  @owners[junction].size == 1
+    and @survey.actual().points[junction].voltage == @survey.plan().points[planned].voltage
+    and @known_terminal_counts[junction] == known.size
+    and known.all(terminal => @junctions.of_terminal[terminal] == junction)
+    and @has_known_devices(planned, junction)
+    and @has_planned_devices(planned, junction)
+}
+
+fn Layout.has_known_devices(self, planned: Size, junction: Size) -> Bool {
+  var count = 0
+  for attachment in @junctions.attachments[junction] {
+    device = @survey.inputs.known.devices.get(attachment.device) else continue
+    ends = @survey.plan().devices[device].ends
+    end = ends.find(planned) else return false
+    if @junctions.far_junction(attachment) is some(far) {
+      if far == junction or (@main[ends[1 - end]] is some(main) and main != far) { return false }
+    }
+
+    count += 1
+  }
+
+  count == @known_device_counts[planned]
+}
+
+fn Layout.has_planned_devices(self, planned: Size, junction: Size) -> Bool {
+  connections = @survey.connections
+  var counts = Map<Size, Int>(), open_ends = Set<Size>(), open_neighbors = Set<Size>()
+  for attachment in @junctions.attachments[junction] {
+    var far_owner = planned
+    if @junctions.far_junction(attachment) is some(far) {
+      if far == junction { continue }
+      far_owner = @owners[far].first() else {
+        open_ends.add(far)
+        continue
+      }
+    }
+
+    place = Place.new(attachment.kind, planned, far_owner)
+    connection = connections.at.get(place) else return false
+    if not @survey.inputs.known.devices.has(attachment.device) { counts.increment(connection) }
+  }
+
+  for attachment in @survey.planned_attachments[planned] {
+    connection = connections.of_planned[attachment.device]
+    surplus = (counts.get(connection) else 0) - connections.all[connection].unnamed_count
+    match attachment.far {
+      some(far) if @main[far] is none => _ = open_neighbors.add(far)
+      some(_) => if surplus < 0 { return false }
+      none => if surplus != 0 { return false }
+    }
+  }
+
+  open_ends.count(far => not @can_be_unpaired(far)) <= open_neighbors.size <= open_ends.size
+}
+
+// The planned junctions beside this one in either description.
+fn Layout.nearby(self, planned: Size) -> List<Size> {
+  junction = @main[planned] else return @neighbors(planned)
+  @neighbors(planned) + @owners[junction] + @far_junctions(junction).flat_map(far => @owners[far])
+}
+
+// These planned junctions, and the misfits that they lead to through other misfits.
+fn Layout.with_misfits(self, starts: [Size], misfits: Set<Size>) -> List<Size> {
+  var seen = Set.of(starts), region = seen.keys(), next = 0
+  while next < region.size {
+    for other in @nearby(region[next]) {
+      if misfits.has(other) and seen.add(other) { region.push(other) }
+    }
+
+    next += 1
+  }
+
+  region
+}
+
+fn Layout.widened(self, region: [Size], misfits: Set<Size>) -> List<Size>? {
+  wider = @with_misfits(region + region.flat_map(planned => @nearby(planned)), misfits)
+  if wider.size > region.size { wider } else { none }
+}
+
+// `order` has the planned junctions of a region, and each list after it has an entry for each.
+type Search {
+  to_cover: List<Size>,
+  order: List<Size>,
+  former: List<Size?>,
+  found: List<Size?>? = none,  // The first way that fits.
+  is_ambiguous: List<Bool>,    // Whether another way pairs it differently.
+  tries_left: Int = max_tries,
+}
+
+// Pairs a region so that all of it fits, or else leaves it as it was and returns false. No
+// junction that it had, and none of `others`, may be left as a difference.
+fn Layout.pair_again(edit self, region: [Size], others: [Size], edit is_guess: [Bool]) -> Bool {
+  order = @outside_in(region)
+  former = order.map(planned => @main[planned])
+  to_cover = former.filter_map(main => main) + others
+  var search = Search { to_cover, order, former, is_ambiguous: List.filled(order.size, false) }
+  for planned in order { @set_main(planned, none) }
+  @explore(edit search, 0)
+
+  for index, main in search.found else former {
+    planned = order[index]
+    @set_main(planned, main)
+    if main != former[index] { is_guess[planned] = search.tries_left == 0 }
+    if search.is_ambiguous[index] { is_guess[planned] = true }
+  }
+
+  search.found is not none
+}
+
+// Takes first the planned junction that has the most to go by, so that a wrong choice shows early.
+fn Layout.outside_in(self, region: [Size]) -> List<Size> {
+  var clues = Map.of(region, planned => (planned, 0)), order = List<Size>()
+  for planned in region {
+    clues[planned] = @survey.known_terminals[planned].size * max_region_size
+      + @neighbors(planned).count(other => not clues.has(other))
+  }
+
+  while clues.keys().max_by(planned => clues[planned]) is some(next) {
+    order.push(next)
+    _ = clues.swap_remove(next)
+    for other in @neighbors(next) {
+      if edit clues.get(other) is some(count) { count += 1 }
+    }
+  }
+
+  order
+}
+
+// Tries each way to pair the rest of the region, once the first `done` of it are paired.
+fn Layout.explore(edit self, edit search: Search, done: Size) {
+  planned = search.order.get(done) else return @record(edit search)
+  for junction in @candidates(search, done) {
+    if search.tries_left == 0 { return }
+    search.tries_left -= 1
+    @set_main(planned, junction)
+    if @fits(planned) and @neighbors(planned).all(other => @main[other] is none or @fits(other)) {
+      @explore(edit search, done + 1)
+    }
+
+    @set_main(planned, none)
+  }
+}
+
+// The former main junction comes first, so that little changes without need.
+fn Layout.candidates(self, search: Search, index: Size) -> List<Size> {
+  planned = search.order[index]
+  if @survey.known_terminals[planned].first() is some(terminal) {
+    return [@junctions.of_terminal[terminal]]
+  }
+
+  reachable = match @neighbors(planned).filter_map(other => @main[other]).first() {
+    some(beside) => @far_junctions(beside)
+    none => search.former.filter_map(main => main) + @spares
+  }
+
+  free = Set.of(reachable.filter(junction => @owners[junction].is_empty())).keys()
+  free.sorted_by(junction => search.former[index] != junction)
+}
+
+fn Layout.record(self, edit search: Search) {
+  if not @covers(search.to_cover) { return }
+  mains = search.order.map(planned => @main[planned])
+  first = search.found else mains
+  for index, main in mains {
+    if main != first[index] { search.is_ambiguous[index] = true }
+  }
+
+  search.found = first
+}

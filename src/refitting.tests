@@ -1,0 +1,129 @@
+import random { Rng }
+import ./differences { Difference, compare }
+import ./samples { inputs_of }
+
+fn differences_of(switchyard: Str, plan: Str, known: Str = "") -> List<Difference> {
+  inputs = inputs_of(switchyard, plan, known)
+  survey = Survey.new(inputs, inputs.switchyard.positions())
+  compare(survey).differences
+}
+
+const three_terminals: Str = "terminal b 230; terminal c 230; terminal d 230;"
+const three_junctions: Str = "junction C 230; junction D 230; junction B 230;"
+
+test "junctions that differ only in their numbers of circuits are told apart" {
+  switchyard = three_terminals
+    + "switch s d b open; line d0 c d; line d1 b c; line d3 c d; generator d5 b; line d6 c b;"
+    + "line d7 d b; line d8 c d; load d10 d; line d11 c d; line d12 b c; generator d13 d;"
+    + "generator d14 c; line d15 b c"
+  plan = three_junctions
+    + "line D0 C D; line D1 B C; generator D5 B; line D7 D B; line D8 C D; load D10 D;"
+    + "line D12 B C; generator D13 D; generator D14 C; line D15 B C"
+  expect differences_of(switchyard, plan, "line d15 D15") == []
+
+  // A real difference elsewhere doesn't bring the false one back.
+  feeder = "; terminal e 230; terminal f 230; terminal g 230; line x d e; line y e f; line z f g"
+  planned_feeder = "; junction E 230; junction F 230; junction G 230;"
+    + "line X D E; line Y E F; line Z F G; shunt H G"
+  found = differences_of(switchyard + feeder, plan + planned_feeder, "line d15 D15")
+  expect found is [:absent(_, 1)]
+}
+
+test "a spare line's loose end doesn't take a junction's place" {
+  switchyard =
+    three_terminals + "line x b c; line y d b; terminal u 230; line z u c;" + "switch s u d open"
+  expect differences_of(switchyard, three_junctions + "line X C B; line Y D B") == []
+}
+
+test "a junction that's paired again is a guess only if another pairing fits too" {
+  (equipment, planned_equipment, are_twins) = each(("", "", true), ("load e c", "load E C", false))
+  inputs = inputs_of(
+    three_terminals + "line x b c; line y b d;" + equipment,
+    three_junctions + "line X B C; line Y B D;" + planned_equipment,
+  )
+  survey = Survey.new(inputs, inputs.switchyard.positions())
+  wrong = Pairing { main: [some(0), none, some(2)], is_guess: [false, false, false] }
+  mended = refit(survey, wrong)
+  expect mended.is_guess == [are_twins, are_twins, false]
+  expect mended.main == [some(1), some(2), some(0)]
+    or (are_twins and mended.main == [some(2), some(1), some(0)])
+}
+
+// Buses that look much alike, with up to 4 circuits between two. The plan has some of those, or
+// all.
+fn true_descriptions(edit rng: Rng) -> (List<Text>, List<Text>, List<Text>) {
+  count = 2 + rng.below(9)
+  var switchyard = List<Text>(), plan = List<Text>(), known = List<Text>()
+  for bus in 0..count {
+    switchyard.push("terminal t{bus} 230")
+    plan.push("junction P{bus} 230")
+    if rng.below(12) == 0 { known.push("terminal t{bus} P{bus}") }
+    other = (bus + 1 + rng.below(count - 1)) % count
+    for link, far in [other, rng.below(count)][..1 + rng.below(2)] {
+      if far == bus { continue }
+      for circuit in 0..1 + rng.below(4) {
+        name = "{bus}.{link}.{circuit}"
+        switchyard.push("line {name} t{bus} t{far}")
+        is_planned = circuit == 0 or rng.below(2) == 0
+        if is_planned { plan.push("line {name} P{far} P{bus}") }
+        if rng.below(30) == 0 {
+          known.push("line {name} {if is_planned { name } else { "{bus}.{link}.0" }}")
+        }
+      }
+    }
+
+    // The last two are spares, which are switched out and aren't planned.
+    bay = "terminal u{bus} 230; switch s{bus} t{bus} u{bus} open"
+    match rng.below(10) {
+      0 | 1 => {
+        switchyard.push("load d{bus} t{bus}")
+        plan.push("load d{bus} P{bus}")
+      }
+      2 => switchyard.push("switch s{bus} t{bus} t{other} open")
+      3 => switchyard += [bay, "load d{bus} u{bus}"]
+      4 => switchyard += [bay, "line d{bus} u{bus} t{other}"]
+      else => {}
+    }
+  }
+
+  rng.shuffle(edit switchyard)
+  rng.shuffle(edit plan)
+  (switchyard, plan, known)
+}
+
+test "a true plan has no differences, however many circuits it has as one" (seed: u32) {
+  var rng = random.new(Int(seed))
+  for _ in 0..5 {
+    (switchyard, plan, known) = true_descriptions(edit rng)
+    expect differences_of(switchyard.join(";"), plan.join(";"), known.join(";")) == []
+  }
+}
+
+// Three loaded buses, with this many lines between the two that aren't bus 0, 1 or 2.
+fn triangle(keyword: Str, counts: [Int]) -> Text {
+  var text = ""
+  for bus, count in counts {
+    text.add("{keyword} {bus} 230; load {bus} {bus};")
+    for circuit in 0..count {
+      text.add("line {bus}.{circuit} {(bus + 1) % 3} {(bus + 2) % 3};")
+    }
+  }
+
+  text
+}
+
+test "two triangles agree exactly when some pairing gives each planned line its circuits" {
+  for code in 0..729 {
+    digits = [1, 3, 9, 27, 81, 243].map(unit => code / unit % 3)
+    (actual, planned) = (digits[..3], digits[3..])
+    can_agree = [[0, 1, 2], [0, 2, 1], [1, 0, 2], [1, 2, 0], [2, 0, 1], [2, 1, 0]].any(order => {
+      [0, 1, 2].all(side => {
+        circuits = actual[order[side]]
+        circuits >= planned[side] and (circuits == 0) == (planned[side] == 0)
+      })
+    })
+
+    found = differences_of(triangle("terminal", actual), triangle("junction", planned))
+    expect found.is_empty() == can_agree
+  }
+}
