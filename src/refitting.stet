@@ -1,7 +1,9 @@
 // Corrects the pairing where it has made differences up. The pairing never takes a choice back, and
 // hardly counts circuits. So around each junction that doesn't fit, this tries every other way to
-// pair its neighborhood, and takes one only if it leaves no difference there.
+// pair its neighborhood. It takes one only if that leaves no difference there, or else just devices
+// that are one open switch away from their places.
 import ./connections { Place }
+import ./grid { Kind }
 import ./junctions { Junctions }
 import ./pairing { Pairing }
 import ./survey { Survey }
@@ -11,43 +13,66 @@ import ./survey { Survey }
 const max_region_size = 64
 const max_tries = 5_000
 
+// Around a real difference, every search fails. This limits how many are spent there.
+const max_widenings = 2
+
 pub fn refit(survey: Survey, take pairing: Pairing) -> Pairing {
   var layout = Layout.new(survey, pairing.main), is_guess = take pairing.is_guess
   in_use = List
     .filled_by(is_guess.size, planned => Size(planned))
     .filter(planned => not survey.planned_attachments[planned].is_empty())
-  var misfits = Set.of(in_use.filter(planned => not layout.fits(planned))), tried = Set<Size>()
-  for start in misfits.keys() {
-    if tried.has(start) or not misfits.has(start) { continue }
-    var region = layout.with_misfits([start], misfits)
-    tried.extend(region)
-    while region.size <= max_region_size {
-      if layout.pair_again(region, [], edit is_guess) {
-        for planned in region { _ = misfits.swap_remove(planned) }
-        break
-      }
+  var suspects = Set.of(in_use.filter(planned => not layout.fits(planned)))
+  for standard in Standard.all {
+    layout.standard = standard
+    is_mended =
+      layout.mend_neighborhoods(edit suspects, edit is_guess) and layout.covers(layout.spares)
 
-      region = layout.widened(region, misfits) else break
+    // One island may have been taken for another, which no neighborhood shows.
+    if not is_mended and in_use.size <= max_region_size {
+      if layout.pair_again(in_use, copy layout.spares, edit is_guess) { suspects.extend(in_use) }
     }
   }
 
-  // One island may have been taken for another, which no neighborhood shows.
-  if in_use.size <= max_region_size and not (misfits.is_empty() and layout.covers(layout.spares)) {
-    _ = layout.pair_again(in_use, copy layout.spares, edit is_guess)
+  Pairing { main: take layout.main, is_guess }
+}
+
+// What counts as a fit. The stricter one comes last, so that it has the last word.
+type Standard = but_for_open_bays | exact
+
+// `suspects` has every planned junction that may not fit exactly. This returns whether they all fit
+// in the end.
+fn Layout.mend_neighborhoods(edit self, edit suspects: Set<Size>, edit is_guess: [Bool]) -> Bool {
+  var misfits = Set.of(suspects.keys().filter(planned => not @fits(planned))), tried = Set<Size>()
+  for start in misfits.keys() {
+    if tried.has(start) or not misfits.has(start) { continue }
+    var region = @with_misfits([start], misfits)
+    tried.extend(region)
+    for _ in 0..=max_widenings {
+      if region.size > max_region_size { break }
+      if @pair_again(region, [], edit is_guess) {
+        for planned in region { _ = misfits.swap_remove(planned) }
+        suspects.extend(region + region.flat_map(planned => @neighbors(planned)))
+        break
+      }
+
+      region = @widened(region, misfits) else break
+    }
   }
 
-  Pairing { main: take layout.main, is_guess }
+  misfits.is_empty()
 }
 
 // A pairing that's being changed.
 type Layout {
   survey: read Survey,
   junctions: read Junctions,
+  standard: Standard = :exact,
   main: List<Size?>,
   owners: List<List<Size>>,  // For each junction, the planned ones that it's the main one of.
   known_terminal_counts: List<Int>,  // For each junction.
   known_device_counts: List<Int>,  // For each planned junction, the devices matched to its own.
-  spares: List<Size>,  // The junctions with devices that were unpaired at first.
+  spares: List<Size>,  // The junctions in use that have been left unpaired at some time.
+  beside: Map<Size, List<Size>>,  // Which junctions with devices are one open switch apart.
 }
 
 fn Layout.new(survey: Survey, main: [Size?]) -> Layout {
@@ -71,7 +96,33 @@ fn Layout.new(survey: Survey, main: [Size?]) -> Layout {
     if not attached.is_empty() and owners[junction].is_empty() { spares.push(junction) }
   }
 
-  Layout { survey, junctions, main, owners, known_terminal_counts, known_device_counts, spares }
+  beside = one_switch_apart(survey)
+  Layout {
+    survey,
+    junctions,
+    main,
+    owners,
+    known_terminal_counts,
+    known_device_counts,
+    spares,
+    beside,
+  }
+}
+
+fn one_switch_apart(survey: Survey) -> Map<Size, List<Size>> {
+  junctions = survey.junctions
+  var beside = Map<Size, List<Size>>()
+  for link in survey.positions {
+    (a, b) = (junctions.of_terminal[link.from], junctions.of_terminal[link.to])
+    if a == b or junctions.attachments[a].is_empty() or junctions.attachments[b].is_empty() {
+      continue
+    }
+
+    beside.get_or_insert(a, []).push_unique(b)
+    beside.get_or_insert(b, []).push_unique(a)
+  }
+
+  beside
 }
 
 fn Layout.set_main(edit self, planned: Size, junction: Size?) {
@@ -91,6 +142,27 @@ fn Layout.far_junctions(self, junction: Size) -> List<Size> {
 fn Layout.can_be_unpaired(self, junction: Size) -> Bool {
   @known_terminal_counts[junction] == 0
     and (@junctions.attachments[junction].is_empty() or @junctions.is_cut_off(junction))
+}
+
+// The unpaired junctions whose devices may stand in for those that this junction lacks.
+fn Layout.open_bays(self, junction: Size) -> List<Size> {
+  if @standard is :exact { return [] }
+  beside = @beside.get(junction) else return []
+  beside.filter(other => @owners[other].is_empty() and @can_be_unpaired(other))
+}
+
+// Counts the devices of a kind that only open bays keep from a junction, or from between two.
+fn Layout.switched_out_count(self, kind: Kind, junction: Size, far_main: Size?) -> Int {
+  far_ends = if far_main is some(main) { [main] + @open_bays(main) } else { List<Size>() }
+  ([junction] + @open_bays(junction)).sum(near => {
+    @junctions.attachments[near].count(attachment => {
+      far = @junctions.far_junction(attachment)
+      attachment.kind == kind
+        and not @survey.inputs.known.devices.has(attachment.device)
+        and (far is not some(end) or far_ends.has(end))
+        and (near != junction or far != far_main)
+    })
+  })
 }
 
 fn Layout.covers(self, junctions: [Size]) -> Bool {
@@ -145,16 +217,21 @@ fn Layout.has_planned_devices(self, planned: Size, junction: Size) -> Bool {
   }
 
   for attachment in @survey.planned_attachments[planned] {
-    connection = connections.of_planned[attachment.device]
-    surplus = (counts.get(connection) else 0) - connections.all[connection].unnamed_count
-    match attachment.far {
-      some(far) if @main[far] is none => _ = open_neighbors.add(far)
-      some(_) => if surplus < 0 { return false }
-      none => if surplus != 0 { return false }
+    if attachment.far is some(far) and @main[far] is none {
+      open_neighbors.add(far)
+      continue
     }
+
+    connection = connections.of_planned[attachment.device]
+    lacking = connections.all[connection].unnamed_count - (counts.get(connection) else 0)
+    if lacking < 0 and attachment.far is none { return false }
+    if lacking <= 0 { continue }
+    far_main = if attachment.far is some(far) { @main[far] } else { none }
+    if lacking > @switched_out_count(attachment.kind, junction, far_main) { return false }
   }
 
-  open_ends.count(far => not @can_be_unpaired(far)) <= open_neighbors.size <= open_ends.size
+  open_ends.count(far => not @can_be_unpaired(far)) <= open_neighbors.size
+    and open_neighbors.size <= open_ends.size + @open_bays(junction).size
 }
 
 // The planned junctions beside this one in either description.
@@ -209,6 +286,10 @@ fn Layout.pair_again(edit self, region: [Size], others: [Size], edit is_guess: [
     if search.is_ambiguous[index] { is_guess[planned] = true }
   }
 
+  for junction in former.filter_map(main => main) {
+    if @owners[junction].is_empty() { @spares.push(junction) }
+  }
+
   search.found is not none
 }
 
@@ -254,7 +335,7 @@ fn Layout.candidates(self, search: Search, index: Size) -> List<Size> {
   }
 
   reachable = match @neighbors(planned).filter_map(other => @main[other]).first() {
-    some(beside) => @far_junctions(beside)
+    some(neighbor) => @within_reach(neighbor)
     none => search.former.filter_map(main => main) + @spares
   }
 
@@ -262,8 +343,21 @@ fn Layout.candidates(self, search: Search, index: Size) -> List<Size> {
   free.sorted_by(junction => search.former[index] != junction)
 }
 
+// The junctions that a branch from this one leads to, or would but for open bays.
+fn Layout.within_reach(self, junction: Size) -> List<Size> {
+  var found = ([junction] + @open_bays(junction)).flat_map(near => @far_junctions(near))
+  if @standard is :exact { return found }
+  for far in found.filter(each => @can_be_unpaired(each)) {
+    if @beside.get(far) is some(buses) { found.extend(buses) }
+  }
+
+  found
+}
+
 fn Layout.record(self, edit search: Search) {
-  if not @covers(search.to_cover) { return }
+  // A bay that an earlier fit relied on may have been paired since.
+  around = search.order.flat_map(planned => [planned] + @neighbors(planned))
+  if not @covers(search.to_cover) or not around.all(planned => @fits(planned)) { return }
   mains = search.order.map(planned => @main[planned])
   first = search.found else mains
   for index, main in mains {

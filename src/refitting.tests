@@ -35,6 +35,27 @@ test "a spare line's loose end doesn't take a junction's place" {
   expect differences_of(switchyard, three_junctions + "line X C B; line Y D B") == []
 }
 
+// The next two grids are cut down from those of test/large.py that were paired wrongly.
+const hub: Str = "terminal z 230; terminal a 230; terminal t 230; terminal b 230; load d a;"
+const planned_hub: Str = "junction Z 230; junction A 230; junction B 230; load D A;"
+
+test "a line's loose end isn't taken for another bus that has just one line" {
+  lines = each("line l z t; line m z b;", "line m z b; line l z t;")
+  switchyard =
+    hub + lines + "switch s a t open; terminal c 230; switch r b c open; shunt h c;" + "line n z c"
+  plan = planned_hub + "line L Z A; line M Z B; junction C 230; shunt H C; line N Z C"
+  device = if lines.starts_with("line l") { 1 } else { 2 }
+  found = differences_of(switchyard, plan, "terminal z Z; terminal a A")
+  expect found is [:disconnected(1, devices), :isolated(_)] and devices == [device]
+}
+
+test "a bus whose one line is open at the far end isn't merged into another" {
+  switchyard = hub + "line l z a; line m z a; line n b t; switch s z t open"
+  plan = planned_hub + "line L Z A; line N Z B"
+  found = differences_of(switchyard, plan, "terminal z Z")
+  expect found is [:disconnected(2, [3]), :isolated(_)]
+}
+
 test "a junction that's paired again is a guess only if another pairing fits too" {
   (equipment, planned_equipment, are_twins) = each(("", "", true), ("load e c", "load E C", false))
   inputs = inputs_of(
