@@ -139,6 +139,8 @@ pub data Likeness { score: Int, is_exact: Bool }
 
 pub fn likeness(a: Profile, b: Profile) -> Likeness {
   forward = cover(a, b)
-  mismatches = forward.lacking + cover(b, a).lacking
+  var unshared = -forward.shared  // This is `cover(b, a).lacking`, without its lookups.
+  for feature, count in b { unshared += feature.counted(count) }
+  mismatches = forward.lacking + unshared
   Likeness { score: forward.weight - mismatches, is_exact: mismatches == 0 }
 }

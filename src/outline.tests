@@ -28,3 +28,22 @@ test "equipment that only one side has counts against a likeness" {
   expect likeness(planned, actual) == Likeness { score: 0, is_exact: false }
   expect likeness(actual, planned) == likeness(planned, actual)
 }
+
+type Count = Int where 1 <= it <= 3
+type Counts = List<(Kind, Bool, Count)>
+
+fn profile_of(counts: Counts) -> Profile {
+  Map.of(counts, ((kind, is_branch, count)) => {
+    (
+      if is_branch { Feature.branch_to_cluster(kind, 0) } else { Feature.equipment(kind) },
+      Int(count),
+    )
+  })
+}
+
+test "a likeness counts what each side lacks" (ours: Counts, theirs: Counts) {
+  (a, b) = (profile_of(ours), profile_of(theirs))
+  mismatches = cover(a, b).lacking + cover(b, a).lacking
+  expect likeness(a, b)
+    == Likeness { score: cover(a, b).weight - mismatches, is_exact: mismatches == 0 }
+}
