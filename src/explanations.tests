@@ -86,6 +86,14 @@ test "each side of a merge keeps the like devices that are nearest to it" {
     == ["open coupler"]
 }
 
+test "a merge is parted at its coupler when one of two like lines is out" {
+  (live, dead) = each(("a", "b"), ("b", "a"))
+  switchyard = "load d a; shunt k a; generator g b; switch coupler a b closed;"
+    + "line l z t; switch s1 {live} t closed; line m z u; switch s2 {dead} u open"
+  known = "terminal z Z; terminal a A; terminal b B"
+  expect explained(switchyard, two_buses, known) == ["open coupler!", "close s2"]
+}
+
 test "three merged junctions are all parted" {
   third = "line n z t; load e t; switch s1 a b closed; switch s2 b t closed"
   plan = two_buses + "; junction C 230; line N Z C; load E C"

@@ -1,11 +1,57 @@
 // Proposes how to part a junction that holds several planned ones.
 import ./grid { Kind }
+import ./junctions { Attachment }
 import ./matching { Matching }
 import ./switching { Draft }
 
-// Cuts off one planned junction at a time.
-pub fn parted(matching: Matching, take start: Draft, junction: Size, planned: [Size]) -> Draft? {
-  var draft = start, settled = List<Size>()
+// If the planned junctions want more like devices than are switched in, nothing says whose those
+// are. So a second proposal leaves them on whichever side the smallest cut does.
+pub fn partings(matching: Matching, start: Draft, junction: Size, planned: [Size]) -> List<Draft?> {
+  var drafts: List<Draft?> = [parted(matching, start, junction, planned, Set())]
+  scarce = in_short_supply(matching, junction, planned)
+  if not scarce.is_empty() {
+    drafts.push(parted(matching, start, junction, planned, scarce))
+  }
+
+  drafts
+}
+
+fn in_short_supply(matching: Matching, junction: Size, planned: [Size]) -> Set<Likeness> {
+  survey = matching.survey
+  var wanted_by = Map<Likeness, List<Size>>(), counts = Map<Likeness, Int>()
+  for attachment in planned.flat_map(each => survey.planned_attachments[each]) {
+    if survey.named.has(attachment.device) { continue }
+    far = if attachment.far is some(other) { survey.sites.cluster_of_planned[other] } else { none }
+    likeness = Likeness { kind: attachment.kind, far, known: none }
+    wanted_by.get_or_insert(likeness, []).push(attachment.point)
+  }
+
+  for attachment in matching.junctions.attachments[junction] {
+    counts.increment(likeness_of(matching, attachment))
+  }
+
+  wanted_by.retain((likeness, wanters) => {
+    wanters.size > (counts.get(likeness) else 0) and wanters.any(each => each != wanters[0])
+  })
+
+  Set.of(wanted_by.keys())
+}
+
+// Cuts off one planned junction at a time. Devices that are like one of `ignored` may go either
+// way.
+fn parted(
+  matching: Matching,
+  take start: Draft,
+  junction: Size,
+  planned: [Size],
+  ignored: Set<Likeness>,
+) -> Draft? {
+  from start
+
+  var draft = start
+  var settled = matching.junctions.attachments[junction]
+    .filter(attachment => ignored.has(likeness_of(matching, attachment)))
+    .map(attachment => attachment.point)
   for index in 0..planned.size - 1 {
     sides = sides_of(matching, draft, junction, planned[index], planned[index + 1..], settled)
     if not draft.separate(sides.ours, sides.theirs) { return none }
@@ -24,7 +70,23 @@ type Twins { terminals: List<Size> = [], our_count: Size = 0, their_count: Size 
 // What twins have in common: their kind, the cluster at their far end, and their known match.
 type Likeness { kind: Kind, far: Size?, known: Size? }
 
-// `settled` are the terminals that earlier cuts have given to other planned junctions.
+fn likeness_of(matching: Matching, attachment: Attachment) -> Likeness {
+  far_junction = matching.junctions.far_junction(attachment)
+  far = if far_junction is some(other) {
+    matching.survey.sites.cluster_of_junction[other]
+  } else {
+    none
+  }
+
+  Likeness {
+    kind: attachment.kind,
+    far,
+    known: matching.survey.inputs.known.devices.get(attachment.device),
+  }
+}
+
+// `settled` are the terminals that may go either way, or that earlier cuts have given to other
+// planned junctions.
 fn twins_at(
   matching: Matching,
   junction: Size,
@@ -34,15 +96,7 @@ fn twins_at(
 ) -> List<Twins> {
   var groups = Map<Likeness, Twins>()
   for attachment in matching.junctions.attachments[junction] {
-    far_junction = matching.junctions.far_junction(attachment)
-    far = if far_junction is some(other) {
-      matching.survey.sites.cluster_of_junction[other]
-    } else {
-      none
-    }
-
-    known = matching.survey.inputs.known.devices.get(attachment.device)
-    edit twins = groups.get_or_insert(Likeness { kind: attachment.kind, far, known }, Twins {})
+    edit twins = groups.get_or_insert(likeness_of(matching, attachment), Twins {})
     if not settled.has(attachment.point) { twins.terminals.push(attachment.point) }
     home = matching.required_home(attachment) else continue
     if home == ours { twins.our_count += 1 }

@@ -13,7 +13,7 @@ pub fn propose(matching: Matching, difference: Difference) -> List<Change> {
     :disconnected(connection, devices) => [reconnected(matching, blank, connection, devices)]
     :unplanned(device) =>
       matching.survey.actual().devices[device].ends.map(end => switched_out(matching, blank, end))
-    :merged(junction, planned) => [parting.parted(matching, blank, junction, planned)]
+    :merged(junction, planned) => parting.partings(matching, blank, junction, planned)
     :isolated(_) | :isolated_in_plan(_) => []  // See borders.stet.
     :absent(_, _) | :unpaired_planned(_) | :unpaired(_) => []
   }
