@@ -2,8 +2,8 @@
 """Runs the built program, $PROGRAM, on a made-up grid of a real one's size.
 
 The two descriptions share no names and no order, and three matches are known. By hand, it takes
-the number of substations, the number of switches to flip, and a seed. The pairing is a heuristic,
-so some other grids do have a difference that it leaves unexplained.
+the number of substations, the number of switches to flip, and some seeds. The pairing is a
+heuristic, so about one other grid in twenty has a difference that it leaves unexplained.
 """
 import os
 import random
@@ -12,8 +12,17 @@ import subprocess
 import sys
 import time
 
-station_count, flip_count, seed = [int(word) for word in sys.argv[1:]] or [2500, 60, 1]
-rng = random.Random(seed)
+# All but the first of these seeds have failed before. In 2, 20, 24, 28 and 40, a line's loose end
+# misled the pairing. In 11, a merged junction was parted in the wrong place.
+station_count, flip_count, *seeds = [int(word) for word in sys.argv[1:]] or [
+    2500, 60, 1, 2, 11, 20, 24, 28, 34, 40
+]
+
+# Where two flips act on each other, mending one alone has a side effect. In 11, only the parting
+# shows whose line is out. In 34, the merge is all that feeds an area whose own line is out.
+side_effect_counts = {(2500, 60, 11): 1, (2500, 60, 34): 1}
+
+rng = random.Random()
 
 
 class Grid:
@@ -145,23 +154,47 @@ def options_for(entry):
             yield f"--{verb}={name}"
 
 
-grid = make_grid()
-position = {True: "closed", False: "open"}
-write("plan", grid.plan)
-write("switchyard", grid.lines + [f"switch {s} {a} {b} {position[c]}" for s, a, b, c in grid.switches])
-live = [(end, bus) for bus, ends in grid.attached.items() for end, is_in in ends if is_in]
-write("matches", [f"terminal {end} {bus}" for end, bus in rng.sample(live, 3)])
-print(f"{len(grid.attached)} planned junctions, {len(grid.switches)} switches")
+def with_changes(flips, entries):
+    changes = [option for entry in entries for option in options_for(entry)]
+    return {option.split("=")[1]: option for option in flips + changes}.values()
 
-assert run() == [], "a true plan has differences"
 
-flips = [f"--{'open' if c else 'close'}={s}" for s, _, _, c in rng.sample(grid.switches, flip_count)]
-entries = run(flips)
-assert len(entries) > flip_count // 2, "flipped switches went unnoticed"
-for entry in entries:
-    assert "To remove it" in entry and "That would add" not in entry, entry
+def headline(entry):
+    return entry.splitlines()[0].split(". ", 1)[1]
 
-# Each explanation is tried alone by the program. Made all at once, they restore the plan.
-settings = {option.split("=")[1]: option for option in flips}
-settings.update({option.split("=")[1]: option for entry in entries for option in options_for(entry)})
-assert run(settings.values()) == [], "the explanations left some differences"
+
+def check(seed):
+    rng.seed(seed)
+    grid = make_grid()
+    position = {True: "closed", False: "open"}
+    write("plan", grid.plan)
+    switches = [f"switch {s} {a} {b} {position[c]}" for s, a, b, c in grid.switches]
+    write("switchyard", grid.lines + switches)
+    live = [(end, bus) for bus, ends in grid.attached.items() for end, is_in in ends if is_in]
+    write("matches", [f"terminal {end} {bus}" for end, bus in rng.sample(live, 3)])
+    print(f"Seed {seed}: {len(grid.attached)} planned junctions, {len(grid.switches)} switches")
+
+    assert run() == [], "a true plan has differences"
+
+    flipped = rng.sample(grid.switches, flip_count)
+    flips = [f"--{'open' if c else 'close'}={s}" for s, _, _, c in flipped]
+    entries = run(flips)
+    assert len(entries) > flip_count // 2, "flipped switches went unnoticed"
+    for entry in entries:
+        assert "To remove it" in entry, entry
+
+    # A change with side effects has just those, and removes its own difference.
+    mixed = [entry for entry in entries if "That would add" in entry]
+    assert len(mixed) == side_effect_counts.get((station_count, flip_count, seed), 0), mixed
+    for entry in mixed:
+        after = {headline(each) for each in run(with_changes(flips, [entry]))}
+        added = after - {headline(each) for each in entries}
+        assert headline(entry) not in after, entry
+        assert added == set(re.findall(r"That would add: (.*)", entry)), (entry, added)
+
+    # Each explanation is tried alone by the program. Made all at once, they restore the plan.
+    assert run(with_changes(flips, entries)) == [], "the explanations left some differences"
+
+
+for each_seed in seeds:
+    check(each_seed)
