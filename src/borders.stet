@@ -32,8 +32,21 @@ pub fn reconnect(comparison: Comparison, area: Area, remedies: [Remedy]) -> List
 // The junctions that are in one island once a difference is mended.
 fn junctions_joined(matching: Matching, difference: Difference) -> List<Size> {
   if difference is :split(_, pieces) { return pieces }
-  :disconnected(connection, _) = difference else return []
-  matching.survey.connections.all[connection].ends.filter_map(end => matching.pairing.main[end])
+  :disconnected(_, devices) = difference else return []
+
+  // An end that's in place stays where it is, which may be a piece of a split junction.
+  var joined = List<Size>()
+  role = matching.roles[devices[0]] else panic("a disconnected device has a role")
+  for end, terminal in matching.survey.actual().devices[devices[0]].ends {
+    home = matching.home(role, end)
+    if matching.owners_at(terminal).has(home) {
+      joined.push(matching.junctions.of_terminal[terminal])
+    } else if matching.pairing.main[home] is some(main) {
+      joined.push(main)
+    }
+  }
+
+  joined
 }
 
 // All the remedies for what joins an area to junctions that the plan has in other islands.

@@ -125,6 +125,14 @@ test "an area beyond another isolated area needs both feeders" {
   expect explained(switchyard, plan) == ["close s1", "close s2", "close s1", "close s1, s2"]
 }
 
+test "an area whose feeder starts at a cut-off piece needs that piece rejoined too" {
+  switchyard =
+    bus_a + "load e u; switch s1 a u open; line m u t; switch s2 t b open; generator g b; load f b"
+  plan = one_bus + "; load E A; junction B 230; line M A B; generator G B; load F B"
+  found = explained(switchyard, plan, "terminal z Z; terminal a A; terminal b B")
+  expect found.sorted() == ["close s1", "close s1", "close s1, s2", "close s2"]
+}
+
 test "an area that only the plan isolates is explained by all that feeds it" {
   switchyard = bus_a
     + "generator g b; load e b; line m z t; switch s1 t b closed;"
