@@ -1,5 +1,6 @@
 // Matches the switchyard with the plan, for one setting of the switches: which planned junctions
 // each junction is part of, and which planned connection each device makes.
+import ./connections { Place }
 import ./corridors { Corridor }
 import ./junctions { Attachment, Junctions }
 import ./pairing { Pairing }
@@ -38,13 +39,13 @@ pub fn Matching.new(survey: Survey) -> Matching {
   matching.follow_pairs()
 
   // Branches go first, since their far ends say whose piece a junction is, and equipment can't.
-  for end_count in [2, 1] {
-    matching.fill_corridors(found, end_count)
-    matching.adopt_pieces()
-  }
-
+  matching.fill_corridors(found, 2)
+  likely = matching.likely_circuits(found)
+  matching.adopt_pieces(likely)
+  matching.fill_corridors(found, 1)
+  matching.adopt_pieces(likely)
+  matching.add_circuits()
   matching.corridors = found
-  matching.drop_stray_circuits()
   if not matching.has_matching_voltages() { panic("a site has only one voltage") }
   matching
 }
@@ -147,9 +148,7 @@ pub fn Matching.candidacy(self, device: Size, connection: Size) -> Candidacy {
 
 fn Matching.fill_corridors(edit self, found: [Corridor], end_count: Int) {
   for corridor in found {
-    if @survey.connections.all[corridor.connections[0]].ends.size != end_count { continue }
-    @fill(corridor)
-    if end_count == 2 { @add_circuits(corridor) }
+    if @survey.connections.all[corridor.connections[0]].ends.size == end_count { @fill(corridor) }
   }
 }
 
@@ -181,38 +180,58 @@ fn Matching.appoint(edit self, candidacy: Candidacy) {
   @unfilled[candidacy.role.connection] -= 1
 }
 
-// Takes each branch that's left over for a further circuit of the nearest planned one.
-fn Matching.add_circuits(edit self, corridor: Corridor) {
-  for device in corridor.devices {
-    if @roles[device] is not none { continue }
-    candidacies = corridor.connections.map(connection => @candidacy(device, connection))
-    nearest = candidacies.min_by(candidacy => candidacy.distance) else continue
-    @roles[device] = Role { ..nearest.role, is_required: false }
+// For each branch that's left over, the planned one that it's nearest to being a further circuit
+// of. One that's just as near to two says nothing about the junctions at its ends.
+fn Matching.likely_circuits(self, found: [Corridor]) -> Map<Size, Role> {
+  var likely = Map<Size, Role>()
+  for corridor in found {
+    for device in corridor.devices {
+      if @roles[device] is not none or @survey.actual().devices[device].ends.size == 1 { continue }
+      candidacies = corridor.connections.map(connection => @candidacy(device, connection))
+      nearest = candidacies.min_by(candidacy => candidacy.distance) else continue
+      if candidacies.count(other => other.distance == nearest.distance) == 1 {
+        likely[device] = Role { ..nearest.role, is_required: false }
+      }
+    }
+  }
+
+  likely
+}
+
+// Makes each branch that's left over a further circuit of any planned one that it's parallel to.
+fn Matching.add_circuits(edit self) {
+  for device in 0..@roles.size {
+    if @roles[device] is none { @roles[device] = @parallel_role(device) }
   }
 }
 
-// A further circuit has to be parallel to the planned one.
-fn Matching.drop_stray_circuits(edit self) {
-  for device in 0..@roles.size {
-    if @roles[device] is some(role) and not role.is_required and not @is_in_place(device, role) {
-      @roles[device] = none
+fn Matching.parallel_role(self, number: Size) -> Role? {
+  device = @survey.actual().devices[number]
+  [first, last] = device.ends else return none
+  for from in @owners_at(first) {
+    for to in @owners_at(last) {
+      connection = @survey.connections.at.get(Place.new(device.kind, from, to)) else continue
+      is_reversed = @survey.connections.all[connection].ends[0] != from
+      return Role { connection, is_reversed, is_required: false }
     }
   }
+
+  none
 }
 
 // Makes each unpaired junction a piece of the planned junction that most of its devices belong at.
-fn Matching.adopt_pieces(edit self) {
+fn Matching.adopt_pieces(edit self, likely: Map<Size, Role>) {
   for junction in 0..@owners.size {
     if not @owners[junction].is_empty() or @junctions.is_loose_end(junction) { continue }
-    homes = @junctions.attachments[junction].filter_map(attachment => @vote(attachment))
+    homes = @junctions.attachments[junction].filter_map(attachment => @vote(attachment, likely))
     winner = homes.max_by(home => homes.count(other => other == home)) else continue
     @owners[junction].push(winner)
   }
 }
 
 // A further circuit only counts in the same yard. Elsewhere, it may lead to another substation.
-fn Matching.vote(self, attachment: Attachment) -> Size? {
-  role = try @roles[attachment.device]
+fn Matching.vote(self, attachment: Attachment, likely: Map<Size, Role>) -> Size? {
+  role = try (@roles[attachment.device] else likely.get(attachment.device))
   home = @home(role, attachment.end)
   main = try @pairing.main[home]
   is_same_site = @survey.sites.of_terminal[attachment.point] == @site_of(home)

@@ -53,6 +53,17 @@ test "a junction with planned devices is a piece of their planned junction" {
   expect matching_of(switchyard, one_line + "; shunt H A") == "z=Z a=A b=A d=D l=L m=L? h=H"
 }
 
+test "a further circuit that could be either of two lines doesn't say whose piece it's on" {
+  lines = each("line l z a; line m z c;", "line m z c; line l z a;")
+  switchyard = yard
+    + lines
+    + "terminal c 230; terminal p 230; switch s a c open;"
+    + "switch r c p open; generator g c; line n z p; shunt h p; shunt k p"
+  plan = one_line + "; junction C 230; line M Z C; generator G C; shunt H C; shunt K C"
+  found = matching_of(switchyard, plan, "terminal z Z; terminal a A; terminal c C")
+  expect found.starts_with("z=Z a=A c=C p=C ") and found.ends_with(" n=M? h=H k=H")
+}
+
 test "a line to another substation isn't a further circuit" {
   expect matching_of(yard + "line l z a; line m z b; load e b", one_line) == "z=Z a=A d=D l=L m= e="
 }
