@@ -33,7 +33,11 @@ pub data Inputs { switchyard: Switchyard, plan: Model, known: Known }
 pub fn voltage_text(voltage: Kilovolts) -> Text { "{voltage.text().without_trailing_zeros()} kV" }
 
 // The switches, in the positions that the operator recorded.
-pub fn Switchyard.positions(self) -> List<Link> { @switches.map(switch => switch.link) }
+pub fn Switchyard.positions(self) -> List<Link> {
+  claim result.size == @switches.size and every i, switch in @switches { result[i] == switch.link }
+
+  @switches.map(switch => switch.link)
+}
 
 pub fn Model.voltages_of(self, device: Size) -> List<Kilovolts> {
   @devices[device].ends.map(end => @points[end].voltage).sorted()

@@ -11,18 +11,19 @@ import ./survey { Survey }
 pub data Role { connection: Size, is_reversed: Bool, is_required: Bool }
 
 pub type Matching {
-  pub survey: read Survey,
-  pub junctions: read Junctions,
+  pub readonly survey: read Survey,
+  pub readonly junctions: read Junctions,
   pub readonly pairing: Pairing,
   pub readonly corridors: List<Corridor>,
   pub readonly owners: List<List<Size>>,  // For each junction, the planned ones it's paired with.
   pub readonly roles: List<Role?>,        // For each device.
   pub readonly unfilled: List<Size>,      // For each connection, how many devices it still lacks.
 }
+  claim identical(@junctions, @survey.junctions)
 
 pub fn Matching.new(survey: Survey) -> Matching {
-  // Junctions at different voltages are never paired.
-  claim result.has_matching_voltages()
+  claim identical(result.survey, survey)
+  claim result.pairs_equal_voltages()
 
   paired = refitting.refit(survey, pairing.pair(survey))
   found = corridors.find(survey, paired.main)
@@ -50,7 +51,25 @@ pub fn Matching.new(survey: Survey) -> Matching {
   matching
 }
 
-pub fn Matching.has_matching_voltages(self) -> Bool {
+// Whether this terminal is in a junction that's paired with this planned one.
+pub spec fn Matching.is_at(self, terminal: Int, planned: Int) -> Bool {
+  @junctions.of_terminal.get(terminal) is some(junction)
+    and @owners.get(junction) is some(owners)
+    and any owner in owners { owner == planned }
+}
+
+// Junctions at different voltages are never paired.
+pub spec fn Matching.pairs_equal_voltages(self) -> Bool {
+  every terminal, actual in @survey.actual().points {
+    every planned, point in @survey.plan().points {
+      if @is_at(terminal, planned) { actual.voltage == point.voltage }
+    }
+  }
+}
+
+fn Matching.has_matching_voltages(self) -> Bool {
+  claim if result { @pairs_equal_voltages() }
+
   for terminal, point in @survey.actual().points {
     for planned in @owners[@junctions.of_terminal[terminal]] {
       if @survey.plan().points[planned].voltage != point.voltage { return false }

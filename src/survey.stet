@@ -6,23 +6,33 @@ import ./groups { Link }
 import ./junctions { Attachment, Junctions }
 import ./sites { Sites }
 
-pub data Survey {
-  inputs: read Inputs,
-  positions: List<Link>,
-  junctions: Junctions,
-  sites: Sites,
-  connections: Connections,
-  planned_in_site: List<List<Size>>,
+pub type Survey {
+  pub readonly inputs: read Inputs,
+  pub readonly positions: List<Link>,
+  pub readonly junctions: Junctions,
+  pub readonly sites: Sites,
+  pub readonly connections: Connections,
+  pub readonly planned_in_site: List<List<Size>>,
 
   // For each planned junction.
-  planned_attachments: List<List<Attachment>>,
-  known_terminals: List<List<Size>>,
+  pub readonly planned_attachments: List<List<Attachment>>,
+  pub readonly known_terminals: List<List<Size>>,
 
   // The planned devices that known matches name.
-  named: Set<Size>,
+  pub readonly named: Set<Size>,
 }
+  claim @junctions.of_terminal.size == @inputs.switchyard.model.points.size
+
+  // Two terminals share a junction exactly when closed switches connect them.
+  claim every a, ours in @junctions.of_terminal {
+    every b, theirs in @junctions.of_terminal {
+      (ours == theirs) == groups.is_connected(@positions, a, b)
+    }
+  }
 
 pub fn Survey.new(inputs: Inputs, take positions: List<Link>) -> Survey {
+  claim identical(result.inputs, inputs) and result.positions == old positions
+
   merged = Junctions.new(inputs.switchyard.model, positions)
   located = sites.locate(inputs, merged)
   var planned_in_site = List.filled(located.count, List<Size>())
