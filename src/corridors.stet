@@ -1,25 +1,41 @@
 // Finds the switchyard's devices that could make each planned connection, once junctions are
 // paired.
 import ./connections { Place, place_of }
+import ./grid { Kind }
 import ./survey { Survey }
 
 // The connections of one kind between the same sites, and the switchyard's devices there that no
 // known match names.
-pub data Corridor { connections: List<Size> = [], devices: List<Size> = [] }
+pub data Corridor { kind: Kind, connections: List<Size> = [], devices: List<Size> = [] }
+
+pub spec fn Corridor.is_of_one_kind(self, survey: Survey) -> Bool {
+  every number in @connections { survey.connections.all.get(number)?.kind == @kind }
+    and every number in @devices { survey.actual().devices.get(number)?.kind == @kind }
+}
 
 // A planned junction is in the site of its main junction. So a connection is only in a corridor if
 // all its ends are paired.
 pub fn find(survey: Survey, main: [Size?]) -> List<Corridor> {
+  claim every corridor in result { corridor.is_of_one_kind(survey) }
+
   site_of = survey.sites.of_terminal
   var by_place = Map<Place, Corridor>()
   for number, connection in survey.connections.all {
+    invariant every place, each in by_place {
+      each.kind == place.kind and each.is_of_one_kind(survey)
+    }
+
     first = main[connection.ends[0]] else continue
     last = main[connection.ends[connection.ends.size - 1]] else continue
     place = Place.new(connection.kind, site_of[first], site_of[last])
-    by_place.get_or_insert(place, Corridor {}).connections.push(number)
+    by_place.get_or_insert(place, Corridor { kind: place.kind }).connections.push(number)
   }
 
   for number, device in survey.actual().devices {
+    invariant every place, each in by_place {
+      each.kind == place.kind and each.is_of_one_kind(survey)
+    }
+
     if survey.inputs.known.devices.has(number) { continue }
     place = place_of(device.kind, device.ends, end => site_of[end])
     if edit by_place.get(place) is some(corridor) { corridor.devices.push(number) }

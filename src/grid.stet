@@ -29,6 +29,11 @@ pub data Switchyard { model: Model, switches: List<Switch> }
 pub data Known { terminals: Map<Size, Size> = Map(), devices: Map<Size, Size> = Map() }
 
 pub data Inputs { switchyard: Switchyard, plan: Model, known: Known }
+  where every device, planned in known.devices {
+    device < switchyard.model.devices.size
+      and planned < plan.devices.size
+      and switchyard.model.devices[device].kind == plan.devices[planned].kind
+  }
 
 pub fn voltage_text(voltage: Kilovolts) -> Text { "{voltage.text().without_trailing_zeros()} kV" }
 

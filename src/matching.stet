@@ -2,6 +2,7 @@
 // each junction is part of, and which planned connection each device makes.
 import ./connections { Place }
 import ./corridors { Corridor }
+import ./grid { Kind, Known }
 import ./junctions { Attachment, Junctions }
 import ./pairing { Pairing }
 import ./refitting
@@ -20,24 +21,57 @@ pub type Matching {
   pub readonly unfilled: List<Size>,      // For each connection, how many devices it still lacks.
 }
   claim identical(@junctions, @survey.junctions)
+  claim @owners.size == @junctions.of_terminal.size
+  claim @roles.size == @survey.actual().devices.size
+  claim @unfilled.size == @survey.connections.all.size
+  claim every planned, main in @pairing.main {
+    if main is some(junction) { junction < @owners.size and @owners[junction].has(planned) }
+  }
+
+  // Every known match is followed.
+  claim every terminal, planned in @survey.inputs.known.terminals { @is_at(terminal, planned) }
+  claim every device, planned in @survey.inputs.known.devices {
+    @roles[device] is some(role) and role.connection == @survey.connections.of_planned[planned]
+  }
+
+  // A device only stands for one of its own kind.
+  claim every device, found in @roles {
+    if found is some(role) {
+      role.connection < @unfilled.size
+        and @survey.connections.all[role.connection].kind == @survey.actual().devices[device].kind
+    }
+  }
+
+  // Each planned device that no match names has a device of its own, or is counted as lacking.
+  claim every number, connection in @survey.connections.all {
+    @unfilled[number] + appointed(@roles, @survey.inputs.known, number) >= connection.unnamed_count
+  }
+
+// How many devices that no match names have a part in a connection.
+pub spec fn appointed(roles: [Role?], known: Known, connection: Int) -> Int {
+  range_list(0, roles.size).count(device => {
+    not known.devices.has(device) and roles[device] is some(role) and role.connection == connection
+  })
+}
 
 pub fn Matching.new(survey: Survey) -> Matching {
   claim identical(result.survey, survey)
   claim result.pairs_equal_voltages()
+  claim every device, role in result.roles { role is not none or not result.is_parallel(device) }
 
   paired = refitting.refit(survey, pairing.pair(survey))
   found = corridors.find(survey, paired.main)
   var matching = Matching {
     survey,
     junctions: survey.junctions,
+    owners: first_owners(survey, paired.main),
     pairing: paired,
     corridors: [],
-    owners: List.filled(survey.actual().points.size, List<Size>()),
-    roles: List<Role?>.filled(survey.actual().devices.size, none),
+    roles: known_roles(survey),
     unfilled: survey.connections.all.map(connection => connection.unnamed_count),
   }
 
-  matching.follow_pairs()
+  matching.orient_known_devices()
 
   // Branches go first, since their far ends say whose piece a junction is, and equipment can't.
   matching.fill_corridors(found, 2)
@@ -45,8 +79,8 @@ pub fn Matching.new(survey: Survey) -> Matching {
   matching.adopt_pieces(likely)
   matching.fill_corridors(found, 1)
   matching.adopt_pieces(likely)
-  matching.add_circuits()
   matching.corridors = found
+  matching.add_circuits()
   if not matching.has_matching_voltages() { panic("a site has only one voltage") }
   matching
 }
@@ -56,6 +90,24 @@ pub spec fn Matching.is_at(self, terminal: Int, planned: Int) -> Bool {
   @junctions.of_terminal.get(terminal) is some(junction)
     and @owners.get(junction) is some(owners)
     and any owner in owners { owner == planned }
+}
+
+// Whether a device of the switchyard is of this kind, and its ends are at these planned junctions
+// in either order.
+pub spec fn Matching.makes(self, number: Int, kind: Kind, homes: [Size]) -> Bool {
+  device = @survey.actual().devices.get(number) else return false
+  (a, b) = (device.ends[0], device.ends[device.ends.size - 1])
+  first = homes.first() else return false
+  last = homes[homes.size - 1]
+  device.kind == kind
+    and ((@is_at(a, first) and @is_at(b, last)) or (@is_at(a, last) and @is_at(b, first)))
+}
+
+// Whether a device of the switchyard runs alongside some planned branch.
+pub spec fn Matching.is_parallel(self, device: Int) -> Bool {
+  any planned in @survey.plan().devices {
+    planned.ends.size == 2 and @makes(device, planned.kind, planned.ends)
+  }
 }
 
 // Junctions at different voltages are never paired.
@@ -94,6 +146,11 @@ pub fn Matching.owners_at(self, terminal: Size) -> [Size] {
 }
 
 pub fn Matching.is_in_place(self, device: Size, role: Role) -> Bool {
+  claim if result and @roles[device] == role {
+    connection = @survey.connections.all[role.connection]
+    @makes(device, connection.kind, connection.ends)
+  }
+
   for end, terminal in @survey.actual().devices[device].ends {
     if not @owners_at(terminal).has(@home(role, end)) { return false }
   }
@@ -101,15 +158,51 @@ pub fn Matching.is_in_place(self, device: Size, role: Role) -> Bool {
   true
 }
 
-fn Matching.follow_pairs(edit self) {
-  for planned, main in @pairing.main {
-    if main is some(junction) { @owners[junction].push(planned) }
+// A junction is paired with the planned ones that it's the main one of, or has a known terminal of.
+fn first_owners(survey: Survey, main: [Size?]) -> List<List<Size>> {
+  claim result.size == survey.junctions.of_terminal.size
+  claim every planned, found in main {
+    if found is some(junction) { junction < result.size and result[junction].has(planned) }
   }
 
-  for terminal, planned in @survey.inputs.known.terminals {
-    @owners[@junctions.of_terminal[terminal]].push_unique(planned)
+  claim every terminal, planned in survey.inputs.known.terminals {
+    survey.junctions.of_terminal.get(terminal) is some(junction)
+      and junction < result.size
+      and result[junction].has(planned)
   }
 
+  var owners = List.filled(survey.junctions.of_terminal.size, List<Size>())
+  for planned, found in main {
+    if found is some(junction) { owners[junction].push(planned) }
+  }
+
+  for terminal, planned in survey.inputs.known.terminals {
+    owners[survey.junctions.of_terminal[terminal]].push_unique(planned)
+  }
+
+  owners
+}
+
+fn known_roles(survey: Survey) -> List<Role?> {
+  claim result.size == survey.actual().devices.size
+  claim every device, found in result {
+    match survey.inputs.known.devices.get(device) {
+      some(planned) =>
+        found is some(role) and role.connection == survey.connections.of_planned[planned]
+      none => found is none
+    }
+  }
+
+  var roles = List<Role?>.filled(survey.actual().devices.size, none)
+  for device, planned in survey.inputs.known.devices {
+    connection = survey.connections.of_planned[planned]
+    roles[device] = Role { connection, is_reversed: false, is_required: true }
+  }
+
+  roles
+}
+
+fn Matching.orient_known_devices(edit self) {
   for device, planned in @survey.inputs.known.devices {
     @roles[device] = @candidacy(device, @survey.connections.of_planned[planned]).role
   }
@@ -153,6 +246,8 @@ pub data Candidacy { device: Size, role: Role, distance: Int }
 
 // How far a device is from making a connection, whichever way round is nearer.
 pub fn Matching.candidacy(self, device: Size, connection: Size) -> Candidacy {
+  claim result.device == device and result.role.connection == connection
+
   ends = @survey.actual().devices[device].ends
   homes = @survey.connections.all[connection].ends
   var forward = 0, backward = 0
@@ -166,16 +261,24 @@ pub fn Matching.candidacy(self, device: Size, connection: Size) -> Candidacy {
 }
 
 fn Matching.fill_corridors(edit self, found: [Corridor], end_count: Int) {
+  proved require every corridor in found { corridor.is_of_one_kind(@survey) }
+
   for corridor in found {
-    if @survey.connections.all[corridor.connections[0]].ends.size == end_count { @fill(corridor) }
+    if corridor.kind.end_count == end_count { @fill(corridor) }
   }
 }
 
 // Gives each connection the nearest devices, until it has as many as the plan does.
 fn Matching.fill(edit self, corridor: Corridor) {
+  proved require corridor.is_of_one_kind(@survey)
+
   var displaced = List<Candidacy>()
   for connection in corridor.connections {
+    invariant every each in displaced { each.is_same_kind(@survey) }
+
     for device in corridor.devices {
+      invariant every each in displaced { each.is_same_kind(@survey) }
+
       if @unfilled[connection] == 0 { break }
       if @roles[device] is not none { continue }
       candidacy = @candidacy(device, connection)
@@ -194,7 +297,14 @@ fn Matching.is_open(self, candidacy: Candidacy) -> Bool {
   @roles[candidacy.device] is none and @unfilled[candidacy.role.connection] > 0
 }
 
+spec fn Candidacy.is_same_kind(self, survey: Survey) -> Bool {
+  survey.actual().devices.get(@device) is some(device)
+    and survey.connections.all.get(@role.connection)?.kind == device.kind
+}
+
 fn Matching.appoint(edit self, candidacy: Candidacy) {
+  proved require candidacy.is_same_kind(@survey) and @roles[candidacy.device] is none
+
   @roles[candidacy.device] = candidacy.role
   @unfilled[candidacy.role.connection] -= 1
 }
@@ -219,12 +329,16 @@ fn Matching.likely_circuits(self, found: [Corridor]) -> Map<Size, Role> {
 
 // Makes each branch that's left over a further circuit of any planned one that it's parallel to.
 fn Matching.add_circuits(edit self) {
+  claim every device, role in @roles { role is not none or not @is_parallel(device) }
+
   for device in 0..@roles.size {
     if @roles[device] is none { @roles[device] = @parallel_role(device) }
   }
 }
 
 fn Matching.parallel_role(self, number: Size) -> Role? {
+  claim if result is none { not @is_parallel(number) }
+
   device = @survey.actual().devices[number]
   [first, last] = device.ends else return none
   for from in @owners_at(first) {

@@ -23,6 +23,11 @@ pub type Survey {
 }
   claim @junctions.of_terminal.size == @inputs.switchyard.model.points.size
 
+  claim @connections.describes(@inputs.plan, @named)
+  claim every number in 0..@inputs.plan.devices.size {
+    @named.has(number) == any _, planned in @inputs.known.devices { planned == number }
+  }
+
   // Two terminals share a junction exactly when closed switches connect them.
   claim every a, ours in @junctions.of_terminal {
     every b, theirs in @junctions.of_terminal {
