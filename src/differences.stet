@@ -3,6 +3,8 @@ import ./islands { Area, Islands }
 import ./matching { Matching }
 import ./survey { Survey }
 
+part proofs/differences
+
 // A junction is given by its first terminal, so a difference can be described without its Matching.
 pub type Difference =
   | split(planned: Size, pieces: List<Size>)  // The main junction is the first piece.
@@ -42,23 +44,52 @@ pub fn Difference.subjects(self) -> List<Subject> {
   }
 }
 
-pub data Comparison { matching: Matching, islands: Islands, differences: List<Difference> }
+pub type Comparison {
+  pub readonly matching: Matching,
+  pub readonly islands: Islands,
+  pub readonly differences: List<Difference>,
+}
+  // Nothing that the matching found wrong is left out.
+  claim lists_splits(@matching, @differences)
+  claim lists_merges(@matching, @differences)
+  claim lists_disconnected(@matching, @differences)
+  claim lists_absent(@matching, @differences)
+  claim lists_unpaired(@matching, @differences)
+
+  // A circuit that runs alongside a planned branch is never an extra connection.
+  claim every difference in @differences {
+    if difference is :unplanned(device) { not @matching.is_parallel(device) }
+  }
 
 pub fn compare(survey: Survey) -> Comparison {
+  claim identical(result.matching.survey, survey)
+
   matching = Matching.new(survey)
   islands = Islands.new(matching)
   isolated = islands.isolated(matching)
-  differences = splits(matching)
-    + merges(matching)
-    + missing(matching)
-    + unplanned(matching)
-    + isolated.in_switchyard.map(area => Difference.isolated(area))
-    + isolated.in_plan.map(area => Difference.isolated_in_plan(area))
-    + unpaired(matching)
+  parts = [
+    splits(matching),
+    merges(matching),
+    disconnected(matching),
+    absent(matching),
+    unplanned(matching),
+    isolated.in_switchyard.map(area => Difference.isolated(area)),
+    isolated.in_plan.map(area => Difference.isolated_in_plan(area)),
+    unpaired(matching),
+  ]
+  differences = parts.flat_map(part => part)
+  proof still_listed(matching, parts[0], differences)
+  proof still_listed(matching, parts[1], differences)
+  proof still_listed(matching, parts[2], differences)
+  proof still_listed(matching, parts[3], differences)
+  proof still_listed(matching, parts[7], differences)
   Comparison { matching, islands, differences }
 }
 
 fn splits(matching: Matching) -> List<Difference> {
+  claim lists_splits(matching, result)
+  claim every difference in result { difference is :split(_, _) }
+
   var pieces = Map<Size, List<Size>>()
   for junction, owners in matching.owners {
     for planned in owners {
@@ -71,6 +102,9 @@ fn splits(matching: Matching) -> List<Difference> {
 }
 
 fn merges(matching: Matching) -> List<Difference> {
+  claim lists_merges(matching, result)
+  claim every difference in result { difference is :merged(_, _) }
+
   var found = List<Difference>()
   for junction, owners in matching.owners {
     if owners.size > 1 { found.push(:merged(junction, owners)) }
@@ -79,15 +113,33 @@ fn merges(matching: Matching) -> List<Difference> {
   found
 }
 
-fn missing(matching: Matching) -> List<Difference> {
+fn disconnected(matching: Matching) -> List<Difference> {
+  claim lists_disconnected(matching, result)
+  claim every difference in result { difference is :disconnected(_, _) }
+
   var displaced = Map<Size, List<Size>>()
   for device, part in matching.roles {
+    invariant every earlier in 0..device {
+      if matching.roles[earlier] is some(role) {
+        connection = matching.survey.connections.all[role.connection]
+        matching.makes(earlier, connection.kind, connection.ends)
+          or (displaced.get(role.connection) is some(devices) and devices.has(earlier))
+      }
+    }
+
     if part is some(role) and not matching.is_in_place(device, role) {
       displaced.get_or_insert(role.connection, []).push(device)
     }
   }
 
-  var found = displaced.map((connection, devices) => Difference.disconnected(connection, devices))
+  displaced.map((connection, devices) => Difference.disconnected(connection, devices))
+}
+
+fn absent(matching: Matching) -> List<Difference> {
+  claim lists_absent(matching, result)
+  claim every difference in result { difference is :absent(_, _) }
+
+  var found = List<Difference>()
   for connection, count in matching.unfilled {
     if count == 0 { continue }
 
@@ -116,6 +168,12 @@ pub fn is_idle(matching: Matching, device: Size) -> Bool {
 }
 
 fn unplanned(matching: Matching) -> List<Difference> {
+  claim every difference in result {
+    difference is :unplanned(device)
+      and device < matching.roles.size
+      and matching.roles[device] is none
+  }
+
   var found = List<Difference>()
   for number, device in matching.survey.actual().devices {
     if matching.roles[number] is not none or is_idle(matching, number) { continue }
@@ -128,6 +186,9 @@ fn unplanned(matching: Matching) -> List<Difference> {
 }
 
 fn unpaired(matching: Matching) -> List<Difference> {
+  claim lists_unpaired(matching, result)
+  claim every difference in result { difference is :unpaired_planned(_) | :unpaired(_) }
+
   var found = List<Difference>()
   for planned, main in matching.pairing.main {
     if main is none { found.push(:unpaired_planned(planned)) }

@@ -9,6 +9,7 @@ import ./explanations
 import ./grid { Inputs, Known, Switchyard }
 import ./reading
 import ./report
+import ./rules
 import ./survey { Survey }
 
 // Merges a switchyard's terminals into junctions, and compares them with a planning model. Exits
@@ -69,6 +70,7 @@ fn run(options: Options) -> Bool {
   inputs = load_inputs(options)
   survey = Survey.new(inputs, inputs.switchyard.positions())
   comparison = differences.compare(survey)
+  proof rules.hold_for(comparison)
   findings = explanations.explain_all(comparison)
   output = report.write(comparison, findings, lists_junctions: not options.brief)
   io.with_stdout(printer => printer(output)) catch e {
