@@ -1,5 +1,5 @@
 // Lists the ways in which the switchyard differs from the plan.
-import ./islands { Area, Islands }
+import ./islands { Area, Islands, are_islands }
 import ./matching { Matching }
 import ./survey { Survey }
 
@@ -49,6 +49,9 @@ pub type Comparison {
   pub readonly islands: Islands,
   pub readonly differences: List<Difference>,
 }
+  claim are_islands(@islands.actual, @matching.survey.positions, @matching.survey.actual())
+  claim are_islands(@islands.planned, [], @matching.survey.plan())
+
   // Nothing that the matching found wrong is left out.
   claim lists_splits(@matching, @differences)
   claim lists_merges(@matching, @differences)
@@ -65,7 +68,7 @@ pub fn compare(survey: Survey) -> Comparison {
   claim identical(result.matching.survey, survey)
 
   matching = Matching.new(survey)
-  islands = Islands.new(matching)
+  islands = Islands.new(survey)
   isolated = islands.isolated(matching)
   parts = [
     splits(matching),

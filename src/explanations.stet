@@ -3,7 +3,7 @@ import parallel
 import ./borders { Remedy }
 import ./differences { Comparison, Difference, Subject, compare }
 import ./remedies
-import ./removal { has_removed }
+import ./removal { has_removed, is_removed }
 import ./survey { Survey }
 import ./switching { Change, applied }
 
@@ -13,6 +13,17 @@ pub data Explanation { change: Change, side_effects: List<Difference> }
 pub data Finding { difference: Difference, explanation: Explanation? }
 
 pub fn explain_all(comparison: Comparison) -> List<Finding> {
+  // Every difference is reported, in order.
+  claim result.size == comparison.differences.size
+  claim every index, finding in result { finding.difference == comparison.differences[index] }
+
+  // Comparing the same inputs again, with an offered change made, shows its difference removed.
+  claim every finding in result {
+    if finding.explanation is some(offered) {
+      removes(comparison, offered.change, finding.difference)
+    }
+  }
+
   subjects = Set.of(comparison.differences.flat_map(difference => difference.subjects()))
   proposals = proposals_for(comparison)
   parallel.filled_by(comparison.differences.size, index => {
@@ -47,12 +58,17 @@ fn proposals_for(comparison: Comparison) -> List<List<Change>> {
   proposals
 }
 
-fn changed(survey: Survey, change: [Size]) -> Survey {
-  Survey.new(survey.inputs, applied(survey.positions, change))
+pub spec fn removes(before: Comparison, change: [Size], difference: Difference) -> Bool {
+  if changed(before.matching.survey, change) returns survey {
+    if compare(survey) returns after { is_removed(before, difference, after) }
+  }
 }
 
-pub fn removes(before: Comparison, change: [Size], difference: Difference) -> Bool {
-  has_removed(before, difference, compare(changed(before.matching.survey, change)))
+fn changed(survey: Survey, change: [Size]) -> Survey {
+  claim identical(result.inputs, survey.inputs)
+  claim result.positions == applied(survey.positions, change)
+
+  Survey.new(survey.inputs, applied(survey.positions, change))
 }
 
 // Of the changes that work, this is the first with the fewest side effects. `subjects` are those of
@@ -63,7 +79,6 @@ fn best_of(
   difference: Difference,
   changes: [Change],
 ) -> Explanation? {
-  // A change that's offered removes the difference.
   claim if result is some(offered) { removes(before, offered.change, difference) }
 
   var best: Explanation? = none

@@ -3,25 +3,49 @@
 import ./grid { Model }
 import ./groups { Link }
 import ./matching { Matching }
+import ./survey { Survey }
 
 // Each terminal's island, and each planned junction's.
 pub data Islands { actual: List<Size>, planned: List<Size> }
 
-pub fn Islands.new(matching: Matching) -> Islands {
-  of_terminal = matching.junctions.of_terminal
-  of_junction = islands_of(matching.survey.actual(), terminal => of_terminal[terminal])
-  Islands {
-    actual: of_terminal.map(junction => of_junction[junction]),
-    planned: islands_of(matching.survey.plan(), planned => planned),
+// The links that make an island: these switches, and then every branch.
+pub spec fn conductors(positions: [Link], model: Model) -> [Link] {
+  positions + model.devices
+    .filter(device => device.ends.size == 2)
+    .map(device => Link { from: device.ends[0], to: device.ends[1] })
+}
+
+// Whether two terminals have the same number exactly when closed switches and branches connect
+// them.
+pub spec fn are_islands(numbers: [Size], positions: [Link], model: Model) -> Bool {
+  numbers.size == model.points.size and every a, ours in numbers {
+    every b, theirs in numbers {
+      (ours == theirs) == groups.is_connected(conductors(positions, model), a, b)
+    }
   }
 }
 
-fn islands_of(model: Model, junction_of: fn(Size) -> Size) -> List<Size> {
-  var links = List<Link>()
-  for device in model.devices {
-    if device.ends is [a, b] {
-      links.push(Link { from: junction_of(a), to: junction_of(b) })
-    }
+pub fn Islands.new(survey: Survey) -> Islands {
+  claim are_islands(result.actual, survey.positions, survey.actual())
+  claim are_islands(result.planned, [], survey.plan())
+
+  Islands {
+    actual: islands_of(survey.positions, survey.actual()),
+    planned: islands_of([], survey.plan()),
+  }
+}
+
+fn islands_of(positions: [Link], model: Model) -> List<Size> {
+  claim are_islands(result, positions, model)
+
+  var links = copy positions
+  for at, device in model.devices {
+    invariant links
+      == positions + model.devices[..at]
+        .filter(each => each.ends.size == 2)
+        .map(each => Link { from: each.ends[0], to: each.ends[1] })
+
+    if device.ends is [from, to] { links.push(Link { from, to }) }
   }
 
   groups.label(model.points.size, links)

@@ -1,11 +1,105 @@
 // Decides whether a switch change has removed a difference, from the comparisons before and after.
 import ./differences { Comparison, Difference }
-import ./islands { Area }
+import ./groups { is_connected }
+import ./islands { Area, conductors }
+import ./matching { Matching, appointed }
+import ./rules { demand, supply }
+
+part proofs/removal
+
+// Rule 3: the second report doesn't have the difference, and the switchyard really is as the plan
+// has it there. This is worded apart from the code below, which has to satisfy it.
+pub spec fn is_removed(before: Comparison, difference: Difference, after: Comparison) -> Bool {
+  opaque
+
+  matching = after.matching
+  positions = matching.survey.positions
+  every other in after.differences { not is_repeat(difference, other) } and match difference {
+    :split(_, pieces) => every piece in pieces { is_connected(positions, piece, pieces[0]) }
+    :merged(_, planned) => every each in planned { has_junction_to_itself(matching, each) }
+    :disconnected(connection, _) => before.matching.unfilled.get(connection) is some(not_found)
+      and is_made(matching, connection, not_found)
+    :unplanned(device) => stays_paired(before.matching, device, matching)
+    :isolated(area) => every each in area.junctions { is_one_island(matching, each, area.rest) }
+    :isolated_in_plan(area) => is_apart(before, area, matching)
+    :absent(_, _) | :unpaired_planned(_) | :unpaired(_) => false
+  }
+}
+
+// Whether two differences are of one kind, and have a planned junction or a device in common.
+pub spec fn is_repeat(first: Difference, second: Difference) -> Bool {
+  match first {
+    :split(planned, _) => second is :split(other, _) and other == planned
+    :merged(_, planned) => second is :merged(_, others) and any each in planned { others.has(each) }
+    :disconnected(connection, _) => second is :disconnected(other, _) and other == connection
+    :isolated(area) => second is :isolated(other)
+      and any each in area.planned { other.planned.has(each) }
+    :isolated_in_plan(area) => second is :isolated_in_plan(other)
+      and any each in area.planned { other.planned.has(each) }
+    :absent(_, _) | :unplanned(_) | :unpaired_planned(_) | :unpaired(_) => second == first
+  }
+}
+
+pub spec fn has_junction_to_itself(matching: Matching, planned: Size) -> Bool {
+  matching.pairing.main.get(planned) is some(main)
+    and main is not none
+    and every owners in matching.owners { owners.size == 1 or not owners.has(planned) }
+}
+
+// Whether the planned junctions that a device was attached to are still paired.
+pub spec fn stays_paired(before: Matching, number: Size, after: Matching) -> Bool {
+  before.survey.actual().devices.get(number) is some(device) and every end in device.ends {
+    every planned, main in after.pairing.main { main is not none or not before.is_at(end, planned) }
+  }
+}
+
+// Whether each planned device of a connection is made, apart from so many that weren't found.
+pub spec fn is_made(matching: Matching, connection: Size, not_found: Int) -> Bool {
+  inputs = matching.survey.inputs
+  every number, planned in inputs.plan.devices {
+    if matching.survey.connections.of_planned[number] == connection {
+      supply(matching, planned) + not_found >= demand(matching, planned)
+        and every device, known in inputs.known.devices {
+          known != number or matching.makes(device, planned.kind, planned.ends)
+        }
+    }
+  }
+}
+
+pub spec fn is_one_island(matching: Matching, a: Int, b: Int) -> Bool {
+  is_connected(conductors(matching.survey.positions, matching.survey.actual()), a, b)
+}
+
+// Whether an area's main junctions are apart from those that only the switchyard connected it to.
+pub spec fn is_apart(before: Comparison, area: Area, after: Matching) -> Bool {
+  plan_links = conductors([], before.matching.survey.plan())
+  main = after.pairing.main
+  every inside in area.planned {
+    before.matching.owners.get(area.rest) is some(owners) and every outside in owners {
+      is_connected(plan_links, outside, inside)
+        or (main.get(inside) is some(some(a))
+          and main.get(outside) is some(some(b))
+          and not is_one_island(after, a, b))
+    }
+  }
+}
 
 pub fn has_removed(before: Comparison, difference: Difference, after: Comparison) -> Bool {
+  claim if result { is_removed(before, difference, after) }
+
+  if is_listed(difference, after.differences) or not is_mended(before, difference, after) {
+    return false
+  }
+
+  proof if difference is :disconnected(connection, _) { is_made_unless_listed(after, connection) }
+  true
+}
+
+fn is_listed(difference: Difference, others: [Difference]) -> Bool {
+  claim result or every other in others { not is_repeat(difference, other) }
+
   subjects = Set.of(difference.subjects())
-  after.differences.all(other => not other.subjects().any(subject => subjects.has(subject)))
-    and is_mended(before, difference, after)
+  others.any(other => other.subjects().any(subject => subjects.has(subject)))
 }
 
 // A difference can also drop out of the list without being mended. A change may upset the pairing,
@@ -37,6 +131,8 @@ fn are_paired(comparison: Comparison, planned: [Size]) -> Bool {
 
 // Whether an area is now apart from the planned junctions that only the switchyard connected it to.
 fn is_cut_off(before: Comparison, area: Area, after: Comparison) -> Bool {
+  claim if result { is_apart(before, area, after.matching) }
+
   main = after.matching.pairing.main
   island_of = after.islands.actual
   area.planned.all(inside => {
