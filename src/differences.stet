@@ -49,6 +49,7 @@ pub type Comparison {
   pub readonly islands: Islands,
   pub readonly differences: List<Difference>,
 }
+  claim @matching.pairs_equal_voltages()
   claim are_islands(@islands.actual, @matching.survey.positions, @matching.survey.actual())
   claim are_islands(@islands.planned, [], @matching.survey.plan())
 

@@ -12,17 +12,18 @@ pub data Explanation { change: Change, side_effects: List<Difference> }
 
 pub data Finding { difference: Difference, explanation: Explanation? }
 
-pub fn explain_all(comparison: Comparison) -> List<Finding> {
-  // Every difference is reported, in order.
-  claim result.size == comparison.differences.size
-  claim every index, finding in result { finding.difference == comparison.differences[index] }
-
-  // Comparing the same inputs again, with an offered change made, shows its difference removed.
-  claim every finding in result {
-    if finding.explanation is some(offered) {
-      removes(comparison, offered.change, finding.difference)
-    }
+// Whether these are all of a comparison's differences, in order, and each change that's offered
+// removes its own.
+pub spec fn explains(findings: [Finding], comparison: Comparison) -> Bool {
+  findings.size == comparison.differences.size and every index, finding in findings {
+    finding.difference == comparison.differences[index]
+      and (finding.explanation is not some(offered)
+        or removes(comparison, offered.change, finding.difference))
   }
+}
+
+pub fn explain_all(comparison: Comparison) -> List<Finding> {
+  claim explains(result, comparison)
 
   subjects = Set.of(comparison.differences.flat_map(difference => difference.subjects()))
   proposals = proposals_for(comparison)
@@ -58,6 +59,7 @@ fn proposals_for(comparison: Comparison) -> List<List<Change>> {
   proposals
 }
 
+// Whether comparing the same inputs again, with a change made, shows a difference removed.
 pub spec fn removes(before: Comparison, change: [Size], difference: Difference) -> Bool {
   if changed(before.matching.survey, change) returns survey {
     if compare(survey) returns after { is_removed(before, difference, after) }

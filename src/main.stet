@@ -67,6 +67,19 @@ fn load_inputs(options: Options) -> Inputs {
 
 // Returns whether the two descriptions agree.
 fn run(options: Options) -> Bool {
+  // The report is about the inputs that were loaded, with the switches as they were loaded.
+  claim before report.write(comparison, _, _) {
+    any load_inputs(_) returned loaded {
+      identical(comparison.matching.survey.inputs, loaded)
+        and comparison.matching.survey.positions == loaded.switchyard.positions()
+    }
+  }
+
+  // The exit code says what the report does.
+  claim if succeeds {
+    any report.write(comparison, _, _) returned _ { result == comparison.differences.is_empty() }
+  }
+
   inputs = load_inputs(options)
   survey = Survey.new(inputs, inputs.switchyard.positions())
   comparison = differences.compare(survey)

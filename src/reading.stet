@@ -30,16 +30,35 @@ fn records_of(text: Str) -> List<Record> {
   records
 }
 
+spec fn are_distinct(records: [Record]) -> Bool {
+  every later, record in records {
+    every earlier in 0..later {
+      record.keyword != records[earlier].keyword
+        or record.values.is_empty()
+        or record.values.first() != records[earlier].values.first()
+    }
+  }
+}
+
 // The records of a file, in which no two may have the same keyword and name.
 fn declarations_of(text: Str) -> List<Record> {
+  claim if succeeds { records_of(text) returns all and result == all }
+  claim if succeeds { are_distinct(result) }
+
   records = records_of(text)
   var first_lines = Map<(Text, Text), Int>()
-  for record in records {
+  for at, record in records {
+    invariant are_distinct(records[..at])
+    invariant every earlier in records[..at] {
+      earlier.values.first() is not some(name) or first_lines.has((earlier.keyword, name))
+    }
+
     name = record.values.first() else continue
-    first_line = first_lines.get_or_insert((record.keyword, name), record.line_number)
-    if first_line != record.line_number {
+    if first_lines.get((record.keyword, name)) is some(first_line) {
       fail record.mistake("{record.keyword} {name} was already given on line {first_line}")
     }
+
+    first_lines[(record.keyword, name)] = record.line_number
   }
 
   records
@@ -47,8 +66,11 @@ fn declarations_of(text: Str) -> List<Record> {
 
 // A description's points. `noun` is what they're called there.
 type Points { noun: Text, list: List<Point>, by_name: Map<Text, Size> }
+  claim every name, number in @by_name { number < @list.size and @list[number].name == name }
 
 fn Points.new(noun: Str, take list: List<Point>) -> Points {
+  claim result.list == old list
+
   var by_name = Map<Text, Size>()
   for number, point in list { by_name[point.name] = number }
   Points { noun, list, by_name }
@@ -143,6 +165,10 @@ pub fn read_plan(text: Str) -> Model {
 type Devices { owner: Text, by_name: Map<(Kind, Text), Size> }
 
 fn Devices.new(owner: Str, devices: [Device]) -> Devices {
+  claim every key, number in result.by_name {
+    number < devices.size and devices[number].kind == key.0 and devices[number].name == key.1
+  }
+
   var by_name = Map<(Kind, Text), Size>()
   for number, device in devices { by_name[(device.kind, device.name)] = number }
   Devices { owner, by_name }
@@ -159,13 +185,43 @@ fn Record.require_same(self, actual: [Kilovolts], planned: [Kilovolts]) {
   fail @mistake("{texts[0]} in the switchyard can't match {texts[1]} in the plan")
 }
 
+spec fn is_kept(record: Record, known: Known, switchyard: Model, plan: Model) -> Bool {
+  [name, plan_name] = record.values else return false
+  if record.keyword == "terminal" {
+    any terminal, junction in known.terminals {
+      switchyard.points.get(terminal) is some(a)
+        and a.name == name
+        and plan.points.get(junction) is some(b)
+        and b.name == plan_name
+    }
+  } else {
+    any device, planned in known.devices {
+      switchyard.devices.get(device) is some(a)
+        and a.name == name
+        and a.kind.name == record.keyword
+        and plan.devices.get(planned) is some(b)
+        and b.name == plan_name
+        and b.kind == a.kind
+    }
+  }
+}
+
 pub fn read_known(text: Str, switchyard: Model, plan: Model) -> Known {
+  // Every match in the file is kept, or else the file is refused.
+  claim if succeeds {
+    declarations_of(text) returns records
+      and every record in records { is_kept(record, result, switchyard, plan) }
+  }
+
   terminals = Points.new("terminal", switchyard.points)
   junctions = Points.new("junction", plan.points)
   actual_devices = Devices.new("switchyard", switchyard.devices)
   planned_devices = Devices.new("plan", plan.devices)
   var known = Known {}
-  for record in declarations_of(text) {
+  records = declarations_of(text)
+  for at, record in records {
+    invariant every earlier in records[..at] { is_kept(earlier, known, switchyard, plan) }
+
     kind = if record.keyword == "terminal" { none } else { some(record.kind("terminal")) }
     [name, plan_name] = record.values else fail record.misshapen("SWITCHYARD_NAME PLAN_NAME")
     if kind is some(device_kind) {

@@ -4,9 +4,17 @@ import ./differences { Comparison }
 import ./explanations { Finding }
 import ./grid { voltage_text }
 import ./matching { Matching }
+import ./rules
 import ./wording { point_name }
 
 pub fn write(comparison: Comparison, findings: [Finding], lists_junctions: Bool) -> Text {
+  // No report is written that breaks one of rules 2 to 6.
+  proved require comparison.matching.pairs_equal_voltages()
+  proved require explanations.explains(findings, comparison)
+  proved require rules.follows_matches(comparison) and rules.allows_parallel_circuits(comparison)
+  proved require not comparison.differences.is_empty()
+    or rules.has_every_connection(comparison.matching)
+
   var sections: List<Text> = [summary(comparison)]
   for index, finding in findings { sections.push(entry(comparison.matching, index, finding)) }
 
