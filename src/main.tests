@@ -26,6 +26,38 @@ test "the example's explanations work, and a switch can be opened too" with scen
   })
 }
 
+test "a known match decides the pairing, even if that makes a difference" with scenarios {
+  with_example(() => {
+    write_file("yard", "terminal a 230\nterminal b 230\nline l a b\nload d a")
+    write_file("plan", "junction A 230\njunction B 230\nline L A B\nload D A")
+    write_file("matches", "terminal b A\nterminal a B")
+    expect run_command("yard plan").exit_code == 0
+
+    result = run_command("yard plan matches")
+    expect result.exit_code == 1
+    expect result.stdout.ends_with("B             230 kV  a\nA             230 kV  b\n")
+  })
+}
+
+test "a change isn't offered for a line that it would leave missing" with scenarios {
+  with_example(() => {
+    switchyard = "terminal a 230; terminal b 230; terminal c 230; terminal d 230; terminal e 230;"
+      + "switch s1 d e open; switch s2 e c open; line l1 b c; line l2 a d; generator g e"
+    plan = "junction A 230; junction B 230; junction C 230;"
+      + "line BC B C; line AC A C; line AB A B; generator G C"
+    write_file("yard", switchyard.replace(";", "\n"))
+    write_file("plan", plan.replace(";", "\n"))
+    write_file("matches", "terminal a A")
+    before = run_command("yard plan matches").stdout
+    after = run_command("yard plan matches --close s1 --close s2").stdout
+    expect after.contains("1. Missing connection: line AB between A and B, not found\n")
+
+    entry =
+      before.split_text("\n\n").first_where(each => each.contains(". Missing connection: line AB "))
+    expect entry is some(text) and text.ends_with("No switch change was found that removes it.")
+  })
+}
+
 test "descriptions that agree end with 0" with scenarios {
   with_example(() => {
     write_file("empty", "")

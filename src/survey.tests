@@ -4,6 +4,7 @@ import random { Rng }
 import ./differences { Comparison, compare }
 import ./explanations { explain_all }
 import ./grid { Inputs, Kind }
+import ./report
 import ./samples { inputs_of }
 import ./wording
 
@@ -245,6 +246,56 @@ test "a change that's offered removes its difference, and adds only what it says
       if finding.difference is :split(_, pieces) {
         expect pieces.all(piece => junction_of[piece] == junction_of[pieces[0]])
       }
+    }
+  }
+}
+
+fn World.report(self) -> Text {
+  inputs = @inputs()
+  survey = surveyed(inputs)
+  comparison = compare(survey)
+  report.write(comparison, explain_all(comparison), lists_junctions: true)
+}
+
+// Sets the switches as a line such as "open s1, s2, and close s3" says.
+fn World.following(self, instructions: Str) -> World {
+  var changed = copy self, is_closed = false
+  for word in instructions.replace(",", "").words() {
+    if word == "open" or word == "close" { is_closed = word == "close" }
+    if word.trim_prefix("s").to_int() is some(number) { changed.ties[number].is_closed = is_closed }
+  }
+
+  changed
+}
+
+// The proofs stop where the report is put into words, so this reads only the words.
+test "the printed report has the real junctions, and changes that work" (seed: u32) {
+  for run in 0..5 {
+    world = random_world(Int(seed) * 5 + run, run)
+    sections = world.report().split_text("\n\n").list()
+    entries = sections.filter(section => section.cut('.').0.to_int() is not none)
+    expect sections[0].starts_with("No differences.") == entries.is_empty()
+
+    junction_of = merged(world.ties)
+    rows = sections[sections.size - 1].lines()[1..]
+    expect rows.size == Set.of(junction_of).size
+    for row in rows {
+      (owners, some(terminals)) = row.cut_text(" kV") else panic("a row has a voltage")
+      numbers = terminals.words().filter_map(word => word.trim_prefix("t").to_int())
+      expect numbers.size == junction_of.count(each => each == numbers[0])
+      expect numbers.all(number => junction_of[number] == numbers[0])
+      for planned in owners.words().filter_map(word => word.strip_prefix("P")?.to_int()) {
+        expect voltage_of(planned) == voltage_of(numbers[0])
+      }
+    }
+
+    for entry in entries {
+      (_, some(rest)) = entry.cut_text("To remove it: ") else continue
+      headline = entry.lines()[0].cut(' ').1 else panic("a headline follows its number")
+      after = world.following(rest.lines()[0]).report()
+      expect not after.contains(". {headline}\n")
+      not_found = ". " + headline.replace(", disconnected", ", not found") + "\n"
+      expect not after.contains(not_found) or entries.any(other => other.contains(not_found))
     }
   }
 }
