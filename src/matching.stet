@@ -277,8 +277,6 @@ fn Matching.fill(edit self, corridor: Corridor) {
     invariant every each in displaced { each.is_same_kind(@survey) }
 
     for device in corridor.devices {
-      invariant every each in displaced { each.is_same_kind(@survey) }
-
       if @unfilled[connection] == 0 { break }
       if @roles[device] is not none { continue }
       candidacy = @candidacy(device, connection)

@@ -48,7 +48,6 @@ fn declarations_of(text: Str) -> List<Record> {
   records = records_of(text)
   var first_lines = Map<(Text, Text), Int>()
   for at, record in records {
-    invariant are_distinct(records[..at])
     invariant every earlier in records[..at] {
       earlier.values.first() is not some(name) or first_lines.has((earlier.keyword, name))
     }

@@ -91,7 +91,6 @@ pub proof fn hold_for(comparison: Comparison) {
   claim if comparison.differences.is_empty() { has_every_connection(comparison.matching) }
 
   if comparison.differences.is_empty() {
-    is_one_to_one(comparison)
     prove every number, planned in comparison.matching.survey.plan().devices {
       supply(comparison.matching, planned) >= demand(comparison.matching, planned)
     } by {

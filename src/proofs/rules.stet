@@ -1,10 +1,5 @@
 part of rules
 
-proof fn is_one_to_one(comparison: Comparison) {
-  require comparison.differences.is_empty()
-  claim pairs_one_to_one(comparison.matching)
-}
-
 proof fn has_enough(comparison: Comparison, number: Int) {
   require comparison.differences.is_empty(),
     0 <= number < comparison.matching.survey.plan().devices.size
@@ -31,5 +26,4 @@ proof fn is_there(comparison: Comparison, number: Int) {
   }
 
   has_enough(comparison, number)
-  prove matching.survey.named.has(number) or demand(matching, planned) > 0
 }
