@@ -35,4 +35,6 @@
   junctions is the main grid, and the others are isolated areas.
 - A planned junction with nothing attached is unpaired, unless a known match names it, or the
   switchyard has a terminal at its voltage that no switch could join to any device.
+- A difference that only changes its form isn't gone. So a change isn't offered if it turns a
+  disconnected line into one that's not found, or leaves a junction of the difference unpaired.
 - Each difference gets at most one explanation, even if other changes would do as well.

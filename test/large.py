@@ -3,7 +3,8 @@
 
 The two descriptions share no names and no order, and three matches are known. By hand, it takes
 the number of substations, the number of switches to flip, and some seeds. The pairing is a
-heuristic, so about one other grid in twenty has a difference that it leaves unexplained.
+heuristic, so a few other seeds fail. In 41 and 49 it misses that two buses are merged, and in 62, 68
+and 91 a change has a side effect.
 """
 import os
 import random
