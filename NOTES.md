@@ -36,5 +36,5 @@
 - A planned junction with nothing attached is unpaired, unless a known match names it, or the
   switchyard has a terminal at its voltage that no switch could join to any device.
 - A difference that only changes its form isn't gone. So a change isn't offered if it turns a
-  disconnected line into one that's not found, or leaves a junction of the difference unpaired.
+  disconnected line into one that's not found, or leaves one of that line's junctions unpaired.
 - Each difference gets at most one explanation, even if other changes would do as well.
