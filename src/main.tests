@@ -89,3 +89,154 @@ test "a reader that goes away ends the tool with 141" with scenarios {
     expect process.wait_for_exit(1m) == 141
   })
 }
+
+// Writes the three files. In these texts, a semicolon ends a line.
+fn with_grid(switchyard: Str, plan: Str, known: Str, scene: fn()) {
+  with_example(() => {
+    write_file("yard", switchyard.replace(";", "\n"))
+    write_file("plan", plan.replace(";", "\n"))
+    write_file("matches", known.replace(";", "\n"))
+    scene()
+  })
+}
+
+fn expect_report(options: Str, switchyard: Str, plan: Str, known: Str, expected: Str) {
+  with_grid(switchyard, plan, known, () => {
+    expect run_command("yard plan matches {options}")
+      == CommandResult { exit_code: 1, stdout: expected }
+  })
+}
+
+test "a closed coupler is reported as one merge" with scenarios {
+  switchyard = "terminal a 230; terminal b 230; terminal n 230; terminal s 230;"
+    + "switch coupler a b closed; line ns n s; line as a s; line bs b s; line an a n;"
+    + "load town b; generator hydro n"
+  plan = "junction A 230; junction B 230; junction N 230; junction S 230; line NS N S;"
+    + "line AS A S; line BS B S; line AN A N; load TOWN B; generator HYDRO N"
+  expected = """
+    1 difference. Planned junctions paired: 4 of 4.
+
+    1. Merged junctions: A, B are one in the switchyard
+       a (230 kV) has line as, line bs, line an, load town.
+       To remove it: open coupler
+
+    In the plan  Voltage  Terminals
+    A B           230 kV  a b
+    N             230 kV  n
+    S             230 kV  s
+
+    """
+  expect_report("", switchyard, plan, "terminal n N", expected)
+}
+
+test "an open coupler is reported as one split" with scenarios {
+  switchyard = "terminal a 230; terminal b 230; terminal n 230; terminal s 230; terminal e 230;"
+    + "terminal w 230; switch coupler a b open; line en e n; line be b e; line aw a w;"
+    + "line es e s; line an a n; load la a; load lb b; load ls s; load le e; load lw w;"
+    + "generator hydro n"
+  plan = "junction A 230; junction N 230; junction S 230; junction E 230; junction W 230;"
+    + "line EN E N; line BE A E; line AW A W; line ES E S; line AN A N; load LA A;"
+    + "load LB A; load LS S; load LE E; load LW W; generator HYDRO N"
+  expected = """
+    1 difference. Planned junctions paired: 5 of 5.
+
+    1. Split junction: A is in 2 pieces
+       a (230 kV) has line aw, line an, load la.
+       b (230 kV) has line be, load lb.
+       To remove it: close coupler
+
+    In the plan  Voltage  Terminals
+    A             230 kV  a
+    A             230 kV  b
+    N             230 kV  n
+    S             230 kV  s
+    E             230 kV  e
+    W             230 kV  w
+
+    """
+  expect_report("", switchyard, plan, "terminal n N", expected)
+}
+
+test "a spare line that's switched in is reported as one extra connection" with scenarios {
+  switchyard = "terminal a 230; terminal b 230; terminal n 230; terminal s 230; terminal bay 230;"
+    + "switch coupler a b open; switch cb b bay closed; line bn b n; line as a s;"
+    + "line ns n s; load la a; load lb b; load ls s; generator hydro n;"
+    + "line spare bay s"
+  plan = "junction A 230; junction B 230; junction N 230; junction S 230; line BN B N;"
+    + "line AS A S; line NS N S; load LA A; load LB B; load LS S; generator HYDRO N"
+  expected = """
+    1 difference. Planned junctions paired: 4 of 4.
+
+    1. Extra connection: line spare isn't in the plan
+       It's between B and S.
+       To remove it: open cb
+
+    """
+  expect_report("--brief", switchyard, plan, "terminal n N", expected)
+}
+
+test "a closed coupler doesn't upset the junctions beyond it" with scenarios {
+  switchyard = "terminal a 230; terminal b 230; terminal n 230; terminal s 230; terminal e 230;"
+    + "terminal k 230; terminal low 69; terminal far 69; switch coupler a b closed;"
+    + "line an a n; shunt cap a; line bs b s; load mill b; transformer tx b low;"
+    + "load town low; line ns n s; line kn k n; generator hydro k; line se1 s e;"
+    + "line se2 s e; load le e; transformer tf e far; load farm far"
+  plan = "junction A 230; junction B 230; junction N 230; junction S 230; junction E 230;"
+    + "junction K 230; junction LOW 69; junction FAR 69; line AN A N; shunt CAP A;"
+    + "line BS B S; load MILL B; transformer TX B LOW; load TOWN LOW; line NS N S;"
+    + "line KN K N; generator HYDRO K; line SE1 S E; line SE2 S E; load LE E;"
+    + "transformer TF E FAR; load FARM FAR"
+  expected = """
+    1 difference. Planned junctions paired: 8 of 8.
+
+    1. Merged junctions: A, B are one in the switchyard
+       a (230 kV) has line an, shunt cap, line bs, load mill, transformer tx.
+       To remove it: open coupler
+
+    """
+  expect_report("--brief", switchyard, plan, "terminal k K", expected)
+}
+
+test "each of two switches in separate parts is reported as its own difference" with scenarios {
+  switchyard = "terminal a 230; terminal b 230; terminal n 230; terminal s 230;"
+    + "switch coupler a b closed; line ns n s; line as a s; line bs b s; line an a n;"
+    + "load town b; generator hydro n; terminal c 115; terminal d 115; terminal m 115;"
+    + "terminal t 115; terminal bay 115; switch tie c d open; switch cb d bay closed;"
+    + "line dm d m; line ct c t; line mt m t; load lc c; load ld d; load lt t;"
+    + "line spare bay t; transformer tx n m"
+  plan = "junction A 230; junction B 230; junction N 230; junction S 230; line NS N S;"
+    + "line AS A S; line BS B S; line AN A N; load TOWN B; generator HYDRO N;"
+    + "junction C 115; junction D 115; junction M 115; junction T 115; line DM D M;"
+    + "line CT C T; line MT M T; load LC C; load LD D; load LT T; transformer TX N M"
+  expected = """
+    2 differences. Planned junctions paired: 8 of 8.
+
+    1. Merged junctions: A, B are one in the switchyard
+       a (230 kV) has line as, line bs, line an, load town.
+       To remove it: open coupler
+
+    2. Extra connection: line spare isn't in the plan
+       It's between D and T.
+       To remove it: open cb
+
+    """
+  expect_report("--brief", switchyard, plan, "terminal n N", expected)
+}
+
+test "a difference that no switch accounts for is offered none" with scenarios {
+  switchyard = "terminal a 230; terminal b 230; terminal n 230; terminal s 230;"
+    + "switch coupler a b open; line ns n s; line as a s; line bs b s; line an a n;"
+    + "load town b; generator hydro n"
+  plan = "junction A 230; junction B 230; junction N 230; junction S 230; line NS N S;"
+    + "line AS A S; line BS B S; line AN A N; load TOWN B; generator HYDRO N;"
+    + "shunt CAP S"
+  expected = """
+    1 difference. Planned junctions paired: 4 of 4.
+
+    1. Missing connection: shunt CAP at S, not found
+       The switchyard has no such shunt.
+       No switch change was found that removes it.
+
+    """
+  expect_report("--brief", switchyard, plan, "terminal n N", expected)
+}
