@@ -1,5 +1,7 @@
 // These tests run the real main on a simulated machine.
+import random
 import server/scenarios { CommandResult, run_command, start_command, write_file }
+import ./meshes { Mesh, Tie, drawn_mesh }
 
 const example_switchyard: Str = embed "../example/switchyard.txt"
 const example_plan: Str = embed "../example/plan.txt"
@@ -239,4 +241,73 @@ test "a difference that no switch accounts for is offered none" with scenarios {
 
     """
   expect_report("--brief", switchyard, plan, "terminal n N", expected)
+}
+
+fn write_mesh(mesh: Mesh) {
+  write_file("yard", mesh.switchyard().join("\n"))
+  write_file("plan", mesh.plan.join("\n"))
+  write_file("matches", mesh.known.join("\n"))
+}
+
+// Such as "open s1".
+fn flip_text(tie: Tie) -> Text { "{if tie.is_closed { "open" } else { "close" }} {tie.name}" }
+
+fn entries_of(report: Str) -> List<Text> {
+  report.split_text("\n\n")
+    .filter(section => section.cut('.').0.to_int() is not none)
+    .map(section => Text(section))
+}
+
+// The planned junctions that a report's table gives each terminal.
+fn pairs_of(report: Str) -> Map<Text, List<Text>> {
+  (_, some(table)) = report.cut_text("In the plan") else panic("a report ends with its table")
+  var pairs = Map<Text, List<Text>>()
+  for row in table.lines()[1..] {
+    (owners, some(terminals)) = row.cut_text("230 kV") else panic("a row has a voltage")
+    for terminal in terminals.words() {
+      pairs[terminal] = owners.words().filter(word => word != "-").map(word => Text(word))
+    }
+  }
+
+  pairs
+}
+
+// This tries every switch, as a user who had to guess would, and reads only the reports' words.
+test "if one switch would leave no differences, the report is about just that one" (seed: u32)
+    with scenarios {
+  var rng = random.new(Int(seed))
+  var mesh = drawn_mesh(edit rng, 4 + rng.below(5))
+  if mesh.ties.is_empty() { return }
+
+  // After two flips, it's only by chance that one switch does it.
+  for _ in 0..1 + rng.below(5) / 4 { mesh.flip(rng.below(mesh.ties.size)) }
+  with_example(() => {
+    write_mesh(mesh)
+    report = run_command("yard plan matches").stdout
+    entries = entries_of(report)
+    if entries.is_empty() { return }
+    cures =
+      mesh.ties.filter(tie => run_command("yard plan matches --{flip_text(tie)}").exit_code == 0)
+    if cures.is_empty() { return }
+
+    offered = cures.filter(tie => {
+      entries.all(entry => entry.ends_with("To remove it: {flip_text(tie)}"))
+    })
+
+    expect offered.size == 1
+
+    // Every terminal is paired as it is once the switch is changed, apart from those at the switch.
+    tie = offered[0]
+    before = pairs_of(report)
+    after = pairs_of(run_command("yard plan matches --{flip_text(tie)}").stdout)
+    at_switch = after[tie.from] + after[tie.to]
+    for terminal, owners in after {
+      expect before[terminal] == owners
+        or (before[terminal] + owners).all(owner => at_switch.has(owner))
+    }
+
+    expect Set.of(before.values().flat_map(owners => owners))
+      == Set.of(after.values().flat_map(owners => owners))
+    expect not report.contains(", not found")
+  })
 }

@@ -1,0 +1,93 @@
+// Draws meshed grids whose plans are true, as the lines of the three files.
+import random { Rng }
+
+pub data Tie { name: Text, from: Text, to: Text, is_closed: Bool }
+
+pub data Mesh {
+  wiring: List<Text> = [],  // All of the switchyard but its switches.
+  ties: List<Tie> = [],
+  plan: List<Text> = [],
+  known: List<Text> = [],
+}
+
+pub fn Mesh.switchyard(self) -> List<Text> {
+  @wiring + @ties.map(tie => {
+    "switch {tie.name} {tie.from} {tie.to} {if tie.is_closed { "closed" } else { "open" }}"
+  })
+}
+
+pub fn Mesh.flip(edit self, number: Int) { @ties[number].is_closed = not @ties[number].is_closed }
+
+// Returns a new terminal, which a switch joins to this one.
+fn Mesh.bay(edit self, terminal: Str, is_closed: Bool) -> Text {
+  bay = "u{@ties.size}"
+  @wiring.push("terminal {bay} 230")
+  @ties.push(Tie { name: "s{@ties.size}", from: terminal, to: bay, is_closed })
+  bay
+}
+
+// Some ends are behind a breaker. A spare's first end always is, and that one is open.
+fn Mesh.add_device(edit self, edit rng: Rng, kind: Str, bars: [Bar], part: Part) {
+  name = "d{@wiring.size}"
+  var ends = List<Text>()
+  for bar in bars {
+    is_out = part is :spare and ends.is_empty()
+    ends.push(if is_out or rng.below(4) == 0 { @bay(bar.name, not is_out) } else { bar.name })
+  }
+
+  @wiring.push("{kind} {name} {ends.join(" ")}")
+  if part is not :planned { return }
+  @plan.push("{kind} {name} {bars.map(bar => bar.planned).join(" ")}")
+  if rng.below(40) == 0 { @known.push("{kind} {name} {name}") }
+}
+
+type Bar { name: Text, planned: Text }
+type Part = planned | further_circuit | spare
+
+// Adds this many bars, each with a line to an earlier one unless a coupler joins them. Their names
+// begin with `prefix`, and the first is a known match.
+pub fn Mesh.add_area(edit self, edit rng: Rng, prefix: Str, bar_count: Int) {
+  var bars = List<Bar>()
+  for number in 0..bar_count {
+    name = "{prefix}{number}"
+    has_coupler = number > 1 and rng.below(3) == 0
+    is_closed = has_coupler and rng.below(2) == 0
+    bar = Bar { name, planned: if is_closed { bars[number - 1].planned } else { "P{name}" } }
+    @wiring.push("terminal {name} 230")
+    if not is_closed { @plan.push("junction {bar.planned} 230") }
+    if has_coupler {
+      @ties.push(Tie { name: "s{@ties.size}", from: bars[number - 1].name, to: name, is_closed })
+    }
+
+    others = bars.filter(other => other.planned != bar.planned)
+    for _ in 0..min(others.size, 1 + rng.below(2)) {
+      ends = [bar, others[rng.below(others.size)]]
+      @add_device(edit rng, "line", ends, :planned)
+      if rng.below(8) == 0 { @add_device(edit rng, "line", ends, :further_circuit) }
+    }
+
+    if rng.below(3) > 0 { @add_device(edit rng, "load", [bar], :planned) }
+    if rng.below(6) == 0 { @add_device(edit rng, "generator", [bar], :planned) }
+    if rng.below(8) == 0 { @add_device(edit rng, "load", [bar], :spare) }
+    if rng.below(5) == 0 and rng.choice(others) is some(far) {
+      @add_device(edit rng, "line", [bar, far], :spare)
+    }
+
+    bars.push(bar)
+  }
+
+  @known.push("terminal {prefix}0 P{prefix}0")
+}
+
+pub fn Mesh.shuffle(edit self, edit rng: Rng) {
+  rng.shuffle(edit @wiring)
+  rng.shuffle(edit @ties)
+  rng.shuffle(edit @plan)
+}
+
+pub fn drawn_mesh(edit rng: Rng, bar_count: Int) -> Mesh {
+  var mesh = Mesh {}
+  mesh.add_area(edit rng, "a", bar_count)
+  mesh.shuffle(edit rng)
+  mesh
+}
