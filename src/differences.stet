@@ -1,6 +1,8 @@
 // Lists the ways in which the switchyard differs from the plan.
 import ./islands { Area, Islands, are_islands }
 import ./matching { Matching }
+import ./pairing { Pairing }
+import ./refitting
 import ./survey { Survey }
 
 part proofs/differences
@@ -68,7 +70,13 @@ pub type Comparison {
 pub fn compare(survey: Survey) -> Comparison {
   claim identical(result.matching.survey, survey)
 
-  matching = Matching.new(survey)
+  compare_with(survey, refitting.refit(survey, pairing.pair(survey)))
+}
+
+pub fn compare_with(survey: Survey, take paired: Pairing) -> Comparison {
+  claim identical(result.matching.survey, survey)
+
+  matching = Matching.new(survey, paired)
   islands = Islands.new(survey)
   isolated = islands.isolated(matching)
   parts = [

@@ -1,11 +1,11 @@
 // Explains a difference by a switch change, once a whole new comparison shows that it works.
 import parallel
 import ./borders { Remedy }
-import ./differences { Comparison, Difference, Subject, compare }
+import ./diagnosis { Diagnosis, diagnose }
+import ./differences { Comparison, Difference, Subject }
 import ./remedies
 import ./removal { has_removed, is_removed }
-import ./survey { Survey }
-import ./switching { Change, applied }
+import ./switching { Change }
 
 // `side_effects` are the differences that the change would bring in.
 pub data Explanation { change: Change, side_effects: List<Difference> }
@@ -22,8 +22,14 @@ pub spec fn explains(findings: [Finding], comparison: Comparison) -> Bool {
   }
 }
 
-pub fn explain_all(comparison: Comparison) -> List<Finding> {
-  claim explains(result, comparison)
+pub fn explain_all(diagnosis: Diagnosis) -> List<Finding> {
+  claim explains(result, diagnosis.comparison)
+
+  comparison = diagnosis.comparison
+  if diagnosis.culprit is some(switch) {
+    explanation = Explanation { change: [switch], side_effects: [] }
+    return comparison.differences.map(difference => Finding { difference, explanation })
+  }
 
   subjects = Set.of(comparison.differences.flat_map(difference => difference.subjects()))
   proposals = proposals_for(comparison)
@@ -61,16 +67,9 @@ fn proposals_for(comparison: Comparison) -> List<List<Change>> {
 
 // Whether comparing the same inputs again, with a change made, shows a difference removed.
 pub spec fn removes(before: Comparison, change: [Size], difference: Difference) -> Bool {
-  if changed(before.matching.survey, change) returns survey {
-    if compare(survey) returns after { is_removed(before, difference, after) }
+  if before.matching.survey.changed(change) returns survey {
+    if diagnose(survey) returns after { is_removed(before, difference, after.comparison) }
   }
-}
-
-fn changed(survey: Survey, change: [Size]) -> Survey {
-  claim identical(result.inputs, survey.inputs)
-  claim result.positions == applied(survey.positions, change)
-
-  Survey.new(survey.inputs, applied(survey.positions, change))
 }
 
 // Of the changes that work, this is the first with the fewest side effects. `subjects` are those of
@@ -85,8 +84,8 @@ fn best_of(
 
   var best: Explanation? = none
   for change in changes {
-    new_survey = changed(before.matching.survey, change)
-    after = compare(new_survey)
+    new_survey = before.matching.survey.changed(change)
+    after = diagnose(new_survey).comparison
     if not has_removed(before, difference, after) { continue }
     side_effects =
       after.differences.filter(other => other.subjects().any(subject => not subjects.has(subject)))

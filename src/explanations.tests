@@ -1,11 +1,12 @@
 import ./samples { inputs_of }
+import ./survey { Survey }
 import ./wording
 
 // Lists each difference's explanation, or "-" for none. One with side effects ends with a "!".
 fn explained(switchyard: Str, plan: Str, known: Str = "terminal z Z") -> List<Text> {
   inputs = inputs_of(terminals + switchyard, plan, known)
   survey = Survey.new(inputs, inputs.switchyard.positions())
-  explain_all(compare(survey)).map(finding => {
+  explain_all(diagnose(survey)).map(finding => {
     explanation = finding.explanation else return "-"
     wording.change_text(survey, explanation.change)
       + if explanation.side_effects.is_empty() { "" } else { "!" }
@@ -67,7 +68,7 @@ test "a proposal that doesn't work isn't offered" {
   switchyard = terminals + bus_a + bus_b + "switch spare a t open; switch coupler a b open"
   inputs = inputs_of(switchyard, one_bus + "; generator G A", "terminal z Z")
   survey = Survey.new(inputs, inputs.switchyard.positions())
-  before = compare(survey)
+  before = diagnose(survey).comparison
   split = before.differences[0]
   expect best_of(before, Set(), split, [[0]]) is none
   expect best_of(before, Set(), split, [[0], [1]]) == Explanation { change: [1], side_effects: [] }

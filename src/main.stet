@@ -4,7 +4,7 @@
 import cli
 import io
 import system
-import ./differences
+import ./diagnosis { diagnose }
 import ./explanations
 import ./grid { Inputs, Known, Switchyard }
 import ./reading
@@ -82,9 +82,10 @@ fn run(options: Options) -> Bool {
 
   inputs = load_inputs(options)
   survey = Survey.new(inputs, inputs.switchyard.positions())
-  comparison = differences.compare(survey)
+  diagnosed = diagnose(survey)
+  comparison = diagnosed.comparison
   proof rules.hold_for(comparison)
-  findings = explanations.explain_all(comparison)
+  findings = explanations.explain_all(diagnosed)
   output = report.write(comparison, findings, lists_junctions: not options.brief)
   io.with_stdout(printer => printer(output)) catch e {
     fail Failure.write_failed("the output is incomplete: {e.text()}")

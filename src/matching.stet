@@ -5,7 +5,6 @@ import ./corridors { Corridor }
 import ./grid { Kind, Known }
 import ./junctions { Attachment, Junctions }
 import ./pairing { Pairing }
-import ./refitting
 import ./survey { Survey }
 
 // A device's part in the plan. One that isn't required is a further circuit of a planned branch.
@@ -54,12 +53,11 @@ pub spec fn appointed(roles: [Role?], known: Known, connection: Int) -> Int {
   })
 }
 
-pub fn Matching.new(survey: Survey) -> Matching {
+pub fn Matching.new(survey: Survey, take paired: Pairing) -> Matching {
   claim identical(result.survey, survey)
   claim result.pairs_equal_voltages()
   claim every device, role in result.roles { role is not none or not result.is_parallel(device) }
 
-  paired = refitting.refit(survey, pairing.pair(survey))
   found = corridors.find(survey, paired.main)
   var matching = Matching {
     survey,
@@ -212,10 +210,11 @@ fn Matching.orient_known_devices(edit self) {
 // twice the one before, so a branch is judged by its worse end.
 table Whereabouts | distance: Int {
   main_junction   | 0
-  piece           | 1
-  loose_end       | 3
-  other_bus       | 7
-  other_yard      | 20
+  behind_switch   | 1
+  piece           | 3
+  loose_end       | 7
+  other_bus       | 15
+  other_yard      | 40
   other_site      | 100
   other_voltage   | 1000
 }
@@ -227,8 +226,13 @@ fn Matching.site_of(self, planned: Size) -> Size {
 
 fn Matching.whereabouts(self, terminal: Size, home: Size) -> Whereabouts {
   junction = @junctions.of_terminal[terminal]
-  if @pairing.main[home] == junction { return :main_junction }
-  if @owners[junction].has(home) { return :piece }
+  correction = @pairing.corrections.get(terminal)
+  if correction is not some(each) or each.planned == home {
+    if @pairing.main[home] == junction { return :main_junction }
+    if correction is not none { return :behind_switch }
+    if @owners[junction].has(home) { return :piece }
+  }
+
   if @survey.actual().points[terminal].voltage != @survey.plan().points[home].voltage {
     return :other_voltage
   }
@@ -238,7 +242,7 @@ fn Matching.whereabouts(self, terminal: Size, home: Size) -> Whereabouts {
     return :other_yard
   }
 
-  if not @owners[junction].is_empty() { return :other_bus }
+  if correction is not none or not @owners[junction].is_empty() { return :other_bus }
   if @junctions.is_loose_end(junction) { :loose_end } else { :piece }
 }
 
@@ -365,6 +369,7 @@ fn Matching.vote(self, attachment: Attachment, likely: Map<Size, Role>) -> Size?
   role = try (@roles[attachment.device] else likely.get(attachment.device))
   home = @home(role, attachment.end)
   main = try @pairing.main[home]
+  if @pairing.corrections.get(attachment.point) is some(correction) { return correction.planned }
   is_same_site = @survey.sites.of_terminal[attachment.point] == @site_of(home)
   is_near = if role.is_required {
     is_same_site

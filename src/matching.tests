@@ -1,3 +1,4 @@
+import ./differences
 import ./samples { inputs_of }
 
 // Lists the junctions' owners and the devices' roles, as in "a=A l=L m=L? n=L! o=". There m is a
@@ -5,7 +6,7 @@ import ./samples { inputs_of }
 fn matching_of(switchyard: Str, plan: Str, known: Str = "terminal z Z") -> Text {
   inputs = inputs_of(switchyard, plan, known)
   survey = Survey.new(inputs, inputs.switchyard.positions())
-  matching = Matching.new(survey)
+  matching = differences.compare(survey).matching
   var texts = List<Text>()
   for junction, owners in matching.owners {
     for planned in owners {

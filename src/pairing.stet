@@ -5,7 +5,15 @@ import ./junctions { Attachment, Junctions }
 import ./survey { Survey }
 
 // Both lists have an entry for each planned junction. A guess was one of several equal choices.
-pub data Pairing { main: List<Size?>, is_guess: List<Bool> }
+pub data Pairing {
+  main: List<Size?>,
+  is_guess: List<Bool>,
+  corrections: Map<Size, Correction> = Map(),  // For each terminal of a junction that has one.
+}
+
+// A switch that's out of position at a terminal's junction, and the planned junction that the
+// terminal is at once that's put right.
+pub data Correction { switch: Size, planned: Size? }
 
 // Above this many planned junctions in a site, they aren't all tried again whenever one is paired,
 // which would take cubic time.

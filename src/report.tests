@@ -1,11 +1,12 @@
+import ./diagnosis { diagnose }
 import ./samples { inputs_of }
 import ./survey { Survey }
 
 fn report_of(switchyard: Str, plan: Str, known: Str = "") -> Text {
   inputs = inputs_of(switchyard, plan, known)
   survey = Survey.new(inputs, inputs.switchyard.positions())
-  comparison = differences.compare(survey)
-  write(comparison, explanations.explain_all(comparison), lists_junctions: false)
+  diagnosed = diagnose(survey)
+  write(diagnosed.comparison, explanations.explain_all(diagnosed), lists_junctions: false)
 }
 
 test "extra equipment and unpaired junctions" {

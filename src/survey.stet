@@ -5,6 +5,7 @@ import ./grid { Inputs, Model }
 import ./groups { Link }
 import ./junctions { Attachment, Junctions }
 import ./sites { Sites }
+import ./switching { applied }
 
 pub type Survey {
   pub readonly inputs: read Inputs,
@@ -60,6 +61,14 @@ pub fn Survey.new(inputs: Inputs, take positions: List<Link>) -> Survey {
     known_terminals,
     named,
   }
+}
+
+// The same inputs, with some switches flipped.
+pub fn Survey.changed(self, change: [Size]) -> Survey {
+  claim identical(result.inputs, @inputs)
+  claim result.positions == applied(@positions, change)
+
+  Survey.new(@inputs, applied(@positions, change))
 }
 
 pub fn Survey.actual(self) -> read Model { @inputs.switchyard.model }

@@ -1,7 +1,8 @@
 // The rules in NOTES.md, tried on small grids that are wired at random. Each check works from the
 // drawn lists, and not from the program's own idea of them.
 import random { Rng }
-import ./differences { Comparison, compare }
+import ./diagnosis { diagnose }
+import ./differences { Comparison }
 import ./explanations { explain_all }
 import ./grid { Inputs, Kind }
 import ./report
@@ -161,7 +162,7 @@ test "junctions follow the switches, and pairs follow voltages and known matches
     world = random_world(Int(seed) * grids_per_run + run, run % 5)
     inputs = world.inputs()
     survey = surveyed(inputs)
-    comparison = compare(survey)
+    comparison = diagnose(survey).comparison
     for terminal, junction in merged(world.ties) {
       expect comparison.matching.junctions.of_terminal[terminal] == junction
       expect world.owners(comparison, terminal)
@@ -183,7 +184,7 @@ test "with no differences, every planned device is really there" (seed: u32) {
     world = random_world(Int(seed) * grids_per_run + run, run % 3)
     inputs = world.inputs()
     survey = surveyed(inputs)
-    comparison = compare(survey)
+    comparison = diagnose(survey).comparison
     if not comparison.differences.is_empty() { continue }
     for planned in world.planned_wires {
       twins = world.planned_wires.count(
@@ -219,9 +220,10 @@ test "a change that's offered removes its difference, and adds only what it says
     world = random_world(Int(seed) * grids_per_run + run, 1 + run % 4)
     inputs = world.inputs()
     survey = surveyed(inputs)
-    comparison = compare(survey)
+    diagnosed = diagnose(survey)
+    comparison = diagnosed.comparison
     before = comparison.differences.flat_map(difference => difference.subjects())
-    for finding in explain_all(comparison) {
+    for finding in explain_all(diagnosed) {
       _ = wording.details(comparison.matching, finding.difference)
       explanation = finding.explanation else continue
       var changed = copy world
@@ -231,14 +233,14 @@ test "a change that's offered removes its difference, and adds only what it says
 
       new_inputs = changed.inputs()
       new_survey = surveyed(new_inputs)
-      for other in compare(new_survey).differences {
+      for other in diagnose(new_survey).comparison.differences {
         expect wording.headline(new_survey, other) != wording.headline(survey, finding.difference)
         expect explanation.side_effects.has(other)
           or other.subjects().all(subject => before.has(subject))
       }
 
       if finding.difference is :disconnected(connection, devices) {
-        expect missing_count(compare(new_survey), connection)
+        expect missing_count(diagnose(new_survey).comparison, connection)
           <= missing_count(comparison, connection) - devices.size
       }
 
@@ -253,8 +255,8 @@ test "a change that's offered removes its difference, and adds only what it says
 fn World.report(self) -> Text {
   inputs = @inputs()
   survey = surveyed(inputs)
-  comparison = compare(survey)
-  report.write(comparison, explain_all(comparison), lists_junctions: true)
+  diagnosed = diagnose(survey)
+  report.write(diagnosed.comparison, explain_all(diagnosed), lists_junctions: true)
 }
 
 // Sets the switches as a line such as "open s1, s2, and close s3" says.
@@ -304,6 +306,6 @@ test "a true plan has no differences" (seed: u32) {
   for run in 0..grids_per_run {
     inputs = random_world(Int(seed) * grids_per_run + run, 0).inputs()
     survey = surveyed(inputs)
-    expect compare(survey).differences == []
+    expect diagnose(survey).comparison.differences == []
   }
 }

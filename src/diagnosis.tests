@@ -1,0 +1,53 @@
+import ./grid { Inputs }
+import ./samples { inputs_of }
+import ./wording
+
+fn surveyed(inputs: Inputs) -> Survey { Survey.new(inputs, inputs.switchyard.positions()) }
+
+// Each difference's headline and first detail, and then the culprit if there is one.
+fn diagnosed(switchyard: Str, plan: Str, known: Str = "terminal z Z") -> List<Text> {
+  inputs = inputs_of(terminals + switchyard, plan, known)
+  survey = surveyed(inputs)
+  diagnosis = diagnose(survey)
+  var lines = diagnosis.comparison.differences.map(difference => {
+    detail = wording.details(diagnosis.comparison.matching, difference)[0]
+    "{wording.headline(survey, difference)}. {detail}"
+  })
+
+  if diagnosis.culprit is some(switch) { lines.push(wording.change_text(survey, [switch])) }
+  lines
+}
+
+const terminals: Str = "terminal z 230; terminal a 230; terminal t 230; terminal u 230; line l z a;"
+const one_bus: Str = "junction Z 230; junction A 230; line L Z A; load D A"
+
+test "of two like loads, the extra one is the one that a switch takes out" {
+  loads = each("load d a; load e t;", "load e t; load d a;")
+  expect diagnosed(loads + "switch s a t closed", one_bus)
+    == ["Extra connection: load e isn't in the plan. It's at A.", "open s"]
+}
+
+test "of two like loads that are out, the missing one is the one that a switch brings in" {
+  loads = each("load d t; load e u;", "load e u; load d t;")
+  bays = "switch s a t open; terminal v 230; switch r a v open; switch q v u open"
+  expect diagnosed(loads + bays, one_bus) == [
+    "Missing connection: load D at A, disconnected. The switchyard's load d, at t, is cut off from A.",
+    "close s",
+  ]
+}
+
+test "two spare lines that a switch joins end to end are all its doing" {
+  spares = "load d a; line x z t; line y a u; switch s t u closed"
+  expect diagnosed(spares, one_bus, "terminal z Z; terminal a A") == [
+    "Extra connection: line x isn't in the plan. It's between Z and unpaired t.",
+    "Extra connection: line y isn't in the plan. It's between A and unpaired t.",
+    "Unpaired junction: t is only in the switchyard. t (230 kV) has line x, line y.",
+    "open s",
+  ]
+}
+
+test "a known match isn't given up for a switch that would do without it" {
+  switchyard = "load d t; switch s a t open"
+  expect diagnosed(switchyard, one_bus).last() == "close s"
+  expect diagnosed(switchyard, one_bus, "terminal z A").last() != "close s"
+}
