@@ -1,9 +1,11 @@
 // Makes the comparison that's reported. A switch that's out of position can mislead the pairing, so
 // this looks for one, and if it's found, pairs the junctions as they are with it put right.
+import ./census { Census }
 import ./corrections { Corrected }
 import ./differences { Comparison, compare, compare_with }
 import ./remedies
 import ./survey { Survey }
+import ./switchboard { Switchboard }
 
 // With up to this many planned junctions, a switch that would leave no differences is always found.
 const small_plan_size = 100
@@ -35,13 +37,19 @@ pub fn diagnose(survey: Survey) -> Diagnosis {
   Diagnosis { comparison: first, culprit: none }
 }
 
-// The switches that the first comparison points to come first, since where several would do, the
-// remedies choose with more care.
+// Every switch that might leave no differences. Those that the remedies name come first, since they
+// choose with more care where several would do.
 fn suspects(first: Comparison) -> List<Size> {
+  survey = first.matching.survey
   proposed = first.differences.flat_map(difference => remedies.propose(first.matching, difference))
   likely = proposed.filter(change => change.size == 1).map(change => change[0])
-  Set.of(likely + List.filled_by(first.matching.survey.positions.size, switch => Size(switch)))
-    .keys()
+  all = Set.of(likely + List.filled_by(survey.positions.size, switch => Size(switch))).keys()
+  var board = Switchboard.new(survey), census = Census.new(board), found = List<Size>()
+  for switch in census.within_reach(board, all) {
+    if census.imbalance_after(edit board, switch) == 0 { found.push(switch) }
+  }
+
+  found
 }
 
 // Only the first comparison says whether the descriptions agree. If this one could too, a search

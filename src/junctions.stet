@@ -58,6 +58,11 @@ pub fn Junctions.far_junction(self, attachment: Attachment) -> Size? {
   @of_terminal[try attachment.far]
 }
 
+// The junction at the far end of each of this one's branches.
+pub fn Junctions.neighbors(self, junction: Size) -> List<Size> {
+  @attachments[junction].filter_map(attachment => @far_junction(attachment))
+}
+
 // Whether this is just the loose end of a device, or of parallel circuits, behind an open switch.
 pub fn Junctions.is_loose_end(self, junction: Size) -> Bool {
   attached = @attachments[junction]

@@ -1,5 +1,7 @@
 // Draws meshed grids whose plans are true, as the lines of the three files.
 import random { Rng }
+import ./grid { Inputs }
+import ./samples { inputs_of }
 
 pub data Tie { name: Text, from: Text, to: Text, is_closed: Bool }
 
@@ -14,6 +16,10 @@ pub fn Mesh.switchyard(self) -> List<Text> {
   @wiring + @ties.map(tie => {
     "switch {tie.name} {tie.from} {tie.to} {if tie.is_closed { "closed" } else { "open" }}"
   })
+}
+
+pub fn Mesh.inputs(self) -> Inputs {
+  inputs_of(@switchyard().join(";"), @plan.join(";"), @known.join(";"))
 }
 
 pub fn Mesh.flip(edit self, number: Int) { @ties[number].is_closed = not @ties[number].is_closed }

@@ -135,10 +135,6 @@ fn Layout.neighbors(self, planned: Size) -> List<Size> {
   @survey.planned_attachments[planned].filter_map(attachment => attachment.far)
 }
 
-fn Layout.far_junctions(self, junction: Size) -> List<Size> {
-  @junctions.attachments[junction].filter_map(attachment => @junctions.far_junction(attachment))
-}
-
 fn Layout.can_be_unpaired(self, junction: Size) -> Bool {
   @known_terminal_counts[junction] == 0
     and (@junctions.attachments[junction].is_empty() or @junctions.is_cut_off(junction))
@@ -237,7 +233,9 @@ fn Layout.has_planned_devices(self, planned: Size, junction: Size) -> Bool {
 // The planned junctions beside this one in either description.
 fn Layout.nearby(self, planned: Size) -> List<Size> {
   junction = @main[planned] else return @neighbors(planned)
-  @neighbors(planned) + @owners[junction] + @far_junctions(junction).flat_map(far => @owners[far])
+  @neighbors(planned)
+    + @owners[junction]
+    + @junctions.neighbors(junction).flat_map(far => @owners[far])
 }
 
 // These planned junctions, and the misfits that they lead to through other misfits.
@@ -345,7 +343,7 @@ fn Layout.candidates(self, search: Search, index: Size) -> List<Size> {
 
 // The junctions that a branch from this one leads to, or would but for open bays.
 fn Layout.within_reach(self, junction: Size) -> List<Size> {
-  var found = ([junction] + @open_bays(junction)).flat_map(near => @far_junctions(near))
+  var found = ([junction] + @open_bays(junction)).flat_map(near => @junctions.neighbors(near))
   if @standard is :exact { return found }
   for far in found.filter(each => @can_be_unpaired(each)) {
     if @beside.get(far) is some(buses) { found.extend(buses) }

@@ -252,6 +252,22 @@ test "a change that's offered removes its difference, and adds only what it says
   }
 }
 
+test "the census never rules out a switch that would leave no differences" (seed: u32) {
+  for run in 0..grids_per_run {
+    inputs = random_world(Int(seed) * grids_per_run + run, 1 + run % 2).inputs()
+    survey = surveyed(inputs)
+    diagnosed = diagnose(survey)
+    if diagnosed.comparison.differences.is_empty() { continue }
+    var cures = List<Size>()
+    for switch in 0..survey.positions.size {
+      changed = survey.changed([switch])
+      if diagnose(changed).comparison.differences.is_empty() { cures.push(switch) }
+    }
+
+    expect if diagnosed.culprit is some(switch) { cures.has(switch) } else { cures.is_empty() }
+  }
+}
+
 fn World.report(self) -> Text {
   inputs = @inputs()
   survey = surveyed(inputs)

@@ -1,0 +1,218 @@
+// Counts the junctions and branches of each look in both descriptions. That takes no pairing, and
+// the two can't agree unless the counts do. So it rules out nearly every switch as the one that's
+// out of position, at little cost.
+import ./grid { Kilovolts, Kind }
+import ./junctions { Attachment }
+import ./switchboard { Switchboard }
+
+// What a junction has in common with any that it's paired with, if there are no differences.
+type Look {
+  voltage: Kilovolts,
+  equipment: List<Kind>,  // What no known match names.
+  known_junctions: List<Size>,
+  known_devices: List<Size>,
+}
+
+// Each Look is given a number.
+type Feature =
+  | junction(look: Size)
+  | neighbors(look: Size, count: Int)
+  | circuit(look: Size, kind: Kind, far_look: Size, nth: Int)
+
+// A junction that's cut off may be in the plan or not, and so may a further circuit. The features
+// that depend on one are uncertain.
+type Sighting { feature: Feature, is_certain: Bool }
+
+// The plan has to have at least as many as are certain, and at most as many as are possible.
+type Count { planned: Int = 0, certain: Int = 0, possible: Int = 0 }
+
+fn Count.imbalance(self) -> Int { max(@certain - @planned, 0) + max(@planned - @possible, 0) }
+
+pub type Census {
+  pub readonly imbalance: Int = 0,  // The descriptions can only agree if this is 0.
+  counts: Map<Feature, Count> = Map(),
+  numbers: Map<Look, Size> = Map(),
+  looks: Map<Size, Size> = Map(),                // For each junction.
+  sightings: Map<Size, List<Sighting>> = Map(),  // For each junction.
+}
+
+pub fn Census.new(board: Switchboard) -> Census {
+  var census = Census {}
+  survey = board.survey
+  var looks = List<Size>()
+  for planned, point in survey.plan().points {
+    known: List<Size> = if survey.known_terminals[planned].is_empty() { [] } else { [planned] }
+    look = look_of(point.voltage, known, survey.planned_attachments[planned], device => {
+      if survey.named.has(device) { device } else { none }
+    })
+
+    looks.push(census.number_of(look))
+  }
+
+  for planned, look in looks {
+    branches = circuit_counts(survey.planned_attachments[planned], planned, far => far)
+    var features: List<Feature> = [:junction(look), :neighbors(look, branches.size)]
+    for (kind, far), count in branches {
+      for nth in 0..count { features.push(:circuit(look, kind, looks[far], nth)) }
+    }
+
+    for feature in features { census.adjust(feature, Count { planned: 1 }) }
+  }
+
+  junctions = Set.of(board.junctions.of_terminal).keys()
+  census.enter(board, junctions, [])
+  census
+}
+
+fn look_of(
+  voltage: Kilovolts,
+  known: [Size],
+  attached: [Attachment],
+  match_of: fn(Size) -> Size?,
+) -> Look {
+  var equipment = List<Kind>(), known_devices = List<Size>()
+  for attachment in attached {
+    match match_of(attachment.device) {
+      some(planned) => known_devices.push(planned)
+      none => if attachment.far is none { equipment.push(attachment.kind) }
+    }
+  }
+
+  equipment.sort_by(kind => Int(kind))
+  Look {
+    voltage,
+    equipment,
+    known_junctions: distinct(known),
+    known_devices: distinct(known_devices),
+  }
+}
+
+fn distinct(numbers: [Size]) -> List<Size> {
+  var sorted = numbers.sorted()
+  sorted.dedup()
+  sorted
+}
+
+// How many branches of each kind lead to each other junction.
+fn circuit_counts(
+  attached: [Attachment],
+  junction: Size,
+  junction_of: fn(Size) -> Size,
+) -> Map<(Kind, Size), Int> {
+  var counts = Map<(Kind, Size), Int>()
+  for attachment in attached {
+    far = junction_of(attachment.far else continue)
+    if far != junction { counts.increment((attachment.kind, far)) }
+  }
+
+  counts
+}
+
+fn Census.number_of(edit self, look: Look) -> Size { @numbers.get_or_insert(look, @numbers.size) }
+
+fn Census.adjust(edit self, feature: Feature, change: Count) {
+  edit count = @counts.get_or_insert(feature, Count {})
+  before = count.imbalance()
+  count.planned += change.planned
+  count.certain += change.certain
+  count.possible += change.possible
+  @imbalance += count.imbalance() - before
+}
+
+// Counts some new junctions, and their neighbors.
+fn Census.enter(edit self, board: Switchboard, junctions: [Size], neighbors: [Size]) {
+  survey = board.survey
+  for junction in junctions {
+    look = look_of(
+      survey.actual().points[junction].voltage,
+      board.known_in(junction),
+      board.junctions.attachments[junction],
+      device => survey.inputs.known.devices.get(device),
+    )
+    @looks[junction] = @number_of(look)
+  }
+
+  for junction in junctions + neighbors {
+    sightings = @sightings_at(board, junction)
+    for each in sightings {
+      @adjust(each.feature, Count { certain: Int(each.is_certain), possible: 1 })
+    }
+
+    @sightings[junction] = sightings
+  }
+}
+
+fn Census.withdraw(edit self, junction: Size) {
+  sightings = @sightings.swap_remove(junction) else panic("a junction is counted once")
+  for each in sightings {
+    @adjust(each.feature, Count { certain: -Int(each.is_certain), possible: -1 })
+  }
+}
+
+fn Census.sightings_at(self, board: Switchboard, junction: Size) -> List<Sighting> {
+  look = @looks[junction]
+  is_planned = not board.can_be_unpaired(junction)
+  var found: List<Sighting> = [Sighting { feature: :junction(look), is_certain: is_planned }]
+  junctions = board.junctions
+  branches =
+    circuit_counts(junctions.attachments[junction], junction, far => junctions.of_terminal[far])
+  var fewest = 0
+  for (kind, far), count in branches {
+    is_far_planned = not board.can_be_unpaired(far)
+    fewest += Int(is_far_planned)
+    for nth in 0..count {
+      is_certain = is_planned and is_far_planned and nth == 0
+      found.push(Sighting { feature: :circuit(look, kind, @looks[far], nth), is_certain })
+    }
+  }
+
+  for count in fewest..=branches.size {
+    is_certain = is_planned and fewest == branches.size
+    found.push(Sighting { feature: :neighbors(look, count), is_certain })
+  }
+
+  found
+}
+
+// Flips a switch on the board, and counts again what that can change: the junctions at the switch,
+// and their neighbors.
+pub fn Census.flip(edit self, edit board: Switchboard, switch: Size) {
+  before = board.junctions_at(switch)
+  neighbors = distinct(before.flat_map(junction => board.junctions.neighbors(junction)))
+    .filter(junction => not before.has(junction))
+  for junction in before + neighbors { @withdraw(junction) }
+  board.flip(switch)
+  @enter(board, board.junctions_at(switch), neighbors)
+}
+
+// What a flip would make the imbalance. This is none if it would join or part no junctions.
+pub fn Census.imbalance_after(edit self, edit board: Switchboard, switch: Size) -> Int? {
+  count_before = board.junctions_at(switch).size
+  @flip(edit board, switch)
+  imbalance = @imbalance
+  has_effect = board.junctions_at(switch).size != count_before
+  @flip(edit board, switch)
+  if has_effect { imbalance } else { none }
+}
+
+// Those of these switches whose flip might leave no imbalance. Such a flip has to change a junction
+// with each of the features that the switchyard has too many of.
+pub fn Census.within_reach(self, board: Switchboard, switches: [Size]) -> List<Size> {
+  surplus = Set.of(@counts.filter_map((feature, count) => {
+    if count.certain > count.planned { feature } else { none }
+  }))
+
+  var near = Map<Size, Set<Feature>>()
+  for junction, sightings in @sightings {
+    held = sightings.map(each => each.feature).filter(feature => surplus.has(feature))
+    if held.is_empty() { continue }
+    for other in [junction] + board.junctions.neighbors(junction) {
+      near.get_or_insert(other, Set()).extend(held)
+    }
+  }
+
+  switches.filter(switch => {
+    ends = board.junctions_at(switch)
+    surplus.all(feature => ends.any(end => near.get(end) is some(held) and held.has(feature)))
+  })
+}

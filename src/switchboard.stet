@@ -1,0 +1,99 @@
+// The junctions, kept up to date as switches are tried. A flip costs only as much as the junctions
+// at its switch, where a new Survey would cost the whole grid.
+import ./groups { Link }
+import ./junctions { Attachment, Junctions }
+import ./survey { Survey }
+
+pub type Switchboard {
+  pub readonly survey: read Survey,
+  pub readonly positions: List<Link>,
+  pub readonly junctions: Junctions,
+  switches_at: List<List<Size>>,  // For each terminal.
+  known_at: List<List<Size>>,     // For each junction, what its known terminals are matched to.
+}
+
+pub fn Switchboard.new(survey: Survey) -> Switchboard {
+  junction_of = survey.junctions.of_terminal
+  var switches_at = List.filled(junction_of.size, List<Size>())
+  for switch, link in survey.positions {
+    for end in [link.from, link.to] { switches_at[end].push(switch) }
+  }
+
+  var known_at = List.filled(junction_of.size, List<Size>())
+  for terminal, planned in survey.inputs.known.terminals {
+    known_at[junction_of[terminal]].push(planned)
+  }
+
+  Switchboard {
+    survey,
+    positions: survey.positions,
+    junctions: survey.junctions,
+    switches_at,
+    known_at,
+  }
+}
+
+// The planned junction of each known terminal in this junction.
+pub fn Switchboard.known_in(self, junction: Size) -> [Size] { @known_at[junction] }
+
+// Whether it's no difference if the plan does without this junction.
+pub fn Switchboard.can_be_unpaired(self, junction: Size) -> Bool {
+  @known_at[junction].is_empty()
+    and (@junctions.attachments[junction].is_empty() or @junctions.is_cut_off(junction))
+}
+
+// The one or two junctions that a switch's ends are in.
+pub fn Switchboard.junctions_at(self, switch: Size) -> List<Size> {
+  link = @positions[switch]
+  (a, b) = (@junctions.of_terminal[link.from], @junctions.of_terminal[link.to])
+  if a == b { [a] } else { [a, b] }
+}
+
+pub fn Switchboard.flip(edit self, switch: Size) {
+  var attached = List<Attachment>()
+  for junction in @junctions_at(switch) {
+    attached.append(replace(edit @junctions.attachments[junction], []))
+    @junctions.has_open_switch[junction] = false
+    @known_at[junction].clear()
+  }
+
+  link = @positions[switch]
+  @positions[switch].is_closed = not link.is_closed
+  first = @joined_to(link.from)
+  if not first.has(link.to) { @form_junction(@joined_to(link.to)) }
+  @form_junction(first)
+
+  for attachment in attached.sorted_by(each => (each.device, each.end)) {
+    @junctions.attachments[@junctions.of_terminal[attachment.point]].push(attachment)
+  }
+}
+
+fn Switchboard.joined_to(self, start: Size) -> Set<Size> {
+  var seen = Set.of([start]), waiting: List<Size> = [start]
+  while waiting.pop() is some(terminal) {
+    for switch in @switches_at[terminal] {
+      link = @positions[switch]
+      other = if link.from == terminal { link.to } else { link.from }
+      if link.is_closed and seen.add(other) { waiting.push(other) }
+    }
+  }
+
+  seen
+}
+
+fn Switchboard.form_junction(edit self, terminals: Set<Size>) {
+  junction = terminals.keys().min() else panic("a junction has a terminal")
+  for terminal in terminals {
+    @junctions.of_terminal[terminal] = junction
+    if @survey.inputs.known.terminals.get(terminal) is some(planned) {
+      @known_at[junction].push(planned)
+    }
+
+    for switch in @switches_at[terminal] {
+      link = @positions[switch]
+      if not link.is_closed and terminals.has(link.from) != terminals.has(link.to) {
+        @junctions.has_open_switch[junction] = true
+      }
+    }
+  }
+}
