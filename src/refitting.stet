@@ -10,7 +10,7 @@ import ./survey { Survey }
 
 // A search takes exponential time at worst, so these limit the planned junctions in one, and the
 // pairs that it tries.
-const max_region_size = 64
+const max_region_size = 100
 const max_tries = 5_000
 
 // Around a real difference, every search fails. This limits how many are spent there.

@@ -1,5 +1,6 @@
 import random { Rng }
 import ./differences { Difference, compare }
+import ./meshes { Mesh }
 import ./samples { inputs_of }
 
 fn differences_of(switchyard: Str, plan: Str, known: Str = "") -> List<Difference> {
@@ -147,4 +148,15 @@ test "two triangles agree exactly when some pairing gives each planned line its 
     found = differences_of(triangle("terminal", actual), triangle("junction", planned))
     expect found.is_empty() == can_agree
   }
+}
+
+// Otherwise some harmless switch would happen to set the pairing right, and be blamed.
+test "a true plan of up to 100 junctions has no differences, even in unmatched islands" {
+  var rng = random.new(each(0..5)), mesh = Mesh {}
+  for island in 0..24 { mesh.add_area(edit rng, "a{island}.", 4) }
+  mesh.known.clear()
+  mesh.shuffle(edit rng)
+  inputs = mesh.inputs()
+  survey = Survey.new(inputs, inputs.switchyard.positions())
+  expect compare(survey).differences == []
 }
