@@ -3,14 +3,15 @@
 // out of position, at little cost.
 import ./grid { Kilovolts, Kind }
 import ./junctions { Attachment }
+import ./survey { Survey }
 import ./switchboard { Switchboard }
 
 // What a junction has in common with any that it's paired with, if there are no differences.
 type Look {
   voltage: Kilovolts,
-  equipment: List<Kind>,  // What no known match names.
+  equipment: List<Kind> = [],  // What no known match names.
   known_junctions: List<Size>,
-  known_devices: List<Size>,
+  known_devices: List<Size> = [],
 }
 
 // Each Look is given a number.
@@ -37,31 +38,61 @@ pub type Census {
 }
 
 pub fn Census.new(board: Switchboard) -> Census {
+  all = List.filled_by(board.survey.plan().points.size, planned => Size(planned))
+  Census.of_region(board, all, Set.of(board.junctions.of_terminal).keys(), _ => none)
+}
+
+// Counts a part of each description. Branches may lead out of it only to junctions that are paired,
+// as `owner_of` says.
+pub fn Census.of_region(
+  board: Switchboard,
+  region: [Size],
+  junctions: [Size],
+  owner_of: fn(Size) -> Size?,
+) -> Census {
   var census = Census {}
   survey = board.survey
-  var looks = List<Size>()
-  for planned, point in survey.plan().points {
+  census.count_planned(survey, region)
+  inside = Set.of(junctions)
+  for far in junctions.flat_map(junction => board.junctions.neighbors(junction)) {
+    if inside.has(far) { continue }
+    owner = owner_of(far) else panic("a junction on the border is paired")
+    census.looks[far] = census.number_of(border_look(survey, owner))
+  }
+
+  census.enter(board, junctions, [])
+  census
+}
+
+pub fn Census.junctions(self) -> List<Size> { @sightings.keys() }
+
+fn Census.count_planned(edit self, survey: Survey, region: [Size]) {
+  var looks = Map<Size, Size>()
+  for planned in region {
     known: List<Size> = if survey.known_terminals[planned].is_empty() { [] } else { [planned] }
-    look = look_of(point.voltage, known, survey.planned_attachments[planned], device => {
+    voltage = survey.plan().points[planned].voltage
+    look = look_of(voltage, known, survey.planned_attachments[planned], device => {
       if survey.named.has(device) { device } else { none }
     })
 
-    looks.push(census.number_of(look))
+    looks[planned] = @number_of(look)
   }
 
   for planned, look in looks {
     branches = circuit_counts(survey.planned_attachments[planned], planned, far => far)
     var features: List<Feature> = [:junction(look), :neighbors(look, branches.size)]
     for (kind, far), count in branches {
-      for nth in 0..count { features.push(:circuit(look, kind, looks[far], nth)) }
+      far_look = looks.get(far) else @number_of(border_look(survey, far))
+      for nth in 0..count { features.push(:circuit(look, kind, far_look, nth)) }
     }
 
-    for feature in features { census.adjust(feature, Count { planned: 1 }) }
+    for feature in features { @adjust(feature, Count { planned: 1 }) }
   }
+}
 
-  junctions = Set.of(board.junctions.of_terminal).keys()
-  census.enter(board, junctions, [])
-  census
+// A junction that's paired already goes by its name alone.
+fn border_look(survey: Survey, planned: Size) -> Look {
+  Look { voltage: survey.plan().points[planned].voltage, known_junctions: [planned] }
 }
 
 fn look_of(
@@ -179,7 +210,7 @@ fn Census.sightings_at(self, board: Switchboard, junction: Size) -> List<Sightin
 pub fn Census.flip(edit self, edit board: Switchboard, switch: Size) {
   before = board.junctions_at(switch)
   neighbors = distinct(before.flat_map(junction => board.junctions.neighbors(junction)))
-    .filter(junction => not before.has(junction))
+    .filter(junction => @sightings.has(junction) and not before.has(junction))
   for junction in before + neighbors { @withdraw(junction) }
   board.flip(switch)
   @enter(board, board.junctions_at(switch), neighbors)
@@ -195,24 +226,40 @@ pub fn Census.imbalance_after(edit self, edit board: Switchboard, switch: Size) 
   if has_effect { imbalance } else { none }
 }
 
-// Those of these switches whose flip might leave no imbalance. Such a flip has to change a junction
-// with each of the features that the switchyard has too many of.
-pub fn Census.within_reach(self, board: Switchboard, switches: [Size]) -> List<Size> {
-  surplus = Set.of(@counts.filter_map((feature, count) => {
-    if count.certain > count.planned { feature } else { none }
-  }))
+// Those of these switches that could leave no imbalance by themselves.
+pub fn Census.near_all_surplus(self, board: Switchboard, switches: [Size]) -> List<Size> {
+  surplus = @surplus(board)
+  switches.filter(switch => surplus.count_near(board, switch) == surplus.features.size)
+}
 
-  var near = Map<Size, Set<Feature>>()
+// Those of these switches that could be the first of several that leave no imbalance.
+pub fn Census.near_surplus(self, board: Switchboard, switches: [Size]) -> List<Size> {
+  surplus = @surplus(board)
+  switches.filter(switch => surplus.features.is_empty() or surplus.count_near(board, switch) > 0)
+}
+
+// The features that the switchyard has too many of, and those of them that each junction or a
+// neighbor of it has. A flip at that junction can take away no others.
+type Surplus { features: Set<Feature>, near: Map<Size, Set<Feature>> }
+
+fn Census.surplus(self, board: Switchboard) -> Surplus {
+  var surplus = Surplus { features: Set(), near: Map() }
+  for feature, count in @counts {
+    if count.certain > count.planned { surplus.features.add(feature) }
+  }
+
   for junction, sightings in @sightings {
-    held = sightings.map(each => each.feature).filter(feature => surplus.has(feature))
+    held = sightings.map(each => each.feature).filter(feature => surplus.features.has(feature))
     if held.is_empty() { continue }
     for other in [junction] + board.junctions.neighbors(junction) {
-      near.get_or_insert(other, Set()).extend(held)
+      surplus.near.get_or_insert(other, Set()).extend(held)
     }
   }
 
-  switches.filter(switch => {
-    ends = board.junctions_at(switch)
-    surplus.all(feature => ends.any(end => near.get(end) is some(held) and held.has(feature)))
-  })
+  surplus
+}
+
+fn Surplus.count_near(self, board: Switchboard, switch: Size) -> Int {
+  ends = board.junctions_at(switch)
+  @features.count(feature => ends.any(end => @near.get(end) is some(held) and held.has(feature)))
 }

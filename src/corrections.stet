@@ -5,7 +5,7 @@ import ./pairing { Correction, Pairing }
 import ./survey { Survey }
 
 // `pairing` pairs the `junctions` that there are once these switches are changed. No two of the
-// switches are in one yard.
+// switches are at one junction.
 pub data Corrected { switches: List<Size>, junctions: Junctions, pairing: Pairing }
 
 // What makes a piece its planned junction's main one. A field only counts if those before it are

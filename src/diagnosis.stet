@@ -3,6 +3,7 @@
 import ./census { Census }
 import ./corrections { Corrected }
 import ./differences { Comparison, compare, compare_with }
+import ./refitting
 import ./remedies
 import ./survey { Survey }
 import ./switchboard { Switchboard }
@@ -17,39 +18,49 @@ pub fn diagnose(survey: Survey) -> Diagnosis {
   claim identical(result.comparison.matching.survey, survey)
 
   first = compare(survey)
-  if first.differences.is_empty() or survey.plan().points.size > small_plan_size {
-    return Diagnosis { comparison: first, culprit: none }
-  }
+  if first.differences.is_empty() { return Diagnosis { comparison: first, culprit: none } }
 
-  for switch in suspects(first) {
-    changed = survey.changed([switch])
-    after = compare(changed)
-    if not after.differences.is_empty() { continue }
-    corrected = Corrected {
-      switches: [switch],
-      junctions: changed.junctions,
-      pairing: after.matching.pairing,
+  likely = proposed_alone(first)
+  is_small = survey.plan().points.size <= small_plan_size
+  if is_small {
+    for switch in suspects(survey, likely) {
+      corrected = agreeing(survey, [switch]) else continue
+      return Diagnosis { comparison: compared_again(first, corrected), culprit: switch }
     }
-
-    return Diagnosis { comparison: compared_again(first, corrected), culprit: switch }
   }
 
-  Diagnosis { comparison: first, culprit: none }
+  var corrected = refitting.correct(survey, first.matching.pairing, likely, first.differences.size)
+    else return Diagnosis { comparison: first, culprit: none }
+
+  // That's the pairing that a run with one of these switches changed would come to.
+  if is_small and agreeing(survey, corrected.switches) is some(whole) { corrected = whole }
+  Diagnosis { comparison: compared_again(first, corrected), culprit: none }
 }
 
-// Every switch that might leave no differences. Those that the remedies name come first, since they
+// The switches that the remedies propose by themselves. These are tried first, since the remedies
 // choose with more care where several would do.
-fn suspects(first: Comparison) -> List<Size> {
-  survey = first.matching.survey
+fn proposed_alone(first: Comparison) -> List<Size> {
   proposed = first.differences.flat_map(difference => remedies.propose(first.matching, difference))
-  likely = proposed.filter(change => change.size == 1).map(change => change[0])
+  proposed.filter(change => change.size == 1).map(change => change[0])
+}
+
+// Every switch that might leave no differences.
+fn suspects(survey: Survey, likely: [Size]) -> List<Size> {
   all = Set.of(likely + List.filled_by(survey.positions.size, switch => Size(switch))).keys()
   var board = Switchboard.new(survey), census = Census.new(board), found = List<Size>()
-  for switch in census.within_reach(board, all) {
+  for switch in census.near_all_surplus(board, all) {
     if census.imbalance_after(edit board, switch) == 0 { found.push(switch) }
   }
 
   found
+}
+
+// This is none unless changing these switches leaves no differences.
+fn agreeing(survey: Survey, switches: [Size]) -> Corrected? {
+  changed = survey.changed(switches)
+  after = compare(changed)
+  if not after.differences.is_empty() { return none }
+  Corrected { switches, junctions: changed.junctions, pairing: after.matching.pairing }
 }
 
 // Only the first comparison says whether the descriptions agree. If this one could too, a search

@@ -2,11 +2,15 @@
 // hardly counts circuits. So around each junction that doesn't fit, this tries every other way to
 // pair its neighborhood. It takes one only if that leaves no difference there, or else just devices
 // that are one open switch away from their places.
+import ./census { Census }
 import ./connections { Place }
+import ./corrections { Corrected }
 import ./grid { Kind }
-import ./junctions { Junctions }
 import ./pairing { Pairing }
 import ./survey { Survey }
+import ./switchboard { Switchboard }
+
+part refitting/switches
 
 // A search takes exponential time at worst, so these limit the planned junctions in one, and the
 // pairs that it tries.
@@ -18,9 +22,7 @@ const max_widenings = 2
 
 pub fn refit(survey: Survey, take pairing: Pairing) -> Pairing {
   var layout = Layout.new(survey, pairing.main), is_guess = take pairing.is_guess
-  in_use = List
-    .filled_by(is_guess.size, planned => Size(planned))
-    .filter(planned => not survey.planned_attachments[planned].is_empty())
+  in_use = layout.in_use()
   var suspects = Set.of(in_use.filter(planned => not layout.fits(planned)))
   for standard in Standard.all {
     layout.standard = standard
@@ -65,11 +67,10 @@ fn Layout.mend_neighborhoods(edit self, edit suspects: Set<Size>, edit is_guess:
 // A pairing that's being changed.
 type Layout {
   survey: read Survey,
-  junctions: read Junctions,
+  board: Switchboard,
   standard: Standard = :exact,
   main: List<Size?>,
   owners: List<List<Size>>,  // For each junction, the planned ones that it's the main one of.
-  known_terminal_counts: List<Int>,  // For each junction.
   known_device_counts: List<Int>,  // For each planned junction, the devices matched to its own.
   spares: List<Size>,  // The junctions in use that have been left unpaired at some time.
   beside: Map<Size, List<Size>>,  // Which junctions with devices are one open switch apart.
@@ -80,11 +81,6 @@ fn Layout.new(survey: Survey, main: [Size?]) -> Layout {
   var owners = List.filled(junctions.of_terminal.size, List<Size>())
   for planned, found in main {
     if found is some(junction) { owners[junction].push(planned) }
-  }
-
-  var known_terminal_counts = List.filled(owners.size, 0)
-  for terminal, _ in survey.inputs.known.terminals {
-    known_terminal_counts[junctions.of_terminal[terminal]] += 1
   }
 
   var known_device_counts = List.filled(main.size, 0), spares = List<Size>()
@@ -99,10 +95,9 @@ fn Layout.new(survey: Survey, main: [Size?]) -> Layout {
   beside = one_switch_apart(survey)
   Layout {
     survey,
-    junctions,
+    board: Switchboard.new(survey),
     main,
     owners,
-    known_terminal_counts,
     known_device_counts,
     spares,
     beside,
@@ -125,6 +120,13 @@ fn one_switch_apart(survey: Survey) -> Map<Size, List<Size>> {
   beside
 }
 
+// The planned junctions that have something attached.
+fn Layout.in_use(self) -> List<Size> {
+  List
+    .filled_by(@main.size, planned => Size(planned))
+    .filter(planned => not @survey.planned_attachments[planned].is_empty())
+}
+
 fn Layout.set_main(edit self, planned: Size, junction: Size?) {
   if @main[planned] is some(former) { @owners[former].retain(owner => owner != planned) }
   if junction is some(chosen) { @owners[chosen].push(planned) }
@@ -135,24 +137,19 @@ fn Layout.neighbors(self, planned: Size) -> List<Size> {
   @survey.planned_attachments[planned].filter_map(attachment => attachment.far)
 }
 
-fn Layout.can_be_unpaired(self, junction: Size) -> Bool {
-  @known_terminal_counts[junction] == 0
-    and (@junctions.attachments[junction].is_empty() or @junctions.is_cut_off(junction))
-}
-
 // The unpaired junctions whose devices may stand in for those that this junction lacks.
 fn Layout.open_bays(self, junction: Size) -> List<Size> {
   if @standard is :exact { return [] }
   beside = @beside.get(junction) else return []
-  beside.filter(other => @owners[other].is_empty() and @can_be_unpaired(other))
+  beside.filter(other => @owners[other].is_empty() and @board.can_be_unpaired(other))
 }
 
 // Counts the devices of a kind that only open bays keep from a junction, or from between two.
 fn Layout.switched_out_count(self, kind: Kind, junction: Size, far_main: Size?) -> Int {
   far_ends = if far_main is some(main) { [main] + @open_bays(main) } else { List<Size>() }
   ([junction] + @open_bays(junction)).sum(near => {
-    @junctions.attachments[near].count(attachment => {
-      far = @junctions.far_junction(attachment)
+    @board.junctions.attachments[near].count(attachment => {
+      far = @board.junctions.far_junction(attachment)
       attachment.kind == kind
         and not @survey.inputs.known.devices.has(attachment.device)
         and (far is not some(end) or far_ends.has(end))
@@ -162,7 +159,7 @@ fn Layout.switched_out_count(self, kind: Kind, junction: Size, far_main: Size?) 
 }
 
 fn Layout.covers(self, junctions: [Size]) -> Bool {
-  junctions.all(junction => not @owners[junction].is_empty() or @can_be_unpaired(junction))
+  junctions.all(junction => not @owners[junction].is_empty() or @board.can_be_unpaired(junction))
 }
 
 // Whether a planned junction and its main one have no difference, as far as their neighbors have
@@ -172,19 +169,19 @@ fn Layout.fits(self, planned: Size) -> Bool {
   known = @survey.known_terminals[planned]
   @owners[junction].size == 1
     and @survey.actual().points[junction].voltage == @survey.plan().points[planned].voltage
-    and @known_terminal_counts[junction] == known.size
-    and known.all(terminal => @junctions.of_terminal[terminal] == junction)
+    and @board.known_in(junction).size == known.size
+    and known.all(terminal => @board.junctions.of_terminal[terminal] == junction)
     and @has_known_devices(planned, junction)
     and @has_planned_devices(planned, junction)
 }
 
 fn Layout.has_known_devices(self, planned: Size, junction: Size) -> Bool {
   var count = 0
-  for attachment in @junctions.attachments[junction] {
+  for attachment in @board.junctions.attachments[junction] {
     device = @survey.inputs.known.devices.get(attachment.device) else continue
     ends = @survey.plan().devices[device].ends
     end = ends.find(planned) else return false
-    if @junctions.far_junction(attachment) is some(far) {
+    if @board.junctions.far_junction(attachment) is some(far) {
       if far == junction or (@main[ends[1 - end]] is some(main) and main != far) { return false }
     }
 
@@ -197,9 +194,9 @@ fn Layout.has_known_devices(self, planned: Size, junction: Size) -> Bool {
 fn Layout.has_planned_devices(self, planned: Size, junction: Size) -> Bool {
   connections = @survey.connections
   var counts = Map<Size, Int>(), open_ends = Set<Size>(), open_neighbors = Set<Size>()
-  for attachment in @junctions.attachments[junction] {
+  for attachment in @board.junctions.attachments[junction] {
     var far_owner = planned
-    if @junctions.far_junction(attachment) is some(far) {
+    if @board.junctions.far_junction(attachment) is some(far) {
       if far == junction { continue }
       far_owner = @owners[far].first() else {
         open_ends.add(far)
@@ -226,7 +223,7 @@ fn Layout.has_planned_devices(self, planned: Size, junction: Size) -> Bool {
     if lacking > @switched_out_count(attachment.kind, junction, far_main) { return false }
   }
 
-  open_ends.count(far => not @can_be_unpaired(far)) <= open_neighbors.size
+  open_ends.count(far => not @board.can_be_unpaired(far)) <= open_neighbors.size
     and open_neighbors.size <= open_ends.size + @open_bays(junction).size
 }
 
@@ -235,7 +232,7 @@ fn Layout.nearby(self, planned: Size) -> List<Size> {
   junction = @main[planned] else return @neighbors(planned)
   @neighbors(planned)
     + @owners[junction]
-    + @junctions.neighbors(junction).flat_map(far => @owners[far])
+    + @board.junctions.neighbors(junction).flat_map(far => @owners[far])
 }
 
 // These planned junctions, and the misfits that they lead to through other misfits.
@@ -329,12 +326,12 @@ fn Layout.explore(edit self, edit search: Search, done: Size) {
 fn Layout.candidates(self, search: Search, index: Size) -> List<Size> {
   planned = search.order[index]
   if @survey.known_terminals[planned].first() is some(terminal) {
-    return [@junctions.of_terminal[terminal]]
+    return [@board.junctions.of_terminal[terminal]]
   }
 
   reachable = match @neighbors(planned).filter_map(other => @main[other]).first() {
     some(neighbor) => @within_reach(neighbor)
-    none => search.former.filter_map(main => main) + @spares
+    none => search.to_cover + @spares
   }
 
   free = Set.of(reachable.filter(junction => @owners[junction].is_empty())).keys()
@@ -343,9 +340,9 @@ fn Layout.candidates(self, search: Search, index: Size) -> List<Size> {
 
 // The junctions that a branch from this one leads to, or would but for open bays.
 fn Layout.within_reach(self, junction: Size) -> List<Size> {
-  var found = ([junction] + @open_bays(junction)).flat_map(near => @junctions.neighbors(near))
+  var found = ([junction] + @open_bays(junction)).flat_map(near => @board.junctions.neighbors(near))
   if @standard is :exact { return found }
-  for far in found.filter(each => @can_be_unpaired(each)) {
+  for far in found.filter(each => @board.can_be_unpaired(each)) {
     if @beside.get(far) is some(buses) { found.extend(buses) }
   }
 

@@ -19,7 +19,30 @@ pub fn propose(matching: Matching, difference: Difference) -> List<Change> {
   }
 
   changes = drafts.filter_map(draft => draft?.change()).filter(change => not change.is_empty())
-  changes.sorted_by(change => change.size)
+  correction = corrected_by(matching, difference)
+  others = changes.filter(change => change != correction).sorted_by(change => change.size)
+  if correction.is_empty() { others } else { [correction] + others }
+}
+
+// The switches that the pairing found to be out of position where this difference is.
+fn corrected_by(matching: Matching, difference: Difference) -> Change {
+  corrections = matching.pairing.corrections
+  devices = matching.survey.actual().devices
+  terminals: List<Size> = match difference {
+    :split(_, pieces) => pieces
+    :merged(junction, _) | :unpaired(junction) => [junction]
+    :disconnected(_, displaced) => displaced
+      .flat_map(device => devices[device].ends)
+      .filter(end => matching.owners_at(end).is_empty())
+    :unplanned(device) => {
+      ends = devices[device].ends
+      spare = ends.filter(end => corrections.get(end) is some(each) and each.planned is none)
+      if spare.is_empty() { ends } else { spare }
+    }
+    :isolated(_) | :isolated_in_plan(_) | :absent(_, _) | :unpaired_planned(_) => []
+  }
+
+  Set.of(terminals.filter_map(terminal => corrections.get(terminal)?.switch)).keys().sorted()
 }
 
 // The terminals of a yard that shouldn't be joined to a planned junction. Those that are barred are

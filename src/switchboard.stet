@@ -49,6 +49,11 @@ pub fn Switchboard.junctions_at(self, switch: Size) -> List<Size> {
   if a == b { [a] } else { [a, b] }
 }
 
+// The switches inside a junction, and those that lead out of it.
+pub fn Switchboard.switches_of(self, junction: Size) -> List<Size> {
+  Set.of(@joined_to(junction).keys().flat_map(terminal => @switches_at[terminal])).keys()
+}
+
 pub fn Switchboard.flip(edit self, switch: Size) {
   var attached = List<Attachment>()
   for junction in @junctions_at(switch) {

@@ -1,0 +1,147 @@
+// Looks for switches that are out of position in separate parts of a grid. Around each junction
+// that doesn't fit, it flips the switches that the census points to, and pairs the neighborhood
+// again. Flips are only kept if that leaves no difference there.
+part of refitting
+
+// Around a difference that no switch accounts for, every search fails. These limit what's spent on
+// one neighborhood: the switches that are tried, and the settings that it's paired again with.
+const max_flips = 2_000
+const max_settings = 8
+
+// `likely` are the switches to try first. This is none if no switch was found.
+pub fn correct(survey: Survey, pairing: Pairing, likely: [Size], max_switches: Int) -> Corrected? {
+  var layout = Layout.new(survey, pairing.main), is_guess = copy pairing.is_guess
+  var misfits = Set.of(layout.in_use().filter(planned => not layout.fits(planned)))
+  var flipped = List<Size>(), tried = Set<Size>()
+  for start in misfits.keys() {
+    if tried.has(start) or not misfits.has(start) { continue }
+    var region = layout.with_misfits([start], misfits)
+    tried.extend(region)
+    for _ in 0..=max_widenings {
+      if region.size > max_region_size { break }
+      if layout.flip_around(region, likely, max_switches, edit flipped, edit is_guess) {
+        for planned in region { _ = misfits.swap_remove(planned) }
+        break
+      }
+
+      region = layout.widened(region, misfits) else break
+    }
+  }
+
+  if not misfits.is_empty() and layout.in_use().size <= max_region_size {
+    _ = layout.flip_around(layout.in_use(), likely, max_switches, edit flipped, edit is_guess)
+  }
+
+  if flipped.is_empty() { return none }
+  Corrected {
+    switches: flipped,
+    junctions: layout.board.junctions,
+    pairing: Pairing { main: layout.main, is_guess },
+  }
+}
+
+// The search for flips in one region.
+type Trial {
+  region: List<Size>,
+  census: Census,
+  switches: List<Size>,
+  max_switches: Int,
+  flips_left: Int = max_flips,
+  settings_left: Int = max_settings,
+}
+
+fn Layout.flip_around(
+  edit self,
+  region: [Size],
+  likely: [Size],
+  max_switches: Int,
+  edit flipped: List<Size>,
+  edit is_guess: [Bool],
+) -> Bool {
+  junctions = @junctions_around(region)
+  inside = Set.of(
+    junctions.keys()
+      .flat_map(junction => @board.switches_of(junction))
+      .filter(switch => @board.junctions_at(switch).all(end => junctions.has(end)))
+  )
+  var trial = Trial {
+    region,
+    census: Census.of_region(
+      @board,
+      region,
+      junctions.keys(),
+      junction => @owners[junction].first(),
+    ),
+    switches: Set.of(likely.filter(switch => inside.has(switch)) + inside.keys().sorted()).keys(),
+    max_switches,
+  }
+
+  (trial.census.imbalance == 0 and @pair_as_set(edit trial, edit is_guess))
+    or @flip_more(edit trial, edit flipped, edit is_guess)
+}
+
+// The junctions that a region could be paired with: its own, and the unpaired ones that branches or
+// one open switch lead to.
+fn Layout.junctions_around(self, region: [Size]) -> Set<Size> {
+  var found = Set.of(region.filter_map(planned => @main[planned]))
+  border = region.flat_map(planned => @neighbors(planned)).filter_map(planned => @main[planned])
+  @add_unpaired(edit found, border.flat_map(junction => @board.junctions.neighbors(junction)))
+  @add_unpaired(edit found, found.keys().flat_map(junction => @board.junctions.neighbors(junction)))
+  switches = found.keys().flat_map(junction => @board.switches_of(junction))
+  @add_unpaired(edit found, switches.flat_map(switch => @board.junctions_at(switch)))
+  found
+}
+
+fn Layout.add_unpaired(self, edit found: Set<Size>, take starts: List<Size>) {
+  var waiting = starts
+  while waiting.pop() is some(junction) {
+    if @owners[junction].is_empty() and found.add(junction) {
+      waiting.extend(@board.junctions.neighbors(junction))
+    }
+  }
+}
+
+fn Layout.pair_as_set(edit self, edit trial: Trial, edit is_guess: [Bool]) -> Bool {
+  if trial.settings_left == 0 { return false }
+  trial.settings_left -= 1
+  @pair_again(trial.region, trial.census.junctions(), edit is_guess)
+}
+
+// Tries each switch as the last one, and then goes on from those that brought the census nearest.
+fn Layout.flip_more(
+  edit self,
+  edit trial: Trial,
+  edit flipped: List<Size>,
+  edit is_guess: [Bool],
+) -> Bool {
+  if flipped.size >= trial.max_switches { return false }
+  taken = flipped.flat_map(switch => @board.junctions_at(switch))
+  var nearer = List<(Int, Size)>()
+  for switch in trial.census.near_surplus(@board, trial.switches) {
+    if trial.flips_left == 0 or trial.settings_left == 0 { return false }
+    if @board.junctions_at(switch).any(junction => taken.has(junction)) { continue }
+    trial.flips_left -= 1
+    imbalance = trial.census.imbalance_after(edit @board, switch) else continue
+    if imbalance == 0 {
+      trial.census.flip(edit @board, switch)
+      if @pair_as_set(edit trial, edit is_guess) {
+        flipped.push(switch)
+        return true
+      }
+
+      trial.census.flip(edit @board, switch)
+    } else if imbalance < trial.census.imbalance {
+      nearer.push((imbalance, switch))
+    }
+  }
+
+  for (_, switch) in nearer.sorted_by(each => each.0) {
+    trial.census.flip(edit @board, switch)
+    flipped.push(switch)
+    if @flip_more(edit trial, edit flipped, edit is_guess) { return true }
+    _ = flipped.pop()
+    trial.census.flip(edit @board, switch)
+  }
+
+  false
+}
