@@ -228,38 +228,34 @@ pub fn Census.imbalance_after(edit self, edit board: Switchboard, switch: Size) 
 
 // Those of these switches that could leave no imbalance by themselves.
 pub fn Census.near_all_surplus(self, board: Switchboard, switches: [Size]) -> List<Size> {
-  surplus = @surplus(board)
-  switches.filter(switch => surplus.count_near(board, switch) == surplus.features.size)
+  areas = @surplus_areas(board)
+  switches.filter(switch => areas.all(area => touches(board, switch, area)))
 }
 
-// Those of these switches that could be the first of several that leave no imbalance.
-pub fn Census.near_surplus(self, board: Switchboard, switches: [Size]) -> List<Size> {
-  surplus = @surplus(board)
-  switches.filter(switch => surplus.features.is_empty() or surplus.count_near(board, switch) > 0)
+// Any of these switches that leave no imbalance between them include one that's returned.
+pub fn Census.near_rarest_surplus(self, board: Switchboard, switches: [Size]) -> List<Size> {
+  areas = @surplus_areas(board)
+  rarest = areas.min_by(area => area.size) else return copy switches
+  switches.filter(switch => touches(board, switch, rarest))
 }
 
-// The features that the switchyard has too many of, and those of them that each junction or a
-// neighbor of it has. A flip at that junction can take away no others.
-type Surplus { features: Set<Feature>, near: Map<Size, Set<Feature>> }
-
-fn Census.surplus(self, board: Switchboard) -> Surplus {
-  var surplus = Surplus { features: Set(), near: Map() }
-  for feature, count in @counts {
-    if count.certain > count.planned { surplus.features.add(feature) }
-  }
-
+// For each feature that the switchyard has too many of, the junctions that have it, and their
+// neighbors. Only a flip at one of those can take it away.
+fn Census.surplus_areas(self, board: Switchboard) -> List<Set<Size>> {
+  var areas = Map<Feature, Set<Size>>()
   for junction, sightings in @sightings {
-    held = sightings.map(each => each.feature).filter(feature => surplus.features.has(feature))
-    if held.is_empty() { continue }
-    for other in [junction] + board.junctions.neighbors(junction) {
-      surplus.near.get_or_insert(other, Set()).extend(held)
+    for each in sightings {
+      count = @counts[each.feature]
+      if each.is_certain and count.certain > count.planned {
+        areas.get_or_insert(each.feature, Set())
+          .extend([junction] + board.junctions.neighbors(junction))
+      }
     }
   }
 
-  surplus
+  areas.values()
 }
 
-fn Surplus.count_near(self, board: Switchboard, switch: Size) -> Int {
-  ends = board.junctions_at(switch)
-  @features.count(feature => ends.any(end => @near.get(end) is some(held) and held.has(feature)))
+fn touches(board: Switchboard, switch: Size, area: Set<Size>) -> Bool {
+  board.junctions_at(switch).any(junction => area.has(junction))
 }

@@ -10,7 +10,13 @@ pub data Corrected { switches: List<Size>, junctions: Junctions, pairing: Pairin
 
 // What makes a piece its planned junction's main one. A field only counts if those before it are
 // equal.
-type Merit { is_known: Bool, planned_count: Int, is_first_choice: Bool, has_branch: Bool }
+type Merit {
+  is_known: Bool,
+  planned_count: Int,
+  is_bus: Bool,
+  has_branch: Bool,
+  is_first_choice: Bool,
+}
 
 Merit is Ordered
 
@@ -28,6 +34,7 @@ pub fn Corrected.carried_back(self, survey: Survey, first: Pairing) -> Pairing {
       Merit {
         is_known: survey.known_terminals[planned].any(terminal => junction_of[terminal] == piece),
         planned_count: @planned_count(survey, planned, piece),
+        is_bus: not survey.junctions.is_loose_end(piece),
         is_first_choice: first.main[planned] == piece,
         has_branch: survey.junctions.attachments[piece].any(each => each.far is not none),
       }

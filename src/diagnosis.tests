@@ -51,3 +51,15 @@ test "a known match isn't given up for a switch that would do without it" {
   expect diagnosed(switchyard, one_bus).last() == "close s"
   expect diagnosed(switchyard, one_bus, "terminal z A").last() != "close s"
 }
+
+test "a switch is found though a difference that none accounts for is elsewhere" {
+  switchyard = "terminal b 230; terminal c 230; terminal d 230; switch coupler a b closed;"
+    + "line m z t; line n a t; line o b t; load town b; line p z c; line q c d; generator g d"
+  plan = "junction Z 230; junction A 230; junction B 230; junction T 230; junction C 230;"
+    + "junction D 230; line L Z A; line M Z T; line N A T; line O B T; load TOWN B; line P Z C;"
+    + "line Q C D; generator G D; shunt K D"
+  expect diagnosed(switchyard, plan) == [
+    "Merged junctions: A, B are one in the switchyard. a (230 kV) has line l, line n, line o, load town.",
+    "Missing connection: shunt K at D, not found. The switchyard has no such shunt.",
+  ]
+}

@@ -311,3 +311,36 @@ test "if one switch would leave no differences, the report is about just that on
     expect not report.contains(", not found")
   })
 }
+
+// The search for several switches is a heuristic, so this tries the same grids every time. The
+// largest have over 100 planned junctions.
+test "a switch in each of several areas is offered alone" with scenarios {
+  (area_count, bar_count) = each((2, 6), (3, 8), (4, 35))
+  with_example(() => {
+    for seed in 0..25 {
+      var rng = random.new(seed), mesh = Mesh {}
+      for area in 0..area_count {
+        first_tie = mesh.ties.size
+        mesh.add_area(edit rng, "a{area}.", bar_count)
+        if area > 0 { mesh.link_areas("a{area - 1}.", "a{area}.") }
+        if mesh.ties.size > first_tie {
+          mesh.flip(first_tie + rng.below(mesh.ties.size - first_tie))
+        }
+      }
+
+      // With one known match, a larger grid may be misread beyond the limit in README.md.
+      if area_count * bar_count <= 100 { mesh.known = ["terminal a0.0 Pa0.0"] }
+      mesh.shuffle(edit rng)
+      write_mesh(mesh)
+      var offered = Set<Text>()
+      for entry in entries_of(run_command("yard plan matches").stdout) {
+        tie = mesh.ties.first_where(each => entry.ends_with("To remove it: {flip_text(each)}"))
+          else panic("this isn't offered one switch alone: {entry}")
+        offered.add("--{flip_text(tie)}")
+      }
+
+      expect offered.size <= area_count
+      expect run_command("yard plan matches {offered.keys().join(" ")}").exit_code == 0
+    }
+  })
+}

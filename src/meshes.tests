@@ -85,6 +85,12 @@ pub fn Mesh.add_area(edit self, edit rng: Rng, prefix: Str, bar_count: Int) {
   @known.push("terminal {prefix}0 P{prefix}0")
 }
 
+// Adds a planned line between the first bars of two areas.
+pub fn Mesh.link_areas(edit self, a: Str, b: Str) {
+  @wiring.push("line {a}{b} {a}0 {b}0")
+  @plan.push("line {a}{b} P{a}0 P{b}0")
+}
+
 pub fn Mesh.shuffle(edit self, edit rng: Rng) {
   rng.shuffle(edit @wiring)
   rng.shuffle(edit @ties)

@@ -22,7 +22,8 @@ pub spec fn is_removed(before: Comparison, difference: Difference, after: Compar
     :unplanned(device) => stays_paired(before.matching, device, matching)
     :isolated(area) => every each in area.junctions { is_one_island(matching, each, area.rest) }
     :isolated_in_plan(area) => is_apart(before, area, matching)
-    :absent(_, _) | :unpaired_planned(_) | :unpaired(_) => false
+    :unpaired(junction) => is_placed(before.matching, junction, after)
+    :absent(_, _) | :unpaired_planned(_) => false
   }
 }
 
@@ -84,6 +85,14 @@ pub spec fn is_apart(before: Comparison, area: Area, after: Matching) -> Bool {
   }
 }
 
+// Whether none of a junction's devices is left at one that's only in the switchyard.
+pub spec fn is_placed(before: Matching, junction: Size, after: Comparison) -> Bool {
+  before.junctions.attachments.get(junction) is some(attached) and every each in attached {
+    after.matching.junctions.of_terminal.get(each.point) is some(now)
+      and not after.differences.has(:unpaired(now))
+  }
+}
+
 pub fn has_removed(before: Comparison, difference: Difference, after: Comparison) -> Bool {
   claim if result { is_removed(before, difference, after) }
 
@@ -119,9 +128,12 @@ fn is_mended(before: Comparison, difference: Difference, after: Comparison) -> B
     :isolated(area) =>
       area.junctions.all(each => after.islands.actual[each] == after.islands.actual[area.rest])
     :isolated_in_plan(area) => is_cut_off(before, area, after)
+    :unpaired(junction) => before.matching.junctions.attachments[junction].all(
+      each => not after.differences.has(:unpaired(junction_of[each.point]))
+    )
 
     // No change is proposed for these, so there's no rule yet for what would mend one.
-    :absent(_, _) | :unpaired_planned(_) | :unpaired(_) => false
+    :absent(_, _) | :unpaired_planned(_) => false
   }
 }
 

@@ -53,3 +53,10 @@ test "changing nothing removes nothing" {
   known = "terminal a A; terminal b A; terminal c C; terminal e E; terminal d C"
   expect removed_by([], switchyard, plan, known) == []
 }
+
+test "a junction that's only in the switchyard isn't gone while a part of it still is" {
+  switchyard = "line x a b; load e c; line y a d; switch s1 b c closed; switch s2 c d closed"
+  headline = "Unpaired junction: b is only in the switchyard"
+  expect not removed_by([0], switchyard, "junction A 230", "terminal a A").has(headline)
+  expect removed_by([0, 1], switchyard, "junction A 230", "terminal a A").has(headline)
+}

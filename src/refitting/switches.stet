@@ -5,7 +5,7 @@ part of refitting
 
 // Around a difference that no switch accounts for, every search fails. These limit what's spent on
 // one neighborhood: the switches that are tried, and the settings that it's paired again with.
-const max_flips = 2_000
+const max_flips_per_junction = 40
 const max_settings = 8
 
 // `likely` are the switches to try first. This is none if no switch was found.
@@ -15,7 +15,7 @@ pub fn correct(survey: Survey, pairing: Pairing, likely: [Size], max_switches: I
   var flipped = List<Size>(), tried = Set<Size>()
   for start in misfits.keys() {
     if tried.has(start) or not misfits.has(start) { continue }
-    var region = layout.with_misfits([start], misfits)
+    var region = layout.enclosed([start], misfits)
     tried.extend(region)
     for _ in 0..=max_widenings {
       if region.size > max_region_size { break }
@@ -24,7 +24,7 @@ pub fn correct(survey: Survey, pairing: Pairing, likely: [Size], max_switches: I
         break
       }
 
-      region = layout.widened(region, misfits) else break
+      region = layout.enclosed(layout.widened(region, misfits) else break, misfits)
     }
   }
 
@@ -40,13 +40,32 @@ pub fn correct(survey: Survey, pairing: Pairing, likely: [Size], max_switches: I
   }
 }
 
+// These planned junctions, and all others with a claim on the junctions around them: the misfits,
+// and those that had to make do with a loose end. Otherwise a flip could cut off a junction that
+// belongs to one of those, just to be rid of it.
+fn Layout.enclosed(self, starts: [Size], misfits: Set<Size>) -> List<Size> {
+  region = @with_misfits(starts, misfits)
+  if region.size > max_region_size { return region }
+  junctions = @board.junctions
+  var claimants = List<Size>()
+  for far in @junctions_around(region).keys().flat_map(junction => junctions.neighbors(junction)) {
+    for owner in @owners[far] {
+      if not region.has(owner) and (misfits.has(owner) or junctions.is_loose_end(far)) {
+        claimants.push(owner)
+      }
+    }
+  }
+
+  if claimants.is_empty() { region } else { @enclosed(region + claimants, misfits) }
+}
+
 // The search for flips in one region.
 type Trial {
   region: List<Size>,
   census: Census,
   switches: List<Size>,
   max_switches: Int,
-  flips_left: Int = max_flips,
+  flips_left: Int,
   settings_left: Int = max_settings,
 }
 
@@ -74,6 +93,7 @@ fn Layout.flip_around(
     ),
     switches: Set.of(likely.filter(switch => inside.has(switch)) + inside.keys().sorted()).keys(),
     max_switches,
+    flips_left: max_flips_per_junction * junctions.size,
   }
 
   (trial.census.imbalance == 0 and @pair_as_set(edit trial, edit is_guess))
@@ -117,7 +137,7 @@ fn Layout.flip_more(
   if flipped.size >= trial.max_switches { return false }
   taken = flipped.flat_map(switch => @board.junctions_at(switch))
   var nearer = List<(Int, Size)>()
-  for switch in trial.census.near_surplus(@board, trial.switches) {
+  for switch in trial.census.near_rarest_surplus(@board, trial.switches) {
     if trial.flips_left == 0 or trial.settings_left == 0 { return false }
     if @board.junctions_at(switch).any(junction => taken.has(junction)) { continue }
     trial.flips_left -= 1
