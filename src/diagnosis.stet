@@ -11,6 +11,10 @@ import ./switchboard { Switchboard }
 // With up to this many planned junctions, a switch that would leave no differences is always found.
 const small_plan_size = 100
 
+// With up to this many, it's looked for in the same way, but only so many suspects are tried.
+const medium_plan_size = 1_000
+const max_suspects = 16
+
 // The culprit is a switch that accounts for all the differences by itself.
 pub type Diagnosis { pub readonly comparison: Comparison, pub readonly culprit: Size? }
 
@@ -21,9 +25,12 @@ pub fn diagnose(survey: Survey) -> Diagnosis {
   if first.differences.is_empty() { return Diagnosis { comparison: first, culprit: none } }
 
   likely = proposed_alone(first)
-  is_small = survey.plan().points.size <= small_plan_size
-  if is_small {
-    for switch in suspects(survey, likely) {
+  plan_size = survey.plan().points.size
+  is_small = plan_size <= small_plan_size
+  if plan_size <= medium_plan_size {
+    var to_try = suspects(survey, likely)
+    if not is_small { to_try.truncate(max_suspects) }
+    for switch in to_try {
       corrected = agreeing(survey, [switch]) else continue
       return Diagnosis { comparison: compared_again(first, corrected), culprit: switch }
     }

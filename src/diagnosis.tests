@@ -1,4 +1,6 @@
+import random
 import ./grid { Inputs }
+import ./meshes { Mesh }
 import ./samples { inputs_of }
 import ./wording
 
@@ -62,4 +64,23 @@ test "a switch is found though a difference that none accounts for is elsewhere"
     "Merged junctions: A, B are one in the switchyard. a (230 kV) has line l, line n, line o, load town.",
     "Missing connection: shunt K at D, not found. The switchyard has no such shunt.",
   ]
+}
+
+// The first pairing of this grid has 97 differences, so no neighborhood is small enough to mend.
+test "one switch is found when it has upset the pairing of over 100 junctions" {
+  var rng = random.new(7), mesh = Mesh {}
+  for area in 0..4 {
+    first_tie = mesh.ties.size
+    mesh.add_area(edit rng, "a{area}.", 35)
+    if area > 0 { mesh.link_areas("a{area - 1}.", "a{area}.") }
+    tie = first_tie + rng.below(mesh.ties.size - first_tie)
+    if area == 1 { mesh.flip(tie) }
+  }
+
+  mesh.known = ["terminal a0.0 Pa0.0"]
+  mesh.shuffle(edit rng)
+  inputs = mesh.inputs()
+  survey = surveyed(inputs)
+  expect diagnose(survey).culprit.map(switch => inputs.switchyard.switches[switch].name) == "s71"
+  expect diagnose(survey).comparison.differences.size == 1
 }
