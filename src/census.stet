@@ -216,14 +216,11 @@ pub fn Census.flip(edit self, edit board: Switchboard, switch: Size) {
   @enter(board, board.junctions_at(switch), neighbors)
 }
 
-// What a flip would make the imbalance. This is none if it would join or part no junctions.
-pub fn Census.imbalance_after(edit self, edit board: Switchboard, switch: Size) -> Int? {
-  count_before = board.junctions_at(switch).size
+pub fn Census.imbalance_after(edit self, edit board: Switchboard, switch: Size) -> Int {
   @flip(edit board, switch)
   imbalance = @imbalance
-  has_effect = board.junctions_at(switch).size != count_before
   @flip(edit board, switch)
-  if has_effect { imbalance } else { none }
+  imbalance
 }
 
 // Those of these switches that could leave no imbalance by themselves.

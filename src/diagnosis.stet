@@ -55,8 +55,8 @@ fn proposed_alone(first: Comparison) -> List<Size> {
 fn suspects(survey: Survey, likely: [Size]) -> List<Size> {
   all = Set.of(likely + List.filled_by(survey.positions.size, switch => Size(switch))).keys()
   var board = Switchboard.new(survey), census = Census.new(board), found = List<Size>()
-  for switch in census.near_all_surplus(board, all) {
-    if census.imbalance_after(edit board, switch) == 0 { found.push(switch) }
+  for alike in board.group_by_effect(census.near_all_surplus(board, all)) {
+    if census.imbalance_after(edit board, alike[0]) == 0 { found.extend(alike) }
   }
 
   found

@@ -4,6 +4,8 @@ import ./groups { Link }
 import ./junctions { Attachment, Junctions }
 import ./survey { Survey }
 
+part switchboard/effects
+
 pub type Switchboard {
   pub readonly survey: read Survey,
   pub readonly positions: List<Link>,
@@ -73,13 +75,18 @@ pub fn Switchboard.flip(edit self, switch: Size) {
   }
 }
 
+// The terminal at a switch's other end, if it's closed.
+fn Switchboard.across(self, switch: Size, terminal: Size) -> Size? {
+  link = @positions[switch]
+  if not link.is_closed { return none }
+  if link.from == terminal { link.to } else { link.from }
+}
+
 fn Switchboard.joined_to(self, start: Size) -> Set<Size> {
   var seen = Set.of([start]), waiting: List<Size> = [start]
   while waiting.pop() is some(terminal) {
     for switch in @switches_at[terminal] {
-      link = @positions[switch]
-      other = if link.from == terminal { link.to } else { link.from }
-      if link.is_closed and seen.add(other) { waiting.push(other) }
+      if @across(switch, terminal) is some(other) and seen.add(other) { waiting.push(other) }
     }
   }
 

@@ -137,11 +137,12 @@ fn Layout.flip_more(
   if flipped.size >= trial.max_switches { return false }
   taken = flipped.flat_map(switch => @board.junctions_at(switch))
   var nearer = List<(Int, Size)>()
-  for switch in trial.census.near_rarest_surplus(@board, trial.switches) {
+  for alike in @board.group_by_effect(trial.census.near_rarest_surplus(@board, trial.switches)) {
+    switch = alike[0]
     if trial.flips_left == 0 or trial.settings_left == 0 { return false }
     if @board.junctions_at(switch).any(junction => taken.has(junction)) { continue }
     trial.flips_left -= 1
-    imbalance = trial.census.imbalance_after(edit @board, switch) else continue
+    imbalance = trial.census.imbalance_after(edit @board, switch)
     if imbalance == 0 {
       trial.census.flip(edit @board, switch)
       if @pair_as_set(edit trial, edit is_guess) {
