@@ -6,7 +6,10 @@ part of refitting
 // Around a difference that no switch accounts for, every search fails. These limit what's spent on
 // one neighborhood: the switches that are tried, and the settings that it's paired again with.
 const max_flips_per_junction = 40
-const max_settings = 8
+const max_settings = 16
+
+// A flip costs as much as its junction, so larger junctions than this get fewer flips.
+const usual_switches_per_junction = 32
 
 // `likely` are the switches to try first. This is none if no switch was found.
 pub fn correct(survey: Survey, pairing: Pairing, likely: [Size], max_switches: Int) -> Corrected? {
@@ -63,8 +66,6 @@ fn Layout.enclosed(self, starts: [Size], misfits: Set<Size>) -> List<Size> {
 type Trial {
   region: List<Size>,
   census: Census,
-  switches: List<Size>,
-  max_switches: Int,
   flips_left: Int,
   settings_left: Int = max_settings,
 }
@@ -83,21 +84,26 @@ fn Layout.flip_around(
       .flat_map(junction => @board.switches_of(junction))
       .filter(switch => @board.junctions_at(switch).all(end => junctions.has(end)))
   )
+  census = Census.of_region(@board, region, junctions.keys(), junction => @owners[junction].first())
+  proposed = likely.filter(switch => inside.has(switch))
+  all = Set.of(proposed + inside.keys().sorted()).keys()
+  flip_cost = 1 + inside.size / (usual_switches_per_junction * max(junctions.size, 1))
   var trial = Trial {
     region,
-    census: Census.of_region(
-      @board,
-      region,
-      junctions.keys(),
-      junction => @owners[junction].first(),
-    ),
-    switches: Set.of(likely.filter(switch => inside.has(switch)) + inside.keys().sorted()).keys(),
-    max_switches,
-    flips_left: max_flips_per_junction * junctions.size,
+    census,
+    flips_left: max_flips_per_junction * junctions.size / flip_cost,
   }
 
-  (trial.census.imbalance == 0 and @pair_as_set(edit trial, edit is_guess))
-    or @flip_more(edit trial, edit flipped, edit is_guess)
+  if trial.census.imbalance == 0 and @pair_as_set(edit trial, edit is_guess) { return true }
+
+  // One switch is the simplest account. Failing that, the likely ones are usually right.
+  alone = trial.census.near_all_surplus(@board, all)
+  room = max_switches - flipped.size
+  for (switches, count) in [(alone, min(room, 1)), (proposed, room), (all, room)] {
+    if @flip_more(edit trial, switches, count, edit flipped, edit is_guess) { return true }
+  }
+
+  false
 }
 
 // The junctions that a region could be paired with: its own, and the unpaired ones that branches or
@@ -127,17 +133,20 @@ fn Layout.pair_as_set(edit self, edit trial: Trial, edit is_guess: [Bool]) -> Bo
   @pair_again(trial.region, trial.census.junctions(), edit is_guess)
 }
 
-// Tries each switch as the last one, and then goes on from those that brought the census nearest.
+// Flips up to `count` more of these switches. It tries each as the last one, and then goes on from
+// those that brought the census nearest.
 fn Layout.flip_more(
   edit self,
   edit trial: Trial,
+  switches: [Size],
+  count: Int,
   edit flipped: List<Size>,
   edit is_guess: [Bool],
 ) -> Bool {
-  if flipped.size >= trial.max_switches { return false }
+  if count == 0 { return false }
   taken = flipped.flat_map(switch => @board.junctions_at(switch))
   var nearer = List<(Int, Size)>()
-  for alike in @board.group_by_effect(trial.census.near_rarest_surplus(@board, trial.switches)) {
+  for alike in @board.group_by_effect(trial.census.near_rarest_surplus(@board, switches)) {
     switch = alike[0]
     if trial.flips_left == 0 or trial.settings_left == 0 { return false }
     if @board.junctions_at(switch).any(junction => taken.has(junction)) { continue }
@@ -151,7 +160,7 @@ fn Layout.flip_more(
       }
 
       trial.census.flip(edit @board, switch)
-    } else if imbalance < trial.census.imbalance {
+    } else if imbalance < trial.census.imbalance and count > 1 {
       nearer.push((imbalance, switch))
     }
   }
@@ -159,7 +168,7 @@ fn Layout.flip_more(
   for (_, switch) in nearer.sorted_by(each => each.0) {
     trial.census.flip(edit @board, switch)
     flipped.push(switch)
-    if @flip_more(edit trial, edit flipped, edit is_guess) { return true }
+    if @flip_more(edit trial, switches, count - 1, edit flipped, edit is_guess) { return true }
     _ = flipped.pop()
     trial.census.flip(edit @board, switch)
   }
