@@ -17,31 +17,57 @@ const max_suspects = 16
 
 // The culprit is a switch that accounts for all the differences by itself.
 pub type Diagnosis { pub readonly comparison: Comparison, pub readonly culprit: Size? }
+  claim if @culprit is some(switch) { agrees(@comparison.matching.survey, [switch]) }
+
+// Whether a first comparison finds no differences once a change is made.
+pub spec fn agrees(survey: Survey, change: [Size]) -> Bool {
+  if survey.changed(change) returns changed {
+    if compare(changed) returns after { after.differences.is_empty() }
+  }
+}
 
 pub fn diagnose(survey: Survey) -> Diagnosis {
   claim identical(result.comparison.matching.survey, survey)
+
+  // The search changes what the differences are, and never whether there are any.
+  claim result.comparison.differences.is_empty() == compare(survey).differences.is_empty()
 
   first = compare(survey)
   if first.differences.is_empty() { return Diagnosis { comparison: first, culprit: none } }
 
   likely = proposed_alone(first)
-  plan_size = survey.plan().points.size
-  is_small = plan_size <= small_plan_size
-  if plan_size <= medium_plan_size {
-    var to_try = suspects(survey, likely)
-    if not is_small { to_try.truncate(max_suspects) }
-    for switch in to_try {
-      corrected = agreeing(survey, [switch]) else continue
-      return Diagnosis { comparison: compared_again(first, corrected), culprit: switch }
-    }
+  if find_culprit(survey, likely) is some((switch, corrected)) {
+    return Diagnosis { comparison: compared_again(first, corrected), culprit: switch }
   }
 
   var corrected = refitting.correct(survey, first.matching.pairing, likely, first.differences.size)
     else return Diagnosis { comparison: first, culprit: none }
 
   // That's the pairing that a run with one of these switches changed would come to.
-  if is_small and agreeing(survey, corrected.switches) is some(whole) { corrected = whole }
+  if is_small(survey) and agreeing(survey, corrected.switches) is some(whole) { corrected = whole }
   Diagnosis { comparison: compared_again(first, corrected), culprit: none }
+}
+
+fn is_small(survey: Survey) -> Bool { survey.plan().points.size <= small_plan_size }
+
+fn find_culprit(survey: Survey, likely: [Size]) -> (Size, Corrected)? {
+  claim if result is some((switch, _)) { agrees(survey, [switch]) }
+
+  // In a small plan, it's only missed if the census ruled it out.
+  claim if result is none and survey.plan().points.size <= 100 {
+    every switch in suspects(survey, likely) { not agrees(survey, [switch]) }
+  }
+
+  if survey.plan().points.size > medium_plan_size { return none }
+  var to_try = suspects(survey, likely)
+  if not is_small(survey) { to_try.truncate(max_suspects) }
+  for at, switch in to_try {
+    invariant every earlier in to_try[..at] { not agrees(survey, [earlier]) }
+
+    if agreeing(survey, [switch]) is some(corrected) { return (switch, corrected) }
+  }
+
+  none
 }
 
 // The switches that the remedies propose by themselves. These are tried first, since the remedies
@@ -64,6 +90,8 @@ fn suspects(survey: Survey, likely: [Size]) -> List<Size> {
 
 // This is none unless changing these switches leaves no differences.
 fn agreeing(survey: Survey, switches: [Size]) -> Corrected? {
+  claim (result is not none) == agrees(survey, switches)
+
   changed = survey.changed(switches)
   after = compare(changed)
   if not after.differences.is_empty() { return none }
@@ -75,6 +103,8 @@ fn agreeing(survey: Survey, switches: [Size]) -> Corrected? {
 // tried.
 fn compared_again(take first: Comparison, corrected: Corrected) -> Comparison {
   from first
+  claim identical(result.matching.survey, old first.matching.survey)
+  claim (old first.differences).is_empty() or not result.differences.is_empty()
 
   survey = first.matching.survey
   second = compare_with(survey, corrected.carried_back(survey, first.matching.pairing))

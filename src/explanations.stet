@@ -13,17 +13,27 @@ pub data Explanation { change: Change, side_effects: List<Difference> }
 pub data Finding { difference: Difference, explanation: Explanation? }
 
 // Whether these are all of a comparison's differences, in order, and each change that's offered
-// removes its own.
+// removes its own, or is one switch that removes them all.
 pub spec fn explains(findings: [Finding], comparison: Comparison) -> Bool {
   findings.size == comparison.differences.size and every index, finding in findings {
     finding.difference == comparison.differences[index]
       and (finding.explanation is not some(offered)
-        or removes(comparison, offered.change, finding.difference))
+        or removes(comparison, offered.change, finding.difference)
+        or (offered.change.size == 1 and leaves_none(comparison, offered.change)))
   }
 }
 
 pub fn explain_all(diagnosis: Diagnosis) -> List<Finding> {
   claim explains(result, diagnosis.comparison)
+
+  // If there's a culprit, every difference is offered that switch, and nothing else.
+  claim if diagnosis.culprit is some(switch) {
+    leaves_none(diagnosis.comparison, [switch]) and every finding in result {
+      finding.explanation is some(offered)
+        and offered.change == [switch]
+        and offered.side_effects.is_empty()
+    }
+  }
 
   comparison = diagnosis.comparison
   if diagnosis.culprit is some(switch) {
@@ -69,6 +79,13 @@ fn proposals_for(comparison: Comparison) -> List<List<Change>> {
 pub spec fn removes(before: Comparison, change: [Size], difference: Difference) -> Bool {
   if before.matching.survey.changed(change) returns survey {
     if diagnose(survey) returns after { is_removed(before, difference, after.comparison) }
+  }
+}
+
+// Whether running the command again, with a change made, reports no differences.
+pub spec fn leaves_none(before: Comparison, change: [Size]) -> Bool {
+  if before.matching.survey.changed(change) returns survey {
+    if diagnose(survey) returns after { after.comparison.differences.is_empty() }
   }
 }
 
