@@ -268,6 +268,30 @@ test "the census never rules out a switch that would leave no differences" (seed
   }
 }
 
+test "with a culprit, every difference is at a junction that it joins or parts" (seed: u32) {
+  for run in 0..grids_per_run {
+    world = random_world(Int(seed) * grids_per_run + run, 1)
+    inputs = world.inputs()
+    survey = surveyed(inputs)
+    diagnosed = diagnose(survey)
+    tie = world.ties[diagnosed.culprit else continue]
+    junction_of = merged(world.ties)
+    at_switch = [junction_of[tie.from], junction_of[tie.to]]
+    for difference in diagnosed.comparison.differences {
+      expect match difference {
+        :split(_, pieces) => pieces.all(piece => at_switch.has(piece))
+        :merged(junction, _) | :unpaired(junction) => at_switch.has(junction)
+        :disconnected(_, devices) =>
+          devices.all(each => world.wires[each].ends.any(end => at_switch.has(junction_of[end])))
+        :unplanned(device) => world.wires[device].ends.any(end => at_switch.has(junction_of[end]))
+        :isolated(_) => not tie.is_closed
+        :isolated_in_plan(_) => tie.is_closed
+        :absent(_, _) | :unpaired_planned(_) => false
+      }
+    }
+  }
+}
+
 fn World.report(self) -> Text {
   inputs = @inputs()
   survey = surveyed(inputs)

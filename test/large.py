@@ -3,8 +3,7 @@
 
 The two descriptions share no names and no order, and three matches are known. By hand, it takes
 the number of substations, the number of switches to flip, and some seeds. The pairing is a
-heuristic, so a few other seeds fail. In 41 and 49 it misses that two buses are merged, and in 62, 68
-and 91 a change has a side effect.
+heuristic, so a few other seeds fail. In 62 and 68 a change has a side effect.
 """
 import os
 import random
@@ -14,10 +13,11 @@ import sys
 import time
 
 # All but the first of these seeds have failed before. In 2, 20, 24, 28 and 40, a line's loose end
-# misled the pairing. In 11, a merged junction was parted in the wrong place.
-station_count, flip_count, *seeds = [int(word) for word in sys.argv[1:]] or [
-    2500, 60, 1, 2, 11, 20, 24, 28, 34, 40
-]
+# misled the pairing. In 11, a merged junction was parted in the wrong place. In 41 and 49, a
+# closed coupler was taken for other differences. The last grid has 125,000 switches.
+sizes = [[2500, 60, 1, 2, 11, 20, 24, 28, 34, 40, 41, 49], [8700, 44, 1]]
+if sys.argv[1:]:
+    sizes = [[int(word) for word in sys.argv[1:]]]
 
 # Where two flips act on each other, mending one alone has a side effect. In 11, only the parting
 # shows whose line is out. In 34, the merge is all that feeds an area whose own line is out.
@@ -197,5 +197,6 @@ def check(seed):
     assert run(with_changes(flips, entries)) == [], "the explanations left some differences"
 
 
-for each_seed in seeds:
-    check(each_seed)
+for station_count, flip_count, *seeds in sizes:
+    for each_seed in seeds:
+        check(each_seed)
