@@ -35,13 +35,15 @@ pub fn Corrected.carried_back(self, survey: Survey, first: Pairing) -> Pairing {
         is_known: survey.known_terminals[planned].any(terminal => junction_of[terminal] == piece),
         planned_count: @planned_count(survey, planned, piece),
         is_bus: not survey.junctions.is_loose_end(piece),
-        is_first_choice: first.main[planned] == piece,
         has_branch: survey.junctions.attachments[piece].any(each => each.far is not none),
+        is_first_choice: first.main[planned] == piece,
       }
     })
 
     // Like junctions that are merged needn't be told apart.
-    if link.is_closed and first.main[planned] == main[planned] and not first.is_guess[planned] {
+    is_merged =
+      link.is_closed and [link.from, link.to].all(end => corrections[end].planned is not none)
+    if is_merged and first.main[planned] == main[planned] and not first.is_guess[planned] {
       is_guess[planned] = false
     }
   }

@@ -84,3 +84,13 @@ test "one switch is found when it has upset the pairing of over 100 junctions" {
   expect diagnose(survey).culprit.map(switch => inputs.switchyard.switches[switch].name) == "s71"
   expect diagnose(survey).comparison.differences.size == 1
 }
+
+test "like junctions are a guess as they are with the culprit changed, unless it merges them" {
+  twins = "terminal b 230; line m z b; load d a; load e b;"
+  plan = one_bus + "; junction B 230; line M Z B; load E B"
+  (culprit, is_guess) =
+    each(("switch s a b closed", false), ("shunt h t; switch s a t closed", true))
+  inputs = inputs_of(terminals + twins + culprit, plan, "terminal z Z")
+  survey = surveyed(inputs)
+  expect diagnose(survey).comparison.matching.pairing.is_guess == [false, is_guess, is_guess]
+}
