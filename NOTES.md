@@ -1,24 +1,28 @@
 # Notes
 
 ## Open questions about the spec
-- **Must voltages be equal, or only close?** Some planners write 220 kV where operators write 230.
-  Today they have to be equal, since the spec says that different voltages are never paired.
-- **Is it a difference when one of two parallel lines is out, and the plan has them as one?** Today
-  it isn't, since the plan doesn't say how many circuits its line stands for. It is one if the known
-  matches name that circuit.
-- **May several loads or generators be modeled as one?** The spec allows that only for lines. Today
-  transformers count as lines, and other equipment is one for one unless known matches say otherwise.
+- **What should be shown if a true plan is paired wrongly, and a harmless switch happens to set the
+  pairing right?** Rule 7 has that switch offered for each of the false differences, and that's done
+  today. "No differences" would be truer, but rule 7 could then fail one switch further away. It
+  took many islands without known matches, and then happened in under 1% of the grids tried.
 
 ## Rules that must always hold
 1. Two terminals share a junction exactly when closed switches connect them.
 2. Junctions at different voltages are never paired.
 3. If I make the switch change that's offered for a difference and run the command again, that
    difference is gone.
-4. A match that I supplied is followed or refused, and never ignored.
+4. A match that I supplied is followed or refused, even where ignoring it would leave fewer
+   differences.
 5. Parallel lines that the plan has as one line aren't a difference.
 6. I'm never told that the models agree when a planned connection isn't there.
+7. On a grid of up to 100 planned junctions, if one `--open` or `--close` would give "No
+   differences", then every difference that I'm shown is offered one switch that does just that.
 
 ## Other rules
+- Voltages have to be equal to be paired, and not just close.
+- One of two circuits being out is no difference when the plan has them as one, unless a known match
+  names that circuit. Transformers count as lines.
+- Loads, generators and shunts are one for one, unless known matches say otherwise.
 - A switch or a line between two voltages is refused, and so is one with both ends at one point, or
   a known match between different voltages.
 - A voltage is above 0, and has at most three decimal places. A name has no control characters.
@@ -37,4 +41,6 @@
   switchyard has a terminal at its voltage that no switch could join to any device.
 - A difference that only changes its form isn't gone. So a change isn't offered if it turns a
   disconnected line into one that's not found, or leaves one of that line's junctions unpaired.
+- Several switches are only taken to be out of position if there are no more of them than the first
+  pairing had differences.
 - Each difference gets at most one explanation, even if other changes would do as well.

@@ -54,13 +54,39 @@ add. It isn't a switching order, since nothing here knows about power flows or i
 
 The pairing is a heuristic. It spreads from the known matches by voltage, equipment and neighbors,
 and notes where it had to guess. Around each difference it then tries the other ways to pair up to
-64 junctions, in case one of them has none. Where many neighboring junctions differ at once, or a
+100 junctions, in case one of them has none. Where many neighboring junctions differ at once, or a
 large part of the grid has no known match, it can still pair the wrong ones or miss an explanation.
-It can also miss that two buses are merged. Another known match there is the remedy.
+Another known match there is the remedy.
+
+### Switches that are out of position
+
+If changing one switch would leave no differences, the junctions are paired as they would be with it
+changed. The report then lists only the differences that it makes, and offers it alone for each. The
+same goes for each of several switches in separate parts of a grid, within these limits:
+
+| Planned junctions | One switch | Several, or one beside other differences |
+|-|-|-|
+| up to 100 | always found | looked for in each neighborhood, and then in the whole grid |
+| up to 1,000 | looked for in the whole grid, among 16 suspects, and then in each neighborhood | looked for in each neighborhood |
+| more | looked for in each neighborhood | the same |
+
+A neighborhood is the junctions that don't fit and are next to one another, and up to two steps
+around them, with at most 100 planned junctions in all. Its switches are found only if they leave no
+difference there, and no two of them are at one junction. So a switch can be missed right beside a
+difference that no switch accounts for, or if it has upset the pairing more widely than that.
+
+The search in a neighborhood makes about 40 tries for each junction, or fewer where junctions have
+over 32 switches each. It can miss two switches whose effects look like each other's opposite. And
+where either of two switches would do, the next run may choose the other, which shows as "That would
+add". Of drawn grids with a switch in each of two to four small areas, under 1% went wrong in these
+ways. With a switch in each of 25 areas of six buses, 15% did.
+
+### Speed
 
 Each explanation costs one more comparison of the whole grid. On four cores, 4,700 junctions and
-36,000 switches take 0.3 s, or 1.7 s with 50 differences. Ten times that grid, with 80 differences,
-takes 33 s and 650 MB.
+36,000 switches take 0.2 s, or 2 s with 50 differences. 125,000 switches with 35 differences take
+5 s, and 360,000 with 60 take 31 s and 800 MB. On a small plan, a difference that leaves every
+junction looking like a planned one costs a comparison for each switch that changes no junction's look.
 
 ## How sure it is
 
@@ -73,13 +99,18 @@ takes 33 s and 650 MB.
 - If there are no differences, junctions are paired one to one, and every planned device is in the
   switchyard between the right ones. A matched one is the device that you named, and each of the
   others has a device of its own. A comparison ends with exit code 0 only if there are none.
+- Once the search of the whole grid has found one switch that accounts for everything, every
+  difference is offered that switch alone, and a run with it changed has no differences. In a plan of
+  up to 100 junctions, it finds one if any of its suspects would do. That no such switch is left out
+  of the suspects is only tested.
 
-The claims are in [src/rules.stet](src/rules.stet), [src/survey.stet](src/survey.stet) and
-[src/reading.stet](src/reading.stet).
+The claims are in [src/rules.stet](src/rules.stet), [src/survey.stet](src/survey.stet),
+[src/reading.stet](src/reading.stet), [src/diagnosis.stet](src/diagnosis.stet) and
+[src/explanations.stet](src/explanations.stet).
 
 **Checked on every run,** with a proof that the check is made, and that passing it means this:
 - Junctions at different voltages are never paired. The program would stop before it printed one.
-- A switch change is offered only after the whole comparison has been run again with it, and no
+- Any other switch change is offered only after the whole comparison has been run again with it, and no
   longer lists the difference. What's more ([src/removal.stet](src/removal.stet)):
 
   | For | After the change |
@@ -90,15 +121,18 @@ The claims are in [src/rules.stet](src/rules.stet), [src/survey.stet](src/survey
   | an extra connection | the planned junctions that it was on are still paired |
   | an area cut off in the switchyard | switches and branches connect it to the rest |
   | an area cut off in the plan | its junctions, as they're then paired, are apart from the one that the report named |
+  | a junction that's only in the switchyard | none of its devices is still at such a junction |
 
 **Where the proofs stop.** They start from the switchyard and the plan as they've been read, with
 `--open` and `--close` applied, and from the matches file's lines as words. They end where the report
 is put into words. They don't say that a reported difference is real, or that a run ends.
 
-**Only tested,** on examples, random small grids and eight large made-up ones:
+**Only tested,** on examples, random small grids and eleven large made-up ones:
 - Reading the files, the options, and the report's text.
 - That the right junctions are paired, and so that a true plan has no differences, even if it has
   parallel lines as one or leaves out what's switched out. That held for all the random grids of up to
   20 junctions that were tried. Of random grids of 150 junctions, in many islands and with few known
   matches or none, a few in a hundred still get a false difference.
+- That the suspects include every switch that would leave no differences, that the differences listed
+  are then that switch's own, and that several switches are found.
 - That a change is found when there is one, and that its side effects are listed.
