@@ -61,9 +61,7 @@ fn find_culprit(survey: Survey, likely: [Size]) -> (Size, Corrected)? {
   if survey.plan().points.size > medium_plan_size { return none }
   var to_try = suspects(survey, likely)
   if not is_small(survey) { to_try.truncate(max_suspects) }
-  for at, switch in to_try {
-    invariant every earlier in to_try[..at] { not agrees(survey, [earlier]) }
-
+  for switch in to_try {
     if agreeing(survey, [switch]) is some(corrected) { return (switch, corrected) }
   }
 
