@@ -85,8 +85,11 @@ ways. With a switch in each of 25 areas of six buses, 15% did.
 
 Each explanation costs one more comparison of the whole grid. On four cores, 4,700 junctions and
 36,000 switches take 0.2 s, or 2 s with 50 differences. 125,000 switches with 35 differences take
-5 s, and 360,000 with 60 take 31 s and 800 MB. On a small plan, a difference that leaves every
-junction looking like a planned one costs a comparison for each switch that changes no junction's look.
+5 s, and 360,000 with 60 take 31 s and 800 MB.
+
+Suspects are picked by counting the junctions that look alike in each description. If a difference
+doesn't show in those counts, every harmless switch is a suspect, and in a plan of up to 100 junctions
+each costs a comparison. That's slow if there are many thousands.
 
 ## How sure it is
 

@@ -32,6 +32,15 @@ pub fn diagnose(survey: Survey) -> Diagnosis {
   // The search changes what the differences are, and never whether there are any.
   claim result.comparison.differences.is_empty() == compare(survey).differences.is_empty()
 
+  // Rule 7, as far as the suspects go: in a small plan, a culprit among them is never missed.
+  claim if result.culprit is none
+      and not result.comparison.differences.is_empty()
+      and survey.plan().points.size <= 100 {
+    every switch in suspects(survey, proposed_alone(compare(survey))) {
+      not agrees(survey, [switch])
+    }
+  }
+
   first = compare(survey)
   if first.differences.is_empty() { return Diagnosis { comparison: first, culprit: none } }
 
@@ -52,8 +61,6 @@ fn is_small(survey: Survey) -> Bool { survey.plan().points.size <= small_plan_si
 
 fn find_culprit(survey: Survey, likely: [Size]) -> (Size, Corrected)? {
   claim if result is some((switch, _)) { agrees(survey, [switch]) }
-
-  // In a small plan, it's only missed if the census ruled it out.
   claim if result is none and survey.plan().points.size <= 100 {
     every switch in suspects(survey, likely) { not agrees(survey, [switch]) }
   }
