@@ -315,6 +315,7 @@ test "if one switch would leave no differences, the report is about just that on
 // The search for several switches is a heuristic, so this tries the same grids every time. The
 // largest have over 100 planned junctions.
 test "a switch in each of several areas is offered alone" with scenarios {
+  set_time_limit(120s)
   (area_count, bar_count) = each((2, 6), (3, 8), (4, 35))
   with_example(() => {
     for seed in 0..25 {
