@@ -66,6 +66,33 @@ test "a switch is found though a difference that none accounts for is elsewhere"
   ]
 }
 
+// The coupler misleads the first pairing, and the search fails at every bus with three feeders.
+test "a switch in a quiet area is found, however crowded the rest of the grid is" {
+  (bus_count, spacing) = each((60, 1), (90, 3), (150, 1), (150, 3))
+  var switchyard = "terminal b 230; switch coupler a b closed; line m z t; line n a t; line o b t;"
+    + "load town b; terminal c0 230; line p0 z c0;"
+  quiet = "junction Z 230; junction A 230; junction B 230; junction T 230; line L Z A; line M Z T;"
+    + "line N A T; line O B T; load TOWN B;"
+  var crowded = "junction C0 230; line P0 Z C0;", extra_count = 0
+  for bus in 1..=bus_count {
+    switchyard.add("terminal c{bus} 230; line p{bus} c{bus - 1} c{bus}; load d{bus} c{bus};")
+    crowded.add("junction C{bus} 230; line P{bus} C{bus - 1} C{bus}; load D{bus} C{bus};")
+    if bus < 4 or bus % spacing != 0 { continue }
+    for name in ["e{bus}", "f{bus}"] {
+      switchyard.add("terminal {name} 230; switch {name} c{bus} {name} closed; load {name} {name};")
+      extra_count += 1
+    }
+  }
+
+  plan = if each(true, false) { crowded + quiet } else { quiet + crowded }
+  inputs = inputs_of(terminals + switchyard, plan, "terminal z Z")
+  survey = surveyed(inputs)
+  expect compare(survey).differences.size > 1 + extra_count
+
+  found = diagnosed(switchyard, plan)
+  expect found[0].starts_with("Merged junctions: A, B ") and found.size == 1 + extra_count
+}
+
 // The first pairing of this grid has 97 differences, so no neighborhood is small enough to mend.
 test "one switch is found when it has upset the pairing of over 100 junctions" {
   var rng = random.new(7), mesh = Mesh {}

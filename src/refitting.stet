@@ -5,12 +5,13 @@
 import ./census { Census }
 import ./connections { Place }
 import ./corrections { Corrected }
+import ./effort { Effort, Exhausted }
 import ./grid { Kind }
 import ./pairing { Pairing }
 import ./survey { Survey }
 import ./switchboard { Switchboard }
 
-part refitting/switches
+part refitting/costs, refitting/switches
 
 // A search takes exponential time at worst, so these limit the planned junctions in one, and the
 // pairs that it tries.
@@ -74,6 +75,7 @@ type Layout {
   known_device_counts: List<Int>,  // For each planned junction, the devices matched to its own.
   spares: List<Size>,  // The junctions in use that have been left unpaired at some time.
   beside: Map<Size, List<Size>>,  // Which junctions with devices are one open switch apart.
+  try_count: Size = 0,  // The pairs that have been tried so far.
 }
 
 fn Layout.new(survey: Survey, main: [Size?]) -> Layout {
@@ -313,6 +315,7 @@ fn Layout.explore(edit self, edit search: Search, done: Size) {
   for junction in @candidates(search, done) {
     if search.tries_left == 0 { return }
     search.tries_left -= 1
+    @try_count += 1
     @set_main(planned, junction)
     if @fits(planned) and @neighbors(planned).all(other => @main[other] is none or @fits(other)) {
       @explore(edit search, done + 1)

@@ -160,3 +160,22 @@ test "a true plan of up to 100 junctions has no differences, even in unmatched i
   survey = Survey.new(inputs, inputs.switchyard.positions())
   expect compare(survey).differences == []
 }
+
+test "a search that runs out leaves the switches as they were" (seed: u32) {
+  var rng = random.new(Int(seed)), mesh = Mesh {}
+  mesh.add_area(edit rng, "a", 12)
+  if mesh.ties.is_empty() { return }
+  for _ in 0..3 { mesh.flip(rng.below(mesh.ties.size)) }
+  inputs = mesh.inputs()
+  survey = Survey.new(inputs, inputs.switchyard.positions())
+  first = compare(survey)
+  paired = first.matching.pairing
+  var layout = Layout.new(survey, paired.main), effort = Effort.new(rng.below(6_000))
+  var hunt = Hunt { likely: [], max_switches: 3, misfits: Set(), is_guess: paired.is_guess }
+  is_mended = layout.flip_around(edit hunt, layout.in_use(), edit effort) catch Exhausted(_) {
+    false
+  }
+
+  expect is_mended or (hunt.flipped.is_empty() and layout.main == paired.main)
+  expect layout.board.junctions == survey.changed(hunt.flipped).junctions
+}

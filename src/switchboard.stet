@@ -12,6 +12,7 @@ pub type Switchboard {
   pub readonly junctions: Junctions,
   switches_at: List<List<Size>>,  // For each terminal.
   known_at: List<List<Size>>,     // For each junction, what its known terminals are matched to.
+  sizes: List<Size>,              // For each junction, how many terminals it has.
 }
 
 pub fn Switchboard.new(survey: Survey) -> Switchboard {
@@ -26,17 +27,23 @@ pub fn Switchboard.new(survey: Survey) -> Switchboard {
     known_at[junction_of[terminal]].push(planned)
   }
 
+  var sizes = List<Size>.filled(junction_of.size, 0)
+  for junction in junction_of { sizes[junction] += 1 }
+
   Switchboard {
     survey,
     positions: survey.positions,
     junctions: survey.junctions,
     switches_at,
     known_at,
+    sizes,
   }
 }
 
 // The planned junction of each known terminal in this junction.
 pub fn Switchboard.known_in(self, junction: Size) -> [Size] { @known_at[junction] }
+
+pub fn Switchboard.terminal_count(self, junction: Size) -> Size { @sizes[junction] }
 
 // Whether it's no difference if the plan does without this junction.
 pub fn Switchboard.can_be_unpaired(self, junction: Size) -> Bool {
@@ -95,6 +102,7 @@ fn Switchboard.joined_to(self, start: Size) -> Set<Size> {
 
 fn Switchboard.form_junction(edit self, terminals: Set<Size>) {
   junction = terminals.keys().min() else panic("a junction has a terminal")
+  @sizes[junction] = terminals.size
   for terminal in terminals {
     @junctions.of_terminal[terminal] = junction
     if @survey.inputs.known.terminals.get(terminal) is some(planned) {

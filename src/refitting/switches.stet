@@ -8,50 +8,91 @@ part of refitting
 const max_flips_per_junction = 40
 const max_settings = 16
 
-// A flip costs as much as its junction, so larger junctions than this get fewer flips.
-const usual_switches_per_junction = 32
-
 // `likely` are the switches to try first. This is none if no switch was found.
-pub fn correct(survey: Survey, pairing: Pairing, likely: [Size], max_switches: Int) -> Corrected? {
-  var layout = Layout.new(survey, pairing.main), is_guess = copy pairing.is_guess
-  var misfits = Set.of(layout.in_use().filter(planned => not layout.fits(planned)))
-  var flipped = List<Size>(), tried = Set<Size>()
-  for start in misfits.keys() {
-    if tried.has(start) or not misfits.has(start) { continue }
-    var region = layout.enclosed([start], misfits)
-    tried.extend(region)
-    for _ in 0..=max_widenings {
-      if region.size > max_region_size { break }
-      if layout.flip_around(region, likely, max_switches, edit flipped, edit is_guess) {
-        for planned in region { _ = misfits.swap_remove(planned) }
-        break
+pub fn correct(
+  survey: Survey,
+  pairing: Pairing,
+  likely: [Size],
+  difference_count: Size,
+) -> Corrected? {
+  var layout = Layout.new(survey, pairing.main)
+  in_use = layout.in_use()
+  var hunt = Hunt {
+    likely,
+    max_switches: difference_count,
+    misfits: Set.of(in_use.filter(planned => not layout.fits(planned))),
+    is_guess: pairing.is_guess,
+  }
+
+  // A crowded neighborhood mustn't use up a quiet one's steps, so each gets a share. Those that run
+  // out begin again with what the others have left, and a share is kept for a small grid's whole.
+  var effort = effort_for(survey, difference_count)
+  var waiting = layout.neighborhoods(hunt.misfits)
+  is_small = in_use.size <= max_region_size
+  for _ in 0..2 {
+    var all_parts = waiting.sum(each => each.parts) + if is_small { max_parts } else { 0 }
+    hunt.tried.clear()
+    for each in replace(edit waiting, []) {
+      var share = effort.take_share(each.parts, all_parts)
+      all_parts -= each.parts
+      layout.flip_outward(edit hunt, each.start, edit share) catch Exhausted(_) {
+        waiting.push(each)
       }
 
-      region = layout.enclosed(layout.widened(region, misfits) else break, misfits)
+      effort.put_back(share)
     }
   }
 
-  if not misfits.is_empty() and layout.in_use().size <= max_region_size {
-    _ = layout.flip_around(layout.in_use(), likely, max_switches, edit flipped, edit is_guess)
+  if is_small and not hunt.misfits.is_empty() {
+    _ = layout.flip_around(edit hunt, in_use, edit effort) catch Exhausted(_) { false }
   }
 
-  if flipped.is_empty() { return none }
+  if hunt.flipped.is_empty() { return none }
   Corrected {
-    switches: flipped,
+    switches: hunt.flipped,
     junctions: layout.board.junctions,
-    pairing: Pairing { main: layout.main, is_guess },
+    pairing: Pairing { main: layout.main, is_guess: hunt.is_guess },
+  }
+}
+
+// The search for flips in the whole grid.
+type Hunt {
+  likely: [Size],
+  max_switches: Size,
+  misfits: Set<Size>,
+  is_guess: List<Bool>,
+  tried: Set<Size> = Set(),
+  flipped: List<Size> = [],
+}
+
+// Searches a misfit's neighborhood, and widens it until some flips leave no difference there.
+fn Layout.flip_outward(edit self, edit hunt: Hunt, start: Size, edit effort: Effort) {
+  if hunt.tried.has(start) or not hunt.misfits.has(start) { return }
+  var region = @enclosed([start], hunt.misfits, edit effort)
+  hunt.tried.extend(region)
+  for widenings in 0..=max_widenings {
+    if widenings > 0 {
+      region = @enclosed(@widened(region, hunt.misfits) else return, hunt.misfits, edit effort)
+    }
+
+    if region.size > max_region_size { return }
+    if @flip_around(edit hunt, region, edit effort) {
+      for planned in region { _ = hunt.misfits.swap_remove(planned) }
+      return
+    }
   }
 }
 
 // These planned junctions, and all others with a claim on the junctions around them: the misfits,
 // and those that had to make do with a loose end. Otherwise a flip could cut off a junction that
 // belongs to one of those, just to be rid of it.
-fn Layout.enclosed(self, starts: [Size], misfits: Set<Size>) -> List<Size> {
+fn Layout.enclosed(self, starts: [Size], misfits: Set<Size>, edit effort: Effort) -> List<Size> {
   region = @with_misfits(starts, misfits)
   if region.size > max_region_size { return region }
   junctions = @board.junctions
   var claimants = List<Size>()
-  for far in @junctions_around(region).keys().flat_map(junction => junctions.neighbors(junction)) {
+  around = @junctions_around(region, edit effort)
+  for far in around.keys().flat_map(junction => junctions.neighbors(junction)) {
     for owner in @owners[far] {
       if not region.has(owner) and (misfits.has(owner) or junctions.is_loose_end(far)) {
         claimants.push(owner)
@@ -59,48 +100,49 @@ fn Layout.enclosed(self, starts: [Size], misfits: Set<Size>) -> List<Size> {
     }
   }
 
-  if claimants.is_empty() { region } else { @enclosed(region + claimants, misfits) }
+  if claimants.is_empty() { region } else { @enclosed(region + claimants, misfits, edit effort) }
 }
 
 // The search for flips in one region.
 type Trial {
   region: List<Size>,
+  weight: Size,
   census: Census,
   flips_left: Int,
   settings_left: Int = max_settings,
 }
 
-fn Layout.flip_around(
-  edit self,
-  region: [Size],
-  likely: [Size],
-  max_switches: Int,
-  edit flipped: List<Size>,
-  edit is_guess: [Bool],
-) -> Bool {
-  junctions = @junctions_around(region)
+fn Trial.is_over(self) -> Bool { @flips_left == 0 or @settings_left == 0 }
+
+// If the effort runs out, the switches are left as they were.
+fn Layout.flip_around(edit self, edit hunt: Hunt, region: [Size], edit effort: Effort) -> Bool {
+  junctions = @junctions_around(region, edit effort)
+  weight = junctions.keys().sum(junction => @weight(junction))
+  effort.spend(census_steps_per_weight * weight)
   inside = Set.of(
     junctions.keys()
       .flat_map(junction => @board.switches_of(junction))
       .filter(switch => @board.junctions_at(switch).all(end => junctions.has(end)))
   )
   census = Census.of_region(@board, region, junctions.keys(), junction => @owners[junction].first())
-  proposed = likely.filter(switch => inside.has(switch))
+  proposed = hunt.likely.filter(switch => inside.has(switch))
   all = Set.of(proposed + inside.keys().sorted()).keys()
-  flip_cost = 1 + inside.size / (usual_switches_per_junction * max(junctions.size, 1))
-  var trial = Trial {
-    region,
-    census,
-    flips_left: max_flips_per_junction * junctions.size / flip_cost,
+  var trial = Trial { region, weight, census, flips_left: max_flips_per_junction * junctions.size }
+  if trial.census.imbalance == 0 and @pair_as_set(edit hunt, edit trial, edit effort) {
+    return true
   }
-
-  if trial.census.imbalance == 0 and @pair_as_set(edit trial, edit is_guess) { return true }
 
   // One switch is the simplest account. Failing that, the likely ones are usually right.
   alone = trial.census.near_all_surplus(@board, all)
-  room = max_switches - flipped.size
+  kept = hunt.flipped.size
+  room = hunt.max_switches - kept
   for (switches, count) in [(alone, min(room, 1)), (proposed, room), (all, room)] {
-    if @flip_more(edit trial, switches, count, edit flipped, edit is_guess) { return true }
+    is_mended = @flip_more(edit hunt, edit trial, switches, count, edit effort) catch e {
+      for switch in hunt.flipped.split_off(kept) { @board.flip(switch) }
+      fail e
+    }
+
+    if is_mended { return true }
   }
 
   false
@@ -108,57 +150,63 @@ fn Layout.flip_around(
 
 // The junctions that a region could be paired with: its own, and the unpaired ones that branches or
 // one open switch lead to.
-fn Layout.junctions_around(self, region: [Size]) -> Set<Size> {
+fn Layout.junctions_around(self, region: [Size], edit effort: Effort) -> Set<Size> {
   var found = Set.of(region.filter_map(planned => @main[planned]))
+  effort.spend(found.keys().sum(junction => @weight(junction)))
   border = region.flat_map(planned => @neighbors(planned)).filter_map(planned => @main[planned])
-  @add_unpaired(edit found, border.flat_map(junction => @board.junctions.neighbors(junction)))
-  @add_unpaired(edit found, found.keys().flat_map(junction => @board.junctions.neighbors(junction)))
+  junctions = @board.junctions
+  @add_unpaired(edit found, border.flat_map(each => junctions.neighbors(each)), edit effort)
+  @add_unpaired(edit found, found.keys().flat_map(each => junctions.neighbors(each)), edit effort)
   switches = found.keys().flat_map(junction => @board.switches_of(junction))
-  @add_unpaired(edit found, switches.flat_map(switch => @board.junctions_at(switch)))
+  @add_unpaired(edit found, switches.flat_map(switch => @board.junctions_at(switch)), edit effort)
   found
 }
 
-fn Layout.add_unpaired(self, edit found: Set<Size>, take starts: List<Size>) {
+fn Layout.add_unpaired(self, edit found: Set<Size>, take starts: List<Size>, edit effort: Effort) {
   var waiting = starts
   while waiting.pop() is some(junction) {
     if @owners[junction].is_empty() and found.add(junction) {
+      effort.spend(@weight(junction))
       waiting.extend(@board.junctions.neighbors(junction))
     }
   }
 }
 
-fn Layout.pair_as_set(edit self, edit trial: Trial, edit is_guess: [Bool]) -> Bool {
+fn Layout.pair_as_set(edit self, edit hunt: Hunt, edit trial: Trial, edit effort: Effort) -> Bool {
   if trial.settings_left == 0 { return false }
   trial.settings_left -= 1
-  @pair_again(trial.region, trial.census.junctions(), edit is_guess)
+  earlier_tries = @try_count
+  if @pair_again(trial.region, trial.census.junctions(), edit hunt.is_guess) { return true }
+  effort.spend(steps_per_pair * (trial.region.size + @try_count - earlier_tries))
+  false
 }
 
 // Flips up to `count` more of these switches. It tries each as the last one, and then goes on from
 // those that brought the census nearest.
 fn Layout.flip_more(
   edit self,
+  edit hunt: Hunt,
   edit trial: Trial,
   switches: [Size],
   count: Int,
-  edit flipped: List<Size>,
-  edit is_guess: [Bool],
+  edit effort: Effort,
 ) -> Bool {
-  if count == 0 { return false }
-  taken = flipped.flat_map(switch => @board.junctions_at(switch))
+  if count == 0 or switches.is_empty() or trial.is_over() { return false }
+  effort.spend(trial.weight)
+  taken = hunt.flipped.flat_map(switch => @board.junctions_at(switch))
   var nearer = List<(Int, Size)>()
   for alike in @board.group_by_effect(trial.census.near_rarest_surplus(@board, switches)) {
     switch = alike[0]
-    if trial.flips_left == 0 or trial.settings_left == 0 { return false }
+    if trial.is_over() { return false }
     if @board.junctions_at(switch).any(junction => taken.has(junction)) { continue }
     trial.flips_left -= 1
+    effort.spend(@flip_cost(switch))
     imbalance = trial.census.imbalance_after(edit @board, switch)
     if imbalance == 0 {
       trial.census.flip(edit @board, switch)
-      if @pair_as_set(edit trial, edit is_guess) {
-        flipped.push(switch)
-        return true
-      }
-
+      hunt.flipped.push(switch)
+      if @pair_as_set(edit hunt, edit trial, edit effort) { return true }
+      _ = hunt.flipped.pop()
       trial.census.flip(edit @board, switch)
     } else if imbalance < trial.census.imbalance and count > 1 {
       nearer.push((imbalance, switch))
@@ -166,10 +214,11 @@ fn Layout.flip_more(
   }
 
   for (_, switch) in nearer.sorted_by(each => each.0) {
+    effort.spend(@flip_cost(switch))
     trial.census.flip(edit @board, switch)
-    flipped.push(switch)
-    if @flip_more(edit trial, switches, count - 1, edit flipped, edit is_guess) { return true }
-    _ = flipped.pop()
+    hunt.flipped.push(switch)
+    if @flip_more(edit hunt, edit trial, switches, count - 1, edit effort) { return true }
+    _ = hunt.flipped.pop()
     trial.census.flip(edit @board, switch)
   }
 
