@@ -7,7 +7,8 @@ import ./switching { Change, Draft }
 
 // The likeliest comes first.
 pub fn propose(matching: Matching, difference: Difference) -> List<Change> {
-  blank = Draft.new(matching.survey.positions, matching.junctions.yard_of)
+  junctions = matching.junctions
+  blank = Draft.new(matching.survey.positions, junctions.yard_of, junctions.yard_switches)
   drafts: List<Draft?> = match difference {
     :split(planned, pieces) => [rejoined(matching, blank, planned, pieces)]
     :disconnected(connection, devices) => [reconnected(matching, blank, connection, devices)]
@@ -52,8 +53,9 @@ type Strangers { barred: List<Size> = [], shunned: List<Size> = [] }
 fn strangers(matching: Matching, planned: Size, start: Size) -> Strangers {
   survey = matching.survey
   var found = Strangers {}
-  for junction, owners in matching.owners {
-    if not matching.junctions.is_same_yard(junction, start) or owners.has(planned) { continue }
+  for junction in survey.junctions_in_yard(start) {
+    owners = matching.owners[junction]
+    if owners.has(planned) { continue }
     for attachment in matching.junctions.attachments[junction] {
       if attachment.point == start or matching.required_home(attachment) == planned { continue }
       if owners.is_empty() {

@@ -71,6 +71,17 @@ pub fn Survey.changed(self, change: [Size]) -> Survey {
   Survey.new(@inputs, applied(@positions, change))
 }
 
+// The junctions that switches could join to a terminal, in ascending order.
+pub fn Survey.junctions_in_yard(self, terminal: Size) -> List<Size> {
+  var found = Set.of([@junctions.of_terminal[terminal]])
+  for switch in @junctions.yard_switches[@junctions.yard_of[terminal]] {
+    link = @positions[switch]
+    for end in [link.from, link.to] { found.add(@junctions.of_terminal[end]) }
+  }
+
+  found.keys().sorted()
+}
+
 pub fn Survey.actual(self) -> read Model { @inputs.switchyard.model }
 
 pub fn Survey.plan(self) -> read Model { @inputs.plan }

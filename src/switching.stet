@@ -21,9 +21,16 @@ pub fn applied(positions: [Link], change: [Size]) -> List<Link> {
 }
 
 // A change that's being built up, a step at a time.
-pub type Draft { positions: [Link], yard_of: [Size], flipped: Set<Size> = Set() }
+pub type Draft {
+  positions: [Link],
+  yard_of: [Size],
+  yard_switches: [List<Size>],
+  flipped: Set<Size> = Set(),
+}
 
-pub fn Draft.new(positions: [Link], yard_of: [Size]) -> Draft { Draft { positions, yard_of } }
+pub fn Draft.new(positions: [Link], yard_of: [Size], yard_switches: [List<Size>]) -> Draft {
+  Draft { positions, yard_of, yard_switches }
+}
 
 pub fn Draft.change(self) -> Change { @flipped.keys().sorted() }
 
@@ -37,8 +44,8 @@ type Yard { numbers: Map<Size, Size> = Map(), switches: List<Size> = [], links: 
 fn Draft.yard_around(self, terminal: Size) -> Yard {
   var yard = Yard {}
   yard.numbers[terminal] = 0
-  for switch, link in @positions {
-    if @yard_of[link.from] != @yard_of[terminal] { continue }
+  for switch in @yard_switches[@yard_of[terminal]] {
+    link = @positions[switch]
     from = copy yard.numbers.get_or_insert(link.from, yard.numbers.size)
     to = copy yard.numbers.get_or_insert(link.to, yard.numbers.size)
     yard.switches.push(switch)

@@ -1,8 +1,12 @@
 type Terminal = Int where 0 <= it < 5
 type Drawn = List<(Terminal, Terminal, Bool)> where it.size <= 7
 
-fn yards_of(links: [Link]) -> List<Size> {
-  groups.label(5, links.map(link => Link { ..link, is_closed: true }))
+// Each terminal's yard, and each yard's switches.
+fn yards_of(links: [Link]) -> (List<Size>, List<List<Size>>) {
+  yard_of = groups.label(5, links.map(link => Link { ..link, is_closed: true }))
+  var switches = List.filled(5, List<Size>())
+  for switch, link in links { switches[yard_of[link.from]].push(switch) }
+  (yard_of, switches)
 }
 
 // Tries every change, and returns the size of the smallest that gives the wanted answer.
@@ -26,8 +30,8 @@ test "joining and parting take the fewest switches" (
   joins: Bool,
 ) {
   links = drawn.map(((from, to, is_closed)) => Link { from, to, is_closed })
-  yard_of = yards_of(links)
-  var draft = Draft.new(links, yard_of)
+  (yard_of, switches) = yards_of(links)
+  var draft = Draft.new(links, yard_of, switches)
   is_done = if joins { draft.join(a, b) } else { draft.separate([a], [b]) }
   expect (if is_done { some(Int(draft.change().size)) } else { none })
     == fewest_flips(links, a, b, joins)
@@ -42,8 +46,8 @@ fn ring(is_closed: Bool) -> List<Link> {
 
 test "a way avoids what's barred, and what's shunned if it can" {
   links = ring(is_closed: false)
-  yard_of = yards_of(links)
-  var draft = Draft.new(links, yard_of), detour = Draft.new(links, yard_of)
+  (yard_of, switches) = yards_of(links)
+  var draft = Draft.new(links, yard_of, switches), detour = Draft.new(links, yard_of, switches)
   expect not draft.join(0, 2, barred: [1, 4])
   expect draft.join(0, 2, barred: [4], shunned: [1]) and draft.change() == [0, 1]
   expect detour.join(0, 2, shunned: [1]) and detour.change() == [2, 3, 4]
@@ -51,8 +55,8 @@ test "a way avoids what's barred, and what's shunned if it can" {
 
 test "a later step sees an earlier one" {
   links = ring(is_closed: true)
-  yard_of = yards_of(links)
-  var draft = Draft.new(links, yard_of)
+  (yard_of, switches) = yards_of(links)
+  var draft = Draft.new(links, yard_of, switches)
   expect draft.separate([0], [2]) and draft.change() == [0, 2]
   expect draft.distances([2]) == Map.of_pairs([(2, 0), (1, 1), (4, 1), (3, 2)])
   expect draft.join(0, 2) and draft.change().size == 1
