@@ -27,7 +27,11 @@ type Sighting { feature: Feature, is_certain: Bool }
 // The plan has to have at least as many as are certain, and at most as many as are possible.
 type Count { planned: Int = 0, certain: Int = 0, possible: Int = 0 }
 
-fn Count.imbalance(self) -> Int { max(@certain - @planned, 0) + max(@planned - @possible, 0) }
+fn Count.surplus(self) -> Int { max(@certain - @planned, 0) }
+
+fn Count.lack(self) -> Int { max(@planned - @possible, 0) }
+
+fn Count.imbalance(self) -> Int { @surplus() + @lack() }
 
 pub type Census {
   pub readonly imbalance: Int = 0,  // The descriptions can only agree if this is 0.
@@ -225,8 +229,35 @@ pub fn Census.imbalance_after(edit self, edit board: Switchboard, switch: Size) 
 
 // Those of these switches that could leave no imbalance by themselves.
 pub fn Census.near_all_surplus(self, board: Switchboard, switches: [Size]) -> List<Size> {
+  few = @large_enough(board, switches)
+  if few.is_empty() { return few }
   areas = @surplus_areas(board)
-  switches.filter(switch => areas.all(area => touches(board, switch, area)))
+  few.filter(switch => areas.all(area => touches(board, switch, area)))
+}
+
+// Leaves out the switches that can't change enough of the counts, as most can't if there are many
+// differences. A flip only adds circuits for the branches at its junctions, once from each end, and
+// only takes away what's counted there and at their neighbors.
+fn Census.large_enough(self, board: Switchboard, switches: [Size]) -> List<Size> {
+  var surplus = 0, lacking_circuits = 0
+  for feature, count in @counts {
+    surplus += count.surplus()
+    if feature is :circuit(_, _, _, _) { lacking_circuits += count.lack() }
+  }
+
+  junctions = board.junctions
+  var counted_around = Map<Size, Int>()
+  for junction, sightings in @sightings {
+    for near in [junction] + distinct(junctions.neighbors(junction)) {
+      counted_around.get_or_insert(near, 0) += sightings.size
+    }
+  }
+
+  switches.filter(switch => {
+    ends = board.junctions_at(switch)
+    lacking_circuits <= 2 * ends.sum(end => junctions.attachments[end].size)
+      and surplus <= ends.sum(end => counted_around[end])
+  })
 }
 
 // Any of these switches that leave no imbalance between them include one that's returned.

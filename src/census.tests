@@ -32,3 +32,30 @@ test "only the switch that's out of position is left to try" {
     expect (census.imbalance_after(edit board, switch) == 0) == (switch == 1)
   }
 }
+
+test "no switch that would balance the counts is ruled out without a flip" (seed: u32) {
+  var rng = random.new(Int(seed))
+  var mesh = drawn_mesh(edit rng, 4 + rng.below(8))
+  if mesh.ties.is_empty() { return }
+  for _ in 0..1 + rng.below(2) { mesh.flip(rng.below(mesh.ties.size)) }
+  inputs = mesh.inputs()
+  survey = Survey.new(inputs, inputs.switchyard.positions())
+  var board = Switchboard.new(survey), census = Census.new(board)
+  near = census.near_all_surplus(board, List.filled_by(mesh.ties.size, switch => Size(switch)))
+  for switch in 0..mesh.ties.size {
+    expect near.has(switch) or census.imbalance_after(edit board, switch) > 0
+  }
+}
+
+test "a switch is ruled out if more circuits are lacking than it has branches" {
+  circuit_count = each(2, 3, 4)
+  inputs = inputs_of(
+    "terminal a 230; terminal b 230; terminal t 230; line l a b; line m t b; switch s a t open",
+    "junction A 230; junction B 230;"
+      + List.filled_by(circuit_count, number => "line L{number} A B").join(";"),
+    "terminal a A; terminal b B",
+  )
+  survey = Survey.new(inputs, inputs.switchyard.positions())
+  board = Switchboard.new(survey)
+  expect Census.new(board).near_all_surplus(board, [0]).is_empty() == (circuit_count == 4)
+}
