@@ -227,6 +227,14 @@ pub fn Census.imbalance_after(edit self, edit board: Switchboard, switch: Size) 
   imbalance
 }
 
+pub fn Census.is_balanced_by_any(edit self, edit board: Switchboard, switches: [Size]) -> Bool {
+  for alike in board.group_by_effect(switches) {
+    if @imbalance_after(edit board, alike[0]) == 0 { return true }
+  }
+
+  false
+}
+
 // Those of these switches that could leave no imbalance by themselves.
 pub fn Census.near_all_surplus(self, board: Switchboard, switches: [Size]) -> List<Size> {
   few = @large_enough(board, switches)

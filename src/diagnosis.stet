@@ -3,8 +3,8 @@
 import ./census { Census }
 import ./corrections { Corrected }
 import ./differences { Comparison, compare, compare_with }
+import ./leads { Leads }
 import ./refitting
-import ./remedies
 import ./survey { Survey }
 import ./switchboard { Switchboard }
 
@@ -36,19 +36,17 @@ pub fn diagnose(survey: Survey) -> Diagnosis {
   claim if result.culprit is none
       and not result.comparison.differences.is_empty()
       and survey.plan().points.size <= 100 {
-    every switch in suspects(survey, proposed_alone(compare(survey))) {
-      not agrees(survey, [switch])
-    }
+    every switch in suspects(compare(survey)) { not agrees(survey, [switch]) }
   }
 
   first = compare(survey)
   if first.differences.is_empty() { return Diagnosis { comparison: first, culprit: none } }
 
-  likely = proposed_alone(first)
-  if find_culprit(survey, likely) is some((switch, corrected)) {
+  if find_culprit(survey, first) is some((switch, corrected)) {
     return Diagnosis { comparison: compared_again(first, corrected), culprit: switch }
   }
 
+  likely = Leads.new(first)
   var corrected = refitting.correct(survey, first.matching.pairing, likely, first.differences.size)
     else return Diagnosis { comparison: first, culprit: none }
 
@@ -59,14 +57,14 @@ pub fn diagnose(survey: Survey) -> Diagnosis {
 
 fn is_small(survey: Survey) -> Bool { survey.plan().points.size <= small_plan_size }
 
-fn find_culprit(survey: Survey, likely: [Size]) -> (Size, Corrected)? {
+fn find_culprit(survey: Survey, first: Comparison) -> (Size, Corrected)? {
   claim if result is some((switch, _)) { agrees(survey, [switch]) }
   claim if result is none and survey.plan().points.size <= 100 {
-    every switch in suspects(survey, likely) { not agrees(survey, [switch]) }
+    every switch in suspects(first) { not agrees(survey, [switch]) }
   }
 
   if survey.plan().points.size > medium_plan_size { return none }
-  var to_try = suspects(survey, likely)
+  var to_try = suspects(first)
   if not is_small(survey) { to_try.truncate(max_suspects) }
   for switch in to_try {
     if agreeing(survey, [switch]) is some(corrected) { return (switch, corrected) }
@@ -75,18 +73,16 @@ fn find_culprit(survey: Survey, likely: [Size]) -> (Size, Corrected)? {
   none
 }
 
-// The switches that the remedies propose by themselves. These are tried first, since the remedies
-// choose with more care where several would do.
-fn proposed_alone(first: Comparison) -> List<Size> {
-  proposed = first.differences.flat_map(difference => remedies.propose(first.matching, difference))
-  proposed.filter(change => change.size == 1).map(change => change[0])
-}
-
 // Every switch that might leave no differences.
-fn suspects(survey: Survey, likely: [Size]) -> List<Size> {
-  all = Set.of(likely + List.filled_by(survey.positions.size, switch => Size(switch))).keys()
+fn suspects(first: Comparison) -> List<Size> {
+  survey = first.matching.survey
   var board = Switchboard.new(survey), census = Census.new(board), found = List<Size>()
-  for alike in board.group_by_effect(census.near_all_surplus(board, all)) {
+  all = List.filled_by(survey.positions.size, switch => Size(switch))
+  near = Set.of(census.near_all_surplus(board, all))
+  if not census.is_balanced_by_any(edit board, near.keys()) { return [] }
+
+  likely = leads.proposed_alone(first.matching, first.differences).filter(each => near.has(each))
+  for alike in board.group_by_effect(Set.of(likely + near.keys()).keys()) {
     if census.imbalance_after(edit board, alike[0]) == 0 { found.extend(alike) }
   }
 

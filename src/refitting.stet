@@ -7,6 +7,7 @@ import ./connections { Place }
 import ./corrections { Corrected }
 import ./effort { Effort, Exhausted }
 import ./grid { Kind }
+import ./leads { Leads }
 import ./pairing { Pairing }
 import ./survey { Survey }
 import ./switchboard { Switchboard }

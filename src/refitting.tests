@@ -171,7 +171,8 @@ test "a search that runs out leaves the switches as they were" (seed: u32) {
   first = compare(survey)
   paired = first.matching.pairing
   var layout = Layout.new(survey, paired.main), effort = Effort.new(rng.below(6_000))
-  var hunt = Hunt { likely: [], max_switches: 3, misfits: Set(), is_guess: paired.is_guess }
+  leads = Leads.new(first)
+  var hunt = Hunt { leads, max_switches: 3, misfits: Set(), is_guess: paired.is_guess }
   is_mended = layout.flip_around(edit hunt, layout.in_use(), edit effort) catch Exhausted(_) {
     false
   }

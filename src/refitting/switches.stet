@@ -8,17 +8,17 @@ part of refitting
 const max_flips_per_junction = 40
 const max_settings = 16
 
-// `likely` are the switches to try first. This is none if no switch was found.
+// This is none if no switch was found.
 pub fn correct(
   survey: Survey,
   pairing: Pairing,
-  likely: [Size],
+  leads: Leads,
   difference_count: Size,
 ) -> Corrected? {
   var layout = Layout.new(survey, pairing.main)
   in_use = layout.in_use()
   var hunt = Hunt {
-    likely,
+    leads,
     max_switches: difference_count,
     misfits: Set.of(in_use.filter(planned => not layout.fits(planned))),
     is_guess: pairing.is_guess,
@@ -57,7 +57,7 @@ pub fn correct(
 
 // The search for flips in the whole grid.
 type Hunt {
-  likely: [Size],
+  leads: read Leads,
   max_switches: Size,
   misfits: Set<Size>,
   is_guess: List<Bool>,
@@ -125,7 +125,7 @@ fn Layout.flip_around(edit self, edit hunt: Hunt, region: [Size], edit effort: E
       .filter(switch => @board.junctions_at(switch).all(end => junctions.has(end)))
   )
   census = Census.of_region(@board, region, junctions.keys(), junction => @owners[junction].first())
-  proposed = hunt.likely.filter(switch => inside.has(switch))
+  proposed = hunt.leads.around(junctions.keys(), edit effort).filter(switch => inside.has(switch))
   all = Set.of(proposed + inside.keys().sorted()).keys()
   var trial = Trial { region, weight, census, flips_left: max_flips_per_junction * junctions.size }
   if trial.census.imbalance == 0 and @pair_as_set(edit hunt, edit trial, edit effort) {

@@ -1,0 +1,57 @@
+// The switches that the remedies propose by themselves. A search tries these first, since the
+// remedies choose with more care where several would do. They're only worked out for the places
+// that are searched, because a crowded grid's proposals cost more than its comparison.
+import ./differences { Comparison, Difference }
+import ./effort { Effort }
+import ./matching { Matching }
+import ./remedies
+
+// What a proposal takes for each switch of its yard.
+const steps_per_switch = 2
+
+pub type Leads {
+  comparison: read Comparison,
+  in_yard: Map<Size, List<Size>>,  // The differences that one of a yard's switches might remove.
+}
+
+pub fn Leads.new(comparison: Comparison) -> Leads {
+  var in_yard = Map<Size, List<Size>>()
+  for index, difference in comparison.differences {
+    for terminal in terminals_of(comparison.matching, difference) {
+      in_yard.get_or_insert(comparison.matching.junctions.yard_of[terminal], []).push(index)
+    }
+  }
+
+  Leads { comparison, in_yard }
+}
+
+// A terminal in each yard where a difference's remedy may change a switch.
+fn terminals_of(matching: Matching, difference: Difference) -> List<Size> {
+  match difference {
+    :split(_, pieces) => pieces
+    :merged(junction, _) => [junction]
+    :disconnected(connection, _) =>
+      matching.survey.connections.all[connection].ends.filter_map(end => matching.pairing.main[end])
+    :unplanned(device) => matching.survey.actual().devices[device].ends
+    :isolated(_) | :isolated_in_plan(_) | :absent(_, _) | :unpaired_planned(_) | :unpaired(_) => []
+  }
+}
+
+// These include all that are in the yards of these junctions.
+pub fn Leads.around(self, junctions: [Size], edit effort: Effort) -> List<Size> {
+  merged = @comparison.matching.junctions
+  var indexes = Set<Size>()
+  for yard in Set.of(junctions.map(junction => merged.yard_of[junction])) {
+    here = @in_yard.get(yard) else continue
+    effort.spend(steps_per_switch * here.size * merged.yard_switches[yard].size)
+    indexes.extend(here)
+  }
+
+  nearby = indexes.keys().sorted().map(index => @comparison.differences[index])
+  proposed_alone(@comparison.matching, nearby)
+}
+
+pub fn proposed_alone(matching: Matching, differences: [Difference]) -> List<Size> {
+  proposed = differences.flat_map(difference => remedies.propose(matching, difference))
+  proposed.filter(change => change.size == 1).map(change => change[0])
+}
