@@ -3,6 +3,7 @@
 // out of position, at little cost.
 import ./grid { Kilovolts, Kind }
 import ./junctions { Attachment }
+import ./shapes { Node, Shape }
 import ./survey { Survey }
 import ./switchboard { Switchboard }
 
@@ -37,6 +38,7 @@ pub type Census {
   pub readonly imbalance: Int = 0,  // The descriptions can only agree if this is 0.
   counts: Map<Feature, Count> = Map(),
   numbers: Map<Look, Size> = Map(),
+  planned_looks: Map<Size, Size> = Map(),
   looks: Map<Size, Size> = Map(),                // For each junction.
   sightings: Map<Size, List<Sighting>> = Map(),  // For each junction.
 }
@@ -71,7 +73,6 @@ pub fn Census.of_region(
 pub fn Census.junctions(self) -> List<Size> { @sightings.keys() }
 
 fn Census.count_planned(edit self, survey: Survey, region: [Size]) {
-  var looks = Map<Size, Size>()
   for planned in region {
     known: List<Size> = if survey.known_terminals[planned].is_empty() { [] } else { [planned] }
     voltage = survey.plan().points[planned].voltage
@@ -79,14 +80,14 @@ fn Census.count_planned(edit self, survey: Survey, region: [Size]) {
       if survey.named.has(device) { device } else { none }
     })
 
-    looks[planned] = @number_of(look)
+    @planned_looks[planned] = @number_of(look)
   }
 
-  for planned, look in looks {
+  for planned, look in copy @planned_looks {
     branches = circuit_counts(survey.planned_attachments[planned], planned, far => far)
     var features: List<Feature> = [:junction(look), :neighbors(look, branches.size)]
     for (kind, far), count in branches {
-      far_look = looks.get(far) else @number_of(border_look(survey, far))
+      far_look = @planned_looks.get(far) else @number_of(border_look(survey, far))
       for nth in 0..count { features.push(:circuit(look, kind, far_look, nth)) }
     }
 
@@ -233,6 +234,27 @@ pub fn Census.is_balanced_by_any(edit self, edit board: Switchboard, switches: [
   }
 
   false
+}
+
+// Whether a flip would leave the junctions joined as the plan's are, as far as their looks can
+// tell. This takes a census of the whole grid, and costs as much.
+pub fn Census.has_planned_shape_after(edit self, edit board: Switchboard, switch: Size) -> Bool {
+  @flip(edit board, switch)
+  is_bare = @numbers.map((look, _) => look.equipment.is_empty() and look.known_junctions.is_empty())
+  var planned_shape = Shape(), shape = Shape()
+  for planned, look in @planned_looks {
+    far_ends = board.survey.planned_attachments[planned].filter_map(attachment => attachment.far)
+    planned_shape[planned] = Node { look, is_bare: is_bare[look], neighbors: distinct(far_ends) }
+  }
+
+  for junction, _ in @sightings {
+    look = @looks[junction]
+    far_ends = board.junctions.neighbors(junction).filter(far => far != junction)
+    shape[junction] = Node { look, is_bare: is_bare[look], neighbors: distinct(far_ends) }
+  }
+
+  @flip(edit board, switch)
+  shapes.may_match(planned_shape, shape)
 }
 
 // Those of these switches that could leave no imbalance by themselves.

@@ -73,7 +73,7 @@ fn find_culprit(survey: Survey, first: Comparison) -> (Size, Corrected)? {
   none
 }
 
-// Every switch that might leave no differences.
+// Every switch that might leave no differences, or just the first ones if the plan isn't small.
 fn suspects(first: Comparison) -> List<Size> {
   survey = first.matching.survey
   var board = Switchboard.new(survey), census = Census.new(board), found = List<Size>()
@@ -82,8 +82,12 @@ fn suspects(first: Comparison) -> List<Size> {
   if not census.is_balanced_by_any(edit board, near.keys()) { return [] }
 
   likely = leads.proposed_alone(first.matching, first.differences).filter(each => near.has(each))
+  var balancing_count = 0
   for alike in board.group_by_effect(Set.of(likely + near.keys()).keys()) {
-    if census.imbalance_after(edit board, alike[0]) == 0 { found.extend(alike) }
+    if census.imbalance_after(edit board, alike[0]) > 0 { continue }
+    if census.has_planned_shape_after(edit board, alike[0]) { found.extend(alike) }
+    balancing_count += alike.size
+    if not is_small(survey) and balancing_count >= max_suspects { break }
   }
 
   found

@@ -1,6 +1,6 @@
 import random
 import ./grid { Inputs }
-import ./meshes { Mesh }
+import ./meshes { Mesh, drawn_mesh }
 import ./samples { inputs_of }
 import ./wording
 
@@ -64,6 +64,20 @@ test "a switch is found though a difference that none accounts for is elsewhere"
     "Merged junctions: A, B are one in the switchyard. a (230 kV) has line l, line n, line o, load town.",
     "Missing connection: shunt K at D, not found. The switchyard has no such shunt.",
   ]
+}
+
+test "every switch that would leave no differences is a suspect" (seed: u32) {
+  var rng = random.new(Int(seed))
+  var mesh = drawn_mesh(edit rng, 2 + rng.below(10))
+  if mesh.ties.is_empty() { return }
+  if rng.below(2) == 0 { mesh.known.clear() }
+  for _ in 0..rng.below(3) { mesh.flip(rng.below(mesh.ties.size)) }
+  inputs = mesh.inputs()
+  survey = surveyed(inputs)
+  found = suspects(compare(survey))
+  for switch in 0..mesh.ties.size {
+    expect found.has(switch) or agreeing(survey, [switch]) is none
+  }
 }
 
 // The coupler misleads the first pairing, and the search fails at every bus with three feeders.

@@ -1,0 +1,72 @@
+// Tells apart two descriptions that have junctions of the same looks, but join them differently.
+// Like the census, it needs no pairing, and never rules out two that agree.
+
+// A junction. It's bare if it looks as the loose end of a spare line would.
+pub data Node { look: Size, is_bare: Bool, neighbors: List<Size> }
+
+// Whether it could be equipment that's switched out, or a loose end.
+fn Node.looks_cut_off(self) -> Bool { @neighbors.is_empty() or (@is_bare and @neighbors.size == 1) }
+
+// Each junction's neighbors are other junctions, and none is listed twice.
+pub type Shape = Map<Size, Node>
+
+// This is false only if the two differ, whatever they leave out of what's cut off.
+pub fn may_match(take first: Shape, take second: Shape) -> Bool {
+  var ours = Coloring.new(trimmed(first))
+  var theirs = Coloring.new(trimmed(second))
+  var color_count = 0
+  while ours.colors.sorted() == theirs.colors.sorted() {
+    count = Set.of(ours.colors).size
+    if count <= color_count { return true }
+    color_count = count
+    ours.refine()
+    theirs.refine()
+  }
+
+  false
+}
+
+// A junction that's cut off may be in the plan or not. So both descriptions lose all that look like
+// one, and then all that this leaves looking like one.
+fn trimmed(take whole: Shape) -> Shape {
+  var shape = whole, waiting = shape.keys()
+  while waiting.pop() is some(junction) {
+    node = shape.get(junction) else continue
+    if not node.looks_cut_off() { continue }
+    if node.neighbors.first() is some(neighbor) {
+      shape[neighbor].neighbors.retain(other => other != junction)
+      waiting.push(neighbor)
+    }
+
+    _ = shape.swap_remove(junction)
+  }
+
+  shape
+}
+
+// Junctions can only be paired if they have the same color. Here they're numbered from 0.
+type Coloring { colors: List<u64>, neighbors: List<List<Size>> }
+
+fn Coloring.new(shape: Shape) -> Coloring {
+  var numbers = Map<Size, Size>()
+  for junction, _ in shape { numbers[junction] = numbers.size }
+  Coloring {
+    colors: shape.map((_, node) => u64(node.look)),
+    neighbors: shape.map((_, node) => node.neighbors.map(other => numbers[other])),
+  }
+}
+
+// Mixes each junction's color with its neighbors', in any order. If two colors happen to come out
+// the same, that only rules out less.
+fn Coloring.refine(edit self) {
+  @colors = List.filled_by(@colors.size, number => {
+    var color = @colors[number]
+    for other in @neighbors[number] { color = color +% scrambled(@colors[other]) }
+    scrambled(color)
+  })
+}
+
+fn scrambled(color: u64) -> u64 {
+  product = (color +% 1) *% 0x9e37_79b9_7f4a_7c15
+  (product ^ (product >> 31)) *% 0xbf58_476d_1ce4_e5b9
+}
