@@ -1,5 +1,6 @@
 // Makes the comparison that's reported. A switch that's out of position can mislead the pairing, so
 // this looks for one, and if it's found, pairs the junctions as they are with it put right.
+import parallel
 import ./census { Census }
 import ./corrections { Corrected }
 import ./differences { Comparison, compare, compare_with }
@@ -66,11 +67,9 @@ fn find_culprit(survey: Survey, first: Comparison) -> (Size, Corrected)? {
   if survey.plan().points.size > medium_plan_size { return none }
   var to_try = suspects(first)
   if not is_small(survey) { to_try.truncate(max_suspects) }
-  for switch in to_try {
-    if agreeing(survey, [switch]) is some(corrected) { return (switch, corrected) }
-  }
-
-  none
+  index = try parallel.find_where(to_try, switch => agreeing(survey, [switch]) is not none)
+  switch = to_try[index]
+  (switch, agreeing(survey, [switch]) else panic("it has just agreed"))
 }
 
 // Every switch that might leave no differences, or just the first ones if the plan isn't small.
