@@ -228,14 +228,6 @@ pub fn Census.imbalance_after(edit self, edit board: Switchboard, switch: Size) 
   imbalance
 }
 
-pub fn Census.is_balanced_by_any(edit self, edit board: Switchboard, switches: [Size]) -> Bool {
-  for alike in board.group_by_effect(switches) {
-    if @imbalance_after(edit board, alike[0]) == 0 { return true }
-  }
-
-  false
-}
-
 // Whether a flip would leave the junctions joined as the plan's are, as far as their looks can
 // tell. This takes a census of the whole grid, and costs as much.
 pub fn Census.has_planned_shape_after(edit self, edit board: Switchboard, switch: Size) -> Bool {

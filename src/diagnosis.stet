@@ -75,14 +75,18 @@ fn find_culprit(survey: Survey, first: Comparison) -> (Size, Corrected)? {
 // Every switch that might leave no differences, or just the first ones if the plan isn't small.
 fn suspects(first: Comparison) -> List<Size> {
   survey = first.matching.survey
-  var board = Switchboard.new(survey), census = Census.new(board), found = List<Size>()
+  var board = Switchboard.new(survey), census = Census.new(board)
   all = List.filled_by(survey.positions.size, switch => Size(switch))
-  near = Set.of(census.near_all_surplus(board, all))
-  if not census.is_balanced_by_any(edit board, near.keys()) { return [] }
+  var groups = board.group_by_effect(census.near_all_surplus(board, all))
 
-  likely = leads.proposed_alone(first.matching, first.differences).filter(each => near.has(each))
-  var balancing_count = 0
-  for alike in board.group_by_effect(Set.of(likely + near.keys()).keys()) {
+  // Putting them in order is costly, and usually none would balance the counts.
+  while groups.last() is some(alike) and census.imbalance_after(edit board, alike[0]) > 0 {
+    _ = groups.pop()
+  }
+
+  if groups.is_empty() { return [] }
+  var found = List<Size>(), balancing_count = 0
+  for alike in likely_first(first, groups) {
     if census.imbalance_after(edit board, alike[0]) > 0 { continue }
     if census.has_planned_shape_after(edit board, alike[0]) { found.extend(alike) }
     balancing_count += alike.size
@@ -90,6 +94,18 @@ fn suspects(first: Comparison) -> List<Size> {
   }
 
   found
+}
+
+// Puts the leads first in each group of switches, and their groups before the others.
+fn likely_first(first: Comparison, groups: [List<Size>]) -> List<List<Size>> {
+  var ranks = Map<Size, Size>()
+  for switch in leads.proposed_alone(first.matching, first.differences) {
+    _ = ranks.get_or_insert(switch, ranks.size)
+  }
+
+  groups
+    .map(alike => alike.sorted_by(switch => ranks.get(switch) else ranks.size))
+    .sorted_by(alike => ranks.get(alike[0]) else ranks.size)
 }
 
 // This is none unless changing these switches leaves no differences.
