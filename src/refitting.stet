@@ -238,10 +238,16 @@ fn Layout.nearby(self, planned: Size) -> List<Size> {
     + @board.junctions.neighbors(junction).flat_map(far => @owners[far])
 }
 
-// These planned junctions, and the misfits that they lead to through other misfits.
-fn Layout.with_misfits(self, starts: [Size], misfits: Set<Size>) -> List<Size> {
+// These planned junctions, and the misfits that they lead to through other misfits. It stops once
+// it has more than `enough`.
+fn Layout.with_misfits(
+  self,
+  starts: [Size],
+  misfits: Set<Size>,
+  enough: Size? = none,
+) -> List<Size> {
   var seen = Set.of(starts), region = seen.keys(), next = 0
-  while next < region.size {
+  while next < region.size and (enough is not some(most) or region.size <= most) {
     for other in @nearby(region[next]) {
       if misfits.has(other) and seen.add(other) { region.push(other) }
     }
@@ -252,9 +258,11 @@ fn Layout.with_misfits(self, starts: [Size], misfits: Set<Size>) -> List<Size> {
   region
 }
 
+// This is none if nothing can be added, or it would be too large to search.
 fn Layout.widened(self, region: [Size], misfits: Set<Size>) -> List<Size>? {
-  wider = @with_misfits(region + region.flat_map(planned => @nearby(planned)), misfits)
-  if wider.size > region.size { wider } else { none }
+  starts = region + region.flat_map(planned => @nearby(planned))
+  wider = @with_misfits(starts, misfits, enough: max_region_size)
+  if region.size < wider.size <= max_region_size { wider } else { none }
 }
 
 // `order` has the planned junctions of a region, and each list after it has an entry for each.
@@ -299,7 +307,7 @@ fn Layout.outside_in(self, region: [Size]) -> List<Size> {
       + @neighbors(planned).count(other => not clues.has(other))
   }
 
-  while clues.keys().max_by(planned => clues[planned]) is some(next) {
+  while clues.entry_list().max_by(entry => entry.value)?.key is some(next) {
     order.push(next)
     _ = clues.swap_remove(next)
     for other in @neighbors(next) {
