@@ -4,7 +4,7 @@ part of refitting
 
 // The search runs again for each explanation that's checked, which is about once a difference. So
 // it gets one difference's part of a report's steps, counting at least this many differences.
-const steps_per_report = 20_000_000
+const steps_per_report = 16_000_000
 const min_difference_count = 8
 
 // If it's more, it gets about as many steps as one comparison of the grid takes.
