@@ -16,6 +16,9 @@ const small_plan_size = 100
 const medium_plan_size = 1_000
 const max_suspects = 16
 
+// This many suspects are compared at once, on as many cores.
+const batch_size = 4
+
 // The culprit is a switch that accounts for all the differences by itself.
 pub type Diagnosis { pub readonly comparison: Comparison, pub readonly culprit: Size? }
   claim if @culprit is some(switch) { agrees(@comparison.matching.survey, [switch]) }
@@ -67,9 +70,20 @@ fn find_culprit(survey: Survey, first: Comparison) -> (Size, Corrected)? {
   if survey.plan().points.size > medium_plan_size { return none }
   var to_try = suspects(first)
   if not is_small(survey) { to_try.truncate(max_suspects) }
-  index = try parallel.find_where(to_try, switch => agreeing(survey, [switch]) is not none)
-  switch = to_try[index]
-  (switch, agreeing(survey, [switch]) else panic("it has just agreed"))
+  var done = 0
+  while done < to_try.size {
+    invariant every index in 0..done { not agrees(survey, [to_try[index]]) }
+
+    count = min(batch_size, to_try.size - done)
+    outcomes = parallel.filled_by(count, index => agreeing(survey, [to_try[done + index]]))
+    for index, outcome in outcomes {
+      if outcome is some(corrected) { return (to_try[done + index], corrected) }
+    }
+
+    done += count
+  }
+
+  none
 }
 
 // Every switch that might leave no differences, or just the first ones if the plan isn't small.
