@@ -23,7 +23,6 @@ pub fn attachments_by(model: Model, group_of: fn(Size) -> Size) -> List<List<Att
 pub data Junctions {
   of_terminal: List<Size>,
   yard_of: List<Size>,  // A yard is all that switches could join, and goes by its first terminal.
-  yard_switches: List<List<Size>>,
   attachments: List<List<Attachment>>,
   has_open_switch: List<Bool>,  // Whether one leads from the junction to another.
 }
@@ -50,9 +49,7 @@ pub fn Junctions.new(model: Model, positions: [Link]) -> Junctions {
 
   attachments = attachments_by(model, terminal => of_terminal[terminal])
   yard_of = groups.label(model.points.size, positions.map(link => Link { ..link, is_closed: true }))
-  var yard_switches = List.filled(model.points.size, List<Size>())
-  for switch, link in positions { yard_switches[yard_of[link.from]].push(switch) }
-  Junctions { of_terminal, yard_of, yard_switches, attachments, has_open_switch }
+  Junctions { of_terminal, yard_of, attachments, has_open_switch }
 }
 
 pub fn Junctions.is_same_yard(self, a: Size, b: Size) -> Bool { @yard_of[a] == @yard_of[b] }

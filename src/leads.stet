@@ -39,11 +39,11 @@ fn terminals_of(matching: Matching, difference: Difference) -> List<Size> {
 
 // These include all that are in the yards of these junctions.
 pub fn Leads.around(self, junctions: [Size], edit effort: Effort) -> List<Size> {
-  merged = @comparison.matching.junctions
+  survey = @comparison.matching.survey
   var indexes = Set<Size>()
-  for yard in Set.of(junctions.map(junction => merged.yard_of[junction])) {
+  for yard in Set.of(junctions.map(junction => survey.junctions.yard_of[junction])) {
     here = @in_yard.get(yard) else continue
-    effort.spend(steps_per_switch * here.size * merged.yard_switches[yard].size)
+    effort.spend(steps_per_switch * here.size * survey.yard_switches[yard].size)
     indexes.extend(here)
   }
 

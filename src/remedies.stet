@@ -7,8 +7,8 @@ import ./switching { Change, Draft }
 
 // The likeliest comes first.
 pub fn propose(matching: Matching, difference: Difference) -> List<Change> {
-  junctions = matching.junctions
-  blank = Draft.new(matching.survey.positions, junctions.yard_of, junctions.yard_switches)
+  survey = matching.survey
+  blank = Draft.new(survey.positions, survey.junctions.yard_of, survey.yard_switches)
   drafts: List<Draft?> = match difference {
     :split(planned, pieces) => [rejoined(matching, blank, planned, pieces)]
     :disconnected(connection, devices) => [reconnected(matching, blank, connection, devices)]

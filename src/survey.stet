@@ -14,6 +14,7 @@ pub type Survey {
   pub readonly sites: Sites,
   pub readonly connections: Connections,
   pub readonly planned_in_site: List<List<Size>>,
+  pub readonly yard_switches: List<List<Size>>,
 
   // For each planned junction.
   pub readonly planned_attachments: List<List<Attachment>>,
@@ -44,6 +45,9 @@ pub fn Survey.new(inputs: Inputs, take positions: List<Link>) -> Survey {
   var planned_in_site = List.filled(located.count, List<Size>())
   for planned, site in located.of_planned { planned_in_site[site].push(planned) }
 
+  var yard_switches = List.filled(merged.yard_of.size, List<Size>())
+  for switch, link in positions { yard_switches[merged.yard_of[link.from]].push(switch) }
+
   var known_terminals = List.filled(inputs.plan.points.size, List<Size>())
   for terminal, planned in inputs.known.terminals { known_terminals[planned].push(terminal) }
 
@@ -57,6 +61,7 @@ pub fn Survey.new(inputs: Inputs, take positions: List<Link>) -> Survey {
     sites: located,
     connections: grouped,
     planned_in_site,
+    yard_switches,
     planned_attachments,
     known_terminals,
     named,
@@ -74,7 +79,7 @@ pub fn Survey.changed(self, change: [Size]) -> Survey {
 // The junctions that switches could join to a terminal, in ascending order.
 pub fn Survey.junctions_in_yard(self, terminal: Size) -> List<Size> {
   var found = Set.of([@junctions.of_terminal[terminal]])
-  for switch in @junctions.yard_switches[@junctions.yard_of[terminal]] {
+  for switch in @yard_switches[@junctions.yard_of[terminal]] {
     link = @positions[switch]
     for end in [link.from, link.to] { found.add(@junctions.of_terminal[end]) }
   }
