@@ -1,10 +1,7 @@
 # Notes
 
 ## Open questions about the spec
-- **What should be shown if a true plan is paired wrongly, and a harmless switch happens to set the
-  pairing right?** Rule 7 has that switch offered for each of the false differences, and that's done
-  today. "No differences" would be truer, but rule 7 could then fail one switch further away. It
-  took many islands without known matches, and then happened in under 1% of the grids tried.
+None.
 
 ## Rules that must always hold
 1. Two terminals share a junction exactly when closed switches connect them.
@@ -17,6 +14,7 @@
 6. I'm never told that the models agree when a planned connection isn't there.
 7. On a grid of up to 100 planned junctions, if one `--open` or `--close` would give "No
    differences", then every difference that I'm shown is offered one switch that does just that.
+8. The same files give the same report, on any machine.
 
 ## Other rules
 - Voltages have to be equal to be paired, and not just close.
@@ -43,4 +41,6 @@
   disconnected line into one that's not found, or leaves one of that line's junctions unpaired.
 - Several switches are only taken to be out of position if there are no more of them than the first
   pairing had differences.
+- On a small grid with many differences, a run takes at most about three times as long as it would
+  with no search for switches that are out of position, or one second if that's longer.
 - Each difference gets at most one explanation, even if other changes would do as well.

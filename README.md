@@ -58,6 +58,9 @@ and notes where it had to guess. Around each difference it then tries the other 
 large part of the grid has no known match, it can still pair the wrong ones or miss an explanation.
 Another known match there is the remedy.
 
+If a true plan is paired wrongly, and a harmless switch happens to set the pairing right, that switch
+is offered for each of the false differences. A known match in each island is the remedy.
+
 ### Switches that are out of position
 
 If changing one switch would leave no differences, the junctions are paired as they would be with it
@@ -75,21 +78,44 @@ around them, with at most 100 planned junctions in all. Its switches are found o
 difference there, and no two of them are at one junction. So a switch can be missed right beside a
 difference that no switch accounts for, or if it has upset the pairing more widely than that.
 
-The search in a neighborhood makes about 40 tries for each junction, or fewer where junctions have
-over 32 switches each. It can miss two switches whose effects look like each other's opposite. And
-where either of two switches would do, the next run may choose the other, which shows as "That would
-add". Of drawn grids with a switch in each of two to four small areas, under 1% went wrong in these
-ways. With a switch in each of 25 areas of six buses, 15% did.
+**The search in neighborhoods gives up where there are many differences.** It counts its work, and
+not the time, so the same files give the same report on any machine.
+- It has 16 million steps divided by the number of differences in the first pairing, or by 8 if there
+  are fewer. Trying a switch at a junction of 20 terminals takes about 200, so 40 differences leave
+  about 2,000 tries, and 200 leave 400. Each junction of a neighborhood costs about one try as well.
+- If it comes to more, as in a large grid, it has 6 steps for each terminal, and 24 for each end of a
+  device.
+- Each neighborhood has its own share, so a crowded one can't use up a quiet one's. Shares go by the
+  square of the number of junctions that don't fit, counting up to 8. One that runs out gets a second
+  go with what's left. None makes more than 40 tries a junction before it's widened.
+
+Where it gives up, the first pairing stands, and its differences are explained as usual. So a switch
+may only come to light once some other differences are mended. None of this limits the search of the
+whole grid for one switch that accounts for everything.
+
+The search can also miss two switches whose effects look like each other's opposite. And where either
+of two switches would do, or the search only just gives up, the next run may read the area otherwise,
+which shows as "That would add". Of drawn grids with a switch in each of two to four small areas, up
+to 2% went wrong in these ways. With a switch in each of 10 to 25 areas, up to 15% did.
 
 ### Speed
 
-Each explanation costs one more comparison of the whole grid. On four cores, 4,700 junctions and
-36,000 switches take 0.2 s, or 2 s with 50 differences. 125,000 switches with 35 differences take
-5 s, and 360,000 with 60 take 31 s and 800 MB.
+Each explanation costs one more comparison of the whole grid, with its search. On four cores:
 
-Suspects are picked by counting the junctions that look alike in each description. If a difference
-doesn't show in those counts, every harmless switch is a suspect, and in a plan of up to 100 junctions
-each costs a comparison. That's slow if there are many thousands.
+| Planned junctions | Switches | Differences | Time |
+|-|-|-|-|
+| 100, with three feeders for each load | 596 | 200 | 0.2 s |
+| 150, in [100 substations](test/cases/100-substations) with such feeders | 2,739 | 180 | 0.4 s |
+| 340, in 200 substations with such feeders | 5,400 | 410 | 2 s |
+| 4,700 | 36,000 | none | 0.2 s |
+| 4,700 | 36,000 | 50 | 2 s |
+| 16,000 | 125,000 | 35 | 5 s |
+| 46,000 | 360,000 | 60 | 31 s, and 800 MB |
+
+Suspects are picked by counting the junctions that look alike in each description, and then by how
+those are joined. If a difference shows in neither, as when a planned junction with nothing attached
+looks like an idle busbar, every harmless switch is a suspect. In a plan of up to 100 junctions each
+costs a comparison, which comes to about a second for 3,000 of them.
 
 ## How sure it is
 
@@ -138,4 +164,5 @@ is put into words. They don't say that a reported difference is real, or that a 
   matches or none, a few in a hundred still get a false difference.
 - That the suspects include every switch that would leave no differences, that the differences listed
   are then that switch's own, and that several switches are found.
+- The time that a run takes, and that a switch in a quiet area is found though others are crowded.
 - That a change is found when there is one, and that its side effects are listed.
