@@ -84,6 +84,15 @@ test "input that can't be used ends with 2, and says where" with scenarios {
   })
 }
 
+test "a comment doesn't hide the lines after it in a file that ends them with CR" with scenarios {
+  with_example(() => {
+    write_file("yard", "# Switchyard\rterminal a 230\rload d a\r")
+    write_file("plan", "# Plan\rjunction A 115\r")
+    message = "gridmatch: yard:1: lines have to end with LF or CR LF\n"
+    expect run_command("yard plan") == CommandResult { exit_code: 2, stderr: message }
+  })
+}
+
 test "a reader that goes away ends the tool with 141" with scenarios {
   with_example(() => {
     process = start_command("yard plan")
