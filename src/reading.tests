@@ -97,6 +97,23 @@ test "a match that can't be followed is refused" {
   expect known_from("terminal A P\n{line}") fails Mistake { line_number: 2, message }
 }
 
+// These are all that Unicode counts as line breaks, and what a second conversion makes of CR LF.
+test "whatever ends its lines, a file is read whole or refused" (has_comment: [Bool; 8]) {
+  ending = each("\n", "\r\n", "\r\r\n", "\r", "\u{b}", "\u{c}", "\u{85}", "\u{2028}", "\u{2029}")
+  var text = ""
+  for index, line in yard_text.lines() {
+    comment = if has_comment[index] { " # checked" } else { "" }
+    text.add("{line}{comment}{ending}")
+  }
+
+  switchyard = read_switchyard(text) catch _ {
+    expect not ending.ends_with("\n")
+    return
+  }
+
+  expect switchyard == read_switchyard(yard_text)
+}
+
 test "damaged input is read or refused" (position: u16, new_byte: u8?) {
   var bytes = copy each(yard_text, plan_text, "terminal A P\nline L1 M").bytes
   index = Int(position) % bytes.size
