@@ -25,7 +25,7 @@ It exits with 0 if the two agree, 1 if they differ, 2 for bad input and 3 if out
 ## The files
 
 Each line is one thing, in any order. `#` begins a comment, and names are quoted as in a shell.
-Voltages are in kV. Equipment is a `generator`, a `load` or a `shunt`.
+Lines end with LF or CR LF. Voltages are in kV. Equipment is a `generator`, a `load` or a `shunt`.
 
 | Switchyard | Plan | Known matches (optional) |
 |-|-|-|

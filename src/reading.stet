@@ -11,10 +11,18 @@ fn Record.mistake(self, message: Str) -> Mistake { Mistake { line_number: @line_
 
 fn Record.misshapen(self, form: Str) -> Mistake { @mistake("expected: {@keyword} {form}") }
 
+fn is_line_break(c: Char) -> Bool { c is '\n'..='\r' | '\u{85}' | '\u{2028}' | '\u{2029}' }
+
 fn records_of(text: Str) -> List<Record> {
   var records = List<Record>()
   for index, line in text.trim_prefix("\u{FEFF}").lines() {
     line_number = index + 1
+
+    // Otherwise a comment would run on through what an editor shows as further lines.
+    if line.trim_end().char_list().any(is_line_break) {
+      fail Mistake { line_number, message: "lines have to end with LF or CR LF" }
+    }
+
     words = shlex.split(line, skip_comments: true)
       else fail Mistake { line_number, message: "a quote is left open, or the line ends in \\" }
     keyword = words.first() else continue
