@@ -1,5 +1,6 @@
 // These tests run the real main on a simulated machine.
 import random
+import shlex
 import server/scenarios { CommandResult, run_command, start_command, write_file }
 import ./meshes { Mesh, Tie, drawn_mesh }
 
@@ -115,6 +116,15 @@ fn expect_report(options: Str, switchyard: Str, plan: Str, known: Str, expected:
   with_grid(switchyard, plan, known, () => {
     expect run_command("yard plan matches {options}")
       == CommandResult { exit_code: 1, stdout: expected }
+  })
+}
+
+test "a switch with a prime in its name is offered as it has to be typed" with scenarios {
+  switchyard = `terminal a 230; terminal b 230; load d a; shunt k b; switch "Q1'" a b open`
+  with_grid(switchyard, "junction A 230; load D A; shunt K A", "", () => {
+    (_, some(rest)) =
+      run_command("yard plan").stdout.cut_text("To remove it: ") else panic("a change is offered")
+    expect shlex.split(rest.lines()[0]) == some(["close", "Q1'"])
   })
 }
 
