@@ -6,9 +6,11 @@ import ./junctions { Attachment }
 import ./matching { Matching }
 import ./survey { Survey }
 
-// A name with a space is quoted, as it is in the input, so that a list of names reads one way.
+// A name is quoted if it has to be in the input, so that it can be copied, and a list of names
+// reads one way.
 pub fn name_text(name: Str) -> Text {
-  if name.has(' ') { shlex.quote(name) } else { name }
+  is_plain = shlex.split(name, skip_comments: true) is some([word]) and word == name
+  if is_plain { name } else { shlex.quote(name) }
 }
 
 pub fn point_name(model: Model, point: Size) -> Text { name_text(model.points[point].name) }
