@@ -54,3 +54,11 @@ test "guesses, and areas that both descriptions isolate, are noted" {
 
     """
 }
+
+test "an area that the switchyard connects to the main grid isn't noted as apart from it" {
+  terminals = each("terminal a 230; terminal b 230;", "terminal b 230; terminal a 230;")
+  switchyard = terminals + "load d a; generator g b; line l a b"
+  plan = "junction A 230; junction B 230; load D A; generator G B"
+  text = report_of(switchyard, plan, "terminal a A; terminal b B")
+  expect text.contains("Only the switchyard connects it") and not text.contains("in both")
+}
