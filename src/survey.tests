@@ -342,6 +342,41 @@ test "the printed report has the real junctions, and changes that work" (seed: u
   }
 }
 
+fn branches_of(wires: [Wire]) -> List<Tie> {
+  wires
+    .filter(wire => wire.ends.size == 2)
+    .map(wire => Tie { from: wire.ends[0], to: wire.ends[1], is_closed: true })
+}
+
+test "what's noted as apart from the main grid is so in both descriptions" (seed: u32) {
+  for run in 0..grids_per_run {
+    world = random_world(Int(seed) * grids_per_run + run, 1 + run % 4)
+    (_, some(rest)) = world.report().cut_text("in both descriptions:\n") else continue
+    noted = rest.cut_text("\n\n").0.replace(",", "").words().filter_map(word => word[1..].to_int())
+
+    inputs = world.inputs()
+    survey = surveyed(inputs)
+    comparison = diagnose(survey).comparison
+    terminals = List.filled_by(terminal_count, terminal => Int(terminal))
+    paired = Set.of(terminals.flat_map(terminal => world.owners(comparison, terminal))).keys()
+    planned_island = merged(branches_of(world.planned_wires))
+    actual_island = merged(world.ties + branches_of(world.wires))
+    noted_islands = terminals
+      .filter(terminal => world.owners(comparison, terminal).any(owner => noted.has(owner)))
+      .map(terminal => actual_island[terminal])
+
+    // Any of the plan's largest islands may be the main grid.
+    sizes = planned_island.map(island => paired.count(each => planned_island[each] == island))
+    expect paired.any(main => {
+      sizes[main] == sizes.max() and terminals.all(terminal => {
+        world.owners(comparison, terminal)
+            .all(owner => planned_island[owner] != planned_island[main])
+          or not noted_islands.has(actual_island[terminal])
+      })
+    })
+  }
+}
+
 test "a true plan has no differences" (seed: u32) {
   for run in 0..grids_per_run {
     inputs = random_world(Int(seed) * grids_per_run + run, 0).inputs()
