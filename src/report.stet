@@ -76,7 +76,8 @@ fn note(title: Str, items: [Text]) -> List<Text> {
   if items.is_empty() { [] } else { ["{title}\n" + items.map(item => "  {item}\n").join("")] }
 }
 
-// The plan's islands, apart from the largest, that the switchyard doesn't connect to another.
+// The plan's islands, apart from the largest, that the switchyard doesn't connect to it, and that
+// aren't listed as a difference.
 fn planned_islands(comparison: Comparison) -> List<Text> {
   var members = Map<Size, List<Text>>()
   for planned, island in comparison.islands.planned {
@@ -85,11 +86,13 @@ fn planned_islands(comparison: Comparison) -> List<Text> {
   }
 
   largest = members.keys().max_by(island => members[island].size) else return []
-  members.retain((island, _) => island != largest)
-  var connected = Set<Size>()
+  island_of = comparison.islands.planned
+  var connected = Set.of([largest])
   for difference in comparison.differences {
-    if difference is :isolated_in_plan(area) {
-      connected.add(comparison.islands.planned[area.planned[0]])
+    :isolated_in_plan(area) = difference else continue
+    connected.add(island_of[area.planned[0]])
+    if island_of[area.planned[0]] == largest {
+      connected.extend(comparison.matching.owners[area.rest].map(planned => island_of[planned]))
     }
   }
 
