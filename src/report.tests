@@ -62,3 +62,12 @@ test "an area that the switchyard connects to the main grid isn't noted as apart
   text = report_of(switchyard, plan, "terminal a A; terminal b B")
   expect text.contains("Only the switchyard connects it") and not text.contains("in both")
 }
+
+test "a line that runs from a piece of a split junction isn't missing" {
+  switchyard = "terminal a 230; terminal b 230; terminal z 230; switch s a b open;"
+    + "switch r b z open; line reactor a b; line l b z; line m b z; load d b; shunt k z"
+  plan = "junction A 230; junction Z 230; line L A Z; load D A; shunt K Z; generator G A"
+  text = report_of(switchyard, plan, "terminal a A; terminal z Z")
+  expect text.contains("Split junction: A is in 2 pieces\n")
+  expect text.contains("Extra connection: line reactor ") and not text.contains("line L between")
+}
