@@ -214,6 +214,32 @@ fn missing_count(comparison: Comparison, connection: Size) -> Int {
   })
 }
 
+// It takes a split junction with several lines to get this wrong, so these grids have many upsets.
+test "nothing is reported missing that's there, as the junctions are paired" (seed: u32) {
+  for run in 0..3 * grids_per_run {
+    world = random_world(Int(seed) * 3 * grids_per_run + run, 3 * run)
+    inputs = world.inputs()
+    survey = surveyed(inputs)
+    comparison = diagnose(survey).comparison
+    for number, connection in survey.connections.all {
+      planned = world.planned_wires[connection.devices[0]]
+      var unnamed_count = 0, has_all_named = true
+      for device, wire in world.wires {
+        is_there = wire.ends.all(end => world.owners(comparison, end).size == 1)
+          and world.is_wired_as(comparison, wire, planned)
+        match world.known_wires.get(device) {
+          some(name) => if connection.devices.has(name) and not is_there { has_all_named = false }
+          none => unnamed_count += Int(is_there)
+        }
+      }
+
+      if has_all_named and unnamed_count >= connection.unnamed_count {
+        expect missing_count(comparison, number) == 0
+      }
+    }
+  }
+}
+
 // This starts again from the files, as a user would.
 test "a change that's offered removes its difference, and adds only what it says" (seed: u32) {
   for run in 0..grids_per_run {
