@@ -13,16 +13,21 @@ pub spec fn Corridor.is_of_one_kind(self, survey: Survey) -> Bool {
     and every number in @devices { survey.actual().devices.get(number)?.kind == @kind }
 }
 
+pub spec fn Corridor.has_no_known_device(self, survey: Survey) -> Bool {
+  every number in @devices { not survey.inputs.known.devices.has(number) }
+}
+
 // A planned junction is in the site of its main junction. So a connection is only in a corridor if
 // all its ends are paired.
 pub fn find(survey: Survey, main: [Size?]) -> List<Corridor> {
   claim every corridor in result { corridor.is_of_one_kind(survey) }
+  claim every corridor in result { corridor.has_no_known_device(survey) }
 
   site_of = survey.sites.of_terminal
   var by_place = Map<Place, Corridor>()
   for number, connection in survey.connections.all {
     invariant every place, each in by_place {
-      each.kind == place.kind and each.is_of_one_kind(survey)
+      each.kind == place.kind and each.is_of_one_kind(survey) and each.has_no_known_device(survey)
     }
 
     first = main[connection.ends[0]] else continue
@@ -33,7 +38,7 @@ pub fn find(survey: Survey, main: [Size?]) -> List<Corridor> {
 
   for number, device in survey.actual().devices {
     invariant every place, each in by_place {
-      each.kind == place.kind and each.is_of_one_kind(survey)
+      each.kind == place.kind and each.is_of_one_kind(survey) and each.has_no_known_device(survey)
     }
 
     if survey.inputs.known.devices.has(number) { continue }

@@ -77,6 +77,10 @@ pub fn Matching.new(survey: Survey, take paired: Pairing) -> Matching {
   matching.adopt_pieces(likely)
   matching.fill_corridors(found, 1)
   matching.adopt_pieces(likely)
+
+  // Only now is it known whose piece each junction is, and so which devices are in place.
+  matching.orient_known_devices()
+  for corridor in found { matching.replace_displaced(corridor) }
   matching.corridors = found
   matching.add_circuits()
   if not matching.has_matching_voltages() { panic("a site has only one voltage") }
@@ -309,6 +313,56 @@ fn Matching.appoint(edit self, candidacy: Candidacy) {
 
   @roles[candidacy.device] = candidacy.role
   @unfilled[candidacy.role.connection] -= 1
+}
+
+fn Matching.dismiss(edit self, device: Size) {
+  proved require not @survey.inputs.known.devices.has(device)
+
+  role = @roles[device] else return
+  @roles[device] = none
+  @unfilled[role.connection] += 1
+}
+
+fn Matching.is_displaced(self, device: Size) -> Bool {
+  @roles[device] is some(role) and not @is_in_place(device, role)
+}
+
+// Returns whether a connection lacks a device, once one that's displaced has gone if need be.
+fn Matching.make_room(edit self, connection: Size, devices: [Size]) -> Bool {
+  proved require every device in devices { not @survey.inputs.known.devices.has(device) }
+
+  if @unfilled[connection] > 0 { return true }
+  other =
+    devices.first_where(each => @roles[each]?.connection == connection and @is_displaced(each))
+  @dismiss(other else return false)
+  true
+}
+
+fn Matching.reappoint(edit self, candidacy: Candidacy) {
+  proved require candidacy.is_same_kind(@survey)
+  proved require not @survey.inputs.known.devices.has(candidacy.device)
+
+  @dismiss(candidacy.device)
+  @appoint(candidacy)
+}
+
+// Gives a connection each device that's in place for it, if it has one that isn't, or has too few.
+fn Matching.replace_displaced(edit self, corridor: Corridor) {
+  proved require corridor.is_of_one_kind(@survey) and corridor.has_no_known_device(@survey)
+
+  displaced = corridor.devices.filter(device => @is_displaced(device))
+  if displaced.is_empty() { return }
+  for device in corridor.devices {
+    for connection in corridor.connections {
+      if @roles[device] is not none and not @is_displaced(device) { break }
+      candidacy = @candidacy(device, connection)
+      if @is_in_place(device, candidacy.role) and @make_room(connection, displaced) {
+        @reappoint(candidacy)
+      }
+    }
+  }
+
+  @fill(corridor)
 }
 
 // For each branch that's left over, the planned one that it's nearest to being a further circuit
