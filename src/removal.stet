@@ -1,5 +1,6 @@
 // Decides whether a switch change has removed a difference, from the comparisons before and after.
 import ./differences { Comparison, Difference }
+import ./grid { Kind }
 import ./groups { is_connected }
 import ./islands { Area, conductors }
 import ./matching { Matching, appointed }
@@ -20,6 +21,8 @@ pub spec fn is_removed(before: Comparison, difference: Difference, after: Compar
     :disconnected(connection, _) => before.matching.unfilled.get(connection) is some(not_found)
       and is_made(matching, connection, not_found)
     :unplanned(device) => stays_paired(before.matching, device, matching)
+      and not is_handed_on(before, device, after)
+      and not is_still_fed(before.matching, device, after)
     :isolated(area) => every each in area.junctions { is_one_island(matching, each, area.rest) }
     :isolated_in_plan(area) => is_apart(before, area, matching)
     :unpaired(junction) => is_placed(before.matching, junction, after)
@@ -52,6 +55,42 @@ pub spec fn stays_paired(before: Matching, number: Size, after: Matching) -> Boo
   before.survey.actual().devices.get(number) is some(device) and every end in device.ends {
     every planned, main in after.pairing.main { main is not none or not before.is_at(end, planned) }
   }
+}
+
+// How many devices of a kind are listed as extra at a planned junction.
+pub spec fn extra_count(comparison: Comparison, kind: Kind, planned: Int) -> Int {
+  comparison.differences.count(difference => {
+    difference is :unplanned(number)
+      and comparison.matching.survey.actual().devices.get(number) is some(device)
+      and device.kind == kind
+      and comparison.matching.is_at(device.ends[0], planned)
+  })
+}
+
+// Whether extra equipment has only traded places with a like device that was taken as planned.
+pub spec fn is_handed_on(before: Comparison, number: Size, after: Comparison) -> Bool {
+  before.matching.survey.actual().devices.get(number) is some(device)
+    and device.ends.size == 1
+    and after.matching.roles.get(number) is some(some(_))
+    and any planned in 0..before.matching.survey.plan().points.size {
+      before.matching.is_at(device.ends[0], planned)
+        and extra_count(after, device.kind, planned) >= extra_count(before, device.kind, planned)
+    }
+}
+
+// Whether an extra device is now listed with junctions that are only in the switchyard, and is
+// still connected to a planned junction that it was on.
+pub spec fn is_still_fed(before: Matching, number: Size, after: Comparison) -> Bool {
+  before.survey.actual().devices.get(number) is some(device)
+    and every end in device.ends {
+      after.matching.junctions.of_terminal.get(end) is some(now)
+        and after.differences.has(:unpaired(now))
+    }
+    and any end in device.ends {
+      any planned, main in after.matching.pairing.main {
+        main is some(bus) and before.is_at(end, planned) and is_one_island(after.matching, end, bus)
+      }
+    }
 }
 
 // Whether each planned device of a connection is made, apart from so many that weren't found.
