@@ -38,7 +38,9 @@ None.
 - A planned junction with nothing attached is unpaired, unless a known match names it, or the
   switchyard has a terminal at its voltage that no switch could join to any device.
 - A difference that only changes its form isn't gone. So a change isn't offered if it turns a
-  disconnected line into one that's not found, or leaves one of that line's junctions unpaired.
+  disconnected line into one that's not found, or leaves one of that line's junctions unpaired. Nor
+  is one that makes a like load the extra one instead, or leaves an extra device fed through a
+  junction that's only in the switchyard.
 - Several switches are only taken to be out of position if there are no more of them than the first
   pairing had differences.
 - On a small grid with many differences, a run takes at most about three times as long as it would

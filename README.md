@@ -147,7 +147,7 @@ The claims are in [src/rules.stet](src/rules.stet), [src/survey.stet](src/survey
   | a split junction | closed switches connect all its pieces |
   | merged junctions | each is paired, and shares no junction with another |
   | a missing connection | its devices are in place, but for as many as weren't found before |
-  | an extra connection | the planned junctions that it was on are still paired |
+  | an extra connection | the planned junctions that it was on are still paired. If it's equipment that's now taken as planned, fewer of its kind are extra there. If it's now only at unpaired junctions that are listed, nothing connects it to those that it was on |
   | an area cut off in the switchyard | switches and branches connect it to the rest |
   | an area cut off in the plan | its junctions, as they're then paired, are apart from the one that the report named |
   | a junction that's only in the switchyard | none of its devices is still at such a junction |

@@ -163,7 +163,9 @@ fn is_mended(before: Comparison, difference: Difference, after: Comparison) -> B
       after.matching.survey.connections.all[connection].ends,
     ) and after.matching.unfilled[connection] <= before.matching.unfilled[connection]
     :unplanned(device) => before.matching.survey.actual().devices[device].ends
-      .all(end => are_paired(after, before.matching.owners_at(end)))
+        .all(end => are_paired(after, before.matching.owners_at(end)))
+      and has_left_fewer(before, device, after)
+      and is_placed_or_apart(before.matching, device, after)
     :isolated(area) =>
       area.junctions.all(each => after.islands.actual[each] == after.islands.actual[area.rest])
     :isolated_in_plan(area) => is_cut_off(before, area, after)
@@ -178,6 +180,41 @@ fn is_mended(before: Comparison, difference: Difference, after: Comparison) -> B
 
 fn are_paired(comparison: Comparison, planned: [Size]) -> Bool {
   planned.all(each => comparison.matching.pairing.main[each] is not none)
+}
+
+// Equipment that's now taken as planned has to leave fewer of its kind extra where it was.
+fn has_left_fewer(before: Comparison, number: Size, after: Comparison) -> Bool {
+  claim if result { not is_handed_on(before, number, after) }
+
+  device = before.matching.survey.actual().devices[number]
+  [terminal] = device.ends else return true
+  after.matching.roles[number] is none or before.matching.owners_at(terminal).all(planned => {
+    extras_at(after, device.kind, planned) < extras_at(before, device.kind, planned)
+  })
+}
+
+fn extras_at(comparison: Comparison, kind: Kind, planned: Size) -> Int {
+  claim result == extra_count(comparison, kind, planned)
+
+  comparison.differences.count(difference => {
+    :unplanned(number) = difference else return false
+    device = comparison.matching.survey.actual().devices[number]
+    device.kind == kind and comparison.matching.owners_at(device.ends[0]).has(planned)
+  })
+}
+
+// A device that's left among unpaired junctions has to be cut off from the planned ones it was on.
+fn is_placed_or_apart(before: Matching, number: Size, after: Comparison) -> Bool {
+  claim if result { not is_still_fed(before, number, after) }
+
+  ends = before.survey.actual().devices[number].ends
+  junction_of = after.matching.junctions.of_terminal
+  island_of = after.islands.actual
+  ends.any(end => not after.differences.has(:unpaired(junction_of[end]))) or ends.all(end => {
+    before.owners_at(end).all(planned => {
+      after.matching.pairing.main[planned] is some(bus) and island_of[bus] != island_of[end]
+    })
+  })
 }
 
 // Whether an area is now apart from the planned junctions that only the switchyard connected it to.
