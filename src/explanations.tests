@@ -177,3 +177,10 @@ test "a change isn't offered for an extra generator that a line would still conn
   switchyard = bus_a + "generator g t; switch s a t closed; line reactor a t"
   expect explained(switchyard, one_bus, "terminal z Z; terminal a A") == ["-"]
 }
+
+// Once s2 is open, s1 accounts for all that's left, so the next run takes d as the extra load.
+test "switching out one of three feeders doesn't add another of them as extra" {
+  feeders = "line l z a; shunt k a; load d t; load e a; load f u;"
+    + "switch s1 a t closed; switch s2 a u closed"
+  expect explained(feeders, one_bus) == ["-", "open s2"]
+}
