@@ -278,6 +278,52 @@ test "a change that's offered removes its difference, and adds only what it says
   }
 }
 
+// A true plan, and then some more loads and generators, most of them behind a switch.
+fn world_with_feeders(seed: Int) -> World {
+  var rng = random.new(seed), world = random_world(seed, seed % 2)
+  for _ in 0..2 + rng.below(3) {
+    tie = rng.choice(world.ties) else break
+    kind: Kind = if rng.below(4) == 0 { :generator } else { :load }
+    world.wires.push(Wire { kind, ends: [tie.to] })
+  }
+
+  world
+}
+
+// Whether two devices are one, or are equipment of one kind that a report has at the same place.
+fn World.are_twins(self, report: Comparison, first: Size, second: Size) -> Bool {
+  if first == second { return true }
+  ([a], [b]) = (@wires[first].ends[..], @wires[second].ends[..]) else return false
+  @wires[first].kind == @wires[second].kind
+    and @owners(report, a).first() is some(owner)
+    and @owners(report, b).first() == owner
+}
+
+test "a change is said to add as many extra devices of each sort as it does" (seed: u32) {
+  for run in 0..grids_per_run {
+    world = world_with_feeders(Int(seed) * grids_per_run + run)
+    inputs = world.inputs()
+    survey = surveyed(inputs)
+    diagnosed = diagnose(survey)
+    before = diagnosed.comparison
+    for finding in explain_all(diagnosed) {
+      explanation = finding.explanation else continue
+      changed = survey.changed(explanation.change)
+      after = diagnose(changed).comparison.differences
+      kept = before.differences.filter(difference => difference != finding.difference)
+      for device in 0..world.wires.size {
+        counts = [kept, after, explanation.side_effects].map(differences => {
+          differences.count(
+            each => each is :unplanned(other) and world.are_twins(before, device, other)
+          )
+        })
+
+        expect counts[2] == max(counts[1] - counts[0], 0)
+      }
+    }
+  }
+}
+
 test "the census never rules out a switch that would leave no differences" (seed: u32) {
   for run in 0..grids_per_run {
     inputs = random_world(Int(seed) * grids_per_run + run, 1 + run % 2).inputs()
