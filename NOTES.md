@@ -45,4 +45,6 @@ None.
   pairing had differences.
 - On a small grid with many differences, a run takes at most about three times as long as it would
   with no search for switches that are out of position, or one second if that's longer.
+- Of like loads at one junction, the next run may name another as the extra one. That isn't a
+  difference that the change adds. The same goes for generators and shunts.
 - Each difference gets at most one explanation, even if other changes would do as well.

@@ -2,9 +2,10 @@
 import parallel
 import ./borders { Remedy }
 import ./diagnosis { Diagnosis, diagnose }
-import ./differences { Comparison, Difference, Subject }
+import ./differences { Comparison, Difference }
 import ./remedies
 import ./removal { has_removed, is_removed }
+import ./side_effects { Baseline }
 import ./switching { Change }
 
 // `side_effects` are the differences that the change would bring in.
@@ -41,12 +42,12 @@ pub fn explain_all(diagnosis: Diagnosis) -> List<Finding> {
     return comparison.differences.map(difference => Finding { difference, explanation })
   }
 
-  subjects = Set.of(comparison.differences.flat_map(difference => difference.subjects()))
+  baseline = Baseline.new(comparison)
   proposals = proposals_for(comparison)
   parallel.filled_by(comparison.differences.size, index => {
     difference = comparison.differences[index]
     changes = proposals[index]
-    explanation = best_of(comparison, subjects, difference, changes)
+    explanation = best_of(comparison, baseline, difference, changes)
     Finding { difference, explanation }
   })
 }
@@ -89,11 +90,10 @@ pub spec fn leaves_none(before: Comparison, change: [Size]) -> Bool {
   }
 }
 
-// Of the changes that work, this is the first with the fewest side effects. `subjects` are those of
-// the differences that there are already.
+// Of the changes that work, this is the first with the fewest side effects.
 fn best_of(
   before: Comparison,
-  subjects: Set<Subject>,
+  baseline: Baseline,
   difference: Difference,
   changes: [Change],
 ) -> Explanation? {
@@ -104,11 +104,10 @@ fn best_of(
     new_survey = before.matching.survey.changed(change)
     after = diagnose(new_survey).comparison
     if not has_removed(before, difference, after) { continue }
-    side_effects =
-      after.differences.filter(other => other.subjects().any(subject => not subjects.has(subject)))
-    if side_effects.is_empty() { return Explanation { change, side_effects } }
-    if best is not some(so_far) or side_effects.size < so_far.side_effects.size {
-      best = Explanation { change, side_effects }
+    added = baseline.added(difference, after.differences)
+    if added.is_empty() { return Explanation { change, side_effects: added } }
+    if best is not some(so_far) or added.size < so_far.side_effects.size {
+      best = Explanation { change, side_effects: added }
     }
   }
 

@@ -70,8 +70,10 @@ test "a proposal that doesn't work isn't offered" {
   survey = Survey.new(inputs, inputs.switchyard.positions())
   before = diagnose(survey).comparison
   split = before.differences[0]
-  expect best_of(before, Set(), split, [[0]]) is none
-  expect best_of(before, Set(), split, [[0], [1]]) == Explanation { change: [1], side_effects: [] }
+  baseline = Baseline.new(before)
+  expect best_of(before, baseline, split, [[0]]) is none
+  expect best_of(before, baseline, split, [[0], [1]])
+    == Explanation { change: [1], side_effects: [] }
 }
 
 test "a merge is explained by every switch across it" {

@@ -263,6 +263,9 @@ test "a change that's offered removes its difference, and adds only what it says
         expect wording.headline(new_survey, other) != wording.headline(survey, finding.difference)
         expect explanation.side_effects.has(other)
           or other.subjects().all(subject => before.has(subject))
+          or (other is :unplanned(device) and comparison.differences.any(each => {
+            each is :unplanned(twin) and world.are_twins(comparison, device, twin)
+          }))
       }
 
       if finding.difference is :disconnected(connection, devices) {
