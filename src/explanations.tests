@@ -186,3 +186,10 @@ test "switching out one of three feeders doesn't add another of them as extra" {
     + "switch s1 a t closed; switch s2 a u closed"
   expect explained(feeders, one_bus) == ["-", "open s2"]
 }
+
+test "a change that takes a second load off a junction says so" {
+  bay = "shunt h t; load e t; switch to_a a t open; switch to_b b t closed;"
+  switchyard = bus_a + bus_b + bay + "load f u; switch cb b u open"
+  plan = two_buses + "; shunt H A; load E B; load F B"
+  expect explained(switchyard, plan) == ["open to_b, and close to_a!", "close cb"]
+}
