@@ -2,7 +2,7 @@
 // drawn lists, and not from the program's own idea of them.
 import random { Rng }
 import ./diagnosis { diagnose }
-import ./differences { Comparison }
+import ./differences { Comparison, Difference }
 import ./explanations { explain_all }
 import ./grid { Inputs, Kind }
 import ./report
@@ -322,6 +322,50 @@ test "a change is said to add as many extra devices of each sort as it does" (se
         })
 
         expect counts[2] == max(counts[1] - counts[0], 0)
+      }
+    }
+  }
+}
+
+// The devices that are missing, and the junctions that there are too many or too few of.
+fn damage(differences: [Difference]) -> List<Int> {
+  [
+    differences.sum(each => if each is :disconnected(_, devices) { devices.size } else { 0 }),
+    differences.sum(each => if each is :absent(_, count) { count } else { 0 }),
+    differences.sum(each => if each is :split(_, pieces) { pieces.size - 1 } else { 0 }),
+    differences.sum(each => if each is :merged(_, planned) { planned.size - 1 } else { 0 }),
+  ]
+}
+
+// A true plan with several loads at each junction, and then some switches out of position.
+fn world_with_outages(seed: Int) -> World {
+  var rng = random.new(seed), world = random_world(seed, 0)
+  junction_of = merged(world.ties)
+  for terminal, junction in junction_of {
+    if not world.planned.has(junction) or rng.below(4) == 0 { continue }
+    world.wires.push(Wire { kind: :load, ends: [terminal] })
+    world.planned_wires.push(Wire { kind: :load, ends: [junction] })
+  }
+
+  for edit tie in world.ties {
+    if rng.below(2) == 0 { tie.is_closed = not tie.is_closed }
+  }
+
+  world
+}
+
+test "a change does no more damage than it says" (seed: u32) {
+  for run in 0..grids_per_run {
+    inputs = world_with_outages(Int(seed) * grids_per_run + run).inputs()
+    survey = surveyed(inputs)
+    diagnosed = diagnose(survey)
+    for finding in explain_all(diagnosed) {
+      explanation = finding.explanation else continue
+      changed = survey.changed(explanation.change)
+      kept = diagnosed.comparison.differences.filter(each => each != finding.difference)
+      expected = damage(kept + explanation.side_effects)
+      for index, amount in damage(diagnose(changed).comparison.differences) {
+        expect amount <= expected[index]
       }
     }
   }
