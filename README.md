@@ -50,7 +50,8 @@ play no part in the pairing, even if they're equal.
 | Unpaired junction | Nothing in the other description looks like it |
 
 An explanation says what would make the descriptions agree, and lists any difference that it would
-add. It isn't a switching order, since nothing here knows about power flows or interlocks.
+add or make worse. It isn't a switching order, since nothing here knows about power flows or
+interlocks.
 
 The pairing is a heuristic. It spreads from the known matches by voltage, equipment and neighbors,
 and notes where it had to guess. Around each difference it then tries the other ways to pair up to

@@ -8,7 +8,7 @@ import ./removal { has_removed, is_removed }
 import ./side_effects { Baseline }
 import ./switching { Change }
 
-// `side_effects` are the differences that the change would bring in.
+// `side_effects` are the differences that the change would bring in, or make worse.
 pub data Explanation { change: Change, side_effects: List<Difference> }
 
 pub data Finding { difference: Difference, explanation: Explanation? }

@@ -16,7 +16,9 @@ pub type Baseline {
 pub fn Baseline.new(comparison: Comparison) -> Baseline {
   var baseline = Baseline { comparison, listed: Set.of(comparison.differences) }
   for difference in comparison.differences {
-    for fault in baseline.faults_of(difference) { baseline.amounts.increment(fault) }
+    for fault in baseline.faults_of(difference) {
+      baseline.amounts.get_or_insert(fault, 0) += extent_of(difference)
+    }
   }
 
   baseline
@@ -34,6 +36,17 @@ fn Baseline.faults_of(self, difference: Difference) -> List<Fault> {
   difference.subjects().map(subject => Fault.other(subject))
 }
 
+// A difference that's listed already can still get worse.
+fn extent_of(difference: Difference) -> Int {
+  match difference {
+    :split(_, pieces) => pieces.size
+    :merged(_, planned) => planned.size
+    :disconnected(_, devices) => devices.size
+    :absent(_, count) => count
+    :unplanned(_) | :isolated(_) | :isolated_in_plan(_) | :unpaired_planned(_) | :unpaired(_) => 1
+  }
+}
+
 // Those of the differences after a change that the ones before it don't account for, once
 // `removed` is gone.
 pub fn Baseline.added(self, removed: Difference, after: [Difference]) -> List<Difference> {
@@ -43,7 +56,7 @@ pub fn Baseline.added(self, removed: Difference, after: [Difference]) -> List<Di
   for difference in [removed] + after.sorted_by(each => not @listed.has(each)) {
     for fault in @faults_of(difference) {
       edit amount = left.get_or_insert(fault, 0)
-      amount -= 1
+      amount -= extent_of(difference)
       if amount < 0 { found.add(difference) }
     }
   }
