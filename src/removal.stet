@@ -79,7 +79,7 @@ pub spec fn is_handed_on(before: Comparison, number: Size, after: Comparison) ->
 }
 
 // Whether an extra device is now listed with junctions that are only in the switchyard, and is
-// still connected to a planned junction that it was on.
+// still connected to any piece of a planned junction that it was on.
 pub spec fn is_still_fed(before: Matching, number: Size, after: Comparison) -> Bool {
   before.survey.actual().devices.get(number) is some(device)
     and every end in device.ends {
@@ -87,8 +87,9 @@ pub spec fn is_still_fed(before: Matching, number: Size, after: Comparison) -> B
         and after.differences.has(:unpaired(now))
     }
     and any end in device.ends {
-      any planned, main in after.matching.pairing.main {
-        main is some(bus) and before.is_at(end, planned) and is_one_island(after.matching, end, bus)
+      any piece, owners in after.matching.owners {
+        is_one_island(after.matching, end, piece)
+          and any planned in owners { before.is_at(end, planned) }
       }
     }
 }
@@ -210,11 +211,17 @@ fn is_placed_or_apart(before: Matching, number: Size, after: Comparison) -> Bool
   ends = before.survey.actual().devices[number].ends
   junction_of = after.matching.junctions.of_terminal
   island_of = after.islands.actual
-  ends.any(end => not after.differences.has(:unpaired(junction_of[end]))) or ends.all(end => {
-    before.owners_at(end).all(planned => {
-      after.matching.pairing.main[planned] is some(bus) and island_of[bus] != island_of[end]
+  if ends.any(end => not after.differences.has(:unpaired(junction_of[end]))) { return true }
+  for piece, owners in after.matching.owners {
+    is_fed = ends.any(end => {
+      island_of[end] == island_of[piece]
+        and owners.any(planned => before.owners_at(end).has(planned))
     })
-  })
+
+    if is_fed { return false }
+  }
+
+  true
 }
 
 // Whether an area is now apart from the planned junctions that only the switchyard connected it to.

@@ -60,3 +60,10 @@ test "a junction that's only in the switchyard isn't gone while a part of it sti
   expect not removed_by([0], switchyard, "junction A 230", "terminal a A").has(headline)
   expect removed_by([0, 1], switchyard, "junction A 230", "terminal a A").has(headline)
 }
+
+test "an extra load isn't gone while a line feeds it from any piece of its junction" {
+  switchyard = "load d a; generator g b; shunt k b; load e c; line x b c;"
+    + "switch s1 b c closed; switch s2 a b open"
+  plan = "junction A 230; load D A; generator G A; shunt K A"
+  expect removed_by([0], switchyard, plan, "terminal a A") == []
+}
