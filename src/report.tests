@@ -71,3 +71,11 @@ test "a line that runs from a piece of a split junction isn't missing" {
   expect text.contains("Split junction: A is in 2 pieces\n")
   expect text.contains("Extra connection: line reactor ") and not text.contains("line L between")
 }
+
+test "a guess between two buses of one yard is noted" {
+  switchyard = "terminal z 230; terminal a 230; terminal b 230; switch coupler a b open;"
+    + "line k z a; line l z a; line m z b; line n z b; load d a; load e b"
+  plan = "junction Z 230; junction A 230; junction B 230;"
+    + "line K Z A; line L Z A; line M Z B; load D A; load E B"
+  expect report_of(switchyard, plan, "terminal z Z").contains("would settle:\n  A\n")
+}
