@@ -135,3 +135,35 @@ test "like junctions are a guess as they are with the culprit changed, unless it
   survey = surveyed(inputs)
   expect diagnose(survey).comparison.matching.pairing.is_guess == [false, is_guess, is_guess]
 }
+
+// Like buses, some with open couplers between them, and each fed from an earlier one.
+test "junctions of a true plan only trade places if a guess is noted" (seed: u32) {
+  var rng = random.new(Int(seed))
+  var mesh = Mesh {
+    wiring: ["terminal b0 230"],
+    plan: ["junction b0 230"],
+    known: ["terminal b0 b0"],
+  }
+
+  for bus in 1..3 + rng.below(4) {
+    mesh.wiring += ["terminal b{bus} 230", "load d{bus} b{bus}"]
+    mesh.plan += ["junction b{bus} 230", "load d{bus} b{bus}"]
+    if rng.below(3) > 0 { mesh.wiring.push("switch s{bus} b{bus - 1} b{bus} open") }
+    source = rng.below(min(bus, 2))
+    for circuit in 0..1 + rng.below(3) {
+      line = "line l{bus}.{circuit} b{source} b{bus}"
+      mesh.wiring.push(line)
+      if circuit == 0 or rng.below(2) == 0 { mesh.plan.push(line) }
+    }
+  }
+
+  mesh.shuffle(edit rng)
+  inputs = mesh.inputs()
+  survey = surveyed(inputs)
+  pairing = diagnose(survey).comparison.matching.pairing
+  if pairing.is_guess.has(true) { return }
+  for planned, main in pairing.main {
+    expect main.map(junction => survey.actual().points[junction].name)
+      == inputs.plan.points[planned].name
+  }
+}
