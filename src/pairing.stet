@@ -262,14 +262,17 @@ fn Work.accept(edit self, choice: Choice) {
   }
 }
 
-// A tie leaves no doubt if it was between the pieces of one yard, or the rivals turned out to be
-// merged.
+// A tie leaves no doubt if it was between pieces in one yard that no other planned junction took,
+// or the rivals turned out to be merged.
 fn Work.mark_guesses(edit self) {
   for tie in @ties {
     junction = tie.junctions[0]
-    spans_yards = tie.junctions.any(other => not @junctions.is_same_yard(junction, other))
+    has_alternative = tie.junctions[1..].any(other => {
+      not @junctions.is_same_yard(junction, other) or @offers[other].is_taken
+    })
+
     has_loser = tie.rivals.any(rival => @pairing.main[rival] != junction)
-    if has_loser or (spans_yards and not @is_known(tie.planned)) {
+    if has_loser or (has_alternative and not @is_known(tie.planned)) {
       for planned in [tie.planned] + tie.rivals { @pairing.is_guess[planned] = true }
     }
   }
