@@ -161,6 +161,18 @@ test "a true plan of up to 100 junctions has no differences, even in unmatched i
   expect compare(survey).differences == []
 }
 
+test "a lone bus of a large plan isn't paired with a spare bay that's switched out" {
+  var switchyard = "terminal bay 230; switch s b0 bay open; load x bay; shunt y bay;"
+    + "terminal lone 230; load d lone; shunt k lone; terminal b0 230;"
+  var plan = "junction LONE 230; load D LONE; shunt K LONE; junction B0 230;"
+  for bus in 1..=100 {
+    switchyard.add("terminal b{bus} 230; line l{bus} b{bus - 1} b{bus};")
+    plan.add("junction B{bus} 230; line L{bus} B{bus - 1} B{bus};")
+  }
+
+  expect differences_of(switchyard, plan, "terminal b0 B0") == []
+}
+
 test "a search that runs out leaves the switches as they were" (seed: u32) {
   var rng = random.new(Int(seed)), mesh = Mesh {}
   mesh.add_area(edit rng, "a", 12)
