@@ -173,6 +173,26 @@ test "a lone bus of a large plan isn't paired with a spare bay that's switched o
   expect differences_of(switchyard, plan, "terminal b0 B0") == []
 }
 
+test "a true plan has no differences, though its small islands look like spares" (seed: u32) {
+  var rng = random.new(Int(seed)), mesh = Mesh {}
+  mesh.add_area(edit rng, "a", each(10, 140))
+  for island in 0..1 + rng.below(8) {
+    (lone, bay) = ("lone{island}", "bay{island}")
+    mesh.wiring += ["terminal {lone} 230", "terminal {bay} 230", "switch {bay} a0 {bay} open"]
+    mesh.plan.push("junction {lone} 230")
+    for number in 0..1 + rng.below(3) {
+      kind = ["load", "generator", "shunt"][rng.below(3)]
+      mesh.wiring += ["{kind} {lone}.{number} {lone}", "{kind} {bay}.{number} {bay}"]
+      mesh.plan.push("{kind} {lone}.{number} {lone}")
+    }
+  }
+
+  mesh.shuffle(edit rng)
+  inputs = mesh.inputs()
+  survey = Survey.new(inputs, inputs.switchyard.positions())
+  expect compare(survey).differences == []
+}
+
 test "a search that runs out leaves the switches as they were" (seed: u32) {
   var rng = random.new(Int(seed)), mesh = Mesh {}
   mesh.add_area(edit rng, "a", 12)
