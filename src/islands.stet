@@ -35,7 +35,7 @@ pub fn Islands.new(survey: Survey) -> Islands {
   }
 }
 
-fn islands_of(positions: [Link], model: Model) -> List<Size> {
+pub fn islands_of(positions: [Link], model: Model) -> List<Size> {
   claim are_islands(result, positions, model)
 
   var links = copy positions

@@ -7,12 +7,13 @@ import ./connections { Place }
 import ./corrections { Corrected }
 import ./effort { Effort, Exhausted }
 import ./grid { Kind }
+import ./islands
 import ./leads { Leads }
 import ./pairing { Pairing }
 import ./survey { Survey }
 import ./switchboard { Switchboard }
 
-part refitting/costs, refitting/switches
+part refitting/costs, refitting/small_islands, refitting/switches
 
 // A search takes exponential time at worst, so these limit the planned junctions in one, and the
 // pairs that it tries.
@@ -28,6 +29,7 @@ pub fn refit(survey: Survey, take pairing: Pairing) -> Pairing {
   var suspects = Set.of(in_use.filter(planned => not layout.fits(planned)))
   for standard in Standard.all {
     layout.standard = standard
+    suspects.extend(layout.move_small_islands(edit is_guess))
     is_mended =
       layout.mend_neighborhoods(edit suspects, edit is_guess) and layout.covers(layout.spares)
 
