@@ -193,6 +193,15 @@ test "a true plan has no differences, though its small islands look like spares"
   expect compare(survey).differences == []
 }
 
+// Bars a63 and a112 have the same neighbors. One has a planned stub, and the other a spare line.
+test "a stub that's paired with a loose end doesn't hold its neighbor in the wrong place" {
+  var rng = random.new(762058878), mesh = Mesh {}
+  mesh.add_area(edit rng, "a", 140)
+  inputs = mesh.inputs()
+  survey = Survey.new(inputs, inputs.switchyard.positions())
+  expect compare(survey).differences == []
+}
+
 test "a search that runs out leaves the switches as they were" (seed: u32) {
   var rng = random.new(Int(seed)), mesh = Mesh {}
   mesh.add_area(edit rng, "a", 12)
