@@ -61,7 +61,7 @@ fn Layout.mend_neighborhoods(edit self, edit suspects: Set<Size>, edit is_guess:
         break
       }
 
-      region = @widened(region, misfits) else break
+      region = @with_stubs(@widened(region, misfits) else break)
     }
   }
 
@@ -265,6 +265,15 @@ fn Layout.widened(self, region: [Size], misfits: Set<Size>) -> List<Size>? {
   starts = region + region.flat_map(planned => @nearby(planned))
   wider = @with_misfits(starts, misfits, enough: max_region_size)
   if region.size < wider.size <= max_region_size { wider } else { none }
+}
+
+// Adds the neighbors that are paired with a loose end. They fit, but may have taken a spare line
+// for their own, and would then hold the region in the wrong place.
+fn Layout.with_stubs(self, region: [Size]) -> List<Size> {
+  stubs = region
+    .flat_map(planned => @neighbors(planned))
+    .filter(planned => @main[planned] is some(main) and @board.can_be_unpaired(main))
+  Set.of(region + stubs).keys()
 }
 
 // `order` has the planned junctions of a region, and each list after it has an entry for each.
