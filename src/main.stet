@@ -54,6 +54,11 @@ fn set_switches(edit switchyard: Switchyard, options: Options) {
 }
 
 fn load_inputs(options: Options) -> Inputs {
+  // The matches that were read are the ones that are used.
+  claim if succeeds and options.matches is not none {
+    any reading.read_known(_, _, _) returned read_in { identical(result.known, read_in) }
+  }
+
   var switchyard = load(options.switchyard, reading.read_switchyard)
   set_switches(edit switchyard, options)
   plan = load(options.plan, reading.read_plan)
@@ -100,6 +105,11 @@ fn report_error(exit_code: u8, message: Str) -> u8 {
 }
 
 fn main() -> u8 {
+  // Once a comparison is begun, it only ends with 0 if the two descriptions agree.
+  claim if result == 0 and run called {
+    any run(_) returned is_same { is_same }
+  }
+
   options = cli.read<Options>("gridmatch") catch e { return cli.report(e) }
   is_agreed = run(options) catch failure {
     return match failure {
