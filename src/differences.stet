@@ -60,6 +60,7 @@ pub type Comparison {
   claim lists_merges(@matching, @differences)
   claim lists_disconnected(@matching, @differences)
   claim lists_absent(@matching, @differences)
+  claim lists_unplanned(@matching, @differences)
   claim lists_unpaired(@matching, @differences)
 
   // A circuit that runs alongside a planned branch is never an extra connection.
@@ -94,6 +95,7 @@ pub fn compare_with(survey: Survey, take paired: Pairing) -> Comparison {
   proof still_listed(matching, parts[1], differences)
   proof still_listed(matching, parts[2], differences)
   proof still_listed(matching, parts[3], differences)
+  proof still_listed(matching, parts[4], differences)
   proof still_listed(matching, parts[7], differences)
   Comparison { matching, islands, differences }
 }
@@ -180,6 +182,7 @@ pub fn is_idle(matching: Matching, device: Size) -> Bool {
 }
 
 fn unplanned(matching: Matching) -> List<Difference> {
+  claim lists_unplanned(matching, result)
   claim every difference in result {
     difference is :unplanned(device)
       and device < matching.roles.size

@@ -2,7 +2,7 @@
 // each junction is part of, and which planned connection each device makes.
 import ./connections { Place }
 import ./corridors { Corridor }
-import ./grid { Kind, Known }
+import ./grid { Device, Kind, Known }
 import ./junctions { Attachment, Junctions }
 import ./pairing { Pairing }
 import ./survey { Survey }
@@ -110,6 +110,27 @@ pub spec fn Matching.is_parallel(self, device: Int) -> Bool {
   any planned in @survey.plan().devices {
     planned.ends.size == 2 and @makes(device, planned.kind, planned.ends)
   }
+}
+
+// Whether a device of the switchyard has an end at some paired junction.
+pub spec fn Matching.is_on_plan(self, device: Device) -> Bool {
+  any end in device.ends {
+    @junctions.of_terminal.get(end) is some(junction)
+      and @owners.get(junction) is some(owners)
+      and owners.size > 0
+  }
+}
+
+// Whether both of a device's ends are in one junction, or one is at an unpaired junction with an
+// open switch. The code also asks that nothing passes through that junction, which isn't claimed.
+pub spec fn Matching.may_be_out_of_service(self, device: Device) -> Bool {
+  (device.ends is [a, b] and @junctions.of_terminal.get(a) == @junctions.of_terminal.get(b))
+    or any end in device.ends {
+      @junctions.of_terminal.get(end) is some(junction)
+        and @owners.get(junction) is some(owners)
+        and owners.size == 0
+        and @junctions.has_open_switch.get(junction) == true
+    }
 }
 
 // Junctions at different voltages are never paired.

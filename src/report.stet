@@ -14,6 +14,8 @@ pub fn write(comparison: Comparison, findings: [Finding], lists_junctions: Bool)
   proved require rules.follows_matches(comparison) and rules.allows_parallel_circuits(comparison)
   proved require not comparison.differences.is_empty()
     or rules.has_every_connection(comparison.matching)
+  proved require not comparison.differences.is_empty()
+    or rules.has_nothing_extra(comparison.matching)
 
   var sections: List<Text> = [summary(comparison)]
   for index, finding in findings { sections.push(entry(comparison.matching, index, finding)) }

@@ -85,10 +85,22 @@ pub spec fn has_every_connection(matching: Matching) -> Bool {
     }
 }
 
+// Each device at a paired junction makes one of the plan's connections, or may be out of service.
+pub spec fn has_nothing_extra(matching: Matching) -> Bool {
+  every number, device in matching.survey.actual().devices {
+    not matching.is_on_plan(device)
+      or matching.may_be_out_of_service(device)
+      or any connection in matching.survey.connections.all {
+        matching.makes(number, connection.kind, connection.ends)
+      }
+  }
+}
+
 pub proof fn hold_for(comparison: Comparison) {
   claim follows_matches(comparison)
   claim allows_parallel_circuits(comparison)
   claim if comparison.differences.is_empty() { has_every_connection(comparison.matching) }
+  claim if comparison.differences.is_empty() { has_nothing_extra(comparison.matching) }
 
   if comparison.differences.is_empty() {
     prove every number, planned in comparison.matching.survey.plan().devices {

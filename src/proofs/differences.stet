@@ -46,6 +46,16 @@ pub spec fn lists_absent(matching: Matching, found: [Difference]) -> Bool {
   }
 }
 
+// Each device at a paired junction has a part in a connection, may be out of service, or is listed.
+pub spec fn lists_unplanned(matching: Matching, found: [Difference]) -> Bool {
+  every number, device in matching.survey.actual().devices {
+    matching.roles[number] is not none
+      or not matching.is_on_plan(device)
+      or matching.may_be_out_of_service(device)
+      or any difference in found { difference is :unplanned(other) and other == number }
+  }
+}
+
 pub spec fn lists_unpaired(matching: Matching, found: [Difference]) -> Bool {
   every planned, main in matching.pairing.main {
     main is not none
@@ -60,5 +70,6 @@ proof fn still_listed(matching: Matching, part: [Difference], whole: [Difference
   claim if lists_merges(matching, part) { lists_merges(matching, whole) }
   claim if lists_disconnected(matching, part) { lists_disconnected(matching, whole) }
   claim if lists_absent(matching, part) { lists_absent(matching, whole) }
+  claim if lists_unplanned(matching, part) { lists_unplanned(matching, whole) }
   claim if lists_unpaired(matching, part) { lists_unpaired(matching, whole) }
 }
