@@ -202,6 +202,12 @@ test "a stub that's paired with a loose end doesn't hold its neighbor in the wro
   expect compare(survey).differences == []
 }
 
+test "a lone bus with an extra load isn't taken for the open bay of a spare" {
+  switchyard = "terminal a 230; terminal t 230; switch s a t open;"
+    + "generator g a; load d a; load e a; load spare t"
+  expect differences_of(switchyard, "junction A 230; generator G A; load D A") is [:unplanned(_)]
+}
+
 test "a search that runs out leaves the switches as they were" (seed: u32) {
   var rng = random.new(Int(seed)), mesh = Mesh {}
   mesh.add_area(edit rng, "a", 12)
