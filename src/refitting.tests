@@ -208,6 +208,22 @@ test "a lone bus with an extra load isn't taken for the open bay of a spare" {
   expect differences_of(switchyard, "junction A 230; generator G A; load D A") is [:unplanned(_)]
 }
 
+test "a spare that's switched out changes nothing at a bus that has all its planned equipment" (
+  seed: u32,
+) {
+  var rng = random.new(Int(seed)), switchyard = "terminal a 230;", plan = "junction A 230;"
+  kinds: List<Text> = ["load", "generator", "shunt"]
+  planned_count = 2 + rng.below(3)
+  for number in 0..planned_count + 1 + rng.below(2) {
+    kind = kinds[rng.below(3)]
+    switchyard.add("{kind} d{number} a;")
+    if number < planned_count { plan.add("{kind} D{number} A;") }
+  }
+
+  spare = "terminal t 230; switch s a t open; {kinds[rng.below(3)]} spare t"
+  expect differences_of(switchyard + spare, plan) == differences_of(switchyard, plan)
+}
+
 test "a search that runs out leaves the switches as they were" (seed: u32) {
   var rng = random.new(Int(seed)), mesh = Mesh {}
   mesh.add_area(edit rng, "a", 12)
