@@ -169,10 +169,10 @@ test "two lines from one bus that are open at their far ends each keep their own
   expect found.sorted() == ["close s1", "close s1", "close s2", "close s2"]
 }
 
-test "a change isn't offered for an extra load if just as many loads are extra after it" {
+test "an extra load at a lone bus is switched out by its own breaker" {
   switchyard = "line l z b; generator g a; load d a; load f t; load e a; switch s a t closed"
   plan = "junction Z 230; junction B 230; line L Z B; junction A 230; generator G A; load D A"
-  expect explained(switchyard, plan) == ["-", "-"]
+  expect explained(switchyard, plan) == ["open s", "-"]
 }
 
 test "a change isn't offered for an extra generator that a line would still connect" {

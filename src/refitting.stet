@@ -146,7 +146,15 @@ fn Layout.neighbors(self, planned: Size) -> List<Size> {
 fn Layout.open_bays(self, junction: Size) -> List<Size> {
   if @standard is :exact { return [] }
   beside = @beside.get(junction) else return []
-  beside.filter(other => @owners[other].is_empty() and @board.can_be_unpaired(other))
+  beside.filter(other => {
+    @owners[other].is_empty() and @board.can_be_unpaired(other) and not @is_bay_of(junction, other)
+  })
+}
+
+// A bus with no branches looks cut off too, so of two such junctions the smaller is the bay.
+fn Layout.is_bay_of(self, junction: Size, bus: Size) -> Bool {
+  attachments = @board.junctions.attachments
+  @board.can_be_unpaired(junction) and attachments[junction].size < attachments[bus].size
 }
 
 // Counts the devices of a kind that only open bays keep from a junction, or from between two.

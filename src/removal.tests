@@ -67,3 +67,9 @@ test "an extra load isn't gone while a line feeds it from any piece of its junct
   plan = "junction A 230; load D A; generator G A; shunt K A"
   expect removed_by([0], switchyard, plan, "terminal a A") == []
 }
+
+test "an extra load isn't gone if its twin is the extra one instead" {
+  switchyard = "line l b a; generator g a; load d a; load e c; switch s a c closed"
+  plan = "junction A 230; junction B 230; line L A B; generator G A; load D A"
+  expect removed_by([0], switchyard, plan, "terminal b B; terminal c A") == []
+}
