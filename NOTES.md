@@ -1,7 +1,16 @@
 # Notes
 
 ## Open questions about the spec
-None.
+1. Should a true plan always give "No differences"? A few in a thousand don't, if they have many
+   small islands, or hundreds of like junctions with no known match or in one yard. A harmless switch
+   may then be offered. Today the remedy is another known match. An exact search would close this,
+   but could take far longer, or would have to give up somewhere too.
+2. Should the search for several switches go further? It misses some, as README.md says, and then
+   lists more differences than there are. A longer search would break the limit on time below.
+3. If an extra load has no switch of its own and a like load has, should that one's switch be offered?
+   Today it's offered only if the search finds it to be out of position. Otherwise the report names
+   the like load, and offers no change or a clumsy one.
+4. Will a grid have thousands of junctions that look just alike? Time goes by their square.
 
 ## Rules that must always hold
 1. Two terminals share a junction exactly when closed switches connect them.
@@ -24,10 +33,13 @@ None.
 - A switch or a line between two voltages is refused, and so is one with both ends at one point, or
   a known match between different voltages.
 - A voltage is above 0, and has at most three decimal places. A name has no control characters.
+- A name is printed in quotes if it needs them in the files.
 - A name has to be unique only among things of the same keyword in one file.
 - A junction of the switchyard is called by its first terminal in the file.
 - A device that's switched out or bypassed, and that the plan doesn't need, is noted and is no
   difference. Nor is an area that both descriptions isolate.
+- If several junctions of one yard would do for a planned one, and the others stay unpaired, that
+  isn't noted as a guess.
 - Each of several parallel lines in the plan needs a circuit of its own.
 - One device that's cut off by an open switch is a missing connection. Two or more that are cut off
   together are a piece of a split junction, unless they're all branches to the same junction.

@@ -20,7 +20,8 @@ the table of junctions:
 
     tmp/gridmatch --brief --close N.coupler --close S.cb2 example/switchyard.txt example/plan.txt
 
-It exits with 0 if the two agree, 1 if they differ, 2 for bad input and 3 if output was lost.
+It exits with 0 if the two agree, 1 if they differ, 2 for bad input and 3 if output was lost. A
+closed pipe ends it with 141.
 
 ## The files
 
@@ -55,9 +56,9 @@ interlocks.
 
 The pairing is a heuristic. It spreads from the known matches by voltage, equipment and neighbors,
 and notes where it had to guess. Around each difference it then tries the other ways to pair up to
-100 junctions, in case one of them has none. Where many neighboring junctions differ at once, or a
-large part of the grid has no known match, it can still pair the wrong ones or miss an explanation.
-Another known match there is the remedy.
+100 junctions, in case one of them has none. Where many neighboring junctions differ at once, a large
+part of the grid has no known match, or open switches tie hundreds of like junctions together, it can
+still pair the wrong ones or miss an explanation. Another known match there is the remedy.
 
 If a true plan is paired wrongly, and a harmless switch happens to set the pairing right, that switch
 is offered for each of the false differences. A known match in each island is the remedy.
@@ -113,6 +114,9 @@ Each explanation costs one more comparison of the whole grid, with its search. O
 | 16,000 | 125,000 | 35 | 5 s |
 | 46,000 | 360,000 | 60 | 31 s, and 800 MB |
 
+Where thousands of junctions look just alike, time goes by the square of their number. A star of
+2,000 like buses takes 1.3 s, and one of 10,000 takes over 20 s.
+
 Suspects are picked by counting the junctions that look alike in each description, and then by how
 those are joined. If a difference shows in neither, as when a planned junction with nothing attached
 looks like an idle busbar, every harmless switch is a suspect. In a plan of up to 100 junctions each
@@ -128,15 +132,18 @@ costs a comparison, which comes to about a second for 3,000 of them.
   is never reported as an extra connection.
 - If there are no differences, junctions are paired one to one, and every planned device is in the
   switchyard between the right ones. A matched one is the device that you named, and each of the
-  others has a device of its own. A comparison ends with exit code 0 only if there are none.
+  others has a device of its own. Each device at a paired junction makes a planned connection, is
+  bypassed, or has an end at an unpaired junction with an open switch. That nothing passes through
+  that junction is only tested.
+- A comparison ends with exit code 0 only if there are no differences.
 - Once the search of the whole grid has found one switch that accounts for everything, every
   difference is offered that switch alone, and a run with it changed has no differences. In a plan of
   up to 100 junctions, it finds one if any of its suspects would do. That no such switch is left out
   of the suspects is only tested.
 
 The claims are in [src/rules.stet](src/rules.stet), [src/survey.stet](src/survey.stet),
-[src/reading.stet](src/reading.stet), [src/diagnosis.stet](src/diagnosis.stet) and
-[src/explanations.stet](src/explanations.stet).
+[src/reading.stet](src/reading.stet), [src/diagnosis.stet](src/diagnosis.stet),
+[src/explanations.stet](src/explanations.stet) and [src/main.stet](src/main.stet).
 
 **Checked on every run,** with a proof that the check is made, and that passing it means this:
 - Junctions at different voltages are never paired. The program would stop before it printed one.
@@ -160,10 +167,12 @@ is put into words. They don't say that a reported difference is real, or that a 
 **Only tested,** on examples, random small grids and eleven large made-up ones:
 - Reading the files, the options, and the report's text.
 - That the right junctions are paired, and so that a true plan has no differences, even if it has
-  parallel lines as one or leaves out what's switched out. That held for all the random grids of up to
-  20 junctions that were tried. Of random grids of 150 junctions, in many islands and with few known
-  matches or none, a few in a hundred still get a false difference.
+  parallel lines as one or leaves out what's switched out. Of 3,576 random grids in many islands,
+  with few known matches or none, 12 still get a false difference. The smallest has 18 junctions.
+- That a junction that's only in the switchyard is listed, and so is an isolated area, and that a
+  connection that's reported missing isn't there.
 - That the suspects include every switch that would leave no differences, that the differences listed
   are then that switch's own, and that several switches are found.
 - The time that a run takes, and that a switch in a quiet area is found though others are crowded.
-- That a change is found when there is one, and that its side effects are listed.
+- That a change is found when there is one, that its side effects are listed, and the notes on
+  guesses and separate areas.
