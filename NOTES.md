@@ -6,7 +6,7 @@
    may then be offered. Today the remedy is another known match. An exact search would close this,
    but could take far longer, or would have to give up somewhere too.
 2. Should the search for several switches go further? It misses some, as README.md says, and then
-   lists more differences than there are. A longer search would break the limit on time below.
+   lists more differences than there are. A longer search could break the limit on time below.
 3. If an extra load has no switch of its own and a like load has, should that one's switch be offered?
    Today it's offered only if the search finds it to be out of position. Otherwise the report names
    the like load, and offers no change or a clumsy one.
