@@ -1,16 +1,7 @@
 # Notes
 
 ## Open questions about the spec
-1. Should a true plan always give "No differences"? A few in a thousand don't, if they have many
-   small islands, or hundreds of like junctions with no known match or in one yard. A harmless switch
-   may then be offered. Today the remedy is another known match. An exact search would close this,
-   but could take far longer, or would have to give up somewhere too.
-2. Should the search for several switches go further? It misses some, as README.md says, and then
-   lists more differences than there are. A longer search could break the limit on time below.
-3. If an extra load has no switch of its own and a like load has, should that one's switch be offered?
-   Today it's offered only if the search finds it to be out of position. Otherwise the report names
-   the like load, and offers no change or a clumsy one.
-4. Will a grid have thousands of junctions that look just alike? Time goes by their square.
+None.
 
 ## Rules that must always hold
 1. Two terminals share a junction exactly when closed switches connect them.
@@ -24,12 +15,20 @@
 7. On a grid of up to 100 planned junctions, if one `--open` or `--close` would give "No
    differences", then every difference that I'm shown is offered one switch that does just that.
 8. The same files give the same report, on any machine.
+9. Every device that's taken as one with others is listed once, and really is where the plan says. A
+   line's segments run unbroken between its two junctions, with nothing tapped off.
+10. Rules 1 to 8 hold with `--lump` and `--segments` too, and neither changes a report without it.
 
 ## Other rules
 - Voltages have to be equal to be paired, and not just close.
 - One of two circuits being out is no difference when the plan has them as one, unless a known match
   names that circuit. Transformers count as lines.
-- Loads, generators and shunts are one for one, unless known matches say otherwise.
+- Loads, generators and shunts are one for one, unless known matches say otherwise or their kind is
+  lumped. Then each planned one still needs a device of its own, and further ones at its junction
+  are like parallel circuits.
+- With `--segments`, a junction with just two lines and no counterpart in the plan is a joint, unless
+  its run of lines ends where it began. Lines that meet at joints are one line, and an open switch
+  between two of them switches it all out. Segments with different known matches are never joined.
 - A switch or a line between two voltages is refused, and so is one with both ends at one point, or
   a known match between different voltages.
 - A voltage is above 0, and has at most three decimal places. A name has no control characters.
@@ -59,4 +58,6 @@
   with no search for switches that are out of position, or one second if that's longer.
 - Of like loads at one junction, the next run may name another as the extra one. That isn't a
   difference that the change adds. The same goes for generators and shunts.
+- If an extra load has no switch of its own, a like load's switch is only offered if the search finds
+  it to be out of position.
 - Each difference gets at most one explanation, even if other changes would do as well.
