@@ -10,7 +10,7 @@ import ./switchboard { Switchboard }
 // What a junction has in common with any that it's paired with, if there are no differences.
 type Look {
   voltage: Kilovolts,
-  equipment: List<Kind> = [],  // What no known match names.
+  equipment: List<Kind> = [],  // What no known match names, and each lumped kind just once.
   known_junctions: List<Size>,
   known_devices: List<Size> = [],
 }
@@ -20,9 +20,10 @@ type Feature =
   | junction(look: Size)
   | neighbors(look: Size, count: Int)
   | circuit(look: Size, kind: Kind, far_look: Size, nth: Int)
+  | lumped(look: Size, kind: Kind, nth: Int)
 
-// A junction that's cut off may be in the plan or not, and so may a further circuit. The features
-// that depend on one are uncertain.
+// A junction that's cut off may be in the plan or not, and so may a further circuit or
+// feeder. The features that depend on one are uncertain.
 type Sighting { feature: Feature, is_certain: Bool }
 
 // The plan has to have at least as many as are certain, and at most as many as are possible.
@@ -76,7 +77,8 @@ fn Census.count_planned(edit self, survey: Survey, region: [Size]) {
   for planned in region {
     known: List<Size> = if survey.known_terminals[planned].is_empty() { [] } else { [planned] }
     voltage = survey.plan().points[planned].voltage
-    look = look_of(voltage, known, survey.planned_attachments[planned], device => {
+    attached = survey.planned_attachments[planned]
+    look = look_of(survey, voltage, known, attached, device => {
       if survey.named.has(device) { device } else { none }
     })
 
@@ -91,7 +93,10 @@ fn Census.count_planned(edit self, survey: Survey, region: [Size]) {
       for nth in 0..count { features.push(:circuit(look, kind, far_look, nth)) }
     }
 
-    for feature in features { @adjust(feature, Count { planned: 1 }) }
+    unnamed = survey.planned_attachments[planned].filter(each => not survey.named.has(each.device))
+    for feature in features + lumped_features(survey, look, unnamed) {
+      @adjust(feature, Count { planned: 1 })
+    }
   }
 }
 
@@ -101,6 +106,7 @@ fn border_look(survey: Survey, planned: Size) -> Look {
 }
 
 fn look_of(
+  survey: Survey,
   voltage: Kilovolts,
   known: [Size],
   attached: [Attachment],
@@ -108,9 +114,12 @@ fn look_of(
 ) -> Look {
   var equipment = List<Kind>(), known_devices = List<Size>()
   for attachment in attached {
-    match match_of(attachment.device) {
-      some(planned) => known_devices.push(planned)
-      none => if attachment.far is none { equipment.push(attachment.kind) }
+    known_device = match_of(attachment.device)
+    if known_device is some(planned) { known_devices.push(planned) }
+    if survey.is_lumped(attachment.kind) {
+      equipment.push_unique(attachment.kind)
+    } else if known_device is none and attachment.far is none {
+      equipment.push(attachment.kind)
     }
   }
 
@@ -121,6 +130,18 @@ fn look_of(
     known_junctions: distinct(known),
     known_devices: distinct(known_devices),
   }
+}
+
+// Each planned device needs one of its own, even if its kind is lumped.
+fn lumped_features(survey: Survey, look: Size, unnamed: [Attachment]) -> List<Feature> {
+  var counts = Map<Kind, Int>(), features = List<Feature>()
+  for attachment in unnamed {
+    if not survey.is_lumped(attachment.kind) { continue }
+    counts.increment(attachment.kind)
+    features.push(:lumped(look, attachment.kind, counts[attachment.kind]))
+  }
+
+  features
 }
 
 fn distinct(numbers: [Size]) -> List<Size> {
@@ -160,6 +181,7 @@ fn Census.enter(edit self, board: Switchboard, junctions: [Size], neighbors: [Si
   survey = board.survey
   for junction in junctions {
     look = look_of(
+      survey,
       survey.actual().points[junction].voltage,
       board.known_in(junction),
       board.junctions.attachments[junction],
@@ -200,6 +222,12 @@ fn Census.sightings_at(self, board: Switchboard, junction: Size) -> List<Sightin
       is_certain = is_planned and is_far_planned and nth == 0
       found.push(Sighting { feature: :circuit(look, kind, @looks[far], nth), is_certain })
     }
+  }
+
+  known = board.survey.inputs.known.devices
+  unnamed = junctions.attachments[junction].filter(each => not known.has(each.device))
+  for feature in lumped_features(board.survey, look, unnamed) {
+    found.push(Sighting { feature, is_certain: false })
   }
 
   for count in fewest..=branches.size {

@@ -81,7 +81,10 @@ fn Search.joining(self, node: Size, cluster: Size) -> outline.Likeness? {
   var spare = Profile()
   for member in @members[cluster] {
     sign = if @is_planned(member) == @is_planned(node) { -1 } else { 1 }
-    for feature, count in @profiles[member] { spare.get_or_insert(feature, 0) += sign * count }
+    for feature, count in @profiles[member] {
+      // Lumped equipment isn't used up, since any number may stand for it.
+      if sign > 0 or feature is not :lumped(_) { spare.get_or_insert(feature, 0) += sign * count }
+    }
   }
 
   spare.retain((_, count) => count > 0)

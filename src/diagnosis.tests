@@ -1,6 +1,6 @@
 import random
-import ./grid { Inputs }
-import ./meshes { Mesh, drawn_mesh }
+import ./grid { Allowances, Inputs }
+import ./meshes { Mesh, drawn_mesh, some_allowances }
 import ./samples { inputs_of }
 import ./wording
 
@@ -67,8 +67,22 @@ test "a switch is found though a difference that none accounts for is elsewhere"
 }
 
 test "every switch that would leave no differences is a suspect" (seed: u32) {
+  expect_every_cure_suspected(seed, Allowances {})
+  for allowances in some_allowances { expect_every_cure_suspected(seed, allowances) }
+}
+
+test "a plan that's true but for what's allowed has no differences" (seed: u32) {
   var rng = random.new(Int(seed))
-  var mesh = drawn_mesh(edit rng, 2 + rng.below(10))
+  for allowances in some_allowances {
+    inputs = drawn_mesh(edit rng, 2 + rng.below(12), allowances).inputs()
+    survey = surveyed(inputs)
+    expect diagnose(survey).comparison.differences == []
+  }
+}
+
+fn expect_every_cure_suspected(seed: u32, allowances: Allowances) {
+  var rng = random.new(Int(seed))
+  var mesh = drawn_mesh(edit rng, 2 + rng.below(10), allowances)
   if mesh.ties.is_empty() { return }
   if rng.below(2) == 0 { mesh.known.clear() }
   for _ in 0..rng.below(3) { mesh.flip(rng.below(mesh.ties.size)) }
@@ -166,4 +180,16 @@ test "junctions of a true plan only trade places if a guess is noted" (seed: u32
     expect main.map(junction => survey.actual().points[junction].name)
       == inputs.plan.points[planned].name
   }
+}
+
+test "the number of feeders doesn't say which of two buses is which, unless one has too few" {
+  switchyard = "terminal b 230; line m z b; load d a; load e1 b; load e2 b; load e3 b"
+  (second_load, mains, is_guess) = each(("", [0, 1, 4], true), ("load D2 A", [0, 4, 1], false))
+  plan = one_bus + "; junction B 230; line M Z B; load E B;" + second_load
+  inputs = inputs_of(terminals + switchyard, plan, "terminal z Z", Allowances { lumped: [:load] })
+  survey = surveyed(inputs)
+  comparison = diagnose(survey).comparison
+  expect comparison.differences == []
+  expect comparison.matching.pairing.main == mains.map(main => some(Size(main)))
+  expect comparison.matching.pairing.is_guess == [false, is_guess, is_guess]
 }

@@ -63,7 +63,8 @@ pub type Comparison {
   claim lists_unplanned(@matching, @differences)
   claim lists_unpaired(@matching, @differences)
 
-  // A circuit that runs alongside a planned branch is never an extra connection.
+  // A circuit that runs alongside a planned branch is never an extra connection, and nor is
+  // equipment that's lumped with planned equipment.
   claim every difference in @differences {
     if difference is :unplanned(device) { not @matching.is_parallel(device) }
   }

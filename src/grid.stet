@@ -28,12 +28,27 @@ pub data Switchyard { model: Model, switches: List<Switch> }
 // The analyst's matches, from the switchyard to the plan. Several may lead to the same place.
 pub data Known { terminals: Map<Size, Size> = Map(), devices: Map<Size, Size> = Map() }
 
-pub data Inputs { switchyard: Switchyard, plan: Model, known: Known }
+// The ways in which the analyst says that the plan is simpler than the switchyard.
+pub data Allowances {
+  lumped: List<Kind> = [],  // One planned device of these kinds may stand for a row of them.
+}
+
+pub data Inputs {
+  switchyard: Switchyard,
+  plan: Model,
+  known: Known,
+  allowances: Allowances = Allowances {},
+}
   where every device, planned in known.devices {
     device < switchyard.model.devices.size
       and planned < plan.devices.size
       and switchyard.model.devices[device].kind == plan.devices[planned].kind
   }
+
+// Whether the switchyard may have more devices of a kind than the plan, where the plan has any.
+pub fn Allowances.allows_further(self, kind: Kind) -> Bool {
+  kind.end_count == 2 or @lumped.has(kind)
+}
 
 pub fn voltage_text(voltage: Kilovolts) -> Text { "{voltage.text().without_trailing_zeros()} kV" }
 

@@ -6,7 +6,7 @@ import io
 import system
 import ./diagnosis { diagnose }
 import ./explanations
-import ./grid { Inputs, Known, Switchyard }
+import ./grid { Allowances, Inputs, Kind, Known, Switchyard }
 import ./reading
 import ./report
 import ./rules
@@ -20,6 +20,7 @@ data Options {
   matches: cli.File?,    // names in the two that are known to be the same thing
   open: List<Text>,      // compare as if this switch were open
   close: List<Text>,     // compare as if this switch were closed
+  lump: List<Text>,      // let one planned load, generator or shunt stand for several
   brief: Bool,           // leave out the table of junctions
 }
 
@@ -28,7 +29,8 @@ Options is cli.Cli {
   plan as "PLAN",
   matches as "MATCHES",
   open as "--open SWITCH",
-  close as "--close SWITCH"
+  close as "--close SWITCH",
+  lump as "--lump KIND"
 }
 
 // The ways that a run can fail. Each one holds the message for the user.
@@ -53,12 +55,18 @@ fn set_switches(edit switchyard: Switchyard, options: Options) {
   }
 }
 
+fn lumped_kind(name: Str) -> Kind {
+  if Kind.from_name(name) is some(kind) and kind.end_count == 1 { return kind }
+  fail Failure.bad_input("--lump takes load, generator or shunt, and not {name}")
+}
+
 fn load_inputs(options: Options) -> Inputs {
   // The matches that were read are the ones that are used.
   claim if succeeds and options.matches is not none {
     any reading.read_known(_, _, _) returned read_in { identical(result.known, read_in) }
   }
 
+  allowances = Allowances { lumped: options.lump.map(name => lumped_kind(name)) }
   var switchyard = load(options.switchyard, reading.read_switchyard)
   set_switches(edit switchyard, options)
   plan = load(options.plan, reading.read_plan)
@@ -67,7 +75,7 @@ fn load_inputs(options: Options) -> Inputs {
     none => Known {}
   }
 
-  Inputs { switchyard, plan, known }
+  Inputs { switchyard, plan, known, allowances }
 }
 
 // Returns whether the two descriptions agree.

@@ -78,6 +78,14 @@ test "input that can't be used ends with 2, and says where" with scenarios {
       ("yard plan bad", "bad:2: the switchyard has no load called L"),
       ("yard plan --open X", "there's no switch called X"),
       ("yard plan --open N.cb1 --close N.cb1", "switch N.cb1 can't be both open and closed"),
+      (
+        "yard plan --lump transformer",
+        "--lump takes load, generator or shunt, and not transformer",
+      ),
+      (
+        "yard plan --lump load --lump loads",
+        "--lump takes load, generator or shunt, and not loads",
+      ),
       ("yard x", "x: no such file or folder"),
     )
     expect run_command(arguments)
@@ -112,10 +120,17 @@ fn with_grid(switchyard: Str, plan: Str, known: Str, scene: fn()) {
   })
 }
 
-fn expect_report(options: Str, switchyard: Str, plan: Str, known: Str, expected: Str) {
+fn expect_report(
+  options: Str,
+  switchyard: Str,
+  plan: Str,
+  known: Str,
+  expected: Str,
+  exit_code: u8 = 1,
+) {
   with_grid(switchyard, plan, known, () => {
     expect run_command("yard plan matches {options}")
-      == CommandResult { exit_code: 1, stdout: expected }
+      == CommandResult { exit_code, stdout: expected }
   })
 }
 
@@ -363,4 +378,33 @@ test "a switch in each of several areas is offered alone" with scenarios {
       expect run_command("yard plan matches {offered.keys().join(" ")}").exit_code == 0
     }
   })
+}
+
+test "only a lumped kind may have further devices, and only where the plan has that kind"
+    with scenarios {
+  switchyard = "terminal a 230; terminal b 230; terminal c 230; terminal a2 230; terminal b3 230;"
+    + "terminal c2 230; line ab a b; line bc b c; line ca c a; generator g1 a;"
+    + "generator g2 a2; switch gcb a a2 closed; load f1 b; load f2 b; load f3 b3;"
+    + "switch cb3 b b3 open; shunt sc c; load works c2; switch wcb c c2 closed"
+  plan = "junction A 230; junction B 230; junction C 230; line AB A B; line BC B C;"
+    + "line CA C A; generator G A; load LB B; shunt SC C"
+  expected = """
+    3 differences. Planned junctions paired: 3 of 3.
+
+    1. Missing connection: load LB at B, disconnected
+       The switchyard's load f3, at b3, is cut off from B.
+       To remove it: close cb3
+
+    2. Extra connection: generator g2 isn't in the plan
+       It's at A.
+       The extra one could instead be: generator g1.
+       To remove it: open gcb
+
+    3. Extra connection: load works isn't in the plan
+       It's at C.
+       To remove it: open wcb
+
+    """
+  known = "terminal a A; terminal b B; terminal c C; load f3 LB"
+  expect_report("--brief --lump load", switchyard, plan, known, expected)
 }

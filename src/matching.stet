@@ -7,7 +7,8 @@ import ./junctions { Attachment, Junctions }
 import ./pairing { Pairing }
 import ./survey { Survey }
 
-// A device's part in the plan. One that isn't required is a further circuit of a planned branch.
+// A device's part in the plan. One that isn't required is a further circuit of a planned branch, or
+// further equipment of a kind that's lumped.
 pub data Role { connection: Size, is_reversed: Bool, is_required: Bool }
 
 pub type Matching {
@@ -105,10 +106,12 @@ pub spec fn Matching.makes(self, number: Int, kind: Kind, homes: [Size]) -> Bool
     and ((@is_at(a, first) and @is_at(b, last)) or (@is_at(a, last) and @is_at(b, first)))
 }
 
-// Whether a device of the switchyard runs alongside some planned branch.
+// Whether a device of the switchyard runs alongside some planned branch, or is beside planned
+// equipment of a kind that's lumped.
 pub spec fn Matching.is_parallel(self, device: Int) -> Bool {
   any planned in @survey.plan().devices {
-    planned.ends.size == 2 and @makes(device, planned.kind, planned.ends)
+    (planned.ends.size == 2 or @survey.inputs.allowances.lumped.has(planned.kind))
+      and @makes(device, planned.kind, planned.ends)
   }
 }
 
@@ -404,7 +407,7 @@ fn Matching.likely_circuits(self, found: [Corridor]) -> Map<Size, Role> {
   likely
 }
 
-// Makes each branch that's left over a further circuit of any planned one that it's parallel to.
+// Makes each device that's left over a further one of any planned one that it's parallel to.
 fn Matching.add_circuits(edit self) {
   claim every device, role in @roles { role is not none or not @is_parallel(device) }
 
@@ -417,7 +420,8 @@ fn Matching.parallel_role(self, number: Size) -> Role? {
   claim if result is none { not @is_parallel(number) }
 
   device = @survey.actual().devices[number]
-  [first, last] = device.ends else return none
+  if not @survey.inputs.allowances.allows_further(device.kind) { return none }
+  [first, last] = device.ends else return @lumped_role(device.kind, device.ends[0])
   for from in @owners_at(first) {
     for to in @owners_at(last) {
       connection = @survey.connections.at.get(Place.new(device.kind, from, to)) else continue
@@ -427,6 +431,15 @@ fn Matching.parallel_role(self, number: Size) -> Role? {
   }
 
   none
+}
+
+// At a merged junction, a feeder goes with the planned one on its own side, if that's known.
+fn Matching.lumped_role(self, kind: Kind, terminal: Size) -> Role? {
+  homes =
+    @owners_at(terminal).filter(home => @survey.connections.at.has(Place.new(kind, home, home)))
+  home = try homes.min_by(each => @whereabouts(terminal, each).distance)
+  connection = @survey.connections.at[Place.new(kind, home, home)]
+  Role { connection, is_reversed: false, is_required: false }
 }
 
 // Makes each unpaired junction a piece of the planned junction that most of its devices belong at.

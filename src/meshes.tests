@@ -1,6 +1,6 @@
 // Draws meshed grids whose plans are true, as the lines of the three files.
 import random { Rng }
-import ./grid { Inputs }
+import ./grid { Allowances, Inputs }
 import ./samples { inputs_of }
 
 pub data Tie { name: Text, from: Text, to: Text, is_closed: Bool }
@@ -10,6 +10,7 @@ pub data Mesh {
   ties: List<Tie> = [],
   plan: List<Text> = [],
   known: List<Text> = [],
+  allowances: Allowances = Allowances {},  // The switchyard is drawn with what these allow.
 }
 
 pub fn Mesh.switchyard(self) -> List<Text> {
@@ -19,7 +20,7 @@ pub fn Mesh.switchyard(self) -> List<Text> {
 }
 
 pub fn Mesh.inputs(self) -> Inputs {
-  inputs_of(@switchyard().join(";"), @plan.join(";"), @known.join(";"))
+  inputs_of(@switchyard().join(";"), @plan.join(";"), @known.join(";"), @allowances)
 }
 
 pub fn Mesh.flip(edit self, number: Int) { @ties[number].is_closed = not @ties[number].is_closed }
@@ -47,8 +48,16 @@ fn Mesh.add_device(edit self, edit rng: Rng, kind: Str, bars: [Bar], part: Part)
   if rng.below(40) == 0 { @known.push("{kind} {name} {name}") }
 }
 
+fn Mesh.add_loads(edit self, edit rng: Rng, bar: Bar) {
+  @add_device(edit rng, "load", [bar], :planned)
+  if not @allowances.lumped.has(:load) { return }
+  for _ in 0..rng.below(4) {
+    @add_device(edit rng, "load", [bar], if rng.below(6) == 0 { :planned } else { :further })
+  }
+}
+
 type Bar { name: Text, planned: Text }
-type Part = planned | further_circuit | spare
+type Part = planned | further | spare
 
 // Adds this many bars, each with a line to an earlier one unless a coupler joins them. Their names
 // begin with `prefix`, and the first is a known match.
@@ -69,10 +78,10 @@ pub fn Mesh.add_area(edit self, edit rng: Rng, prefix: Str, bar_count: Int) {
     for _ in 0..min(others.size, 1 + rng.below(2)) {
       ends = [bar, others[rng.below(others.size)]]
       @add_device(edit rng, "line", ends, :planned)
-      if rng.below(8) == 0 { @add_device(edit rng, "line", ends, :further_circuit) }
+      if rng.below(8) == 0 { @add_device(edit rng, "line", ends, :further) }
     }
 
-    if rng.below(3) > 0 { @add_device(edit rng, "load", [bar], :planned) }
+    if rng.below(3) > 0 { @add_loads(edit rng, bar) }
     if rng.below(6) == 0 { @add_device(edit rng, "generator", [bar], :planned) }
     if rng.below(8) == 0 { @add_device(edit rng, "load", [bar], :spare) }
     if rng.below(5) == 0 and rng.choice(others) is some(far) {
@@ -97,9 +106,12 @@ pub fn Mesh.shuffle(edit self, edit rng: Rng) {
   rng.shuffle(edit @plan)
 }
 
-pub fn drawn_mesh(edit rng: Rng, bar_count: Int) -> Mesh {
-  var mesh = Mesh {}
+pub fn drawn_mesh(edit rng: Rng, bar_count: Int, allowances: Allowances = Allowances {}) -> Mesh {
+  var mesh = Mesh { allowances }
   mesh.add_area(edit rng, "a", bar_count)
   mesh.shuffle(edit rng)
   mesh
 }
+
+// Each way to use the options, but for none at all.
+pub const some_allowances: List<Allowances> = [Allowances { lumped: [:load] }]

@@ -16,6 +16,7 @@ pub data Outline {
   nodes: List<Node>,
   node_of: List<Size?>,     // For each junction of the switchyard.
   yards: List<List<Size>>,  // The nodes in each yard.
+  lumped: List<Kind>,
 }
 
 pub fn Outline.new(inputs: Inputs, junctions: Junctions) -> Outline {
@@ -47,7 +48,7 @@ pub fn Outline.new(inputs: Inputs, junctions: Junctions) -> Outline {
     )
   }
 
-  Outline { nodes, node_of, yards }
+  Outline { nodes, node_of, yards, lumped: inputs.allowances.lumped }
 }
 
 // Idle busbars and the gaps between open switches are left out, unless a yard has nothing else.
@@ -80,6 +81,7 @@ fn attach(edit nodes: [Node], kind: Kind, ends: [Size], known: Size?) {
 
 pub type Feature =
   | equipment(Kind)
+  | lumped(Kind)
   | known(Size)
   | branch_to_cluster(Kind, Size)
   | branch_to_unplaced(Kind, Kilovolts)
@@ -90,7 +92,10 @@ pub type Profile = Map<Feature, Int>
 // `cluster_of` has the cluster of each node that has been placed so far.
 pub fn Outline.profile(self, node: Size, cluster_of: [Size?]) -> Profile {
   var profile = Profile(), seen = Set<(Kind, Size)>()
-  for kind in @nodes[node].equipment { profile.increment(:equipment(kind)) }
+  for kind in @nodes[node].equipment {
+    profile.increment(if @lumped.has(kind) { :lumped(kind) } else { :equipment(kind) })
+  }
+
   for planned in @nodes[node].known { profile.increment(:known(planned)) }
   for (kind, far) in @nodes[node].branches {
     if cluster_of[far] is some(cluster) {
@@ -106,17 +111,17 @@ pub fn Outline.profile(self, node: Size, cluster_of: [Size?]) -> Profile {
 // A feature that names one place is better evidence than one that many nodes have.
 fn Feature.weight(self) -> Int {
   match self {
-    :equipment(_) | :branch_to_unplaced(_, _) => 1
+    :equipment(_) | :lumped(_) | :branch_to_unplaced(_, _) => 1
     :branch_to_cluster(_, _) => 3
     :known(_) => 8
   }
 }
 
-// Parallel circuits count once, since the plan may have them as one.
+// Parallel circuits and lumped equipment count once, since the plan may have them as one.
 fn Feature.counted(self, count: Int) -> Int {
   match self {
     :equipment(_) | :branch_to_unplaced(_, _) => count
-    :branch_to_cluster(_, _) | :known(_) => min(count, 1)
+    :lumped(_) | :branch_to_cluster(_, _) | :known(_) => min(count, 1)
   }
 }
 

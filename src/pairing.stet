@@ -186,8 +186,9 @@ fn Work.fit(self, planned: Size, junction: Size) -> Fit? {
     common = min(count, wanted_count)
     if feature is :known(_) { known_devices += common } else { shared += common }
 
-    // Further circuits of a planned line are no sign of a bad fit.
-    if count > wanted_count and (wanted_count == 0 or feature is :equipment(_)) { tidiness -= 1 }
+    // Further circuits of a planned line are no sign of a bad fit, and nor is lumped equipment.
+    is_one_for_one = feature is :equipment(kind) and not @survey.is_lumped(kind)
+    if count > wanted_count and (wanted_count == 0 or is_one_for_one) { tidiness -= 1 }
   }
 
   if shared + known_devices == 0 and not @is_known(planned) {
@@ -258,7 +259,11 @@ fn Work.accept(edit self, choice: Choice) {
   edit offer = @offers[junction]
   offer.is_taken = true
   for feature, count in @wants[choice.planned] {
-    if edit offer.features.get(feature) is some(left) { left = max(left - count, 0) }
+    edit left = offer.features.get(feature) else continue
+    left = max(left - count, 0)
+
+    // A long row of feeders is no more sign of a second planned junction than a short one.
+    if feature is :equipment(kind) and @survey.is_lumped(kind) { left = min(left, 1) }
   }
 }
 

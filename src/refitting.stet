@@ -230,7 +230,10 @@ fn Layout.has_planned_devices(self, planned: Size, junction: Size) -> Bool {
 
     connection = connections.of_planned[attachment.device]
     lacking = connections.all[connection].unnamed_count - (counts.get(connection) else 0)
-    if lacking < 0 and attachment.far is none { return false }
+    if lacking < 0 and not @survey.inputs.allowances.allows_further(attachment.kind) {
+      return false
+    }
+
     if lacking <= 0 { continue }
     far_main = if attachment.far is some(far) { @main[far] } else { none }
     if lacking > @switched_out_count(attachment.kind, junction, far_main) { return false }

@@ -27,6 +27,7 @@ pub spec fn follows_matches(comparison: Comparison) -> Bool {
 }
 
 // Rule 5: a circuit that runs alongside a planned branch isn't reported as an extra connection.
+// Nor is equipment of a lumped kind, where the plan has that kind.
 pub spec fn allows_parallel_circuits(comparison: Comparison) -> Bool {
   every difference in comparison.differences {
     if difference is :unplanned(device) { not comparison.matching.is_parallel(device) }

@@ -1,7 +1,7 @@
 // What's known of the two descriptions, for one setting of the switches, before junctions are
 // paired.
 import ./connections { Connections }
-import ./grid { Inputs, Model }
+import ./grid { Inputs, Kind, Model }
 import ./groups { Link }
 import ./junctions { Attachment, Junctions }
 import ./sites { Sites }
@@ -88,5 +88,7 @@ pub fn Survey.junctions_in_yard(self, terminal: Size) -> List<Size> {
 }
 
 pub fn Survey.actual(self) -> read Model { @inputs.switchyard.model }
+
+pub fn Survey.is_lumped(self, kind: Kind) -> Bool { @inputs.allowances.lumped.has(kind) }
 
 pub fn Survey.plan(self) -> read Model { @inputs.plan }
