@@ -45,6 +45,8 @@ pub data Inputs {
       and switchyard.model.devices[device].kind == plan.devices[planned].kind
   }
 
+pub fn Allowances.is_empty(self) -> Bool { @lumped.is_empty() }
+
 // Whether the switchyard may have more devices of a kind than the plan, where the plan has any.
 pub fn Allowances.allows_further(self, kind: Kind) -> Bool {
   kind.end_count == 2 or @lumped.has(kind)

@@ -408,3 +408,53 @@ test "only a lumped kind may have further devices, and only where the plan has t
   known = "terminal a A; terminal b B; terminal c C; load f3 LB"
   expect_report("--brief --lump load", switchyard, plan, known, expected)
 }
+
+test "feeders and parallel circuits that are taken as one are noted" with scenarios {
+  switchyard = "terminal a 230; terminal b 230; terminal c 230; terminal b1 230; terminal b2 230;"
+    + "terminal b3 230; line ab a b; line bc b c; line ca c a; line bc2 c b;"
+    + "generator g a; shunt sc c; load f1 b1; load f2 b2; load f3 b3;"
+    + "switch cb1 b b1 closed; switch cb2 b b2 open; switch cb3 b b3 closed; load h1 c;"
+    + "load h2 c; load h3 c"
+  plan = "junction A 230; junction B 230; junction C 230; line AB A B; line BC B C;"
+    + "line CA C A; generator G A; load LB B; shunt SC C; load C1 C; load C2 C"
+  expected = """
+    No differences. Planned junctions paired: 3 of 3.
+
+    Out of service, and not needed by the plan:
+      load f2
+
+    Taken as one:
+      line BC between B and C: bc, bc2
+      load LB at B: f1, f3
+      loads C1, C2 at C: h1, h2, h3
+
+    In the plan  Voltage  Terminals
+    A             230 kV  a
+    B             230 kV  b b1 b3
+    C             230 kV  c
+    -             230 kV  b2
+
+    """
+  known = "terminal a A"
+  expect_report("--lump load", switchyard, plan, known, expected, exit_code: 0)
+}
+
+test "each side of a merged junction is noted with its own feeders" with scenarios {
+  switchyard = "terminal a 230; terminal b 230; terminal z 230; switch coupler a b closed;"
+    + "line l z a; line m z b; shunt k a; load f1 a; load f2 b; load f3 a; load f4 b"
+  plan = "junction A 230; junction B 230; junction Z 230; line L Z A; line M Z B; shunt K A;"
+    + "load LA A; load LB B"
+  with_grid(switchyard, plan, "terminal z Z", () => {
+    report = run_command("yard plan matches --lump load").stdout
+    expect report.contains("Taken as one:\n  load LA at A: f1, f3\n  load LB at B: f2, f4\n\n")
+  })
+}
+
+test "parallel circuits are only noted as one with an option" with scenarios {
+  switchyard = "terminal a 230; terminal b 230; line l a b; line m b a"
+  with_grid(switchyard, "junction A 230; junction B 230; line L A B", "terminal a A", () => {
+    expect not run_command("yard plan matches").stdout.contains("Taken as one")
+    expect run_command("yard plan matches --lump shunt").stdout
+      .contains("Taken as one:\n  line L between A and B: l, m\n")
+  })
+}

@@ -184,6 +184,29 @@ pub fn Matching.is_in_place(self, device: Size, role: Role) -> Bool {
   true
 }
 
+// For each connection, the devices that are in place for it, in the switchyard's order.
+pub fn Matching.in_place(self) -> List<List<Size>> {
+  claim result.size == @survey.connections.all.size
+
+  // Rule 9: each is where the plan says, and is listed once, under its own connection.
+  claim every number, devices in result {
+    connection = @survey.connections.all[number]
+    every at, device in devices {
+      @makes(device, connection.kind, connection.ends)
+        and @roles.get(device) is some(some(role))
+        and role.connection == number
+        and (at == 0 or devices[at - 1] < device)
+    }
+  }
+
+  var lists = List.filled(@survey.connections.all.size, List<Size>())
+  for device, part in @roles {
+    if part is some(role) and @is_in_place(device, role) { lists[role.connection].push(device) }
+  }
+
+  lists
+}
+
 // A junction is paired with the planned ones that it's the main one of, or has a known terminal of.
 fn first_owners(survey: Survey, main: [Size?]) -> List<List<Size>> {
   claim result.size == survey.junctions.of_terminal.size

@@ -21,7 +21,11 @@ pub fn write(comparison: Comparison, findings: [Finding], lists_junctions: Bool)
   for index, finding in findings { sections.push(entry(comparison.matching, index, finding)) }
 
   sections += notes(comparison)
-  if lists_junctions { sections.push(junction_table(comparison.matching)) }
+  if lists_junctions {
+    sections += note("Taken as one:", taken_as_one(comparison.matching))
+    sections.push(junction_table(comparison.matching))
+  }
+
   sections.join("\n")
 }
 
@@ -100,6 +104,20 @@ fn planned_islands(comparison: Comparison) -> List<Text> {
 
   members.retain((island, _) => not connected.has(island))
   members.map((_, names) => names.join(", "))
+}
+
+// A row for each planned connection that more devices make than the plan has.
+fn taken_as_one(matching: Matching) -> List<Text> {
+  survey = matching.survey
+  var rows = List<Text>()
+  if survey.inputs.allowances.is_empty() { return rows }
+  for number, devices in matching.in_place() {
+    if devices.size <= survey.connections.all[number].devices.size { continue }
+    names = devices.map(device => wording.name_text(survey.actual().devices[device].name))
+    rows.push("{wording.connection_text(survey, number)}: {names.join(", ")}")
+  }
+
+  rows
 }
 
 fn junction_table(matching: Matching) -> Text {

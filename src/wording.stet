@@ -33,7 +33,7 @@ fn place_text(ends: [Text]) -> Text {
 }
 
 // Such as "line L1, L2 between A and B".
-fn connection_text(survey: Survey, number: Size) -> Text {
+pub fn connection_text(survey: Survey, number: Size) -> Text {
   connection = survey.connections.all[number]
   names = connection.devices.map(device => name_text(survey.plan().devices[device].name))
   noun = connection.kind.name + if names.size == 1 { "" } else { "s" }
