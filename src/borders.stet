@@ -37,7 +37,7 @@ fn junctions_joined(matching: Matching, difference: Difference) -> List<Size> {
   // An end that's in place stays where it is, which may be a piece of a split junction.
   var joined = List<Size>()
   role = matching.roles[devices[0]] else panic("a disconnected device has a role")
-  for end, terminal in matching.survey.actual().devices[devices[0]].ends {
+  for end, terminal in matching.wiring.ends[devices[0]] {
     home = matching.home(role, end)
     if matching.owners_at(terminal).has(home) {
       joined.push(matching.junctions.of_terminal[terminal])
@@ -66,9 +66,9 @@ pub fn cut_off(comparison: Comparison, area: Area, remedies: [Remedy]) -> List<C
 fn planned_joined(matching: Matching, difference: Difference) -> List<Size?> {
   if difference is :merged(_, planned) { return planned.map(each => some(each)) }
   var devices = List<Size>()
-  if difference is :unplanned(device) { devices.push(device) }
+  if difference is :unplanned(device, _) { devices.push(device) }
   if difference is :disconnected(_, displaced) { devices.extend(displaced) }
-  ends = devices.flat_map(device => matching.survey.actual().devices[device].ends)
+  ends = devices.flat_map(device => matching.wiring.ends[device])
   ends.map(end => matching.owners_at(end).first())
 }
 

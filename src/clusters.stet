@@ -2,7 +2,7 @@
 // that can't be told apart here share a cluster, and the pairing sorts them out.
 import ./grid { Kilovolts }
 import ./groups { Link }
-import ./outline { Outline, Profile, cover, likeness }
+import ./outline { Feature, Outline, Profile, cover, likeness }
 
 // Returns each node's cluster. They spread outward from the nodes that are known to match, and then
 // from any that look alike.
@@ -81,14 +81,14 @@ fn Search.joining(self, node: Size, cluster: Size) -> outline.Likeness? {
   var spare = Profile()
   for member in @members[cluster] {
     sign = if @is_planned(member) == @is_planned(node) { -1 } else { 1 }
-    for feature, count in @profiles[member] {
-      // Lumped equipment isn't used up, since any number may stand for it.
-      if sign > 0 or feature is not :lumped(_) { spare.get_or_insert(feature, 0) += sign * count }
-    }
+    for feature, count in @profiles[member] { spare.get_or_insert(feature, 0) += sign * count }
   }
 
+  // Where both descriptions have a lumped kind already, more of it says nothing either way.
+  var wanted = copy @profiles[node]
+  wanted.retain((feature, _) => feature is not :lumped(_) or not @is_in_both(cluster, feature))
   spare.retain((_, count) => count > 0)
-  covered = cover(@profiles[node], spare)
+  covered = cover(wanted, spare)
   if covered.shared <= covered.lacking { return none }
 
   // Other things being equal, a partner of its own is best, and then a cluster in its own yard.
@@ -97,6 +97,11 @@ fn Search.joining(self, node: Size, cluster: Size) -> outline.Likeness? {
     yard is not none and @members[cluster].all(member => @outline.nodes[member].yard != yard)
   penalty = if is_elsewhere { 2 } else { 1 }
   outline.Likeness { score: covered.weight - covered.lacking - penalty, is_exact: false }
+}
+
+fn Search.is_in_both(self, cluster: Size, feature: Feature) -> Bool {
+  holders = @members[cluster].filter(member => @profiles[member].has(feature))
+  holders.any(node => @is_planned(node)) and holders.any(node => not @is_planned(node))
 }
 
 const large_yard_size = 64

@@ -3,6 +3,7 @@
 import ./connections { Place, place_of }
 import ./grid { Kind }
 import ./survey { Survey }
+import ./wiring { Wiring }
 
 // The connections of one kind between the same sites, and the switchyard's devices there that no
 // known match names.
@@ -13,21 +14,21 @@ pub spec fn Corridor.is_of_one_kind(self, survey: Survey) -> Bool {
     and every number in @devices { survey.actual().devices.get(number)?.kind == @kind }
 }
 
-pub spec fn Corridor.has_no_known_device(self, survey: Survey) -> Bool {
-  every number in @devices { not survey.inputs.known.devices.has(number) }
+pub spec fn Corridor.has_no_known_device(self, wiring: Wiring) -> Bool {
+  every number in @devices { not wiring.known.has(number) }
 }
 
 // A planned junction is in the site of its main junction. So a connection is only in a corridor if
 // all its ends are paired.
-pub fn find(survey: Survey, main: [Size?]) -> List<Corridor> {
+pub fn find(survey: Survey, wiring: Wiring, main: [Size?]) -> List<Corridor> {
   claim every corridor in result { corridor.is_of_one_kind(survey) }
-  claim every corridor in result { corridor.has_no_known_device(survey) }
+  claim every corridor in result { corridor.has_no_known_device(wiring) }
 
   site_of = survey.sites.of_terminal
   var by_place = Map<Place, Corridor>()
   for number, connection in survey.connections.all {
     invariant every place, each in by_place {
-      each.kind == place.kind and each.is_of_one_kind(survey) and each.has_no_known_device(survey)
+      each.kind == place.kind and each.is_of_one_kind(survey) and each.has_no_known_device(wiring)
     }
 
     first = main[connection.ends[0]] else continue
@@ -38,11 +39,11 @@ pub fn find(survey: Survey, main: [Size?]) -> List<Corridor> {
 
   for number, device in survey.actual().devices {
     invariant every place, each in by_place {
-      each.kind == place.kind and each.is_of_one_kind(survey) and each.has_no_known_device(survey)
+      each.kind == place.kind and each.is_of_one_kind(survey) and each.has_no_known_device(wiring)
     }
 
-    if survey.inputs.known.devices.has(number) { continue }
-    place = place_of(device.kind, device.ends, end => site_of[end])
+    if wiring.known.has(number) or wiring.ends[number].is_empty() { continue }
+    place = place_of(device.kind, wiring.ends[number], end => site_of[end])
     if edit by_place.get(place) is some(corridor) { corridor.devices.push(number) }
   }
 

@@ -13,7 +13,7 @@ pub type Difference =
   | merged(junction: Size, planned: List<Size>)
   | disconnected(connection: Size, devices: List<Size>)  // They exist, but are out of place.
   | absent(connection: Size, count: Size)
-  | unplanned(device: Size)
+  | unplanned(device: Size, later_segments: List<Size>)
   | isolated(Area)
   | isolated_in_plan(Area)
   | unpaired_planned(planned: Size)
@@ -38,7 +38,7 @@ pub fn Difference.subjects(self) -> List<Subject> {
     :merged(_, planned) => planned.map(each => Subject.merged(each))
     :disconnected(connection, _) => [:disconnected(connection)]
     :absent(connection, _) => [:absent(connection)]
-    :unplanned(device) => [:unplanned(device)]
+    :unplanned(device, later) => ([device] + later).map(each => Subject.unplanned(each))
     :isolated(area) => area.planned.map(each => Subject.isolated(each))
     :isolated_in_plan(area) => area.planned.map(each => Subject.isolated_in_plan(each))
     :unpaired_planned(planned) => [:unpaired_planned(planned)]
@@ -66,7 +66,7 @@ pub type Comparison {
   // A circuit that runs alongside a planned branch is never an extra connection, and nor is
   // equipment that's lumped with planned equipment.
   claim every difference in @differences {
-    if difference is :unplanned(device) { not @matching.is_parallel(device) }
+    if difference is :unplanned(device, _) { not @matching.is_parallel(device) }
   }
 
 pub fn compare(survey: Survey) -> Comparison {
@@ -177,24 +177,23 @@ fn is_switched_out(matching: Matching, junction: Size) -> Bool {
 // Whether a device that isn't in the plan is switched out, or bypassed by closed switches.
 pub fn is_idle(matching: Matching, device: Size) -> Bool {
   if matching.roles[device] is not none { return false }
-  ends =
-    matching.survey.actual().devices[device].ends.map(end => matching.junctions.of_terminal[end])
+  ends = matching.wiring.ends[device].map(end => matching.junctions.of_terminal[end])
   (ends is [a, b] and a == b) or ends.any(junction => is_switched_out(matching, junction))
 }
 
 fn unplanned(matching: Matching) -> List<Difference> {
   claim lists_unplanned(matching, result)
   claim every difference in result {
-    difference is :unplanned(device)
+    difference is :unplanned(device, _)
       and device < matching.roles.size
       and matching.roles[device] is none
   }
 
   var found = List<Difference>()
-  for number, device in matching.survey.actual().devices {
+  for number, ends in matching.wiring.ends {
     if matching.roles[number] is not none or is_idle(matching, number) { continue }
-    if device.ends.any(end => not matching.owners_at(end).is_empty()) {
-      found.push(:unplanned(number))
+    if ends.any(end => not matching.owners_at(end).is_empty()) {
+      found.push(:unplanned(number, matching.wiring.later_segments(number)))
     }
   }
 

@@ -23,7 +23,7 @@ test "equipment behind an open switch is a difference only if it's planned" {
   spare = "line l z a; load d a; shunt h t; switch s a t "
   expect differences_of(spare + "open", one_bus) == []
   expect differences_of(spare + "open", one_bus + "; shunt H A") == [:disconnected(2, [2])]
-  expect differences_of(spare + "closed", one_bus) == [:unplanned(2)]
+  expect differences_of(spare + "closed", one_bus) == [:unplanned(2, [])]
 }
 
 test "two lines may be planned as one, but not one as two" {
@@ -40,7 +40,7 @@ test "a device on the wrong bus is disconnected from the right one" {
 test "a junction that only one side has is unpaired, and so is its line" {
   expect differences_of("line l z a; load d a", two_buses) == [:absent(2, 1), :unpaired_planned(2)]
   expect differences_of("line l z a; load d a; line m z b", one_bus)
-    == [:unplanned(2), :unpaired(2)]
+    == [:unplanned(2, []), :unpaired(2)]
 }
 
 test "a bypassed line that isn't planned is no difference" {
@@ -54,7 +54,7 @@ test "an area is isolated if only one description connects it" {
   expect differences_of("shunt h b; " + feeder + "open", unfed + "; line M Z B")
     == [:disconnected(4, [4]), :isolated(area)]
   expect differences_of("shunt h b; " + feeder + "closed", unfed, "terminal b B")
-    == [:unplanned(4), :isolated_in_plan(area)]
+    == [:unplanned(4, []), :isolated_in_plan(area)]
   expect differences_of("shunt h b; " + feeder + "open", unfed, "terminal b B") == []
 }
 

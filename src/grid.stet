@@ -30,7 +30,8 @@ pub data Known { terminals: Map<Size, Size> = Map(), devices: Map<Size, Size> = 
 
 // The ways in which the analyst says that the plan is simpler than the switchyard.
 pub data Allowances {
-  lumped: List<Kind> = [],  // One planned device of these kinds may stand for a row of them.
+  lumped: List<Kind> = [],     // One planned device of these kinds may stand for a row of them.
+  has_segments: Bool = false,  // One planned line may stand for several that run end to end.
 }
 
 pub data Inputs {
@@ -45,7 +46,7 @@ pub data Inputs {
       and switchyard.model.devices[device].kind == plan.devices[planned].kind
   }
 
-pub fn Allowances.is_empty(self) -> Bool { @lumped.is_empty() }
+pub fn Allowances.is_empty(self) -> Bool { @lumped.is_empty() and not @has_segments }
 
 // Whether the switchyard may have more devices of a kind than the plan, where the plan has any.
 pub fn Allowances.allows_further(self, kind: Kind) -> Bool {

@@ -5,13 +5,17 @@ import ./groups { Link }
 // One end of a device. `end` says which, and `far` is the point at a branch's other end.
 pub data Attachment { device: Size, kind: Kind, end: Size, point: Size, far: Size? }
 
+pub fn Attachment.new(device: Size, kind: Kind, ends: [Size], end: Size) -> Attachment {
+  far = if ends.size == 2 { some(ends[1 - end]) } else { none }
+  Attachment { device, kind, end, point: ends[end], far }
+}
+
 // Lists what's attached at each point, or at each group of points.
 pub fn attachments_by(model: Model, group_of: fn(Size) -> Size) -> List<List<Attachment>> {
   var lists = List.filled(model.points.size, List<Attachment>())
   for number, device in model.devices {
     for end, point in device.ends {
-      far = if device.ends.size == 2 { some(device.ends[1 - end]) } else { none }
-      lists[group_of(point)].push(Attachment { device: number, kind: device.kind, end, point, far })
+      lists[group_of(point)].push(Attachment.new(number, device.kind, device.ends, end))
     }
   }
 
@@ -61,6 +65,24 @@ pub fn Junctions.far_junction(self, attachment: Attachment) -> Size? {
 // The junction at the far end of each of this one's branches.
 pub fn Junctions.neighbors(self, junction: Size) -> List<Size> {
   @attachments[junction].filter_map(attachment => @far_junction(attachment))
+}
+
+pub fn Junctions.has_just_two_lines(self, junction: Size) -> Bool {
+  @attachments[junction] is [a, b] and a.kind is :line and b.kind is :line and a.device != b.device
+}
+
+// An attachment, and each line that carries on from it through a junction that has just the two and
+// that `is_joint` allows. It stops if it comes back to where it began.
+pub fn Junctions.run_from(self, start: Attachment, is_joint: fn(Size) -> Bool) -> List<Attachment> {
+  var run: List<Attachment> = [start], last = start
+  while @far_junction(last) is some(far) and far != @of_terminal[start.point] {
+    if not @has_just_two_lines(far) or not is_joint(far) { break }
+    lines = @attachments[far]
+    last = if lines[0].device == last.device { lines[1] } else { lines[0] }
+    run.push(last)
+  }
+
+  run
 }
 
 // Whether this is just the loose end of a device, or of parallel circuits, behind an open switch.

@@ -32,7 +32,8 @@ fn terminals_of(matching: Matching, difference: Difference) -> List<Size> {
     :merged(junction, _) => [junction]
     :disconnected(connection, _) =>
       matching.survey.connections.all[connection].ends.filter_map(end => matching.pairing.main[end])
-    :unplanned(device) => matching.survey.actual().devices[device].ends
+    :unplanned(device, _) =>
+      matching.wiring.ends[device] + matching.wiring.joints(device).map(joint => joint.0)
     :isolated(_) | :isolated_in_plan(_) | :absent(_, _) | :unpaired_planned(_) | :unpaired(_) => []
   }
 }

@@ -21,6 +21,7 @@ data Options {
   open: List<Text>,      // compare as if this switch were open
   close: List<Text>,     // compare as if this switch were closed
   lump: List<Text>,      // let one planned load, generator or shunt stand for several
+  segments: Bool,        // let one planned line stand for several that run end to end
   brief: Bool,           // leave out the table of junctions
 }
 
@@ -66,7 +67,8 @@ fn load_inputs(options: Options) -> Inputs {
     any reading.read_known(_, _, _) returned read_in { identical(result.known, read_in) }
   }
 
-  allowances = Allowances { lumped: options.lump.map(name => lumped_kind(name)) }
+  lumped = options.lump.map(name => lumped_kind(name))
+  allowances = Allowances { lumped, has_segments: options.segments }
   var switchyard = load(options.switchyard, reading.read_switchyard)
   set_switches(edit switchyard, options)
   plan = load(options.plan, reading.read_plan)

@@ -458,3 +458,57 @@ test "parallel circuits are only noted as one with an option" with scenarios {
       .contains("Taken as one:\n  line L between A and B: l, m\n")
   })
 }
+
+test "a line in segments is reported once, whether it's extra or out of service" with scenarios {
+  switchyard = "terminal a 230; terminal b 230; terminal c 230; terminal d 230; terminal bt 230;"
+    + "terminal at 230; terminal x 230; terminal y 230; line ab a b; line bc b c;"
+    + "line cd c d; line da d a; generator g a; load f1 b; shunt sc c; load fd d;"
+    + "shunt sd d; switch cb b bt closed; switch ocb a at open; line t1 bt x; line t2 x d;"
+    + "line old1 at y; line old2 y c"
+  plan = "junction A 230; junction B 230; junction C 230; junction D 230; line AB A B;"
+    + "line BC B C; line CD C D; line DA D A; generator G A; load LB B; shunt SC C;"
+    + "load LD D; shunt SD D"
+  expected = """
+    1 difference. Planned junctions paired: 4 of 4.
+
+    1. Extra connection: line t1 + t2 isn't in the plan
+       It's between B and D.
+       To remove it: open cb
+
+    Out of service, and not needed by the plan:
+      line old1 + old2
+
+    """
+  known = "terminal a A"
+  expect_report("--brief --segments", switchyard, plan, known, expected)
+}
+
+test "a junction with a load tapped off is no joint" with scenarios {
+  switchyard = "terminal a 230; terminal b 230; terminal c 230; terminal x 230; line s1 a x;"
+    + "line s2 x b; load farm x; line bc b c; line ca c a; generator g a; load f1 b;"
+    + "shunt sc c"
+  plan = "junction A 230; junction B 230; junction C 230; line AB A B; line BC B C;"
+    + "line CA C A; generator G A; load LB B; shunt SC C"
+  expected = """
+    4 differences. Planned junctions paired: 3 of 3.
+
+    1. Missing connection: line AB between A and B, not found
+       The switchyard has no such line.
+       No switch change was found that removes it.
+
+    2. Extra connection: line s1 isn't in the plan
+       It's between A and unpaired x.
+       No switch change was found that removes it.
+
+    3. Extra connection: line s2 isn't in the plan
+       It's between unpaired x and B.
+       No switch change was found that removes it.
+
+    4. Unpaired junction: x is only in the switchyard
+       x (230 kV) has line s1, line s2, load farm.
+       No switch change was found that removes it.
+
+    """
+  known = "terminal a A; terminal b B; terminal c C"
+  expect_report("--brief --segments --lump load", switchyard, plan, known, expected)
+}

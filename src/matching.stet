@@ -2,10 +2,12 @@
 // each junction is part of, and which planned connection each device makes.
 import ./connections { Place }
 import ./corridors { Corridor }
-import ./grid { Device, Kind, Known }
+import ./grid { Kind }
+import ./joints
 import ./junctions { Attachment, Junctions }
 import ./pairing { Pairing }
 import ./survey { Survey }
+import ./wiring { Wiring }
 
 // A device's part in the plan. One that isn't required is a further circuit of a planned branch, or
 // further equipment of a kind that's lumped.
@@ -13,14 +15,16 @@ pub data Role { connection: Size, is_reversed: Bool, is_required: Bool }
 
 pub type Matching {
   pub readonly survey: read Survey,
-  pub readonly junctions: read Junctions,
+  pub readonly wiring: Wiring,
+  pub readonly junctions: Junctions,
   pub readonly pairing: Pairing,
   pub readonly corridors: List<Corridor>,
   pub readonly owners: List<List<Size>>,  // For each junction, the planned ones it's paired with.
   pub readonly roles: List<Role?>,        // For each device.
   pub readonly unfilled: List<Size>,      // For each connection, how many devices it still lacks.
 }
-  claim identical(@junctions, @survey.junctions)
+  claim @junctions.of_terminal == @survey.junctions.of_terminal
+  claim @junctions.has_open_switch == @survey.junctions.has_open_switch
   claim @owners.size == @junctions.of_terminal.size
   claim @roles.size == @survey.actual().devices.size
   claim @unfilled.size == @survey.connections.all.size
@@ -30,7 +34,7 @@ pub type Matching {
 
   // Every known match is followed.
   claim every terminal, planned in @survey.inputs.known.terminals { @is_at(terminal, planned) }
-  claim every device, planned in @survey.inputs.known.devices {
+  claim every device, planned in @wiring.known {
     @roles[device] is some(role) and role.connection == @survey.connections.of_planned[planned]
   }
 
@@ -44,13 +48,13 @@ pub type Matching {
 
   // Each planned device that no match names has a device of its own, or is counted as lacking.
   claim every number, connection in @survey.connections.all {
-    @unfilled[number] + appointed(@roles, @survey.inputs.known, number) >= connection.unnamed_count
+    @unfilled[number] + appointed(@roles, @wiring.known, number) >= connection.unnamed_count
   }
 
 // How many devices that no match names have a part in a connection.
-pub spec fn appointed(roles: [Role?], known: Known, connection: Int) -> Int {
+pub spec fn appointed(roles: [Role?], known: Map<Size, Size>, connection: Int) -> Int {
   range_list(0, roles.size).count(device => {
-    not known.devices.has(device) and roles[device] is some(role) and role.connection == connection
+    not known.has(device) and roles[device] is some(role) and role.connection == connection
   })
 }
 
@@ -59,14 +63,16 @@ pub fn Matching.new(survey: Survey, take paired: Pairing) -> Matching {
   claim result.pairs_equal_voltages()
   claim every device, role in result.roles { role is not none or not result.is_parallel(device) }
 
-  found = corridors.find(survey, paired.main)
+  wiring = Wiring.new(survey, joints.find_lines(survey, paired))
+  found = corridors.find(survey, wiring, paired.main)
   var matching = Matching {
     survey,
-    junctions: survey.junctions,
+    junctions: wiring.junctions(survey),
     owners: first_owners(survey, paired.main),
     pairing: paired,
     corridors: [],
-    roles: known_roles(survey),
+    roles: known_roles(survey, wiring),
+    wiring,
     unfilled: survey.connections.all.map(connection => connection.unnamed_count),
   }
 
@@ -99,7 +105,9 @@ pub spec fn Matching.is_at(self, terminal: Int, planned: Int) -> Bool {
 // in either order.
 pub spec fn Matching.makes(self, number: Int, kind: Kind, homes: [Size]) -> Bool {
   device = @survey.actual().devices.get(number) else return false
-  (a, b) = (device.ends[0], device.ends[device.ends.size - 1])
+  ends = @wiring.ends.get(number) else return false
+  a = ends.first() else return false
+  b = ends[ends.size - 1]
   first = homes.first() else return false
   last = homes[homes.size - 1]
   device.kind == kind
@@ -116,8 +124,8 @@ pub spec fn Matching.is_parallel(self, device: Int) -> Bool {
 }
 
 // Whether a device of the switchyard has an end at some paired junction.
-pub spec fn Matching.is_on_plan(self, device: Device) -> Bool {
-  any end in device.ends {
+pub spec fn Matching.is_on_plan(self, device: Int) -> Bool {
+  @wiring.ends.get(device) is some(ends) and any end in ends {
     @junctions.of_terminal.get(end) is some(junction)
       and @owners.get(junction) is some(owners)
       and owners.size > 0
@@ -126,9 +134,10 @@ pub spec fn Matching.is_on_plan(self, device: Device) -> Bool {
 
 // Whether both of a device's ends are in one junction, or one is at an unpaired junction with an
 // open switch. The code also asks that nothing passes through that junction, which isn't claimed.
-pub spec fn Matching.may_be_out_of_service(self, device: Device) -> Bool {
-  (device.ends is [a, b] and @junctions.of_terminal.get(a) == @junctions.of_terminal.get(b))
-    or any end in device.ends {
+pub spec fn Matching.may_be_out_of_service(self, device: Int) -> Bool {
+  ends = @wiring.ends.get(device) else return false
+  (ends is [a, b] and @junctions.of_terminal.get(a) == @junctions.of_terminal.get(b))
+    or any end in ends {
       @junctions.of_terminal.get(end) is some(junction)
         and @owners.get(junction) is some(owners)
         and owners.size == 0
@@ -177,7 +186,7 @@ pub fn Matching.is_in_place(self, device: Size, role: Role) -> Bool {
     @makes(device, connection.kind, connection.ends)
   }
 
-  for end, terminal in @survey.actual().devices[device].ends {
+  for end, terminal in @wiring.ends[device] {
     if not @owners_at(terminal).has(@home(role, end)) { return false }
   }
 
@@ -232,10 +241,10 @@ fn first_owners(survey: Survey, main: [Size?]) -> List<List<Size>> {
   owners
 }
 
-fn known_roles(survey: Survey) -> List<Role?> {
+fn known_roles(survey: Survey, wiring: Wiring) -> List<Role?> {
   claim result.size == survey.actual().devices.size
   claim every device, found in result {
-    match survey.inputs.known.devices.get(device) {
+    match wiring.known.get(device) {
       some(planned) =>
         found is some(role) and role.connection == survey.connections.of_planned[planned]
       none => found is none
@@ -243,7 +252,7 @@ fn known_roles(survey: Survey) -> List<Role?> {
   }
 
   var roles = List<Role?>.filled(survey.actual().devices.size, none)
-  for device, planned in survey.inputs.known.devices {
+  for device, planned in wiring.known {
     connection = survey.connections.of_planned[planned]
     roles[device] = Role { connection, is_reversed: false, is_required: true }
   }
@@ -252,7 +261,7 @@ fn known_roles(survey: Survey) -> List<Role?> {
 }
 
 fn Matching.orient_known_devices(edit self) {
-  for device, planned in @survey.inputs.known.devices {
+  for device, planned in @wiring.known {
     @roles[device] = @candidacy(device, @survey.connections.of_planned[planned]).role
   }
 }
@@ -303,7 +312,7 @@ pub data Candidacy { device: Size, role: Role, distance: Int }
 pub fn Matching.candidacy(self, device: Size, connection: Size) -> Candidacy {
   claim result.device == device and result.role.connection == connection
 
-  ends = @survey.actual().devices[device].ends
+  ends = @wiring.ends[device]
   homes = @survey.connections.all[connection].ends
   var forward = 0, backward = 0
   for end, terminal in ends {
@@ -363,7 +372,7 @@ fn Matching.appoint(edit self, candidacy: Candidacy) {
 }
 
 fn Matching.dismiss(edit self, device: Size) {
-  proved require not @survey.inputs.known.devices.has(device)
+  proved require not @wiring.known.has(device)
 
   role = @roles[device] else return
   @roles[device] = none
@@ -376,7 +385,7 @@ fn Matching.is_displaced(self, device: Size) -> Bool {
 
 // Returns whether a connection lacks a device, once one that's displaced has gone if need be.
 fn Matching.make_room(edit self, connection: Size, devices: [Size]) -> Bool {
-  proved require every device in devices { not @survey.inputs.known.devices.has(device) }
+  proved require every device in devices { not @wiring.known.has(device) }
 
   if @unfilled[connection] > 0 { return true }
   other =
@@ -387,7 +396,7 @@ fn Matching.make_room(edit self, connection: Size, devices: [Size]) -> Bool {
 
 fn Matching.reappoint(edit self, candidacy: Candidacy) {
   proved require candidacy.is_same_kind(@survey)
-  proved require not @survey.inputs.known.devices.has(candidacy.device)
+  proved require not @wiring.known.has(candidacy.device)
 
   @dismiss(candidacy.device)
   @appoint(candidacy)
@@ -395,7 +404,7 @@ fn Matching.reappoint(edit self, candidacy: Candidacy) {
 
 // Gives a connection each device that's in place for it, if it has one that isn't, or has too few.
 fn Matching.replace_displaced(edit self, corridor: Corridor) {
-  proved require corridor.is_of_one_kind(@survey) and corridor.has_no_known_device(@survey)
+  proved require corridor.is_of_one_kind(@survey) and corridor.has_no_known_device(@wiring)
 
   displaced = corridor.devices.filter(device => @is_displaced(device))
   if displaced.is_empty() { return }
@@ -418,7 +427,7 @@ fn Matching.likely_circuits(self, found: [Corridor]) -> Map<Size, Role> {
   var likely = Map<Size, Role>()
   for corridor in found {
     for device in corridor.devices {
-      if @roles[device] is not none or @survey.actual().devices[device].ends.size == 1 { continue }
+      if @roles[device] is not none or @wiring.ends[device].size == 1 { continue }
       candidacies = corridor.connections.map(connection => @candidacy(device, connection))
       nearest = candidacies.min_by(candidacy => candidacy.distance) else continue
       if candidacies.count(other => other.distance == nearest.distance) == 1 {
@@ -444,7 +453,8 @@ fn Matching.parallel_role(self, number: Size) -> Role? {
 
   device = @survey.actual().devices[number]
   if not @survey.inputs.allowances.allows_further(device.kind) { return none }
-  [first, last] = device.ends else return @lumped_role(device.kind, device.ends[0])
+  if @wiring.ends[number] is [terminal] { return @lumped_role(device.kind, terminal) }
+  [first, last] = @wiring.ends[number] else return none
   for from in @owners_at(first) {
     for to in @owners_at(last) {
       connection = @survey.connections.at.get(Place.new(device.kind, from, to)) else continue

@@ -78,11 +78,7 @@ fn likeness_of(matching: Matching, attachment: Attachment) -> Likeness {
     none
   }
 
-  Likeness {
-    kind: attachment.kind,
-    far,
-    known: matching.survey.inputs.known.devices.get(attachment.device),
-  }
+  Likeness { kind: attachment.kind, far, known: matching.wiring.known.get(attachment.device) }
 }
 
 // `settled` are the terminals that may go either way, or that earlier cuts have given to other

@@ -205,7 +205,7 @@ test "a stub that's paired with a loose end doesn't hold its neighbor in the wro
 test "a lone bus with an extra load isn't taken for the open bay of a spare" {
   switchyard = "terminal a 230; terminal t 230; switch s a t open;"
     + "generator g a; load d a; load e a; load spare t"
-  expect differences_of(switchyard, "junction A 230; generator G A; load D A") is [:unplanned(_)]
+  expect differences_of(switchyard, "junction A 230; generator G A; load D A") is [:unplanned(_, _)]
 }
 
 test "a spare that's switched out changes nothing at a bus that has all its planned equipment" (

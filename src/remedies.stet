@@ -12,8 +12,9 @@ pub fn propose(matching: Matching, difference: Difference) -> List<Change> {
   drafts: List<Draft?> = match difference {
     :split(planned, pieces) => [rejoined(matching, blank, planned, pieces)]
     :disconnected(connection, devices) => [reconnected(matching, blank, connection, devices)]
-    :unplanned(device) =>
-      matching.survey.actual().devices[device].ends.map(end => switched_out(matching, blank, end))
+    :unplanned(device, _) => matching.wiring.ends[device].map(
+      end => switched_out(matching, blank, end)
+    ) + matching.wiring.joints(device).map(((a, b)) => opened(blank, a, b))
     :merged(junction, planned) => parting.partings(matching, blank, junction, planned)
     :isolated(_) | :isolated_in_plan(_) => []  // See borders.stet.
     :absent(_, _) | :unpaired_planned(_) | :unpaired(_) => []
@@ -28,15 +29,14 @@ pub fn propose(matching: Matching, difference: Difference) -> List<Change> {
 // The switches that the pairing found to be out of position where this difference is.
 fn corrected_by(matching: Matching, difference: Difference) -> Change {
   corrections = matching.pairing.corrections
-  devices = matching.survey.actual().devices
   terminals: List<Size> = match difference {
     :split(_, pieces) => pieces
     :merged(junction, _) | :unpaired(junction) => [junction]
     :disconnected(_, displaced) => displaced
-      .flat_map(device => devices[device].ends)
+      .flat_map(device => matching.wiring.ends[device])
       .filter(end => matching.owners_at(end).is_empty())
-    :unplanned(device) => {
-      ends = devices[device].ends
+    :unplanned(device, _) => {
+      ends = matching.wiring.ends[device] + matching.wiring.joints(device).map(joint => joint.0)
       spare = ends.filter(end => corrections.get(end) is some(each) and each.planned is none)
       if spare.is_empty() { ends } else { spare }
     }
@@ -97,8 +97,7 @@ fn reconnected(matching: Matching, take start: Draft, connection: Size, devices:
 
 // The devices that would do as well as this one: spares, and its twins at the same junctions.
 fn stand_ins(matching: Matching, connection: Size, device: Size) -> List<Size> {
-  survey = matching.survey
-  if survey.inputs.known.devices.has(device) { return [] }
+  if matching.wiring.known.has(device) { return [] }
   place = junctions_of(matching, device)
   corridor = matching.corridors.first_where(each => each.connections.has(connection)) else return []
   corridor.devices.filter(other => {
@@ -109,14 +108,13 @@ fn stand_ins(matching: Matching, connection: Size, device: Size) -> List<Size> {
 }
 
 fn junctions_of(matching: Matching, device: Size) -> List<Size> {
-  ends = matching.survey.actual().devices[device].ends
-  ends.map(end => matching.junctions.of_terminal[end]).sorted()
+  matching.wiring.ends[device].map(end => matching.junctions.of_terminal[end]).sorted()
 }
 
 // Takes each stray end of a device off any other bus, and joins it to its own.
 fn moved(matching: Matching, take start: Draft, candidacy: Candidacy) -> Draft? {
   var draft = start
-  for end, terminal in matching.survey.actual().devices[candidacy.device].ends {
+  for end, terminal in matching.wiring.ends[candidacy.device] {
     home = matching.home(candidacy.role, end)
     if matching.owners_at(terminal).has(home) { continue }
     main = try matching.pairing.main[home]
@@ -138,4 +136,10 @@ fn switched_out(matching: Matching, take start: Draft, terminal: Size) -> Draft?
     attached.filter(other => matching.roles[other.device] is not none).map(other => other.point)
   known = matching.owners_at(terminal).flat_map(owner => matching.survey.known_terminals[owner])
   if draft.separate([terminal], planned + known) { draft } else { none }
+}
+
+// Parts two segments where they meet.
+fn opened(take start: Draft, a: Size, b: Size) -> Draft? {
+  var draft = start
+  if draft.separate([a], [b]) { draft } else { none }
 }

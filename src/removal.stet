@@ -20,7 +20,7 @@ pub spec fn is_removed(before: Comparison, difference: Difference, after: Compar
     :merged(_, planned) => every each in planned { has_junction_to_itself(matching, each) }
     :disconnected(connection, _) => before.matching.unfilled.get(connection) is some(not_found)
       and is_made(matching, connection, not_found)
-    :unplanned(device) => stays_paired(before.matching, device, matching)
+    :unplanned(device, _) => stays_paired(before.matching, device, matching)
       and not is_handed_on(before, device, after)
       and not is_still_fed(before.matching, device, after)
     :isolated(area) => every each in area.junctions { is_one_island(matching, each, area.rest) }
@@ -40,7 +40,9 @@ pub spec fn is_repeat(first: Difference, second: Difference) -> Bool {
       and any each in area.planned { other.planned.has(each) }
     :isolated_in_plan(area) => second is :isolated_in_plan(other)
       and any each in area.planned { other.planned.has(each) }
-    :absent(_, _) | :unplanned(_) | :unpaired_planned(_) | :unpaired(_) => second == first
+    :unplanned(device, later) => second is :unplanned(other, others)
+      and any each in [device] + later { each == other or others.has(each) }
+    :absent(_, _) | :unpaired_planned(_) | :unpaired(_) => second == first
   }
 }
 
@@ -52,7 +54,7 @@ pub spec fn has_junction_to_itself(matching: Matching, planned: Size) -> Bool {
 
 // Whether the planned junctions that a device was attached to are still paired.
 pub spec fn stays_paired(before: Matching, number: Size, after: Matching) -> Bool {
-  before.survey.actual().devices.get(number) is some(device) and every end in device.ends {
+  before.wiring.ends.get(number) is some(ends) and every end in ends {
     every planned, main in after.pairing.main { main is not none or not before.is_at(end, planned) }
   }
 }
@@ -60,7 +62,7 @@ pub spec fn stays_paired(before: Matching, number: Size, after: Matching) -> Boo
 // How many devices of a kind are listed as extra at a planned junction.
 pub spec fn extra_count(comparison: Comparison, kind: Kind, planned: Int) -> Int {
   comparison.differences.count(difference => {
-    difference is :unplanned(number)
+    difference is :unplanned(number, _)
       and comparison.matching.survey.actual().devices.get(number) is some(device)
       and device.kind == kind
       and comparison.matching.is_at(device.ends[0], planned)
@@ -81,12 +83,12 @@ pub spec fn is_handed_on(before: Comparison, number: Size, after: Comparison) ->
 // Whether an extra device is now listed with junctions that are only in the switchyard, and is
 // still connected to any piece of a planned junction that it was on.
 pub spec fn is_still_fed(before: Matching, number: Size, after: Comparison) -> Bool {
-  before.survey.actual().devices.get(number) is some(device)
-    and every end in device.ends {
+  before.wiring.ends.get(number) is some(ends)
+    and every end in ends {
       after.matching.junctions.of_terminal.get(end) is some(now)
         and after.differences.has(:unpaired(now))
     }
-    and any end in device.ends {
+    and any end in ends {
       any piece, owners in after.matching.owners {
         is_one_island(after.matching, end, piece)
           and any planned in owners { before.is_at(end, planned) }
@@ -100,8 +102,10 @@ pub spec fn is_made(matching: Matching, connection: Size, not_found: Int) -> Boo
   every number, planned in inputs.plan.devices {
     if matching.survey.connections.of_planned[number] == connection {
       supply(matching, planned) + not_found >= demand(matching, planned)
-        and every device, known in inputs.known.devices {
-          known != number or matching.makes(device, planned.kind, planned.ends)
+        and every segment, known in inputs.known.devices {
+          known != number
+            or (matching.wiring.first_of.get(segment) is some(device)
+              and matching.makes(device, planned.kind, planned.ends))
         }
     }
   }
@@ -163,8 +167,9 @@ fn is_mended(before: Comparison, difference: Difference, after: Comparison) -> B
       after,
       after.matching.survey.connections.all[connection].ends,
     ) and after.matching.unfilled[connection] <= before.matching.unfilled[connection]
-    :unplanned(device) => before.matching.survey.actual().devices[device].ends
-        .all(end => are_paired(after, before.matching.owners_at(end)))
+    :unplanned(device, _) => before.matching.wiring.ends[device].all(
+      end => are_paired(after, before.matching.owners_at(end))
+    )
       and has_left_fewer(before, device, after)
       and is_placed_or_apart(before.matching, device, after)
     :isolated(area) =>
@@ -198,7 +203,7 @@ fn extras_at(comparison: Comparison, kind: Kind, planned: Size) -> Int {
   claim result == extra_count(comparison, kind, planned)
 
   comparison.differences.count(difference => {
-    :unplanned(number) = difference else return false
+    :unplanned(number, _) = difference else return false
     device = comparison.matching.survey.actual().devices[number]
     device.kind == kind and comparison.matching.owners_at(device.ends[0]).has(planned)
   })
@@ -208,7 +213,7 @@ fn extras_at(comparison: Comparison, kind: Kind, planned: Size) -> Int {
 fn is_placed_or_apart(before: Matching, number: Size, after: Comparison) -> Bool {
   claim if result { not is_still_fed(before, number, after) }
 
-  ends = before.survey.actual().devices[number].ends
+  ends = before.wiring.ends[number]
   junction_of = after.matching.junctions.of_terminal
   island_of = after.islands.actual
   if ends.any(end => not after.differences.has(:unpaired(junction_of[end]))) { return true }

@@ -67,7 +67,7 @@ fn notes(comparison: Comparison) -> List<Text> {
   }
 
   for device in 0..actual.devices.size {
-    if differences.is_idle(matching, device) { idle.push(wording.device_name(actual, device)) }
+    if differences.is_idle(matching, device) { idle.push(wording.actual_name(matching, device)) }
   }
 
   note("Paired by a guess among equal choices, which a known match would settle:", guesses)
@@ -106,14 +106,19 @@ fn planned_islands(comparison: Comparison) -> List<Text> {
   members.map((_, names) => names.join(", "))
 }
 
-// A row for each planned connection that more devices make than the plan has.
+// A row for each planned connection that's made by a line in segments, or by more devices than the
+// plan has.
 fn taken_as_one(matching: Matching) -> List<Text> {
   survey = matching.survey
   var rows = List<Text>()
   if survey.inputs.allowances.is_empty() { return rows }
   for number, devices in matching.in_place() {
-    if devices.size <= survey.connections.all[number].devices.size { continue }
-    names = devices.map(device => wording.name_text(survey.actual().devices[device].name))
+    has_segments = devices.any(device => matching.wiring.lines.has(device))
+    if not has_segments and devices.size <= survey.connections.all[number].devices.size { continue }
+    names = devices.map(device => {
+      wording.joined_names(survey.actual(), device, matching.wiring.later_segments(device))
+    })
+
     rows.push("{wording.connection_text(survey, number)}: {names.join(", ")}")
   }
 

@@ -14,15 +14,16 @@ pub spec fn follows_matches(comparison: Comparison) -> Bool {
   matching = comparison.matching
   inputs = matching.survey.inputs
   every terminal, planned in inputs.known.terminals { matching.is_at(terminal, planned) }
-    and every device, number in inputs.known.devices {
+    and every segment, number in inputs.known.devices {
       planned = inputs.plan.devices[number]
-      matching.makes(device, planned.kind, planned.ends)
-        or any difference in comparison.differences {
-          difference is :disconnected(connection, devices)
-            and devices.has(device)
-            and matching.survey.connections.all.get(connection) is some(group)
-            and group.includes(planned)
-        }
+      matching.wiring.first_of.get(segment) is some(device)
+        and (matching.makes(device, planned.kind, planned.ends)
+          or any difference in comparison.differences {
+            difference is :disconnected(connection, devices)
+              and devices.has(device)
+              and matching.survey.connections.all.get(connection) is some(group)
+              and group.includes(planned)
+          })
     }
 }
 
@@ -30,7 +31,7 @@ pub spec fn follows_matches(comparison: Comparison) -> Bool {
 // Nor is equipment of a lumped kind, where the plan has that kind.
 pub spec fn allows_parallel_circuits(comparison: Comparison) -> Bool {
   every difference in comparison.differences {
-    if difference is :unplanned(device) { not comparison.matching.is_parallel(device) }
+    if difference is :unplanned(device, _) { not comparison.matching.is_parallel(device) }
   }
 }
 
@@ -54,8 +55,7 @@ pub spec fn pairs_one_to_one(matching: Matching) -> Bool {
 // How many of the switchyard's devices that no match names could be this planned one.
 pub spec fn supply(matching: Matching, planned: Device) -> Int {
   range_list(0, matching.survey.actual().devices.size).count(device => {
-    not matching.survey.inputs.known.devices.has(device)
-      and matching.makes(device, planned.kind, planned.ends)
+    not matching.wiring.known.has(device) and matching.makes(device, planned.kind, planned.ends)
   })
 }
 
@@ -78,8 +78,13 @@ pub spec fn has_every_connection(matching: Matching) -> Bool {
         matching.makes(device, planned.kind, planned.ends)
       }
     }
-    and every device, number in inputs.known.devices {
-      matching.makes(device, inputs.plan.devices[number].kind, inputs.plan.devices[number].ends)
+    and every segment, number in inputs.known.devices {
+      matching.wiring.first_of.get(segment) is some(device)
+        and matching.makes(
+          device,
+          inputs.plan.devices[number].kind,
+          inputs.plan.devices[number].ends,
+        )
     }
     and every planned in inputs.plan.devices {
       supply(matching, planned) >= demand(matching, planned)
@@ -88,9 +93,9 @@ pub spec fn has_every_connection(matching: Matching) -> Bool {
 
 // Each device at a paired junction makes one of the plan's connections, or may be out of service.
 pub spec fn has_nothing_extra(matching: Matching) -> Bool {
-  every number, device in matching.survey.actual().devices {
-    not matching.is_on_plan(device)
-      or matching.may_be_out_of_service(device)
+  every number in 0..matching.survey.actual().devices.size {
+    not matching.is_on_plan(number)
+      or matching.may_be_out_of_service(number)
       or any connection in matching.survey.connections.all {
         matching.makes(number, connection.kind, connection.ends)
       }

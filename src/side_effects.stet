@@ -26,7 +26,7 @@ pub fn Baseline.new(comparison: Comparison) -> Baseline {
 
 fn Baseline.faults_of(self, difference: Difference) -> List<Fault> {
   matching = @comparison.matching
-  if difference is :unplanned(number) {
+  if difference is :unplanned(number, _) {
     device = matching.survey.actual().devices[number]
     if device.ends is [terminal] and matching.owners_at(terminal).first() is some(planned) {
       return [:surplus(device.kind, planned)]
@@ -43,7 +43,8 @@ fn extent_of(difference: Difference) -> Int {
     :merged(_, planned) => planned.size
     :disconnected(_, devices) => devices.size
     :absent(_, count) => count
-    :unplanned(_) | :isolated(_) | :isolated_in_plan(_) | :unpaired_planned(_) | :unpaired(_) => 1
+    :unplanned(_, _) | :isolated(_) | :isolated_in_plan(_) | :unpaired_planned(_) | :unpaired(_) =>
+      1
   }
 }
 

@@ -263,8 +263,8 @@ test "a change that's offered removes its difference, and adds only what it says
         expect wording.headline(new_survey, other) != wording.headline(survey, finding.difference)
         expect explanation.side_effects.has(other)
           or other.subjects().all(subject => before.has(subject))
-          or (other is :unplanned(device) and comparison.differences.any(each => {
-            each is :unplanned(twin) and world.are_twins(comparison, device, twin)
+          or (other is :unplanned(device, _) and comparison.differences.any(each => {
+            each is :unplanned(twin, _) and world.are_twins(comparison, device, twin)
           }))
       }
 
@@ -317,7 +317,7 @@ test "a change is said to add as many extra devices of each sort as it does" (se
       for device in 0..world.wires.size {
         counts = [kept, after, explanation.side_effects].map(differences => {
           differences.count(
-            each => each is :unplanned(other) and world.are_twins(before, device, other)
+            each => each is :unplanned(other, _) and world.are_twins(before, device, other)
           )
         })
 
@@ -402,7 +402,8 @@ test "with a culprit, every difference is at a junction that it joins or parts" 
         :merged(junction, _) | :unpaired(junction) => at_switch.has(junction)
         :disconnected(_, devices) =>
           devices.all(each => world.wires[each].ends.any(end => at_switch.has(junction_of[end])))
-        :unplanned(device) => world.wires[device].ends.any(end => at_switch.has(junction_of[end]))
+        :unplanned(device, _) =>
+          world.wires[device].ends.any(end => at_switch.has(junction_of[end]))
         :isolated(_) => not tie.is_closed
         :isolated_in_plan(_) => tie.is_closed
         :absent(_, _) | :unpaired_planned(_) => false

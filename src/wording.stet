@@ -19,13 +19,23 @@ fn point_names(model: Model, points: [Size]) -> Text {
   points.map(point => point_name(model, point)).join(", ")
 }
 
-pub fn device_name(model: Model, device: Size) -> Text {
-  "{model.devices[device].kind.name} {name_text(model.devices[device].name)}"
+// A line in segments is called by all of them, as in "s1 + s2".
+pub fn joined_names(model: Model, device: Size, later_segments: [Size]) -> Text {
+  ([device] + later_segments).map(each => name_text(model.devices[each].name)).join(" + ")
 }
 
-fn device_names(model: Model, attachments: [Attachment]) -> Text {
+fn device_name(model: Model, device: Size, later_segments: [Size] = []) -> Text {
+  "{model.devices[device].kind.name} {joined_names(model, device, later_segments)}"
+}
+
+// Names a device of the switchyard.
+pub fn actual_name(matching: Matching, device: Size) -> Text {
+  device_name(matching.survey.actual(), device, matching.wiring.later_segments(device))
+}
+
+fn device_names(attachments: [Attachment], name_of: fn(Size) -> Text) -> Text {
   if attachments.is_empty() { return "nothing" }
-  attachments.map(attachment => device_name(model, attachment.device)).join(", ")
+  attachments.map(attachment => name_of(attachment.device)).join(", ")
 }
 
 fn place_text(ends: [Text]) -> Text {
@@ -52,7 +62,8 @@ pub fn headline(survey: Survey, difference: Difference) -> Text {
     :disconnected(connection, _) =>
       "Missing connection: {connection_text(survey, connection)}, disconnected"
     :absent(connection, _) => "Missing connection: {connection_text(survey, connection)}, not found"
-    :unplanned(device) => "Extra connection: {device_name(actual, device)} isn't in the plan"
+    :unplanned(device, later) =>
+      "Extra connection: {device_name(actual, device, later)} isn't in the plan"
     :isolated(area) =>
       "Isolated area: cut off in the switchyard, at {point_names(plan, area.planned)}"
     :isolated_in_plan(area) =>
@@ -72,13 +83,14 @@ pub fn details(matching: Matching, difference: Difference) -> List<Text> {
     :merged(junction, _) | :unpaired(junction) => [contents_text(matching, junction)]
     :disconnected(_, devices) => devices.flat_map(device => stray_ends(matching, device))
     :absent(connection, count) => [shortfall_text(survey, connection, count)]
-    :unplanned(device) => unplanned_details(matching, device)
+    :unplanned(device, _) => unplanned_details(matching, device)
     :isolated(area) => ["Only the plan connects it to {place_name(matching, area.rest)}."]
     :isolated_in_plan(area) => [
       "Only the switchyard connects it to {place_name(matching, area.rest)}.",
     ]
     :unpaired_planned(planned) => {
-      attached = device_names(survey.plan(), survey.planned_attachments[planned])
+      attached =
+        device_names(survey.planned_attachments[planned], each => device_name(survey.plan(), each))
       ["{labeled(survey.plan(), planned)} has {attached}."]
     }
   }
@@ -89,8 +101,9 @@ fn labeled(model: Model, point: Size) -> Text {
 }
 
 fn contents_text(matching: Matching, junction: Size) -> Text {
-  actual = matching.survey.actual()
-  "{labeled(actual, junction)} has {device_names(actual, matching.junctions.attachments[junction])}."
+  attached =
+    device_names(matching.junctions.attachments[junction], each => actual_name(matching, each))
+  "{labeled(matching.survey.actual(), junction)} has {attached}."
 }
 
 // Calls a terminal's junction by its name in the plan, if it has one.
@@ -107,7 +120,7 @@ fn stray_ends(matching: Matching, device: Size) -> List<Text> {
   actual = matching.survey.actual()
   role = matching.roles[device] else panic("a disconnected device has a role")
   var lines = List<Text>()
-  for end, terminal in actual.devices[device].ends {
+  for end, terminal in matching.wiring.ends[device] {
     home = matching.home(role, end)
     if matching.owners_at(terminal).has(home) { continue }
     is_elsewhere = not matching.owners_at(terminal).is_empty()
@@ -117,7 +130,7 @@ fn stray_ends(matching: Matching, device: Size) -> List<Text> {
       "is cut off from"
     }
 
-    subject = "The switchyard's {device_name(actual, device)}, at {point_name(actual, terminal)},"
+    subject = "The switchyard's {actual_name(matching, device)}, at {point_name(actual, terminal)},"
     lines.push("{subject} {state} {point_name(matching.survey.plan(), home)}.")
   }
 
@@ -136,17 +149,19 @@ fn shortfall_text(survey: Survey, number: Size, missing_count: Size) -> Text {
 // One of several like devices is extra, and nothing says which, so the others are named too.
 fn unplanned_details(matching: Matching, number: Size) -> List<Text> {
   actual = matching.survey.actual()
-  device = actual.devices[number]
-  var lines: List<Text> = ["It's {place_text(device.ends.map(end => place_name(matching, end)))}."]
-  [terminal] = device.ends else return lines
+  ends = matching.wiring.ends[number]
+  var lines: List<Text> = ["It's {place_text(ends.map(end => place_name(matching, end)))}."]
+  [terminal] = ends else return lines
   alike = matching.junctions.attachments[matching.junctions.of_terminal[terminal]].filter(other => {
-    other.kind == device.kind
+    other.kind == actual.devices[number].kind
       and matching.roles[other.device] is not none
-      and not matching.survey.inputs.known.devices.has(other.device)
+      and not matching.wiring.known.has(other.device)
   })
 
   if not alike.is_empty() {
-    lines.push("The extra one could instead be: {device_names(actual, alike)}.")
+    lines.push(
+      "The extra one could instead be: {device_names(alike, each => device_name(actual, each))}."
+    )
   }
 
   lines

@@ -48,11 +48,11 @@ pub spec fn lists_absent(matching: Matching, found: [Difference]) -> Bool {
 
 // Each device at a paired junction has a part in a connection, may be out of service, or is listed.
 pub spec fn lists_unplanned(matching: Matching, found: [Difference]) -> Bool {
-  every number, device in matching.survey.actual().devices {
-    matching.roles[number] is not none
-      or not matching.is_on_plan(device)
-      or matching.may_be_out_of_service(device)
-      or any difference in found { difference is :unplanned(other) and other == number }
+  every number, role in matching.roles {
+    role is not none
+      or not matching.is_on_plan(number)
+      or matching.may_be_out_of_service(number)
+      or any difference in found { difference is :unplanned(other, _) and other == number }
   }
 }
 

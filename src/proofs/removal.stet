@@ -16,6 +16,6 @@ proof fn is_made_unless_listed(comparison: Comparison, connection: Size) {
     }
   } by {
     prove demand(matching, planned) <= survey.connections.all[connection].unnamed_count
-    prove appointed(matching.roles, survey.inputs.known, connection) <= supply(matching, planned)
+    prove appointed(matching.roles, matching.wiring.known, connection) <= supply(matching, planned)
   }
 }

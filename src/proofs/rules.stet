@@ -12,7 +12,7 @@ proof fn has_enough(comparison: Comparison, number: Int) {
   group = survey.connections.of_planned[number]
   prove matching.unfilled[group] == 0
   prove demand(matching, planned) <= survey.connections.all[group].unnamed_count
-  prove appointed(matching.roles, survey.inputs.known, group) <= supply(matching, planned)
+  prove appointed(matching.roles, matching.wiring.known, group) <= supply(matching, planned)
 }
 
 proof fn is_there(comparison: Comparison, number: Int) {

@@ -1,0 +1,75 @@
+import ./diagnosis { diagnose }
+import ./explanations
+import ./grid { Allowances }
+import ./report
+import ./samples { inputs_of }
+
+const buses: Str = "terminal a 230; terminal b 230; terminal x 230; terminal y 230; terminal z 230;"
+  + "generator g a; load d b;"
+
+const planned_buses: Str = "junction A 230; junction B 230; generator G A; load D B;"
+
+// The report with --segments, up to its table.
+fn report_of(switchyard: Str, plan: Str, known: Str = "") -> Text {
+  inputs = inputs_of(
+    buses + switchyard,
+    planned_buses + plan,
+    "terminal a A; terminal b B;" + known,
+    Allowances { has_segments: true },
+  )
+  survey = Survey.new(inputs, inputs.switchyard.positions())
+  diagnosed = diagnose(survey)
+  report.write(diagnosed.comparison, explanations.explain_all(diagnosed), lists_junctions: true)
+    .cut_text("\nIn the plan").0
+}
+
+test "a line is called by its segments in order, from the earlier end" {
+  (switchyard, name) = each(
+    ("line s2 x y; line s1 a x; line s3 y b", "s1 + s2 + s3"),
+    ("line s3 y b; line s1 x a; line s2 x y", "s3 + s2 + s1"),
+    ("line 's 1' a x; line s2 b x", "'s 1' + s2"),
+  )
+  expect report_of(switchyard, "line L A B")
+    == "No differences. Planned junctions paired: 2 of 2.\n\n"
+      + "Taken as one:\n  line L between A and B: {name}\n"
+}
+
+test "a match on any segment holds for the whole line" {
+  known = each("line s1 L", "line s2 L", "line s1 L; line s2 L")
+  text = report_of("line s1 a x; line s2 x y; switch cb y b open; line m a b", "line L A B", known)
+  expect text.starts_with("1 difference.") and text.ends_with("To remove it: close cb\n")
+  expect text.count("The switchyard's line s1 + s2, at y, is cut off from B.") == 1
+}
+
+test "segments that are matched to different lines aren't joined" {
+  switchyard = "line s1 a x; line s2 x y; line s3 y b"
+  text = report_of(switchyard, "line L A B; line M A B", "line s1 L; line s3 M")
+  expect text.contains("y (230 kV) has line s1 + s2, line s3.") and not text.contains("+ s3")
+}
+
+test "a third line, a transformer or equipment makes a junction no joint" {
+  tap = each("line t x y", "terminal low 69; transformer t x low", "shunt t x")
+  text = report_of("line s1 a x; line s2 x b;" + tap, "line L A B")
+  expect text.contains("Unpaired junction: x is only") and not text.contains(" + ")
+}
+
+test "a run that ends where it began has no joints" {
+  loop_lines =
+    each("line s1 a x; line s2 x y; line s3 y a", "line s1 z x; line s2 x y; line s3 y z")
+  text = report_of("line l a b;" + loop_lines, "line L A B")
+  expect text.contains("x is only in the switchyard")
+    and text.contains("y is only in the switchyard")
+  expect not text.contains(" + ")
+}
+
+test "a change isn't offered if it only makes an extra line a segment of a longer one" {
+  switchyard = "line s1 a x; line s2 x b; shunt k y; switch tap x y closed"
+  text = report_of(switchyard, "")
+  expect text.contains("line s1 isn't in the plan\n   It's between A and unpaired x.\n   No switch")
+}
+
+test "an extra line with no breakers is opened between its segments" {
+  expect report_of("line s1 a x; line s2 y b; switch mid x y closed", "").contains(
+    "line s1 + s2 isn't in the plan\n   It's between A and B.\n   To remove it: open mid\n"
+  )
+}
