@@ -2,22 +2,28 @@
 // that can't be told apart here share a cluster, and the pairing sorts them out.
 import ./grid { Kilovolts }
 import ./groups { Link }
-import ./outline { Feature, Outline, Profile, cover, likeness }
+import ./outline { Branch, Feature, Outline, Profile, cover, likeness }
 
-// Returns each node's cluster. They spread outward from the nodes that are known to match, and then
-// from any that look alike.
-pub fn find(outline: Outline, known: [Link]) -> List<Size?> {
+part clusters/chains
+
+// `guesses` are the planned junctions that would have done as well elsewhere along a line.
+pub data Clusters { of_node: List<Size?>, guesses: List<Size> }
+
+// Clusters spread outward from the nodes that are known to match, and then from any that look
+// alike.
+pub fn find(outline: Outline, known: [Link]) -> Clusters {
   var search = Search.new(outline), matched = Map<Size, List<Size>>()
   first_of = groups.label(outline.nodes.size, known)
   for link in known {
     for node in [link.from, link.to] { matched.get_or_insert(first_of[node], []).push_unique(node) }
   }
 
-  for _, nodes in matched { _ = search.place(Move { nodes }) }
+  starts = matched.map((_, nodes) => search.assign(Move { nodes }))
+  for cluster in starts { _ = search.settle(cluster) }
   search.spread(List.filled_by(outline.nodes.size, node => Size(node)))
   for lookalikes in search.lookalikes() { search.restart_from(lookalikes) }
   for resembling in search.resemblances() { search.restart_from(resembling) }
-  take search.cluster_of
+  Clusters { of_node: take search.cluster_of, guesses: take search.guesses }
 }
 
 type Search {
@@ -26,6 +32,7 @@ type Search {
   members: List<List<Size>> = [],
   profiles: List<Profile>,         // Each node's profile, kept up to date as nodes are placed.
   holders: Map<Size, List<Size>>,  // The nodes that have each device of a known match.
+  guesses: List<Size> = [],
 }
 
 // Puts some nodes in a cluster, or in a new one if that's none.
@@ -45,8 +52,10 @@ fn Search.new(outline: Outline) -> Search {
   cluster_of = List<Size?>.filled(outline.nodes.size, none)
   profiles = List.filled_by(outline.nodes.size, node => outline.profile(node, cluster_of))
   var holders = Map<Size, List<Size>>()
-  for number, node in outline.nodes {
-    for device in node.known { holders.get_or_insert(device, []).push(number) }
+  for node, profile in profiles {
+    for feature, _ in profile {
+      if feature is :known(device) { holders.get_or_insert(device, []).push(node) }
+    }
   }
 
   Search { outline, cluster_of, profiles, holders }
@@ -54,16 +63,26 @@ fn Search.new(outline: Outline) -> Search {
 
 fn Search.is_planned(self, node: Size) -> Bool { @outline.nodes[node].yard is none }
 
+fn Search.is_passed(self, node: Size) -> Bool { @outline.is_passed(node, @cluster_of) }
+
+// Adds the nodes that a branch leads to, and past.
+fn Search.add_reached(self, edit found: Set<Size>, start: Branch) {
+  _ = @outline.follow(start, @cluster_of, branch => { found.add(branch.far) })
+}
+
 // The other description's nodes, at this node's voltage, that have the same known device or a
-// branch to the same cluster.
+// branch to the same cluster. Two that both look like joints are left to `lay_chains`.
 fn Search.candidates(self, node: Size) -> Set<Size> {
   var found = Set<Size>()
   for feature, _ in @profiles[node] {
-    if feature is :known(device) { found.extend(@holders[device]) }
+    if feature is :known(device) {
+      found.extend(@holders[device].filter(holder => @profiles[holder].has(feature)))
+    }
+
     :branch_to_cluster(kind, cluster) = feature else continue
     for member in @members[cluster] {
-      for (branch_kind, far) in @outline.nodes[member].branches {
-        if branch_kind == kind { found.add(far) }
+      for branch in @outline.nodes[member].branches {
+        if branch.kind == kind { @add_reached(edit found, branch) }
       }
     }
   }
@@ -72,7 +91,25 @@ fn Search.candidates(self, node: Size) -> Set<Size> {
   found.retain(
     other => @is_planned(other) != @is_planned(node) and @outline.nodes[other].voltage == voltage
   )
+  if @is_passed(node) { found.retain(other => not @is_passed(other)) }
   found
+}
+
+// How alike two nodes of different descriptions are, if neither is placed.
+fn Search.partnering(self, node: Size, other: Size) -> outline.Likeness {
+  plain = likeness(@profiles[node], @profiles[other])
+  if plain.is_exact or not (@is_passed(node) or @is_passed(other)) { return plain }
+  (passed, partner) = if @is_passed(node) { (node, other) } else { (other, node) }
+  mates = @yard_mates(passed).filter(mate => @cluster_of[mate] is none)
+  if mates.size <= 1 { return outline.Likeness { ..plain, score: plain.score - 1 } }
+
+  // It may be a bus that only has two lines because all else in its yard is switched out.
+  var whole = Profile()
+  for mate in mates {
+    for feature, count in @profiles[mate] { whole.get_or_insert(feature, 0) += count }
+  }
+
+  outline.Likeness { ..plain, score: max(plain.score, likeness(whole, @profiles[partner]).score) }
 }
 
 // A node may join a cluster that has most of its features to spare, as the second piece of a split
@@ -95,6 +132,7 @@ fn Search.joining(self, node: Size, cluster: Size) -> outline.Likeness? {
   yard = @outline.nodes[node].yard
   is_elsewhere =
     yard is not none and @members[cluster].all(member => @outline.nodes[member].yard != yard)
+  if is_elsewhere and @is_passed(node) { return none }
   penalty = if is_elsewhere { 2 } else { 1 }
   outline.Likeness { score: covered.weight - covered.lacking - penalty, is_exact: false }
 }
@@ -121,7 +159,7 @@ fn Search.choices(self, node: Size) -> Choices? {
     fit = match cluster {
       some(placed) if tried_clusters.add(placed) => @joining(node, placed) else continue
       some(_) => continue
-      none => likeness(@profiles[node], @profiles[other])
+      none => @partnering(node, other)
     }
 
     if best is not some(so_far) or fit.score > so_far.likeness.score {
@@ -138,6 +176,7 @@ fn Search.choices(self, node: Size) -> Choices? {
 
 // If this node's best partner prefers some other place, this is that partner's proposal.
 fn Search.propose(self, start: Size) -> Proposal? {
+  if @is_passed(start) and not @may_be_bus(start) { return none }
   var node = start, ours = try @choices(start)
   loop {
     partner = ours.partners.first() else break
@@ -155,6 +194,12 @@ fn Search.propose(self, start: Size) -> Proposal? {
 
   move = Move { nodes: [node], cluster: ours.clusters[0] }
   ours.proposal(move, is_outbid: node != start, is_tied: ours.clusters.size > 1)
+}
+
+// Most nodes that look like joints have no reason to be placed, unless another node chooses them.
+fn Search.may_be_bus(self, node: Size) -> Bool {
+  if not @is_planned(node) { return @yard_mates(node).size > 1 }
+  @outline.nodes[node].branches.any(branch => @cluster_of[branch.far] is not none)
 }
 
 fn Choices.proposal(self, take move: Move, is_outbid: Bool, is_tied: Bool) -> Proposal {
@@ -178,24 +223,54 @@ const busy_branch_count = 32
 
 // Makes a move, and returns the nodes whose proposals it may have changed.
 fn Search.place(edit self, move: Move) -> List<Size> {
+  @settle(@assign(Move { ..move, nodes: @one_from_each_run(move.nodes) }))
+}
+
+// Of equal choices along one run of lines, only one can be right. This prefers one that isn't like
+// a joint, and then one with more in its yard. The others are dropped.
+fn Search.one_from_each_run(edit self, nodes: [Size]) -> List<Size> {
+  var kept = nodes.filter(node => not @is_passed(node)), rivals = Set<Size>()
+  for node in nodes.filter(each => @is_passed(each)).sorted_by(each => -@yard_mates(each).size) {
+    if rivals.has(node) { continue }
+    var along = Set<Size>()
+    for branch in @outline.nodes[node].branches { @add_reached(edit along, branch) }
+    rivals.add_all(along)
+    if kept.any(other => along.has(other)) { continue }
+    kept.push(node)
+    if nodes.any(other => along.has(other) and @yard_mates(other).size == @yard_mates(node).size) {
+      @guesses.extend(nodes.filter(each => @is_planned(each)))
+    }
+  }
+
+  kept
+}
+
+// Returns the cluster that the nodes are now in.
+fn Search.assign(edit self, move: Move) -> Size {
   cluster = move.cluster else @members.size
   if move.cluster is none { @members.push([]) }
   @members[cluster].extend(move.nodes)
   for node in move.nodes { @cluster_of[node] = cluster }
+  cluster
+}
 
+// Follows up a change to a cluster, and returns the nodes whose proposals it may have changed.
+fn Search.settle(edit self, cluster: Size) -> List<Size> {
+  members = ([cluster] + @lay_chains(cluster)).flat_map(each => @members[each])
   var neighbors = Set<Size>()
-  for member in @members[cluster] {
-    for (_, far) in @outline.nodes[member].branches { neighbors.add(far) }
+  for member in members {
+    for branch in @outline.nodes[member].branches { @add_reached(edit neighbors, branch) }
   }
 
   var affected = copy neighbors
   for neighbor in neighbors {
     @profiles[neighbor] = @outline.profile(neighbor, @cluster_of)
     branches = @outline.nodes[neighbor].branches
-    if branches.size <= busy_branch_count { affected.extend(branches.map(((_, far)) => far)) }
+    if branches.size > busy_branch_count or @is_passed(neighbor) { continue }
+    for branch in branches { @add_reached(edit affected, branch) }
   }
 
-  for member in @members[cluster] { affected.extend(@yard_mates(member)) }
+  for member in members { affected.extend(@yard_mates(member)) }
   affected.keys()
 }
 
@@ -226,7 +301,10 @@ fn Search.spread(edit self, take starts: List<Size>) {
 // Whether nothing that's been placed so far leads to this node.
 fn Search.is_remote(self, node: Size) -> Bool {
   @cluster_of[node] is none
-    and @outline.nodes[node].branches.all(((_, far)) => @cluster_of[far] is none)
+    and not @is_passed(node)
+    and @outline.nodes[node].branches.all(branch => {
+      @cluster_of[@outline.follow(branch, @cluster_of, _ => {})] is none
+    })
 }
 
 // Groups the remote nodes that look the same. The rarest and most detailed looks come first.

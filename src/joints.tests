@@ -73,3 +73,37 @@ test "an extra line with no breakers is opened between its segments" {
     "line s1 + s2 isn't in the plan\n   It's between A and B.\n   To remove it: open mid\n"
   )
 }
+
+const via_m: Str = "junction M 230; line AM A M; line MB M B;"
+
+test "if several junctions along a line would do for a planned one, the guess is noted" {
+  switchyard = "line s1 a x; line s2 x y; line s3 y b"
+  (known, is_guess, row) = each(
+    ("", true, "MB between M and B: s2 + s3"),
+    ("line s1 AM", true, "MB between M and B: s2 + s3"),
+    ("line s2 AM", false, "AM between A and M: s1 + s2"),
+    ("line s2 MB", false, "MB between M and B: s2 + s3"),
+    ("terminal y M", false, "AM between A and M: s1 + s2"),
+  )
+  text = report_of(switchyard, via_m, known)
+  expect text.starts_with("No differences") and text.contains("would settle:\n  M\n") == is_guess
+  expect text.ends_with("Taken as one:\n  line {row}\n")
+}
+
+test "a planned junction on either of two lines is a guess, unless one is too short" {
+  (other, is_guess) = each(("line t1 a y; line t2 y b", true), ("line t a b", false))
+  text = report_of("line s1 a x; line s2 x b;" + other, via_m + "line L A B")
+  expect text.starts_with("No differences") and text.contains("would settle:\n  M\n") == is_guess
+}
+
+test "a planned junction with two lines is paired, though they're double circuits" {
+  switchyard = "line s1 a x; line s2 x y; line t a y; line u y b; line v1 y z; line v2 z b"
+  expect report_of(switchyard, via_m)
+    .ends_with("AM between A and M: s1 + s2, t\n  line MB between M and B: u, v1 + v2\n")
+}
+
+test "a planned junction whose load isn't there is still paired" {
+  text = report_of("line s1 a x; line s2 x b", via_m + "load E M")
+  expect text.starts_with("1 difference. Planned junctions paired: 3 of 3.")
+  expect text.contains("load E at M, not found")
+}

@@ -512,3 +512,59 @@ test "a junction with a load tapped off is no joint" with scenarios {
   known = "terminal a A; terminal b B; terminal c C"
   expect_report("--brief --segments --lump load", switchyard, plan, known, expected)
 }
+
+test "a junction that the plan has is paired, though it has only two lines" with scenarios {
+  switchyard = "terminal a 230; terminal b 230; terminal c 230; terminal m 230; terminal x 230;"
+    + "terminal y1 230; terminal y2 230; terminal z 230; line s2 x y1; line s3 b y2;"
+    + "line s1 a x; switch link y1 y2 closed; line bm b m; line mc m c; line ca c a;"
+    + "line t1 c z; line t2 z a; generator g1 a; generator g2 a; load f1 b; load f2 b;"
+    + "shunt sc c"
+  plan = "junction A 230; junction B 230; junction C 230; junction M 230; line AB A B;"
+    + "line BM B M; line MC M C; line CA C A; generator G A; load LB B; shunt SC C"
+  expected = """
+    No differences. Planned junctions paired: 4 of 4.
+
+    Taken as one:
+      line AB between A and B: s3 + s2 + s1
+      line CA between C and A: ca, t1 + t2
+      generator G at A: g1, g2
+      load LB at B: f1, f2
+
+    In the plan  Voltage  Terminals
+    A             230 kV  a
+    B             230 kV  b
+    C             230 kV  c
+    M             230 kV  m
+    -             230 kV  x
+    -             230 kV  y1 y2
+    -             230 kV  z
+
+    """
+  known = "terminal a A; line s2 AB"
+  expect_report(
+    "--segments --lump load --lump generator",
+    switchyard,
+    plan,
+    known,
+    expected,
+    exit_code: 0,
+  )
+}
+
+test "a closed coupler is one merge, with both options" with scenarios {
+  switchyard = "terminal a 230; terminal b 230; terminal n 230; terminal s 230; terminal x 230;"
+    + "line an a n; line bs1 b x; line bs2 x s; load f1 a; load f2 a; load f3 b;"
+    + "load f4 b; line ns n s; generator g n; shunt sc s; switch coupler a b closed"
+  plan = "junction A 230; junction B 230; junction N 230; junction S 230; line AN A N;"
+    + "line BS B S; line NS N S; load LA A; load LB B; generator G N; shunt SC S"
+  expected = """
+    1 difference. Planned junctions paired: 4 of 4.
+
+    1. Merged junctions: A, B are one in the switchyard
+       a (230 kV) has line an, line bs1 + bs2, load f1, load f2, load f3, load f4.
+       To remove it: open coupler
+
+    """
+  known = "terminal n N"
+  expect_report("--brief --segments --lump load", switchyard, plan, known, expected)
+}

@@ -2,13 +2,17 @@
 import ./grid { Device, Inputs, Kilovolts, Kind }
 import ./junctions { Junctions }
 
+// One end of a line or a transformer. `far` is the node at the other.
+pub data Branch { device: Size, kind: Kind, far: Size, known: Size? }
+
 // A junction of either description.
 pub data Node {
   yard: Size?,  // This is none for a planned junction.
   voltage: Kilovolts,
   equipment: List<Kind> = [],
-  branches: List<(Kind, Size)> = [],  // Each has the node at its far end.
-  known: List<Size> = [],             // The planned devices here that known matches name.
+  branches: List<Branch> = [],
+  known: List<Size> = [],    // The planned devices here that known matches name.
+  is_through: Bool = false,  // With --segments, whether it looks as a joint would.
 }
 
 // The planned junctions come first among the nodes, and keep their numbers.
@@ -36,19 +40,74 @@ pub fn Outline.new(inputs: Inputs, junctions: Junctions) -> Outline {
 
   named = Set.of(inputs.known.devices.values())
   for number, device in inputs.plan.devices {
-    attach(edit nodes, device.kind, device.ends, if named.has(number) { number } else { none })
+    attach(
+      edit nodes,
+      number,
+      device.kind,
+      device.ends,
+      if named.has(number) { number } else { none },
+    )
   }
 
   for number, device in inputs.switchyard.model.devices {
     attach(
       edit nodes,
+      number,
       device.kind,
       device.ends.map(end => node_of[junctions.of_terminal[end]] else panic("it's in use")),
       inputs.known.devices.get(number),
     )
   }
 
-  Outline { nodes, node_of, yards, lumped: inputs.allowances.lumped }
+  var outline = Outline { nodes, node_of, yards, lumped: inputs.allowances.lumped }
+  if inputs.allowances.has_segments { outline.mark_through_nodes() }
+  outline
+}
+
+// A ring with no other kind of node is left unmarked, since there'd be nothing left of it.
+fn Outline.mark_through_nodes(edit self) {
+  for edit node in @nodes {
+    node.is_through = node.equipment.is_empty()
+      and node.branches is [a, b]
+      and a.kind is :line
+      and b.kind is :line
+      and a.device != b.device
+  }
+
+  unplaced = List<Size?>.filled(@nodes.size, none)
+  var is_reached = List.filled(@nodes.size, false)
+  for node in @nodes {
+    if node.is_through { continue }
+    for branch in node.branches {
+      for each in @run(branch, unplaced) { is_reached[each.far] = true }
+    }
+  }
+
+  for number, reached in is_reached {
+    if not reached { @nodes[number].is_through = false }
+  }
+}
+
+// A node that looks like a joint is taken for one, and looked past, until it's placed.
+pub fn Outline.is_passed(self, node: Size, cluster_of: [Size?]) -> Bool {
+  @nodes[node].is_through and cluster_of[node] is none
+}
+
+// Visits a branch, and each that carries on from it past such nodes. It returns where they end.
+pub fn Outline.follow(self, start: Branch, cluster_of: [Size?], visit: fn(Branch)) -> Size {
+  var branch = start
+  loop {
+    visit(branch)
+    if not @is_passed(branch.far, cluster_of) { return branch.far }
+    lines = @nodes[branch.far].branches
+    branch = if lines[0].device == branch.device { lines[1] } else { lines[0] }
+  }
+}
+
+pub fn Outline.run(self, start: Branch, cluster_of: [Size?]) -> List<Branch> {
+  var run = List<Branch>()
+  _ = @follow(start, cluster_of, branch => run.push(branch))
+  run
 }
 
 // Idle busbars and the gaps between open switches are left out, unless a yard has nothing else.
@@ -67,12 +126,12 @@ fn junctions_in_use(inputs: Inputs, junctions: Junctions) -> List<Size> {
   found
 }
 
-fn attach(edit nodes: [Node], kind: Kind, ends: [Size], known: Size?) {
+fn attach(edit nodes: [Node], device: Size, kind: Kind, ends: [Size], known: Size?) {
   for index, end in ends {
     if ends.size == 1 {
       nodes[end].equipment.push(kind)
     } else {
-      nodes[end].branches.push((kind, ends[1 - index]))
+      nodes[end].branches.push(Branch { device, kind, far: ends[1 - index], known })
     }
 
     if known is some(planned) { nodes[end].known.push(planned) }
@@ -97,7 +156,12 @@ pub fn Outline.profile(self, node: Size, cluster_of: [Size?]) -> Profile {
   }
 
   for planned in @nodes[node].known { profile.increment(:known(planned)) }
-  for (kind, far) in @nodes[node].branches {
+  for branch in @nodes[node].branches {
+    kind = branch.kind
+    far = @follow(branch, cluster_of, each => {
+      if each.known is some(planned) and each.known != branch.known { profile[:known(planned)] = 1 }
+    })
+
     if cluster_of[far] is some(cluster) {
       profile.increment(:branch_to_cluster(kind, cluster))
     } else if seen.add((kind, far)) {

@@ -94,7 +94,8 @@ fn Work.new(survey: Survey) -> Work {
   // A junction with nothing attached is only a candidate in a site that has no others.
   var in_site = List.filled(survey.sites.count, List<Size>())
   for terminal, site in survey.sites.of_terminal {
-    if not junctions.attachments[terminal].is_empty() { in_site[site].push(terminal) }
+    if junctions.attachments[terminal].is_empty() or survey.sites.is_passed[terminal] { continue }
+    in_site[site].push(terminal)
   }
 
   is_bare = in_site.map(found => found.is_empty())
@@ -105,7 +106,12 @@ fn Work.new(survey: Survey) -> Work {
   }
 
   count = survey.plan().points.size
-  pairing = Pairing { main: List<Size?>.filled(count, none), is_guess: List.filled(count, false) }
+  var pairing = Pairing {
+    main: List<Size?>.filled(count, none),
+    is_guess: List.filled(count, false),
+  }
+
+  for planned in survey.sites.guesses { pairing.is_guess[planned] = true }
   Work { survey, junctions, in_site, pairing }
 }
 
@@ -164,9 +170,11 @@ fn Work.features_wanted(self, planned: Size) -> Features {
 fn Work.add_offer(edit self, junction: Size) {
   var offer = Offer { features: Features(), far_junctions: Set() }
   for attachment in @junctions.attachments[junction] {
-    known = @survey.inputs.known.devices.get(attachment.device)
-    add_features(edit offer.features, attachment, known, @survey.sites.of_terminal)
-    if @junctions.far_junction(attachment) is some(far) {
+    run = @junctions.run_from(attachment, other => @survey.sites.is_passed[other])
+    known = run.filter_map(each => @survey.inputs.known.devices.get(each.device)).first()
+    last = run[run.size - 1]
+    add_features(edit offer.features, last, known, @survey.sites.of_terminal)
+    if @junctions.far_junction(last) is some(far) {
       offer.far_junctions.add((attachment.kind, far))
     }
   }

@@ -13,6 +13,8 @@ pub data Sites {
   of_planned: List<Size>,
   cluster_of_junction: List<Size?>,
   cluster_of_planned: List<Size?>,
+  is_passed: List<Bool>,  // For each junction, whether it was taken for a joint.
+  guesses: List<Size>,    // The planned junctions that would have done as well elsewhere on a line.
 }
 
 pub fn locate(inputs: Inputs, junctions: Junctions) -> Sites {
@@ -23,7 +25,8 @@ pub fn locate(inputs: Inputs, junctions: Junctions) -> Sites {
   })
 
   planned_count = inputs.plan.points.size
-  cluster_of = clusters.find(outline, known)
+  var latest = clusters.find(outline, known), guesses = copy latest.guesses
+  cluster_of = copy latest.of_node
   var site_of = sites_of_nodes(outline, cluster_of)
 
   // A feeder on the wrong bus of a yard leads to the wrong cluster, but to the right site. So if
@@ -31,10 +34,13 @@ pub fn locate(inputs: Inputs, junctions: Junctions) -> Sites {
   if cluster_of[..planned_count].has(none) {
     var settled = List<Link>()
     for node, site in site_of {
-      if cluster_of[site] is not none { settled.push(Link { from: node, to: site }) }
+      if cluster_of[site] is none or outline.is_passed(node, cluster_of) { continue }
+      settled.push(Link { from: node, to: site })
     }
 
-    site_of = sites_of_nodes(outline, clusters.find(outline, settled))
+    latest = clusters.find(outline, settled)
+    site_of = sites_of_nodes(outline, latest.of_node)
+    guesses.extend(latest.guesses)
   }
 
   // Every yard has a node, so each yard's entry is set.
@@ -49,6 +55,10 @@ pub fn locate(inputs: Inputs, junctions: Junctions) -> Sites {
     of_planned: copy site_of[..planned_count],
     cluster_of_junction: outline.node_of.map(node => cluster_of[try node]),
     cluster_of_planned: copy cluster_of[..planned_count],
+    is_passed: outline.node_of.map(
+      found => found is some(node) and outline.is_passed(node, latest.of_node)
+    ),
+    guesses,
   }
 }
 
