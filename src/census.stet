@@ -40,6 +40,7 @@ pub type Census {
   counts: Map<Feature, Count> = Map(),
   numbers: Map<Look, Size> = Map(),
   planned_looks: Map<Size, Size> = Map(),
+  border: Set<Size> = Set(),
   looks: Map<Size, Size> = Map(),                // For each junction.
   sightings: Map<Size, List<Sighting>> = Map(),  // For each junction.
 }
@@ -64,6 +65,7 @@ pub fn Census.of_region(
   for far in junctions.flat_map(junction => board.junctions.neighbors(junction)) {
     if inside.has(far) { continue }
     owner = owner_of(far) else panic("a junction on the border is paired")
+    census.border.add(far)
     census.looks[far] = census.number_of(border_look(survey, owner))
   }
 
@@ -86,7 +88,11 @@ fn Census.count_planned(edit self, survey: Survey, region: [Size]) {
   }
 
   for planned, look in copy @planned_looks {
-    branches = circuit_counts(survey.planned_attachments[planned], planned, far => far)
+    var branches = Map<(Kind, Size), Int>()
+    for each in survey.planned_attachments[planned] {
+      if each.far is some(far) { branches.increment((each.kind, far)) }
+    }
+
     var features: List<Feature> = [:junction(look), :neighbors(look, branches.size)]
     for (kind, far), count in branches {
       far_look = @planned_looks.get(far) else @number_of(border_look(survey, far))
@@ -114,6 +120,8 @@ fn look_of(
 ) -> Look {
   var equipment = List<Kind>(), known_devices = List<Size>()
   for attachment in attached {
+    // The match may be on any segment of a line, and which junctions are joints isn't known here.
+    if attachment.kind is :line and survey.inputs.allowances.has_segments { continue }
     known_device = match_of(attachment.device)
     if known_device is some(planned) { known_devices.push(planned) }
     if survey.is_lumped(attachment.kind) {
@@ -148,21 +156,6 @@ fn distinct(numbers: [Size]) -> List<Size> {
   var sorted = numbers.sorted()
   sorted.dedup()
   sorted
-}
-
-// How many branches of each kind lead to each other junction.
-fn circuit_counts(
-  attached: [Attachment],
-  junction: Size,
-  junction_of: fn(Size) -> Size,
-) -> Map<(Kind, Size), Int> {
-  var counts = Map<(Kind, Size), Int>()
-  for attachment in attached {
-    far = junction_of(attachment.far else continue)
-    if far != junction { counts.increment((attachment.kind, far)) }
-  }
-
-  counts
 }
 
 fn Census.number_of(edit self, look: Look) -> Size { @numbers.get_or_insert(look, @numbers.size) }
@@ -207,19 +200,58 @@ fn Census.withdraw(edit self, junction: Size) {
   }
 }
 
+// With --segments, joints aren't planned, and lines in segments may be what ends at a loose end.
+fn is_surely_planned(board: Switchboard, junction: Size) -> Bool {
+  may_be_loose = board.survey.inputs.allowances.has_segments
+    and board.junctions.has_open_switch[junction]
+    and board.junctions.attachments[junction].all(each => each.kind is :line)
+    and board.known_in(junction).is_empty()
+  not (may_be_loose or board.may_be_joint(junction) or board.can_be_unpaired(junction))
+}
+
+fn Census.may_be_joint(self, board: Switchboard, junction: Size) -> Bool {
+  board.may_be_joint(junction) and not @border.has(junction)
+}
+
+// A junction's neighbors, and all that could be if some are joints.
+fn Census.neighbors(self, board: Switchboard, junction: Size) -> List<Size> {
+  board.junctions.reached(junction, other => @may_be_joint(board, other))
+}
+
+// The branches of one kind between two junctions. `is_direct` says that one is a single segment.
+type Circuits { count: Int = 0, is_direct: Bool = false }
+
 fn Census.sightings_at(self, board: Switchboard, junction: Size) -> List<Sighting> {
   look = @looks[junction]
-  is_planned = not board.can_be_unpaired(junction)
+  is_planned = is_surely_planned(board, junction)
   var found: List<Sighting> = [Sighting { feature: :junction(look), is_certain: is_planned }]
   junctions = board.junctions
-  branches =
-    circuit_counts(junctions.attachments[junction], junction, far => junctions.of_terminal[far])
-  var fewest = 0
-  for (kind, far), count in branches {
-    is_far_planned = not board.can_be_unpaired(far)
+  var branches = Map<(Kind, Size), Circuits>()
+  var fewest = 0, most = 0
+  for start in junctions.attachments[junction] {
+    next = junctions.far_junction(start) else continue
+    last = junctions.follow(start, other => @may_be_joint(board, other), _ => {})
+    far = junctions.far_junction(last) else panic("a line has two ends")
+    if far != junction {
+      edit circuits = branches.get_or_insert((start.kind, far), Circuits {})
+      circuits.count += 1
+      if next == far { circuits.is_direct = true }
+    }
+
+    // The plan may have any junction on the way, and those all look alike. A loop gets there twice.
+    if last.device == start.device { continue }
+    most += 1
+    for nth in 0..(if far == junction { 2 } else { 1 }) {
+      found.push(Sighting { feature: :circuit(look, :line, @looks[next], nth), is_certain: false })
+    }
+  }
+
+  for (kind, far), circuits in branches {
+    is_far_planned = is_surely_planned(board, far)
     fewest += Int(is_far_planned)
-    for nth in 0..count {
-      is_certain = is_planned and is_far_planned and nth == 0
+    most += Int(circuits.is_direct)
+    for nth in 0..circuits.count {
+      is_certain = is_planned and is_far_planned and circuits.is_direct and nth == 0
       found.push(Sighting { feature: :circuit(look, kind, @looks[far], nth), is_certain })
     }
   }
@@ -230,8 +262,8 @@ fn Census.sightings_at(self, board: Switchboard, junction: Size) -> List<Sightin
     found.push(Sighting { feature, is_certain: false })
   }
 
-  for count in fewest..=branches.size {
-    is_certain = is_planned and fewest == branches.size
+  for count in fewest..=most {
+    is_certain = is_planned and fewest == most
     found.push(Sighting { feature: :neighbors(look, count), is_certain })
   }
 
@@ -242,7 +274,7 @@ fn Census.sightings_at(self, board: Switchboard, junction: Size) -> List<Sightin
 // and their neighbors.
 pub fn Census.flip(edit self, edit board: Switchboard, switch: Size) {
   before = board.junctions_at(switch)
-  neighbors = distinct(before.flat_map(junction => board.junctions.neighbors(junction)))
+  neighbors = distinct(before.flat_map(junction => @neighbors(board, junction)))
     .filter(junction => @sightings.has(junction) and not before.has(junction))
   for junction in before + neighbors { @withdraw(junction) }
   board.flip(switch)
@@ -274,7 +306,7 @@ pub fn Census.has_planned_shape_after(edit self, edit board: Switchboard, switch
   }
 
   @flip(edit board, switch)
-  shapes.may_match(planned_shape, shape)
+  shapes.may_match(planned_shape, shape, board.survey.inputs.allowances.has_segments)
 }
 
 // Those of these switches that could leave no imbalance by themselves.
@@ -298,7 +330,7 @@ fn Census.large_enough(self, board: Switchboard, switches: [Size]) -> List<Size>
   junctions = board.junctions
   var counted_around = Map<Size, Int>()
   for junction, sightings in @sightings {
-    for near in [junction] + distinct(junctions.neighbors(junction)) {
+    for near in [junction] + distinct(@neighbors(board, junction)) {
       counted_around.get_or_insert(near, 0) += sightings.size
     }
   }
@@ -325,8 +357,7 @@ fn Census.surplus_areas(self, board: Switchboard) -> List<Set<Size>> {
     for each in sightings {
       count = @counts[each.feature]
       if each.is_certain and count.certain > count.planned {
-        areas.get_or_insert(each.feature, Set())
-          .extend([junction] + board.junctions.neighbors(junction))
+        areas.get_or_insert(each.feature, Set()).extend([junction] + @neighbors(board, junction))
       }
     }
   }

@@ -1,11 +1,17 @@
 import random
-import ./meshes { drawn_mesh }
+import ./grid { Allowances }
+import ./meshes { drawn_mesh, some_allowances }
 import ./samples { inputs_of }
 import ./survey { Survey }
 
 test "a census that follows some flips is the same as one that's taken after them" (seed: u32) {
+  expect_flips_followed(seed, Allowances {})
+  for allowances in some_allowances { expect_flips_followed(seed, allowances) }
+}
+
+fn expect_flips_followed(seed: u32, allowances: Allowances) {
   var rng = random.new(Int(seed))
-  mesh = drawn_mesh(edit rng, 4 + rng.below(8))
+  mesh = drawn_mesh(edit rng, 4 + rng.below(8), allowances)
   if mesh.ties.is_empty() { return }
   inputs = mesh.inputs()
   survey = Survey.new(inputs, inputs.switchyard.positions())

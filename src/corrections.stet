@@ -74,7 +74,10 @@ fn Corrected.corrections(self, survey: Survey) -> Map<Size, Correction> {
 // How many of a planned junction's devices one of its pieces has.
 fn Corrected.planned_count(self, survey: Survey, planned: Size, piece: Size) -> Int {
   var offered = survey.junctions.attachments[piece].map(attachment => {
-    (attachment.kind, @junctions.far_junction(attachment))
+    has_segments = survey.inputs.allowances.has_segments
+    last =
+      @junctions.follow(attachment, other => has_segments and not @pairing.main.has(other), _ => {})
+    (attachment.kind, @junctions.far_junction(last))
   })
 
   var count = 0

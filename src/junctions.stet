@@ -71,18 +71,44 @@ pub fn Junctions.has_just_two_lines(self, junction: Size) -> Bool {
   @attachments[junction] is [a, b] and a.kind is :line and b.kind is :line and a.device != b.device
 }
 
-// An attachment, and each line that carries on from it through a junction that has just the two and
-// that `is_joint` allows. It stops if it comes back to where it began.
-pub fn Junctions.run_from(self, start: Attachment, is_joint: fn(Size) -> Bool) -> List<Attachment> {
-  var run: List<Attachment> = [start], last = start
-  while @far_junction(last) is some(far) and far != @of_terminal[start.point] {
-    if not @has_just_two_lines(far) or not is_joint(far) { break }
+// Visits an attachment, and each line that carries on from it through a junction that has just the
+// two and that `is_joint` allows. It stops if it comes back to where it began, and returns the
+// last.
+pub fn Junctions.follow(
+  self,
+  start: Attachment,
+  is_joint: fn(Size) -> Bool,
+  visit: fn(Attachment),
+) -> Attachment {
+  var last = start
+  loop {
+    visit(last)
+    far = @far_junction(last) else return last
+    if far == @of_terminal[start.point] or not is_joint(far) or not @has_just_two_lines(far) {
+      return last
+    }
+
     lines = @attachments[far]
     last = if lines[0].device == last.device { lines[1] } else { lines[0] }
-    run.push(last)
+  }
+}
+
+pub fn Junctions.run_from(self, start: Attachment, is_joint: fn(Size) -> Bool) -> List<Attachment> {
+  var run = List<Attachment>()
+  _ = @follow(start, is_joint, segment => run.push(segment))
+  run
+}
+
+// A junction's neighbors, and those that its lines lead on to through joints.
+pub fn Junctions.reached(self, junction: Size, is_joint: fn(Size) -> Bool) -> List<Size> {
+  var found = List<Size>()
+  for start in @attachments[junction] {
+    _ = @follow(start, is_joint, segment => {
+      if @far_junction(segment) is some(far) { found.push(far) }
+    })
   }
 
-  run
+  found
 }
 
 // Whether this is just the loose end of a device, or of parallel circuits, behind an open switch.

@@ -42,10 +42,28 @@ fn Mesh.add_device(edit self, edit rng: Rng, kind: Str, bars: [Bar], part: Part)
     ends.push(if is_out or rng.below(4) == 0 { @bay(bar.name, not is_out) } else { bar.name })
   }
 
+  if kind == "line" and @allowances.has_segments {
+    ends[0] = @add_segments(edit rng, name, ends[0])
+  }
+
   @wiring.push("{kind} {name} {ends.join(" ")}")
   if part is not :planned { return }
   @plan.push("{kind} {name} {bars.map(bar => bar.planned).join(" ")}")
   if rng.below(40) == 0 { @known.push("{kind} {name} {name}") }
+}
+
+// Adds up to two segments that lead on from a terminal, and returns the terminal where they end. A
+// joint may have a closed switch in it, or a spare load behind an open one.
+fn Mesh.add_segments(edit self, edit rng: Rng, name: Str, start: Str) -> Text {
+  var end = Text(start)
+  for number in 0..rng.below(3) {
+    joint = "j{name}.{number}"
+    @wiring += ["terminal {joint} 230", "line {name}.{number} {end} {joint}"]
+    if rng.below(8) == 0 { @wiring.push("load {joint} {@bay(joint, false)}") }
+    end = if rng.below(3) == 0 { @bay(joint, true) } else { joint }
+  }
+
+  end
 }
 
 fn Mesh.add_loads(edit self, edit rng: Rng, bar: Bar) {
@@ -114,4 +132,8 @@ pub fn drawn_mesh(edit rng: Rng, bar_count: Int, allowances: Allowances = Allowa
 }
 
 // Each way to use the options, but for none at all.
-pub const some_allowances: List<Allowances> = [Allowances { lumped: [:load] }]
+pub const some_allowances: List<Allowances> = [
+  Allowances { lumped: [:load] },
+  Allowances { has_segments: true },
+  Allowances { lumped: [:load], has_segments: true },
+]

@@ -8,12 +8,13 @@ import ./corrections { Corrected }
 import ./effort { Effort, Exhausted }
 import ./grid { Kind }
 import ./islands
+import ./junctions { Attachment }
 import ./leads { Leads }
 import ./pairing { Pairing }
 import ./survey { Survey }
 import ./switchboard { Switchboard }
 
-part refitting/costs, refitting/small_islands, refitting/switches
+part refitting/costs, refitting/runs, refitting/small_islands, refitting/switches
 
 // A search takes exponential time at worst, so these limit the planned junctions in one, and the
 // pairs that it tries.
@@ -162,7 +163,7 @@ fn Layout.switched_out_count(self, kind: Kind, junction: Size, far_main: Size?) 
   far_ends = if far_main is some(main) { [main] + @open_bays(main) } else { List<Size>() }
   ([junction] + @open_bays(junction)).sum(near => {
     @board.junctions.attachments[near].count(attachment => {
-      far = @board.junctions.far_junction(attachment)
+      far = @far_junction(attachment)
       attachment.kind == kind
         and not @survey.inputs.known.devices.has(attachment.device)
         and (far is not some(end) or far_ends.has(end))
@@ -172,7 +173,9 @@ fn Layout.switched_out_count(self, kind: Kind, junction: Size, far_main: Size?) 
 }
 
 fn Layout.covers(self, junctions: [Size]) -> Bool {
-  junctions.all(junction => not @owners[junction].is_empty() or @board.can_be_unpaired(junction))
+  junctions.all(junction => {
+    not @owners[junction].is_empty() or @board.can_be_unpaired(junction) or @is_joint(junction)
+  })
 }
 
 // Whether a planned junction and its main one have no difference, as far as their neighbors have
@@ -189,27 +192,48 @@ fn Layout.fits(self, planned: Size) -> Bool {
 }
 
 fn Layout.has_known_devices(self, planned: Size, junction: Size) -> Bool {
-  var count = 0
+  var count = 0, is_settled = true
   for attachment in @board.junctions.attachments[junction] {
-    device = @survey.inputs.known.devices.get(attachment.device) else continue
+    if @may_end_sooner(planned, attachment) {
+      is_settled = false
+      continue
+    }
+
+    var matches = List<Size>()
+    far_end = @follow(attachment, segment => {
+      if @survey.inputs.known.devices.get(segment.device) is some(device) { matches.push(device) }
+    })
+
+    device = matches.first() else continue
     ends = @survey.plan().devices[device].ends
     end = ends.find(planned) else return false
-    if @board.junctions.far_junction(attachment) is some(far) {
+    if matches.any(other => other != device) { return false }
+    if far_end is some(far) {
       if far == junction or (@main[ends[1 - end]] is some(main) and main != far) { return false }
     }
 
-    count += 1
+    count += matches.size
   }
 
-  count == @known_device_counts[planned]
+  not is_settled or count == @known_device_counts[planned]
 }
 
 fn Layout.has_planned_devices(self, planned: Size, junction: Size) -> Bool {
   connections = @survey.connections
   var counts = Map<Size, Int>(), open_ends = Set<Size>(), open_neighbors = Set<Size>()
+  var unsettled_count = 0
   for attachment in @board.junctions.attachments[junction] {
-    var far_owner = planned
-    if @board.junctions.far_junction(attachment) is some(far) {
+    if @may_end_sooner(planned, attachment) {
+      unsettled_count += 1
+      continue
+    }
+
+    var far_owner = planned, is_named = false
+    far_end = @follow(attachment, segment => {
+      if @survey.inputs.known.devices.has(segment.device) { is_named = true }
+    })
+
+    if far_end is some(far) {
       if far == junction { continue }
       far_owner = @owners[far].first() else {
         open_ends.add(far)
@@ -219,7 +243,7 @@ fn Layout.has_planned_devices(self, planned: Size, junction: Size) -> Bool {
 
     place = Place.new(attachment.kind, planned, far_owner)
     connection = connections.at.get(place) else return false
-    if not @survey.inputs.known.devices.has(attachment.device) { counts.increment(connection) }
+    if not is_named { counts.increment(connection) }
   }
 
   for attachment in @survey.planned_attachments[planned] {
@@ -234,21 +258,19 @@ fn Layout.has_planned_devices(self, planned: Size, junction: Size) -> Bool {
       return false
     }
 
-    if lacking <= 0 { continue }
+    if lacking <= 0 or (attachment.kind is :line and unsettled_count > 0) { continue }
     far_main = if attachment.far is some(far) { @main[far] } else { none }
     if lacking > @switched_out_count(attachment.kind, junction, far_main) { return false }
   }
 
   open_ends.count(far => not @board.can_be_unpaired(far)) <= open_neighbors.size
-    and open_neighbors.size <= open_ends.size + @open_bays(junction).size
+    and open_neighbors.size <= open_ends.size + unsettled_count + @open_bays(junction).size
 }
 
 // The planned junctions beside this one in either description.
 fn Layout.nearby(self, planned: Size) -> List<Size> {
   junction = @main[planned] else return @neighbors(planned)
-  @neighbors(planned)
-    + @owners[junction]
-    + @board.junctions.neighbors(junction).flat_map(far => @owners[far])
+  @neighbors(planned) + @owners[junction] + @reached(junction).flat_map(far => @owners[far])
 }
 
 // These planned junctions, and the misfits that they lead to through other misfits. It stops once
@@ -374,7 +396,7 @@ fn Layout.candidates(self, search: Search, index: Size) -> List<Size> {
 
 // The junctions that a branch from this one leads to, or would but for open bays.
 fn Layout.within_reach(self, junction: Size) -> List<Size> {
-  var found = ([junction] + @open_bays(junction)).flat_map(near => @board.junctions.neighbors(near))
+  var found = ([junction] + @open_bays(junction)).flat_map(near => @reached(near))
   if @standard is :exact { return found }
   for far in found.filter(each => @board.can_be_unpaired(each)) {
     if @beside.get(far) is some(buses) { found.extend(buses) }

@@ -10,10 +10,11 @@ fn Node.looks_cut_off(self) -> Bool { @neighbors.is_empty() or (@is_bare and @ne
 // Each junction's neighbors are other junctions, and none is listed twice.
 pub type Shape = Map<Size, Node>
 
-// This is false only if the two differ, whatever they leave out of what's cut off.
-pub fn may_match(take first: Shape, take second: Shape) -> Bool {
-  var ours = Coloring.new(trimmed(first))
-  var theirs = Coloring.new(trimmed(second))
+// This is false only if the two differ, whatever they leave out of what's cut off, and of joints
+// if lines may be in segments.
+pub fn may_match(take first: Shape, take second: Shape, has_segments: Bool = false) -> Bool {
+  var ours = Coloring.new(trimmed(first, has_segments))
+  var theirs = Coloring.new(trimmed(second, has_segments))
   var color_count = 0
   while ours.colors.sorted() == theirs.colors.sorted() {
     count = Set.of(ours.colors).size
@@ -27,15 +28,21 @@ pub fn may_match(take first: Shape, take second: Shape) -> Bool {
 }
 
 // A junction that's cut off may be in the plan or not. So both descriptions lose all that look like
-// one, and then all that this leaves looking like one.
-fn trimmed(take whole: Shape) -> Shape {
+// one, and then all that this leaves looking like one. The same goes for joints.
+fn trimmed(take whole: Shape, has_segments: Bool) -> Shape {
   var shape = whole, waiting = shape.keys()
   while waiting.pop() is some(junction) {
     node = shape.get(junction) else continue
-    if not node.looks_cut_off() { continue }
-    if node.neighbors.first() is some(neighbor) {
-      shape[neighbor].neighbors.retain(other => other != junction)
-      waiting.push(neighbor)
+    looks_like_joint = has_segments and node.is_bare and node.neighbors.size == 2
+    if not node.looks_cut_off() and not looks_like_joint { continue }
+    ends = copy node.neighbors
+    for end in ends {
+      shape[end].neighbors.retain(other => other != junction)
+      for other in ends {
+        if other != end { shape[end].neighbors.push_unique(other) }
+      }
+
+      waiting.push(end)
     }
 
     _ = shape.swap_remove(junction)

@@ -51,6 +51,13 @@ pub fn Switchboard.can_be_unpaired(self, junction: Size) -> Bool {
     and (@junctions.attachments[junction].is_empty() or @junctions.is_cut_off(junction))
 }
 
+// Whether this junction is a joint if the plan does without it, and its lines don't make a loop.
+pub fn Switchboard.may_be_joint(self, junction: Size) -> Bool {
+  @survey.inputs.allowances.has_segments
+    and @junctions.has_just_two_lines(junction)
+    and @known_at[junction].is_empty()
+}
+
 // The one or two junctions that a switch's ends are in.
 pub fn Switchboard.junctions_at(self, switch: Size) -> List<Size> {
   link = @positions[switch]

@@ -6,8 +6,7 @@ part of refitting
 fn Layout.move_small_islands(edit self, edit is_guess: [Bool]) -> List<Size> {
   var moved = List<Size>()
   left_over = @spares.filter(junction => {
-    not @covers([junction])
-      and @board.junctions.neighbors(junction).all(far => @owners[far].is_empty())
+    not @covers([junction]) and @reached(junction).all(far => @owners[far].is_empty())
   })
 
   if left_over.is_empty() { return moved }
