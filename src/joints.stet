@@ -1,5 +1,6 @@
 // Decides which lines run end to end as one, once junctions are paired. A joint is a junction with
 // two lines, nothing else, and no counterpart in the plan.
+import ./connections { Place }
 import ./junctions { Attachment }
 import ./pairing { Pairing }
 import ./survey { Survey }
@@ -12,6 +13,7 @@ type Run = List<Attachment>
 pub fn find_lines(survey: Survey, pairing: Pairing) -> List<List<Segment>> {
   if not survey.inputs.allowances.has_segments { return [] }
   var joining = Joining.new(survey, pairing)
+  joining.count_lines(pairing)
   for run in joining.runs() {
     for junction in joining.false_joints(run) { _ = joining.joints.swap_remove(junction) }
   }
@@ -23,7 +25,10 @@ pub fn find_lines(survey: Survey, pairing: Pairing) -> List<List<Segment>> {
 
 fn far_terminal(segment: Attachment) -> Size { segment.far else panic("a line has two ends") }
 
-type Joining { survey: read Survey, joints: Set<Size> }
+// How many lines each description has between two yards.
+type Tally { planned: Int = 0, actual: Int = 0 }
+
+type Joining { survey: read Survey, joints: Set<Size>, tallies: Map<Place, Tally> = Map() }
 
 fn Joining.new(survey: Survey, pairing: Pairing) -> Joining {
   junctions = survey.junctions
@@ -48,24 +53,60 @@ fn Joining.end_of(self, run: [Attachment]) -> Size {
   @survey.junctions.of_terminal[far_terminal(run[run.size - 1])]
 }
 
-// Those of two segments or more. A ring with nothing but joints has no end, and so isn't found.
-fn Joining.runs(self) -> List<Run> {
+fn Joining.place(self, a: Size, b: Size) -> Place {
+  Place.new(:line, @survey.junctions.yard_of[a], @survey.junctions.yard_of[b])
+}
+
+fn Joining.count_lines(edit self, pairing: Pairing) {
+  for device in @survey.plan().devices {
+    if device.kind is not :line { continue }
+    [some(a), some(b)] = device.ends.map(end => pairing.main[end]) else continue
+    @tallies.get_or_insert(@place(a, b), Tally {}).planned += 1
+  }
+
+  for run in @all_runs() {
+    @tallies.get_or_insert(@place(run[0].point, @end_of(run)), Tally {}).actual += 1
+  }
+}
+
+fn Joining.tally(self, a: Size, b: Size) -> Tally { @tallies.get(@place(a, b)) else Tally {} }
+
+fn Joining.lacks_line(self, a: Size, b: Size) -> Bool { @tally(a, b).actual < @tally(a, b).planned }
+
+fn Joining.run_from(self, start: Attachment) -> Run {
+  @survey.junctions.run_from(start, junction => @joints.has(junction))
+}
+
+// Every line, once. A ring with nothing but joints has no end, and so isn't found.
+fn Joining.all_runs(self) -> List<Run> {
   var found = List<Run>()
   for junction, attached in @survey.junctions.attachments {
     if @joints.has(junction) { continue }
     for attachment in attached {
-      run = @survey.junctions.run_from(attachment, other => @joints.has(other))
-      if run[0].device < run[run.size - 1].device { found.push(run) }
+      if attachment.kind is not :line { continue }
+      run = @run_from(attachment)
+      last = run[run.size - 1]
+      if (attachment.device, attachment.end) < (last.device, 1 - last.end) { found.push(run) }
     }
   }
 
   found
 }
 
+fn Joining.runs(self) -> List<Run> { @all_runs().filter(run => run.size > 1) }
+
 // The junctions along a run that aren't joints after all.
 fn Joining.false_joints(self, run: Run) -> List<Size> {
-  if @start_of(run[0]) == @end_of(run) { return run[1..].map(each => @start_of(each)) }
-  @between_matches(run)
+  (start, end) = (@start_of(run[0]), @end_of(run))
+  inner = run[1..].map(each => @start_of(each))
+  if start == end { return inner }
+  inner.filter(junction => @is_piece(junction, start, end)) + @between_matches(run)
+}
+
+// A piece of a split junction may have just two lines too. Then its yard lacks them.
+fn Joining.is_piece(self, junction: Size, start: Size, end: Size) -> Bool {
+  lacking_count = [start, end].count(far => @lacks_line(junction, far))
+  lacking_count == 2 or (lacking_count == 1 and @tally(start, end).planned == 0)
 }
 
 // The junction before each segment that's matched to another planned line than the last one was.

@@ -107,3 +107,20 @@ test "a planned junction whose load isn't there is still paired" {
   expect text.starts_with("1 difference. Planned junctions paired: 3 of 3.")
   expect text.contains("load E at M, not found")
 }
+
+// It takes two switches to mend this, so no search for one shows whose piece y is.
+test "a piece of a split junction is no joint, though it has just two lines" {
+  switchyard = "line l a b; line m a x; line n x b; shunt k x; load e x; line p a y; line q y b;"
+    + "switch s1 x z open; switch s2 z y open"
+  plan = "junction X 230; line L A B; line M A X; line N X B; shunt K X; load E X; line P A X;"
+    + "line Q X B"
+  text = report_of(switchyard, plan)
+  expect text.starts_with("1 difference.") and text.contains("Split junction: X is in 2 pieces")
+  expect text.contains("To remove it: close s1, s2\n")
+}
+
+test "a line that passes through a substation is one line, if the plan does without it there" {
+  switchyard = "line m a x; line n x b; shunt k x; line p a y; line q y b; switch s x y open"
+  plan = "junction X 230; line L A B; line M A X; line N X B; shunt K X"
+  expect report_of(switchyard, plan).ends_with("Taken as one:\n  line L between A and B: p + q\n")
+}
