@@ -177,6 +177,7 @@ fn is_switched_out(matching: Matching, junction: Size) -> Bool {
 // Whether a device that isn't in the plan is switched out, or bypassed by closed switches.
 pub fn is_idle(matching: Matching, device: Size) -> Bool {
   if matching.roles[device] is not none { return false }
+  if matching.wiring.open_lines.has(device) { return true }
   ends = matching.wiring.ends[device].map(end => matching.junctions.of_terminal[end])
   (ends is [a, b] and a == b) or ends.any(junction => is_switched_out(matching, junction))
 }

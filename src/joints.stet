@@ -6,6 +6,8 @@ import ./pairing { Pairing }
 import ./survey { Survey }
 import ./wiring { Segment }
 
+part joints/gaps
+
 // A line's segments in order, each as it's attached where the one before it ends.
 type Run = List<Attachment>
 
@@ -18,6 +20,7 @@ pub fn find_lines(survey: Survey, pairing: Pairing) -> List<List<Segment>> {
     for junction in joining.false_joints(run) { _ = joining.joints.swap_remove(junction) }
   }
 
+  joining.bridge_gaps(pairing)
   joining.runs().map(run => {
     run.map(each => Segment { device: each.device, from: each.point, to: far_terminal(each) })
   })
@@ -28,7 +31,13 @@ fn far_terminal(segment: Attachment) -> Size { segment.far else panic("a line ha
 // How many lines each description has between two yards.
 type Tally { planned: Int = 0, actual: Int = 0 }
 
-type Joining { survey: read Survey, joints: Set<Size>, tallies: Map<Place, Tally> = Map() }
+type Joining {
+  survey: read Survey,
+  paired: Set<Size>,
+  joints: Set<Size>,
+  gaps: Map<Size, Size> = Map(),  // The loose end that each one faces.
+  tallies: Map<Place, Tally> = Map(),
+}
 
 fn Joining.new(survey: Survey, pairing: Pairing) -> Joining {
   junctions = survey.junctions
@@ -42,7 +51,7 @@ fn Joining.new(survey: Survey, pairing: Pairing) -> Joining {
     if junctions.has_just_two_lines(junction) and not paired.has(junction) { joints.add(junction) }
   }
 
-  Joining { survey, joints }
+  Joining { survey, paired, joints }
 }
 
 fn Joining.start_of(self, segment: Attachment) -> Size {
@@ -74,14 +83,18 @@ fn Joining.tally(self, a: Size, b: Size) -> Tally { @tallies.get(@place(a, b)) e
 fn Joining.lacks_line(self, a: Size, b: Size) -> Bool { @tally(a, b).actual < @tally(a, b).planned }
 
 fn Joining.run_from(self, start: Attachment) -> Run {
-  @survey.junctions.run_from(start, junction => @joints.has(junction))
+  var run = Run(), next = start
+  loop {
+    run += @survey.junctions.run_from(next, junction => @joints.has(junction))
+    next = @survey.junctions.attachments[@gaps.get(@end_of(run)) else return run][0]
+  }
 }
 
 // Every line, once. A ring with nothing but joints has no end, and so isn't found.
 fn Joining.all_runs(self) -> List<Run> {
   var found = List<Run>()
   for junction, attached in @survey.junctions.attachments {
-    if @joints.has(junction) { continue }
+    if @joints.has(junction) or @gaps.has(junction) { continue }
     for attachment in attached {
       if attachment.kind is not :line { continue }
       run = @run_from(attachment)

@@ -124,3 +124,45 @@ test "a line that passes through a substation is one line, if the plan does with
   plan = "junction X 230; line L A B; line M A X; line N X B; shunt K X"
   expect report_of(switchyard, plan).ends_with("Taken as one:\n  line L between A and B: p + q\n")
 }
+
+test "a line that's open in several places is one difference, and one change closes them all" {
+  switchyard = "terminal u 230; terminal v 230; line s3 b v; line s2 y u; line s1 a x; line m a b;"
+    + "switch g1 x z open; switch g2 z y open; switch g3 u v open"
+  expect report_of(switchyard, "line L A B; line M A B") == """
+    1 difference. Planned junctions paired: 2 of 2.
+
+    1. Missing connection: lines L, M between A and B, disconnected
+       The switchyard's line s3 + s2 + s1 is open between v and u.
+       The switchyard's line s3 + s2 + s1 is open between y and x.
+       To remove it: close g1, g2, g3
+
+    """
+}
+
+test "a circuit that's open between segments is only noted, unless a known match names it" {
+  switchyard = "line s1 a x; line s2 y b; switch mid x y open; line m a b"
+  expect report_of(switchyard, "line L A B").ends_with("not needed by the plan:\n  line s1 + s2\n")
+  expect report_of(switchyard, "line L A B", "line s2 L").contains("is open between x and y.\n")
+}
+
+test "of several loose ends that face each other, the plan says which are one line" {
+  switchyard = "terminal c 230; shunt k c; line l a c; line m b c; line t c z; line s1 a x;"
+    + "line s2 y b; switch tap x z open; switch mid x y open"
+  plan = "junction C 230; shunt K C; line L A C; line M B C; line N A B"
+  text = report_of(switchyard, plan)
+  expect text.contains("line s1 + s2 is open between x and y.\n   To remove it: close mid\n")
+  expect text.starts_with("1 difference.") and text.ends_with("by the plan:\n  line t\n")
+}
+
+test "two lines that are out aren't one because an idle busbar is between them" {
+  switchyard = "terminal c 230; shunt k c; line l a b; line m b c; line p a x; line q b y;"
+    + "switch r1 x z open; switch r2 y z open; switch r3 x c open; switch r4 y c open"
+  plan = "junction C 230; shunt K C; line L A B; line M B C"
+  expect report_of(switchyard, plan).ends_with("by the plan:\n  line p\n  line q\n")
+}
+
+test "an open switch that the plan has a junction on each side of is no gap" {
+  plan = "junction X 230; junction Y 230; line L A X; line M Y B; line N A B"
+  expect report_of("line l a x; line m y b; switch mid x y open; line n a b", plan)
+    == "No differences. Planned junctions paired: 4 of 4.\n"
+}

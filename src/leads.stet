@@ -30,8 +30,9 @@ fn terminals_of(matching: Matching, difference: Difference) -> List<Size> {
   match difference {
     :split(_, pieces) => pieces
     :merged(junction, _) => [junction]
-    :disconnected(connection, _) =>
+    :disconnected(connection, devices) =>
       matching.survey.connections.all[connection].ends.filter_map(end => matching.pairing.main[end])
+        + devices.flat_map(device => matching.gaps(device)).map(gap => gap.0)
     :unplanned(device, _) =>
       matching.wiring.ends[device] + matching.wiring.joints(device).map(joint => joint.0)
     :isolated(_) | :isolated_in_plan(_) | :absent(_, _) | :unpaired_planned(_) | :unpaired(_) => []

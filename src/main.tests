@@ -568,3 +568,21 @@ test "a closed coupler is one merge, with both options" with scenarios {
   known = "terminal n N"
   expect_report("--brief --segments --lump load", switchyard, plan, known, expected)
 }
+
+test "an open switch between two segments is one missing connection" with scenarios {
+  switchyard = "terminal a 230; terminal b 230; terminal c 230; terminal x 230; terminal y 230;"
+    + "line s1 a x; line s2 y b; switch mid y x open; line bc b c; line ca c a;"
+    + "generator g a; load f1 b; shunt sc c"
+  plan = "junction A 230; junction B 230; junction C 230; line AB A B; line BC B C;"
+    + "line CA C A; generator G A; load LB B; shunt SC C"
+  expected = """
+    1 difference. Planned junctions paired: 3 of 3.
+
+    1. Missing connection: line AB between A and B, disconnected
+       The switchyard's line s1 + s2 is open between x and y.
+       To remove it: close mid
+
+    """
+  known = "terminal a A"
+  expect_report("--brief --segments", switchyard, plan, known, expected)
+}

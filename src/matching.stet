@@ -101,8 +101,8 @@ pub spec fn Matching.is_at(self, terminal: Int, planned: Int) -> Bool {
     and any owner in owners { owner == planned }
 }
 
-// Whether a device of the switchyard is of this kind, and its ends are at these planned junctions
-// in either order.
+// Whether a device of the switchyard is of this kind, and runs unbroken between these planned
+// junctions in either order.
 pub spec fn Matching.makes(self, number: Int, kind: Kind, homes: [Size]) -> Bool {
   device = @survey.actual().devices.get(number) else return false
   ends = @wiring.ends.get(number) else return false
@@ -111,6 +111,7 @@ pub spec fn Matching.makes(self, number: Int, kind: Kind, homes: [Size]) -> Bool
   first = homes.first() else return false
   last = homes[homes.size - 1]
   device.kind == kind
+    and not @wiring.open_lines.has(number)
     and ((@is_at(a, first) and @is_at(b, last)) or (@is_at(a, last) and @is_at(b, first)))
 }
 
@@ -132,11 +133,13 @@ pub spec fn Matching.is_on_plan(self, device: Int) -> Bool {
   }
 }
 
-// Whether both of a device's ends are in one junction, or one is at an unpaired junction with an
-// open switch. The code also asks that nothing passes through that junction, which isn't claimed.
+// Whether a device is open between two segments, or both its ends are in one junction, or one is at
+// an unpaired junction with an open switch. The code also asks that nothing passes through that
+// junction, which isn't claimed.
 pub spec fn Matching.may_be_out_of_service(self, device: Int) -> Bool {
   ends = @wiring.ends.get(device) else return false
-  (ends is [a, b] and @junctions.of_terminal.get(a) == @junctions.of_terminal.get(b))
+  @wiring.open_lines.has(device)
+    or (ends is [a, b] and @junctions.of_terminal.get(a) == @junctions.of_terminal.get(b))
     or any end in ends {
       @junctions.of_terminal.get(end) is some(junction)
         and @owners.get(junction) is some(owners)
@@ -180,12 +183,15 @@ pub fn Matching.owners_at(self, terminal: Size) -> [Size] {
   @owners[@junctions.of_terminal[terminal]]
 }
 
+pub fn Matching.gaps(self, device: Size) -> List<(Size, Size)> { @wiring.gaps(@junctions, device) }
+
 pub fn Matching.is_in_place(self, device: Size, role: Role) -> Bool {
   claim if result and @roles[device] == role {
     connection = @survey.connections.all[role.connection]
     @makes(device, connection.kind, connection.ends)
   }
 
+  if @wiring.open_lines.has(device) { return false }
   for end, terminal in @wiring.ends[device] {
     if not @owners_at(terminal).has(@home(role, end)) { return false }
   }
@@ -321,7 +327,8 @@ pub fn Matching.candidacy(self, device: Size, connection: Size) -> Candidacy {
   }
 
   role = Role { connection, is_reversed: backward < forward, is_required: true }
-  Candidacy { device, role, distance: min(forward, backward) }
+  gap = if @wiring.open_lines.has(device) { Whereabouts.loose_end.distance } else { 0 }
+  Candidacy { device, role, distance: min(forward, backward) + gap }
 }
 
 fn Matching.fill_corridors(edit self, found: [Corridor], end_count: Int) {
@@ -453,6 +460,7 @@ fn Matching.parallel_role(self, number: Size) -> Role? {
 
   device = @survey.actual().devices[number]
   if not @survey.inputs.allowances.allows_further(device.kind) { return none }
+  if @wiring.open_lines.has(number) { return none }
   if @wiring.ends[number] is [terminal] { return @lumped_role(device.kind, terminal) }
   [first, last] = @wiring.ends[number] else return none
   for from in @owners_at(first) {

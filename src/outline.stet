@@ -13,6 +13,7 @@ pub data Node {
   branches: List<Branch> = [],
   known: List<Size> = [],    // The planned devices here that known matches name.
   is_through: Bool = false,  // With --segments, whether it looks as a joint would.
+  has_gap: Bool = false,     // Whether it's two loose ends that face each other, taken as one.
 }
 
 // The planned junctions come first among the nodes, and keep their numbers.
@@ -28,14 +29,22 @@ pub fn Outline.new(inputs: Inputs, junctions: Junctions) -> Outline {
   terminals = inputs.switchyard.model.points
   var node_of = List<Size?>.filled(terminals.size, none), yards = List<List<Size>>()
   var yard_numbers = List<Size?>.filled(terminals.size, none)
-  for junction in junctions_in_use(inputs, junctions) {
+  in_use = junctions_in_use(inputs, junctions)
+  gap_yards = yards_with_just_a_gap(inputs, junctions, in_use)
+  for junction in in_use {
     edit number = yard_numbers[junctions.yard_of[junction]]
     yard = number else yards.size
     if yard == yards.size { yards.push([]) }
     number = yard
+    has_gap = gap_yards.has(junctions.yard_of[junction])
+    if has_gap and yards[yard].first() is some(node) {
+      node_of[junction] = node
+      continue
+    }
+
     yards[yard].push(nodes.size)
     node_of[junction] = nodes.size
-    nodes.push(Node { yard, voltage: terminals[junction].voltage })
+    nodes.push(Node { yard, voltage: terminals[junction].voltage, has_gap })
   }
 
   named = Set.of(inputs.known.devices.values())
@@ -124,6 +133,20 @@ fn junctions_in_use(inputs: Inputs, junctions: Junctions) -> List<Size> {
   }
 
   found
+}
+
+// With --segments, the yards that have two loose ends of lines and nothing else.
+fn yards_with_just_a_gap(inputs: Inputs, junctions: Junctions, in_use: [Size]) -> Set<Size> {
+  if not inputs.allowances.has_segments { return Set() }
+  known = Set.of(inputs.known.terminals.map((terminal, _) => junctions.of_terminal[terminal]))
+  var by_yard = in_use.group_by(junction => junctions.yard_of[junction])
+  by_yard.retain((_, members) => {
+    members.size == 2 and members.all(junction => {
+      junctions.attachments[junction] is [line] and line.kind is :line and not known.has(junction)
+    })
+  })
+
+  Set.of(by_yard.keys())
 }
 
 fn attach(edit nodes: [Node], device: Size, kind: Kind, ends: [Size], known: Size?) {

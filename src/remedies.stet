@@ -33,7 +33,7 @@ fn corrected_by(matching: Matching, difference: Difference) -> Change {
     :split(_, pieces) => pieces
     :merged(junction, _) | :unpaired(junction) => [junction]
     :disconnected(_, displaced) => displaced
-      .flat_map(device => matching.wiring.ends[device])
+      .flat_map(device => matching.wiring.ends[device] + matching.gaps(device).map(gap => gap.0))
       .filter(end => matching.owners_at(end).is_empty())
     :unplanned(device, _) => {
       ends = matching.wiring.ends[device] + matching.wiring.joints(device).map(joint => joint.0)
@@ -111,7 +111,8 @@ fn junctions_of(matching: Matching, device: Size) -> List<Size> {
   matching.wiring.ends[device].map(end => matching.junctions.of_terminal[end]).sorted()
 }
 
-// Takes each stray end of a device off any other bus, and joins it to its own.
+// Takes each stray end of a device off any other bus, and joins it to its own. It also closes each
+// gap between segments, without touching any other device.
 fn moved(matching: Matching, take start: Draft, candidacy: Candidacy) -> Draft? {
   var draft = start
   for end, terminal in matching.wiring.ends[candidacy.device] {
@@ -123,6 +124,15 @@ fn moved(matching: Matching, take start: Draft, candidacy: Candidacy) -> Draft? 
     // The cut is beside the other bus, so that the device keeps its whole bay.
     if not draft.separate(others.barred, [terminal]) { return none }
     if not draft.join(terminal, main, others.barred, others.shunned) { return none }
+  }
+
+  junctions = matching.survey.junctions
+  for (a, b) in matching.gaps(candidacy.device) {
+    barred = matching.survey.junctions_in_yard(a).filter(junction => {
+      junctions.attachments[junction].any(each => each.point != a and each.point != b)
+    })
+
+    if not draft.join(a, b, barred) { return none }
   }
 
   draft

@@ -10,13 +10,16 @@ pub type Wiring {
   pub readonly ends: List<List<Size>>,           // For each device. A later segment has none.
   pub readonly first_of: List<Size>,             // For each device, the one that it goes by.
   pub readonly lines: Map<Size, List<Segment>>,  // The lines that are in segments.
+  pub readonly open_lines: Set<Size>,            // Those with an open switch between two segments.
   pub readonly known: Map<Size, Size>,           // A segment's match holds for its whole line.
 }
 
 pub fn Wiring.new(survey: Survey, runs: [List<Segment>]) -> Wiring {
   var ends = survey.actual().devices.map(device => device.ends)
   var first_of = List.filled_by(ends.size, device => Size(device))
+  var open_lines = Set<Size>()
   for run in runs {
+    if not gaps_in(survey.junctions, run).is_empty() { open_lines.add(run[0].device) }
     for segment in run {
       first_of[segment.device] = run[0].device
       ends[segment.device].clear()
@@ -27,7 +30,7 @@ pub fn Wiring.new(survey: Survey, runs: [List<Segment>]) -> Wiring {
 
   var known = Map<Size, Size>()
   for device, planned in survey.inputs.known.devices { known[first_of[device]] = planned }
-  Wiring { ends, first_of, lines: Map.of(runs, run => (run[0].device, run)), known }
+  Wiring { ends, first_of, lines: Map.of(runs, run => (run[0].device, run)), open_lines, known }
 }
 
 // The segments after a line's first one, in order.
@@ -38,8 +41,20 @@ pub fn Wiring.later_segments(self, device: Size) -> List<Size> {
 
 // The two terminals at each place where one of a line's segments meets the next.
 pub fn Wiring.joints(self, device: Size) -> List<(Size, Size)> {
-  segments = @lines.get(device) else return []
+  meetings(@lines.get(device) else return [])
+}
+
+// Those of a line's joints that are open.
+pub fn Wiring.gaps(self, junctions: Junctions, device: Size) -> List<(Size, Size)> {
+  gaps_in(junctions, @lines.get(device) else return [])
+}
+
+fn meetings(segments: [Segment]) -> List<(Size, Size)> {
   List.filled_by(segments.size - 1, index => (segments[index].to, segments[index + 1].from))
+}
+
+fn gaps_in(junctions: Junctions, segments: [Segment]) -> List<(Size, Size)> {
+  meetings(segments).filter(((a, b)) => junctions.of_terminal[a] != junctions.of_terminal[b])
 }
 
 // The same junctions, with each line attached only at its two ends.

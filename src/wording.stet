@@ -134,6 +134,11 @@ fn stray_ends(matching: Matching, device: Size) -> List<Text> {
     lines.push("{subject} {state} {point_name(matching.survey.plan(), home)}.")
   }
 
+  for (a, b) in matching.gaps(device) {
+    place = place_text([point_name(actual, a), point_name(actual, b)])
+    lines.push("The switchyard's {actual_name(matching, device)} is open {place}.")
+  }
+
   lines
 }
 
