@@ -95,21 +95,36 @@ fn Search.candidates(self, node: Size) -> Set<Size> {
   found
 }
 
-// How alike two nodes of different descriptions are, if neither is placed.
-fn Search.partnering(self, node: Size, other: Size) -> outline.Likeness {
+// How alike two nodes of different descriptions are, if neither is placed. One that looks like a
+// joint is a last resort, and a joint is no partner for a junction that lacks either of its lines.
+fn Search.partnering(self, node: Size, other: Size) -> outline.Likeness? {
   plain = likeness(@profiles[node], @profiles[other])
-  if plain.is_exact or not (@is_passed(node) or @is_passed(other)) { return plain }
-  (passed, partner) = if @is_passed(node) { (node, other) } else { (other, node) }
-  mates = @yard_mates(passed).filter(mate => @cluster_of[mate] is none)
-  if mates.size <= 1 { return outline.Likeness { ..plain, score: plain.score - 1 } }
+  if plain.is_exact or not @outline.has_segments { return plain }
+  (actual, planned) = if @is_planned(node) { (other, node) } else { (node, other) }
+  var score = plain.score
+  if @yard_profile(actual) is some(whole) {
+    score = max(score, likeness(whole, @profiles[planned]).score)
+  } else if @is_passed(actual) {
+    if cover(@profiles[actual], @profiles[planned]).lacking > 0 { return none }
+    score -= 1
+  }
 
-  // It may be a bus that only has two lines because all else in its yard is switched out.
+  outline.Likeness { ..plain, score: score - Int(@is_passed(planned)) }
+}
+
+// An open breaker can make a bus look like a joint, or less like itself than a joint does. So this
+// has all that's still to be placed in a node's yard. It's none if that's just the node, or two
+// buses.
+fn Search.yard_profile(self, node: Size) -> Profile? {
+  mates = @yard_mates(node).filter(mate => @cluster_of[mate] is none)
+  bus_count = mates.count(mate => not @outline.nodes[mate].is_cut_off)
+  if mates.size <= 1 or bus_count > 1 { return none }
   var whole = Profile()
   for mate in mates {
     for feature, count in @profiles[mate] { whole.get_or_insert(feature, 0) += count }
   }
 
-  outline.Likeness { ..plain, score: max(plain.score, likeness(whole, @profiles[partner]).score) }
+  whole
 }
 
 // A node may join a cluster that has most of its features to spare, as the second piece of a split
@@ -121,10 +136,14 @@ fn Search.joining(self, node: Size, cluster: Size) -> outline.Likeness? {
     for feature, count in @profiles[member] { spare.get_or_insert(feature, 0) += sign * count }
   }
 
-  // Where both descriptions have a lumped kind already, more of it says nothing either way.
+  // Where both descriptions have a lumped kind already, its number says nothing. It only counts
+  // against a node that has no better sign of belonging here than a further circuit.
+  spare.retain((feature, count) => count > 0 and not @is_lumped_in(cluster, feature))
   var wanted = copy @profiles[node]
-  wanted.retain((feature, _) => feature is not :lumped(_) or not @is_in_both(cluster, feature))
-  spare.retain((_, count) => count > 0)
+  if wanted.any((feature, _) => spare.has(feature) and not @is_in_both(cluster, feature)) {
+    wanted.retain((feature, _) => not @is_lumped_in(cluster, feature))
+  }
+
   covered = cover(wanted, spare)
   if covered.shared <= covered.lacking { return none }
 
@@ -135,6 +154,10 @@ fn Search.joining(self, node: Size, cluster: Size) -> outline.Likeness? {
   if is_elsewhere and @is_passed(node) { return none }
   penalty = if is_elsewhere { 2 } else { 1 }
   outline.Likeness { score: covered.weight - covered.lacking - penalty, is_exact: false }
+}
+
+fn Search.is_lumped_in(self, cluster: Size, feature: Feature) -> Bool {
+  feature is :lumped(_) and @is_in_both(cluster, feature)
 }
 
 fn Search.is_in_both(self, cluster: Size, feature: Feature) -> Bool {
@@ -159,7 +182,7 @@ fn Search.choices(self, node: Size) -> Choices? {
     fit = match cluster {
       some(placed) if tried_clusters.add(placed) => @joining(node, placed) else continue
       some(_) => continue
-      none => @partnering(node, other)
+      none => @partnering(node, other) else continue
     }
 
     if best is not some(so_far) or fit.score > so_far.likeness.score {

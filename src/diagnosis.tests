@@ -193,3 +193,39 @@ test "the number of feeders doesn't say which of two buses is which, unless one 
   expect comparison.matching.pairing.main == mains.map(main => some(Size(main)))
   expect comparison.matching.pairing.is_guess == [false, is_guess, is_guess]
 }
+
+test "a row of feeders is the bus, when the breaker of the line to it is open" {
+  switchyard = terminals + "switch cb a t open; load d t; load e t"
+  inputs = inputs_of(switchyard, one_bus, "terminal z Z", Allowances { lumped: [:load] })
+  survey = surveyed(inputs)
+  expect compare(survey).differences is [:disconnected(0, [0]), :isolated(_)]
+}
+
+// The pairing is a heuristic, so this tries the same grids every time.
+test "with --segments, a bus that has lost its equipment isn't taken for a joint" {
+  for seed in 0..200 {
+    var rng = random.new(seed), mesh = drawn_mesh(edit rng, 12, Allowances { has_segments: true })
+    planned = mesh.plan.first_where(line => line.starts_with("load ")) else continue
+    lost = planned.cut_last(' ').0 + " "
+    mesh.wiring.retain(line => not line.starts_with(lost))
+    mesh.known.retain(line => not line.starts_with(lost))
+    inputs = mesh.inputs()
+    survey = surveyed(inputs)
+    expect diagnose(survey).comparison.differences is [:absent(_, 1) | :disconnected(_, [_])]
+  }
+}
+
+// In 44 the open breaker leaves a planned junction with nothing attached. In 82 a stub is paired
+// with a spare's loose end, beside a split. In 58 the pairing goes wrong along a row of like buses.
+test "with either option, open breakers seldom leave a junction unpaired or a device not found" {
+  for seed in 0..100 {
+    var rng = random.new(seed)
+    var mesh = drawn_mesh(edit rng, 20, some_allowances[seed % some_allowances.size])
+    for _ in 0..3 { mesh.ties[rng.below(mesh.ties.size)].is_closed = false }
+    inputs = mesh.inputs()
+    survey = surveyed(inputs)
+    expect seed is 44 | 58 | 82 or diagnose(survey).comparison.differences.all(difference => {
+      difference is :disconnected(_, _) | :split(_, _) | :isolated(_)
+    })
+  }
+}

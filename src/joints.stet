@@ -112,8 +112,8 @@ fn Joining.runs(self) -> List<Run> { @all_runs().filter(run => run.size > 1) }
 fn Joining.false_joints(self, run: Run) -> List<Size> {
   (start, end) = (@start_of(run[0]), @end_of(run))
   inner = run[1..].map(each => @start_of(each))
-  if start == end { return inner }
-  inner.filter(junction => @is_piece(junction, start, end)) + @between_matches(run)
+  pieces = inner.filter(junction => @is_piece(junction, start, end))
+  if start == end and pieces.is_empty() { inner } else { pieces + @between_matches(run) }
 }
 
 // A piece of a split junction may have just two lines too. Then its yard lacks them.

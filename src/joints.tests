@@ -166,3 +166,11 @@ test "an open switch that the plan has a junction on each side of is no gap" {
   expect report_of("line l a x; line m y b; switch mid x y open; line n a b", plan)
     == "No differences. Planned junctions paired: 4 of 4.\n"
 }
+
+test "a piece with two circuits to one junction doesn't make them a loop" {
+  switchyard = "terminal c 230; terminal u 230; line l a b; line m b c; shunt k c; load e c;"
+    + "line p a y; line q1 y x; line q2 x a; switch s1 c u open; switch s2 u y open"
+  plan = "junction C 230; line L A B; line M B C; shunt K C; load E C; line P A C"
+  text = report_of(switchyard, plan, "terminal c C")
+  expect text.starts_with("1 difference.") and text.ends_with("by the plan:\n  line q1 + q2\n")
+}

@@ -67,6 +67,10 @@ pub fn Junctions.neighbors(self, junction: Size) -> List<Size> {
   @attachments[junction].filter_map(attachment => @far_junction(attachment))
 }
 
+pub fn Junctions.has_just_one_line(self, junction: Size) -> Bool {
+  @attachments[junction] is [line] and line.kind is :line
+}
+
 pub fn Junctions.has_just_two_lines(self, junction: Size) -> Bool {
   @attachments[junction] is [a, b] and a.kind is :line and b.kind is :line and a.device != b.device
 }

@@ -13,7 +13,8 @@ pub data Node {
   branches: List<Branch> = [],
   known: List<Size> = [],    // The planned devices here that known matches name.
   is_through: Bool = false,  // With --segments, whether it looks as a joint would.
-  has_gap: Bool = false,     // Whether it's two loose ends that face each other, taken as one.
+  is_cut_off: Bool = false,
+  has_gap: Bool = false,  // Whether it's two loose ends that face each other, taken as one.
 }
 
 // The planned junctions come first among the nodes, and keep their numbers.
@@ -22,6 +23,7 @@ pub data Outline {
   node_of: List<Size?>,     // For each junction of the switchyard.
   yards: List<List<Size>>,  // The nodes in each yard.
   lumped: List<Kind>,
+  has_segments: Bool,
 }
 
 pub fn Outline.new(inputs: Inputs, junctions: Junctions) -> Outline {
@@ -44,7 +46,8 @@ pub fn Outline.new(inputs: Inputs, junctions: Junctions) -> Outline {
 
     yards[yard].push(nodes.size)
     node_of[junction] = nodes.size
-    nodes.push(Node { yard, voltage: terminals[junction].voltage, has_gap })
+    is_cut_off = junctions.is_cut_off(junction)
+    nodes.push(Node { yard, voltage: terminals[junction].voltage, is_cut_off, has_gap })
   }
 
   named = Set.of(inputs.known.devices.values())
@@ -68,7 +71,14 @@ pub fn Outline.new(inputs: Inputs, junctions: Junctions) -> Outline {
     )
   }
 
-  var outline = Outline { nodes, node_of, yards, lumped: inputs.allowances.lumped }
+  var outline = Outline {
+    nodes,
+    node_of,
+    yards,
+    lumped: inputs.allowances.lumped,
+    has_segments: inputs.allowances.has_segments,
+  }
+
   if inputs.allowances.has_segments { outline.mark_through_nodes() }
   outline
 }
@@ -141,9 +151,8 @@ fn yards_with_just_a_gap(inputs: Inputs, junctions: Junctions, in_use: [Size]) -
   known = Set.of(inputs.known.terminals.map((terminal, _) => junctions.of_terminal[terminal]))
   var by_yard = in_use.group_by(junction => junctions.yard_of[junction])
   by_yard.retain((_, members) => {
-    members.size == 2 and members.all(junction => {
-      junctions.attachments[junction] is [line] and line.kind is :line and not known.has(junction)
-    })
+    members.size == 2
+      and members.all(each => junctions.has_just_one_line(each) and not known.has(each))
   })
 
   Set.of(by_yard.keys())

@@ -66,8 +66,9 @@ type Fit {
   within_reach: Int,  // The planned features that are somewhere in its yard.
   is_same_cluster: Bool,
   is_free: Bool,
+  is_bus: Bool,  // With --lump, a row of feeders goes before the loose end of what should feed it.
   agreeing_neighbors: Int,  // Branches that lead to junctions that are already paired.
-  tidiness: Int,            // Zero, less one for a loose end and each unplanned feature.
+  tidiness: Int,  // Zero, less one for a loose end and each unplanned feature.
 }
 
 Fit is Ordered
@@ -222,6 +223,8 @@ fn Work.fit(self, planned: Size, junction: Size) -> Fit? {
     within_reach,
     is_same_cluster,
     is_free: not offer.is_taken,
+    is_bus: not @survey.inputs.allowances.lumped.is_empty()
+      and not @junctions.is_loose_end(junction),
     agreeing_neighbors,
     tidiness,
   }

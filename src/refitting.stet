@@ -29,6 +29,7 @@ pub fn refit(survey: Survey, take pairing: Pairing) -> Pairing {
   in_use = layout.in_use()
   var suspects = Set.of(in_use.filter(planned => not layout.fits(planned)))
   for standard in Standard.all {
+    if standard is :but_for_equipment and not survey.inputs.allowances.has_segments { continue }
     layout.standard = standard
     suspects.extend(layout.move_small_islands(edit is_guess))
     is_mended =
@@ -43,8 +44,10 @@ pub fn refit(survey: Survey, take pairing: Pairing) -> Pairing {
   Pairing { main: take layout.main, is_guess }
 }
 
-// What counts as a fit. The stricter one comes last, so that it has the last word.
-type Standard = but_for_open_bays | exact
+// What counts as a fit. The stricter one comes last, so that it has the last word. The first is
+// only for
+// --segments, where a bus that has lost its equipment looks like a joint.
+type Standard = but_for_equipment | but_for_open_bays | exact
 
 // `suspects` has every planned junction that may not fit exactly. This returns whether they all fit
 // in the end.
@@ -145,7 +148,7 @@ fn Layout.neighbors(self, planned: Size) -> List<Size> {
 
 // The unpaired junctions whose devices may stand in for those that this junction lacks.
 fn Layout.open_bays(self, junction: Size) -> List<Size> {
-  if @standard is :exact { return [] }
+  if @standard is not :but_for_open_bays { return [] }
   beside = @beside.get(junction) else return []
   beside.filter(other => {
     @owners[other].is_empty() and @board.can_be_unpaired(other) and not @is_bay_of(junction, other)
@@ -166,7 +169,7 @@ fn Layout.switched_out_count(self, kind: Kind, junction: Size, far_main: Size?) 
       far = @far_junction(attachment)
       attachment.kind == kind
         and not @survey.inputs.known.devices.has(attachment.device)
-        and (far is not some(end) or far_ends.has(end))
+        and (far is not some(end) or far_ends.has(end) or @is_gap_before(end, far_ends))
         and (near != junction or far != far_main)
     })
   })
@@ -259,6 +262,7 @@ fn Layout.has_planned_devices(self, planned: Size, junction: Size) -> Bool {
     }
 
     if lacking <= 0 or (attachment.kind is :line and unsettled_count > 0) { continue }
+    if attachment.far is none and @standard is :but_for_equipment { continue }
     far_main = if attachment.far is some(far) { @main[far] } else { none }
     if lacking > @switched_out_count(attachment.kind, junction, far_main) { return false }
   }
@@ -397,9 +401,10 @@ fn Layout.candidates(self, search: Search, index: Size) -> List<Size> {
 // The junctions that a branch from this one leads to, or would but for open bays.
 fn Layout.within_reach(self, junction: Size) -> List<Size> {
   var found = ([junction] + @open_bays(junction)).flat_map(near => @reached(near))
-  if @standard is :exact { return found }
+  if @standard is not :but_for_open_bays { return found }
   for far in found.filter(each => @board.can_be_unpaired(each)) {
     if @beside.get(far) is some(buses) { found.extend(buses) }
+    for other in @across_gap(far) { found.extend(@reached(other)) }
   }
 
   found

@@ -73,10 +73,13 @@ fn ways_along(chain: Stretch, run: Stretch) -> List<Way> {
   early = line_ends(lines, segments) else return []
   late = line_ends(lines.reversed(), segments.reversed()) else return []
   nodes = run.nodes()
-  [early, late.reversed().map(end => Size(segments.size - end))].map(ends => Way {
+  ways = [early, late.reversed().map(end => Size(segments.size - end))].map(ends => Way {
     run,
     nodes: ends.map(end => nodes[end]),
   })
+
+  // The first is the same from either end, so that a switch elsewhere doesn't move the junctions.
+  if chain.start <= chain.end() { ways } else { ways.reversed() }
 }
 
 // Gives each line as few segments as it can, and the last one the rest. Both lists have their known

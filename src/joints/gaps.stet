@@ -27,9 +27,7 @@ fn Joining.bridge_gaps(edit self, pairing: Pairing) {
 }
 
 fn Joining.is_loose(self, junction: Size) -> Bool {
-  @survey.junctions.attachments[junction] is [line]
-    and line.kind is :line
-    and not @paired.has(junction)
+  @survey.junctions.has_just_one_line(junction) and not @paired.has(junction)
 }
 
 // Each is listed from both sides.

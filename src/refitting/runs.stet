@@ -48,7 +48,24 @@ fn Layout.may_end_sooner(self, planned: Size, start: Attachment) -> Bool {
     .run_from(start, other => @is_free_joint(other))[1..]
     .map(segment => @board.junctions.of_terminal[segment.point])
   joints.any(joint => not @open_bays(joint).is_empty()) or waiting.any(other => {
-    attached = @survey.planned_attachments[other]
+    attached = @survey.planned_attachments[other].filter(
+      each => each.far is not none or @standard is not :but_for_equipment
+    )
     attached.size <= 2 and attached.all(each => each.kind is :line)
   })
+}
+
+// The loose ends of lines that one open switch keeps from this one.
+fn Layout.across_gap(self, junction: Size) -> List<Size> {
+  if not @survey.inputs.allowances.has_segments or not @is_loose_line(junction) { return [] }
+  @open_bays(junction).filter(other => @is_loose_line(other))
+}
+
+fn Layout.is_loose_line(self, junction: Size) -> Bool {
+  @owners[junction].is_empty() and @board.junctions.has_just_one_line(junction)
+}
+
+// Whether a line that ends here would run on to one of these junctions, but for an open switch.
+fn Layout.is_gap_before(self, junction: Size, ends: [Size]) -> Bool {
+  @across_gap(junction).any(other => @reached(other).last() is some(far) and ends.has(far))
 }
