@@ -184,7 +184,7 @@ pub type Profile = Map<Feature, Int>
 pub fn Outline.profile(self, node: Size, cluster_of: [Size?]) -> Profile {
   var profile = Profile(), seen = Set<(Kind, Size)>()
   for kind in @nodes[node].equipment {
-    profile.increment(if @lumped.has(kind) { :lumped(kind) } else { :equipment(kind) })
+    if @lumped.has(kind) { profile[:lumped(kind)] = 1 } else { profile.increment(:equipment(kind)) }
   }
 
   for planned in @nodes[node].known { profile.increment(:known(planned)) }

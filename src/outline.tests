@@ -1,3 +1,4 @@
+import ./grid { Allowances }
 import ./samples { inputs_of }
 
 fn two_stations() -> Outline {
@@ -46,4 +47,14 @@ test "a likeness counts what each side lacks" (ours: Counts, theirs: Counts) {
   mismatches = cover(a, b).lacking + cover(b, a).lacking
   expect likeness(a, b)
     == Likeness { score: cover(a, b).weight - mismatches, is_exact: mismatches == 0 }
+}
+
+test "a row of feeders has the profile of one load, if loads are lumped" {
+  inputs = inputs_of(
+    "terminal a 230; load d a; load e a; load f a",
+    "junction A 230; load D A",
+    allowances: Allowances { lumped: [:load] },
+  )
+  outline = Outline.new(inputs, Junctions.new(inputs.switchyard.model, []))
+  expect outline.profile(0, [none, none]) == outline.profile(1, [none, none])
 }
