@@ -32,6 +32,7 @@ type Search {
   members: List<List<Size>> = [],
   profiles: List<Profile>,         // Each node's profile, kept up to date as nodes are placed.
   holders: Map<Size, List<Size>>,  // The nodes that have each device of a known match.
+  beside_gaps: Set<Size> = Set(),  // The nodes that have a line with a gap in it.
   guesses: List<Size> = [],
 }
 
@@ -58,7 +59,15 @@ fn Search.new(outline: Outline) -> Search {
     }
   }
 
-  Search { outline, cluster_of, profiles, holders }
+  var beside_gaps = Set<Size>()
+  for node in outline.nodes {
+    if not node.has_gap { continue }
+    for branch in node.branches {
+      beside_gaps.extend(outline.run(branch, cluster_of).map(each => each.far))
+    }
+  }
+
+  Search { outline, cluster_of, profiles, holders, beside_gaps }
 }
 
 fn Search.is_planned(self, node: Size) -> Bool { @outline.nodes[node].yard is none }
@@ -99,9 +108,19 @@ fn Search.candidates(self, node: Size) -> Set<Size> {
 // joint is a last resort, and a joint is no partner for a junction that lacks either of its lines.
 fn Search.partnering(self, node: Size, other: Size) -> outline.Likeness? {
   plain = likeness(@profiles[node], @profiles[other])
-  if plain.is_exact or not @outline.has_segments { return plain }
+  if not @outline.has_segments { return plain }
   (actual, planned) = if @is_planned(node) { (other, node) } else { (node, other) }
   var score = plain.score
+  if @beside_gaps.has(actual) and not @is_passed(actual) {
+    // A line that's open between segments may be a spare, so it's never part of a sure match.
+    closed =
+      likeness(@outline.profile(actual, @cluster_of, crosses_gaps: false), @profiles[planned])
+    if closed.is_exact { return closed }
+    score = max(closed.score, score - 1)
+  } else if plain.is_exact {
+    return plain
+  }
+
   if @yard_profile(actual) is some(whole) {
     score = max(score, likeness(whole, @profiles[planned]).score)
   } else if @is_passed(actual) {

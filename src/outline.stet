@@ -129,6 +129,10 @@ pub fn Outline.run(self, start: Branch, cluster_of: [Size?]) -> List<Branch> {
   run
 }
 
+pub fn Outline.has_gap(self, run: [Branch]) -> Bool {
+  run.any(branch => @nodes[branch.far].has_gap)
+}
+
 // Idle busbars and the gaps between open switches are left out, unless a yard has nothing else.
 fn junctions_in_use(inputs: Inputs, junctions: Junctions) -> List<Size> {
   var is_used = junctions.attachments.map(attached => not attached.is_empty())
@@ -180,8 +184,22 @@ pub type Feature =
 // What's attached to a node, and how many times.
 pub type Profile = Map<Feature, Int>
 
+// A spare line to a loose end would make a bus with two lines look like some other bus along them.
+// So with --segments, a line that leads to nothing else counts in neither description.
+fn Outline.may_be_spare(self, kind: Kind, far: Size) -> Bool {
+  @has_segments
+    and kind is :line
+    and @nodes[far].branches.size == 1
+    and @nodes[far].equipment.is_empty()
+}
+
 // `cluster_of` has the cluster of each node that has been placed so far.
-pub fn Outline.profile(self, node: Size, cluster_of: [Size?]) -> Profile {
+pub fn Outline.profile(
+  self,
+  node: Size,
+  cluster_of: [Size?],
+  crosses_gaps: Bool = true,
+) -> Profile {
   var profile = Profile(), seen = Set<(Kind, Size)>()
   for kind in @nodes[node].equipment {
     if @lumped.has(kind) { profile[:lumped(kind)] = 1 } else { profile.increment(:equipment(kind)) }
@@ -189,6 +207,7 @@ pub fn Outline.profile(self, node: Size, cluster_of: [Size?]) -> Profile {
 
   for planned in @nodes[node].known { profile.increment(:known(planned)) }
   for branch in @nodes[node].branches {
+    if not crosses_gaps and @has_gap(@run(branch, cluster_of)) { continue }
     kind = branch.kind
     far = @follow(branch, cluster_of, each => {
       if each.known is some(planned) and each.known != branch.known { profile[:known(planned)] = 1 }
@@ -196,7 +215,7 @@ pub fn Outline.profile(self, node: Size, cluster_of: [Size?]) -> Profile {
 
     if cluster_of[far] is some(cluster) {
       profile.increment(:branch_to_cluster(kind, cluster))
-    } else if seen.add((kind, far)) {
+    } else if not @may_be_spare(kind, far) and seen.add((kind, far)) {
       profile.increment(:branch_to_unplaced(kind, @nodes[far].voltage))
     }
   }

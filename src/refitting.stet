@@ -24,6 +24,9 @@ const max_tries = 5_000
 // Around a real difference, every search fails. This limits how many are spent there.
 const max_widenings = 2
 
+// With more planned junctions in a site than this, a region doesn't take them all in.
+const max_lookalikes = 8
+
 pub fn refit(survey: Survey, take pairing: Pairing) -> Pairing {
   var layout = Layout.new(survey, pairing.main), is_guess = take pairing.is_guess
   in_use = layout.in_use()
@@ -297,9 +300,16 @@ fn Layout.with_misfits(
   region
 }
 
+// The options leave less to tell like junctions apart by, so those that share a site go together.
+fn Layout.lookalikes(self, planned: Size) -> List<Size> {
+  if @survey.inputs.allowances.is_empty() { return [] }
+  mates = @survey.planned_in_site[@survey.sites.of_planned[planned]]
+  if mates.size <= max_lookalikes { mates } else { [] }
+}
+
 // This is none if nothing can be added, or it would be too large to search.
 fn Layout.widened(self, region: [Size], misfits: Set<Size>) -> List<Size>? {
-  starts = region + region.flat_map(planned => @nearby(planned))
+  starts = region + region.flat_map(planned => @nearby(planned) + @lookalikes(planned))
   wider = @with_misfits(starts, misfits, enough: max_region_size)
   if region.size < wider.size <= max_region_size { wider } else { none }
 }

@@ -9,7 +9,7 @@ import subprocess
 base_seconds = 8
 
 
-def run(files, max_seconds=base_seconds):
+def run(files, max_seconds=base_seconds, options=()):
     """Returns the exit code, the report and the processor time."""
     for name, lines in files.items():
         with open(name, "w") as file:
@@ -18,7 +18,7 @@ def run(files, max_seconds=base_seconds):
     limit = math.ceil(max_seconds)
     before = resource.getrusage(resource.RUSAGE_CHILDREN)
     result = subprocess.run(
-        [os.environ["PROGRAM"], "--brief", "yard", "plan", "matches"],
+        [os.environ["PROGRAM"], "--brief", "yard", "plan", "matches", *options],
         capture_output=True,
         text=True,
         preexec_fn=lambda: resource.setrlimit(resource.RLIMIT_CPU, (limit, limit)),

@@ -24,7 +24,7 @@ fn Search.lay_chains(edit self, cluster: Size) -> List<Size> {
     ways = alongside.flat_map(run => ways_along(chain, run))
     chosen = ways
         .filter(way => not taken.has(way.run.branches[0].far))
-        .min_by(way => (@has_gap(way.run), way.run.branches.size))
+        .min_by(way => (@outline.has_gap(way.run.branches), way.run.branches.size))
       else continue
 
     // A run that's taken would still do, if its chain could have this one in exchange.
@@ -45,10 +45,6 @@ fn Search.lay_chains(edit self, cluster: Size) -> List<Size> {
   }
 
   made
-}
-
-fn Search.has_gap(self, run: Stretch) -> Bool {
-  run.branches.any(branch => @outline.nodes[branch.far].has_gap)
 }
 
 fn Search.stretches(self, cluster: Size, is_planned: Bool) -> List<Stretch> {
