@@ -2,7 +2,7 @@
 import random
 import shlex
 import server/scenarios { CommandResult, run_command, start_command, write_file }
-import ./meshes { Mesh, Tie, drawn_mesh }
+import ./meshes { Mesh, Tie, drawn_mesh, some_allowances }
 
 const example_switchyard: Str = embed "../example/switchyard.txt"
 const example_plan: Str = embed "../example/plan.txt"
@@ -585,4 +585,106 @@ test "an open switch between two segments is one missing connection" with scenar
     """
   known = "terminal a A"
   expect_report("--brief --segments", switchyard, plan, known, expected)
+}
+
+// A drawn grid with some switches flipped, and the command that compares it with its options.
+fn upset_mesh(seed: u32, flip_count: Int) -> (Mesh, Text) {
+  var rng = random.new(Int(seed))
+  allowances = some_allowances[rng.below(some_allowances.size)]
+  var mesh = drawn_mesh(edit rng, 4 + rng.below(4), allowances)
+  for _ in 0..min(flip_count, mesh.ties.size) { mesh.flip(rng.below(mesh.ties.size)) }
+  options = allowances.lumped.map(kind => " --lump {kind.name}").join("")
+  (mesh, "yard plan matches" + options + if allowances.has_segments { " --segments" } else { "" })
+}
+
+test "with the options, one switch that would leave no differences is offered for all" (seed: u32)
+    with scenarios {
+  (mesh, command) = upset_mesh(seed, 1 + Int(seed) % 5 / 4)
+  with_example(() => {
+    write_mesh(mesh)
+    entries = entries_of(run_command(command).stdout)
+    if entries.is_empty() { return }
+    cures = mesh.ties.filter(tie => run_command("{command} --{flip_text(tie)}").exit_code == 0)
+    expect cures.is_empty()
+      or cures.any(tie => entries.all(entry => entry.ends_with("To remove it: {flip_text(tie)}")))
+  })
+}
+
+test "with the options, a change that's offered removes its difference" (seed: u32) with scenarios {
+  (mesh, command) = upset_mesh(seed, 4)
+  with_example(() => {
+    write_mesh(mesh)
+    for entry in entries_of(run_command(command).stdout) {
+      (_, some(rest)) = entry.cut_text("To remove it: ") else continue
+      words = rest.lines()[0].replace(",", "").words().map(word => Text(word))
+      flips = mesh.ties.filter(tie => words.has(tie.name)).map(tie => "--{flip_text(tie)}")
+      after = entries_of(run_command("{command} {flips.join(" ")}").stdout)
+      headlines = after.filter_map(each => each.lines()[0].cut(' ').1.map(text => Text(text)))
+      expect headlines.all(headline => not entry.lines()[0].ends_with(". {headline}"))
+
+      // No segment of an extra line is left in another that's extra.
+      (_, some(extra)) = entry.lines()[0].cut_text("Extra connection: line ") else continue
+      segments = extra.trim_suffix(" isn't in the plan").split_text(" + ").list()
+      for headline in headlines.filter(each => each.starts_with("Extra connection: line ")) {
+        expect not segments.any(segment => headline.contains(" {segment} "))
+      }
+    }
+  })
+}
+
+// Rule 9. This reads the report's note and its table, and takes the devices from the drawn lines.
+test "what's taken as one is listed once, and is unbroken between its junctions" (seed: u32)
+    with scenarios {
+  (mesh, command) = upset_mesh(seed, Int(seed) % 5)
+  var ends_of = Map<Text, List<Text>>()
+  for line in mesh.wiring {
+    words = line.words().map(word => Text(word))
+    if words[0] != "terminal" { ends_of[words[1]] = copy words[2..] }
+  }
+
+  with_example(() => {
+    write_mesh(mesh)
+    report = run_command(command).stdout
+    (_, some(note)) = report.cut_text("Taken as one:\n") else return
+    pairs = pairs_of(report)
+    junction_of = junctions_of(report)
+    var listed = Set<Text>()
+    for row in note.cut_text("\n\n").0.lines() {
+      (connection, some(devices)) = row.cut_text(": ") else panic("a row has a colon")
+      homes = connection.words().filter(word => word.starts_with("P")).map(word => Text(word))
+      for device in devices.split_text(", ") {
+        segments = device.split_text(" + ").map(name => Text(name))
+        for name in segments { expect listed.add(name) }
+
+        // Take away the two ends at each joint, and those of the whole device are left.
+        var ends = segments.flat_map(name => ends_of[name])
+        for index in 1..segments.size {
+          ours = ends_of[segments[index]].map(end => junction_of[end])
+          joint = ends_of[segments[index - 1]].first_where(end => ours.has(junction_of[end]))
+            else panic("{device} is broken")
+          all_ends = ends_of.values().flat_map(each => each)
+          expect all_ends.count(end => junction_of[end] == junction_of[joint]) == 2
+          expect pairs[joint].is_empty()
+          ends.retain(end => junction_of[end] != junction_of[joint])
+        }
+
+        expect ends.size == homes.size
+        expect [ends, ends.reversed()].any(order => {
+          pairs[order[0]].has(homes[0]) and pairs[order[order.size - 1]].has(homes[homes.size - 1])
+        })
+      }
+    }
+  })
+}
+
+// The row of a report's table that each terminal is in.
+fn junctions_of(report: Str) -> Map<Text, Int> {
+  (_, some(table)) = report.cut_text("In the plan") else panic("a report ends with its table")
+  var rows = Map<Text, Int>()
+  for number, row in table.lines()[1..] {
+    (_, some(terminals)) = row.cut_text("230 kV") else panic("a row has a voltage")
+    for terminal in terminals.words() { rows[terminal] = number }
+  }
+
+  rows
 }
