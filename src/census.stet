@@ -200,11 +200,15 @@ fn Census.withdraw(edit self, junction: Size) {
   }
 }
 
-// With --segments, joints aren't planned, and lines in segments may be what ends at a loose end.
+// With --segments, a junction may be a joint, or the loose end of circuits that only come together
+// again beyond their joints.
 fn is_surely_planned(board: Switchboard, junction: Size) -> Bool {
+  points = board.survey.actual().points
   may_be_loose = board.survey.inputs.allowances.has_segments
     and board.junctions.has_open_switch[junction]
-    and board.junctions.attachments[junction].all(each => each.kind is :line)
+    and board.junctions.attachments[junction].all(each => {
+      each.far is some(far) and points[far].voltage == points[junction].voltage
+    })
     and board.known_in(junction).is_empty()
   not (may_be_loose or board.may_be_joint(junction) or board.can_be_unpaired(junction))
 }

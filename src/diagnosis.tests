@@ -229,3 +229,11 @@ test "with either option, open breakers seldom leave a junction unpaired or a de
     })
   }
 }
+
+test "a switch is found that leaves a transformer beside a line in segments, and both out" {
+  switchyard = "terminal a 230; terminal b 230; terminal x 230; switch s x b closed;"
+    + "switch r a b open; line l a b; transformer t a b; line s1 a x; line s2 x b"
+  inputs = inputs_of(switchyard, "", "", Allowances { has_segments: true })
+  survey = surveyed(inputs)
+  expect diagnose(survey).culprit == 0
+}
