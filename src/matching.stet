@@ -25,6 +25,7 @@ pub type Matching {
 }
   claim @junctions.of_terminal == @survey.junctions.of_terminal
   claim @junctions.has_open_switch == @survey.junctions.has_open_switch
+  claim @wiring.describes(@survey)
   claim @owners.size == @junctions.of_terminal.size
   claim @roles.size == @survey.actual().devices.size
   claim @unfilled.size == @survey.connections.all.size
@@ -191,7 +192,7 @@ pub fn Matching.is_in_place(self, device: Size, role: Role) -> Bool {
     @makes(device, connection.kind, connection.ends)
   }
 
-  if @wiring.open_lines.has(device) { return false }
+  if @wiring.open_lines.has(device) or @wiring.ends[device].is_empty() { return false }
   for end, terminal in @wiring.ends[device] {
     if not @owners_at(terminal).has(@home(role, end)) { return false }
   }
@@ -248,6 +249,7 @@ fn first_owners(survey: Survey, main: [Size?]) -> List<List<Size>> {
 }
 
 fn known_roles(survey: Survey, wiring: Wiring) -> List<Role?> {
+  proved require wiring.describes(survey)
   claim result.size == survey.actual().devices.size
   claim every device, found in result {
     match wiring.known.get(device) {

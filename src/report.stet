@@ -8,8 +8,9 @@ import ./rules
 import ./wording { point_name }
 
 pub fn write(comparison: Comparison, findings: [Finding], lists_junctions: Bool) -> Text {
-  // No report is written that breaks one of rules 2 to 6.
+  // No report is written that breaks one of rules 2 to 6, or rule 9.
   proved require comparison.matching.pairs_equal_voltages()
+  proved require comparison.matching.wiring.is_faithful(comparison.matching.survey)
   proved require explanations.explains(findings, comparison)
   proved require rules.follows_matches(comparison) and rules.allows_parallel_circuits(comparison)
   proved require not comparison.differences.is_empty()

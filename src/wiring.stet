@@ -1,7 +1,10 @@
 // The switchyard's devices as they're compared with the plan. A line in segments is one device
 // here, and goes by the number of its first segment.
+import ./connections { is_like }
 import ./junctions { Attachment, Junctions }
 import ./survey { Survey }
+
+part wiring/checks
 
 // One of the switchyard's lines, with its terminals in the order of the whole line.
 pub data Segment { device: Size, from: Size, to: Size }
@@ -15,6 +18,8 @@ pub type Wiring {
 }
 
 pub fn Wiring.new(survey: Survey, runs: [List<Segment>]) -> Wiring {
+  claim result.describes(survey)
+
   var ends = survey.actual().devices.map(device => device.ends)
   var first_of = List.filled_by(ends.size, device => Size(device))
   var open_lines = Set<Size>()
@@ -30,7 +35,10 @@ pub fn Wiring.new(survey: Survey, runs: [List<Segment>]) -> Wiring {
 
   var known = Map<Size, Size>()
   for device, planned in survey.inputs.known.devices { known[first_of[device]] = planned }
-  Wiring { ends, first_of, lines: Map.of(runs, run => (run[0].device, run)), open_lines, known }
+  lines = Map.of(runs, run => (run[0].device, run))
+  wiring = Wiring { ends, first_of, lines, open_lines, known }
+  if not wiring.passes_check(survey) { panic("segments are only joined at joints") }
+  wiring
 }
 
 // The segments after a line's first one, in order.
