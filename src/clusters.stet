@@ -23,6 +23,7 @@ pub fn find(outline: Outline, known: [Link]) -> Clusters {
   search.spread(List.filled_by(outline.nodes.size, node => Size(node)))
   for lookalikes in search.lookalikes() { search.restart_from(lookalikes) }
   for resembling in search.resemblances() { search.restart_from(resembling) }
+  search.place_unlaid()
   Clusters { of_node: take search.cluster_of, guesses: take search.guesses }
 }
 
@@ -33,6 +34,7 @@ type Search {
   profiles: List<Profile>,         // Each node's profile, kept up to date as nodes are placed.
   holders: Map<Size, List<Size>>,  // The nodes that have each device of a known match.
   beside_gaps: Set<Size> = Set(),  // The nodes that have a line with a gap in it.
+  is_laying_over: Bool = false,
   guesses: List<Size> = [],
 }
 
@@ -100,7 +102,7 @@ fn Search.candidates(self, node: Size) -> Set<Size> {
   found.retain(
     other => @is_planned(other) != @is_planned(node) and @outline.nodes[other].voltage == voltage
   )
-  if @is_passed(node) { found.retain(other => not @is_passed(other)) }
+  if @is_passed(node) and not @is_laying_over { found.retain(other => not @is_passed(other)) }
   found
 }
 
@@ -117,6 +119,10 @@ fn Search.partnering(self, node: Size, other: Size) -> outline.Likeness? {
       likeness(@outline.profile(actual, @cluster_of, crosses_gaps: false), @profiles[planned])
     if closed.is_exact { return closed }
     score = max(closed.score, score - 1)
+  } else if @is_passed(actual) and @is_passed(planned) {
+    // Along one run, only the known matches of their own two lines tell junctions apart.
+    known = @outline.nodes[planned].known
+    score += @outline.nodes[actual].known.count(device => known.has(device))
   } else if plain.is_exact {
     return plain
   }

@@ -174,3 +174,18 @@ test "a piece with two circuits to one junction doesn't make them a loop" {
   text = report_of(switchyard, plan, "terminal c C")
   expect text.starts_with("1 difference.") and text.ends_with("by the plan:\n  line q1 + q2\n")
 }
+
+test "of two planned junctions along a line with one joint, one is paired" {
+  plan = "junction M 230; junction N 230; line AM A M; line MN M N; line NB N B"
+  (known, unpaired) = each(("line s1 AM; line s2 MN", "N"), ("line s1 MN; line s2 NB", "M"))
+  text = report_of("line s1 a x; line s2 x b", plan, known)
+  expect text.contains("paired: 3 of 4.") and text.contains("{unpaired} is only in the plan")
+
+  guessed = report_of("line s1 a x; line s2 x b", plan)
+  expect guessed.contains("paired: 3 of 4.") and guessed.contains("Paired by a guess")
+}
+
+test "a planned junction is paired, though a known match for one of its lines is elsewhere" {
+  text = report_of("line s1 a x; line s2 x b; line l a b", via_m, "line l AM")
+  expect text.contains("paired: 3 of 3.") and text.contains("line l, at b, is on B instead of M.")
+}

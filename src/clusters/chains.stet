@@ -47,6 +47,14 @@ fn Search.lay_chains(edit self, cluster: Size) -> List<Size> {
   made
 }
 
+// A chain can't be laid if it has too many junctions for its run, or other known matches. Those
+// that are left at the end take what joints there are, one at a time.
+fn Search.place_unlaid(edit self) {
+  @is_laying_over = true
+  all = List.filled_by(@outline.nodes.size, node => Size(node))
+  @spread(all.filter(node => @is_planned(node) and @is_passed(node)))
+}
+
 fn Search.stretches(self, cluster: Size, is_planned: Bool) -> List<Stretch> {
   var found = List<Stretch>()
   for start in @members[cluster] {
