@@ -271,6 +271,7 @@ const busy_branch_count = 32
 
 // Makes a move, and returns the nodes whose proposals it may have changed.
 fn Search.place(edit self, move: Move) -> List<Size> {
+  if not move.nodes.any(node => @is_passed(node)) { return @settle(@assign(move)) }
   @settle(@assign(Move { ..move, nodes: @one_from_each_run(move.nodes) }))
 }
 

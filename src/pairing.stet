@@ -171,9 +171,15 @@ fn Work.features_wanted(self, planned: Size) -> Features {
 fn Work.add_offer(edit self, junction: Size) {
   var offer = Offer { features: Features(), far_junctions: Set() }
   for attachment in @junctions.attachments[junction] {
-    run = @junctions.run_from(attachment, other => @survey.sites.is_passed[other])
-    known = run.filter_map(each => @survey.inputs.known.devices.get(each.device)).first()
-    last = run[run.size - 1]
+    var known: Size? = none
+    last = @junctions.follow(
+      attachment,
+      other => @survey.sites.is_passed[other],
+      segment => {
+        known = known else @survey.inputs.known.devices.get(segment.device)
+      },
+    )
+
     add_features(edit offer.features, last, known, @survey.sites.of_terminal)
     if @junctions.far_junction(last) is some(far) {
       offer.far_junctions.add((attachment.kind, far))

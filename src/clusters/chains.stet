@@ -15,6 +15,7 @@ type Way { run: Stretch, nodes: List<Size> }
 // Lays the chains that lead from a cluster, and returns the clusters that it makes.
 fn Search.lay_chains(edit self, cluster: Size) -> List<Size> {
   var made = List<Size>(), taken = Map<Size, Size>()  // The size of the chain that took each node.
+  if not @outline.has_segments { return made }
   chains = @stretches(cluster, is_planned: true)
   if chains.is_empty() { return made }
   runs = @stretches(cluster, is_planned: false).group_by(run => @cluster_of[run.end()])
@@ -50,6 +51,7 @@ fn Search.lay_chains(edit self, cluster: Size) -> List<Size> {
 // A chain can't be laid if it has too many junctions for its run, or other known matches. Those
 // that are left at the end take what joints there are, one at a time.
 fn Search.place_unlaid(edit self) {
+  if not @outline.has_segments { return }
   @is_laying_over = true
   all = List.filled_by(@outline.nodes.size, node => Size(node))
   @spread(all.filter(node => @is_planned(node) and @is_passed(node)))

@@ -3,7 +3,7 @@
 part of refitting
 
 fn Layout.is_free_joint(self, junction: Size) -> Bool {
-  @owners[junction].is_empty() and @board.may_be_joint(junction)
+  @board.may_be_joint(junction) and @owners[junction].is_empty()
 }
 
 // Visits each segment of the line that begins here, or else just the one device. It returns the
@@ -38,6 +38,7 @@ fn Layout.is_joint(self, junction: Size) -> Bool {
 
 // Whether a neighbor that's still to be paired could take a joint of this line, and end it there.
 fn Layout.may_end_sooner(self, planned: Size, start: Attachment) -> Bool {
+  if not @survey.inputs.allowances.has_segments { return false }
   if @board.junctions.far_junction(start) is not some(far) or not @is_free_joint(far) {
     return false
   }
