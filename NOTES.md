@@ -1,7 +1,11 @@
 # Notes
 
 ## Open questions about the spec
-None.
+1. With `--lump load`, a whole row of feeders behind one open switch is a piece of a split junction,
+   if the plan needs one of them. That's the rule below for any two devices. Should it be one missing
+   connection, as parallel circuits are?
+2. If a closed coupler merges the two ends of a line in segments, the line ends where it began. So
+   its joints are listed as unpaired and its segments as extra, beside the merge. Is that wanted?
 
 ## Rules that must always hold
 1. Two terminals share a junction exactly when closed switches connect them.
@@ -58,6 +62,14 @@ None.
   with no search for switches that are out of position, or one second if that's longer.
 - Of like loads at one junction, the next run may name another as the extra one. That isn't a
   difference that the change adds. The same goes for generators and shunts.
+- A junction with just two lines is a piece of a split junction, and no joint, if its yard lacks both
+  of them. Lacking one is enough if the plan has no line between their far ends.
+- Of the junctions between two segments with different known matches, the one that's no joint is the
+  last, in the line's order.
+- Several open switches in a row between two segments switch the line out, as one does. Where more
+  than two loose ends face each other, or two do across an idle busbar of a paired yard, they're only
+  one line if the plan needs it. A line that's open in several places has a detail for each.
+- An extra line isn't gone while any of its segments is part of an extra line.
 - If an extra load has no switch of its own, a like load's switch is only offered if the search finds
   it to be out of position.
 - Each difference gets at most one explanation, even if other changes would do as well.

@@ -20,6 +20,9 @@ the table of junctions:
 
     tmp/gridmatch --brief --close N.coupler --close S.cb2 example/switchyard.txt example/plan.txt
 
+`--lump KIND` and `--segments` allow for a plan that's simpler still, as
+[described below](#lumped-feeders-and-lines-in-segments).
+
 It exits with 0 if the two agree, 1 if they differ, 2 for bad input and 3 if output was lost. A
 closed pipe ends it with 141.
 
@@ -62,6 +65,34 @@ still pair the wrong ones or miss an explanation. Another known match there is t
 
 If a true plan is paired wrongly, and a harmless switch happens to set the pairing right, that switch
 is offered for each of the false differences. A known match in each island is the remedy.
+
+### Lumped feeders and lines in segments
+
+With `--lump load`, one planned load may stand for a row of feeders. It also takes `generator` and
+`shunt`, and can be repeated. Where the plan has that kind at a junction, further devices of that
+kind are like parallel circuits: each planned one needs its own in service, and others that are out
+are only noted, unless a known match names them. Where the plan has none, each is extra.
+
+With `--segments`, lines that run end to end through joints are one line, such as `line s1 + s2`. A
+joint is a junction with two lines, nothing else, and no counterpart in the plan.
+- A junction that the plan has is still paired. If several along a line would do, the guess is noted.
+- A run of lines that ends where it began has no joints.
+- An open switch between two segments switches the whole line out.
+- A known match for any segment holds for the whole line. Segments that are matched to different
+  lines aren't joined.
+
+With either option, a note before the table lists what's in place for each planned connection that
+has a line in segments, or more devices than the plan has. `--brief` leaves it out.
+
+    Taken as one:
+      line AB between A and B: direct, s1 + s2
+      loads L1, L2 at B: f1, f2, f3
+
+The options leave the pairing less to go by, above all where planned junctions have only lines. Of
+drawn true plans of 5,000 substations, about 2% had false differences. Of those of 600, with few
+loops, many spare lines and half the substations bare, about 5% did. With a dozen breakers open in 60
+substations, 3% to 6% of reports had a false or unexplained difference, against up to 2% for like
+grids that need neither option. Another known match is the remedy.
 
 ### Switches that are out of position
 
@@ -109,18 +140,22 @@ Each explanation costs one more comparison of the whole grid, with its search. O
 | 100, with three feeders for each load | 596 | 200 | 0.2 s |
 | 150, in [100 substations](test/cases/100-substations) with such feeders | 2,739 | 180 | 0.4 s |
 | 340, in 200 substations with such feeders | 5,400 | 410 | 2 s |
+| 90, in 60 substations, with both options | 1,600 | 12 | 0.4 s |
 | 4,700 | 36,000 | none | 0.2 s |
 | 4,700 | 36,000 | 50 | 2 s |
+| 7,800, in 5,000 substations, with both options | 130,000 | none | 1 s |
 | 16,000 | 125,000 | 35 | 5 s |
 | 46,000 | 360,000 | 60 | 31 s, and 800 MB |
 
 Where thousands of junctions look just alike, time goes by the square of their number. A star of
-2,000 like buses takes 1.3 s, and one of 10,000 takes over 20 s.
+2,000 like buses takes 1.3 s, and one of 10,000 takes over 20 s. So does one line in 10,000
+segments, where 1,000 take 0.1 s.
 
 Suspects are picked by counting the junctions that look alike in each description, and then by how
 those are joined. If a difference shows in neither, as when a planned junction with nothing attached
-looks like an idle busbar, every harmless switch is a suspect. In a plan of up to 100 junctions each
-costs a comparison, which comes to about a second for 3,000 of them.
+looks like an idle busbar, or with the options when a line has too few joints or a junction too few
+feeders, every harmless switch is a suspect. In a plan of up to 100 junctions each costs a
+comparison, which comes to about a second for 3,000 of them.
 
 ## How sure it is
 
@@ -129,24 +164,32 @@ costs a comparison, which comes to about a second for 3,000 of them.
 - Each line of the matches file is kept, or the file is refused. A matched terminal is paired as you
   said. A matched device is between its match's junctions, or is reported as that missing connection.
 - A circuit that runs between the same paired junctions as a planned line or transformer of its kind
-  is never reported as an extra connection.
+  is never reported as an extra connection. Nor is equipment of a lumped kind, where the plan has
+  that kind.
 - If there are no differences, junctions are paired one to one, and every planned device is in the
   switchyard between the right ones. A matched one is the device that you named, and each of the
   others has a device of its own. Each device at a paired junction makes a planned connection, is
-  bypassed, or has an end at an unpaired junction with an open switch. That nothing passes through
-  that junction is only tested.
+  bypassed, is open between segments, or has an end at an unpaired junction with an open switch. That
+  nothing passes through that junction is only tested.
+- Each device that's taken as one with others is between its connection's junctions, isn't open
+  between segments, and is listed once. That none is left out of the note is only tested.
 - A comparison ends with exit code 0 only if there are no differences.
 - Once the search of the whole grid has found one switch that accounts for everything, every
   difference is offered that switch alone, and a run with it changed has no differences. In a plan of
   up to 100 junctions, it finds one if any of its suspects would do. That no such switch is left out
   of the suspects is only tested.
 
-The claims are in [src/rules.stet](src/rules.stet), [src/survey.stet](src/survey.stet),
+Here a line in segments counts as one device. The claims are in [src/rules.stet](src/rules.stet),
+[src/matching.stet](src/matching.stet), [src/survey.stet](src/survey.stet),
 [src/reading.stet](src/reading.stet), [src/diagnosis.stet](src/diagnosis.stet),
 [src/explanations.stet](src/explanations.stet) and [src/main.stet](src/main.stet).
 
 **Checked on every run,** with a proof that the check is made, and that passing it means this:
 - Junctions at different voltages are never paired. The program would stop before it printed one.
+- A line's segments are lines of the switchyard that run from one of its ends to the other, and no
+  other device has an end where two of them meet. Closed switches connect them there, unless the line
+  is taken as open. No segment is in two lines, or is also compared by itself
+  ([src/wiring/checks.stet](src/wiring/checks.stet)).
 - Any other switch change is offered only after the whole comparison has been run again with it, and no
   longer lists the difference. What's more ([src/removal.stet](src/removal.stet)):
 
@@ -155,7 +198,7 @@ The claims are in [src/rules.stet](src/rules.stet), [src/survey.stet](src/survey
   | a split junction | closed switches connect all its pieces |
   | merged junctions | each is paired, and shares no junction with another |
   | a missing connection | its devices are in place, but for as many as weren't found before |
-  | an extra connection | the planned junctions that it was on are still paired. If it's equipment that's now taken as planned, fewer of its kind are extra there. If it's now only at unpaired junctions that are listed, nothing connects it to those that it was on |
+  | an extra connection | none of its segments is in an extra line, and the planned junctions that it was on are still paired. If it's equipment that's now taken as planned, fewer of its kind are extra there. If it's now only at unpaired junctions that are listed, nothing connects it to those that it was on |
   | an area cut off in the switchyard | switches and branches connect it to the rest |
   | an area cut off in the plan | its junctions, as they're then paired, are apart from the one that the report named |
   | a junction that's only in the switchyard | none of its devices is still at such a junction |
@@ -164,7 +207,7 @@ The claims are in [src/rules.stet](src/rules.stet), [src/survey.stet](src/survey
 `--open` and `--close` applied, and from the matches file's lines as words. They end where the report
 is put into words. They don't say that a reported difference is real, or that a run ends.
 
-**Only tested,** on examples, random small grids and eleven large made-up ones:
+**Only tested,** on examples, random small grids and some large made-up ones:
 - Reading the files, the options, and the report's text.
 - That the right junctions are paired, and so that a true plan has no differences, even if it has
   parallel lines as one or leaves out what's switched out. Of 3,576 random grids in many islands,
@@ -173,6 +216,8 @@ is put into words. They don't say that a reported difference is real, or that a 
   connection that's reported missing isn't there.
 - That the suspects include every switch that would leave no differences, that the differences listed
   are then that switch's own, and that several switches are found.
+- Which junctions are joints, that they're all unpaired, and that open switches are all that's
+  between the segments of a line that's taken as open.
 - The time that a run takes, and that a switch in a quiet area is found though others are crowded.
 - That a change is found when there is one, that its side effects are listed, and the notes on
   guesses and separate areas.
