@@ -140,10 +140,10 @@ Each explanation costs one more comparison of the whole grid, with its search. O
 | 100, with three feeders for each load | 596 | 200 | 0.2 s |
 | 150, in [100 substations](test/cases/100-substations) with such feeders | 2,739 | 180 | 0.4 s |
 | 340, in 200 substations with such feeders | 5,400 | 410 | 2 s |
-| 90, in 60 substations, with both options | 1,600 | 12 | 0.4 s |
+| 90, in 60 substations, with both options | 1,500 | 12 | 0.4 s |
 | 4,700 | 36,000 | none | 0.2 s |
 | 4,700 | 36,000 | 50 | 2 s |
-| 7,800, in 5,000 substations, with both options | 130,000 | none | 1 s |
+| 7,800, in 5,000 substations, with both options | 120,000 | none | 1 s |
 | 16,000 | 125,000 | 35 | 5 s |
 | 46,000 | 360,000 | 60 | 31 s, and 800 MB |
 

@@ -192,12 +192,16 @@ pub fn Matching.is_in_place(self, device: Size, role: Role) -> Bool {
     @makes(device, connection.kind, connection.ends)
   }
 
-  if @wiring.open_lines.has(device) or @wiring.ends[device].is_empty() { return false }
-  for end, terminal in @wiring.ends[device] {
-    if not @owners_at(terminal).has(@home(role, end)) { return false }
-  }
+  ends = @wiring.ends[device]
+  if ends.is_empty() or @wiring.open_lines.has(device) { return false }
+  last = ends.size - 1
+  @is_home(ends[0], @home(role, 0)) and @is_home(ends[last], @home(role, last))
+}
 
-  true
+fn Matching.is_home(self, terminal: Size, planned: Size) -> Bool {
+  claim if result { @is_at(terminal, planned) }
+
+  @owners_at(terminal).has(planned)
 }
 
 // For each connection, the devices that are in place for it, in the switchyard's order.
