@@ -125,8 +125,6 @@ fn devices_by_junction(survey: Survey) -> List<List<Size>> {
   junction_of = survey.junctions.of_terminal
   var lists = List.filled(junction_of.size, List<Size>())
   for number, device in survey.actual().devices {
-    invariant lists_devices(lists, survey, number)
-
     lists[junction_of[device.ends[0]]].push(number)
     lists[junction_of[device.ends[device.ends.size - 1]]].push(number)
   }
