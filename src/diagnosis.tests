@@ -67,6 +67,7 @@ test "a switch is found though a difference that none accounts for is elsewhere"
 }
 
 test "every switch that would leave no differences is a suspect" (seed: u32) {
+  set_time_limit(120s)
   expect_every_cure_suspected(seed, Allowances {})
   for allowances in some_allowances { expect_every_cure_suspected(seed, allowances) }
 }
