@@ -1,11 +1,9 @@
 # Notes
 
 ## Open questions about the spec
-1. With `--lump load`, a whole row of feeders behind one open switch is a piece of a split junction,
-   if the plan needs one of them. That's the rule below for any two devices. Should it be one missing
-   connection, as parallel circuits are?
-2. If a closed coupler merges the two ends of a line in segments, the line ends where it began. So
-   its joints are listed as unpaired and its segments as extra, beside the merge. Is that wanted?
+1. With `--same-names`, two things may have the same name and different voltages. Rule 2 keeps them
+   apart, so they aren't matched or counted, and nothing says so. In the matches file, that match
+   would be refused. Should the run be refused here too?
 
 ## Rules that must always hold
 1. Two terminals share a junction exactly when closed switches connect them.
@@ -22,6 +20,8 @@
 9. Every device that's taken as one with others is listed once, and really is where the plan says. A
    line's segments run unbroken between its two junctions, with nothing tapped off.
 10. Rules 1 to 8 hold with `--lump` and `--segments` too, and neither changes a report without it.
+11. With `--same-names`, apart from the count, the report is just what I'd get by adding the counted
+    matches to my matches file. The rules above hold with it, and it changes no report without it.
 
 ## Other rules
 - Voltages have to be equal to be paired, and not just close.
@@ -31,10 +31,16 @@
   lumped. Then each planned one still needs a device of its own, and further ones at its junction
   are like parallel circuits.
 - With `--segments`, a junction with just two lines and no counterpart in the plan is a joint, unless
-  its run of lines ends where it began. Lines that meet at joints are one line, and an open switch
-  between two of them switches it all out. Segments with different known matches are never joined.
+  its run of lines ends where it began, as when its ends are merged. Lines that meet at joints are
+  one line, and an open switch between two of them switches it all out. Segments with different known
+  matches are never joined.
 - A switch or a line between two voltages is refused, and so is one with both ends at one point, or
   a known match between different voltages.
+- With `--same-names`, a terminal is matched to the planned junction of exactly its name, and a device
+  to the plan's one of its keyword and name, if their voltages are equal. Switches play no part.
+- What the matches file matches keeps that match and isn't counted, whatever it's called (rule 4). A
+  thing in the plan that the file names is still matched by its namesake as well.
+- Matches by name come after those of the file, in the switchyard's order.
 - A voltage is above 0, and has at most three decimal places. A name has no control characters.
 - A name is printed in quotes if it needs them in the files.
 - A name has to be unique only among things of the same keyword in one file.
@@ -45,7 +51,8 @@
   isn't noted as a guess.
 - Each of several parallel lines in the plan needs a circuit of its own.
 - One device that's cut off by an open switch is a missing connection. Two or more that are cut off
-  together are a piece of a split junction, unless they're all branches to the same junction.
+  together are a piece of a split junction, unless they're all branches to the same junction. So is a
+  row of lumped feeders behind one open switch, if the plan needs one of them.
 - If a known terminal is cut off from the rest of its planned junction, the junction is split, even
   if nothing is attached to that terminal.
 - Of the parts of an island that the other description divides, the one with the most planned
