@@ -71,12 +71,17 @@ is offered for each of the false differences. A known match in each island is th
 With `--lump load`, one planned load may stand for a row of feeders. It also takes `generator` and
 `shunt`, and can be repeated. Where the plan has that kind at a junction, further devices of that
 kind are like parallel circuits: each planned one needs its own in service, and others that are out
-are only noted, unless a known match names them. Where the plan has none, each is extra.
+are only noted, unless a known match names them. Where the plan has none, each is extra. If a
+planned one is needed from a row that's behind one open switch, the row is a piece of a split junction.
 
 With `--segments`, lines that run end to end through joints are one line, such as `line s1 + s2`. A
 joint is a junction with two lines, nothing else, and no counterpart in the plan.
 - A junction that the plan has is still paired. If several along a line would do, the guess is noted.
-- A run of lines that ends where it began has no joints.
+- A run of lines that ends where it began has no joints. Nor, then, has a line whose ends are merged,
+  as by a closed coupler. Beside the merge, the report shows the planned line as missing, its first
+  and last segments as extra connections, and each junction between segments as only in the
+  switchyard. A segment with a known match is shown as disconnected, and not as extra. If opening the
+  coupler leaves no differences, it's offered for all of them.
 - An open switch between two segments switches the whole line out.
 - A known match for any segment holds for the whole line. Segments that are matched to different
   lines aren't joined.

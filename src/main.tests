@@ -587,6 +587,42 @@ test "an open switch between two segments is one missing connection" with scenar
   expect_report("--brief --segments", switchyard, plan, known, expected)
 }
 
+test "a row of lumped feeders behind one open switch is a piece of a split junction"
+    with scenarios {
+  switchyard = "terminal a 230; terminal b 230; terminal row 230; switch cb b row open;"
+    + "line ab a b; generator g a; shunt k b; load f1 row; load f2 row"
+  plan = "junction A 230; junction B 230; line AB A B; generator G A; shunt K B; load L B"
+  with_grid(switchyard, plan, "terminal b B", () => {
+    entry = entries_of(run_command("yard plan matches --lump load").stdout)[0]
+    expect entry.lines() == [
+      "1. Split junction: B is in 2 pieces",
+      "   b (230 kV) has line ab, shunt k.",
+      "   row (230 kV) has load f1, load f2.",
+      "   To remove it: close cb",
+    ]
+  })
+}
+
+test "a line in segments whose ends are merged has no joints" with scenarios {
+  switchyard = "terminal a 230; terminal b 230; terminal n 230; terminal x 230; terminal y 230;"
+    + "switch coupler a b closed; line s1 a x; line s2 x y; line s3 y b; line an a n;"
+    + "line bn b n; load d a; shunt k b; generator g n"
+  plan = "junction A 230; junction B 230; junction N 230; line AB A B; line AN A N;"
+    + "line BN B N; load D A; shunt K B; generator G N"
+  with_grid(switchyard, plan, "", () => {
+    entries = entries_of(run_command("yard plan --segments").stdout)
+    expect entries.map(entry => Text(entry.lines()[0])) == [
+      "1. Merged junctions: A, B are one in the switchyard",
+      "2. Missing connection: line AB between A and B, not found",
+      "3. Extra connection: line s1 isn't in the plan",
+      "4. Extra connection: line s3 isn't in the plan",
+      "5. Unpaired junction: x is only in the switchyard",
+      "6. Unpaired junction: y is only in the switchyard",
+    ]
+    expect entries.all(entry => entry.ends_with("To remove it: open coupler"))
+  })
+}
+
 // A drawn grid with some switches flipped, and the command that compares it with its options.
 fn upset_mesh(seed: u32, flip_count: Int) -> (Mesh, Text) {
   var rng = random.new(Int(seed))
