@@ -39,6 +39,8 @@ pub data Inputs {
   plan: Model,
   known: Known,
   allowances: Allowances = Allowances {},
+  // How many of the known matches are by name, if that was asked for.
+  same_name_count: Int? = none,
 }
   where every device, planned in known.devices {
     device < switchyard.model.devices.size

@@ -7,6 +7,7 @@ import system
 import ./diagnosis { diagnose }
 import ./explanations
 import ./grid { Allowances, Inputs, Kind, Known, Switchyard }
+import ./namesakes
 import ./reading
 import ./report
 import ./rules
@@ -18,6 +19,7 @@ data Options {
   switchyard: cli.File,  // the operator's terminals, switches and equipment
   plan: cli.File,        // the planner's junctions and equipment
   matches: cli.File?,    // names in the two that are known to be the same thing
+  same_names: Bool,      // also match the things that have the same name in both
   open: List<Text>,      // compare as if this switch were open
   close: List<Text>,     // compare as if this switch were closed
   lump: List<Text>,      // let one planned load, generator or shunt stand for several
@@ -63,8 +65,19 @@ fn lumped_kind(name: Str) -> Kind {
 
 fn load_inputs(options: Options) -> Inputs {
   // The matches that were read are the ones that are used.
-  claim if succeeds and options.matches is not none {
+  claim if succeeds and options.matches is not none and not options.same_names {
     any reading.read_known(_, _, _) returned read_in { identical(result.known, read_in) }
+  }
+
+  // Matching by name only adds to them, and as many as it says.
+  claim if succeeds and options.matches is not none and options.same_names {
+    any reading.read_known(_, _, _) returned read_in {
+      result.same_name_count is some(count) and namesakes.adds_to(read_in, count, result.known)
+    }
+  }
+
+  claim if succeeds and options.matches is none and options.same_names {
+    result.same_name_count == result.known.terminals.size + result.known.devices.size
   }
 
   lumped = options.lump.map(name => lumped_kind(name))
@@ -72,12 +85,17 @@ fn load_inputs(options: Options) -> Inputs {
   var switchyard = load(options.switchyard, reading.read_switchyard)
   set_switches(edit switchyard, options)
   plan = load(options.plan, reading.read_plan)
-  known = match options.matches {
+  var known = match options.matches {
     some(file) => load(file, text => reading.read_known(text, switchyard.model, plan))
     none => Known {}
   }
 
-  Inputs { switchyard, plan, known, allowances }
+  var same_name_count: Int? = none
+  if options.same_names {
+    same_name_count = namesakes.add_matches(edit known, switchyard.model, plan)
+  }
+
+  Inputs { switchyard, plan, known, allowances, same_name_count }
 }
 
 // Returns whether the two descriptions agree.

@@ -35,7 +35,11 @@ fn summary(comparison: Comparison) -> Text {
   count = comparison.differences.size
   verdict = if count == 0 { "No differences" } else { count.with_noun("difference", "differences") }
   paired_count = main.count(junction => junction is not none)
-  "{verdict}. Planned junctions paired: {paired_count.with_commas()} of {main.size.with_commas()}.\n"
+  paired = "Planned junctions paired: {paired_count.with_commas()} of {main.size.with_commas()}"
+  match comparison.matching.survey.inputs.same_name_count {
+    some(named_count) => "{verdict}. {paired}. Matched by name: {named_count.with_commas()}.\n"
+    none => "{verdict}. {paired}.\n"
+  }
 }
 
 fn entry(matching: Matching, index: Size, finding: Finding) -> Text {
