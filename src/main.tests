@@ -871,3 +871,44 @@ test "things of the same name and different voltages aren't matched" with scenar
     """
   expect_report("--same-names", switchyard, plan, "", expected, exit_code: 0)
 }
+
+// The lines that a user would copy into the matches file. All of a drawn grid is at one voltage.
+fn copied_matches(mesh: Mesh) -> List<Text> {
+  var copied = List<Text>()
+  for line in mesh.wiring {
+    [keyword, name, ..] = line.words().list() else panic("a line has a keyword and a name")
+    plan_keyword = if keyword == "terminal" { "junction" } else { keyword }
+    if mesh.plan.any(each => each.starts_with("{plan_keyword} {name} "))
+        and not mesh.known.any(each => each.starts_with("{keyword} {name} ")) {
+      copied.push("{keyword} {name} {name}")
+    }
+  }
+
+  copied
+}
+
+// Rule 11. A drawn device has its planned name already, and here some junctions get a bar's name,
+// which may be the wrong bar's.
+test "matching by name gives the report that copying the matches would" (seed: u32) with scenarios {
+  var rng = random.new(Int(seed))
+  (drawn, with_options) = upset_mesh(seed, rng.below(4))
+  command = each("yard plan matches", with_options)
+  var mesh = copy drawn, bars = List.filled_by(4, number => "a{number}")
+  if rng.below(3) == 0 { rng.shuffle(edit bars) }
+  for number, bar in bars {
+    if rng.below(4) == 0 { continue }
+    mesh.plan = mesh.plan.map(line => line.replace("Pa{number}", bar))
+    mesh.known = mesh.known.map(line => line.replace("Pa{number}", bar))
+  }
+
+  copied = copied_matches(mesh)
+  with_example(() => {
+    write_mesh(mesh)
+    by_name = run_command("{command} --same-names")
+    write_file("matches", (mesh.known + copied).join("\n"))
+    by_hand = run_command(command)
+    (summary, some(rest)) = by_hand.stdout.cut('\n') else panic("the matches are accepted")
+    stdout = "{summary} Matched by name: {copied.size}.\n{rest}"
+    expect by_name == CommandResult { exit_code: by_hand.exit_code, stdout }
+  })
+}
