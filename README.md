@@ -20,7 +20,8 @@ the table of junctions:
 
     tmp/gridmatch --brief --close N.coupler --close S.cb2 example/switchyard.txt example/plan.txt
 
-`--lump KIND` and `--segments` allow for a plan that's simpler still, as
+`--same-names` [matches things that have the same name](#matching-by-name). `--lump KIND` and
+`--segments` allow for a plan that's simpler still, as
 [described below](#lumped-feeders-and-lines-in-segments).
 
 It exits with 0 if the two agree, 1 if they differ, 2 for bad input and 3 if output was lost. A
@@ -40,7 +41,25 @@ Lines end with LF or CR LF. Voltages are in kV. Equipment is a `generator`, a `l
 | `load NAME TERMINAL`, and other equipment | `load NAME JUNCTION` | `load NAME PLAN_NAME` |
 
 Several terminals or devices may match the same thing in the plan. Apart from those matches, names
-play no part in the pairing, even if they're equal.
+play no part in the pairing, even if they're equal, unless you give `--same-names`.
+
+### Matching by name
+
+With `--same-names`, a terminal is matched to the planned junction of the same name, and a line,
+transformer, generator, load or shunt to the plan's one with the same keyword and name. Names are
+compared exactly, once their quotes are off, so `b` isn't `B`. The names of switches play no part.
+
+These then serve as known matches. So they settle guesses, a named circuit or feeder that's switched
+out is missing, and a segment's name holds for its whole line. The report's first line counts them:
+
+    No differences. Planned junctions paired: 3 of 3. Matched by name: 2.
+
+Apart from that count, the report is the one you'd get by adding them to the end of the matches file,
+in the switchyard's order. The option works with or without that file, and with all the others.
+- A terminal or device that the file matches keeps that match, and isn't counted. So if a name
+  misleads, give its right match there.
+- Two things of the same name and different voltages aren't matched or counted. The run goes on, and
+  treats them as if their names differed.
 
 ## The differences
 
@@ -154,7 +173,7 @@ Each explanation costs one more comparison of the whole grid, with its search. O
 
 Where thousands of junctions look just alike, time goes by the square of their number. A star of
 2,000 like buses takes 1.3 s, and one of 10,000 takes over 20 s. So does one line in 10,000
-segments, where 1,000 take 0.1 s.
+segments, where 1,000 take 0.1 s. With every name matched, that star of 10,000 still takes 5 s.
 
 Suspects are picked by counting the junctions that look alike in each description, and then by how
 those are joined. If a difference shows in neither, as when a planned junction with nothing attached
@@ -168,6 +187,8 @@ comparison, which comes to about a second for 3,000 of them.
 - Two terminals share a junction exactly when closed switches connect them.
 - Each line of the matches file is kept, or the file is refused. A matched terminal is paired as you
   said. A matched device is between its match's junctions, or is reported as that missing connection.
+- `--same-names` keeps the file's matches, and adds a match for just those other terminals and devices
+  that have a namesake of their kind and voltages, to that namesake. Its count is the number added.
 - A circuit that runs between the same paired junctions as a planned line or transformer of its kind
   is never reported as an extra connection. Nor is equipment of a lumped kind, where the plan has
   that kind.
@@ -186,8 +207,9 @@ comparison, which comes to about a second for 3,000 of them.
 
 Here a line in segments counts as one device. The claims are in [src/rules.stet](src/rules.stet),
 [src/matching.stet](src/matching.stet), [src/survey.stet](src/survey.stet),
-[src/reading.stet](src/reading.stet), [src/diagnosis.stet](src/diagnosis.stet),
-[src/explanations.stet](src/explanations.stet) and [src/main.stet](src/main.stet).
+[src/reading.stet](src/reading.stet), [src/namesakes.stet](src/namesakes.stet),
+[src/diagnosis.stet](src/diagnosis.stet), [src/explanations.stet](src/explanations.stet) and
+[src/main.stet](src/main.stet).
 
 **Checked on every run,** with a proof that the check is made, and that passing it means this:
 - Junctions at different voltages are never paired. The program would stop before it printed one.
@@ -214,6 +236,8 @@ is put into words. They don't say that a reported difference is real, or that a 
 
 **Only tested,** on examples, random small grids and some large made-up ones:
 - Reading the files, the options, and the report's text.
+- That `--same-names` gives the same report as copying its matches into the file, and that a device's
+  voltages are looked up rightly for it.
 - That the right junctions are paired, and so that a true plan has no differences, even if it has
   parallel lines as one or leaves out what's switched out. Of 3,576 random grids in many islands,
   with few known matches or none, 12 still get a false difference. The smallest has 18 junctions.
