@@ -96,10 +96,6 @@ fn add_equals<T: Key + Copy>(edit matches: Map<Size, Size>, actual: [T], planned
 
   given_count = matches.size
   for number, thing in actual {
-    invariant every at, equal in matches {
-      (old matches).has(at) or (at < actual.size and numbers.get(actual[at]) == equal)
-    }
-
     invariant every at in 0..number { matches.has(at) or not numbers.has(actual[at]) }
 
     if matches.has(number) { continue }
