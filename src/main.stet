@@ -63,21 +63,25 @@ fn lumped_kind(name: Str) -> Kind {
   fail Failure.bad_input("--lump takes load, generator or shunt, and not {name}")
 }
 
+spec fn has_namesakes(inputs: Inputs, given: Known) -> Bool {
+  inputs.same_name_count is some(count)
+    and namesakes.adds_to(given, count, inputs.known)
+    and namesakes.adds_namesakes(given, inputs.known, inputs.switchyard.model, inputs.plan)
+}
+
 fn load_inputs(options: Options) -> Inputs {
   // The matches that were read are the ones that are used.
   claim if succeeds and options.matches is not none and not options.same_names {
     any reading.read_known(_, _, _) returned read_in { identical(result.known, read_in) }
   }
 
-  // Matching by name only adds to them, and as many as it says.
+  // Matching by name adds the namesakes to them, and counts those.
   claim if succeeds and options.matches is not none and options.same_names {
-    any reading.read_known(_, _, _) returned read_in {
-      result.same_name_count is some(count) and namesakes.adds_to(read_in, count, result.known)
-    }
+    any reading.read_known(_, _, _) returned read_in { has_namesakes(result, read_in) }
   }
 
   claim if succeeds and options.matches is none and options.same_names {
-    result.same_name_count == result.known.terminals.size + result.known.devices.size
+    has_namesakes(result, Known {})
   }
 
   lumped = options.lump.map(name => lumped_kind(name))

@@ -9,6 +9,26 @@ pub spec fn adds_to(given: Known, count: Int, known: Known) -> Bool {
       == given.terminals.size + given.devices.size + count
 }
 
+// Whether only namesakes are added, and nothing that has a namesake is left without a match.
+pub spec fn adds_namesakes(given: Known, known: Known, switchyard: Model, plan: Model) -> Bool {
+  every terminal, junction in known.terminals {
+    given.terminals.has(terminal) or is_same_point(switchyard, terminal, plan, junction)
+  }
+    and every device, planned in known.devices {
+      given.devices.has(device) or is_same_device(switchyard, device, plan, planned)
+    }
+    and every terminal in 0..switchyard.points.size {
+      every junction in 0..plan.points.size {
+        if is_same_point(switchyard, terminal, plan, junction) { known.terminals.has(terminal) }
+      }
+    }
+    and every device in 0..switchyard.devices.size {
+      every planned in 0..plan.devices.size {
+        if is_same_device(switchyard, device, plan, planned) { known.devices.has(device) }
+      }
+    }
+}
+
 spec fn is_same_point(switchyard: Model, terminal: Size, plan: Model, junction: Size) -> Bool {
   switchyard.points.get(terminal) is some(ours)
     and plan.points.get(junction) is some(theirs)
@@ -28,28 +48,7 @@ spec fn is_same_device(switchyard: Model, device: Size, plan: Model, planned: Si
 // voltages are left unmatched, since they can never be paired.
 pub fn add_matches(edit known: Known, switchyard: Model, plan: Model) -> Int {
   claim adds_to(old known, result, known)
-
-  // Only namesakes are added.
-  claim every terminal, junction in known.terminals {
-    (old known).terminals.has(terminal) or is_same_point(switchyard, terminal, plan, junction)
-  }
-
-  claim every device, planned in known.devices {
-    (old known).devices.has(device) or is_same_device(switchyard, device, plan, planned)
-  }
-
-  // Nothing that has a namesake is left without a match.
-  claim every terminal in 0..switchyard.points.size {
-    every junction in 0..plan.points.size {
-      if is_same_point(switchyard, terminal, plan, junction) { known.terminals.has(terminal) }
-    }
-  }
-
-  claim every device in 0..switchyard.devices.size {
-    every planned in 0..plan.devices.size {
-      if is_same_device(switchyard, device, plan, planned) { known.devices.has(device) }
-    }
-  }
+  claim adds_namesakes(old known, known, switchyard, plan)
 
   // A point is just its name and its voltage.
   add_equals(edit known.terminals, switchyard.points, plan.points)
