@@ -187,25 +187,31 @@ comparison, which comes to about a second for 3,000 of them.
 - Two terminals share a junction exactly when closed switches connect them.
 - Each line of the matches file is kept, or the file is refused. A matched terminal is paired as you
   said. A matched device is between its match's junctions, or is reported as that missing connection.
-- `--same-names` keeps the file's matches, and adds a match for just those other terminals and devices
-  that have a namesake of their kind and voltages, to that namesake. Its count is the number added.
+- `--same-names` keeps the file's matches. It matches each other terminal or device to the plan's one
+  of the same name, kind and voltages, and adds no other match. Its count is the number added.
 - A circuit that runs between the same paired junctions as a planned line or transformer of its kind
   is never reported as an extra connection. Nor is equipment of a lumped kind, where the plan has
   that kind.
-- If there are no differences, junctions are paired one to one, and every planned device is in the
-  switchyard between the right ones. A matched one is the device that you named, and each of the
-  others has a device of its own. Each device at a paired junction makes a planned connection, is
-  bypassed, is open between segments, or has an end at an unpaired junction with an open switch. That
-  nothing passes through that junction is only tested.
+- If there are no differences:
+  - Each planned junction is paired with one junction of the switchyard, which it has to itself.
+  - Every planned device is in the switchyard, at the junctions that its own are paired with. A
+    matched one is the device that you named, and each of the others has a device of its own.
+  - Each device at a paired junction is where the plan has one of its kind, or looks out of service.
+    That means it's bypassed, is open between segments, or ends at an unpaired junction with an open
+    switch. That nothing passes through that junction is only tested. So is finding a load, generator
+    or shunt too many, at a junction where the plan has some of that kind.
 - Each device that's taken as one with others is between its connection's junctions, isn't open
   between segments, and is listed once. That none is left out of the note is only tested.
 - A comparison ends with exit code 0 only if there are no differences.
 - Once the search of the whole grid has found one switch that accounts for everything, every
   difference is offered that switch alone, and a run with it changed has no differences. In a plan of
-  up to 100 junctions, it finds one if any of its suspects would do. That no such switch is left out
-  of the suspects is only tested.
+  up to 100 junctions, the search finds such a switch if one is on its list of suspects. That the
+  list leaves none out is only tested.
 
-Here a line in segments counts as one device. The claims are in [src/rules.stet](src/rules.stet),
+Segments that the program has joined count here as one device. Which ones it joins is only tested, and
+a segment that it fails to join can be reported as extra.
+
+The claims are in [src/rules.stet](src/rules.stet),
 [src/matching.stet](src/matching.stet), [src/survey.stet](src/survey.stet),
 [src/reading.stet](src/reading.stet), [src/namesakes.stet](src/namesakes.stet),
 [src/diagnosis.stet](src/diagnosis.stet), [src/explanations.stet](src/explanations.stet) and
@@ -217,8 +223,8 @@ Here a line in segments counts as one device. The claims are in [src/rules.stet]
   other device has an end where two of them meet. Closed switches connect them there, unless the line
   is taken as open. No segment is in two lines, or is also compared by itself
   ([src/wiring/checks.stet](src/wiring/checks.stet)).
-- Any other switch change is offered only after the whole comparison has been run again with it, and no
-  longer lists the difference. What's more ([src/removal.stet](src/removal.stet)):
+- Apart from one switch that accounts for everything, a change is offered only if the whole comparison,
+  run again with it, no longer lists the difference. This holds too ([src/removal.stet](src/removal.stet)):
 
   | For | After the change |
   |-|-|
@@ -226,7 +232,7 @@ Here a line in segments counts as one device. The claims are in [src/rules.stet]
   | merged junctions | each is paired, and shares no junction with another |
   | a missing connection | its devices are in place, but for as many as weren't found before |
   | an extra connection | none of its segments is in an extra line, and the planned junctions that it was on are still paired. If it's equipment that's now taken as planned, fewer of its kind are extra there. If it's now only at unpaired junctions that are listed, nothing connects it to those that it was on |
-  | an area cut off in the switchyard | switches and branches connect it to the rest |
+  | an area cut off in the switchyard | closed switches, lines and transformers connect it to the rest |
   | an area cut off in the plan | its junctions, as they're then paired, are apart from the one that the report named |
   | a junction that's only in the switchyard | none of its devices is still at such a junction |
 
