@@ -912,3 +912,68 @@ test "matching by name gives the report that copying the matches would" (seed: u
     expect by_name == CommandResult { exit_code: by_hand.exit_code, stdout }
   })
 }
+
+test "a spare circuit with a reactor, open at both ends, is out of service" with scenarios {
+  switchyard = "terminal a 230; terminal b 230; terminal a2 230; terminal b2 230;"
+    + "switch ca a a2 open; switch cb b b2 open; line L1 a b; line L2 a2 b2; shunt r a2;"
+    + "generator g a; load x b"
+  plan = "junction A 230; junction B 230; line L A B; generator g A; load x B"
+  expected = """
+    No differences. Planned junctions paired: 2 of 2.
+
+    Out of service, and not needed by the plan:
+      line L2
+      shunt r
+
+    In the plan  Voltage  Terminals
+    A             230 kV  a
+    B             230 kV  b
+    -             230 kV  a2
+    -             230 kV  b2
+
+    """
+  expect_report("", switchyard, plan, "", expected, exit_code: 0)
+}
+
+test "a unit that's off at the grid side of its transformer is out of service" with scenarios {
+  switchyard = "terminal a 230; terminal b 230; terminal hv 230; terminal lv 20;"
+    + "switch cb a hv open; transformer gsu hv lv; generator unit lv; line L1 a b; generator g a;"
+    + "load x b"
+  plan = "junction A 230; junction B 230; line L A B; generator g A; load x B"
+  expected = """
+    No differences. Planned junctions paired: 2 of 2.
+
+    Out of service, and not needed by the plan:
+      transformer gsu
+      generator unit
+
+    In the plan  Voltage  Terminals
+    A             230 kV  a
+    B             230 kV  b
+    -             230 kV  hv
+    -              20 kV  lv
+
+    """
+  expect_report("", switchyard, plan, "", expected, exit_code: 0)
+}
+
+test "a unit that's off is a difference if the plan has it" with scenarios {
+  switchyard = "terminal a 230; terminal b 230; terminal hv 230; terminal lv 20;"
+    + "switch cb a hv open; transformer gsu hv lv; generator unit lv; line L1 a b; generator g a;"
+    + "load x b"
+  plan = "junction A 230; junction B 230; junction U 20; line L A B; transformer T A U;"
+    + "generator g A; generator GU U; load x B"
+  expected = """
+    2 differences. Planned junctions paired: 3 of 3.
+
+    1. Missing connection: transformer T between A and U, disconnected
+       The switchyard's transformer gsu, at hv, is cut off from A.
+       To remove it: close cb
+
+    2. Isolated area: cut off in the switchyard, at U
+       Only the plan connects it to A.
+       To remove it: close cb
+
+    """
+  expect_report("--brief", switchyard, plan, "terminal a A", expected)
+}
