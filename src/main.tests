@@ -2,6 +2,7 @@
 import random
 import shlex
 import server/scenarios { CommandResult, run_command, start_command, write_file }
+import ./grid { Allowances }
 import ./meshes { Mesh, Tie, drawn_mesh, some_allowances }
 
 const example_switchyard: Str = embed "../example/switchyard.txt"
@@ -629,8 +630,21 @@ fn upset_mesh(seed: u32, flip_count: Int) -> (Mesh, Text) {
   allowances = some_allowances[rng.below(some_allowances.size)]
   var mesh = drawn_mesh(edit rng, 4 + rng.below(4), allowances)
   for _ in 0..min(flip_count, mesh.ties.size) { mesh.flip(rng.below(mesh.ties.size)) }
+  (mesh, command_for(allowances))
+}
+
+fn command_for(allowances: Allowances) -> Text {
   options = allowances.lumped.map(kind => " --lump {kind.name}").join("")
-  (mesh, "yard plan matches" + options + if allowances.has_segments { " --segments" } else { "" })
+  "yard plan matches" + options + if allowances.has_segments { " --segments" } else { "" }
+}
+
+// Rule 7, for a grid whose files have been written.
+fn expect_one_cure_offered(mesh: Mesh, command: Str) {
+  entries = entries_of(run_command(command).stdout)
+  if entries.is_empty() { return }
+  cures = mesh.ties.filter(tie => run_command("{command} --{flip_text(tie)}").exit_code == 0)
+  expect cures.is_empty()
+    or cures.any(tie => entries.all(entry => entry.ends_with("To remove it: {flip_text(tie)}")))
 }
 
 test "with the options, one switch that would leave no differences is offered for all" (seed: u32)
@@ -638,11 +652,7 @@ test "with the options, one switch that would leave no differences is offered fo
   (mesh, command) = upset_mesh(seed, 1 + Int(seed) % 5 / 4)
   with_example(() => {
     write_mesh(mesh)
-    entries = entries_of(run_command(command).stdout)
-    if entries.is_empty() { return }
-    cures = mesh.ties.filter(tie => run_command("{command} --{flip_text(tie)}").exit_code == 0)
-    expect cures.is_empty()
-      or cures.any(tie => entries.all(entry => entry.ends_with("To remove it: {flip_text(tie)}")))
+    expect_one_cure_offered(mesh, command)
   })
 }
 
@@ -976,4 +986,45 @@ test "a unit that's off is a difference if the plan has it" with scenarios {
 
     """
   expect_report("--brief", switchyard, plan, "terminal a A", expected)
+}
+
+// A drawn grid with a true plan and some dead areas, and the command that compares it.
+fn mesh_with_dead_areas(seed: Int) -> (Mesh, Text) {
+  var rng = random.new(seed)
+  allowances = if rng.below(2) == 0 { Allowances {} } else { some_allowances[rng.below(3)] }
+  var mesh = drawn_mesh(edit rng, 3 + rng.below(6), allowances)
+  for _ in 0..1 + rng.below(3) { mesh.add_dead_area(edit rng) }
+  mesh.shuffle(edit rng)
+  (mesh, command_for(allowances))
+}
+
+// The pairing is a heuristic, so this tries the same grids every time.
+test "dead areas that the plan leaves out are only noted, whatever is in them" with scenarios {
+  with_example(() => {
+    for seed in 0..300 {
+      (mesh, command) = mesh_with_dead_areas(seed)
+      write_mesh(mesh)
+      result = run_command(command)
+      expect result.exit_code == 0
+
+      (_, some(rest)) = result.stdout.cut_text("not needed by the plan:\n") else panic("it's noted")
+      noted = rest.cut_text("\n\n").0.words().list()
+      pairs = pairs_of(result.stdout)
+      for line in mesh.wiring.filter(each => each.contains(" dead")) {
+        [keyword, name, ..] = line.words().list() else panic("a line has a keyword and a name")
+        expect if keyword == "terminal" { pairs[name].is_empty() } else { noted.has(name) }
+      }
+    }
+  })
+}
+
+test "if one switch has made a dead area live, it's offered for every difference" (seed: u32)
+    with scenarios {
+  (drawn, command) = mesh_with_dead_areas(Int(seed))
+  var mesh = copy drawn
+  mesh.flip(mesh.ties.find_where(tie => tie.to.starts_with("dead")) else panic("it has a switch"))
+  with_example(() => {
+    write_mesh(mesh)
+    expect_one_cure_offered(mesh, command)
+  })
 }

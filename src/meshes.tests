@@ -112,6 +112,35 @@ pub fn Mesh.add_area(edit self, edit rng: Rng, prefix: Str, bar_count: Int) {
   @known.push("terminal {prefix}0 P{prefix}0")
 }
 
+// Adds an area that the plan leaves out, with an open switch to a bar, or to an earlier such area.
+// Its terminals and devices have names that begin with "dead".
+pub fn Mesh.add_dead_area(edit self, edit rng: Rng) {
+  var anchors = List<Text>(), inside = List<Text>()
+  for line in @wiring {
+    ["terminal", name, _] = line.words().list() else continue
+    if name.starts_with("a") or name.starts_with("dead") { anchors.push(name) }
+  }
+
+  for _ in 0..2 + rng.below(3) {
+    name = "dead{@wiring.size}"
+    @wiring.push("terminal {name} 230")
+    if inside.is_empty() or rng.below(2) == 0 {
+      from = anchors[rng.below(anchors.size)]
+      @ties.push(Tie { name: "s{@ties.size}", from, to: name, is_closed: false })
+    }
+
+    if rng.choice(inside) is some(far) {
+      @wiring.push("{if rng.below(3) == 0 { "transformer" } else { "line" }} {name} {name} {far}")
+    }
+
+    if rng.below(2) == 0 {
+      @wiring.push("{["load", "generator", "shunt"][rng.below(3)]} {name}.0 {name}")
+    }
+
+    inside.push(name)
+  }
+}
+
 // Adds a planned line between the first bars of two areas.
 pub fn Mesh.link_areas(edit self, a: Str, b: Str) {
   @wiring.push("line {a}{b} {a}0 {b}0")

@@ -504,3 +504,40 @@ test "a true plan has no differences" (seed: u32) {
     expect diagnose(survey).comparison.differences == []
   }
 }
+
+// For each terminal, whether it's in an area that's out of service, as README.md defines one.
+fn World.dead_terminals(self, comparison: Comparison) -> List<Bool> {
+  matching = comparison.matching
+  area_of = merged(@ties + branches_of(@wires))
+  grid_of = merged(@ties.map(tie => Tie { ..tie, is_closed: true }) + branches_of(@wires))
+  var needed = matching.pairing.main.filter_map(main => main.map(junction => Int(junction)))
+  needed.extend(@known_terminals.keys())
+  paired = copy needed
+  for number, wire in @wires {
+    if matching.roles[number]?.is_required == true { needed.push(wire.ends[0]) }
+  }
+
+  List.filled_by(terminal_count, terminal => {
+    needed.all(other => area_of[other] != area_of[terminal])
+      and paired.any(other => grid_of[other] == grid_of[terminal])
+  })
+}
+
+test "a dead area is in no difference, and any other junction that's left over is listed" (
+  seed: u32,
+) {
+  for run in 0..3 * grids_per_run {
+    world = random_world(Int(seed) * 3 * grids_per_run + run, run % 10)
+    inputs = world.inputs()
+    survey = surveyed(inputs)
+    comparison = diagnose(survey).comparison
+    junctions = comparison.matching.junctions
+    for terminal, is_dead in world.dead_terminals(comparison) {
+      is_paired = not world.owners(comparison, terminal).is_empty()
+      is_listed = comparison.differences.has(:unpaired(terminal))
+      is_in_use = not junctions.attachments[terminal].is_empty()
+      expect not (is_dead and (is_paired or is_listed))
+      expect is_dead or is_paired or is_listed or not is_in_use or junctions.is_cut_off(terminal)
+    }
+  }
+}
