@@ -22,6 +22,8 @@
 10. Rules 1 to 8 hold with `--lump` and `--segments` too, and neither changes a report without it.
 11. With `--same-names`, apart from the count, the report is just what I'd get by adding the counted
     matches to my matches file. The rules above hold with it, and it changes no report without it.
+12. An area that's switched out, and that neither the plan nor a known match needs, is never a
+    difference.
 
 ## Other rules
 - Voltages have to be equal to be paired, and not just close.
@@ -47,12 +49,16 @@
 - A junction of the switchyard is called by its first terminal in the file.
 - A device that's switched out or bypassed, and that the plan doesn't need, is noted and is no
   difference. Nor is an area that both descriptions isolate.
+- A dead area may be tied to the planned grid by way of idle busbars or other dead areas.
+- The plan needs an area if a planned junction is paired in it, or one of its devices stands in for a
+  planned one that's missing. Unless the area is just one device, parallel circuits or equipment at
+  one junction, it only stands in if no other device between the same yards would do.
 - If several junctions of one yard would do for a planned one, and the others stay unpaired, that
   isn't noted as a guess.
 - Each of several parallel lines in the plan needs a circuit of its own.
 - One device that's cut off by an open switch is a missing connection. Two or more that are cut off
-  together are a piece of a split junction, unless they're all branches to the same junction. So is a
-  row of lumped feeders behind one open switch, if the plan needs one of them.
+  together are a piece of a split junction, unless they're all branches to the same junction, or are
+  in a dead area. So is a row of lumped feeders behind one open switch, if the plan needs one of them.
 - If a known terminal is cut off from the rest of its planned junction, the junction is split, even
   if nothing is attached to that terminal.
 - Of the parts of an island that the other description divides, the one with the most planned

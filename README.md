@@ -72,6 +72,13 @@ in the switchyard's order. The option works with or without that file, and with 
 | Isolated area | One description connects an area to the rest, and the other doesn't |
 | Unpaired junction | Nothing in the other description looks like it |
 
+A dead area is no difference. An area is all that closed switches, lines and transformers connect.
+It's dead if only open switches tie it to the planned grid, the plan needs nothing in it, and no known
+match names anything in it, as with a spare circuit and its reactor, or a generating unit that's off.
+Its devices are noted under "Out of service, and not needed by the plan", and its junctions have `-`
+in the table. **Such an area may really be a live island,** since nothing here knows what's generating.
+An area that no switches could tie in is listed as only in the switchyard.
+
 An explanation says what would make the descriptions agree, and lists any difference that it would
 add or make worse. It isn't a switching order, since nothing here knows about power flows or
 interlocks.
@@ -133,7 +140,8 @@ same goes for each of several switches in separate parts of a grid, within these
 A neighborhood is the junctions that don't fit and are next to one another, and up to two steps
 around them, with at most 100 planned junctions in all. Its switches are found only if they leave no
 difference there, and no two of them are at one junction. So a switch can be missed right beside a
-difference that no switch accounts for, or if it has upset the pairing more widely than that.
+difference that no switch accounts for, or if it has upset the pairing more widely than that. So can
+several switches that only cut off an unplanned area between them.
 
 **The search in neighborhoods gives up where there are many differences.** It counts its work, and
 not the time, so the same files give the same report on any machine.
@@ -192,6 +200,7 @@ comparison, which comes to about a second for 3,000 of them.
 - A circuit that runs between the same paired junctions as a planned line or transformer of its kind
   is never reported as an extra connection. Nor is equipment of a lumped kind, where the plan has
   that kind.
+- No closed switches, lines or transformers connect a dead area to a paired junction.
 - If there are no differences:
   - Each planned junction is paired with one junction of the switchyard, which it has to itself.
   - Every planned device is in the switchyard, at the junctions that its own are paired with. A
@@ -212,6 +221,7 @@ Segments that the program has joined count here as one device. Which ones it joi
 a segment that it fails to join can be reported as extra.
 
 The claims are in [src/rules.stet](src/rules.stet),
+[src/differences.stet](src/differences.stet),
 [src/matching.stet](src/matching.stet), [src/survey.stet](src/survey.stet),
 [src/reading.stet](src/reading.stet), [src/namesakes.stet](src/namesakes.stet),
 [src/diagnosis.stet](src/diagnosis.stet), [src/explanations.stet](src/explanations.stet) and
@@ -249,6 +259,7 @@ is put into words. They don't say that a reported difference is real, or that a 
   with few known matches or none, 12 still get a false difference. The smallest has 18 junctions.
 - That a junction that's only in the switchyard is listed, and so is an isolated area, and that a
   connection that's reported missing isn't there.
+- That every dead area is found, is noted and is in no difference, and that switches could tie it in.
 - That the suspects include every switch that would leave no differences, that the differences listed
   are then that switch's own, and that several switches are found.
 - Which junctions are joints, that they're all unpaired, and that open switches are all that's

@@ -7,6 +7,8 @@ import ./shapes { Node, Shape }
 import ./survey { Survey }
 import ./switchboard { Switchboard }
 
+part census/dead_areas
+
 // What a junction has in common with any that it's paired with, if there are no differences.
 type Look {
   voltage: Kilovolts,
@@ -22,8 +24,8 @@ type Feature =
   | circuit(look: Size, kind: Kind, far_look: Size, nth: Int)
   | lumped(look: Size, kind: Kind, nth: Int)
 
-// A junction that's cut off may be in the plan or not, and so may a further circuit or
-// feeder. The features that depend on one are uncertain.
+// A junction that's cut off may be in the plan or not, and so may a dead area, a further circuit or
+// a feeder. The features that depend on one are uncertain.
 type Sighting { feature: Feature, is_certain: Bool }
 
 // The plan has to have at least as many as are certain, and at most as many as are possible.
@@ -41,6 +43,8 @@ pub type Census {
   numbers: Map<Look, Size> = Map(),
   planned_looks: Map<Size, Size> = Map(),
   border: Set<Size> = Set(),
+  spare_ends: EndCounts = [0; 5],                // How many more the switchyard has than the plan.
+  maybe_dead: Set<Size> = Set(),                 // The junctions of the islands that may be dead.
   looks: Map<Size, Size> = Map(),                // For each junction.
   sightings: Map<Size, List<Sighting>> = Map(),  // For each junction.
 }
@@ -69,6 +73,8 @@ pub fn Census.of_region(
     census.looks[far] = census.number_of(border_look(survey, owner))
   }
 
+  census.count_spare_ends(board, region, junctions)
+  _ = census.mark_dead_areas(board, junctions)
   census.enter(board, junctions, [])
   census
 }
@@ -202,7 +208,8 @@ fn Census.withdraw(edit self, junction: Size) {
 
 // With --segments, a junction may be a joint, or the loose end of circuits that only come together
 // again beyond their joints.
-fn is_surely_planned(board: Switchboard, junction: Size) -> Bool {
+fn Census.is_surely_planned(self, board: Switchboard, junction: Size) -> Bool {
+  if @maybe_dead.has(junction) { return false }
   points = board.survey.actual().points
   may_be_loose = board.survey.inputs.allowances.has_segments
     and board.junctions.has_open_switch[junction]
@@ -227,7 +234,7 @@ type Circuits { count: Int = 0, is_direct: Bool = false }
 
 fn Census.sightings_at(self, board: Switchboard, junction: Size) -> List<Sighting> {
   look = @looks[junction]
-  is_planned = is_surely_planned(board, junction)
+  is_planned = @is_surely_planned(board, junction)
   var found: List<Sighting> = [Sighting { feature: :junction(look), is_certain: is_planned }]
   junctions = board.junctions
   var branches = Map<(Kind, Size), Circuits>()
@@ -251,7 +258,7 @@ fn Census.sightings_at(self, board: Switchboard, junction: Size) -> List<Sightin
   }
 
   for (kind, far), circuits in branches {
-    is_far_planned = is_surely_planned(board, far)
+    is_far_planned = @is_surely_planned(board, far)
     fewest += Int(is_far_planned)
     most += Int(circuits.is_direct)
     for nth in 0..circuits.count {
@@ -275,14 +282,18 @@ fn Census.sightings_at(self, board: Switchboard, junction: Size) -> List<Sightin
 }
 
 // Flips a switch on the board, and counts again what that can change: the junctions at the switch,
-// and their neighbors.
+// their neighbors, and any island of theirs that may be dead, before or after.
 pub fn Census.flip(edit self, edit board: Switchboard, switch: Size) {
   before = board.junctions_at(switch)
-  neighbors = distinct(before.flat_map(junction => @neighbors(board, junction)))
-    .filter(junction => @sightings.has(junction) and not before.has(junction))
-  for junction in before + neighbors { @withdraw(junction) }
+  var others = before.flat_map(junction => @neighbors(board, junction))
+  others += @unmark_dead_areas(board, before)
   board.flip(switch)
-  @enter(board, board.junctions_at(switch), neighbors)
+  after = board.junctions_at(switch)
+  others += @mark_dead_areas(board, after)
+  others =
+    distinct(others).filter(junction => @sightings.has(junction) and not before.has(junction))
+  for junction in before + others { @withdraw(junction) }
+  @enter(board, after, others)
 }
 
 pub fn Census.imbalance_after(edit self, edit board: Switchboard, switch: Size) -> Int {
@@ -306,7 +317,13 @@ pub fn Census.has_planned_shape_after(edit self, edit board: Switchboard, switch
   for junction, _ in @sightings {
     look = @looks[junction]
     far_ends = board.junctions.neighbors(junction).filter(far => far != junction)
-    shape[junction] = Node { look, is_bare: is_bare[look], neighbors: distinct(far_ends) }
+    may_be_dead = @maybe_dead.has(junction)
+    shape[junction] = Node {
+      look,
+      is_bare: is_bare[look],
+      neighbors: distinct(far_ends),
+      may_be_dead,
+    }
   }
 
   @flip(edit board, switch)
@@ -315,23 +332,21 @@ pub fn Census.has_planned_shape_after(edit self, edit board: Switchboard, switch
 
 // Those of these switches that could leave no imbalance by themselves.
 pub fn Census.near_all_surplus(self, board: Switchboard, switches: [Size]) -> List<Size> {
-  few = @large_enough(board, switches)
-  if few.is_empty() { return few }
-  areas = @surplus_areas(board)
-  few.filter(switch => areas.all(area => touches(board, switch, area)))
-}
-
-// Leaves out the switches that can't change enough of the counts, as most can't if there are many
-// differences. A flip only adds circuits for the branches at its junctions, once from each end, and
-// only takes away what's counted there and at their neighbors.
-fn Census.large_enough(self, board: Switchboard, switches: [Size]) -> List<Size> {
   var surplus = 0, lacking_circuits = 0
   for feature, count in @counts {
     surplus += count.surplus()
     if feature is :circuit(_, _, _, _) { lacking_circuits += count.lack() }
   }
 
-  junctions = board.junctions
+  // Most can't change enough of the counts, if there are many differences. A flip only adds
+  // circuits for the branches at its junctions, once from each end.
+  few = switches.filter(switch => {
+    ends = board.junctions_at(switch)
+    lacking_circuits <= 2 * ends.sum(end => board.junctions.attachments[end].size)
+  })
+
+  // It only takes away what's counted there, at their neighbors, and in an area that it cuts off.
+  if few.is_empty() { return few }
   var counted_around = Map<Size, Int>()
   for junction, sightings in @sightings {
     for near in [junction] + distinct(@neighbors(board, junction)) {
@@ -339,28 +354,35 @@ fn Census.large_enough(self, board: Switchboard, switches: [Size]) -> List<Size>
     }
   }
 
-  switches.filter(switch => {
-    ends = board.junctions_at(switch)
-    lacking_circuits <= 2 * ends.sum(end => junctions.attachments[end].size)
-      and surplus <= ends.sum(end => counted_around[end])
+  beyond = @severable(board, junction => @sightings[junction].count(each => @is_surplus(each)))
+  areas = @surplus_areas(board)
+  few.filter(switch => {
+    severed = severed_by(board, switch, beyond)
+    surplus <= severed + board.junctions_at(switch).sum(end => counted_around[end])
+      and (severed > 0 or areas.all(area => touches(board, switch, area)))
   })
 }
 
-// Any of these switches that leave no imbalance between them include one that's returned.
+// Any of these switches that leave no imbalance between them include one that's returned, unless
+// it takes several of them to cut off a dead area.
 pub fn Census.near_rarest_surplus(self, board: Switchboard, switches: [Size]) -> List<Size> {
   areas = @surplus_areas(board)
   rarest = areas.min_by(area => area.size) else return copy switches
-  switches.filter(switch => touches(board, switch, rarest))
+  beyond = @severable(board, junction => Int(rarest.has(junction)))
+  switches.filter(switch => touches(board, switch, rarest) or severed_by(board, switch, beyond) > 0)
+}
+
+fn Census.is_surplus(self, sighting: Sighting) -> Bool {
+  sighting.is_certain and @counts[sighting.feature].surplus() > 0
 }
 
 // For each feature that the switchyard has too many of, the junctions that have it, and their
-// neighbors. Only a flip at one of those can take it away.
+// neighbors. Only a flip at one of those can take it away, or one that leaves it in a dead area.
 fn Census.surplus_areas(self, board: Switchboard) -> List<Set<Size>> {
   var areas = Map<Feature, Set<Size>>()
   for junction, sightings in @sightings {
     for each in sightings {
-      count = @counts[each.feature]
-      if each.is_certain and count.certain > count.planned {
+      if @is_surplus(each) {
         areas.get_or_insert(each.feature, Set()).extend([junction] + @neighbors(board, junction))
       }
     }

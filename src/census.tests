@@ -11,7 +11,8 @@ test "a census that follows some flips is the same as one that's taken after the
 
 fn expect_flips_followed(seed: u32, allowances: Allowances) {
   var rng = random.new(Int(seed))
-  mesh = drawn_mesh(edit rng, 4 + rng.below(8), allowances)
+  var mesh = drawn_mesh(edit rng, 4 + rng.below(8), allowances)
+  for _ in 0..rng.below(3) { mesh.add_dead_area(edit rng) }
   if mesh.ties.is_empty() { return }
   inputs = mesh.inputs()
   survey = Survey.new(inputs, inputs.switchyard.positions())
@@ -42,6 +43,7 @@ test "only the switch that's out of position is left to try" {
 test "no switch that would balance the counts is ruled out without a flip" (seed: u32) {
   var rng = random.new(Int(seed))
   var mesh = drawn_mesh(edit rng, 4 + rng.below(8))
+  for _ in 0..rng.below(3) { mesh.add_dead_area(edit rng) }
   if mesh.ties.is_empty() { return }
   for _ in 0..1 + rng.below(2) { mesh.flip(rng.below(mesh.ties.size)) }
   inputs = mesh.inputs()
@@ -64,4 +66,20 @@ test "a switch is ruled out if more circuits are lacking than it has branches" {
   survey = Survey.new(inputs, inputs.switchyard.positions())
   board = Switchboard.new(survey)
   expect Census.new(board).near_all_surplus(board, [0]).is_empty() == (circuit_count == 4)
+}
+
+test "a switch that would cut off an unplanned area is kept, however far that reaches" {
+  area = "terminal t 230; terminal u 230; terminal v 230; terminal w 230; line x t u; line y u v;"
+    + "line z v w; shunt k w;"
+  grid = "terminal a 230; terminal b 230; line l a b; load d a; generator g b;"
+  inputs = inputs_of(
+    each(area + grid, grid + area) + "switch s b t closed",
+    "junction A 230; junction B 230; line L A B; load D A; generator G B",
+  )
+  survey = Survey.new(inputs, inputs.switchyard.positions())
+  var board = Switchboard.new(survey), census = Census.new(board)
+  expect census.near_all_surplus(board, [0]) == [0]
+  expect census.near_rarest_surplus(board, [0]) == [0]
+  expect census.imbalance > 0 and census.imbalance_after(edit board, 0) == 0
+  expect census.has_planned_shape_after(edit board, 0)
 }

@@ -1,5 +1,5 @@
 // Lists the ways in which the switchyard differs from the plan.
-import ./islands { Area, Islands, are_islands }
+import ./islands { Area, Islands, are_cut_off, are_islands, dead_terminals }
 import ./matching { Matching }
 import ./pairing { Pairing }
 import ./refitting
@@ -49,11 +49,15 @@ pub fn Difference.subjects(self) -> List<Subject> {
 pub type Comparison {
   pub readonly matching: Matching,
   pub readonly islands: Islands,
+  pub readonly is_dead: List<Bool>,  // For each terminal, whether its island is out of service.
   pub readonly differences: List<Difference>,
 }
   claim @matching.pairs_equal_voltages()
   claim are_islands(@islands.actual, @matching.survey.positions, @matching.survey.actual())
   claim are_islands(@islands.planned, [], @matching.survey.plan())
+
+  // Nothing that's connected to the planned grid is passed over as a dead area.
+  claim are_cut_off(@is_dead, @matching)
 
   // Nothing that the matching found wrong is left out.
   claim lists_splits(@matching, @differences)
@@ -81,6 +85,7 @@ pub fn compare_with(survey: Survey, take paired: Pairing) -> Comparison {
   matching = Matching.new(survey, paired)
   islands = Islands.new(survey)
   isolated = islands.isolated(matching)
+  is_dead = dead_terminals(matching)
   parts = [
     splits(matching),
     merges(matching),
@@ -89,7 +94,7 @@ pub fn compare_with(survey: Survey, take paired: Pairing) -> Comparison {
     unplanned(matching),
     isolated.in_switchyard.map(area => Difference.isolated(area)),
     isolated.in_plan.map(area => Difference.isolated_in_plan(area)),
-    unpaired(matching),
+    unpaired(matching, is_dead),
   ]
   differences = parts.flat_map(part => part)
   proof still_listed(matching, parts[0], differences)
@@ -98,7 +103,7 @@ pub fn compare_with(survey: Survey, take paired: Pairing) -> Comparison {
   proof still_listed(matching, parts[3], differences)
   proof still_listed(matching, parts[4], differences)
   proof still_listed(matching, parts[7], differences)
-  Comparison { matching, islands, differences }
+  Comparison { matching, islands, is_dead, differences }
 }
 
 fn splits(matching: Matching) -> List<Difference> {
@@ -174,8 +179,12 @@ fn is_switched_out(matching: Matching, junction: Size) -> Bool {
   matching.owners[junction].is_empty() and matching.junctions.is_cut_off(junction)
 }
 
+pub fn Comparison.is_out_of_service(self, device: Size) -> Bool {
+  is_idle(@matching, device) or @matching.wiring.ends[device].any(end => @is_dead[end])
+}
+
 // Whether a device that isn't in the plan is switched out, or bypassed by closed switches.
-pub fn is_idle(matching: Matching, device: Size) -> Bool {
+fn is_idle(matching: Matching, device: Size) -> Bool {
   if matching.roles[device] is not none { return false }
   if matching.wiring.open_lines.has(device) { return true }
   ends = matching.wiring.ends[device].map(end => matching.junctions.of_terminal[end])
@@ -201,7 +210,7 @@ fn unplanned(matching: Matching) -> List<Difference> {
   found
 }
 
-fn unpaired(matching: Matching) -> List<Difference> {
+fn unpaired(matching: Matching, is_dead: [Bool]) -> List<Difference> {
   claim lists_unpaired(matching, result)
   claim every difference in result { difference is :unpaired_planned(_) | :unpaired(_) }
 
@@ -212,7 +221,8 @@ fn unpaired(matching: Matching) -> List<Difference> {
 
   for junction, attached in matching.junctions.attachments {
     if attached.is_empty() or not matching.owners[junction].is_empty() { continue }
-    if not is_switched_out(matching, junction) { found.push(:unpaired(junction)) }
+    if is_dead[junction] or is_switched_out(matching, junction) { continue }
+    found.push(:unpaired(junction))
   }
 
   found

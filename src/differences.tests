@@ -63,3 +63,19 @@ test "a piece of a split junction can be isolated" {
   expect differences_of(switchyard, one_bus + "; load E A; shunt H A; generator G A")
     == [:split(1, [1, 2]), :isolated(Area { planned: [1], junctions: [2], rest: 0 })]
 }
+
+test "a dead area only stands in for a planned line if no other circuit would do" {
+  spare = "load d a; terminal u 230; line m t u; shunt r t; switch s1 z t open; switch s2 a u open;"
+  own = "terminal v 230; line l b v; switch s3 z b open; switch s4 a v open"
+  expect differences_of(spare + own, one_bus, "terminal a A")
+    is [:disconnected(0, [3]), :isolated(_)]
+  expect differences_of(spare, one_bus, "terminal a A").has(:disconnected(0, [1]))
+}
+
+test "an area is dead only if switches could tie it in, and no known match names anything in it" {
+  area = "line l z a; load d a; line m b t; load e t; generator g b;"
+  tie = "terminal u 230; switch s a u open; switch r u b open"
+  expect differences_of(area + tie, one_bus) == []
+  expect differences_of(area + "switch s b t open", one_bus) == [:unpaired(2), :unpaired(3)]
+  expect differences_of(area + tie, one_bus, each("load e D", "terminal b A")) != []
+}

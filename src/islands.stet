@@ -29,10 +29,7 @@ pub fn Islands.new(survey: Survey) -> Islands {
   claim are_islands(result.actual, survey.positions, survey.actual())
   claim are_islands(result.planned, [], survey.plan())
 
-  Islands {
-    actual: islands_of(survey.positions, survey.actual()),
-    planned: islands_of([], survey.plan()),
-  }
+  Islands { actual: survey.island_of, planned: islands_of([], survey.plan()) }
 }
 
 pub fn islands_of(positions: [Link], model: Model) -> List<Size> {
@@ -49,6 +46,41 @@ pub fn islands_of(positions: [Link], model: Model) -> List<Size> {
   }
 
   groups.label(model.points.size, links)
+}
+
+pub fn networks_of(positions: [Link], island_of: [Size]) -> List<Size> {
+  ties = positions
+    .filter(link => not link.is_closed)
+    .map(link => Link { from: island_of[link.from], to: island_of[link.to] })
+  network_of = groups.label(island_of.size, ties)
+  island_of.map(island => network_of[island])
+}
+
+// Whether no closed switches and branches connect one of these terminals to a paired junction.
+pub spec fn are_cut_off(flags: [Bool], matching: Matching) -> Bool {
+  links = conductors(matching.survey.positions, matching.survey.actual())
+  flags.size == matching.owners.size and every terminal, is_flagged in flags {
+    every junction, owners in matching.owners {
+      not is_flagged or owners.size == 0 or not groups.is_connected(links, terminal, junction)
+    }
+  }
+}
+
+// For each terminal, whether its island is dead: only open switches tie it to the planned grid, and
+// the plan needs nothing in it.
+pub fn dead_terminals(matching: Matching) -> List<Bool> {
+  claim are_cut_off(result, matching)
+
+  survey = matching.survey
+  needed = matching.needed_islands()
+  var tied = Set<Size>()
+  for junction, owners in matching.owners {
+    if not owners.is_empty() { tied.add(survey.network_of[junction]) }
+  }
+
+  List.filled_by(survey.island_of.size, terminal => {
+    not needed[survey.island_of[terminal]] and tied.has(survey.network_of[terminal])
+  })
 }
 
 // Paired junctions that are in one island in both descriptions. `rest` is a junction of the larger

@@ -22,6 +22,7 @@ pub type Matching {
   pub readonly owners: List<List<Size>>,  // For each junction, the planned ones it's paired with.
   pub readonly roles: List<Role?>,        // For each device.
   pub readonly unfilled: List<Size>,      // For each connection, how many devices it still lacks.
+  is_needed: List<Bool> = [],             // For each island, whether the plan needs it so far.
 }
   claim @junctions.of_terminal == @survey.junctions.of_terminal
   claim @junctions.has_open_switch == @survey.junctions.has_open_switch
@@ -77,6 +78,7 @@ pub fn Matching.new(survey: Survey, take paired: Pairing) -> Matching {
     unfilled: survey.connections.all.map(connection => connection.unnamed_count),
   }
 
+  matching.is_needed = matching.needed_islands()
   matching.orient_known_devices()
 
   // Branches go first, since their far ends say whose piece a junction is, and equipment can't.
@@ -227,6 +229,26 @@ pub fn Matching.in_place(self) -> List<List<Size>> {
   lists
 }
 
+// For each island, whether it has a junction that's paired, or a device with a part in the plan.
+pub fn Matching.needed_islands(self) -> List<Bool> {
+  claim every junction, owners in @owners {
+    owners.size == 0 or result.get(@survey.island_of[junction]) == true
+  }
+
+  island_of = @survey.island_of
+  var is_needed = List.filled(island_of.size, false)
+  for junction, owners in @owners {
+    if not owners.is_empty() { is_needed[island_of[junction]] = true }
+  }
+
+  for device, role in @roles {
+    if role is none { continue }
+    for end in @wiring.ends[device] { is_needed[island_of[end]] = true }
+  }
+
+  is_needed
+}
+
 // A junction is paired with the planned ones that it's the main one of, or has a known terminal of.
 fn first_owners(survey: Survey, main: [Size?]) -> List<List<Size>> {
   claim result.size == survey.junctions.of_terminal.size
@@ -286,8 +308,9 @@ table Whereabouts | distance: Int {
   piece           | 3
   loose_end       | 7
   other_bus       | 15
-  other_yard      | 40
-  other_site      | 100
+  dead_area       | 40
+  other_yard      | 100
+  other_site      | 250
   other_voltage   | 1000
 }
 
@@ -315,7 +338,9 @@ fn Matching.whereabouts(self, terminal: Size, home: Size) -> Whereabouts {
   }
 
   if correction is not none or not @owners[junction].is_empty() { return :other_bus }
-  if @junctions.is_loose_end(junction) { :loose_end } else { :piece }
+  if @junctions.is_loose_end(junction) { return :loose_end }
+  is_live = @is_needed[@survey.island_of[junction]]
+  if is_live or @junctions.is_cut_off(junction) { :piece } else { :dead_area }
 }
 
 pub data Candidacy { device: Size, role: Role, distance: Int }
@@ -490,8 +515,11 @@ fn Matching.lumped_role(self, kind: Kind, terminal: Size) -> Role? {
 }
 
 // Makes each unpaired junction a piece of the planned junction that most of its devices belong at.
+// A further circuit is no reason to, in an island where the plan needs nothing.
 fn Matching.adopt_pieces(edit self, likely: Map<Size, Role>) {
+  @is_needed = @needed_islands()
   for junction in 0..@owners.size {
+    if not @is_needed[@survey.island_of[junction]] { continue }
     if not @owners[junction].is_empty() or @junctions.is_loose_end(junction) { continue }
     homes = @junctions.attachments[junction].filter_map(attachment => @vote(attachment, likely))
     winner = homes.max_by(home => homes.count(other => other == home)) else continue

@@ -82,6 +82,7 @@ type Layout {
   standard: Standard = :exact,
   main: List<Size?>,
   owners: List<List<Size>>,  // For each junction, the planned ones that it's the main one of.
+  paired_counts: List<Int>,  // For each network, how many planned junctions are paired in it.
   known_device_counts: List<Int>,  // For each planned junction, the devices matched to its own.
   spares: List<Size>,  // The junctions in use that have been left unpaired at some time.
   beside: Map<Size, List<Size>>,  // Which junctions with devices are one open switch apart.
@@ -91,8 +92,11 @@ type Layout {
 fn Layout.new(survey: Survey, main: [Size?]) -> Layout {
   junctions = survey.junctions
   var owners = List.filled(junctions.of_terminal.size, List<Size>())
+  var paired_counts = List.filled(owners.size, 0)
   for planned, found in main {
-    if found is some(junction) { owners[junction].push(planned) }
+    junction = found else continue
+    owners[junction].push(planned)
+    paired_counts[survey.network_of[junction]] += 1
   }
 
   var known_device_counts = List.filled(main.size, 0), spares = List<Size>()
@@ -110,6 +114,7 @@ fn Layout.new(survey: Survey, main: [Size?]) -> Layout {
     board: Switchboard.new(survey),
     main,
     owners,
+    paired_counts,
     known_device_counts,
     spares,
     beside,
@@ -140,8 +145,16 @@ fn Layout.in_use(self) -> List<Size> {
 }
 
 fn Layout.set_main(edit self, planned: Size, junction: Size?) {
-  if @main[planned] is some(former) { @owners[former].retain(owner => owner != planned) }
-  if junction is some(chosen) { @owners[chosen].push(planned) }
+  if @main[planned] is some(former) {
+    @owners[former].retain(owner => owner != planned)
+    @paired_counts[@survey.network_of[former]] -= 1
+  }
+
+  if junction is some(chosen) {
+    @owners[chosen].push(planned)
+    @paired_counts[@survey.network_of[chosen]] += 1
+  }
+
   @main[planned] = junction
 }
 
@@ -179,9 +192,27 @@ fn Layout.switched_out_count(self, kind: Kind, junction: Size, far_main: Size?) 
 }
 
 fn Layout.covers(self, junctions: [Size]) -> Bool {
-  junctions.all(junction => {
-    not @owners[junction].is_empty() or @board.can_be_unpaired(junction) or @is_joint(junction)
+  var is_dead = Map<Size, Bool>()
+  junctions.all(junction => not @is_left_over(junction, edit is_dead))
+}
+
+// Whether a junction would be listed as only in the switchyard. `is_dead` keeps what's been found
+// out about islands, so that each is walked once.
+fn Layout.is_left_over(self, junction: Size, edit is_dead: Map<Size, Bool>) -> Bool {
+  if not @owners[junction].is_empty() or @board.can_be_unpaired(junction) or @is_joint(junction) {
+    return false
+  }
+
+  if @paired_counts[@survey.network_of[junction]] == 0 { return true }
+  if is_dead.get(junction) is some(found) { return not found }
+  var visited = List<Size>()
+  island = @board.walk_island(junction, each => {
+    visited.push(each)
+    @owners[each].is_empty() and not @board.is_named(each) and not is_dead.has(each)
   })
+
+  for each in visited { is_dead[each] = island is not none }
+  island is none
 }
 
 // Whether a planned junction and its main one have no difference, as far as their neighbors have

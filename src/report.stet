@@ -72,7 +72,7 @@ fn notes(comparison: Comparison) -> List<Text> {
   }
 
   for device in 0..actual.devices.size {
-    if differences.is_idle(matching, device) { idle.push(wording.actual_name(matching, device)) }
+    if comparison.is_out_of_service(device) { idle.push(wording.actual_name(matching, device)) }
   }
 
   note("Paired by a guess among equal choices, which a known match would settle:", guesses)

@@ -2,7 +2,7 @@
 // Like the census, it needs no pairing, and never rules out two that agree.
 
 // A junction. It's bare if it looks as the loose end of a spare line would.
-pub data Node { look: Size, is_bare: Bool, neighbors: List<Size> }
+pub data Node { look: Size, is_bare: Bool, neighbors: List<Size>, may_be_dead: Bool = false }
 
 // Whether it could be equipment that's switched out, or a loose end.
 fn Node.looks_cut_off(self) -> Bool { @neighbors.is_empty() or (@is_bare and @neighbors.size == 1) }
@@ -11,13 +11,13 @@ fn Node.looks_cut_off(self) -> Bool { @neighbors.is_empty() or (@is_bare and @ne
 pub type Shape = Map<Size, Node>
 
 // This is false only if the two differ, whatever they leave out of what's cut off, and of joints
-// if lines may be in segments.
+// if lines may be in segments. Islands that may be dead can be left out too.
 pub fn may_match(take first: Shape, take second: Shape, has_segments: Bool = false) -> Bool {
   var ours = Coloring.new(trimmed(first, has_segments))
   var theirs = Coloring.new(trimmed(second, has_segments))
   var color_count = 0
-  while ours.colors.sorted() == theirs.colors.sorted() {
-    count = Set.of(ours.colors).size
+  while ours.is_within(theirs) and theirs.is_within(ours) {
+    count = Set.of(ours.colors).size + Set.of(theirs.colors).size
     if count <= color_count { return true }
     color_count = count
     ours.refine()
@@ -52,15 +52,27 @@ fn trimmed(take whole: Shape, has_segments: Bool) -> Shape {
 }
 
 // Junctions can only be paired if they have the same color. Here they're numbered from 0.
-type Coloring { colors: List<u64>, neighbors: List<List<Size>> }
+type Coloring { colors: List<u64>, may_be_dead: List<Bool>, neighbors: List<List<Size>> }
 
 fn Coloring.new(shape: Shape) -> Coloring {
   var numbers = Map<Size, Size>()
   for junction, _ in shape { numbers[junction] = numbers.size }
   Coloring {
     colors: shape.map((_, node) => u64(node.look)),
+    may_be_dead: shape.map((_, node) => node.may_be_dead),
     neighbors: shape.map((_, node) => node.neighbors.map(other => numbers[other])),
   }
+}
+
+// Whether the other has a junction of the same color for each of these that's surely live.
+fn Coloring.is_within(self, other: Coloring) -> Bool {
+  var left = Map<u64, Int>()
+  for color in other.colors { left.increment(color) }
+  for number, color in @colors {
+    if not @may_be_dead[number] { left.get_or_insert(color, 0) -= 1 }
+  }
+
+  left.all((_, count) => count >= 0)
 }
 
 // Mixes each junction's color with its neighbors', in any order. If two colors happen to come out

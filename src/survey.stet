@@ -3,6 +3,7 @@
 import ./connections { Connections }
 import ./grid { Inputs, Kind, Model }
 import ./groups { Link }
+import ./islands { are_islands }
 import ./junctions { Attachment, Junctions }
 import ./sites { Sites }
 import ./switching { applied }
@@ -16,6 +17,10 @@ pub type Survey {
   pub readonly planned_in_site: List<List<Size>>,
   pub readonly yard_switches: List<List<Size>>,
 
+  // For each terminal. A network is the islands that switches could tie together.
+  pub readonly island_of: List<Size>,
+  pub readonly network_of: List<Size>,
+
   // For each planned junction.
   pub readonly planned_attachments: List<List<Attachment>>,
   pub readonly known_terminals: List<List<Size>>,
@@ -24,6 +29,8 @@ pub type Survey {
   pub readonly named: Set<Size>,
 }
   claim @junctions.of_terminal.size == @inputs.switchyard.model.points.size
+
+  claim are_islands(@island_of, @positions, @inputs.switchyard.model)
 
   claim @connections.describes(@inputs.plan, @named)
   claim every number in 0..@inputs.plan.devices.size {
@@ -54,6 +61,8 @@ pub fn Survey.new(inputs: Inputs, take positions: List<Link>) -> Survey {
   planned_attachments = junctions.attachments_by(inputs.plan, planned => planned)
   named = Set.of(inputs.known.devices.values())
   grouped = Connections.new(inputs.plan, named)
+  island_of = islands.islands_of(positions, inputs.switchyard.model)
+  network_of = islands.networks_of(positions, island_of)
   Survey {
     inputs,
     positions,
@@ -62,6 +71,8 @@ pub fn Survey.new(inputs: Inputs, take positions: List<Link>) -> Survey {
     connections: grouped,
     planned_in_site,
     yard_switches,
+    island_of,
+    network_of,
     planned_attachments,
     known_terminals,
     named,

@@ -387,19 +387,25 @@ test "the census never rules out a switch that would leave no differences" (seed
   }
 }
 
-test "with a culprit, every difference is at a junction that it joins or parts" (seed: u32) {
+test "with a culprit, every difference is at a junction that it joins, parts or cuts off" (
+  seed: u32,
+) {
   for run in 0..grids_per_run {
     world = random_world(Int(seed) * grids_per_run + run, 1)
     inputs = world.inputs()
     survey = surveyed(inputs)
     diagnosed = diagnose(survey)
-    tie = world.ties[diagnosed.culprit else continue]
+    culprit = diagnosed.culprit else continue
+    tie = world.ties[culprit]
+    changed = survey.changed([culprit])
+    is_dead_after = diagnose(changed).comparison.is_dead
     junction_of = merged(world.ties)
     at_switch = [junction_of[tie.from], junction_of[tie.to]]
     for difference in diagnosed.comparison.differences {
       expect match difference {
         :split(_, pieces) => pieces.all(piece => at_switch.has(piece))
-        :merged(junction, _) | :unpaired(junction) => at_switch.has(junction)
+        :merged(junction, _) => at_switch.has(junction)
+        :unpaired(junction) => at_switch.has(junction) or is_dead_after[junction]
         :disconnected(_, devices) =>
           devices.all(each => world.wires[each].ends.any(end => at_switch.has(junction_of[end])))
         :unplanned(device, _) =>
@@ -512,12 +518,13 @@ fn World.dead_terminals(self, comparison: Comparison) -> List<Bool> {
   grid_of = merged(@ties.map(tie => Tie { ..tie, is_closed: true }) + branches_of(@wires))
   var needed = matching.pairing.main.filter_map(main => main.map(junction => Int(junction)))
   needed.extend(@known_terminals.keys())
-  paired = copy needed
+  terminals = List.filled_by(terminal_count, terminal => Int(terminal))
+  paired = terminals.filter(terminal => not @owners(comparison, terminal).is_empty())
   for number, wire in @wires {
     if matching.roles[number]?.is_required == true { needed.push(wire.ends[0]) }
   }
 
-  List.filled_by(terminal_count, terminal => {
+  terminals.map(terminal => {
     needed.all(other => area_of[other] != area_of[terminal])
       and paired.any(other => grid_of[other] == grid_of[terminal])
   })

@@ -45,7 +45,31 @@ pub fn Switchboard.known_in(self, junction: Size) -> [Size] { @known_at[junction
 
 pub fn Switchboard.terminal_count(self, junction: Size) -> Size { @sizes[junction] }
 
-// Whether it's no difference if the plan does without this junction.
+// Whether a known match names a terminal or a device of this junction.
+pub fn Switchboard.is_named(self, junction: Size) -> Bool {
+  not @known_at[junction].is_empty()
+    or @junctions.attachments[junction].any(each => @survey.inputs.known.devices.has(each.device))
+}
+
+// Visits the junctions of an island, nearest first, and returns them. It stops and returns none as
+// soon as `visit` refuses one.
+pub fn Switchboard.walk_island(self, start: Size, visit: fn(Size) -> Bool) -> List<Size>? {
+  if not visit(start) { return none }
+  var seen = Set.of([start]), found: List<Size> = [start], next = 0
+  while next < found.size {
+    for far in @junctions.neighbors(found[next]) {
+      if not seen.add(far) { continue }
+      if not visit(far) { return none }
+      found.push(far)
+    }
+
+    next += 1
+  }
+
+  found
+}
+
+// Whether it's no difference if the plan does without this junction, even if its island is live.
 pub fn Switchboard.can_be_unpaired(self, junction: Size) -> Bool {
   @known_at[junction].is_empty()
     and (@junctions.attachments[junction].is_empty() or @junctions.is_cut_off(junction))

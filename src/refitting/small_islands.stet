@@ -4,15 +4,16 @@ part of refitting
 
 // Moves such islands onto the junctions that are left over, and returns the planned ones it moved.
 fn Layout.move_small_islands(edit self, edit is_guess: [Bool]) -> List<Size> {
-  var moved = List<Size>()
+  var moved = List<Size>(), is_dead = Map<Size, Bool>()
   left_over = @spares.filter(junction => {
-    not @covers([junction]) and @reached(junction).all(far => @owners[far].is_empty())
+    @is_left_over(junction, edit is_dead) and @reached(junction).all(far => @owners[far].is_empty())
   })
 
   if left_over.is_empty() { return moved }
   var movable = @islands_on_spares()
   last_try = @try_count + max_tries
   for junction in left_over {
+    if movable.is_empty() { break }
     if @covers([junction]) { continue }
     for index in 0..movable.size {
       if @try_count >= last_try { return moved }
@@ -26,13 +27,16 @@ fn Layout.move_small_islands(edit self, edit is_guess: [Bool]) -> List<Size> {
   moved
 }
 
-// The plan's islands whose main junctions could all be left unpaired.
+// The plan's islands whose main junctions could all be left unpaired, or left as a dead area.
 fn Layout.islands_on_spares(self) -> List<List<Size>> {
   island_of = islands.islands_of([], @survey.plan())
   var members = Map<Size, List<Size>>()
   for planned in @in_use() { members.get_or_insert(island_of[planned], []).push(planned) }
   members.values().filter(island => {
-    island.size <= max_region_size
-      and island.all(planned => @main[planned] is some(main) and @board.can_be_unpaired(main))
+    island.size <= max_region_size and island.all(planned => {
+      main = @main[planned] else return false
+      is_tied = @paired_counts[@survey.network_of[main]] > island.size
+      @board.can_be_unpaired(main) or (is_tied and not @board.is_named(main))
+    })
   })
 }
