@@ -273,9 +273,11 @@ test "a change that's offered removes its difference, and adds only what it says
           <= missing_count(comparison, connection) - devices.size
       }
 
+      // One switch that accounts for everything may leave a piece switched out instead.
       junction_of = merged(changed.ties)
       if finding.difference is :split(_, pieces) {
         expect pieces.all(piece => junction_of[piece] == junction_of[pieces[0]])
+          or (diagnosed.culprit is not none and diagnose(new_survey).comparison.differences == [])
       }
     }
   }
