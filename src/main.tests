@@ -1028,3 +1028,18 @@ test "if one switch has made a dead area live, it's offered for every difference
     expect_one_cure_offered(mesh, command)
   })
 }
+
+test "a line with both ends in a merged junction is listed once" with scenarios {
+  switchyard =
+    "terminal a 230; terminal b 230; switch cp a b closed; line s1 a b; generator g a;" + "load l b"
+  plan = "junction A 230; junction B 230; line AB A B; generator G A; load L B"
+  expected = """
+    1 difference. Planned junctions paired: 2 of 2.
+
+    1. Merged junctions: A, B are one in the switchyard
+       a (230 kV) has line s1, generator g, load l.
+       To remove it: open cp
+
+    """
+  expect_report("--brief", switchyard, plan, "", expected)
+}
