@@ -550,3 +550,32 @@ test "a dead area is in no difference, and any other junction that's left over i
     }
   }
 }
+
+// The entries of a report, without their numbers.
+fn entries_of(report: Str) -> List<Text> {
+  report.split_text("\n\n").filter_map(section => {
+    (number, rest) = section.cut_text(". ")
+    _ = try number.to_int()
+    Text(try rest)
+  })
+}
+
+test "a junction's contents are just the devices that have an end there, once each" (seed: u32) {
+  for run in 0..grids_per_run {
+    world = random_world(Int(seed) * grids_per_run + run, 1 + run)
+    junction_of = merged(world.ties)
+    for line in entries_of(world.report())
+        .flat_map(entry => entry.lines().map(each => Text(each))) {
+      (label, some(contents)) = line.trim().cut_text(" kV) has ") else continue
+      junction = label.cut(' ').0.strip_prefix("t")?.to_int() else continue
+      var names = List<Text>()
+      for number, wire in world.wires {
+        if wire.ends.any(end => junction_of[end] == junction) {
+          names.push("{wire.kind.name} w{number}")
+        }
+      }
+
+      expect contents == if names.is_empty() { "nothing." } else { names.join(", ") + "." }
+    }
+  }
+}
