@@ -33,9 +33,10 @@ pub fn actual_name(matching: Matching, device: Size) -> Text {
   device_name(matching.survey.actual(), device, matching.wiring.later_segments(device))
 }
 
+// A branch that has both its ends here is named once.
 fn device_names(attachments: [Attachment], name_of: fn(Size) -> Text) -> Text {
   if attachments.is_empty() { return "nothing" }
-  attachments.map(attachment => name_of(attachment.device)).join(", ")
+  Set.of(attachments.map(attachment => attachment.device)).map(device => name_of(device)).join(", ")
 }
 
 fn place_text(ends: [Text]) -> Text {
