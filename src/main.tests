@@ -1043,3 +1043,23 @@ test "a line with both ends in a merged junction is listed once" with scenarios 
     """
   expect_report("--brief", switchyard, plan, "", expected)
 }
+
+test "an isolated area says which piece of a split junction it means" with scenarios {
+  switchyard = "terminal a 230; terminal a2 230; terminal b 230; switch tie a a2 open; line l a b;"
+    + "generator g a; load x b; load y a2; shunt c a2"
+  plan = "junction A 230; junction B 230; line L A B; generator G A; load X B; load Y A; shunt C A"
+  expected = """
+    2 differences. Planned junctions paired: 2 of 2.
+
+    1. Split junction: A is in 2 pieces
+       a (230 kV) has line l, generator g.
+       a2 (230 kV) has load y, shunt c.
+       To remove it: close tie
+
+    2. Isolated area: cut off in the switchyard, at A (piece a2)
+       Only the plan connects it to A (piece a).
+       To remove it: close tie
+
+    """
+  expect_report("--brief", switchyard, plan, "terminal a A", expected)
+}
