@@ -579,3 +579,44 @@ test "a junction's contents are just the devices that have an end there, once ea
     }
   }
 }
+
+// What a report should call a planned junction, as far as it's in the island of this terminal.
+fn World.name_in_island(self, comparison: Comparison, planned: Int, terminal: Int) -> Text {
+  island_of = merged(@ties + branches_of(@wires))
+  pieces = Set.of(merged(@ties)).keys().filter(each => @owners(comparison, each).has(planned))
+  inside = pieces.filter(each => island_of[each] == island_of[terminal]).map(each => "t{each}")
+  if pieces.size == 1 { return "P{planned}" }
+  "P{planned} ({if inside.size == 1 { "piece" } else { "pieces" }} {inside.join(", ")})"
+}
+
+test "an isolated area names just its own pieces, even if a change would add it" (seed: u32) {
+  for run in 0..grids_per_run {
+    world = world_with_outages(Int(seed) * grids_per_run + run)
+    inputs = world.inputs()
+    survey = surveyed(inputs)
+    comparison = diagnose(survey).comparison
+    for index, entry in entries_of(world.report()) {
+      lines = entry.lines()
+      for line in lines {
+        (_, some(added)) = line.cut_text("That would add: ") else continue
+        (_, some(change)) = entry.cut_text("To remove it: ") else panic("a change adds it")
+        expect world.following(change.lines()[0]).report().contains(". {added}\n")
+      }
+
+      (:isolated(area) | :isolated_in_plan(area)) = comparison.differences[index] else continue
+      names = area.planned.map(each => {
+        world.name_in_island(comparison, world.planned[each], area.junctions[0])
+      })
+
+      expect lines[0].ends_with(", at {names.join(", ")}")
+
+      pieces = Set.of(merged(world.ties)).keys()
+      rest = world.owners(comparison, area.rest).map(owner => {
+        is_split = pieces.count(each => world.owners(comparison, each).has(owner)) > 1
+        if is_split { "P{owner} (piece t{area.rest})" } else { "P{owner}" }
+      })
+
+      expect lines[1].ends_with(" connects it to {rest.join("+")}.")
+    }
+  }
+}
