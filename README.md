@@ -72,6 +72,9 @@ in the switchyard's order. The option works with or without that file, and with 
 | Isolated area | One description connects an area to the rest, and the other doesn't |
 | Unpaired junction | Nothing in the other description looks like it |
 
+Where an isolated area's entry names a split junction, it says which pieces it means, as in
+`A (piece a2)` or `A (pieces a2, a3)`.
+
 A dead area is no difference. An area is all that closed switches, lines and transformers connect.
 It's dead if only open switches tie it to the planned grid, the plan needs nothing in it, and no known
 match names anything in it, as with a spare circuit and its reactor, or a generating unit that's off.

@@ -14,7 +14,7 @@
    No switch change was found that removes it.
 
 4. Isolated area: cut off in the switchyard, at MILL
-   Only the plan connects it to NORTH.
+   Only the plan connects it to NORTH (piece N.bus1).
    To remove it: close S.cb2
 
 Out of service, and not needed by the plan:

@@ -60,8 +60,10 @@ test "an area is isolated if only one description connects it" {
 
 test "a piece of a split junction can be isolated" {
   switchyard = "line l z a; load d a; load e a; shunt h b; generator g b; switch s a b open"
-  expect differences_of(switchyard, one_bus + "; load E A; shunt H A; generator G A")
-    == [:split(1, [1, 2]), :isolated(Area { planned: [1], junctions: [2], rest: 0 })]
+  expect differences_of(switchyard, one_bus + "; load E A; shunt H A; generator G A") == [
+    :split(1, [1, 2]),
+    :isolated(Area { planned: [1], junctions: [2], rest: 0, pieces: [(2, 1)] }),
+  ]
 }
 
 test "a dead area only stands in for a planned line if no other circuit would do" {

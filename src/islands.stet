@@ -85,32 +85,45 @@ pub fn dead_terminals(matching: Matching) -> List<Bool> {
 
 // Paired junctions that are in one island in both descriptions. `rest` is a junction of the larger
 // part that one description connects them to, and the other doesn't.
-pub data Area { planned: List<Size>, junctions: List<Size>, rest: Size }
+pub data Area {
+  planned: List<Size>,
+  junctions: List<Size>,
+  rest: Size,
+  pieces: List<(Size, Size)> = [],  // Each junction here that's a piece of a split one, and whose.
+}
 
 pub data Isolated { in_switchyard: List<Area>, in_plan: List<Area> }
 
 type Overlap { actual: Size, planned: Size, pairs: List<(Size, Size)> = [], main_count: Int = 0 }
 
 pub fn Islands.isolated(self, matching: Matching) -> Isolated {
-  var by_islands = Map<(Size, Size), Overlap>()
+  var by_islands = Map<(Size, Size), Overlap>(), split = Set<Size>()
   for junction, owners in matching.owners {
     for owner in owners {
       (actual, planned) = (@actual[junction], @planned[owner])
       edit overlap = by_islands.get_or_insert((actual, planned), Overlap { actual, planned })
       overlap.pairs.push((junction, owner))
-      if matching.pairing.main[owner] == junction { overlap.main_count += 1 }
+      if matching.pairing.main[owner] == junction {
+        overlap.main_count += 1
+      } else {
+        split.add(owner)
+      }
     }
   }
 
   overlaps = by_islands.values().sorted_by(overlap => -overlap.main_count)
   Isolated {
-    in_switchyard: all_but_largest(overlaps, overlap => overlap.planned),
-    in_plan: all_but_largest(overlaps, overlap => overlap.actual),
+    in_switchyard: all_but_largest(overlaps, split, overlap => overlap.planned),
+    in_plan: all_but_largest(overlaps, split, overlap => overlap.actual),
   }
 }
 
 // Of the overlaps that one description has in the same island, all but the first are cut off.
-fn all_but_largest(largest_first: [Overlap], island_of: fn(Overlap) -> Size) -> List<Area> {
+fn all_but_largest(
+  largest_first: [Overlap],
+  split: Set<Size>,
+  island_of: fn(Overlap) -> Size,
+) -> List<Area> {
   var rest_of = Map<Size, Size>(), areas = List<Area>()
   for overlap in largest_first {
     if rest_of.get(island_of(overlap)) is some(rest) {
@@ -119,6 +132,7 @@ fn all_but_largest(largest_first: [Overlap], island_of: fn(Overlap) -> Size) -> 
         planned,
         junctions: Set.of(overlap.pairs.map(pair => pair.0)).keys(),
         rest,
+        pieces: overlap.pairs.filter(pair => split.has(pair.1)),
       })
     } else {
       rest_of[island_of(overlap)] = overlap.pairs[0].0

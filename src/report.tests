@@ -79,3 +79,11 @@ test "a guess between two buses of one yard is noted" {
     + "line K Z A; line L Z A; line M Z B; load D A; load E B"
   expect report_of(switchyard, plan, "terminal z Z").contains("would settle:\n  A\n")
 }
+
+test "an isolated area's pieces of one junction are named in the switchyard's order" {
+  switchyard = "terminal a 230; terminal z 230; terminal a3 230; terminal a2 230; line l a z;"
+    + "line tie a2 a3"
+  plan = "junction A 230; junction Z 230; line L A Z"
+  text = report_of(switchyard, plan, "terminal a A; terminal a2 A; terminal a3 A; terminal z Z")
+  expect text.contains("at A (pieces a3, a2)\n   Only the plan connects it to A (piece a).\n")
+}

@@ -2,6 +2,7 @@
 import shlex
 import ./differences { Difference }
 import ./grid { Model, voltage_text }
+import ./islands { Area }
 import ./junctions { Attachment }
 import ./matching { Matching }
 import ./survey { Survey }
@@ -65,10 +66,8 @@ pub fn headline(survey: Survey, difference: Difference) -> Text {
     :absent(connection, _) => "Missing connection: {connection_text(survey, connection)}, not found"
     :unplanned(device, later) =>
       "Extra connection: {device_name(actual, device, later)} isn't in the plan"
-    :isolated(area) =>
-      "Isolated area: cut off in the switchyard, at {point_names(plan, area.planned)}"
-    :isolated_in_plan(area) =>
-      "Isolated area: cut off in the plan, at {point_names(plan, area.planned)}"
+    :isolated(area) => "Isolated area: cut off in the switchyard, at {area_names(survey, area)}"
+    :isolated_in_plan(area) => "Isolated area: cut off in the plan, at {area_names(survey, area)}"
     :unpaired_planned(planned) =>
       "Unpaired junction: {point_name(plan, planned)} is only in the plan"
     :unpaired(junction) =>
@@ -85,10 +84,8 @@ pub fn details(matching: Matching, difference: Difference) -> List<Text> {
     :disconnected(_, devices) => devices.flat_map(device => stray_ends(matching, device))
     :absent(connection, count) => [shortfall_text(survey, connection, count)]
     :unplanned(device, _) => unplanned_details(matching, device)
-    :isolated(area) => ["Only the plan connects it to {place_name(matching, area.rest)}."]
-    :isolated_in_plan(area) => [
-      "Only the switchyard connects it to {place_name(matching, area.rest)}.",
-    ]
+    :isolated(area) => ["Only the plan connects it to {rest_name(matching, area)}."]
+    :isolated_in_plan(area) => ["Only the switchyard connects it to {rest_name(matching, area)}."]
     :unpaired_planned(planned) => {
       attached =
         device_names(survey.planned_attachments[planned], each => device_name(survey.plan(), each))
@@ -115,6 +112,32 @@ fn place_name(matching: Matching, terminal: Size) -> Text {
   }
 
   owners.map(owner => point_name(matching.survey.plan(), owner)).join("+")
+}
+
+// Such as "A (piece a2)", or just "A" if there are no pieces to tell apart.
+fn name_with_pieces(survey: Survey, planned: Size, pieces: [Size]) -> Text {
+  name = point_name(survey.plan(), planned)
+  if pieces.is_empty() { return name }
+  "{name} ({if pieces.size == 1 { "piece" } else { "pieces" }} {point_names(survey.actual(), pieces)})"
+}
+
+fn area_names(survey: Survey, area: Area) -> Text {
+  names = area.planned.map(planned => {
+    pieces = area.pieces.filter(piece => piece.1 == planned).map(piece => piece.0)
+    name_with_pieces(survey, planned, pieces)
+  })
+
+  names.join(", ")
+}
+
+// Names the junction that only one description connects an area to.
+fn rest_name(matching: Matching, area: Area) -> Text {
+  names = matching.owners[area.rest].map(planned => {
+    is_split = matching.owners.count(owners => owners.has(planned)) > 1
+    name_with_pieces(matching.survey, planned, if is_split { [area.rest] } else { List<Size>() })
+  })
+
+  names.join("+")
 }
 
 fn stray_ends(matching: Matching, device: Size) -> List<Text> {
