@@ -1063,3 +1063,39 @@ test "an isolated area says which piece of a split junction it means" with scena
     """
   expect_report("--brief", switchyard, plan, "terminal a A", expected)
 }
+
+test "a sound line in segments runs to a piece of a split junction" with scenarios {
+  switchyard = "terminal A 230; terminal B 230; terminal C 230; terminal j 230; terminal b2 230;"
+    + "switch tie B b2 open; load x B; generator g A; load y C; line BC b2 C; line seg j b2;"
+    + "line AB A j"
+  plan = "junction A 230; junction B 230; junction C 230; line AB A B; line BC B C; load x B;"
+    + "generator g A; load y C; shunt cap C"
+  expected = """
+    3 differences. Planned junctions paired: 3 of 3. Matched by name: 8.
+
+    1. Split junction: B is in 2 pieces
+       B (230 kV) has load x.
+       b2 (230 kV) has line BC, line seg + AB.
+       To remove it: close tie
+
+    2. Missing connection: shunt cap at C, not found
+       The switchyard has no such shunt.
+       No switch change was found that removes it.
+
+    3. Isolated area: cut off in the switchyard, at B (piece B)
+       Only the plan connects it to A.
+       To remove it: close tie
+
+    Taken as one:
+      line AB between A and B: seg + AB
+
+    In the plan  Voltage  Terminals
+    A             230 kV  A
+    B             230 kV  B
+    C             230 kV  C
+    -             230 kV  j
+    B             230 kV  b2
+
+    """
+  expect_report("--segments --same-names", switchyard, plan, "", expected)
+}
