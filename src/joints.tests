@@ -1,3 +1,4 @@
+import random
 import ./diagnosis { diagnose }
 import ./explanations
 import ./grid { Allowances }
@@ -188,4 +189,38 @@ test "of two planned junctions along a line with one joint, one is paired" {
 test "a planned junction is paired, though a known match for one of its lines is elsewhere" {
   text = report_of("line s1 a x; line s2 x b; line l a b", via_m, "line l AM")
   expect text.contains("paired: 3 of 3.") and text.contains("line l, at b, is on B instead of M.")
+}
+
+// Two lines of up to three segments meet at a piece of X. Each has a match on any one segment, or
+// none. It takes two switches to mend the split, so no search for one shows whose piece it is.
+test "lines end at a piece of a split junction, wherever their matches are and in any order" (
+  seed: u32,
+) {
+  var rng = random.new(Int(seed)), lines = List<Text>(), known = "terminal x X;"
+  var has_every_match = true
+  for (name, start) in [("P", "a"), ("Q", "b")] {
+    count = 1 + rng.below(3)
+    stops = [Text(start)] + List.filled_by(count - 1, at => "{name}{at}") + [Text("y")]
+    for at in 0..count {
+      var ends = [stops[at], stops[at + 1]]
+      rng.shuffle(edit ends)
+      lines.push("line {name}{at} {ends[0]} {ends[1]}")
+      if at > 0 { lines.push("terminal {stops[at]} 230") }
+    }
+
+    if rng.below(4) == 0 {
+      has_every_match = false
+    } else {
+      known.add("line {name}{rng.below(count)} {name};")
+    }
+  }
+
+  // With further circuits, X's yard lacks neither line, and only the matches say where they end.
+  if has_every_match and rng.below(2) == 0 { lines += ["line p a x", "line q x b"] }
+  rng.shuffle(edit lines)
+  switchyard = "shunt k x; switch s1 x z open; switch s2 z y open;" + lines.join(";")
+  text = report_of(switchyard, "junction X 230; shunt K X; line P A X; line Q X B", known)
+  expect text.contains("1. Split junction: X is in 2 pieces\n")
+    and text.contains("   y (230 kV) has ")
+  expect not ["Missing", "Extra", "Unpaired"].any(word => text.contains(word))
 }
