@@ -77,8 +77,9 @@
   difference that the change adds. The same goes for generators and shunts.
 - A junction with just two lines is a piece of a split junction, and no joint, if its yard lacks both
   of them. Lacking one is enough if the plan has no line between their far ends.
-- Of the junctions between two segments with different known matches, the one that's no joint is the
-  last, in the line's order.
+- Of the junctions between two segments with different known matches, the one that's no joint is a
+  piece of a split junction, or else is in the yard where their planned lines meet. Failing those,
+  it's the last, in the line's order.
 - Several open switches in a row between two segments switch the line out, as one does. Where more
   than two loose ends face each other, or two do across an idle busbar of a paired yard, they're only
   one line if the plan needs it. A line that's open in several places has a detail for each.

@@ -17,7 +17,7 @@ pub fn find_lines(survey: Survey, pairing: Pairing) -> List<List<Segment>> {
   var joining = Joining.new(survey, pairing)
   joining.count_lines(pairing)
   for run in joining.runs() {
-    for junction in joining.false_joints(run) { _ = joining.joints.swap_remove(junction) }
+    for junction in joining.false_joints(run, pairing) { _ = joining.joints.swap_remove(junction) }
   }
 
   joining.bridge_gaps(pairing)
@@ -109,11 +109,20 @@ fn Joining.all_runs(self) -> List<Run> {
 fn Joining.runs(self) -> List<Run> { @all_runs().filter(run => run.size > 1) }
 
 // The junctions along a run that aren't joints after all.
-fn Joining.false_joints(self, run: Run) -> List<Size> {
+fn Joining.false_joints(self, run: Run, pairing: Pairing) -> List<Size> {
   (start, end) = (@start_of(run[0]), @end_of(run))
   inner = run[1..].map(each => @start_of(each))
-  pieces = inner.filter(junction => @is_piece(junction, start, end))
-  if start == end and pieces.is_empty() { inner } else { pieces + @between_matches(run) }
+  var found = inner.filter(junction => @is_piece(junction, start, end))
+  if start == end and found.is_empty() { return inner }
+  for parting in @between_matches(run) {
+    if parting.junctions.any(junction => found.has(junction)) { continue }
+    yards =
+      parting.shared.filter_map(planned => @survey.junctions.yard_of[try pairing.main[planned]])
+    at_home = parting.junctions.last_where(each => yards.has(@survey.junctions.yard_of[each]))
+    found.push(at_home else parting.junctions[parting.junctions.size - 1])
+  }
+
+  found
 }
 
 // A piece of a split junction may have just two lines too. Then its yard lacks them.
@@ -122,13 +131,23 @@ fn Joining.is_piece(self, junction: Size, start: Size, end: Size) -> Bool {
   lacking_count == 2 or (lacking_count == 1 and @tally(start, end).planned == 0)
 }
 
-// The junction before each segment that's matched to another planned line than the last one was.
-fn Joining.between_matches(self, run: Run) -> List<Size> {
-  var found = List<Size>(), last: Size? = none
+// The junctions between two segments that are matched to different lines, one of which has to part
+// them, and the planned junctions where those lines meet.
+type Parting { junctions: List<Size>, shared: List<Size> }
+
+fn Joining.between_matches(self, run: Run) -> List<Parting> {
+  var found = List<Parting>(), last: Size? = none, junctions = List<Size>()
+  devices = @survey.plan().devices
   for segment in run {
+    junctions.push(@start_of(segment))
     planned = @survey.inputs.known.devices.get(segment.device) else continue
-    if last is some(other) and other != planned { found.push(@start_of(segment)) }
+    if last is some(other) and other != planned {
+      shared = devices[planned].ends.filter(end => devices[other].ends.has(end))
+      found.push(Parting { junctions, shared })
+    }
+
     last = planned
+    junctions.clear()
   }
 
   found
