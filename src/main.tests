@@ -1099,3 +1099,29 @@ test "a sound line in segments runs to a piece of a split junction" with scenari
     """
   expect_report("--segments --same-names", switchyard, plan, "", expected)
 }
+
+test "true matches don't move a junction from where its named lines meet" with scenarios {
+  switchyard = "terminal a 230; terminal b 230; terminal c 230; terminal d 230; terminal c2 230;"
+    + "terminal d2 230; switch cc c c2 open; switch cd d d2 open; line AB a b; line BC b c;"
+    + "line CD1 c d; line CD2 c2 d2; generator g a; load x d"
+  plan = "junction A 230; junction B 230; junction C 230; junction D 230; line AB A B; line BC B C;"
+    + "line CD1 C D; line CD2 C D; generator g A; load x D"
+  expected = """
+    1 difference. Planned junctions paired: 4 of 4. Matched by name: 6.
+
+    1. Missing connection: lines CD1, CD2 between C and D, disconnected
+       The switchyard's line CD2, at c2, is cut off from C.
+       The switchyard's line CD2, at d2, is cut off from D.
+       To remove it: close cc, cd
+
+    In the plan  Voltage  Terminals
+    A             230 kV  a
+    B             230 kV  b
+    C             230 kV  c
+    D             230 kV  d
+    -             230 kV  c2
+    -             230 kV  d2
+
+    """
+  expect_report("--segments --same-names", switchyard, plan, "terminal a A; terminal d D", expected)
+}
