@@ -238,3 +238,24 @@ test "a switch is found that leaves a transformer beside a line in segments, and
   survey = surveyed(inputs)
   expect diagnose(survey).culprit == 0
 }
+
+// The pairing is a heuristic, so this tries the same grids every time.
+test "with --segments, a junction is where its matched lines meet, though a circuit is out" {
+  set_time_limit(120s)
+  for seed in 0..1_000 {
+    var rng = random.new(seed), mesh = drawn_mesh(edit rng, 4 + rng.below(6))
+    mesh.allowances.has_segments = true
+    mesh.match_devices(edit rng)
+    var lines = mesh.planned_lines()
+    mesh.switch_out(lines.remove(rng.below(lines.size)).0)
+    inputs = mesh.inputs()
+    survey = surveyed(inputs)
+    matching = diagnose(survey).comparison.matching
+    for planned, point in inputs.plan.points {
+      ends = lines.filter(line => line.1.has(point.name)).flat_map(line => line.1)
+      bar = survey.actual().points.find_where(each => "P{each.name}" == point.name)
+        else panic("a planned junction has a bar")
+      expect Set.of(ends).size < 3 or matching.owners_at(bar) == [planned]
+    }
+  }
+}

@@ -141,6 +141,35 @@ pub fn Mesh.add_dead_area(edit self, edit rng: Rng) {
   }
 }
 
+// Matches every planned device, and just some bars.
+pub fn Mesh.match_devices(edit self, edit rng: Rng) {
+  @known.clear()
+  for line in @plan {
+    [keyword, name, ..] = line.words().list() else panic("a line has a keyword and a name")
+    if keyword != "junction" {
+      @known.push("{keyword} {name} {name}")
+    } else if rng.below(4) == 0 {
+      @known.push("terminal {name.trim_prefix("P")} {name}")
+    }
+  }
+}
+
+// The name and the two junctions of each planned line.
+pub fn Mesh.planned_lines(self) -> List<(Text, List<Text>)> {
+  @plan.filter_map(line => {
+    ["line", name, a, b] = line.words().list() else return none
+    (Text(name), [a, b].map(end => Text(end)))
+  })
+}
+
+// Puts both ends of a line behind open breakers.
+pub fn Mesh.switch_out(edit self, name: Str) {
+  at = @wiring.find_where(line => line.starts_with("line {name} ")) else panic("the line is there")
+  ends = @wiring[at].words().map(word => Text(word))
+  bays = ends[2..].map(end => @bay(end, false))
+  @wiring[at] = "line {name} {bays.join(" ")}"
+}
+
 // Adds a planned line between the first bars of two areas.
 pub fn Mesh.link_areas(edit self, a: Str, b: Str) {
   @wiring.push("line {a}{b} {a}0 {b}0")
