@@ -113,7 +113,7 @@ joint is a junction with two lines, nothing else, and no counterpart in the plan
   coupler leaves no differences, it's offered for all of them.
 - An open switch between two segments switches the whole line out.
 - A known match for any segment holds for the whole line. Segments that are matched to different
-  lines aren't joined.
+  lines aren't joined, and where two of them meet, the pairing starts from there as from a known match.
 
 With either option, a note before the table lists what's in place for each planned connection that
 has a line in segments, or more devices than the plan has. `--brief` leaves it out.

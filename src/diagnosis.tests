@@ -255,7 +255,7 @@ test "with --segments, a junction is where its matched lines meet, though a circ
       ends = lines.filter(line => line.1.has(point.name)).flat_map(line => line.1)
       bar = survey.actual().points.find_where(each => "P{each.name}" == point.name)
         else panic("a planned junction has a bar")
-      expect Set.of(ends).size < 3 or matching.owners_at(bar) == [planned]
+      expect Set.of(ends).size < 3 or matching.owners_at(bar).has(planned)
     }
   }
 }

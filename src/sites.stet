@@ -2,7 +2,7 @@
 // of each description, all at one voltage, that look like the same place. Most have one of each. A
 // site is the clusters that share yards, and junctions are only paired inside a site.
 import ./clusters
-import ./grid { Inputs }
+import ./grid { Inputs, Model }
 import ./groups { Link }
 import ./junctions { Junctions }
 import ./outline { Outline }
@@ -19,11 +19,12 @@ pub data Sites {
 
 pub fn locate(inputs: Inputs, junctions: Junctions) -> Sites {
   outline = Outline.new(inputs, junctions)
-  known = inputs.known.terminals.map((terminal, planned) => {
+  var known = inputs.known.terminals.map((terminal, planned) => {
     node = outline.node_of[junctions.of_terminal[terminal]] else panic("a known terminal is in use")
     Link { from: node, to: planned }
   })
 
+  known += meetings(outline, inputs.plan, known)
   planned_count = inputs.plan.points.size
   var latest = clusters.find(outline, known), guesses = copy latest.guesses
   cluster_of = copy latest.of_node
@@ -60,6 +61,29 @@ pub fn locate(inputs: Inputs, junctions: Junctions) -> Sites {
     ),
     guesses,
   }
+}
+
+// With --segments, the search looks past junctions that have just two lines, in both descriptions.
+// But one where differently matched lines meet is no joint. So this links each such node to the
+// planned junction where they meet, if the search would look past either, and no terminal is known.
+fn meetings(outline: Outline, plan: Model, known: [Link]) -> List<Link> {
+  var found = List<Link>()
+  if not outline.has_segments { return found }
+  placed = Set.of(known.map(link => link.from))
+  for number, node in outline.nodes {
+    if node.yard is none or node.has_gap or placed.has(number) { continue }
+    first = node.known.first() else continue
+    shared = plan.devices[first].ends.filter(end => {
+      node.known.all(other => plan.devices[other].ends.has(end))
+    })
+
+    [planned] = shared else continue
+    if node.known.size > 1 and (node.is_through or outline.nodes[planned].is_through) {
+      found.push(Link { from: number, to: planned })
+    }
+  }
+
+  found
 }
 
 // A site goes by the number of its first node, which is a planned one if it has any.
