@@ -1125,3 +1125,24 @@ test "true matches don't move a junction from where its named lines meet" with s
     """
   expect_report("--segments --same-names", switchyard, plan, "terminal a A; terminal d D", expected)
 }
+
+test "a line that the plan ends at the wrong bus is the one difference" with scenarios {
+  switchyard = "terminal a 230; terminal b 230; terminal c 230; line L1 a b; line L2 b c;"
+    + "generator g a; load x b; shunt s c"
+  plan = "junction A 230; junction B 230; junction C 230; line L1 A C; line L2 B C; generator g A;"
+    + "load x B; shunt s C"
+  expected = """
+    1 difference. Planned junctions paired: 3 of 3. Matched by name: 5.
+
+    1. Missing connection: line L1 between A and C, disconnected
+       The switchyard's line L1, at b, is on B instead of C.
+       No switch change was found that removes it.
+
+    In the plan  Voltage  Terminals
+    A             230 kV  a
+    B             230 kV  b
+    C             230 kV  c
+
+    """
+  expect_report("--same-names", switchyard, plan, "", expected)
+}
