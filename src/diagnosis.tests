@@ -259,3 +259,27 @@ test "with --segments, a junction is where its matched lines meet, though a circ
     }
   }
 }
+
+// The pairing is a heuristic, so this tries the same grids every time.
+test "a matched line that's planned to the next bus is never taken for a split and a merge" {
+  set_time_limit(120s)
+  for seed in 0..2_000 {
+    var rng = random.new(seed)
+    allowances = if seed % 2 == 0 { Allowances {} } else { some_allowances[rng.below(3)] }
+    var mesh = drawn_mesh(edit rng, 3 + rng.below(4), allowances)
+    mesh.match_devices(edit rng)
+    lines = mesh.planned_lines()
+    (name, ends) = lines[rng.below(lines.size)]
+    beyond = lines.filter(line => line.1.has(ends[1])).flat_map(line => line.1)
+    choices = beyond.filter(end => not ends.has(end))
+    wrong = rng.choice(choices) else continue
+    mesh.plan.retain(line => not line.starts_with("line {name} "))
+    mesh.plan.push("line {name} {ends[0]} {wrong}")
+    inputs = mesh.inputs()
+    survey = surveyed(inputs)
+    found = diagnose(survey).comparison.differences
+    merged =
+      found.flat_map(each => if each is :merged(_, planned) { planned } else { List<Size>() })
+    expect not found.any(each => each is :split(planned, _) and merged.has(planned))
+  }
+}
