@@ -59,6 +59,8 @@
 - One device that's cut off by an open switch is a missing connection. Two or more that are cut off
   together are a piece of a split junction, unless they're all branches to the same junction, or are
   in a dead area. So is a row of lumped feeders behind one open switch, if the plan needs one of them.
+- Where one end of a matched line accounts for both a split and a merge, the line is reported as on
+  the wrong bus instead. The same goes for other matched devices.
 - If a known terminal is cut off from the rest of its planned junction, the junction is split, even
   if nothing is attached to that terminal.
 - Of the parts of an island that the other description divides, the one with the most planned

@@ -283,3 +283,11 @@ test "a matched line that's planned to the next bus is never taken for a split a
     expect not found.any(each => each is :split(planned, _) and merged.has(planned))
   }
 }
+
+test "a stub whose line is planned to the wrong bus isn't merged with the right one" {
+  switchyard = "terminal b 230; line m a b; load d a; switch s z a open"
+  plan = one_bus + "; junction B 230; line M B Z"
+  expect diagnosed(switchyard, plan, "terminal a A; line l L; line m M; load d D") == [
+    "Missing connection: line M between B and Z, disconnected. The switchyard's line m, at a, is on A instead of Z.",
+  ]
+}

@@ -3,6 +3,7 @@ import ./islands { Area, Islands, are_cut_off, are_islands, dead_terminals }
 import ./matching { Matching }
 import ./pairing { Pairing }
 import ./refitting
+import ./strays
 import ./survey { Survey }
 
 part proofs/differences
@@ -82,7 +83,11 @@ pub fn compare(survey: Survey) -> Comparison {
 pub fn compare_with(survey: Survey, take paired: Pairing) -> Comparison {
   claim identical(result.matching.survey, survey)
 
-  matching = Matching.new(survey, paired)
+  var matching = Matching.new(survey, paired)
+  if strays.unmerged(matching, pieces_of(matching)) is some(better) {
+    matching = Matching.new(survey, better)
+  }
+
   islands = Islands.new(survey)
   isolated = islands.isolated(matching)
   is_dead = dead_terminals(matching)
@@ -110,6 +115,18 @@ fn splits(matching: Matching) -> List<Difference> {
   claim lists_splits(matching, result)
   claim every difference in result { difference is :split(_, _) }
 
+  pieces_of(matching).map((planned, junctions) => Difference.split(planned, junctions))
+}
+
+// The pieces of each planned junction that's split. Its main junction is the first.
+fn pieces_of(matching: Matching) -> Map<Size, List<Size>> {
+  claim every junction, owners in matching.owners {
+    every planned in owners {
+      (matching.pairing.main.get(planned) is some(main) and main == junction)
+        or (result.get(planned) is some(pieces) and pieces.has(junction))
+    }
+  }
+
   var pieces = Map<Size, List<Size>>()
   for junction, owners in matching.owners {
     for planned in owners {
@@ -118,7 +135,7 @@ fn splits(matching: Matching) -> List<Difference> {
     }
   }
 
-  pieces.map((planned, junctions) => Difference.split(planned, junctions))
+  pieces
 }
 
 fn merges(matching: Matching) -> List<Difference> {
