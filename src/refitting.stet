@@ -83,6 +83,7 @@ type Layout {
   main: List<Size?>,
   owners: List<List<Size>>,  // For each junction, the planned ones that it's the main one of.
   paired_counts: List<Int>,  // For each network, how many planned junctions are paired in it.
+  first_islands: Set<Size>,  // The islands that were paired to begin with.
   known_device_counts: List<Int>,  // For each planned junction, the devices matched to its own.
   spares: List<Size>,  // The junctions in use that have been left unpaired at some time.
   beside: Map<Size, List<Size>>,  // Which junctions with devices are one open switch apart.
@@ -115,6 +116,7 @@ fn Layout.new(survey: Survey, main: [Size?]) -> Layout {
     main,
     owners,
     paired_counts,
+    first_islands: Set.of(main.filter_map(found => survey.island_of[try found])),
     known_device_counts,
     spares,
     beside,
@@ -204,6 +206,12 @@ fn Layout.is_left_over(self, junction: Size, edit is_dead: Map<Size, Bool>) -> B
   }
 
   if @paired_counts[@survey.network_of[junction]] == 0 { return true }
+
+  // A fit that lacks equipment doesn't show that the plan can do without an island that it had.
+  if @standard is :but_for_equipment and @first_islands.has(@survey.island_of[junction]) {
+    return true
+  }
+
   if is_dead.get(junction) is some(found) { return not found }
   var visited = List<Size>()
   island = @board.walk_island(junction, each => {

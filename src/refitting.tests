@@ -1,5 +1,6 @@
 import random { Rng }
 import ./differences { Difference, compare }
+import ./grid { Allowances }
 import ./meshes { Mesh }
 import ./samples { inputs_of }
 
@@ -242,4 +243,20 @@ test "a search that runs out leaves the switches as they were" (seed: u32) {
 
   expect is_mended or (hunt.flipped.is_empty() and layout.main == paired.main)
   expect layout.board.junctions == survey.changed(hunt.flipped).junctions
+}
+
+test "a bus isn't given up as dead for a line that lacks its equipment" {
+  switchyard = "switch s21 b0 t20 open; switch s8 b1 t7 open; terminal t7 230; terminal t20 230;"
+    + "load d3 t1; terminal t15 230; switch s13 b0 t12 closed; switch s2 b0 t1 open;"
+    + "terminal b1 230; terminal t1 230; load d17 t15; terminal t12 230; line d22 t23 t20;"
+    + "switch s19 b2 t18 open; terminal t23 230; generator d6 t4; terminal b2 230;"
+    + "switch s11 b1 t10 open; line d22_0 t18 t23; terminal t18 230; line d14 t10 t12;"
+    + "terminal t10 230; terminal b0 230; switch s16 b2 t15 closed; load d9 t7;"
+    + "switch s5 b0 t4 closed; terminal t4 230"
+  plan = "generator D6 B0; load D3 B0; line D14 B1 B0; junction B1 230; junction B0 230;"
+    + "line D22 B2 B0; junction B2 230; load D9 B1; load D17 B2"
+  inputs = inputs_of(switchyard, plan, allowances: Allowances { has_segments: true })
+  survey = Survey.new(inputs, inputs.switchyard.positions())
+  bus = survey.actual().points.find_where(point => point.name == "b0") else panic("it's there")
+  expect compare(survey).matching.owners_at(bus).size == 1
 }
