@@ -1,9 +1,7 @@
 # Notes
 
 ## Open questions about the spec
-1. With `--same-names`, two things may have the same name and different voltages. Rule 2 keeps them
-   apart, so they aren't matched or counted, and nothing says so. In the matches file, that match
-   would be refused. Should the run be refused here too?
+None.
 
 ## Rules that must always hold
 1. Two terminals share a junction exactly when closed switches connect them.
@@ -39,7 +37,8 @@
 - A switch or a line between two voltages is refused, and so is one with both ends at one point, or
   a known match between different voltages.
 - With `--same-names`, a terminal is matched to the planned junction of exactly its name, and a device
-  to the plan's one of its keyword and name, if their voltages are equal. Switches play no part.
+  to the plan's one of its keyword and name, if their voltages are equal. If they aren't, the run goes
+  on and says nothing of it. Switches play no part.
 - What the matches file matches keeps that match and isn't counted, whatever it's called (rule 4). A
   thing in the plan that the file names is still matched by its namesake as well.
 - Matches by name come after those of the file, in the switchyard's order.

@@ -92,6 +92,12 @@ and notes where it had to guess. Around each difference it then tries the other 
 part of the grid has no known match, or open switches tie hundreds of like junctions together, it can
 still pair the wrong ones or miss an explanation. Another known match there is the remedy.
 
+Where twin substations are paired by a guess, one noted junction may stand for the neighbors that swap
+with it, so those may be the other way round too, though they aren't noted.
+
+If a wrong pairing puts a planned junction in a dead area, that area is taken as needed, and the part
+that the plan really describes may be noted as out of service. A known match there is the remedy.
+
 If a true plan is paired wrongly, and a harmless switch happens to set the pairing right, that switch
 is offered for each of the false differences. A known match in each island is the remedy.
 
@@ -262,6 +268,8 @@ is put into words. They don't say that a reported difference is real, or that a 
   with few known matches or none, 12 still get a false difference. The smallest has 18 junctions.
 - That a junction that's only in the switchyard is listed, and so is an isolated area, and that a
   connection that's reported missing isn't there.
+- That a matched line on the wrong bus isn't taken for a split and a merge. It can still be taken for
+  just one of those, above all beside a junction that has only lines.
 - That every dead area is found, is noted and is in no difference, and that switches could tie it in.
 - That the suspects include every switch that would leave no differences, that the differences listed
   are then that switch's own, and that several switches are found.
