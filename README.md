@@ -79,8 +79,8 @@ A dead area is no difference. An area is all that closed switches, lines and tra
 It's dead if only open switches tie it to the planned grid, the plan needs nothing in it, and no known
 match names anything in it, as with a spare circuit and its reactor, or a generating unit that's off.
 Its devices are noted under "Out of service, and not needed by the plan", and its junctions have `-`
-in the table. **Such an area may really be a live island,** since nothing here knows what's generating.
-An area that no switches could tie in is listed as only in the switchyard.
+in the table. **Such an area may really be a live island,** since nothing here knows about power.
+An area that no switches could tie in isn't dead, and is compared like any other.
 
 An explanation says what would make the descriptions agree, and lists any difference that it would
 add or make worse. It isn't a switching order, since nothing here knows about power flows or
@@ -119,7 +119,7 @@ joint is a junction with two lines, nothing else, and no counterpart in the plan
   coupler leaves no differences, it's offered for all of them.
 - An open switch between two segments switches the whole line out.
 - A known match for any segment holds for the whole line. Segments that are matched to different
-  lines aren't joined, and where two of them meet, the pairing starts from there as from a known match.
+  lines aren't joined. Where two of them meet, the pairing starts from there, as from a known match.
 
 With either option, a note before the table lists what's in place for each planned connection that
 has a line in segments, or more devices than the plan has. `--brief` leaves it out.
@@ -229,8 +229,7 @@ comparison, which comes to about a second for 3,000 of them.
 Segments that the program has joined count here as one device. Which ones it joins is only tested, and
 a segment that it fails to join can be reported as extra.
 
-The claims are in [src/rules.stet](src/rules.stet),
-[src/differences.stet](src/differences.stet),
+The claims are in [src/rules.stet](src/rules.stet), [src/differences.stet](src/differences.stet),
 [src/matching.stet](src/matching.stet), [src/survey.stet](src/survey.stet),
 [src/reading.stet](src/reading.stet), [src/namesakes.stet](src/namesakes.stet),
 [src/diagnosis.stet](src/diagnosis.stet), [src/explanations.stet](src/explanations.stet) and
@@ -268,8 +267,8 @@ is put into words. They don't say that a reported difference is real, or that a 
   with few known matches or none, 12 still get a false difference. The smallest has 18 junctions.
 - That a junction that's only in the switchyard is listed, and so is an isolated area, and that a
   connection that's reported missing isn't there.
-- That a matched line on the wrong bus isn't taken for a split and a merge. It can still be taken for
-  just one of those, above all beside a junction that has only lines.
+- That a matched line on the wrong bus isn't taken for a split and a merge. It can still upset the
+  pairing where the devices around it aren't matched, or beside a junction that has only lines.
 - That every dead area is found, is noted and is in no difference, and that switches could tie it in.
 - That the suspects include every switch that would leave no differences, that the differences listed
   are then that switch's own, and that several switches are found.
