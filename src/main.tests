@@ -897,7 +897,7 @@ fn copied_matches(mesh: Mesh) -> List<Text> {
   copied
 }
 
-// Rule 11. A drawn device has its planned name already, and here some junctions get a bar's name,
+// Rule 10. A drawn device has its planned name already, and here some junctions get a bar's name,
 // which may be the wrong bar's.
 test "matching by name gives the report that copying the matches would" (seed: u32) with scenarios {
   var rng = random.new(Int(seed))
