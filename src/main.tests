@@ -1146,3 +1146,152 @@ test "a line that the plan ends at the wrong bus is the one difference" with sce
     """
   expect_report("--same-names", switchyard, plan, "", expected)
 }
+
+test "a tie line that only the switchyard has joins two areas, until it's opened" with scenarios {
+  switchyard = "terminal a 230; terminal b 230; terminal c 230; terminal bay 230;"
+    + "switch cb b bay closed; line ab a b; line tie bay c; generator g a; load x b;"
+    + "generator h c; load y c"
+  plan = "junction A 230; junction B 230; junction C 230; line AB A B; generator G A; load X B;"
+    + "generator H C; load Y C"
+  known = "terminal a A; terminal b B; terminal c C"
+  joined = """
+    2 differences. Planned junctions paired: 3 of 3.
+
+    1. Extra connection: line tie isn't in the plan
+       It's between B and C.
+       To remove it: open cb
+
+    2. Isolated area: cut off in the plan, at C
+       Only the switchyard connects it to A.
+       To remove it: open cb
+
+    """
+  apart = """
+    No differences. Planned junctions paired: 3 of 3.
+
+    Out of service, and not needed by the plan:
+      line tie
+
+    Areas that are apart from the main grid in both descriptions:
+      C
+
+    In the plan  Voltage  Terminals
+    A             230 kV  a
+    B             230 kV  b
+    C             230 kV  c
+    -             230 kV  bay
+
+    """
+  with_grid(switchyard, plan, known, () => {
+    expect run_command("--brief yard plan matches")
+      == CommandResult { exit_code: 1, stdout: joined }
+    expect run_command("--open cb yard plan matches") == CommandResult { stdout: apart }
+  })
+}
+
+test "a bay on the wrong bus is moved by its selectors, with whatever else is in it"
+    with scenarios {
+  (unit, planned_unit, side_effect) = each(
+    ("", "", ""),
+    (
+      "generator unit t",
+      "generator UNIT B",
+      "   That would add: Missing connection: generator UNIT at B, disconnected\n",
+    ),
+  )
+  switchyard = "terminal z 230; terminal a 230; terminal b 230; terminal bay 230; terminal t 230;"
+    + "switch to_a a bay open; switch to_b b bay closed; switch cb bay t closed; line za z a;"
+    + "line zb z b; generator g z; load x a; load y b; shunt cap t; {unit}"
+  plan = "junction Z 230; junction A 230; junction B 230; line ZA Z A; line ZB Z B; generator G Z;"
+    + "load X A; load Y B; shunt CAP A; {planned_unit}"
+  expected = """
+    1 difference. Planned junctions paired: 3 of 3.
+
+    1. Missing connection: shunt CAP at A, disconnected
+       The switchyard's shunt cap, at t, is on B instead of A.
+       To remove it: open to_b, and close to_a
+
+    """
+  expect_report("--brief", switchyard, plan, "terminal a A; terminal b B", expected + side_effect)
+}
+
+test "a circuit and a substation that were never built are not found" with scenarios {
+  switchyard = "terminal a 230; terminal b 230; line ab a b; generator g a; load x b"
+  plan = "junction A 230; junction B 230; junction NEW 69; line AB1 A B; line AB2 A B;"
+    + "transformer T B NEW; generator G A; load X B; load Y NEW"
+  expected = """
+    3 differences. Planned junctions paired: 2 of 3.
+
+    1. Missing connection: lines AB1, AB2 between A and B, not found
+       The switchyard has only 1 of these 2.
+       No switch change was found that removes it.
+
+    2. Missing connection: transformer T between B and NEW, not found
+       The switchyard has no such transformer.
+       No switch change was found that removes it.
+
+    3. Unpaired junction: NEW is only in the plan
+       NEW (69 kV) has transformer T, load Y.
+       No switch change was found that removes it.
+
+    """
+  expect_report("--brief", switchyard, plan, "terminal a A", expected)
+}
+
+test "a unit beyond an idle busbar is dead, and an island that no switch ties in isn't"
+    with scenarios {
+  switchyard = "terminal a 230; terminal b 230; terminal idle 230; terminal hv 230; terminal lv 20;"
+    + "terminal far 69; switch coupler a idle open; switch cb idle hv open; line ab a b;"
+    + "generator g a; load x b; transformer gsu hv lv; generator unit lv; load farm far"
+  plan = "junction A 230; junction B 230; line AB A B; generator G A; load X B"
+  expected = """
+    1 difference. Planned junctions paired: 2 of 2.
+
+    1. Unpaired junction: far is only in the switchyard
+       far (69 kV) has load farm.
+       No switch change was found that removes it.
+
+    Out of service, and not needed by the plan:
+      transformer gsu
+      generator unit
+
+    In the plan  Voltage  Terminals
+    A             230 kV  a
+    B             230 kV  b
+    -             230 kV  idle
+    -             230 kV  hv
+    -              20 kV  lv
+    -              69 kV  far
+
+    """
+  expect_report("", switchyard, plan, "terminal a A", expected)
+}
+
+test "a unit that the plan leaves out is a difference once it's switched in" with scenarios {
+  switchyard = "terminal a 230; terminal b 230; terminal hv 230; terminal lv 20;"
+    + "switch cb a hv open; transformer gsu hv lv; generator unit lv; line ab a b; generator g a;"
+    + "load x b"
+  plan = "junction A 230; junction B 230; line AB A B; generator G A; load X B"
+  expected = """
+    2 differences. Planned junctions paired: 2 of 2.
+
+    1. Extra connection: transformer gsu isn't in the plan
+       It's between A and unpaired lv.
+       To remove it: open cb
+
+    2. Unpaired junction: lv is only in the switchyard
+       lv (20 kV) has transformer gsu, generator unit.
+       To remove it: open cb
+
+    """
+  expect_report("--brief --close cb", switchyard, plan, "terminal a A", expected)
+}
+
+test "a known match between two voltages ends with 2" with scenarios {
+  switchyard = "terminal a 230; terminal b 115; transformer t a b; load x b"
+  plan = "junction A 230; junction B 115; transformer T A B; load X B"
+  with_grid(switchyard, plan, "terminal a A; terminal b A", () => {
+    message = "gridmatch: matches:2: 115 kV in the switchyard can't match 230 kV in the plan\n"
+    expect run_command("yard plan matches") == CommandResult { exit_code: 2, stderr: message }
+  })
+}
