@@ -2,14 +2,14 @@
 // restores the plan's own connections, where the nearest open switch might make a new one.
 import graph
 import ./differences { Comparison, Difference }
-import ./islands { Area }
+import ./islands { IsolatedArea }
 import ./matching { Matching }
 import ./switching { Change }
 
 pub data Remedy { difference: Difference, change: Change }
 
 // The smallest chain of remedies that leads from an area to the rest, maybe through other islands.
-pub fn reconnect(comparison: Comparison, area: Area, remedies: [Remedy]) -> List<Change> {
+pub fn reconnect(comparison: Comparison, area: IsolatedArea, remedies: [Remedy]) -> List<Change> {
   island_of = comparison.islands.actual
   var edges = List<(Int, Int)>(), changes = List<Change>()
   for remedy in remedies {
@@ -50,7 +50,7 @@ fn junctions_joined(matching: Matching, difference: Difference) -> List<Size> {
 }
 
 // All the remedies for what joins an area to junctions that the plan has in other islands.
-pub fn cut_off(comparison: Comparison, area: Area, remedies: [Remedy]) -> List<Change> {
+pub fn cut_off(comparison: Comparison, area: IsolatedArea, remedies: [Remedy]) -> List<Change> {
   island_of = comparison.islands.planned
   crossing = remedies.filter(remedy => {
     joined = planned_joined(comparison.matching, remedy.difference)

@@ -24,7 +24,7 @@ type Feature =
   | circuit(look: Size, kind: Kind, far_look: Size, nth: Int)
   | lumped(look: Size, kind: Kind, nth: Int)
 
-// A junction that's cut off may be in the plan or not, and so may a dead area, a further circuit or
+// An open bay may be in the plan or not, and so may a dead area, a further circuit or
 // a feeder. The features that depend on one are uncertain.
 type Sighting { feature: Feature, is_certain: Bool }
 
@@ -217,7 +217,7 @@ fn Census.is_surely_planned(self, board: Switchboard, junction: Size) -> Bool {
       each.far is some(far) and points[far].voltage == points[junction].voltage
     })
     and board.known_in(junction).is_empty()
-  not (may_be_loose or board.may_be_joint(junction) or board.can_be_unpaired(junction))
+  not (may_be_loose or board.may_be_joint(junction) or board.is_unmatched_bay_or_empty(junction))
 }
 
 fn Census.may_be_joint(self, board: Switchboard, junction: Size) -> Bool {

@@ -142,7 +142,7 @@ fn Search.partnering(self, node: Size, other: Size) -> outline.Likeness? {
 // buses.
 fn Search.yard_profile(self, node: Size) -> Profile? {
   mates = @yard_mates(node).filter(mate => @cluster_of[mate] is none)
-  bus_count = mates.count(mate => not @outline.nodes[mate].is_cut_off)
+  bus_count = mates.count(mate => not @outline.nodes[mate].is_open_bay)
   if mates.size <= 1 or bus_count > 1 { return none }
   var whole = Profile()
   for mate in mates {

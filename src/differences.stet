@@ -1,5 +1,5 @@
 // Lists the ways in which the switchyard differs from the plan.
-import ./islands { Area, Islands, are_cut_off, are_islands, dead_terminals }
+import ./islands { IsolatedArea, Islands, are_cut_off, are_islands, dead_terminals }
 import ./matching { Matching }
 import ./pairing { Pairing }
 import ./refitting
@@ -15,8 +15,8 @@ pub type Difference =
   | disconnected(connection: Size, devices: List<Size>)  // They exist, but are out of place.
   | absent(connection: Size, count: Size)
   | unplanned(device: Size, later_segments: List<Size>)
-  | isolated(Area)
-  | isolated_in_plan(Area)
+  | isolated(IsolatedArea)
+  | isolated_in_plan(IsolatedArea)
   | unpaired_planned(planned: Size)
   | unpaired(junction: Size)
 
@@ -190,22 +190,23 @@ fn absent(matching: Matching) -> List<Difference> {
   found
 }
 
-// Whether open switches cut this junction off, and the plan does without it. Planners leave out
-// what's switched out, so that's no difference.
-fn is_switched_out(matching: Matching, junction: Size) -> Bool {
-  matching.owners[junction].is_empty() and matching.junctions.is_cut_off(junction)
+// Planners leave out what's switched out, so an open bay that the plan does without is no
+// difference.
+fn is_unpaired_bay(matching: Matching, junction: Size) -> Bool {
+  matching.owners[junction].is_empty() and matching.junctions.is_open_bay(junction)
 }
 
 pub fn Comparison.is_out_of_service(self, device: Size) -> Bool {
-  is_idle(@matching, device) or @matching.wiring.ends[device].any(end => @is_dead[end])
+  is_open_or_bypassed(@matching, device) or @matching.wiring.ends[device].any(end => @is_dead[end])
 }
 
-// Whether a device that isn't in the plan is switched out, or bypassed by closed switches.
-fn is_idle(matching: Matching, device: Size) -> Bool {
+// Whether a device has no role, and is open at an end or between segments, or is bypassed by closed
+// switches.
+fn is_open_or_bypassed(matching: Matching, device: Size) -> Bool {
   if matching.roles[device] is not none { return false }
   if matching.wiring.open_lines.has(device) { return true }
   ends = matching.wiring.ends[device].map(end => matching.junctions.of_terminal[end])
-  (ends is [a, b] and a == b) or ends.any(junction => is_switched_out(matching, junction))
+  (ends is [a, b] and a == b) or ends.any(junction => is_unpaired_bay(matching, junction))
 }
 
 fn unplanned(matching: Matching) -> List<Difference> {
@@ -218,7 +219,7 @@ fn unplanned(matching: Matching) -> List<Difference> {
 
   var found = List<Difference>()
   for number, ends in matching.wiring.ends {
-    if matching.roles[number] is not none or is_idle(matching, number) { continue }
+    if matching.roles[number] is not none or is_open_or_bypassed(matching, number) { continue }
     if ends.any(end => not matching.owners_at(end).is_empty()) {
       found.push(:unplanned(number, matching.wiring.later_segments(number)))
     }
@@ -238,7 +239,7 @@ fn unpaired(matching: Matching, is_dead: [Bool]) -> List<Difference> {
 
   for junction, attached in matching.junctions.attachments {
     if attached.is_empty() or not matching.owners[junction].is_empty() { continue }
-    if is_dead[junction] or is_switched_out(matching, junction) { continue }
+    if is_dead[junction] or is_unpaired_bay(matching, junction) { continue }
     found.push(:unpaired(junction))
   }
 

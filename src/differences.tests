@@ -50,7 +50,7 @@ test "a bypassed line that isn't planned is no difference" {
 test "an area is isolated if only one description connects it" {
   feeder = "line l z a; load d a; generator g b; line m z t; switch s t b "
   unfed = one_bus + "; junction B 230; generator G B; shunt H B"
-  area = Area { planned: [2], junctions: [2], rest: 0 }
+  area = IsolatedArea { planned: [2], junctions: [2], rest: 0 }
   expect differences_of("shunt h b; " + feeder + "open", unfed + "; line M Z B")
     == [:disconnected(4, [4]), :isolated(area)]
   expect differences_of("shunt h b; " + feeder + "closed", unfed, "terminal b B")
@@ -62,7 +62,7 @@ test "a piece of a split junction can be isolated" {
   switchyard = "line l z a; load d a; load e a; shunt h b; generator g b; switch s a b open"
   expect differences_of(switchyard, one_bus + "; load E A; shunt H A; generator G A") == [
     :split(1, [1, 2]),
-    :isolated(Area { planned: [1], junctions: [2], rest: 0, pieces: [(2, 1)] }),
+    :isolated(IsolatedArea { planned: [1], junctions: [2], rest: 0, pieces: [(2, 1)] }),
   ]
 }
 

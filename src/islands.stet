@@ -85,14 +85,14 @@ pub fn dead_terminals(matching: Matching) -> List<Bool> {
 
 // Paired junctions that are in one island in both descriptions. `rest` is a junction of the larger
 // part that one description connects them to, and the other doesn't.
-pub data Area {
+pub data IsolatedArea {
   planned: List<Size>,
   junctions: List<Size>,
   rest: Size,
   pieces: List<(Size, Size)> = [],  // Each junction here that's a piece of a split one, and whose.
 }
 
-pub data Isolated { in_switchyard: List<Area>, in_plan: List<Area> }
+pub data Isolated { in_switchyard: List<IsolatedArea>, in_plan: List<IsolatedArea> }
 
 type Overlap { actual: Size, planned: Size, pairs: List<(Size, Size)> = [], main_count: Int = 0 }
 
@@ -123,12 +123,12 @@ fn all_but_largest(
   largest_first: [Overlap],
   split: Set<Size>,
   island_of: fn(Overlap) -> Size,
-) -> List<Area> {
-  var rest_of = Map<Size, Size>(), areas = List<Area>()
+) -> List<IsolatedArea> {
+  var rest_of = Map<Size, Size>(), areas = List<IsolatedArea>()
   for overlap in largest_first {
     if rest_of.get(island_of(overlap)) is some(rest) {
       planned = Set.of(overlap.pairs.map(pair => pair.1)).keys().sorted()
-      areas.push(Area {
+      areas.push(IsolatedArea {
         planned,
         junctions: Set.of(overlap.pairs.map(pair => pair.0)).keys(),
         rest,

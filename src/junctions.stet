@@ -125,8 +125,9 @@ pub fn Junctions.is_loose_end(self, junction: Size) -> Bool {
   is_alone and @has_open_switch[junction]
 }
 
-// Whether this is a loose end, or just equipment behind an open switch.
-pub fn Junctions.is_cut_off(self, junction: Size) -> Bool {
+// Whether this has no more than a bay that's switched out would: a loose end, or just equipment
+// behind an open switch. That goes by its looks alone, so the plan may still have it as a bus.
+pub fn Junctions.is_open_bay(self, junction: Size) -> Bool {
   has_no_branch = @attachments[junction].all(attachment => attachment.far is none)
   @is_loose_end(junction) or (has_no_branch and @has_open_switch[junction])
 }

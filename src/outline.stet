@@ -13,7 +13,7 @@ pub data Node {
   branches: List<Branch> = [],
   known: List<Size> = [],    // The planned devices here that known matches name.
   is_through: Bool = false,  // With --segments, whether it looks as a joint would.
-  is_cut_off: Bool = false,
+  is_open_bay: Bool = false,
   has_gap: Bool = false,  // Whether it's two loose ends that face each other, taken as one.
 }
 
@@ -46,8 +46,8 @@ pub fn Outline.new(inputs: Inputs, junctions: Junctions) -> Outline {
 
     yards[yard].push(nodes.size)
     node_of[junction] = nodes.size
-    is_cut_off = junctions.is_cut_off(junction)
-    nodes.push(Node { yard, voltage: terminals[junction].voltage, is_cut_off, has_gap })
+    is_open_bay = junctions.is_open_bay(junction)
+    nodes.push(Node { yard, voltage: terminals[junction].voltage, is_open_bay, has_gap })
   }
 
   named = Set.of(inputs.known.devices.values())

@@ -169,14 +169,17 @@ fn Layout.open_bays(self, junction: Size) -> List<Size> {
   if @standard is not :but_for_open_bays { return [] }
   beside = @beside.get(junction) else return []
   beside.filter(other => {
-    @owners[other].is_empty() and @board.can_be_unpaired(other) and not @is_bay_of(junction, other)
+    @owners[other].is_empty()
+      and @board.is_unmatched_bay_or_empty(other)
+      and not @is_bay_of(junction, other)
   })
 }
 
-// A bus with no branches looks cut off too, so of two such junctions the smaller is the bay.
+// A bus with no branches looks like an open bay too, so of two such junctions the smaller is the
+// bay.
 fn Layout.is_bay_of(self, junction: Size, bus: Size) -> Bool {
   attachments = @board.junctions.attachments
-  @board.can_be_unpaired(junction) and attachments[junction].size < attachments[bus].size
+  @board.is_unmatched_bay_or_empty(junction) and attachments[junction].size < attachments[bus].size
 }
 
 // Counts the devices of a kind that only open bays keep from a junction, or from between two.
@@ -201,7 +204,9 @@ fn Layout.covers(self, junctions: [Size]) -> Bool {
 // Whether a junction would be listed as only in the switchyard. `is_dead` keeps what's been found
 // out about islands, so that each is walked once.
 fn Layout.is_left_over(self, junction: Size, edit is_dead: Map<Size, Bool>) -> Bool {
-  if not @owners[junction].is_empty() or @board.can_be_unpaired(junction) or @is_joint(junction) {
+  if not @owners[junction].is_empty()
+      or @board.is_unmatched_bay_or_empty(junction)
+      or @is_joint(junction) {
     return false
   }
 
@@ -309,7 +314,7 @@ fn Layout.has_planned_devices(self, planned: Size, junction: Size) -> Bool {
     if lacking > @switched_out_count(attachment.kind, junction, far_main) { return false }
   }
 
-  open_ends.count(far => not @board.can_be_unpaired(far)) <= open_neighbors.size
+  open_ends.count(far => not @board.is_unmatched_bay_or_empty(far)) <= open_neighbors.size
     and open_neighbors.size <= open_ends.size + unsettled_count + @open_bays(junction).size
 }
 
@@ -358,7 +363,7 @@ fn Layout.widened(self, region: [Size], misfits: Set<Size>) -> List<Size>? {
 fn Layout.with_stubs(self, region: [Size]) -> List<Size> {
   stubs = region
     .flat_map(planned => @neighbors(planned))
-    .filter(planned => @main[planned] is some(main) and @board.can_be_unpaired(main))
+    .filter(planned => @main[planned] is some(main) and @board.is_unmatched_bay_or_empty(main))
   Set.of(region + stubs).keys()
 }
 
@@ -451,7 +456,7 @@ fn Layout.candidates(self, search: Search, index: Size) -> List<Size> {
 fn Layout.within_reach(self, junction: Size) -> List<Size> {
   var found = ([junction] + @open_bays(junction)).flat_map(near => @reached(near))
   if @standard is not :but_for_open_bays { return found }
-  for far in found.filter(each => @board.can_be_unpaired(each)) {
+  for far in found.filter(each => @board.is_unmatched_bay_or_empty(each)) {
     if @beside.get(far) is some(buses) { found.extend(buses) }
     for other in @across_gap(far) { found.extend(@reached(other)) }
   }

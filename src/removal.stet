@@ -2,7 +2,7 @@
 import ./differences { Comparison, Difference }
 import ./grid { Kind }
 import ./groups { is_connected }
-import ./islands { Area, conductors }
+import ./islands { IsolatedArea, conductors }
 import ./matching { Matching, appointed }
 import ./rules { demand, supply }
 
@@ -116,7 +116,7 @@ pub spec fn is_one_island(matching: Matching, a: Int, b: Int) -> Bool {
 }
 
 // Whether an area's main junctions are apart from those that only the switchyard connected it to.
-pub spec fn is_apart(before: Comparison, area: Area, after: Matching) -> Bool {
+pub spec fn is_apart(before: Comparison, area: IsolatedArea, after: Matching) -> Bool {
   plan_links = conductors([], before.matching.survey.plan())
   main = after.pairing.main
   every inside in area.planned {
@@ -174,7 +174,7 @@ fn is_mended(before: Comparison, difference: Difference, after: Comparison) -> B
       and is_placed_or_apart(before.matching, device, after)
     :isolated(area) =>
       area.junctions.all(each => after.islands.actual[each] == after.islands.actual[area.rest])
-    :isolated_in_plan(area) => is_cut_off(before, area, after)
+    :isolated_in_plan(area) => has_come_apart(before, area, after)
     :unpaired(junction) => before.matching.junctions.attachments[junction].all(
       each => not after.differences.has(:unpaired(junction_of[each.point]))
     )
@@ -230,7 +230,7 @@ fn is_placed_or_apart(before: Matching, number: Size, after: Comparison) -> Bool
 }
 
 // Whether an area is now apart from the planned junctions that only the switchyard connected it to.
-fn is_cut_off(before: Comparison, area: Area, after: Comparison) -> Bool {
+fn has_come_apart(before: Comparison, area: IsolatedArea, after: Comparison) -> Bool {
   claim if result { is_apart(before, area, after.matching) }
 
   main = after.matching.pairing.main

@@ -5,12 +5,14 @@
 pub data Node { look: Size, is_bare: Bool, neighbors: List<Size>, may_be_dead: Bool = false }
 
 // Whether it could be equipment that's switched out, or a loose end.
-fn Node.looks_cut_off(self) -> Bool { @neighbors.is_empty() or (@is_bare and @neighbors.size == 1) }
+fn Node.looks_like_open_bay(self) -> Bool {
+  @neighbors.is_empty() or (@is_bare and @neighbors.size == 1)
+}
 
 // Each junction's neighbors are other junctions, and none is listed twice.
 pub type Shape = Map<Size, Node>
 
-// This is false only if the two differ, whatever they leave out of what's cut off, and of joints
+// This is false only if the two differ, whatever they leave out of open bays, and of joints
 // if lines may be in segments. Islands that may be dead can be left out too.
 pub fn may_match(take first: Shape, take second: Shape, has_segments: Bool = false) -> Bool {
   var ours = Coloring.new(trimmed(first, has_segments))
@@ -27,14 +29,14 @@ pub fn may_match(take first: Shape, take second: Shape, has_segments: Bool = fal
   false
 }
 
-// A junction that's cut off may be in the plan or not. So both descriptions lose all that look like
+// An open bay may be in the plan or not. So both descriptions lose all that look like
 // one, and then all that this leaves looking like one. The same goes for joints.
 fn trimmed(take whole: Shape, has_segments: Bool) -> Shape {
   var shape = whole, waiting = shape.keys()
   while waiting.pop() is some(junction) {
     node = shape.get(junction) else continue
     looks_like_joint = has_segments and node.is_bare and node.neighbors.size == 2
-    if not node.looks_cut_off() and not looks_like_joint { continue }
+    if not node.looks_like_open_bay() and not looks_like_joint { continue }
     ends = copy node.neighbors
     for end in ends {
       shape[end].neighbors.retain(other => other != junction)

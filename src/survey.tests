@@ -546,7 +546,7 @@ test "a dead area is in no difference, and any other junction that's left over i
       is_listed = comparison.differences.has(:unpaired(terminal))
       is_in_use = not junctions.attachments[terminal].is_empty()
       expect not (is_dead and (is_paired or is_listed))
-      expect is_dead or is_paired or is_listed or not is_in_use or junctions.is_cut_off(terminal)
+      expect is_dead or is_paired or is_listed or not is_in_use or junctions.is_open_bay(terminal)
     }
   }
 }

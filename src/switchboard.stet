@@ -69,10 +69,11 @@ pub fn Switchboard.walk_island(self, start: Size, visit: fn(Size) -> Bool) -> Li
   found
 }
 
-// Whether it's no difference if the plan does without this junction, even if its island is live.
-pub fn Switchboard.can_be_unpaired(self, junction: Size) -> Bool {
+// Whether this junction has no known terminal, and is an open bay or has nothing attached. It's
+// then no difference if the plan does without it, even if its island is live.
+pub fn Switchboard.is_unmatched_bay_or_empty(self, junction: Size) -> Bool {
   @known_at[junction].is_empty()
-    and (@junctions.attachments[junction].is_empty() or @junctions.is_cut_off(junction))
+    and (@junctions.attachments[junction].is_empty() or @junctions.is_open_bay(junction))
 }
 
 // Whether this junction is a joint if the plan does without it, and its lines don't make a loop.

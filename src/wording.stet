@@ -2,7 +2,7 @@
 import shlex
 import ./differences { Difference }
 import ./grid { Model, voltage_text }
-import ./islands { Area }
+import ./islands { IsolatedArea }
 import ./junctions { Attachment }
 import ./matching { Matching }
 import ./survey { Survey }
@@ -121,7 +121,7 @@ fn name_with_pieces(survey: Survey, planned: Size, pieces: [Size]) -> Text {
   "{name} ({if pieces.size == 1 { "piece" } else { "pieces" }} {point_names(survey.actual(), pieces)})"
 }
 
-fn area_names(survey: Survey, area: Area) -> Text {
+fn area_names(survey: Survey, area: IsolatedArea) -> Text {
   names = area.planned.map(planned => {
     pieces = area.pieces.filter(piece => piece.1 == planned).map(piece => piece.0)
     name_with_pieces(survey, planned, pieces)
@@ -131,7 +131,7 @@ fn area_names(survey: Survey, area: Area) -> Text {
 }
 
 // Names the junction that only one description connects an area to.
-fn rest_name(matching: Matching, area: Area) -> Text {
+fn rest_name(matching: Matching, area: IsolatedArea) -> Text {
   names = matching.owners[area.rest].map(planned => {
     is_split = matching.owners.count(owners => owners.has(planned)) > 1
     name_with_pieces(matching.survey, planned, if is_split { [area.rest] } else { List<Size>() })

@@ -22,7 +22,7 @@ fn Joining.bridge_gaps(edit self, pairing: Pairing) {
   for gap in found {
     switch = pairing.corrections.get(gap.near)?.switch
     is_found_open = switch is not none and switch == pairing.corrections.get(gap.far)?.switch
-    if is_found_open or @is_needed(gap) { @bridge(gap) }
+    if is_found_open or @makes_lacking_line(gap) { @bridge(gap) }
   }
 }
 
@@ -64,7 +64,7 @@ fn Joining.halves(self, gap: Gap) -> List<Tally> {
 }
 
 // Whether the plan lacks the whole line, and can do without each half where it is.
-fn Joining.is_needed(self, gap: Gap) -> Bool {
+fn Joining.makes_lacking_line(self, gap: Gap) -> Bool {
   @lacks_line(@end_of(@behind(gap.near)), @end_of(@behind(gap.far)))
     and @halves(gap).all(half => half.planned == 0 or half.actual > half.planned)
 }

@@ -36,7 +36,7 @@ fn Layout.islands_on_spares(self) -> List<List<Size>> {
     island.size <= max_region_size and island.all(planned => {
       main = @main[planned] else return false
       is_tied = @paired_counts[@survey.network_of[main]] > island.size
-      @board.can_be_unpaired(main) or (is_tied and not @board.is_named(main))
+      @board.is_unmatched_bay_or_empty(main) or (is_tied and not @board.is_named(main))
     })
   })
 }
