@@ -7,7 +7,7 @@ import ./shapes { Node, Shape }
 import ./survey { Survey }
 import ./switchboard { Switchboard }
 
-part census/dead_areas
+part census/maybe_dead
 
 // What a junction has in common with any that it's paired with, if there are no differences.
 type Look {

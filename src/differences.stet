@@ -1,5 +1,6 @@
 // Lists the ways in which the switchyard differs from the plan.
-import ./islands { IsolatedArea, Islands, are_cut_off, are_islands, dead_terminals }
+import ./dead_areas { are_cut_off, dead_terminals }
+import ./islands { IsolatedArea, Islands, are_islands }
 import ./matching { Matching }
 import ./pairing { Pairing }
 import ./refitting

@@ -56,33 +56,6 @@ pub fn networks_of(positions: [Link], island_of: [Size]) -> List<Size> {
   island_of.map(island => network_of[island])
 }
 
-// Whether no closed switches and branches connect one of these terminals to a paired junction.
-pub spec fn are_cut_off(flags: [Bool], matching: Matching) -> Bool {
-  links = conductors(matching.survey.positions, matching.survey.actual())
-  flags.size == matching.owners.size and every terminal, is_flagged in flags {
-    every junction, owners in matching.owners {
-      not is_flagged or owners.size == 0 or not groups.is_connected(links, terminal, junction)
-    }
-  }
-}
-
-// For each terminal, whether its island is dead: only open switches tie it to the planned grid, and
-// the plan needs nothing in it.
-pub fn dead_terminals(matching: Matching) -> List<Bool> {
-  claim are_cut_off(result, matching)
-
-  survey = matching.survey
-  needed = matching.needed_islands()
-  var tied = Set<Size>()
-  for junction, owners in matching.owners {
-    if not owners.is_empty() { tied.add(survey.network_of[junction]) }
-  }
-
-  List.filled_by(survey.island_of.size, terminal => {
-    not needed[survey.island_of[terminal]] and tied.has(survey.network_of[terminal])
-  })
-}
-
 // Paired junctions that are in one island in both descriptions. `rest` is a junction of the larger
 // part that one description connects them to, and the other doesn't.
 pub data IsolatedArea {

@@ -2,6 +2,7 @@
 // each junction is part of, and which planned connection each device makes.
 import ./connections { Place }
 import ./corridors { Corridor }
+import ./dead_areas { needed_islands }
 import ./grid { Kind }
 import ./joints
 import ./junctions { Attachment, Junctions }
@@ -78,7 +79,7 @@ pub fn Matching.new(survey: Survey, take paired: Pairing) -> Matching {
     unfilled: survey.connections.all.map(connection => connection.unnamed_count),
   }
 
-  matching.is_needed = matching.needed_islands()
+  matching.is_needed = needed_islands(survey, matching.wiring, matching.owners, matching.roles)
   matching.orient_known_devices()
 
   // Branches go first, since their far ends say whose piece a junction is, and equipment can't.
@@ -227,26 +228,6 @@ pub fn Matching.in_place(self) -> List<List<Size>> {
   }
 
   lists
-}
-
-// For each island, whether it has a junction that's paired, or a device with a part in the plan.
-pub fn Matching.needed_islands(self) -> List<Bool> {
-  claim every junction, owners in @owners {
-    owners.size == 0 or result.get(@survey.island_of[junction]) == true
-  }
-
-  island_of = @survey.island_of
-  var is_needed = List.filled(island_of.size, false)
-  for junction, owners in @owners {
-    if not owners.is_empty() { is_needed[island_of[junction]] = true }
-  }
-
-  for device, role in @roles {
-    if role is none { continue }
-    for end in @wiring.ends[device] { is_needed[island_of[end]] = true }
-  }
-
-  is_needed
 }
 
 // A junction is paired with the planned ones that it's the main one of, or has a known terminal of.
@@ -517,7 +498,7 @@ fn Matching.lumped_role(self, kind: Kind, terminal: Size) -> Role? {
 // Makes each unpaired junction a piece of the planned junction that most of its devices belong at.
 // A further circuit is no reason to, in an island where the plan needs nothing.
 fn Matching.adopt_pieces(edit self, likely: Map<Size, Role>) {
-  @is_needed = @needed_islands()
+  @is_needed = needed_islands(@survey, @wiring, @owners, @roles)
   for junction in 0..@owners.size {
     if not @is_needed[@survey.island_of[junction]] { continue }
     if not @owners[junction].is_empty() or @junctions.is_loose_end(junction) { continue }

@@ -5,6 +5,7 @@
 import ./census { Census }
 import ./connections { Place }
 import ./corrections { Corrected }
+import ./dead_areas { IslandWalker }
 import ./effort { Effort, Exhausted }
 import ./grid { Kind }
 import ./islands
@@ -196,36 +197,30 @@ fn Layout.switched_out_count(self, kind: Kind, junction: Size, far_main: Size?) 
   })
 }
 
-fn Layout.covers(self, junctions: [Size]) -> Bool {
-  var is_dead = Map<Size, Bool>()
-  junctions.all(junction => not @is_left_over(junction, edit is_dead))
+fn Layout.covers(self, junctions: [Size]) -> Bool { @left_over(junctions, enough: 1).is_empty() }
+
+// Those of these junctions that would be listed as only in the switchyard. It stops once it has
+// `enough`.
+fn Layout.left_over(self, junctions: [Size], enough: Size? = none) -> List<Size> {
+  var found = List<Size>(), walker = IslandWalker.new(@board)
+  for junction in junctions {
+    if not @owners[junction].is_empty() { continue }
+    if @board.is_unmatched_bay_or_empty(junction) or @is_joint(junction) { continue }
+    is_tied = @paired_counts[@survey.network_of[junction]] > 0
+    if walker.is_dead(junction, is_tied, each => @is_needed(each)) { continue }
+    found.push(junction)
+    if found.size == enough { break }
+  }
+
+  found
 }
 
-// Whether a junction would be listed as only in the switchyard. `is_dead` keeps what's been found
-// out about islands, so that each is walked once.
-fn Layout.is_left_over(self, junction: Size, edit is_dead: Map<Size, Bool>) -> Bool {
-  if not @owners[junction].is_empty()
-      or @board.is_unmatched_bay_or_empty(junction)
-      or @is_joint(junction) {
-    return false
-  }
-
-  if @paired_counts[@survey.network_of[junction]] == 0 { return true }
-
-  // A fit that lacks equipment doesn't show that the plan can do without an island that it had.
-  if @standard is :but_for_equipment and @first_islands.has(@survey.island_of[junction]) {
-    return true
-  }
-
-  if is_dead.get(junction) is some(found) { return not found }
-  var visited = List<Size>()
-  island = @board.walk_island(junction, each => {
-    visited.push(each)
-    @owners[each].is_empty() and not @board.is_named(each) and not is_dead.has(each)
-  })
-
-  for each in visited { is_dead[each] = island is not none }
-  island is none
+// Whether the plan needs a junction, as far as a pairing can tell. A fit that lacks equipment is
+// too weak a sign that the plan can do without an island that it had.
+fn Layout.is_needed(self, junction: Size) -> Bool {
+  not @owners[junction].is_empty()
+    or @board.is_named(junction)
+    or (@standard is :but_for_equipment and @first_islands.has(@survey.island_of[junction]))
 }
 
 // Whether a planned junction and its main one have no difference, as far as their neighbors have

@@ -4,11 +4,9 @@ part of refitting
 
 // Moves such islands onto the junctions that are left over, and returns the planned ones it moved.
 fn Layout.move_small_islands(edit self, edit is_guess: [Bool]) -> List<Size> {
-  var moved = List<Size>(), is_dead = Map<Size, Bool>()
-  left_over = @spares.filter(junction => {
-    @is_left_over(junction, edit is_dead) and @reached(junction).all(far => @owners[far].is_empty())
-  })
-
+  var moved = List<Size>()
+  left_over =
+    @left_over(@spares).filter(junction => @reached(junction).all(far => @owners[far].is_empty()))
   if left_over.is_empty() { return moved }
   var movable = @islands_on_spares()
   last_try = @try_count + max_tries
