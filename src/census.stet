@@ -220,6 +220,7 @@ fn Census.is_surely_planned(self, board: Switchboard, junction: Size) -> Bool {
   not (may_be_loose or board.may_be_joint(junction) or board.is_unmatched_bay_or_empty(junction))
 }
 
+// A junction on the border of a region is paired already.
 fn Census.may_be_joint(self, board: Switchboard, junction: Size) -> Bool {
   board.may_be_joint(junction) and not @border.has(junction)
 }
@@ -241,8 +242,8 @@ fn Census.sightings_at(self, board: Switchboard, junction: Size) -> List<Sightin
   var fewest = 0, most = 0
   for start in junctions.attachments[junction] {
     next = junctions.far_junction(start) else continue
-    last = junctions.follow(start, other => @may_be_joint(board, other), _ => {})
-    far = junctions.far_junction(last) else panic("a line has two ends")
+    far = junctions.far_end(start, other => @may_be_joint(board, other))
+      else panic("a line has two ends")
     if far != junction {
       edit circuits = branches.get_or_insert((start.kind, far), Circuits {})
       circuits.count += 1
@@ -250,7 +251,7 @@ fn Census.sightings_at(self, board: Switchboard, junction: Size) -> List<Sightin
     }
 
     // The plan may have any junction on the way, and those all look alike. A loop gets there twice.
-    if last.device == start.device { continue }
+    if next == far { continue }
     most += 1
     for nth in 0..(if far == junction { 2 } else { 1 }) {
       found.push(Sighting { feature: :circuit(look, :line, @looks[next], nth), is_certain: false })

@@ -74,7 +74,7 @@ fn Search.new(outline: Outline) -> Search {
 
 fn Search.is_planned(self, node: Size) -> Bool { @outline.nodes[node].yard is none }
 
-fn Search.is_passed(self, node: Size) -> Bool { @outline.is_passed(node, @cluster_of) }
+fn Search.may_be_joint(self, node: Size) -> Bool { @outline.may_be_joint(node, @cluster_of) }
 
 // Adds the nodes that a branch leads to, and past.
 fn Search.add_reached(self, edit found: Set<Size>, start: Branch) {
@@ -102,7 +102,7 @@ fn Search.candidates(self, node: Size) -> Set<Size> {
   found.retain(
     other => @is_planned(other) != @is_planned(node) and @outline.nodes[other].voltage == voltage
   )
-  if @is_passed(node) and not @is_laying_over { found.retain(other => not @is_passed(other)) }
+  if @may_be_joint(node) and not @is_laying_over { found.retain(other => not @may_be_joint(other)) }
   found
 }
 
@@ -113,13 +113,13 @@ fn Search.partnering(self, node: Size, other: Size) -> outline.Likeness? {
   if not @outline.has_segments { return plain }
   (actual, planned) = if @is_planned(node) { (other, node) } else { (node, other) }
   var score = plain.score
-  if @beside_gaps.has(actual) and not @is_passed(actual) {
+  if @beside_gaps.has(actual) and not @may_be_joint(actual) {
     // A line that's open between segments may be a spare, so it's never part of a sure match.
     closed =
       likeness(@outline.profile(actual, @cluster_of, crosses_gaps: false), @profiles[planned])
     if closed.is_exact { return closed }
     score = max(closed.score, score - 1)
-  } else if @is_passed(actual) and @is_passed(planned) {
+  } else if @may_be_joint(actual) and @may_be_joint(planned) {
     // Along one run, only the known matches of their own two lines tell junctions apart.
     known = @outline.nodes[planned].known
     score += @outline.nodes[actual].known.count(device => known.has(device))
@@ -129,12 +129,12 @@ fn Search.partnering(self, node: Size, other: Size) -> outline.Likeness? {
 
   if @yard_profile(actual) is some(whole) {
     score = max(score, likeness(whole, @profiles[planned]).score)
-  } else if @is_passed(actual) {
+  } else if @may_be_joint(actual) {
     if cover(@profiles[actual], @profiles[planned]).lacking > 0 { return none }
     score -= 1
   }
 
-  outline.Likeness { ..plain, score: score - Int(@is_passed(planned)) }
+  outline.Likeness { ..plain, score: score - Int(@may_be_joint(planned)) }
 }
 
 // An open breaker can make a bus look like a joint, or less like itself than a joint does. So this
@@ -176,7 +176,7 @@ fn Search.joining(self, node: Size, cluster: Size) -> outline.Likeness? {
   yard = @outline.nodes[node].yard
   is_elsewhere =
     yard is not none and @members[cluster].all(member => @outline.nodes[member].yard != yard)
-  if is_elsewhere and @is_passed(node) { return none }
+  if is_elsewhere and @may_be_joint(node) { return none }
   penalty = if is_elsewhere { 2 } else { 1 }
   outline.Likeness { score: covered.weight - covered.lacking - penalty, is_exact: false }
 }
@@ -224,7 +224,7 @@ fn Search.choices(self, node: Size) -> Choices? {
 
 // If this node's best partner prefers some other place, this is that partner's proposal.
 fn Search.propose(self, start: Size) -> Proposal? {
-  if @is_passed(start) and not @may_be_bus(start) { return none }
+  if @may_be_joint(start) and not @may_be_bus(start) { return none }
   var node = start, ours = try @choices(start)
   loop {
     partner = ours.partners.first() else break
@@ -271,15 +271,15 @@ const busy_branch_count = 32
 
 // Makes a move, and returns the nodes whose proposals it may have changed.
 fn Search.place(edit self, move: Move) -> List<Size> {
-  if not move.nodes.any(node => @is_passed(node)) { return @settle(@assign(move)) }
+  if not move.nodes.any(node => @may_be_joint(node)) { return @settle(@assign(move)) }
   @settle(@assign(Move { ..move, nodes: @one_from_each_run(move.nodes) }))
 }
 
 // Of equal choices along one run of lines, only one can be right. This prefers one that isn't like
 // a joint, and then one with more in its yard. The others are dropped.
 fn Search.one_from_each_run(edit self, nodes: [Size]) -> List<Size> {
-  var kept = nodes.filter(node => not @is_passed(node)), rivals = Set<Size>()
-  for node in nodes.filter(each => @is_passed(each)).sorted_by(each => -@yard_mates(each).size) {
+  var kept = nodes.filter(node => not @may_be_joint(node)), rivals = Set<Size>()
+  for node in nodes.filter(each => @may_be_joint(each)).sorted_by(each => -@yard_mates(each).size) {
     if rivals.has(node) { continue }
     var along = Set<Size>()
     for branch in @outline.nodes[node].branches { @add_reached(edit along, branch) }
@@ -315,7 +315,7 @@ fn Search.settle(edit self, cluster: Size) -> List<Size> {
   for neighbor in neighbors {
     @profiles[neighbor] = @outline.profile(neighbor, @cluster_of)
     branches = @outline.nodes[neighbor].branches
-    if branches.size > busy_branch_count or @is_passed(neighbor) { continue }
+    if branches.size > busy_branch_count or @may_be_joint(neighbor) { continue }
     for branch in branches { @add_reached(edit affected, branch) }
   }
 
@@ -350,9 +350,9 @@ fn Search.spread(edit self, take starts: List<Size>) {
 // Whether nothing that's been placed so far leads to this node.
 fn Search.is_remote(self, node: Size) -> Bool {
   @cluster_of[node] is none
-    and not @is_passed(node)
+    and not @may_be_joint(node)
     and @outline.nodes[node].branches.all(branch => {
-      @cluster_of[@outline.follow(branch, @cluster_of, _ => {})] is none
+      @cluster_of[@outline.far_end(branch, @cluster_of)] is none
     })
 }
 

@@ -74,10 +74,7 @@ fn Corrected.corrections(self, survey: Survey) -> Map<Size, Correction> {
 // How many of a planned junction's devices one of its pieces has.
 fn Corrected.planned_count(self, survey: Survey, planned: Size, piece: Size) -> Int {
   var offered = survey.junctions.attachments[piece].map(attachment => {
-    has_segments = survey.inputs.allowances.has_segments
-    last =
-      @junctions.follow(attachment, other => has_segments and not @pairing.main.has(other), _ => {})
-    (attachment.kind, @junctions.far_junction(last))
+    (attachment.kind, @junctions.far_end(attachment, other => @may_be_joint(other)))
   })
 
   var count = 0
@@ -89,3 +86,6 @@ fn Corrected.planned_count(self, survey: Survey, planned: Size, piece: Size) -> 
 
   count
 }
+
+// This only helps to choose a main piece, so it goes by the main junctions alone.
+fn Corrected.may_be_joint(self, junction: Size) -> Bool { not @pairing.main.has(junction) }

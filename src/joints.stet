@@ -39,6 +39,8 @@ type Joining {
   tallies: Map<Place, Tally> = Map(),
 }
 
+// This starts with all that may be joints. The pairing is done by now, so a junction is also ruled
+// out if it would be part of a planned one once a switch is put right.
 fn Joining.new(survey: Survey, pairing: Pairing) -> Joining {
   junctions = survey.junctions
   var paired = Set.of(pairing.main.filter_map(main => main)), joints = Set<Size>()
@@ -48,7 +50,7 @@ fn Joining.new(survey: Survey, pairing: Pairing) -> Joining {
   }
 
   for junction in 0..junctions.attachments.size {
-    if junctions.has_just_two_lines(junction) and not paired.has(junction) { joints.add(junction) }
+    if junctions.looks_like_joint(junction) and not paired.has(junction) { joints.add(junction) }
   }
 
   Joining { survey, paired, joints }

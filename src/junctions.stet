@@ -29,9 +29,10 @@ pub data Junctions {
   yard_of: List<Size>,  // A yard is all that switches could join, and goes by its first terminal.
   attachments: List<List<Attachment>>,
   has_open_switch: List<Bool>,  // Whether one leads from the junction to another.
+  has_segments: Bool,
 }
 
-pub fn Junctions.new(model: Model, positions: [Link]) -> Junctions {
+pub fn Junctions.new(model: Model, positions: [Link], has_segments: Bool) -> Junctions {
   claim result.of_terminal.size == model.points.size
 
   // Two terminals share a junction exactly when closed switches connect them.
@@ -53,7 +54,7 @@ pub fn Junctions.new(model: Model, positions: [Link]) -> Junctions {
 
   attachments = attachments_by(model, terminal => of_terminal[terminal])
   yard_of = groups.label(model.points.size, positions.map(link => Link { ..link, is_closed: true }))
-  Junctions { of_terminal, yard_of, attachments, has_open_switch }
+  Junctions { of_terminal, yard_of, attachments, has_open_switch, has_segments }
 }
 
 pub fn Junctions.is_same_yard(self, a: Size, b: Size) -> Bool { @yard_of[a] == @yard_of[b] }
@@ -71,24 +72,34 @@ pub fn Junctions.has_just_one_line(self, junction: Size) -> Bool {
   @attachments[junction] is [line] and line.kind is :line
 }
 
-pub fn Junctions.has_just_two_lines(self, junction: Size) -> Bool {
-  @attachments[junction] is [a, b] and a.kind is :line and b.kind is :line and a.device != b.device
+// Whether two ends, each given by its device and its kind, are of two different lines.
+pub fn are_two_lines(a: (Size, Kind), b: (Size, Kind)) -> Bool {
+  a.1 is :line and b.1 is :line and a.0 != b.0
 }
 
-// Visits an attachment, and each line that carries on from it through a junction that has just the
-// two and that `is_joint` allows. It stops if it comes back to where it began, and returns the
-// last.
+// With --segments, a junction looks like a joint if it has two lines and nothing else. It may be
+// one unless the plan has it, which each stage judges by what it knows so far, in a `may_be_joint`
+// of its own. joints.stet decides which really are, once the pairing is done.
+pub fn Junctions.looks_like_joint(self, junction: Size) -> Bool {
+  @has_segments
+    and @attachments[junction] is [a, b]
+    and are_two_lines((a.device, a.kind), (b.device, b.kind))
+}
+
+// Visits an attachment, and each line that carries on from it through a junction that looks like a
+// joint and that `may_be_joint` allows. It stops if it comes back to where it began, and returns
+// the last.
 pub fn Junctions.follow(
   self,
   start: Attachment,
-  is_joint: fn(Size) -> Bool,
+  may_be_joint: fn(Size) -> Bool,
   visit: fn(Attachment),
 ) -> Attachment {
   var last = start
   loop {
     visit(last)
     far = @far_junction(last) else return last
-    if far == @of_terminal[start.point] or not is_joint(far) or not @has_just_two_lines(far) {
+    if far == @of_terminal[start.point] or not @looks_like_joint(far) or not may_be_joint(far) {
       return last
     }
 
@@ -97,17 +108,26 @@ pub fn Junctions.follow(
   }
 }
 
-pub fn Junctions.run_from(self, start: Attachment, is_joint: fn(Size) -> Bool) -> List<Attachment> {
+// The junction where a branch ends, beyond any such joints. This is none for equipment.
+pub fn Junctions.far_end(self, start: Attachment, may_be_joint: fn(Size) -> Bool) -> Size? {
+  @far_junction(@follow(start, may_be_joint, _ => {}))
+}
+
+pub fn Junctions.run_from(
+  self,
+  start: Attachment,
+  may_be_joint: fn(Size) -> Bool,
+) -> List<Attachment> {
   var run = List<Attachment>()
-  _ = @follow(start, is_joint, segment => run.push(segment))
+  _ = @follow(start, may_be_joint, segment => run.push(segment))
   run
 }
 
 // A junction's neighbors, and those that its lines lead on to through joints.
-pub fn Junctions.reached(self, junction: Size, is_joint: fn(Size) -> Bool) -> List<Size> {
+pub fn Junctions.reached(self, junction: Size, may_be_joint: fn(Size) -> Bool) -> List<Size> {
   var found = List<Size>()
   for start in @attachments[junction] {
-    _ = @follow(start, is_joint, segment => {
+    _ = @follow(start, may_be_joint, segment => {
       if @far_junction(segment) is some(far) { found.push(far) }
     })
   }

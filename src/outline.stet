@@ -1,6 +1,6 @@
 // Both descriptions as one graph, and how alike two of its nodes look.
 import ./grid { Device, Inputs, Kilovolts, Kind }
-import ./junctions { Junctions }
+import ./junctions { Junctions, are_two_lines }
 
 // One end of a line or a transformer. `far` is the node at the other.
 pub data Branch { device: Size, kind: Kind, far: Size, known: Size? }
@@ -11,8 +11,8 @@ pub data Node {
   voltage: Kilovolts,
   equipment: List<Kind> = [],
   branches: List<Branch> = [],
-  known: List<Size> = [],    // The planned devices here that known matches name.
-  is_through: Bool = false,  // With --segments, whether it looks as a joint would.
+  known: List<Size> = [],  // The planned devices here that known matches name.
+  looks_like_joint: Bool = false,
   is_open_bay: Bool = false,
   has_gap: Bool = false,  // Whether it's two loose ends that face each other, taken as one.
 }
@@ -79,37 +79,37 @@ pub fn Outline.new(inputs: Inputs, junctions: Junctions) -> Outline {
     has_segments: inputs.allowances.has_segments,
   }
 
-  if inputs.allowances.has_segments { outline.mark_through_nodes() }
+  if inputs.allowances.has_segments { outline.mark_joint_lookalikes() }
   outline
 }
 
-// A ring with no other kind of node is left unmarked, since there'd be nothing left of it.
-fn Outline.mark_through_nodes(edit self) {
+// This is `Junctions.looks_like_joint` for nodes. With nothing paired yet, like has to be compared
+// with like, so planned junctions are marked too, and so is a gap. A ring with no other kind of
+// node is left unmarked, since there'd be nothing left of it.
+fn Outline.mark_joint_lookalikes(edit self) {
   for edit node in @nodes {
-    node.is_through = node.equipment.is_empty()
+    node.looks_like_joint = node.equipment.is_empty()
       and node.branches is [a, b]
-      and a.kind is :line
-      and b.kind is :line
-      and a.device != b.device
+      and are_two_lines((a.device, a.kind), (b.device, b.kind))
   }
 
   unplaced = List<Size?>.filled(@nodes.size, none)
   var is_reached = List.filled(@nodes.size, false)
   for node in @nodes {
-    if node.is_through { continue }
+    if node.looks_like_joint { continue }
     for branch in node.branches {
       for each in @run(branch, unplaced) { is_reached[each.far] = true }
     }
   }
 
   for number, reached in is_reached {
-    if not reached { @nodes[number].is_through = false }
+    if not reached { @nodes[number].looks_like_joint = false }
   }
 }
 
-// A node that looks like a joint is taken for one, and looked past, until it's placed.
-pub fn Outline.is_passed(self, node: Size, cluster_of: [Size?]) -> Bool {
-  @nodes[node].is_through and cluster_of[node] is none
+// A node that looks like a joint is looked past until it's placed.
+pub fn Outline.may_be_joint(self, node: Size, cluster_of: [Size?]) -> Bool {
+  @nodes[node].looks_like_joint and cluster_of[node] is none
 }
 
 // Visits a branch, and each that carries on from it past such nodes. It returns where they end.
@@ -117,10 +117,14 @@ pub fn Outline.follow(self, start: Branch, cluster_of: [Size?], visit: fn(Branch
   var branch = start
   loop {
     visit(branch)
-    if not @is_passed(branch.far, cluster_of) { return branch.far }
+    if not @may_be_joint(branch.far, cluster_of) { return branch.far }
     lines = @nodes[branch.far].branches
     branch = if lines[0].device == branch.device { lines[1] } else { lines[0] }
   }
+}
+
+pub fn Outline.far_end(self, start: Branch, cluster_of: [Size?]) -> Size {
+  @follow(start, cluster_of, _ => {})
 }
 
 pub fn Outline.run(self, start: Branch, cluster_of: [Size?]) -> List<Branch> {

@@ -7,7 +7,10 @@ fn two_stations() -> Outline {
       + "switch r a idle open; line l1 a b; line l2 a2 b; load d a2; generator g b",
     "junction A 230; junction B 230; line L A B; load D A",
   )
-  Outline.new(inputs, Junctions.new(inputs.switchyard.model, inputs.switchyard.positions()))
+  Outline.new(
+    inputs,
+    Junctions.new(inputs.switchyard.model, inputs.switchyard.positions(), has_segments: false),
+  )
 }
 
 test "each junction that's in use is a node" {
@@ -55,6 +58,6 @@ test "a row of feeders has the profile of one load, if loads are lumped" {
     "junction A 230; load D A",
     allowances: Allowances { lumped: [:load] },
   )
-  outline = Outline.new(inputs, Junctions.new(inputs.switchyard.model, []))
+  outline = Outline.new(inputs, Junctions.new(inputs.switchyard.model, [], has_segments: false))
   expect outline.profile(0, [none, none]) == outline.profile(1, [none, none])
 }

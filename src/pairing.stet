@@ -95,7 +95,10 @@ fn Work.new(survey: Survey) -> Work {
   // A junction with nothing attached is only a candidate in a site that has no others.
   var in_site = List.filled(survey.sites.count, List<Size>())
   for terminal, site in survey.sites.of_terminal {
-    if junctions.attachments[terminal].is_empty() or survey.sites.is_passed[terminal] { continue }
+    if junctions.attachments[terminal].is_empty() or survey.sites.may_be_joint[terminal] {
+      continue
+    }
+
     in_site[site].push(terminal)
   }
 
@@ -174,7 +177,7 @@ fn Work.add_offer(edit self, junction: Size) {
     var known: Size? = none
     last = @junctions.follow(
       attachment,
-      other => @survey.sites.is_passed[other],
+      other => @survey.sites.may_be_joint[other],
       segment => {
         known = known else @survey.inputs.known.devices.get(segment.device)
       },

@@ -188,7 +188,7 @@ fn Layout.switched_out_count(self, kind: Kind, junction: Size, far_main: Size?) 
   far_ends = if far_main is some(main) { [main] + @open_bays(main) } else { List<Size>() }
   ([junction] + @open_bays(junction)).sum(near => {
     @board.junctions.attachments[near].count(attachment => {
-      far = @far_junction(attachment)
+      far = @far_end(attachment)
       attachment.kind == kind
         and not @survey.inputs.known.devices.has(attachment.device)
         and (far is not some(end) or far_ends.has(end) or @is_gap_before(end, far_ends))

@@ -13,8 +13,8 @@ pub data Sites {
   of_planned: List<Size>,
   cluster_of_junction: List<Size?>,
   cluster_of_planned: List<Size?>,
-  is_passed: List<Bool>,  // For each junction, whether it was taken for a joint.
-  guesses: List<Size>,    // The planned junctions that would have done as well elsewhere on a line.
+  may_be_joint: List<Bool>,  // For each junction, whether the clusters looked past it.
+  guesses: List<Size>,  // The planned junctions that would have done as well elsewhere on a line.
 }
 
 pub fn locate(inputs: Inputs, junctions: Junctions) -> Sites {
@@ -35,7 +35,7 @@ pub fn locate(inputs: Inputs, junctions: Junctions) -> Sites {
   if cluster_of[..planned_count].has(none) {
     var settled = List<Link>()
     for node, site in site_of {
-      if cluster_of[site] is none or outline.is_passed(node, cluster_of) { continue }
+      if cluster_of[site] is none or outline.may_be_joint(node, cluster_of) { continue }
       settled.push(Link { from: node, to: site })
     }
 
@@ -56,8 +56,8 @@ pub fn locate(inputs: Inputs, junctions: Junctions) -> Sites {
     of_planned: copy site_of[..planned_count],
     cluster_of_junction: outline.node_of.map(node => cluster_of[try node]),
     cluster_of_planned: copy cluster_of[..planned_count],
-    is_passed: outline.node_of.map(
-      found => found is some(node) and outline.is_passed(node, latest.of_node)
+    may_be_joint: outline.node_of.map(
+      found => found is some(node) and outline.may_be_joint(node, latest.of_node)
     ),
     guesses,
   }
@@ -78,7 +78,7 @@ fn meetings(outline: Outline, plan: Model, known: [Link]) -> List<Link> {
     })
 
     [planned] = shared else continue
-    if node.known.size > 1 and (node.is_through or outline.nodes[planned].is_through) {
+    if node.known.size > 1 and (node.looks_like_joint or outline.nodes[planned].looks_like_joint) {
       found.push(Link { from: number, to: planned })
     }
   }

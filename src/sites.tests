@@ -3,7 +3,10 @@ import ./samples { inputs_of }
 // Lists each site's terminals and planned junctions, as in "a b=A, c=".
 fn sites_of(switchyard: Str, plan: Str, known: Str = "") -> Text {
   inputs = inputs_of(switchyard, plan, known)
-  sites = locate(inputs, Junctions.new(inputs.switchyard.model, inputs.switchyard.positions()))
+  sites = locate(
+    inputs,
+    Junctions.new(inputs.switchyard.model, inputs.switchyard.positions(), has_segments: false),
+  )
   var texts = List.filled(sites.count, (List<Text>(), List<Text>()))
   for number, point in inputs.switchyard.model.points {
     texts[sites.of_terminal[number]].0.push(point.name)

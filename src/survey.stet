@@ -47,7 +47,7 @@ pub type Survey {
 pub fn Survey.new(inputs: Inputs, take positions: List<Link>) -> Survey {
   claim identical(result.inputs, inputs) and result.positions == old positions
 
-  merged = Junctions.new(inputs.switchyard.model, positions)
+  merged = Junctions.new(inputs.switchyard.model, positions, inputs.allowances.has_segments)
   located = sites.locate(inputs, merged)
   var planned_in_site = List.filled(located.count, List<Size>())
   for planned, site in located.of_planned { planned_in_site[site].push(planned) }

@@ -76,11 +76,9 @@ pub fn Switchboard.is_unmatched_bay_or_empty(self, junction: Size) -> Bool {
     and (@junctions.attachments[junction].is_empty() or @junctions.is_open_bay(junction))
 }
 
-// Whether this junction is a joint if the plan does without it, and its lines don't make a loop.
+// With no pairing to go by, only a known terminal shows that the plan has a junction.
 pub fn Switchboard.may_be_joint(self, junction: Size) -> Bool {
-  @survey.inputs.allowances.has_segments
-    and @junctions.has_just_two_lines(junction)
-    and @known_at[junction].is_empty()
+  @junctions.looks_like_joint(junction) and @known_at[junction].is_empty()
 }
 
 // The one or two junctions that a switch's ends are in.

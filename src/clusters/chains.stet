@@ -20,7 +20,7 @@ fn Search.lay_chains(edit self, cluster: Size) -> List<Size> {
   if chains.is_empty() { return made }
   runs = @stretches(cluster, is_planned: false).group_by(run => @cluster_of[run.end()])
   for chain in chains.sorted_by(each => -each.branches.size) {
-    if not @is_passed(chain.branches[0].far) { continue }
+    if not @may_be_joint(chain.branches[0].far) { continue }
     alongside = runs.get(@cluster_of[chain.end()]) else continue
     ways = alongside.flat_map(run => ways_along(chain, run))
     chosen = ways
@@ -35,7 +35,7 @@ fn Search.lay_chains(edit self, cluster: Size) -> List<Size> {
 
     for index, planned in chain.nodes() {
       if others.any(way => way.nodes[index] != chosen.nodes[index]) { @guesses.push(planned) }
-      if @is_passed(planned) {
+      if @may_be_joint(planned) {
         made.push(@assign(Move { nodes: [planned, chosen.nodes[index]] }))
       }
     }
@@ -54,7 +54,7 @@ fn Search.place_unlaid(edit self) {
   if not @outline.has_segments { return }
   @is_laying_over = true
   all = List.filled_by(@outline.nodes.size, node => Size(node))
-  @spread(all.filter(node => @is_planned(node) and @is_passed(node)))
+  @spread(all.filter(node => @is_planned(node) and @may_be_joint(node)))
 }
 
 fn Search.stretches(self, cluster: Size, is_planned: Bool) -> List<Stretch> {
@@ -62,7 +62,7 @@ fn Search.stretches(self, cluster: Size, is_planned: Bool) -> List<Stretch> {
   for start in @members[cluster] {
     if @is_planned(start) != is_planned { continue }
     for branch in @outline.nodes[start].branches {
-      if not @is_passed(branch.far) { continue }
+      if not @may_be_joint(branch.far) { continue }
       stretch = Stretch { start, branches: @outline.run(branch, @cluster_of) }
       if @cluster_of[stretch.end()] is not none { found.push(stretch) }
     }

@@ -2,35 +2,36 @@
 // where it ends changes with the pairing.
 part of refitting
 
-fn Layout.is_free_joint(self, junction: Size) -> Bool {
+// The pairing may still change, so this only holds until it does.
+fn Layout.may_be_joint(self, junction: Size) -> Bool {
   @board.may_be_joint(junction) and @owners[junction].is_empty()
+}
+
+// The junction where a branch ends. A run that comes back to where it began has no joints, so its
+// first segment is the whole line.
+fn Layout.far_end(self, start: Attachment) -> Size? {
+  junctions = @board.junctions
+  far = junctions.far_end(start, junction => @may_be_joint(junction))
+  if far == junctions.of_terminal[start.point] { junctions.far_junction(start) } else { far }
 }
 
 // Visits each segment of the line that begins here, or else just the one device. It returns the
 // junction at the far end.
 fn Layout.follow(self, start: Attachment, visit: fn(Attachment)) -> Size? {
-  junctions = @board.junctions
-  last = junctions.follow(start, junction => @is_free_joint(junction), _ => {})
-  is_loop = junctions.far_junction(last) == junctions.of_terminal[start.point]
-  junctions.far_junction(
-    junctions.follow(start, junction => not is_loop and @is_free_joint(junction), visit)
-  )
-}
-
-fn Layout.far_junction(self, start: Attachment) -> Size? {
-  @follow(start, _ => {})
+  far = @far_end(start)
+  _ = @board.junctions.follow(start, junction => far != junction, visit)
+  far
 }
 
 // The junctions that this one's branches lead to, and through.
 fn Layout.reached(self, junction: Size) -> List<Size> {
-  @board.junctions.reached(junction, other => @is_free_joint(other))
+  @board.junctions.reached(junction, other => @may_be_joint(other))
 }
 
 fn Layout.is_joint(self, junction: Size) -> Bool {
-  if not @is_free_joint(junction) { return false }
-  junctions = @board.junctions
-  ends = junctions.attachments[junction].map(start => {
-    junctions.far_junction(junctions.follow(start, other => @is_free_joint(other), _ => {}))
+  if not @may_be_joint(junction) { return false }
+  ends = @board.junctions.attachments[junction].map(start => {
+    @board.junctions.far_end(start, other => @may_be_joint(other))
   })
 
   ends[0] != ends[1]
@@ -39,14 +40,14 @@ fn Layout.is_joint(self, junction: Size) -> Bool {
 // Whether a neighbor that's still to be paired could take a joint of this line, and end it there.
 fn Layout.may_end_sooner(self, planned: Size, start: Attachment) -> Bool {
   if not @survey.inputs.allowances.has_segments { return false }
-  if @board.junctions.far_junction(start) is not some(far) or not @is_free_joint(far) {
+  if @board.junctions.far_junction(start) is not some(far) or not @may_be_joint(far) {
     return false
   }
 
   waiting = @neighbors(planned).filter(other => @main[other] is none)
   if waiting.is_empty() { return false }
   joints = @board.junctions
-    .run_from(start, other => @is_free_joint(other))[1..]
+    .run_from(start, other => @may_be_joint(other))[1..]
     .map(segment => @board.junctions.of_terminal[segment.point])
   joints.any(joint => not @open_bays(joint).is_empty()) or waiting.any(other => {
     attached = @survey.planned_attachments[other].filter(
