@@ -110,7 +110,12 @@ fn Layout.new(survey: Survey, main: [Size?]) -> Layout {
     if not attached.is_empty() and owners[junction].is_empty() { spares.push(junction) }
   }
 
-  beside = one_switch_apart(survey)
+  // A bay's devices are counted, so it's listed once however many switches lead to it.
+  var beside = survey.one_switch_apart(junction => not junctions.attachments[junction].is_empty())
+  for _, edit others in beside {
+    if others.size > 1 { others = Set.of(others).keys() }
+  }
+
   Layout {
     survey,
     board: Switchboard.new(survey),
@@ -122,22 +127,6 @@ fn Layout.new(survey: Survey, main: [Size?]) -> Layout {
     spares,
     beside,
   }
-}
-
-fn one_switch_apart(survey: Survey) -> Map<Size, List<Size>> {
-  junctions = survey.junctions
-  var beside = Map<Size, List<Size>>()
-  for link in survey.positions {
-    (a, b) = (junctions.of_terminal[link.from], junctions.of_terminal[link.to])
-    if a == b or junctions.attachments[a].is_empty() or junctions.attachments[b].is_empty() {
-      continue
-    }
-
-    beside.get_or_insert(a, []).push_unique(b)
-    beside.get_or_insert(b, []).push_unique(a)
-  }
-
-  beside
 }
 
 // The planned junctions that have something attached.

@@ -98,6 +98,20 @@ pub fn Survey.junctions_in_yard(self, terminal: Size) -> List<Size> {
   found.keys().sorted()
 }
 
+// Of the junctions that `is_kept` allows, the ones that are one open switch away from each. A
+// junction is listed again for each further switch to it.
+pub fn Survey.one_switch_apart(self, is_kept: fn(Size) -> Bool) -> Map<Size, List<Size>> {
+  var beside = Map<Size, List<Size>>()
+  for link in @positions {
+    (a, b) = (@junctions.of_terminal[link.from], @junctions.of_terminal[link.to])
+    if a == b or not is_kept(a) or not is_kept(b) { continue }
+    beside.get_or_insert(a, []).push(b)
+    beside.get_or_insert(b, []).push(a)
+  }
+
+  beside
+}
+
 pub fn Survey.actual(self) -> read Model { @inputs.switchyard.model }
 
 pub fn Survey.is_lumped(self, kind: Kind) -> Bool { @inputs.allowances.lumped.has(kind) }

@@ -30,17 +30,11 @@ fn Joining.is_loose(self, junction: Size) -> Bool {
   @survey.junctions.has_just_one_line(junction) and not @paired.has(junction)
 }
 
-// Each is listed from both sides.
+// Each is listed from both sides. A gap may have junctions with nothing attached in it.
 fn Joining.possible_gaps(self) -> List<Gap> {
   junctions = @survey.junctions
-  var beside = Map<Size, List<Size>>(), found = List<Gap>()
-  for link in @survey.positions {
-    (a, b) = (junctions.of_terminal[link.from], junctions.of_terminal[link.to])
-    if a == b { continue }
-    beside.get_or_insert(a, []).push(b)
-    beside.get_or_insert(b, []).push(a)
-  }
-
+  beside = @survey.one_switch_apart(_ => true)
+  var found = List<Gap>()
   for near, next in beside {
     if not @is_loose(near) { continue }
     var seen = Set.of([near]), waiting = copy next
