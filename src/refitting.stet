@@ -29,23 +29,22 @@ const max_widenings = 2
 const max_lookalikes = 8
 
 pub fn refit(survey: Survey, take pairing: Pairing) -> Pairing {
-  var layout = Layout.new(survey, pairing.main), is_guess = take pairing.is_guess
+  var layout = Layout.new(survey, pairing)
   in_use = layout.in_use()
   var suspects = Set.of(in_use.filter(planned => not layout.fits(planned)))
   for standard in Standard.all {
     if standard is :but_for_equipment and not survey.inputs.allowances.has_segments { continue }
     layout.standard = standard
-    suspects.extend(layout.move_small_islands(edit is_guess))
-    is_mended =
-      layout.mend_neighborhoods(edit suspects, edit is_guess) and layout.covers(layout.spares)
+    suspects.extend(layout.move_small_islands())
+    is_mended = layout.mend_neighborhoods(edit suspects) and layout.covers(layout.spares)
 
     // One island may have been taken for another, which no neighborhood shows.
     if not is_mended and in_use.size <= max_region_size {
-      if layout.pair_again(in_use, copy layout.spares, edit is_guess) { suspects.extend(in_use) }
+      if layout.pair_again(in_use, copy layout.spares) { suspects.extend(in_use) }
     }
   }
 
-  Pairing { main: take layout.main, is_guess }
+  layout.into_pairing()
 }
 
 // What counts as a fit. The stricter one comes last, so that it has the last word. The first is
@@ -55,7 +54,7 @@ type Standard = but_for_equipment | but_for_open_bays | exact
 
 // `suspects` has every planned junction that may not fit exactly. This returns whether they all fit
 // in the end.
-fn Layout.mend_neighborhoods(edit self, edit suspects: Set<Size>, edit is_guess: [Bool]) -> Bool {
+fn Layout.mend_neighborhoods(edit self, edit suspects: Set<Size>) -> Bool {
   var misfits = Set.of(suspects.keys().filter(planned => not @fits(planned))), tried = Set<Size>()
   for start in misfits.keys() {
     if tried.has(start) or not misfits.has(start) { continue }
@@ -63,7 +62,7 @@ fn Layout.mend_neighborhoods(edit self, edit suspects: Set<Size>, edit is_guess:
     tried.extend(region)
     for _ in 0..=max_widenings {
       if region.size > max_region_size { break }
-      if @pair_again(region, [], edit is_guess) {
+      if @pair_again(region, []) {
         for planned in region { _ = misfits.swap_remove(planned) }
         suspects.extend(region + region.flat_map(planned => @neighbors(planned)))
         break
@@ -82,6 +81,7 @@ type Layout {
   board: Switchboard,
   standard: Standard = :exact,
   main: List<Size?>,
+  is_guess: List<Bool>,
   owners: List<List<Size>>,  // For each junction, the planned ones that it's the main one of.
   paired_counts: List<Int>,  // For each network, how many planned junctions are paired in it.
   first_islands: Set<Size>,  // The islands that were paired to begin with.
@@ -91,7 +91,8 @@ type Layout {
   try_count: Size = 0,  // The pairs that have been tried so far.
 }
 
-fn Layout.new(survey: Survey, main: [Size?]) -> Layout {
+fn Layout.new(survey: Survey, take pairing: Pairing) -> Layout {
+  Pairing { main, is_guess, .. } = take pairing
   junctions = survey.junctions
   var owners = List.filled(junctions.of_terminal.size, List<Size>())
   var paired_counts = List.filled(owners.size, 0)
@@ -119,15 +120,18 @@ fn Layout.new(survey: Survey, main: [Size?]) -> Layout {
   Layout {
     survey,
     board: Switchboard.new(survey),
+    first_islands: Set.of(main.filter_map(found => survey.island_of[try found])),
     main,
+    is_guess,
     owners,
     paired_counts,
-    first_islands: Set.of(main.filter_map(found => survey.island_of[try found])),
     known_device_counts,
     spares,
     beside,
   }
 }
+
+fn Layout.into_pairing(take self) -> Pairing { Pairing { main: @main, is_guess: @is_guess } }
 
 // The planned junctions that have something attached.
 fn Layout.in_use(self) -> List<Size> {
@@ -363,7 +367,7 @@ type Search {
 
 // Pairs a region so that all of it fits, or else leaves it as it was and returns false. No
 // junction that it had, and none of `others`, may be left as a difference.
-fn Layout.pair_again(edit self, region: [Size], others: [Size], edit is_guess: [Bool]) -> Bool {
+fn Layout.pair_again(edit self, region: [Size], others: [Size]) -> Bool {
   order = @outside_in(region)
   former = order.map(planned => @main[planned])
   to_cover = former.filter_map(main => main) + others
@@ -374,8 +378,8 @@ fn Layout.pair_again(edit self, region: [Size], others: [Size], edit is_guess: [
   for index, main in search.found else former {
     planned = order[index]
     @set_main(planned, main)
-    if main != former[index] { is_guess[planned] = search.tries_left == 0 }
-    if search.is_ambiguous[index] { is_guess[planned] = true }
+    if main != former[index] { @is_guess[planned] = search.tries_left == 0 }
+    if search.is_ambiguous[index] { @is_guess[planned] = true }
   }
 
   for junction in former.filter_map(main => main) {

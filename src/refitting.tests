@@ -234,9 +234,9 @@ test "a search that runs out leaves the switches as they were" (seed: u32) {
   survey = Survey.new(inputs, inputs.switchyard.positions())
   first = compare(survey)
   paired = first.matching.pairing
-  var layout = Layout.new(survey, paired.main), effort = Effort.new(rng.below(6_000))
+  var layout = Layout.new(survey, paired), effort = Effort.new(rng.below(6_000))
   leads = Leads.new(first)
-  var hunt = Hunt { leads, max_switches: 3, misfits: Set(), is_guess: paired.is_guess }
+  var hunt = Hunt { leads, max_switches: 3, misfits: Set() }
   is_mended = layout.flip_around(edit hunt, layout.in_use(), edit effort) catch Exhausted(_) {
     false
   }

@@ -3,7 +3,7 @@
 part of refitting
 
 // Moves such islands onto the junctions that are left over, and returns the planned ones it moved.
-fn Layout.move_small_islands(edit self, edit is_guess: [Bool]) -> List<Size> {
+fn Layout.move_small_islands(edit self) -> List<Size> {
   var moved = List<Size>()
   left_over =
     @left_over(@spares).filter(junction => @reached(junction).all(far => @owners[far].is_empty()))
@@ -15,7 +15,7 @@ fn Layout.move_small_islands(edit self, edit is_guess: [Bool]) -> List<Size> {
     if @covers([junction]) { continue }
     for index in 0..movable.size {
       if @try_count >= last_try { return moved }
-      if @pair_again(movable[index], [junction], edit is_guess) {
+      if @pair_again(movable[index], [junction]) {
         moved.extend(movable.remove(index))
         break
       }

@@ -15,13 +15,12 @@ pub fn correct(
   leads: Leads,
   difference_count: Size,
 ) -> Corrected? {
-  var layout = Layout.new(survey, pairing.main)
+  var layout = Layout.new(survey, pairing)
   in_use = layout.in_use()
   var hunt = Hunt {
     leads,
     max_switches: difference_count,
     misfits: Set.of(in_use.filter(planned => not layout.fits(planned))),
-    is_guess: pairing.is_guess,
   }
 
   // A crowded neighborhood mustn't use up a quiet one's steps, so each gets a share. Those that run
@@ -51,7 +50,7 @@ pub fn correct(
   Corrected {
     switches: hunt.flipped,
     junctions: layout.board.junctions,
-    pairing: Pairing { main: layout.main, is_guess: hunt.is_guess },
+    pairing: layout.into_pairing(),
   }
 }
 
@@ -60,7 +59,6 @@ type Hunt {
   leads: read Leads,
   max_switches: Size,
   misfits: Set<Size>,
-  is_guess: List<Bool>,
   tried: Set<Size> = Set(),
   flipped: List<Size> = [],
 }
@@ -128,9 +126,7 @@ fn Layout.flip_around(edit self, edit hunt: Hunt, region: [Size], edit effort: E
   proposed = hunt.leads.around(junctions.keys(), edit effort).filter(switch => inside.has(switch))
   all = Set.of(proposed + inside.keys().sorted()).keys()
   var trial = Trial { region, weight, census, flips_left: max_flips_per_junction * junctions.size }
-  if trial.census.imbalance == 0 and @pair_as_set(edit hunt, edit trial, edit effort) {
-    return true
-  }
+  if trial.census.imbalance == 0 and @pair_as_set(edit trial, edit effort) { return true }
 
   // One switch is the simplest account. Failing that, the likely ones are usually right.
   alone = trial.census.near_all_surplus(@board, all)
@@ -172,11 +168,11 @@ fn Layout.add_unpaired(self, edit found: Set<Size>, take starts: List<Size>, edi
   }
 }
 
-fn Layout.pair_as_set(edit self, edit hunt: Hunt, edit trial: Trial, edit effort: Effort) -> Bool {
+fn Layout.pair_as_set(edit self, edit trial: Trial, edit effort: Effort) -> Bool {
   if trial.settings_left == 0 { return false }
   trial.settings_left -= 1
   earlier_tries = @try_count
-  if @pair_again(trial.region, trial.census.junctions(), edit hunt.is_guess) { return true }
+  if @pair_again(trial.region, trial.census.junctions()) { return true }
   effort.spend(steps_per_pair * (trial.region.size + @try_count - earlier_tries))
   false
 }
@@ -205,7 +201,7 @@ fn Layout.flip_more(
     if imbalance == 0 {
       trial.census.flip(edit @board, switch)
       hunt.flipped.push(switch)
-      if @pair_as_set(edit hunt, edit trial, edit effort) { return true }
+      if @pair_as_set(edit trial, edit effort) { return true }
       _ = hunt.flipped.pop()
       trial.census.flip(edit @board, switch)
     } else if imbalance < trial.census.imbalance and count > 1 {
