@@ -47,10 +47,15 @@ pub fn refit(survey: Survey, take pairing: Pairing) -> Pairing {
   layout.into_pairing()
 }
 
-// What counts as a fit. The stricter one comes last, so that it has the last word. The first is
-// only for
-// --segments, where a bus that has lost its equipment looks like a joint.
-type Standard = but_for_equipment | but_for_open_bays | exact
+// What counts as a fit. They're tried in this order, so that the strictest has the last word.
+type Standard =
+  // Planned equipment may be lacking. This is only for --segments, where a bus that has lost its
+  // equipment looks like a joint.
+  | but_for_equipment
+  // A planned device may be one open switch away from its place.
+  | but_for_open_bays
+  // Every planned device is in its place.
+  | exact
 
 // `suspects` has every planned junction that may not fit exactly. This returns whether they all fit
 // in the end.
@@ -256,13 +261,33 @@ fn Layout.has_known_devices(self, planned: Size, junction: Size) -> Bool {
   not is_settled or count == @known_device_counts[planned]
 }
 
+// Where a junction's devices lead, as far as the pairing has got.
+type Supply {
+  counts: Map<Size, Int> = Map(),    // For each connection, its devices that no match names.
+  unpaired_ends: Set<Size> = Set(),  // The far ends of branches that aren't paired.
+  unsettled_count: Int = 0,          // The lines that may yet end sooner than they do.
+}
+
 fn Layout.has_planned_devices(self, planned: Size, junction: Size) -> Bool {
-  connections = @survey.connections
-  var counts = Map<Size, Int>(), open_ends = Set<Size>(), open_neighbors = Set<Size>()
-  var unsettled_count = 0
+  supply = @supply_at(planned, junction) else return false
+  var waiting = Set<Size>()
+  for wanted in @survey.planned_attachments[planned] {
+    if wanted.far is some(far) and @main[far] is none {
+      waiting.add(far)
+    } else if not @meets(supply, junction, wanted) {
+      return false
+    }
+  }
+
+  @can_pair_neighbors(supply, junction, waiting.size)
+}
+
+// This is none if the junction has a device that the plan has no connection for.
+fn Layout.supply_at(self, planned: Size, junction: Size) -> Supply? {
+  var supply = Supply {}
   for attachment in @board.junctions.attachments[junction] {
     if @may_end_sooner(planned, attachment) {
-      unsettled_count += 1
+      supply.unsettled_count += 1
       continue
     }
 
@@ -274,36 +299,38 @@ fn Layout.has_planned_devices(self, planned: Size, junction: Size) -> Bool {
     if far_end is some(far) {
       if far == junction { continue }
       far_owner = @owners[far].first() else {
-        open_ends.add(far)
+        supply.unpaired_ends.add(far)
         continue
       }
     }
 
-    place = Place.new(attachment.kind, planned, far_owner)
-    connection = connections.at.get(place) else return false
-    if not is_named { counts.increment(connection) }
+    connection = try @survey.connections.at.get(Place.new(attachment.kind, planned, far_owner))
+    if not is_named { supply.counts.increment(connection) }
   }
 
-  for attachment in @survey.planned_attachments[planned] {
-    if attachment.far is some(far) and @main[far] is none {
-      open_neighbors.add(far)
-      continue
-    }
+  supply
+}
 
-    connection = connections.of_planned[attachment.device]
-    lacking = connections.all[connection].unnamed_count - (counts.get(connection) else 0)
-    if lacking < 0 and not @survey.inputs.allowances.allows_further(attachment.kind) {
-      return false
-    }
+// Whether a planned device's connection has as many devices as it should, by the standard in use.
+fn Layout.meets(self, supply: Supply, junction: Size, wanted: Attachment) -> Bool {
+  number = @survey.connections.of_planned[wanted.device]
+  lacking = @survey.connections.all[number].unnamed_count - (supply.counts.get(number) else 0)
+  if lacking < 0 { return @survey.inputs.allowances.allows_further(wanted.kind) }
+  if lacking == 0 or (wanted.kind is :line and supply.unsettled_count > 0) { return true }
+  if wanted.far is none and @standard is :but_for_equipment { return true }
+  far_main = if wanted.far is some(far) { @main[far] } else { none }
+  lacking <= @switched_out_count(wanted.kind, junction, far_main)
+}
 
-    if lacking <= 0 or (attachment.kind is :line and unsettled_count > 0) { continue }
-    if attachment.far is none and @standard is :but_for_equipment { continue }
-    far_main = if attachment.far is some(far) { @main[far] } else { none }
-    if lacking > @switched_out_count(attachment.kind, junction, far_main) { return false }
-  }
+// Whether the planned neighbors that are still to be paired could go one to one with the junctions
+// that this one leads to.
+fn Layout.can_pair_neighbors(self, supply: Supply, junction: Size, waiting_count: Size) -> Bool {
+  // A far end that no neighbor takes is a difference, unless it's just a bay that's switched out.
+  needy_count = supply.unpaired_ends.count(far => not @board.is_unmatched_bay_or_empty(far))
+  if needy_count > waiting_count { return false }
 
-  open_ends.count(far => not @board.is_unmatched_bay_or_empty(far)) <= open_neighbors.size
-    and open_neighbors.size <= open_ends.size + unsettled_count + @open_bays(junction).size
+  // Each neighbor needs a far end, a joint of an unsettled line, or an open bay to be reached by.
+  waiting_count <= supply.unpaired_ends.size + supply.unsettled_count + @open_bays(junction).size
 }
 
 // The planned junctions beside this one in either description.
