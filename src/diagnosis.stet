@@ -51,8 +51,9 @@ pub fn diagnose(survey: Survey) -> Diagnosis {
   }
 
   likely = Leads.new(first)
-  var corrected = refitting.correct(survey, first.matching.pairing, likely, first.differences.size)
-    else return Diagnosis { comparison: first, culprit: none }
+  var corrected = refitting.find_switches(
+    survey, first.matching.pairing, likely, first.differences.size,
+  ) else return Diagnosis { comparison: first, culprit: none }
 
   // That's the pairing that a run with one of these switches changed would come to.
   if is_small(survey) and agreeing(survey, corrected.switches) is some(whole) { corrected = whole }

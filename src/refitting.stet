@@ -31,7 +31,7 @@ const max_lookalikes = 8
 pub fn refit(survey: Survey, take pairing: Pairing) -> Pairing {
   var layout = Layout.new(survey, pairing)
   in_use = layout.in_use()
-  var suspects = Set.of(in_use.filter(planned => not layout.fits(planned)))
+  var suspects = layout.misfits()
   for standard in Standard.all {
     if standard is :but_for_equipment and not survey.inputs.allowances.has_segments { continue }
     layout.standard = standard
@@ -144,6 +144,8 @@ fn Layout.in_use(self) -> List<Size> {
     .filled_by(@main.size, planned => Size(planned))
     .filter(planned => not @survey.planned_attachments[planned].is_empty())
 }
+
+fn Layout.misfits(self) -> Set<Size> { Set.of(@in_use().filter(planned => not @fits(planned))) }
 
 fn Layout.set_main(edit self, planned: Size, junction: Size?) {
   if @main[planned] is some(former) {

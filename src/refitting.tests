@@ -234,15 +234,12 @@ test "a search that runs out leaves the switches as they were" (seed: u32) {
   survey = Survey.new(inputs, inputs.switchyard.positions())
   first = compare(survey)
   paired = first.matching.pairing
-  var layout = Layout.new(survey, paired), effort = Effort.new(rng.below(6_000))
   leads = Leads.new(first)
-  var hunt = Hunt { leads, max_switches: 3, misfits: Set() }
-  is_mended = layout.flip_around(edit hunt, layout.in_use(), edit effort) catch Exhausted(_) {
-    false
-  }
-
-  expect is_mended or (hunt.flipped.is_empty() and layout.main == paired.main)
-  expect layout.board.junctions == survey.changed(hunt.flipped).junctions
+  var hunt = Hunt.new(survey, paired, leads, max_switches: 3)
+  var effort = Effort.new(rng.below(6_000))
+  is_mended = hunt.flip_around(hunt.layout.in_use(), edit effort) catch Exhausted(_) { false }
+  expect is_mended or (hunt.flipped.is_empty() and hunt.layout.main == paired.main)
+  expect hunt.layout.board.junctions == survey.changed(hunt.flipped).junctions
 }
 
 test "a bus isn't given up as dead for a line that lacks its equipment" {

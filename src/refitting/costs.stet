@@ -32,11 +32,11 @@ fn effort_for(survey: Survey, difference_count: Size) -> Effort {
 // `start` is its first misfit, and `parts` says how large a share of the effort it gets.
 type Neighborhood { start: Size, parts: Size }
 
-fn Layout.neighborhoods(self, misfits: Set<Size>) -> List<Neighborhood> {
+fn Hunt.neighborhoods(self) -> List<Neighborhood> {
   var found = List<Neighborhood>(), seen = Set<Size>()
-  for start in misfits {
+  for start in @misfits {
     if seen.has(start) { continue }
-    members = @with_misfits([start], misfits)
+    members = @layout.with_misfits([start], @misfits)
     found.push(Neighborhood { start, parts: min(members.size * members.size, max_parts) })
     seen.extend(members)
   }
@@ -44,17 +44,18 @@ fn Layout.neighborhoods(self, misfits: Set<Size>) -> List<Neighborhood> {
   found
 }
 
-fn Layout.device_weight(self, junction: Size) -> Size {
-  attachment_weight * @board.junctions.attachments[junction].size
+fn Hunt.device_weight(self, junction: Size) -> Size {
+  attachment_weight * @layout.board.junctions.attachments[junction].size
 }
 
-fn Layout.weight(self, junction: Size) -> Size {
-  @board.terminal_count(junction) + @device_weight(junction)
+fn Hunt.weight(self, junction: Size) -> Size {
+  @layout.board.terminal_count(junction) + @device_weight(junction)
 }
 
 // A flip visits its own junctions, and counts their neighbors' devices again.
-fn Layout.flip_cost(self, switch: Size) -> Size {
-  flip_steps_per_weight * @board.junctions_at(switch).sum(junction => {
-    @weight(junction) + @board.junctions.neighbors(junction).sum(far => @device_weight(far)) / 2
+fn Hunt.flip_cost(self, switch: Size) -> Size {
+  flip_steps_per_weight * @layout.board.junctions_at(switch).sum(junction => {
+    @weight(junction)
+      + @layout.board.junctions.neighbors(junction).sum(far => @device_weight(far)) / 2
   })
 }

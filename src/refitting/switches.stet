@@ -9,24 +9,19 @@ const max_flips_per_junction = 40
 const max_settings = 16
 
 // This is none if no switch was found.
-pub fn correct(
+pub fn find_switches(
   survey: Survey,
   pairing: Pairing,
   leads: Leads,
   difference_count: Size,
 ) -> Corrected? {
-  var layout = Layout.new(survey, pairing)
-  in_use = layout.in_use()
-  var hunt = Hunt {
-    leads,
-    max_switches: difference_count,
-    misfits: Set.of(in_use.filter(planned => not layout.fits(planned))),
-  }
+  var hunt = Hunt.new(survey, pairing, leads, max_switches: difference_count)
 
   // A crowded neighborhood mustn't use up a quiet one's steps, so each gets a share. Those that run
   // out begin again with what the others have left, and a share is kept for a small grid's whole.
   var effort = effort_for(survey, difference_count)
-  var waiting = layout.neighborhoods(hunt.misfits)
+  var waiting = hunt.neighborhoods()
+  in_use = hunt.layout.in_use()
   is_small = in_use.size <= max_region_size
   for _ in 0..2 {
     var all_parts = waiting.sum(each => each.parts) + if is_small { max_parts } else { 0 }
@@ -34,28 +29,26 @@ pub fn correct(
     for each in replace(edit waiting, []) {
       var share = effort.take_share(each.parts, all_parts)
       all_parts -= each.parts
-      layout.flip_outward(edit hunt, each.start, edit share) catch Exhausted(_) {
-        waiting.push(each)
-      }
-
+      hunt.flip_outward(each.start, edit share) catch Exhausted(_) { waiting.push(each) }
       effort.put_back(share)
     }
   }
 
   if is_small and not hunt.misfits.is_empty() {
-    _ = layout.flip_around(edit hunt, in_use, edit effort) catch Exhausted(_) { false }
+    _ = hunt.flip_around(in_use, edit effort) catch Exhausted(_) { false }
   }
 
   if hunt.flipped.is_empty() { return none }
   Corrected {
     switches: hunt.flipped,
-    junctions: layout.board.junctions,
-    pairing: layout.into_pairing(),
+    junctions: hunt.layout.board.junctions,
+    pairing: hunt.layout.into_pairing(),
   }
 }
 
 // The search for flips in the whole grid.
 type Hunt {
+  layout: Layout,
   leads: read Leads,
   max_switches: Size,
   misfits: Set<Size>,
@@ -63,19 +56,24 @@ type Hunt {
   flipped: List<Size> = [],
 }
 
+fn Hunt.new(survey: Survey, pairing: Pairing, leads: Leads, max_switches: Size) -> Hunt {
+  layout = Layout.new(survey, pairing)
+  Hunt { misfits: layout.misfits(), layout, leads, max_switches }
+}
+
 // Searches a misfit's neighborhood, and widens it until some flips leave no difference there.
-fn Layout.flip_outward(edit self, edit hunt: Hunt, start: Size, edit effort: Effort) {
-  if hunt.tried.has(start) or not hunt.misfits.has(start) { return }
-  var region = @enclosed([start], hunt.misfits, edit effort)
-  hunt.tried.extend(region)
+fn Hunt.flip_outward(edit self, start: Size, edit effort: Effort) {
+  if @tried.has(start) or not @misfits.has(start) { return }
+  var region = @enclosed([start], edit effort)
+  @tried.extend(region)
   for widenings in 0..=max_widenings {
     if widenings > 0 {
-      region = @enclosed(@widened(region, hunt.misfits) else return, hunt.misfits, edit effort)
+      region = @enclosed(@layout.widened(region, @misfits) else return, edit effort)
     }
 
     if region.size > max_region_size { return }
-    if @flip_around(edit hunt, region, edit effort) {
-      for planned in region { _ = hunt.misfits.swap_remove(planned) }
+    if @flip_around(region, edit effort) {
+      for planned in region { _ = @misfits.swap_remove(planned) }
       return
     }
   }
@@ -84,21 +82,21 @@ fn Layout.flip_outward(edit self, edit hunt: Hunt, start: Size, edit effort: Eff
 // These planned junctions, and all others with a claim on the junctions around them: the misfits,
 // and those that had to make do with a loose end. Otherwise a flip could cut off a junction that
 // belongs to one of those, just to be rid of it.
-fn Layout.enclosed(self, starts: [Size], misfits: Set<Size>, edit effort: Effort) -> List<Size> {
-  region = @with_misfits(starts, misfits)
+fn Hunt.enclosed(self, starts: [Size], edit effort: Effort) -> List<Size> {
+  region = @layout.with_misfits(starts, @misfits)
   if region.size > max_region_size { return region }
-  junctions = @board.junctions
+  junctions = @layout.board.junctions
   var claimants = List<Size>()
   around = @junctions_around(region, edit effort)
   for far in around.keys().flat_map(junction => junctions.neighbors(junction)) {
-    for owner in @owners[far] {
-      if not region.has(owner) and (misfits.has(owner) or junctions.is_loose_end(far)) {
+    for owner in @layout.owners[far] {
+      if not region.has(owner) and (@misfits.has(owner) or junctions.is_loose_end(far)) {
         claimants.push(owner)
       }
     }
   }
 
-  if claimants.is_empty() { region } else { @enclosed(region + claimants, misfits, edit effort) }
+  if claimants.is_empty() { region } else { @enclosed(region + claimants, edit effort) }
 }
 
 // The search for flips in one region.
@@ -113,28 +111,33 @@ type Trial {
 fn Trial.is_over(self) -> Bool { @flips_left == 0 or @settings_left == 0 }
 
 // If the effort runs out, the switches are left as they were.
-fn Layout.flip_around(edit self, edit hunt: Hunt, region: [Size], edit effort: Effort) -> Bool {
+fn Hunt.flip_around(edit self, region: [Size], edit effort: Effort) -> Bool {
   junctions = @junctions_around(region, edit effort)
   weight = junctions.keys().sum(junction => @weight(junction))
   effort.spend(census_steps_per_weight * weight)
   inside = Set.of(
     junctions.keys()
-      .flat_map(junction => @board.switches_of(junction))
-      .filter(switch => @board.junctions_at(switch).all(end => junctions.has(end)))
+      .flat_map(junction => @layout.board.switches_of(junction))
+      .filter(switch => @layout.board.junctions_at(switch).all(end => junctions.has(end)))
   )
-  census = Census.of_region(@board, region, junctions.keys(), junction => @owners[junction].first())
-  proposed = hunt.leads.around(junctions.keys(), edit effort).filter(switch => inside.has(switch))
+  census = Census.of_region(
+    @layout.board,
+    region,
+    junctions.keys(),
+    junction => @layout.owners[junction].first(),
+  )
+  proposed = @leads.around(junctions.keys(), edit effort).filter(switch => inside.has(switch))
   all = Set.of(proposed + inside.keys().sorted()).keys()
   var trial = Trial { region, weight, census, flips_left: max_flips_per_junction * junctions.size }
   if trial.census.imbalance == 0 and @pair_as_set(edit trial, edit effort) { return true }
 
   // One switch is the simplest account. Failing that, the likely ones are usually right.
-  alone = trial.census.near_all_surplus(@board, all)
-  kept = hunt.flipped.size
-  room = hunt.max_switches - kept
+  alone = trial.census.near_all_surplus(@layout.board, all)
+  kept = @flipped.size
+  room = @max_switches - kept
   for (switches, count) in [(alone, min(room, 1)), (proposed, room), (all, room)] {
-    is_mended = @flip_more(edit hunt, edit trial, switches, count, edit effort) catch e {
-      for switch in hunt.flipped.split_off(kept) { @board.flip(switch) }
+    is_mended = @flip_more(edit trial, switches, count, edit effort) catch e {
+      for switch in @flipped.split_off(kept) { @layout.board.flip(switch) }
       fail e
     }
 
@@ -146,42 +149,47 @@ fn Layout.flip_around(edit self, edit hunt: Hunt, region: [Size], edit effort: E
 
 // The junctions that a region could be paired with: its own, and the unpaired ones that branches or
 // one open switch lead to.
-fn Layout.junctions_around(self, region: [Size], edit effort: Effort) -> Set<Size> {
-  var found = Set.of(region.filter_map(planned => @main[planned]))
+fn Hunt.junctions_around(self, region: [Size], edit effort: Effort) -> Set<Size> {
+  var found = Set.of(region.filter_map(planned => @layout.main[planned]))
   effort.spend(found.keys().sum(junction => @weight(junction)))
-  border = region.flat_map(planned => @neighbors(planned)).filter_map(planned => @main[planned])
-  junctions = @board.junctions
+  border = region
+    .flat_map(planned => @layout.neighbors(planned))
+    .filter_map(planned => @layout.main[planned])
+  junctions = @layout.board.junctions
   @add_unpaired(edit found, border.flat_map(each => junctions.neighbors(each)), edit effort)
   @add_unpaired(edit found, found.keys().flat_map(each => junctions.neighbors(each)), edit effort)
-  switches = found.keys().flat_map(junction => @board.switches_of(junction))
-  @add_unpaired(edit found, switches.flat_map(switch => @board.junctions_at(switch)), edit effort)
+  switches = found.keys().flat_map(junction => @layout.board.switches_of(junction))
+  @add_unpaired(
+    edit found,
+    switches.flat_map(switch => @layout.board.junctions_at(switch)),
+    edit effort,
+  )
   found
 }
 
-fn Layout.add_unpaired(self, edit found: Set<Size>, take starts: List<Size>, edit effort: Effort) {
+fn Hunt.add_unpaired(self, edit found: Set<Size>, take starts: List<Size>, edit effort: Effort) {
   var waiting = starts
   while waiting.pop() is some(junction) {
-    if @owners[junction].is_empty() and found.add(junction) {
+    if @layout.owners[junction].is_empty() and found.add(junction) {
       effort.spend(@weight(junction))
-      waiting.extend(@board.junctions.neighbors(junction))
+      waiting.extend(@layout.board.junctions.neighbors(junction))
     }
   }
 }
 
-fn Layout.pair_as_set(edit self, edit trial: Trial, edit effort: Effort) -> Bool {
+fn Hunt.pair_as_set(edit self, edit trial: Trial, edit effort: Effort) -> Bool {
   if trial.settings_left == 0 { return false }
   trial.settings_left -= 1
-  earlier_tries = @try_count
-  if @pair_again(trial.region, trial.census.junctions()) { return true }
-  effort.spend(steps_per_pair * (trial.region.size + @try_count - earlier_tries))
+  earlier_tries = @layout.try_count
+  if @layout.pair_again(trial.region, trial.census.junctions()) { return true }
+  effort.spend(steps_per_pair * (trial.region.size + @layout.try_count - earlier_tries))
   false
 }
 
 // Flips up to `count` more of these switches. It tries each as the last one, and then goes on from
 // those that brought the census nearest.
-fn Layout.flip_more(
+fn Hunt.flip_more(
   edit self,
-  edit hunt: Hunt,
   edit trial: Trial,
   switches: [Size],
   count: Int,
@@ -189,21 +197,23 @@ fn Layout.flip_more(
 ) -> Bool {
   if count == 0 or switches.is_empty() or trial.is_over() { return false }
   effort.spend(trial.weight)
-  taken = hunt.flipped.flat_map(switch => @board.junctions_at(switch))
+  taken = @flipped.flat_map(switch => @layout.board.junctions_at(switch))
   var nearer = List<(Int, Size)>()
-  for alike in @board.group_by_effect(trial.census.near_rarest_surplus(@board, switches)) {
+  for alike in @layout.board.group_by_effect(
+    trial.census.near_rarest_surplus(@layout.board, switches)
+  ) {
     switch = alike[0]
     if trial.is_over() { return false }
-    if @board.junctions_at(switch).any(junction => taken.has(junction)) { continue }
+    if @layout.board.junctions_at(switch).any(junction => taken.has(junction)) { continue }
     trial.flips_left -= 1
     effort.spend(@flip_cost(switch))
-    imbalance = trial.census.imbalance_after(edit @board, switch)
+    imbalance = trial.census.imbalance_after(edit @layout.board, switch)
     if imbalance == 0 {
-      trial.census.flip(edit @board, switch)
-      hunt.flipped.push(switch)
+      trial.census.flip(edit @layout.board, switch)
+      @flipped.push(switch)
       if @pair_as_set(edit trial, edit effort) { return true }
-      _ = hunt.flipped.pop()
-      trial.census.flip(edit @board, switch)
+      _ = @flipped.pop()
+      trial.census.flip(edit @layout.board, switch)
     } else if imbalance < trial.census.imbalance and count > 1 {
       nearer.push((imbalance, switch))
     }
@@ -211,11 +221,11 @@ fn Layout.flip_more(
 
   for (_, switch) in nearer.sorted_by(each => each.0) {
     effort.spend(@flip_cost(switch))
-    trial.census.flip(edit @board, switch)
-    hunt.flipped.push(switch)
-    if @flip_more(edit hunt, edit trial, switches, count - 1, edit effort) { return true }
-    _ = hunt.flipped.pop()
-    trial.census.flip(edit @board, switch)
+    trial.census.flip(edit @layout.board, switch)
+    @flipped.push(switch)
+    if @flip_more(edit trial, switches, count - 1, edit effort) { return true }
+    _ = @flipped.pop()
+    trial.census.flip(edit @layout.board, switch)
   }
 
   false
