@@ -4,8 +4,8 @@ import parallel
 import ./census { Census }
 import ./corrections { Corrected }
 import ./differences { Comparison, compare, compare_with }
+import ./hunting
 import ./leads { Leads }
-import ./refitting
 import ./survey { Survey }
 import ./switchboard { Switchboard }
 
@@ -51,7 +51,7 @@ pub fn diagnose(survey: Survey) -> Diagnosis {
   }
 
   likely = Leads.new(first)
-  var corrected = refitting.find_switches(
+  var corrected = hunting.find_switches(
     survey, first.matching.pairing, likely, first.differences.size,
   ) else return Diagnosis { comparison: first, culprit: none }
 

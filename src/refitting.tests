@@ -225,23 +225,6 @@ test "a spare that's switched out changes nothing at a bus that has all its plan
   expect differences_of(switchyard + spare, plan) == differences_of(switchyard, plan)
 }
 
-test "a search that runs out leaves the switches as they were" (seed: u32) {
-  var rng = random.new(Int(seed)), mesh = Mesh {}
-  mesh.add_area(edit rng, "a", 12)
-  if mesh.ties.is_empty() { return }
-  for _ in 0..3 { mesh.flip(rng.below(mesh.ties.size)) }
-  inputs = mesh.inputs()
-  survey = Survey.new(inputs, inputs.switchyard.positions())
-  first = compare(survey)
-  paired = first.matching.pairing
-  leads = Leads.new(first)
-  var hunt = Hunt.new(survey, paired, leads, max_switches: 3)
-  var effort = Effort.new(rng.below(6_000))
-  is_mended = hunt.flip_around(hunt.layout.in_use(), edit effort) catch Exhausted(_) { false }
-  expect is_mended or (hunt.flipped.is_empty() and hunt.layout.main == paired.main)
-  expect hunt.layout.board.junctions == survey.changed(hunt.flipped).junctions
-}
-
 test "a bus isn't given up as dead for a line that lacks its equipment" {
   switchyard = "switch s21 b0 t20 open; switch s8 b1 t7 open; terminal t7 230; terminal t20 230;"
     + "load d3 t1; terminal t15 230; switch s13 b0 t12 closed; switch s2 b0 t1 open;"

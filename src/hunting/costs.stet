@@ -1,6 +1,6 @@
 // How many steps the search for switches gets, how they're shared out, and what its work costs. The
 // numbers come from timing the grids of test/crowded.py.
-part of refitting
+part of hunting
 
 // The search runs again for each explanation that's checked, which is about once a difference. So
 // it gets one difference's part of a report's steps, counting at least this many differences.

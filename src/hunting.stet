@@ -1,7 +1,15 @@
 // Looks for switches that are out of position in separate parts of a grid. Around each junction
 // that doesn't fit, it flips the switches that the census points to, and pairs the neighborhood
 // again. Flips are only kept if that leaves no difference there.
-part of refitting
+import ./census { Census }
+import ./corrections { Corrected }
+import ./effort { Effort, Exhausted }
+import ./layout { Layout, max_region_size, max_widenings }
+import ./leads { Leads }
+import ./pairing { Pairing }
+import ./survey { Survey }
+
+part hunting/costs
 
 // Around a difference that no switch accounts for, every search fails. These limit what's spent on
 // one neighborhood: the switches that are tried, and the settings that it's paired again with.
@@ -159,11 +167,8 @@ fn Hunt.junctions_around(self, region: [Size], edit effort: Effort) -> Set<Size>
   @add_unpaired(edit found, border.flat_map(each => junctions.neighbors(each)), edit effort)
   @add_unpaired(edit found, found.keys().flat_map(each => junctions.neighbors(each)), edit effort)
   switches = found.keys().flat_map(junction => @layout.board.switches_of(junction))
-  @add_unpaired(
-    edit found,
-    switches.flat_map(switch => @layout.board.junctions_at(switch)),
-    edit effort,
-  )
+  beside = switches.flat_map(switch => @layout.board.junctions_at(switch))
+  @add_unpaired(edit found, beside, edit effort)
   found
 }
 
@@ -199,9 +204,8 @@ fn Hunt.flip_more(
   effort.spend(trial.weight)
   taken = @flipped.flat_map(switch => @layout.board.junctions_at(switch))
   var nearer = List<(Int, Size)>()
-  for alike in @layout.board.group_by_effect(
-    trial.census.near_rarest_surplus(@layout.board, switches)
-  ) {
+  likely = trial.census.near_rarest_surplus(@layout.board, switches)
+  for alike in @layout.board.group_by_effect(likely) {
     switch = alike[0]
     if trial.is_over() { return false }
     if @layout.board.junctions_at(switch).any(junction => taken.has(junction)) { continue }

@@ -1,6 +1,6 @@
 // With --segments, a line runs on through each junction that has just two lines and is unpaired. So
 // where it ends changes with the pairing.
-part of refitting
+part of layout
 
 // The pairing may still change, so this only holds until it does.
 fn Layout.may_be_joint(self, junction: Size) -> Bool {
@@ -24,7 +24,7 @@ fn Layout.follow(self, start: Attachment, visit: fn(Attachment)) -> Size? {
 }
 
 // The junctions that this one's branches lead to, and through.
-fn Layout.reached(self, junction: Size) -> List<Size> {
+pub fn Layout.reached(self, junction: Size) -> List<Size> {
   @board.junctions.reached(junction, other => @may_be_joint(other))
 }
 
