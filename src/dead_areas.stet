@@ -48,6 +48,7 @@ pub fn needed_islands(
   owners: [List<Size>],
   roles: [Role?],
 ) -> List<Bool> {
+  proved require owners.size == survey.island_of.size
   claim every junction, planned in owners {
     planned.size == 0 or result.get(survey.island_of[junction]) == true
   }

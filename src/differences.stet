@@ -84,32 +84,35 @@ pub fn compare(survey: Survey) -> Comparison {
 pub fn compare_with(survey: Survey, take paired: Pairing) -> Comparison {
   claim identical(result.matching.survey, survey)
 
+  // A stray device only shows once there are roles and pieces. Moving its planned junction back
+  // changes the pairing that those came from, so they then have to be worked out again.
   var matching = Matching.new(survey, paired)
   if strays.unmerged(matching, pieces_of(matching)) is some(better) {
     matching = Matching.new(survey, better)
   }
 
   islands = Islands.new(survey)
-  isolated = islands.isolated(matching)
   is_dead = dead_terminals(matching)
-  parts = [
-    splits(matching),
-    merges(matching),
-    disconnected(matching),
-    absent(matching),
-    unplanned(matching),
-    isolated.in_switchyard.map(area => Difference.isolated(area)),
-    isolated.in_plan.map(area => Difference.isolated_in_plan(area)),
-    unpaired(matching, is_dead),
-  ]
-  differences = parts.flat_map(part => part)
-  proof still_listed(matching, parts[0], differences)
-  proof still_listed(matching, parts[1], differences)
-  proof still_listed(matching, parts[2], differences)
-  proof still_listed(matching, parts[3], differences)
-  proof still_listed(matching, parts[4], differences)
-  proof still_listed(matching, parts[7], differences)
+  differences = list_all(matching, islands, is_dead)
   Comparison { matching, islands, is_dead, differences }
+}
+
+// The differences, in the report's order.
+fn list_all(matching: Matching, islands: Islands, is_dead: [Bool]) -> List<Difference> {
+  claim lists_splits(matching, result) and lists_merges(matching, result)
+  claim lists_disconnected(matching, result) and lists_absent(matching, result)
+  claim lists_unplanned(matching, result) and lists_unpaired(matching, result)
+  claim every difference in result {
+    if difference is :unplanned(device, _) { matching.roles.get(device) is some(none) }
+  }
+
+  splits(matching)
+    + merges(matching)
+    + disconnected(matching)
+    + absent(matching)
+    + unplanned(matching)
+    + isolated(matching, islands)
+    + unpaired(matching, is_dead)
 }
 
 fn splits(matching: Matching) -> List<Difference> {
@@ -227,6 +230,14 @@ fn unplanned(matching: Matching) -> List<Difference> {
   }
 
   found
+}
+
+fn isolated(matching: Matching, islands: Islands) -> List<Difference> {
+  claim every difference in result { difference is :isolated(_) | :isolated_in_plan(_) }
+
+  areas = islands.isolated(matching)
+  areas.in_switchyard.map(area => Difference.isolated(area))
+    + areas.in_plan.map(area => Difference.isolated_in_plan(area))
 }
 
 fn unpaired(matching: Matching, is_dead: [Bool]) -> List<Difference> {

@@ -25,7 +25,10 @@ pub type Matching {
   pub readonly owners: List<List<Size>>,  // For each junction, the planned ones it's paired with.
   pub readonly roles: List<Role?>,        // For each device.
   pub readonly unfilled: List<Size>,      // For each connection, how many devices it still lacks.
-  is_needed: List<Bool> = [],             // For each island, whether the plan needs it so far.
+
+  // For each island, whether the plan needed it when the last round of roles ended. It's held still
+  // during a round, so that no distance depends on the order of the corridors.
+  needed_before_round: List<Bool>,
 }
   claim @junctions.of_terminal == @survey.junctions.of_terminal
   claim @junctions.has_open_switch == @survey.junctions.has_open_switch
@@ -63,30 +66,21 @@ pub fn Matching.new(survey: Survey, take paired: Pairing) -> Matching {
 
   wiring = Wiring.new(survey, joints.find_lines(survey, paired))
   found = corridors.find(survey, wiring, paired.main)
+  owners = first_owners(survey, paired.main)
+  roles = known_roles(survey, wiring)
   var matching = Matching {
     survey,
     junctions: wiring.junctions(survey),
-    owners: first_owners(survey, paired.main),
+    needed_before_round: needed_islands(survey, wiring, owners, roles),
+    owners,
     pairing: paired,
     corridors: [],
-    roles: known_roles(survey, wiring),
+    roles,
     wiring,
     unfilled: survey.connections.all.map(connection => connection.unnamed_count),
   }
 
-  matching.is_needed = needed_islands(survey, matching.wiring, matching.owners, matching.roles)
-  matching.orient_known_devices()
-
-  // Branches go first, since their far ends say whose piece a junction is, and equipment can't.
-  matching.fill_corridors(found, 2)
-  likely = matching.likely_circuits(found)
-  matching.adopt_pieces(likely)
-  matching.fill_corridors(found, 1)
-  matching.adopt_pieces(likely)
-
-  // Only now is it known whose piece each junction is, and so which devices are in place.
-  matching.orient_known_devices()
-  for corridor in found { matching.replace_displaced(corridor) }
+  matching.give_roles(found)
   matching.corridors = found
   matching.add_circuits()
   if not matching.has_matching_voltages() { panic("a site has only one voltage") }

@@ -40,8 +40,8 @@ fn Matching.whereabouts(self, terminal: Size, home: Size) -> Whereabouts {
 
   if correction is not none or not @owners[junction].is_empty() { return :other_bus }
   if @junctions.is_loose_end(junction) { return :loose_end }
-  is_live = @is_needed[@survey.island_of[junction]]
-  if is_live or @junctions.is_open_bay(junction) { :piece } else { :dead_area }
+  is_needed = @needed_before_round[@survey.island_of[junction]]
+  if is_needed or @junctions.is_open_bay(junction) { :piece } else { :dead_area }
 }
 
 pub data Candidacy { device: Size, role: Role, distance: Int }

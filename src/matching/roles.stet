@@ -1,6 +1,36 @@
 // Gives each device its role. Where a device belongs also says whose piece its junction is.
 part of matching
 
+// Branches go first, since their far ends say whose piece a junction is, and equipment can't.
+type Round = branches | equipment
+
+fn round_of(kind: Kind) -> Round {
+  if kind.end_count == 2 { :branches } else { :equipment }
+}
+
+// Finds a device for each planned one, as far as there are any.
+fn Matching.give_roles(edit self, found: [Corridor]) {
+  proved require every corridor in found {
+    corridor.is_of_one_kind(@survey) and corridor.has_no_known_device(@wiring)
+  }
+
+  @orient_known_devices()
+  var likely = Map<Size, Role>()
+  for round in Round.all {
+    for corridor in found {
+      if round_of(corridor.kind) == round { @fill(corridor) }
+    }
+
+    if round is :branches { likely = @likely_circuits(found) }
+    @needed_before_round = needed_islands(@survey, @wiring, @owners, @roles)
+    @adopt_pieces(likely)
+  }
+
+  // Only now is it known whose piece each junction is, and so which devices are in place.
+  @orient_known_devices()
+  for corridor in found { @replace_displaced(corridor) }
+}
+
 fn known_roles(survey: Survey, wiring: Wiring) -> List<Role?> {
   proved require wiring.describes(survey)
   claim result.size == survey.actual().devices.size
@@ -24,14 +54,6 @@ fn known_roles(survey: Survey, wiring: Wiring) -> List<Role?> {
 fn Matching.orient_known_devices(edit self) {
   for device, planned in @wiring.known {
     @roles[device] = @candidacy(device, @survey.connections.of_planned[planned]).role
-  }
-}
-
-fn Matching.fill_corridors(edit self, found: [Corridor], end_count: Int) {
-  proved require every corridor in found { corridor.is_of_one_kind(@survey) }
-
-  for corridor in found {
-    if corridor.kind.end_count == end_count { @fill(corridor) }
   }
 }
 
@@ -182,9 +204,8 @@ fn Matching.lumped_role(self, kind: Kind, terminal: Size) -> Role? {
 // Makes each unpaired junction a piece of the planned junction that most of its devices belong at.
 // A further circuit is no reason to, in an island where the plan needs nothing.
 fn Matching.adopt_pieces(edit self, likely: Map<Size, Role>) {
-  @is_needed = needed_islands(@survey, @wiring, @owners, @roles)
   for junction in 0..@owners.size {
-    if not @is_needed[@survey.island_of[junction]] { continue }
+    if not @needed_before_round[@survey.island_of[junction]] { continue }
     if not @owners[junction].is_empty() or @junctions.is_loose_end(junction) { continue }
     homes = @junctions.attachments[junction].filter_map(attachment => @vote(attachment, likely))
     winner = homes.max_by(home => homes.count(other => other == home)) else continue

@@ -62,14 +62,3 @@ pub spec fn lists_unpaired(matching: Matching, found: [Difference]) -> Bool {
       or any difference in found { difference is :unpaired_planned(other) and other == planned }
   }
 }
-
-// What a part of the list has, the whole list has.
-proof fn still_listed(matching: Matching, part: [Difference], whole: [Difference]) {
-  require every difference in part { whole.has(difference) }
-  claim if lists_splits(matching, part) { lists_splits(matching, whole) }
-  claim if lists_merges(matching, part) { lists_merges(matching, whole) }
-  claim if lists_disconnected(matching, part) { lists_disconnected(matching, whole) }
-  claim if lists_absent(matching, part) { lists_absent(matching, whole) }
-  claim if lists_unplanned(matching, part) { lists_unplanned(matching, whole) }
-  claim if lists_unpaired(matching, part) { lists_unpaired(matching, whole) }
-}
