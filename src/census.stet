@@ -1,7 +1,8 @@
 // Counts the junctions and branches of each look in both descriptions. That takes no pairing, and
 // the two can't agree unless the counts do. So it rules out nearly every switch as the one that's
 // out of position, at little cost.
-import ./grid { Kilovolts, Kind }
+import ./depth_first
+import ./grid { Kilovolts, Kind, KindCounts, zero_counts }
 import ./junctions { Attachment }
 import ./shapes { Node, Shape }
 import ./survey { Survey }
@@ -43,7 +44,7 @@ pub type Census {
   numbers: Map<Look, Size> = Map(),
   planned_looks: Map<Size, Size> = Map(),
   border: Set<Size> = Set(),
-  spare_ends: EndCounts = [0; 5],                // How many more the switchyard has than the plan.
+  spare_ends: KindCounts = zero_counts,          // The ends of devices beyond the plan's.
   maybe_dead: Set<Size> = Set(),                 // The junctions of the islands that may be dead.
   looks: Map<Size, Size> = Map(),                // For each junction.
   sightings: Map<Size, List<Sighting>> = Map(),  // For each junction.

@@ -12,6 +12,11 @@ pub table Kind | end_count: Int {
   shunt        | 1
 }
 
+// A count for each kind, in the order of the table.
+pub type KindCounts = [Int; Kind.all.size]
+
+pub const zero_counts: KindCounts = [0; Kind.all.size]
+
 // A terminal of the switchyard, or a junction of the plan.
 pub data Point { name: Text, voltage: Kilovolts }
 

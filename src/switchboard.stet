@@ -1,5 +1,7 @@
 // The junctions, kept up to date as switches are tried. A flip costs only as much as the junctions
 // at its switch, where a new Survey would cost the whole grid.
+import ./depth_first
+import ./grid { KindCounts, zero_counts }
 import ./groups { Link }
 import ./junctions { Attachment, Junctions }
 import ./survey { Survey }

@@ -2,9 +2,6 @@
 // has an open switch and no known match, and the switchyard has enough devices without it.
 part of census
 
-// How many ends of devices there are, of each kind.
-type EndCounts = [Int; 5]
-
 fn Census.count_spare_ends(edit self, board: Switchboard, region: [Size], junctions: [Size]) {
   for junction in junctions {
     for each in board.junctions.attachments[junction] { @spare_ends[Int(each.kind)] += 1 }
@@ -15,8 +12,9 @@ fn Census.count_spare_ends(edit self, board: Switchboard, region: [Size], juncti
   }
 }
 
-// What some junctions have in all. An anchor is a junction that's surely live.
-type Contents { ends: EndCounts = [0; 5], anchor_count: Int = 0, weight: Int = 0 }
+// What some junctions have in all. `ends` counts the ends of devices, and an anchor is a junction
+// that's surely live.
+type Contents { ends: KindCounts = zero_counts, anchor_count: Int = 0, weight: Int = 0 }
 
 fn Contents.add(edit self, other: Contents, times: Int = 1) {
   for kind, count in other.ends { @ends[kind] += times * count }
@@ -70,49 +68,32 @@ fn Census.unmark_dead_areas(edit self, board: Switchboard, starts: [Size]) -> Li
   unmarked
 }
 
-// A step of a depth-first search. `parent` is the number of the visit that it came from, and `root`
-// that of the first one in its island. An island's first visit is its own parent.
-type Visit { junction: Size, parent: Size, root: Size }
-
 // For each junction, the weight of the others that parting it might leave in dead areas.
 fn Census.severable(self, board: Switchboard, weight_of: fn(Size) -> Int) -> Map<Size, Int> {
-  var visits = List<Visit>(), numbers = Map<Size, Size>()
-  for start, _ in @sightings {
-    var waiting: List<Visit> = [Visit { junction: start, parent: visits.size, root: visits.size }]
-    while waiting.pop() is some(visit) {
-      if numbers.has(visit.junction) or @border.has(visit.junction) { continue }
-      for junction in board.junctions.neighbors(visit.junction) {
-        waiting.push(Visit { junction, parent: visits.size, root: visit.root })
-      }
-
-      numbers[visit.junction] = visits.size
-      visits.push(visit)
+  forest = depth_first.search(@junctions(), (junction, add) => {
+    for attachment in board.junctions.attachments[junction] {
+      far = board.junctions.far_junction(attachment) else continue
+      if not @border.has(far) { add(attachment.device, far) }
     }
-  }
+  })
 
-  // What's below a visit hangs from its parent, unless some branch leads back from there past it.
-  var below = visits.map(visit => @contents_of(board, visit.junction, weight_of(visit.junction)))
-  var hanging = copy below, earliest = visits.map(visit => visit.parent)
-  var found = Map.of(visits, visit => (visit.junction, 0))
+  visits = forest.visits
+  var below = visits.map(visit => @contents_of(board, visit.node, weight_of(visit.node)))
+  var hanging = copy below, found = Map.of(visits, visit => (visit.node, 0))
   for number, visit in reverse visits {
     if visit.parent == number { continue }
-    for far in board.junctions.neighbors(visit.junction) {
-      earliest[number] = min(earliest[number], numbers.get(far) else continue)
-    }
-
     side = below[number]
     below[visit.parent].add(side)
-    earliest[visit.parent] = min(earliest[visit.parent], earliest[number])
-    if earliest[number] < visit.parent { continue }
+    if not forest.hangs_by_parent(number) { continue }
     hanging[visit.parent].add(side)
-    if @can_do_without(side) { found[visits[visit.parent].junction] += side.weight }
+    if @can_do_without(side) { found[visits[visit.parent].node] += side.weight }
   }
 
   // The search may have begun on the side that's cut off.
   for number, visit in visits {
     var rest = copy below[visit.root]
     rest.add(hanging[number], times: -1)
-    if @can_do_without(rest) { found[visit.junction] += rest.weight }
+    if @can_do_without(rest) { found[visit.node] += rest.weight }
   }
 
   found

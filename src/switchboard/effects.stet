@@ -4,7 +4,7 @@ part of switchboard
 
 // What's on one side of a switch. Equipment is only counted. Branches and known matches are marked,
 // and since two sides in one junction are nested or apart, the first mark and the count name them.
-type Side { equipment: [Int; 5] = [0; 5], mark_count: Int = 0, first_mark: Size? = none }
+type Side { equipment: KindCounts = zero_counts, mark_count: Int = 0, first_mark: Size? = none }
 
 type Effect = joins(Size, Size) | cuts_off(junction: Size, Side)
 
@@ -28,28 +28,16 @@ pub fn Switchboard.group_by_effect(self, switches: [Size]) -> List<List<Size>> {
   groups.values()
 }
 
-// A step of a depth-first search. `parent` is the number of the visit that it came from.
-type Visit { terminal: Size, switch: Size? = none, parent: Size = 0 }
-
 // For each switch whose opening would part a junction, the side that's away from its first
 // terminal.
 fn Switchboard.cuts_in(self, junction: Size) -> Map<Size, Side> {
-  var visits = List<Visit>(), numbers = Map<Size, Size>()
-  var waiting: List<Visit> = [Visit { terminal: junction }]
-  while waiting.pop() is some(visit) {
-    if numbers.has(visit.terminal) { continue }
-    for switch in @switches_at[visit.terminal] {
-      terminal = @across(switch, visit.terminal) else continue
-      waiting.push(Visit { terminal, switch, parent: visits.size })
-    }
+  forest = depth_first.search([junction], (terminal, add) => {
+    for switch in @switches_at[terminal] { add(switch, @across(switch, terminal) else continue) }
+  })
 
-    numbers[visit.terminal] = visits.size
-    visits.push(visit)
-  }
-
-  var sides = List.filled(visits.size, Side {})
+  var sides = List.filled(forest.visits.size, Side {})
   for attachment in @junctions.attachments[junction] {
-    number = numbers[attachment.point]
+    number = forest.numbers[attachment.point]
     if attachment.far is none and not @survey.inputs.known.devices.has(attachment.device) {
       sides[number].equipment[Int(attachment.kind)] += 1
     } else {
@@ -57,22 +45,15 @@ fn Switchboard.cuts_in(self, junction: Size) -> Map<Size, Side> {
     }
   }
 
-  // A switch parts the junction unless some other one leads back from beyond it.
-  var earliest = List.filled_by(visits.size, number => Size(number)), cuts = Map<Size, Side>()
-  for number, visit in reverse visits {
-    entry = visit.switch else continue
-    for switch in @switches_at[visit.terminal] {
-      other = @across(switch, visit.terminal) else continue
-      if switch != entry { earliest[number] = min(earliest[number], numbers[other]) }
-    }
-
+  var cuts = Map<Size, Side>()
+  for number, visit in reverse forest.visits {
+    switch = visit.edge else continue
     var side = sides[number]
-    if @survey.inputs.known.terminals.has(visit.terminal) {
+    if @survey.inputs.known.terminals.has(visit.node) {
       side.add(Side { mark_count: 1, first_mark: number })
     }
 
-    if earliest[number] == number { cuts[entry] = side }
-    earliest[visit.parent] = min(earliest[visit.parent], earliest[number])
+    if forest.hangs_by_edge(number) { cuts[switch] = side }
     sides[visit.parent].add(side)
   }
 
