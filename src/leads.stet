@@ -17,7 +17,7 @@ pub type Leads {
 pub fn Leads.new(comparison: Comparison) -> Leads {
   var in_yard = Map<Size, List<Size>>()
   for index, difference in comparison.differences {
-    for terminal in terminals_of(comparison.matching, difference) {
+    for terminal in where_remedied(comparison.matching, difference) {
       in_yard.get_or_insert(comparison.matching.junctions.yard_of[terminal], []).push(index)
     }
   }
@@ -25,18 +25,15 @@ pub fn Leads.new(comparison: Comparison) -> Leads {
   Leads { comparison, in_yard }
 }
 
-// A terminal in each yard where a difference's remedy may change a switch.
-fn terminals_of(matching: Matching, difference: Difference) -> List<Size> {
-  match difference {
-    :split(_, pieces) => pieces
-    :merged(junction, _) => [junction]
-    :disconnected(connection, devices) =>
-      matching.survey.connections.all[connection].ends.filter_map(end => matching.pairing.main[end])
-        + devices.flat_map(device => matching.gaps(device)).map(gap => gap.0)
-    :unplanned(device, _) =>
-      matching.wiring.ends[device] + matching.wiring.joints(device).map(joint => joint.0)
-    :isolated(_) | :isolated_in_plan(_) | :absent(_, _) | :unpaired_planned(_) | :unpaired(_) => []
-  }
+// A terminal in each yard where a difference's remedy may change a switch. That's where the
+// difference is, but a missing device is brought to where the plan has it, and an unpaired junction
+// has no remedy of its own.
+fn where_remedied(matching: Matching, difference: Difference) -> List<Size> {
+  if difference is :unpaired(_) { return [] }
+  :disconnected(connection, devices) =
+    difference else return remedies.terminals_of(matching, difference)
+  matching.survey.connections.all[connection].ends.filter_map(end => matching.pairing.main[end])
+    + devices.flat_map(device => remedies.gap_terminals(matching, device))
 }
 
 // These include all that are in the yards of these junctions.

@@ -26,21 +26,39 @@ pub fn propose(matching: Matching, difference: Difference) -> List<Change> {
   if correction.is_empty() { others } else { [correction] + others }
 }
 
+// The switchyard's terminals where a difference is: its junctions, or its devices' ends and the
+// places between their segments.
+pub fn terminals_of(matching: Matching, difference: Difference) -> List<Size> {
+  match difference {
+    :split(_, pieces) => pieces
+    :merged(junction, _) | :unpaired(junction) => [junction]
+    :disconnected(_, devices) =>
+      devices.flat_map(device => matching.wiring.ends[device] + gap_terminals(matching, device))
+    :unplanned(device, _) =>
+      matching.wiring.ends[device] + matching.wiring.joints(device).map(joint => joint.0)
+    :isolated(_) | :isolated_in_plan(_) | :absent(_, _) | :unpaired_planned(_) => []
+  }
+}
+
+// A terminal at each place where a line is open between segments.
+pub fn gap_terminals(matching: Matching, device: Size) -> List<Size> {
+  matching.gaps(device).map(gap => gap.0)
+}
+
 // The switches that the pairing found to be out of position where this difference is.
 fn corrected_by(matching: Matching, difference: Difference) -> Change {
   corrections = matching.pairing.corrections
-  terminals: List<Size> = match difference {
-    :split(_, pieces) => pieces
-    :merged(junction, _) | :unpaired(junction) => [junction]
-    :disconnected(_, displaced) => displaced
-      .flat_map(device => matching.wiring.ends[device] + matching.gaps(device).map(gap => gap.0))
-      .filter(end => matching.owners_at(end).is_empty())
-    :unplanned(device, _) => {
-      ends = matching.wiring.ends[device] + matching.wiring.joints(device).map(joint => joint.0)
-      spare = ends.filter(end => corrections.get(end) is some(each) and each.planned is none)
-      if spare.is_empty() { ends } else { spare }
-    }
-    :isolated(_) | :isolated_in_plan(_) | :absent(_, _) | :unpaired_planned(_) => []
+  var terminals = terminals_of(matching, difference)
+
+  // A missing device is brought in where it's loose.
+  if difference is :disconnected(_, _) {
+    terminals.retain(end => matching.owners_at(end).is_empty())
+  }
+
+  // An extra one is taken out where a correction would leave it loose, if any would.
+  if difference is :unplanned(_, _) {
+    spare = terminals.filter(end => corrections.get(end) is some(each) and each.planned is none)
+    if not spare.is_empty() { terminals = spare }
   }
 
   Set.of(terminals.filter_map(terminal => corrections.get(terminal)?.switch)).keys().sorted()
