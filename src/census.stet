@@ -4,7 +4,7 @@
 import ./depth_first
 import ./grid { Kilovolts, Kind, KindCounts, zero_counts }
 import ./junctions { Attachment }
-import ./shapes { Node, Shape }
+import ./shapes { Vertex, Shape }
 import ./survey { Survey }
 import ./switchboard { Switchboard }
 
@@ -18,16 +18,16 @@ type Look {
   known_devices: List<Size> = [],
 }
 
-// Each Look is given a number.
-type Feature =
+// What the census counts. Each Look is given a number.
+type Category =
   | junction(look: Size)
   | neighbors(look: Size, count: Int)
   | circuit(look: Size, kind: Kind, far_look: Size, nth: Int)
   | lumped(look: Size, kind: Kind, nth: Int)
 
 // An open bay may be in the plan or not, and so may a dead area, a further circuit or
-// a feeder. The features that depend on one are uncertain.
-type Sighting { feature: Feature, is_certain: Bool }
+// a feeder. The categories that depend on one are uncertain.
+type Sighting { category: Category, is_certain: Bool }
 
 // The plan has to have at least as many as are certain, and at most as many as are possible.
 type Count { planned: Int = 0, certain: Int = 0, possible: Int = 0 }
@@ -40,7 +40,7 @@ fn Count.imbalance(self) -> Int { @surplus() + @lack() }
 
 pub type Census {
   pub readonly imbalance: Int = 0,  // The descriptions can only agree if this is 0.
-  counts: Map<Feature, Count> = Map(),
+  counts: Map<Category, Count> = Map(),
   numbers: Map<Look, Size> = Map(),
   planned_looks: Map<Size, Size> = Map(),
   border: Set<Size> = Set(),
@@ -100,15 +100,15 @@ fn Census.count_planned(edit self, survey: Survey, region: [Size]) {
       if each.far is some(far) { branches.increment((each.kind, far)) }
     }
 
-    var features: List<Feature> = [:junction(look), :neighbors(look, branches.size)]
+    var categories: List<Category> = [:junction(look), :neighbors(look, branches.size)]
     for (kind, far), count in branches {
       far_look = @planned_looks.get(far) else @number_of(border_look(survey, far))
-      for nth in 0..count { features.push(:circuit(look, kind, far_look, nth)) }
+      for nth in 0..count { categories.push(:circuit(look, kind, far_look, nth)) }
     }
 
     unnamed = survey.planned_attachments[planned].filter(each => not survey.named.has(each.device))
-    for feature in features + lumped_features(survey, look, unnamed) {
-      @adjust(feature, Count { planned: 1 })
+    for category in categories + lumped_categories(survey, look, unnamed) {
+      @adjust(category, Count { planned: 1 })
     }
   }
 }
@@ -148,15 +148,15 @@ fn look_of(
 }
 
 // Each planned device needs one of its own, even if its kind is lumped.
-fn lumped_features(survey: Survey, look: Size, unnamed: [Attachment]) -> List<Feature> {
-  var counts = Map<Kind, Int>(), features = List<Feature>()
+fn lumped_categories(survey: Survey, look: Size, unnamed: [Attachment]) -> List<Category> {
+  var counts = Map<Kind, Int>(), categories = List<Category>()
   for attachment in unnamed {
     if not survey.is_lumped(attachment.kind) { continue }
     counts.increment(attachment.kind)
-    features.push(:lumped(look, attachment.kind, counts[attachment.kind]))
+    categories.push(:lumped(look, attachment.kind, counts[attachment.kind]))
   }
 
-  features
+  categories
 }
 
 fn distinct(numbers: [Size]) -> List<Size> {
@@ -167,8 +167,8 @@ fn distinct(numbers: [Size]) -> List<Size> {
 
 fn Census.number_of(edit self, look: Look) -> Size { @numbers.get_or_insert(look, @numbers.size) }
 
-fn Census.adjust(edit self, feature: Feature, change: Count) {
-  edit count = @counts.get_or_insert(feature, Count {})
+fn Census.adjust(edit self, category: Category, change: Count) {
+  edit count = @counts.get_or_insert(category, Count {})
   before = count.imbalance()
   count.planned += change.planned
   count.certain += change.certain
@@ -193,7 +193,7 @@ fn Census.enter(edit self, board: Switchboard, junctions: [Size], neighbors: [Si
   for junction in junctions + neighbors {
     sightings = @sightings_at(board, junction)
     for each in sightings {
-      @adjust(each.feature, Count { certain: Int(each.is_certain), possible: 1 })
+      @adjust(each.category, Count { certain: Int(each.is_certain), possible: 1 })
     }
 
     @sightings[junction] = sightings
@@ -203,7 +203,7 @@ fn Census.enter(edit self, board: Switchboard, junctions: [Size], neighbors: [Si
 fn Census.withdraw(edit self, junction: Size) {
   sightings = @sightings.swap_remove(junction) else panic("a junction is counted once")
   for each in sightings {
-    @adjust(each.feature, Count { certain: -Int(each.is_certain), possible: -1 })
+    @adjust(each.category, Count { certain: -Int(each.is_certain), possible: -1 })
   }
 }
 
@@ -237,7 +237,7 @@ type Circuits { count: Int = 0, is_direct: Bool = false }
 fn Census.sightings_at(self, board: Switchboard, junction: Size) -> List<Sighting> {
   look = @looks[junction]
   is_planned = @is_surely_planned(board, junction)
-  var found: List<Sighting> = [Sighting { feature: :junction(look), is_certain: is_planned }]
+  var found: List<Sighting> = [Sighting { category: :junction(look), is_certain: is_planned }]
   junctions = board.junctions
   var branches = Map<(Kind, Size), Circuits>()
   var fewest = 0, most = 0
@@ -255,7 +255,7 @@ fn Census.sightings_at(self, board: Switchboard, junction: Size) -> List<Sightin
     if next == far { continue }
     most += 1
     for nth in 0..(if far == junction { 2 } else { 1 }) {
-      found.push(Sighting { feature: :circuit(look, :line, @looks[next], nth), is_certain: false })
+      found.push(Sighting { category: :circuit(look, :line, @looks[next], nth), is_certain: false })
     }
   }
 
@@ -265,19 +265,19 @@ fn Census.sightings_at(self, board: Switchboard, junction: Size) -> List<Sightin
     most += Int(circuits.is_direct)
     for nth in 0..circuits.count {
       is_certain = is_planned and is_far_planned and circuits.is_direct and nth == 0
-      found.push(Sighting { feature: :circuit(look, kind, @looks[far], nth), is_certain })
+      found.push(Sighting { category: :circuit(look, kind, @looks[far], nth), is_certain })
     }
   }
 
   known = board.survey.inputs.known.devices
   unnamed = junctions.attachments[junction].filter(each => not known.has(each.device))
-  for feature in lumped_features(board.survey, look, unnamed) {
-    found.push(Sighting { feature, is_certain: false })
+  for category in lumped_categories(board.survey, look, unnamed) {
+    found.push(Sighting { category, is_certain: false })
   }
 
   for count in fewest..=most {
     is_certain = is_planned and fewest == most
-    found.push(Sighting { feature: :neighbors(look, count), is_certain })
+    found.push(Sighting { category: :neighbors(look, count), is_certain })
   }
 
   found
@@ -313,14 +313,14 @@ pub fn Census.has_planned_shape_after(edit self, edit board: Switchboard, switch
   var planned_shape = Shape(), shape = Shape()
   for planned, look in @planned_looks {
     far_ends = board.survey.planned_attachments[planned].filter_map(attachment => attachment.far)
-    planned_shape[planned] = Node { look, is_bare: is_bare[look], neighbors: distinct(far_ends) }
+    planned_shape[planned] = Vertex { look, is_bare: is_bare[look], neighbors: distinct(far_ends) }
   }
 
   for junction, _ in @sightings {
     look = @looks[junction]
     far_ends = board.junctions.neighbors(junction).filter(far => far != junction)
     may_be_dead = @maybe_dead.has(junction)
-    shape[junction] = Node {
+    shape[junction] = Vertex {
       look,
       is_bare: is_bare[look],
       neighbors: distinct(far_ends),
@@ -335,9 +335,9 @@ pub fn Census.has_planned_shape_after(edit self, edit board: Switchboard, switch
 // Those of these switches that could leave no imbalance by themselves.
 pub fn Census.near_all_surplus(self, board: Switchboard, switches: [Size]) -> List<Size> {
   var surplus = 0, lacking_circuits = 0
-  for feature, count in @counts {
+  for category, count in @counts {
     surplus += count.surplus()
-    if feature is :circuit(_, _, _, _) { lacking_circuits += count.lack() }
+    if category is :circuit(_, _, _, _) { lacking_circuits += count.lack() }
   }
 
   // Most can't change enough of the counts, if there are many differences. A flip only adds
@@ -375,17 +375,17 @@ pub fn Census.near_rarest_surplus(self, board: Switchboard, switches: [Size]) ->
 }
 
 fn Census.is_surplus(self, sighting: Sighting) -> Bool {
-  sighting.is_certain and @counts[sighting.feature].surplus() > 0
+  sighting.is_certain and @counts[sighting.category].surplus() > 0
 }
 
-// For each feature that the switchyard has too many of, the junctions that have it, and their
+// For each category that the switchyard has too many of, the junctions that have it, and their
 // neighbors. Only a flip at one of those can take it away, or one that leaves it in a dead area.
 fn Census.surplus_areas(self, board: Switchboard) -> List<Set<Size>> {
-  var areas = Map<Feature, Set<Size>>()
+  var areas = Map<Category, Set<Size>>()
   for junction, sightings in @sightings {
     for each in sightings {
       if @is_surplus(each) {
-        areas.get_or_insert(each.feature, Set()).extend([junction] + @neighbors(board, junction))
+        areas.get_or_insert(each.category, Set()).extend([junction] + @neighbors(board, junction))
       }
     }
   }

@@ -52,23 +52,23 @@ pub fn pair(survey: Survey) -> Pairing {
 }
 
 // What an attachment is, as far as both descriptions can agree.
-type Feature = known(Size) | equipment(Kind) | branch_to_site(Kind, Size)
+type Clue = known(Size) | equipment(Kind) | branch_to_site(Kind, Size)
 
-type Features = Map<Feature, Int>
+type Clues = Map<Clue, Int>
 
 // What a junction has that no planned junction has accounted for yet.
-type Offer { features: Features, far_junctions: Set<(Kind, Size)>, is_taken: Bool = false }
+type Offer { clues: Clues, far_junctions: Set<(Kind, Size)>, is_taken: Bool = false }
 
 // How well a junction suits a planned one. A field only counts if those before it are equal.
 type Fit {
   shared: Int,
   known_devices: Int,
-  within_reach: Int,  // The planned features that are somewhere in its yard.
+  within_reach: Int,  // The planned clues that are somewhere in its yard.
   is_same_cluster: Bool,
   is_free: Bool,
   is_bus: Bool,  // With --lump, a row of feeders goes before the loose end of what should feed it.
   agreeing_neighbors: Int,  // Branches that lead to junctions that are already paired.
-  tidiness: Int,  // Zero, less one for a loose end and each unplanned feature.
+  tidiness: Int,  // Zero, less one for a loose end and each unplanned clue.
 }
 
 Fit is Ordered
@@ -83,9 +83,9 @@ type Work {
   junctions: read Junctions,
   in_site: List<List<Size>>,
   pairing: Pairing,
-  wants: Map<Size, Features> = Map(),
+  wants: Map<Size, Clues> = Map(),
   offers: Map<Size, Offer> = Map(),
-  yard_features: Map<Size, Features> = Map(),
+  yard_clues: Map<Size, Clues> = Map(),
   ties: List<Choice> = [],
 }
 
@@ -143,7 +143,7 @@ fn Work.pair_uncontested(edit self) -> List<Size> {
       }
 
       contested.push(planned)
-      @wants[planned] = @features_wanted(planned)
+      @wants[planned] = @clues_wanted(planned)
       for junction in candidates {
         if not @offers.has(junction) { @add_offer(junction) }
       }
@@ -153,26 +153,26 @@ fn Work.pair_uncontested(edit self) -> List<Size> {
   contested
 }
 
-fn add_features(edit features: Features, attachment: Attachment, known: Size?, site_of: [Size]) {
-  if known is some(device) { features[:known(device)] = 1 }
+fn add_clues(edit clues: Clues, attachment: Attachment, known: Size?, site_of: [Size]) {
+  if known is some(device) { clues[:known(device)] = 1 }
   match attachment.far {
-    some(far) => features.increment(:branch_to_site(attachment.kind, site_of[far]))
-    none => features.increment(:equipment(attachment.kind))
+    some(far) => clues.increment(:branch_to_site(attachment.kind, site_of[far]))
+    none => clues.increment(:equipment(attachment.kind))
   }
 }
 
-fn Work.features_wanted(self, planned: Size) -> Features {
-  var features = Features()
+fn Work.clues_wanted(self, planned: Size) -> Clues {
+  var clues = Clues()
   for attachment in @survey.planned_attachments[planned] {
     known = if @survey.named.has(attachment.device) { some(attachment.device) } else { none }
-    add_features(edit features, attachment, known, @survey.sites.of_planned)
+    add_clues(edit clues, attachment, known, @survey.sites.of_planned)
   }
 
-  features
+  clues
 }
 
 fn Work.add_offer(edit self, junction: Size) {
-  var offer = Offer { features: Features(), far_junctions: Set() }
+  var offer = Offer { clues: Clues(), far_junctions: Set() }
   for attachment in @junctions.attachments[junction] {
     var known: Size? = none
     last = @junctions.follow(
@@ -183,14 +183,14 @@ fn Work.add_offer(edit self, junction: Size) {
       },
     )
 
-    add_features(edit offer.features, last, known, @survey.sites.of_terminal)
+    add_clues(edit offer.clues, last, known, @survey.sites.of_terminal)
     if @junctions.far_junction(last) is some(far) {
       offer.far_junctions.add((attachment.kind, far))
     }
   }
 
-  edit in_yard = @yard_features.get_or_insert(@junctions.yard_of[junction], Features())
-  for feature, count in offer.features { in_yard.get_or_insert(feature, 0) += count }
+  edit in_yard = @yard_clues.get_or_insert(@junctions.yard_of[junction], Clues())
+  for clue, count in offer.clues { in_yard.get_or_insert(clue, 0) += count }
   @offers[junction] = offer
 }
 
@@ -199,18 +199,18 @@ fn Work.fit(self, planned: Size, junction: Size) -> Fit? {
   wanted = @wants[planned]
   offer = @offers[junction]
   var shared = 0, known_devices = 0, tidiness = -Int(@junctions.is_loose_end(junction))
-  for feature, count in offer.features {
-    wanted_count = wanted.get(feature) else 0
+  for clue, count in offer.clues {
+    wanted_count = wanted.get(clue) else 0
     common = min(count, wanted_count)
-    if feature is :known(_) { known_devices += common } else { shared += common }
+    if clue is :known(_) { known_devices += common } else { shared += common }
 
     // Further circuits of a planned line are no sign of a bad fit, and nor is lumped equipment.
-    is_one_for_one = feature is :equipment(kind) and not @survey.is_lumped(kind)
+    is_one_for_one = clue is :equipment(kind) and not @survey.is_lumped(kind)
     if count > wanted_count and (wanted_count == 0 or is_one_for_one) { tidiness -= 1 }
   }
 
   if shared + known_devices == 0 and not @is_known(planned) {
-    are_both_bare = wanted.is_empty() and offer.features.is_empty()
+    are_both_bare = wanted.is_empty() and offer.clues.is_empty()
     is_alone = @survey.planned_in_site[@survey.sites.of_planned[planned]].size == 1
     if offer.is_taken or not (are_both_bare or is_alone) { return none }
   }
@@ -221,9 +221,9 @@ fn Work.fit(self, planned: Size, junction: Size) -> Fit? {
       and offer.far_junctions.has((attachment.kind, far_junction))
   })
 
-  in_yard = @yard_features[@junctions.yard_of[junction]]
+  in_yard = @yard_clues[@junctions.yard_of[junction]]
   var within_reach = 0
-  for feature, count in wanted { within_reach += min(count, in_yard.get(feature) else 0) }
+  for clue, count in wanted { within_reach += min(count, in_yard.get(clue) else 0) }
   cluster = @survey.sites.cluster_of_planned[planned]
   is_same_cluster = cluster is not none and cluster == @survey.sites.cluster_of_junction[junction]
   Fit {
@@ -278,12 +278,12 @@ fn Work.accept(edit self, choice: Choice) {
 
   edit offer = @offers[junction]
   offer.is_taken = true
-  for feature, count in @wants[choice.planned] {
-    edit left = offer.features.get(feature) else continue
+  for clue, count in @wants[choice.planned] {
+    edit left = offer.clues.get(clue) else continue
     left = max(left - count, 0)
 
     // A long row of feeders is no more sign of a second planned junction than a short one.
-    if feature is :equipment(kind) and @survey.is_lumped(kind) { left = min(left, 1) }
+    if clue is :equipment(kind) and @survey.is_lumped(kind) { left = min(left, 1) }
   }
 }
 

@@ -16,22 +16,22 @@ pub fn partings(matching: Matching, start: Draft, junction: Size, planned: [Size
   drafts
 }
 
-fn in_short_supply(matching: Matching, junction: Size, planned: [Size]) -> Set<Likeness> {
+fn in_short_supply(matching: Matching, junction: Size, planned: [Size]) -> Set<TwinKey> {
   survey = matching.survey
-  var wanted_by = Map<Likeness, List<Size>>(), counts = Map<Likeness, Int>()
+  var wanted_by = Map<TwinKey, List<Size>>(), counts = Map<TwinKey, Int>()
   for attachment in planned.flat_map(each => survey.planned_attachments[each]) {
     if survey.named.has(attachment.device) { continue }
     far = if attachment.far is some(other) { survey.sites.cluster_of_planned[other] } else { none }
-    likeness = Likeness { kind: attachment.kind, far, known: none }
-    wanted_by.get_or_insert(likeness, []).push(attachment.point)
+    key = TwinKey { kind: attachment.kind, far, known: none }
+    wanted_by.get_or_insert(key, []).push(attachment.point)
   }
 
   for attachment in matching.junctions.attachments[junction] {
-    counts.increment(likeness_of(matching, attachment))
+    counts.increment(twin_key(matching, attachment))
   }
 
-  wanted_by.retain((likeness, wanters) => {
-    wanters.size > (counts.get(likeness) else 0) and wanters.any(each => each != wanters[0])
+  wanted_by.retain((key, wanters) => {
+    wanters.size > (counts.get(key) else 0) and wanters.any(each => each != wanters[0])
   })
 
   Set.of(wanted_by.keys())
@@ -44,13 +44,13 @@ fn parted(
   take start: Draft,
   junction: Size,
   planned: [Size],
-  ignored: Set<Likeness>,
+  ignored: Set<TwinKey>,
 ) -> Draft? {
   from start
 
   var draft = start
   var settled = matching.junctions.attachments[junction]
-    .filter(attachment => ignored.has(likeness_of(matching, attachment)))
+    .filter(attachment => ignored.has(twin_key(matching, attachment)))
     .map(attachment => attachment.point)
   for index in 0..planned.size - 1 {
     sides = sides_of(matching, draft, junction, planned[index], planned[index + 1..], settled)
@@ -68,9 +68,9 @@ type Sides { ours: List<Size>, theirs: List<Size> }
 type Twins { terminals: List<Size> = [], our_count: Size = 0, their_count: Size = 0 }
 
 // What twins have in common: their kind, the cluster at their far end, and their known match.
-type Likeness { kind: Kind, far: Size?, known: Size? }
+type TwinKey { kind: Kind, far: Size?, known: Size? }
 
-fn likeness_of(matching: Matching, attachment: Attachment) -> Likeness {
+fn twin_key(matching: Matching, attachment: Attachment) -> TwinKey {
   far_junction = matching.junctions.far_junction(attachment)
   far = if far_junction is some(other) {
     matching.survey.sites.cluster_of_junction[other]
@@ -78,7 +78,7 @@ fn likeness_of(matching: Matching, attachment: Attachment) -> Likeness {
     none
   }
 
-  Likeness { kind: attachment.kind, far, known: matching.wiring.known.get(attachment.device) }
+  TwinKey { kind: attachment.kind, far, known: matching.wiring.known.get(attachment.device) }
 }
 
 // `settled` are the terminals that may go either way, or that earlier cuts have given to other
@@ -90,9 +90,9 @@ fn twins_at(
   theirs: [Size],
   settled: [Size],
 ) -> List<Twins> {
-  var groups = Map<Likeness, Twins>()
+  var groups = Map<TwinKey, Twins>()
   for attachment in matching.junctions.attachments[junction] {
-    edit twins = groups.get_or_insert(likeness_of(matching, attachment), Twins {})
+    edit twins = groups.get_or_insert(twin_key(matching, attachment), Twins {})
     if not settled.has(attachment.point) { twins.terminals.push(attachment.point) }
     home = matching.required_home(attachment) else continue
     if home == ours { twins.our_count += 1 }

@@ -2,15 +2,15 @@
 // Like the census, it needs no pairing, and never rules out two that agree.
 
 // A junction. It's bare if it looks as the loose end of a spare line would.
-pub data Node { look: Size, is_bare: Bool, neighbors: List<Size>, may_be_dead: Bool = false }
+pub data Vertex { look: Size, is_bare: Bool, neighbors: List<Size>, may_be_dead: Bool = false }
 
 // Whether it could be equipment that's switched out, or a loose end.
-fn Node.looks_like_open_bay(self) -> Bool {
+fn Vertex.looks_like_open_bay(self) -> Bool {
   @neighbors.is_empty() or (@is_bare and @neighbors.size == 1)
 }
 
 // Each junction's neighbors are other junctions, and none is listed twice.
-pub type Shape = Map<Size, Node>
+pub type Shape = Map<Size, Vertex>
 
 // This is false only if the two differ, whatever they leave out of open bays, and of joints
 // if lines may be in segments. Islands that may be dead can be left out too.
@@ -34,10 +34,10 @@ pub fn may_match(take first: Shape, take second: Shape, has_segments: Bool = fal
 fn trimmed(take whole: Shape, has_segments: Bool) -> Shape {
   var shape = whole, waiting = shape.keys()
   while waiting.pop() is some(junction) {
-    node = shape.get(junction) else continue
-    looks_like_joint = has_segments and node.is_bare and node.neighbors.size == 2
-    if not node.looks_like_open_bay() and not looks_like_joint { continue }
-    ends = copy node.neighbors
+    vertex = shape.get(junction) else continue
+    looks_like_joint = has_segments and vertex.is_bare and vertex.neighbors.size == 2
+    if not vertex.looks_like_open_bay() and not looks_like_joint { continue }
+    ends = copy vertex.neighbors
     for end in ends {
       shape[end].neighbors.retain(other => other != junction)
       for other in ends {
@@ -60,9 +60,9 @@ fn Coloring.new(shape: Shape) -> Coloring {
   var numbers = Map<Size, Size>()
   for junction, _ in shape { numbers[junction] = numbers.size }
   Coloring {
-    colors: shape.map((_, node) => u64(node.look)),
-    may_be_dead: shape.map((_, node) => node.may_be_dead),
-    neighbors: shape.map((_, node) => node.neighbors.map(other => numbers[other])),
+    colors: shape.map((_, vertex) => u64(vertex.look)),
+    may_be_dead: shape.map((_, vertex) => vertex.may_be_dead),
+    neighbors: shape.map((_, vertex) => vertex.neighbors.map(other => numbers[other])),
   }
 }
 

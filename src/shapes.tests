@@ -3,7 +3,7 @@ import random
 fn shape_of(looks: [Size], edges: [(Size, Size)]) -> Shape {
   var shape = Shape()
   for junction, look in looks {
-    shape[junction] = Node { look, is_bare: look == 0, neighbors: [] }
+    shape[junction] = Vertex { look, is_bare: look == 0, neighbors: [] }
   }
 
   for (a, b) in edges {

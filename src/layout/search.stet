@@ -7,7 +7,7 @@ pub const max_region_size = 100
 pub const max_tries = 5_000
 
 // `order` has the planned junctions of a region, and each list after it has an entry for each.
-type Search {
+type Attempt {
   to_cover: List<Size>,
   order: List<Size>,
   former: List<Size?>,
@@ -22,22 +22,22 @@ pub fn Layout.pair_again(edit self, region: [Size], others: [Size]) -> Bool {
   order = @outside_in(region)
   former = order.map(planned => @main[planned])
   to_cover = former.filter_map(main => main) + others
-  var search = Search { to_cover, order, former, is_ambiguous: List.filled(order.size, false) }
+  var attempt = Attempt { to_cover, order, former, is_ambiguous: List.filled(order.size, false) }
   for planned in order { @set_main(planned, none) }
-  @explore(edit search, 0)
+  @explore(edit attempt, 0)
 
-  for index, main in search.found else former {
+  for index, main in attempt.found else former {
     planned = order[index]
     @set_main(planned, main)
-    if main != former[index] { @is_guess[planned] = search.tries_left == 0 }
-    if search.is_ambiguous[index] { @is_guess[planned] = true }
+    if main != former[index] { @is_guess[planned] = attempt.tries_left == 0 }
+    if attempt.is_ambiguous[index] { @is_guess[planned] = true }
   }
 
   for junction in former.filter_map(main => main) {
     if @owners[junction].is_empty() { @spares.push(junction) }
   }
 
-  search.found is not none
+  attempt.found is not none
 }
 
 // Takes first the planned junction that has the most to go by, so that a wrong choice shows early.
@@ -60,15 +60,15 @@ fn Layout.outside_in(self, region: [Size]) -> List<Size> {
 }
 
 // Tries each way to pair the rest of the region, once the first `done` of it are paired.
-fn Layout.explore(edit self, edit search: Search, done: Size) {
-  planned = search.order.get(done) else return @record(edit search)
-  for junction in @candidates(search, done) {
-    if search.tries_left == 0 { return }
-    search.tries_left -= 1
+fn Layout.explore(edit self, edit attempt: Attempt, done: Size) {
+  planned = attempt.order.get(done) else return @record(edit attempt)
+  for junction in @candidates(attempt, done) {
+    if attempt.tries_left == 0 { return }
+    attempt.tries_left -= 1
     @try_count += 1
     @set_main(planned, junction)
     if @fits(planned) and @neighbors(planned).all(other => @main[other] is none or @fits(other)) {
-      @explore(edit search, done + 1)
+      @explore(edit attempt, done + 1)
     }
 
     @set_main(planned, none)
@@ -76,19 +76,19 @@ fn Layout.explore(edit self, edit search: Search, done: Size) {
 }
 
 // The former main junction comes first, so that little changes without need.
-fn Layout.candidates(self, search: Search, index: Size) -> List<Size> {
-  planned = search.order[index]
+fn Layout.candidates(self, attempt: Attempt, index: Size) -> List<Size> {
+  planned = attempt.order[index]
   if @survey.known_terminals[planned].first() is some(terminal) {
     return [@board.junctions.of_terminal[terminal]]
   }
 
   reachable = match @neighbors(planned).filter_map(other => @main[other]).first() {
     some(neighbor) => @within_reach(neighbor)
-    none => search.to_cover + @spares
+    none => attempt.to_cover + @spares
   }
 
   free = Set.of(reachable.filter(junction => @owners[junction].is_empty())).keys()
-  free.sorted_by(junction => search.former[index] != junction)
+  free.sorted_by(junction => attempt.former[index] != junction)
 }
 
 // The junctions that a branch from this one leads to, or would but for open bays.
@@ -103,15 +103,15 @@ fn Layout.within_reach(self, junction: Size) -> List<Size> {
   found
 }
 
-fn Layout.record(self, edit search: Search) {
+fn Layout.record(self, edit attempt: Attempt) {
   // A bay that an earlier fit relied on may have been paired since.
-  around = search.order.flat_map(planned => [planned] + @neighbors(planned))
-  if not @covers(search.to_cover) or not around.all(planned => @fits(planned)) { return }
-  mains = search.order.map(planned => @main[planned])
-  first = search.found else mains
+  around = attempt.order.flat_map(planned => [planned] + @neighbors(planned))
+  if not @covers(attempt.to_cover) or not around.all(planned => @fits(planned)) { return }
+  mains = attempt.order.map(planned => @main[planned])
+  first = attempt.found else mains
   for index, main in mains {
-    if main != first[index] { search.is_ambiguous[index] = true }
+    if main != first[index] { attempt.is_ambiguous[index] = true }
   }
 
-  search.found = first
+  attempt.found = first
 }
