@@ -1,7 +1,7 @@
 import random
 import ./grid { Allowances }
 import ./meshes { drawn_mesh, some_allowances }
-import ./samples { inputs_of }
+import ./samples { inputs_of, surveyed }
 import ./survey { Survey }
 
 test "a census that follows some flips is the same as one that's taken after them" (seed: u32) {
@@ -15,7 +15,7 @@ fn expect_flips_followed(seed: u32, allowances: Allowances) {
   for _ in 0..rng.below(3) { mesh.add_dead_area(edit rng) }
   if mesh.ties.is_empty() { return }
   inputs = mesh.inputs()
-  survey = Survey.new(inputs, inputs.switchyard.positions())
+  survey = surveyed(inputs)
   var board = Switchboard.new(survey), census = Census.new(board)
   expect census.imbalance == 0
 
@@ -33,7 +33,7 @@ test "only the switch that's out of position is left to try" {
       + "generator g a; switch s0 a t closed; switch s1 b u open; switch s2 a b open",
     "junction A 230; junction B 230; line L A B; load D A; load E B; generator G A",
   )
-  survey = Survey.new(inputs, inputs.switchyard.positions())
+  survey = surveyed(inputs)
   var board = Switchboard.new(survey), census = Census.new(board)
   for switch in 0..3 {
     expect (census.imbalance_after(edit board, switch) == 0) == (switch == 1)
@@ -46,8 +46,7 @@ test "no switch that would balance the counts is ruled out without a flip" (seed
   for _ in 0..rng.below(3) { mesh.add_dead_area(edit rng) }
   if mesh.ties.is_empty() { return }
   for _ in 0..1 + rng.below(2) { mesh.flip(rng.below(mesh.ties.size)) }
-  inputs = mesh.inputs()
-  survey = Survey.new(inputs, inputs.switchyard.positions())
+  survey = surveyed(mesh.inputs())
   var board = Switchboard.new(survey), census = Census.new(board)
   near = census.near_all_surplus(board, List.filled_by(mesh.ties.size, switch => Size(switch)))
   for switch in 0..mesh.ties.size {
@@ -63,7 +62,7 @@ test "a switch is ruled out if more circuits are lacking than it has branches" {
       + List.filled_by(circuit_count, number => "line L{number} A B").join(";"),
     "terminal a A; terminal b B",
   )
-  survey = Survey.new(inputs, inputs.switchyard.positions())
+  survey = surveyed(inputs)
   board = Switchboard.new(survey)
   expect Census.new(board).near_all_surplus(board, [0]).is_empty() == (circuit_count == 4)
 }
@@ -76,7 +75,7 @@ test "a switch that would cut off an unplanned area is kept, however far that re
     each(area + grid, grid + area) + "switch s b t closed",
     "junction A 230; junction B 230; line L A B; load D A; generator G B",
   )
-  survey = Survey.new(inputs, inputs.switchyard.positions())
+  survey = surveyed(inputs)
   var board = Switchboard.new(survey), census = Census.new(board)
   expect census.near_all_surplus(board, [0]) == [0]
   expect census.near_rarest_surplus(board, [0]) == [0]

@@ -1,15 +1,12 @@
 import random
-import ./grid { Allowances, Inputs }
+import ./grid { Allowances }
 import ./meshes { Mesh, drawn_mesh, some_allowances }
-import ./samples { inputs_of }
+import ./samples { inputs_of, surveyed }
 import ./wording
-
-fn surveyed(inputs: Inputs) -> Survey { Survey.new(inputs, inputs.switchyard.positions()) }
 
 // Each difference's headline and first detail, and then the culprit if there is one.
 fn diagnosed(switchyard: Str, plan: Str, known: Str = "terminal z Z") -> List<Text> {
-  inputs = inputs_of(terminals + switchyard, plan, known)
-  survey = surveyed(inputs)
+  survey = surveyed(inputs_of(terminals + switchyard, plan, known))
   diagnosis = diagnose(survey)
   var lines = diagnosis.comparison.differences.map(difference => {
     detail = wording.details(diagnosis.comparison.matching, difference)[0]
@@ -75,8 +72,7 @@ test "every switch that would leave no differences is a suspect" (seed: u32) {
 test "a plan that's true but for what's allowed has no differences" (seed: u32) {
   var rng = random.new(Int(seed))
   for allowances in some_allowances {
-    inputs = drawn_mesh(edit rng, 2 + rng.below(12), allowances).inputs()
-    survey = surveyed(inputs)
+    survey = surveyed(drawn_mesh(edit rng, 2 + rng.below(12), allowances).inputs())
     expect diagnose(survey).comparison.differences == []
   }
 }
@@ -87,8 +83,7 @@ fn expect_every_cure_suspected(seed: u32, allowances: Allowances) {
   if mesh.ties.is_empty() { return }
   if rng.below(2) == 0 { mesh.known.clear() }
   for _ in 0..rng.below(3) { mesh.flip(rng.below(mesh.ties.size)) }
-  inputs = mesh.inputs()
-  survey = surveyed(inputs)
+  survey = surveyed(mesh.inputs())
   found = suspects(compare(survey))
   for switch in 0..mesh.ties.size {
     expect found.has(switch) or agreeing(survey, [switch]) is none
@@ -114,8 +109,7 @@ test "a switch in a quiet area is found, however crowded the rest of the grid is
   }
 
   plan = if each(true, false) { crowded + quiet } else { quiet + crowded }
-  inputs = inputs_of(terminals + switchyard, plan, "terminal z Z")
-  survey = surveyed(inputs)
+  survey = surveyed(inputs_of(terminals + switchyard, plan, "terminal z Z"))
   expect compare(survey).differences.size > 1 + extra_count
 
   found = diagnosed(switchyard, plan)
@@ -146,8 +140,7 @@ test "like junctions are a guess as they are with the culprit changed, unless it
   plan = one_bus + "; junction B 230; line M Z B; load E B"
   (culprit, is_guess) =
     each(("switch s a b closed", false), ("shunt h t; switch s a t closed", true))
-  inputs = inputs_of(terminals + twins + culprit, plan, "terminal z Z")
-  survey = surveyed(inputs)
+  survey = surveyed(inputs_of(terminals + twins + culprit, plan, "terminal z Z"))
   expect diagnose(survey).comparison.matching.pairing.is_guess == [false, is_guess, is_guess]
 }
 
@@ -187,8 +180,10 @@ test "the number of feeders doesn't say which of two buses is which, unless one 
   switchyard = "terminal b 230; line m z b; load d a; load e1 b; load e2 b; load e3 b"
   (second_load, mains, is_guess) = each(("", [0, 1, 4], true), ("load D2 A", [0, 4, 1], false))
   plan = one_bus + "; junction B 230; line M Z B; load E B;" + second_load
-  inputs = inputs_of(terminals + switchyard, plan, "terminal z Z", Allowances { lumped: [:load] })
-  survey = surveyed(inputs)
+  survey = surveyed(inputs_of(terminals + switchyard, plan, "terminal z Z", Allowances {
+    lumped: [:load],
+  }))
+
   comparison = diagnose(survey).comparison
   expect comparison.differences == []
   expect comparison.matching.pairing.main == mains.map(main => some(Size(main)))
@@ -197,8 +192,7 @@ test "the number of feeders doesn't say which of two buses is which, unless one 
 
 test "a row of feeders is the bus, when the breaker of the line to it is open" {
   switchyard = terminals + "switch cb a t open; load d t; load e t"
-  inputs = inputs_of(switchyard, one_bus, "terminal z Z", Allowances { lumped: [:load] })
-  survey = surveyed(inputs)
+  survey = surveyed(inputs_of(switchyard, one_bus, "terminal z Z", Allowances { lumped: [:load] }))
   expect compare(survey).differences is [:disconnected(0, [0]), :isolated(_)]
 }
 
@@ -210,8 +204,7 @@ test "with --segments, a bus that has lost its equipment isn't taken for a joint
     lost = planned.cut_last(' ').0 + " "
     mesh.wiring.retain(line => not line.starts_with(lost))
     mesh.known.retain(line => not line.starts_with(lost))
-    inputs = mesh.inputs()
-    survey = surveyed(inputs)
+    survey = surveyed(mesh.inputs())
     expect diagnose(survey).comparison.differences is [:absent(_, 1) | :disconnected(_, [_])]
   }
 }
@@ -223,8 +216,7 @@ test "with either option, open breakers seldom leave a junction unpaired or a de
     var rng = random.new(seed)
     var mesh = drawn_mesh(edit rng, 20, some_allowances[seed % some_allowances.size])
     for _ in 0..3 { mesh.ties[rng.below(mesh.ties.size)].is_closed = false }
-    inputs = mesh.inputs()
-    survey = surveyed(inputs)
+    survey = surveyed(mesh.inputs())
     expect seed is 44 | 58 | 82 or diagnose(survey).comparison.differences.all(difference => {
       difference is :disconnected(_, _) | :split(_, _) | :isolated(_)
     })
@@ -234,8 +226,7 @@ test "with either option, open breakers seldom leave a junction unpaired or a de
 test "a switch is found that leaves a transformer beside a line in segments, and both out" {
   switchyard = "terminal a 230; terminal b 230; terminal x 230; switch s x b closed;"
     + "switch r a b open; line l a b; transformer t a b; line s1 a x; line s2 x b"
-  inputs = inputs_of(switchyard, "", "", Allowances { has_segments: true })
-  survey = surveyed(inputs)
+  survey = surveyed(inputs_of(switchyard, "", "", Allowances { has_segments: true }))
   expect diagnose(survey).culprit == 0
 }
 
@@ -275,8 +266,7 @@ test "a matched line that's planned to the next bus is never taken for a split a
     wrong = rng.choice(choices) else continue
     mesh.plan.retain(line => not line.starts_with("line {name} "))
     mesh.plan.push("line {name} {ends[0]} {wrong}")
-    inputs = mesh.inputs()
-    survey = surveyed(inputs)
+    survey = surveyed(mesh.inputs())
     found = diagnose(survey).comparison.differences
     merged =
       found.flat_map(each => if each is :merged(_, planned) { planned } else { List<Size>() })

@@ -1,4 +1,4 @@
-import ./samples { inputs_of }
+import ./samples { inputs_of, surveyed }
 
 // Terminals z, a, b and t are 0 to 3, and planned junctions Z, A and B are 0 to 2.
 const terminals: Str = "terminal z 230; terminal a 230; terminal b 230; terminal t 230; "
@@ -6,8 +6,7 @@ const one_bus: Str = "junction Z 230; junction A 230; line L Z A; load D A"
 const two_buses: Str = one_bus + "; junction B 230; line M Z B; generator G B"
 
 fn differences_of(switchyard: Str, plan: Str, known: Str = "") -> List<Difference> {
-  inputs = inputs_of(terminals + switchyard, plan, "terminal z Z;" + known)
-  survey = Survey.new(inputs, inputs.switchyard.positions())
+  survey = surveyed(inputs_of(terminals + switchyard, plan, "terminal z Z;" + known))
   compare(survey).differences
 }
 

@@ -1,11 +1,9 @@
-import ./samples { inputs_of }
-import ./survey { Survey }
+import ./samples { inputs_of, surveyed }
 import ./wording
 
 // Lists each difference's explanation, or "-" for none. One with side effects ends with a "!".
 fn explained(switchyard: Str, plan: Str, known: Str = "terminal z Z") -> List<Text> {
-  inputs = inputs_of(terminals + switchyard, plan, known)
-  survey = Survey.new(inputs, inputs.switchyard.positions())
+  survey = surveyed(inputs_of(terminals + switchyard, plan, known))
   explain_all(diagnose(survey)).map(finding => {
     explanation = finding.explanation else return "-"
     wording.change_text(survey, explanation.change)
@@ -66,8 +64,7 @@ test "a change that would cut off an area says so" {
 
 test "a proposal that doesn't work isn't offered" {
   switchyard = terminals + bus_a + bus_b + "switch spare a t open; switch coupler a b open"
-  inputs = inputs_of(switchyard, one_bus + "; generator G A", "terminal z Z")
-  survey = Survey.new(inputs, inputs.switchyard.positions())
+  survey = surveyed(inputs_of(switchyard, one_bus + "; generator G A", "terminal z Z"))
   before = diagnose(survey).comparison
   split = before.differences[0]
   baseline = Baseline.new(before)

@@ -1,14 +1,14 @@
 import random
 import ./differences { compare }
 import ./meshes { Mesh }
+import ./samples { surveyed }
 
 test "a search that runs out leaves the switches as they were" (seed: u32) {
   var rng = random.new(Int(seed)), mesh = Mesh {}
   mesh.add_area(edit rng, "a", 12)
   if mesh.ties.is_empty() { return }
   for _ in 0..3 { mesh.flip(rng.below(mesh.ties.size)) }
-  inputs = mesh.inputs()
-  survey = Survey.new(inputs, inputs.switchyard.positions())
+  survey = surveyed(mesh.inputs())
   first = compare(survey)
   paired = first.matching.pairing
   leads = Leads.new(first)

@@ -1,9 +1,6 @@
 import random
-import ./diagnosis { diagnose }
-import ./explanations
 import ./grid { Allowances }
-import ./report
-import ./samples { inputs_of }
+import ./samples { inputs_of, report_of }
 
 const buses: Str = "terminal a 230; terminal b 230; terminal x 230; terminal y 230; terminal z 230;"
   + "generator g a; load d b;"
@@ -11,17 +8,14 @@ const buses: Str = "terminal a 230; terminal b 230; terminal x 230; terminal y 2
 const planned_buses: Str = "junction A 230; junction B 230; generator G A; load D B;"
 
 // The report with --segments, up to its table.
-fn report_of(switchyard: Str, plan: Str, known: Str = "") -> Text {
+fn segments_report(switchyard: Str, plan: Str, known: Str = "") -> Text {
   inputs = inputs_of(
     buses + switchyard,
     planned_buses + plan,
     "terminal a A; terminal b B;" + known,
     Allowances { has_segments: true },
   )
-  survey = Survey.new(inputs, inputs.switchyard.positions())
-  diagnosed = diagnose(survey)
-  report.write(diagnosed.comparison, explanations.explain_all(diagnosed), lists_junctions: true)
-    .cut_text("\nIn the plan").0
+  report_of(inputs).cut_text("\nIn the plan").0
 }
 
 test "a line is called by its segments in order, from the earlier end" {
@@ -30,34 +24,35 @@ test "a line is called by its segments in order, from the earlier end" {
     ("line s3 y b; line s1 x a; line s2 x y", "s3 + s2 + s1"),
     ("line 's 1' a x; line s2 b x", "'s 1' + s2"),
   )
-  expect report_of(switchyard, "line L A B")
+  expect segments_report(switchyard, "line L A B")
     == "No differences. Planned junctions paired: 2 of 2.\n\n"
       + "Taken as one:\n  line L between A and B: {name}\n"
 }
 
 test "a match on any segment holds for the whole line" {
   known = each("line s1 L", "line s2 L", "line s1 L; line s2 L")
-  text = report_of("line s1 a x; line s2 x y; switch cb y b open; line m a b", "line L A B", known)
+  text =
+    segments_report("line s1 a x; line s2 x y; switch cb y b open; line m a b", "line L A B", known)
   expect text.starts_with("1 difference.") and text.ends_with("To remove it: close cb\n")
   expect text.count("The switchyard's line s1 + s2, at y, is cut off from B.") == 1
 }
 
 test "segments that are matched to different lines aren't joined" {
   switchyard = "line s1 a x; line s2 x y; line s3 y b"
-  text = report_of(switchyard, "line L A B; line M A B", "line s1 L; line s3 M")
+  text = segments_report(switchyard, "line L A B; line M A B", "line s1 L; line s3 M")
   expect text.contains("y (230 kV) has line s1 + s2, line s3.") and not text.contains("+ s3")
 }
 
 test "a third line, a transformer or equipment makes a junction no joint" {
   tap = each("line t x y", "terminal low 69; transformer t x low", "shunt t x")
-  text = report_of("line s1 a x; line s2 x b;" + tap, "line L A B")
+  text = segments_report("line s1 a x; line s2 x b;" + tap, "line L A B")
   expect text.contains("Unpaired junction: x is only") and not text.contains(" + ")
 }
 
 test "a run that ends where it began has no joints" {
   loop_lines =
     each("line s1 a x; line s2 x y; line s3 y a", "line s1 z x; line s2 x y; line s3 y z")
-  text = report_of("line l a b;" + loop_lines, "line L A B")
+  text = segments_report("line l a b;" + loop_lines, "line L A B")
   expect text.contains("x is only in the switchyard")
     and text.contains("y is only in the switchyard")
   expect not text.contains(" + ")
@@ -65,12 +60,12 @@ test "a run that ends where it began has no joints" {
 
 test "a change isn't offered if it only makes an extra line a segment of a longer one" {
   switchyard = "line s1 a x; line s2 x b; shunt k y; switch tap x y closed"
-  text = report_of(switchyard, "")
+  text = segments_report(switchyard, "")
   expect text.contains("line s1 isn't in the plan\n   It's between A and unpaired x.\n   No switch")
 }
 
 test "an extra line with no breakers is opened between its segments" {
-  expect report_of("line s1 a x; line s2 y b; switch mid x y closed", "").contains(
+  expect segments_report("line s1 a x; line s2 y b; switch mid x y closed", "").contains(
     "line s1 + s2 isn't in the plan\n   It's between A and B.\n   To remove it: open mid\n"
   )
 }
@@ -86,25 +81,25 @@ test "if several junctions along a line would do for a planned one, the guess is
     ("line s2 MB", false, "MB between M and B: s2 + s3"),
     ("terminal y M", false, "AM between A and M: s1 + s2"),
   )
-  text = report_of(switchyard, via_m, known)
+  text = segments_report(switchyard, via_m, known)
   expect text.starts_with("No differences") and text.contains("would settle:\n  M\n") == is_guess
   expect text.ends_with("Taken as one:\n  line {row}\n")
 }
 
 test "a planned junction on either of two lines is a guess, unless one is too short" {
   (other, is_guess) = each(("line t1 a y; line t2 y b", true), ("line t a b", false))
-  text = report_of("line s1 a x; line s2 x b;" + other, via_m + "line L A B")
+  text = segments_report("line s1 a x; line s2 x b;" + other, via_m + "line L A B")
   expect text.starts_with("No differences") and text.contains("would settle:\n  M\n") == is_guess
 }
 
 test "a planned junction with two lines is paired, though they're double circuits" {
   switchyard = "line s1 a x; line s2 x y; line t a y; line u y b; line v1 y z; line v2 z b"
-  expect report_of(switchyard, via_m)
+  expect segments_report(switchyard, via_m)
     .ends_with("AM between A and M: s1 + s2, t\n  line MB between M and B: u, v1 + v2\n")
 }
 
 test "a planned junction whose load isn't there is still paired" {
-  text = report_of("line s1 a x; line s2 x b", via_m + "load E M")
+  text = segments_report("line s1 a x; line s2 x b", via_m + "load E M")
   expect text.starts_with("1 difference. Planned junctions paired: 3 of 3.")
   expect text.contains("load E at M, not found")
 }
@@ -115,7 +110,7 @@ test "a piece of a split junction is no joint, though it has just two lines" {
     + "switch s1 x z open; switch s2 z y open"
   plan = "junction X 230; line L A B; line M A X; line N X B; shunt K X; load E X; line P A X;"
     + "line Q X B"
-  text = report_of(switchyard, plan)
+  text = segments_report(switchyard, plan)
   expect text.starts_with("1 difference.") and text.contains("Split junction: X is in 2 pieces")
   expect text.contains("To remove it: close s1, s2\n")
 }
@@ -123,13 +118,14 @@ test "a piece of a split junction is no joint, though it has just two lines" {
 test "a line that passes through a substation is one line, if the plan does without it there" {
   switchyard = "line m a x; line n x b; shunt k x; line p a y; line q y b; switch s x y open"
   plan = "junction X 230; line L A B; line M A X; line N X B; shunt K X"
-  expect report_of(switchyard, plan).ends_with("Taken as one:\n  line L between A and B: p + q\n")
+  expect segments_report(switchyard, plan)
+    .ends_with("Taken as one:\n  line L between A and B: p + q\n")
 }
 
 test "a line that's open in several places is one difference, and one change closes them all" {
   switchyard = "terminal u 230; terminal v 230; line s3 b v; line s2 y u; line s1 a x; line m a b;"
     + "switch g1 x z open; switch g2 z y open; switch g3 u v open"
-  expect report_of(switchyard, "line L A B; line M A B") == """
+  expect segments_report(switchyard, "line L A B; line M A B") == """
     1 difference. Planned junctions paired: 2 of 2.
 
     1. Missing connection: lines L, M between A and B, disconnected
@@ -142,15 +138,17 @@ test "a line that's open in several places is one difference, and one change clo
 
 test "a circuit that's open between segments is only noted, unless a known match names it" {
   switchyard = "line s1 a x; line s2 y b; switch mid x y open; line m a b"
-  expect report_of(switchyard, "line L A B").ends_with("not needed by the plan:\n  line s1 + s2\n")
-  expect report_of(switchyard, "line L A B", "line s2 L").contains("is open between x and y.\n")
+  expect segments_report(switchyard, "line L A B")
+    .ends_with("not needed by the plan:\n  line s1 + s2\n")
+  expect segments_report(switchyard, "line L A B", "line s2 L")
+    .contains("is open between x and y.\n")
 }
 
 test "of several loose ends that face each other, the plan says which are one line" {
   switchyard = "terminal c 230; shunt k c; line l a c; line m b c; line t c z; line s1 a x;"
     + "line s2 y b; switch tap x z open; switch mid x y open"
   plan = "junction C 230; shunt K C; line L A C; line M B C; line N A B"
-  text = report_of(switchyard, plan)
+  text = segments_report(switchyard, plan)
   expect text.contains("line s1 + s2 is open between x and y.\n   To remove it: close mid\n")
   expect text.starts_with("1 difference.") and text.ends_with("by the plan:\n  line t\n")
 }
@@ -159,12 +157,12 @@ test "two lines that are out aren't one because an idle busbar is between them" 
   switchyard = "terminal c 230; shunt k c; line l a b; line m b c; line p a x; line q b y;"
     + "switch r1 x z open; switch r2 y z open; switch r3 x c open; switch r4 y c open"
   plan = "junction C 230; shunt K C; line L A B; line M B C"
-  expect report_of(switchyard, plan).ends_with("by the plan:\n  line p\n  line q\n")
+  expect segments_report(switchyard, plan).ends_with("by the plan:\n  line p\n  line q\n")
 }
 
 test "an open switch that the plan has a junction on each side of is no gap" {
   plan = "junction X 230; junction Y 230; line L A X; line M Y B; line N A B"
-  expect report_of("line l a x; line m y b; switch mid x y open; line n a b", plan)
+  expect segments_report("line l a x; line m y b; switch mid x y open; line n a b", plan)
     == "No differences. Planned junctions paired: 4 of 4.\n"
 }
 
@@ -172,22 +170,22 @@ test "a piece with two circuits to one junction doesn't make them a loop" {
   switchyard = "terminal c 230; terminal u 230; line l a b; line m b c; shunt k c; load e c;"
     + "line p a y; line q1 y x; line q2 x a; switch s1 c u open; switch s2 u y open"
   plan = "junction C 230; line L A B; line M B C; shunt K C; load E C; line P A C"
-  text = report_of(switchyard, plan, "terminal c C")
+  text = segments_report(switchyard, plan, "terminal c C")
   expect text.starts_with("1 difference.") and text.ends_with("by the plan:\n  line q1 + q2\n")
 }
 
 test "of two planned junctions along a line with one joint, one is paired" {
   plan = "junction M 230; junction N 230; line AM A M; line MN M N; line NB N B"
   (known, unpaired) = each(("line s1 AM; line s2 MN", "N"), ("line s1 MN; line s2 NB", "M"))
-  text = report_of("line s1 a x; line s2 x b", plan, known)
+  text = segments_report("line s1 a x; line s2 x b", plan, known)
   expect text.contains("paired: 3 of 4.") and text.contains("{unpaired} is only in the plan")
 
-  guessed = report_of("line s1 a x; line s2 x b", plan)
+  guessed = segments_report("line s1 a x; line s2 x b", plan)
   expect guessed.contains("paired: 3 of 4.") and guessed.contains("Paired by a guess")
 }
 
 test "a planned junction is paired, though a known match for one of its lines is elsewhere" {
-  text = report_of("line s1 a x; line s2 x b; line l a b", via_m, "line l AM")
+  text = segments_report("line s1 a x; line s2 x b; line l a b", via_m, "line l AM")
   expect text.contains("paired: 3 of 3.") and text.contains("line l, at b, is on B instead of M.")
 }
 
@@ -219,7 +217,7 @@ test "lines end at a piece of a split junction, wherever their matches are and i
   if has_every_match and rng.below(2) == 0 { lines += ["line p a x", "line q x b"] }
   rng.shuffle(edit lines)
   switchyard = "shunt k x; switch s1 x z open; switch s2 z y open;" + lines.join(";")
-  text = report_of(switchyard, "junction X 230; shunt K X; line P A X; line Q X B", known)
+  text = segments_report(switchyard, "junction X 230; shunt K X; line P A X; line Q X B", known)
   expect text.contains("1. Split junction: X is in 2 pieces\n")
     and text.contains("   y (230 kV) has ")
   expect not ["Missing", "Extra", "Unpaired"].any(word => text.contains(word))

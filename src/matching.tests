@@ -1,11 +1,10 @@
 import ./differences
-import ./samples { inputs_of }
+import ./samples { inputs_of, surveyed }
 
 // Lists the junctions' owners and the devices' roles, as in "a=A l=L m=L? n=L! o=". There m is a
 // further circuit, n is out of place, and o has no role.
 fn matching_of(switchyard: Str, plan: Str, known: Str = "terminal z Z") -> Text {
-  inputs = inputs_of(switchyard, plan, known)
-  survey = Survey.new(inputs, inputs.switchyard.positions())
+  survey = surveyed(inputs_of(switchyard, plan, known))
   matching = differences.compare(survey).matching
   var texts = List<Text>()
   for junction, owners in matching.owners {

@@ -1,5 +1,5 @@
 import ./grid { Allowances }
-import ./samples { inputs_of }
+import ./samples { inputs_of, surveyed }
 
 fn two_stations() -> Outline {
   inputs = inputs_of(
@@ -7,10 +7,7 @@ fn two_stations() -> Outline {
       + "switch r a idle open; line l1 a b; line l2 a2 b; load d a2; generator g b",
     "junction A 230; junction B 230; line L A B; load D A",
   )
-  Outline.new(
-    inputs,
-    Junctions.new(inputs.switchyard.model, inputs.switchyard.positions(), has_segments: false),
-  )
+  Outline.new(inputs, surveyed(inputs).junctions)
 }
 
 test "each junction that's in use is a node" {
@@ -58,6 +55,6 @@ test "a row of feeders has the profile of one load, if loads are lumped" {
     "junction A 230; load D A",
     allowances: Allowances { lumped: [:load] },
   )
-  outline = Outline.new(inputs, Junctions.new(inputs.switchyard.model, [], has_segments: false))
+  outline = Outline.new(inputs, surveyed(inputs).junctions)
   expect outline.profile(0, [none, none]) == outline.profile(1, [none, none])
 }

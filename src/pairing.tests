@@ -1,9 +1,8 @@
-import ./samples { inputs_of }
+import ./samples { inputs_of, surveyed }
 
 // Lists each planned junction with its main junction, as in "A=a B=b? C=", where b is a guess.
 fn pairs_of(switchyard: Str, plan: Str, known: Str = "") -> Text {
-  inputs = inputs_of(switchyard, plan, known)
-  survey = Survey.new(inputs, inputs.switchyard.positions())
+  survey = surveyed(inputs_of(switchyard, plan, known))
   pairing = pair(survey)
   var texts = List<Text>()
   for planned, point in survey.plan().points {

@@ -2,11 +2,10 @@ import random { Rng }
 import ./differences { Difference, compare }
 import ./grid { Allowances }
 import ./meshes { Mesh }
-import ./samples { inputs_of }
+import ./samples { inputs_of, surveyed }
 
 fn differences_of(switchyard: Str, plan: Str, known: Str = "") -> List<Difference> {
-  inputs = inputs_of(switchyard, plan, known)
-  survey = Survey.new(inputs, inputs.switchyard.positions())
+  survey = surveyed(inputs_of(switchyard, plan, known))
   compare(survey).differences
 }
 
@@ -64,7 +63,7 @@ test "a junction that's paired again is a guess only if another pairing fits too
     three_terminals + "line x b c; line y b d;" + equipment,
     three_junctions + "line X B C; line Y B D;" + planned_equipment,
   )
-  survey = Survey.new(inputs, inputs.switchyard.positions())
+  survey = surveyed(inputs)
   wrong = Pairing { main: [some(0), none, some(2)], is_guess: [false, false, false] }
   mended = refit(survey, wrong)
   expect mended.is_guess == [are_twins, are_twins, false]
@@ -157,8 +156,7 @@ test "a true plan of up to 100 junctions has no differences, even in unmatched i
   for island in 0..24 { mesh.add_area(edit rng, "a{island}.", 4) }
   mesh.known.clear()
   mesh.shuffle(edit rng)
-  inputs = mesh.inputs()
-  survey = Survey.new(inputs, inputs.switchyard.positions())
+  survey = surveyed(mesh.inputs())
   expect compare(survey).differences == []
 }
 
@@ -189,8 +187,7 @@ test "a true plan has no differences, though its small islands look like spares"
   }
 
   mesh.shuffle(edit rng)
-  inputs = mesh.inputs()
-  survey = Survey.new(inputs, inputs.switchyard.positions())
+  survey = surveyed(mesh.inputs())
   expect compare(survey).differences == []
 }
 
@@ -198,8 +195,7 @@ test "a true plan has no differences, though its small islands look like spares"
 test "a stub that's paired with a loose end doesn't hold its neighbor in the wrong place" {
   var rng = random.new(762058878), mesh = Mesh {}
   mesh.add_area(edit rng, "a", 140)
-  inputs = mesh.inputs()
-  survey = Survey.new(inputs, inputs.switchyard.positions())
+  survey = surveyed(mesh.inputs())
   expect compare(survey).differences == []
 }
 
@@ -235,8 +231,7 @@ test "a bus isn't given up as dead for a line that lacks its equipment" {
     + "switch s5 b0 t4 closed; terminal t4 230"
   plan = "generator D6 B0; load D3 B0; line D14 B1 B0; junction B1 230; junction B0 230;"
     + "line D22 B2 B0; junction B2 230; load D9 B1; load D17 B2"
-  inputs = inputs_of(switchyard, plan, allowances: Allowances { has_segments: true })
-  survey = Survey.new(inputs, inputs.switchyard.positions())
+  survey = surveyed(inputs_of(switchyard, plan, allowances: Allowances { has_segments: true }))
   bus = survey.actual().points.find_where(point => point.name == "b0") else panic("it's there")
   expect compare(survey).matching.owners_at(bus).size == 1
 }

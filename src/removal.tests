@@ -1,5 +1,5 @@
 import ./differences { compare }
-import ./samples { inputs_of }
+import ./samples { inputs_of, surveyed }
 import ./survey { Survey }
 import ./switching { applied }
 import ./wording
@@ -7,7 +7,7 @@ import ./wording
 // The headlines of the differences that flipping these switches would remove.
 fn removed_by(change: [Size], switchyard: Str, plan: Str, known: Str) -> List<Text> {
   inputs = inputs_of(terminals + switchyard, plan, known)
-  survey = Survey.new(inputs, inputs.switchyard.positions())
+  survey = surveyed(inputs)
   new_survey = Survey.new(inputs, applied(survey.positions, change))
   (before, after) = (compare(survey), compare(new_survey))
   before.differences

@@ -1,18 +1,9 @@
-import ./diagnosis { diagnose }
-import ./samples { inputs_of }
-import ./survey { Survey }
-
-fn report_of(switchyard: Str, plan: Str, known: Str = "") -> Text {
-  inputs = inputs_of(switchyard, plan, known)
-  survey = Survey.new(inputs, inputs.switchyard.positions())
-  diagnosed = diagnose(survey)
-  write(diagnosed.comparison, explanations.explain_all(diagnosed), lists_junctions: false)
-}
+import ./samples { inputs_of, report_of }
 
 test "extra equipment and unpaired junctions" {
   switchyard = "terminal a 230; load d a; load e a; terminal 'b 1' 13.8; transformer t a 'b 1'"
   plan = "junction A 230; load D A; junction B 11; transformer T A B"
-  expect report_of(switchyard, plan, "terminal a A") == """
+  expect report_of(inputs_of(switchyard, plan, "terminal a A"), is_brief: true) == """
     5 differences. Planned junctions paired: 1 of 2.
 
     1. Missing connection: transformer T between A and B, not found
@@ -42,7 +33,7 @@ test "extra equipment and unpaired junctions" {
 test "guesses, and areas that both descriptions isolate, are noted" {
   switchyard = "terminal a 230; terminal b 230; line l a b; terminal c 69; load d c"
   plan = "junction A 230; junction B 230; line L A B; junction C 69; load D C"
-  expect report_of(switchyard, plan) == """
+  expect report_of(inputs_of(switchyard, plan), is_brief: true) == """
     No differences. Planned junctions paired: 3 of 3.
 
     Paired by a guess among equal choices, which a known match would settle:
@@ -59,7 +50,7 @@ test "an area that the switchyard connects to the main grid isn't noted as apart
   terminals = each("terminal a 230; terminal b 230;", "terminal b 230; terminal a 230;")
   switchyard = terminals + "load d a; generator g b; line l a b"
   plan = "junction A 230; junction B 230; load D A; generator G B"
-  text = report_of(switchyard, plan, "terminal a A; terminal b B")
+  text = report_of(inputs_of(switchyard, plan, "terminal a A; terminal b B"), is_brief: true)
   expect text.contains("Only the switchyard connects it") and not text.contains("in both")
 }
 
@@ -67,7 +58,7 @@ test "a line that runs from a piece of a split junction isn't missing" {
   switchyard = "terminal a 230; terminal b 230; terminal z 230; switch s a b open;"
     + "switch r b z open; line reactor a b; line l b z; line m b z; load d b; shunt k z"
   plan = "junction A 230; junction Z 230; line L A Z; load D A; shunt K Z; generator G A"
-  text = report_of(switchyard, plan, "terminal a A; terminal z Z")
+  text = report_of(inputs_of(switchyard, plan, "terminal a A; terminal z Z"), is_brief: true)
   expect text.contains("Split junction: A is in 2 pieces\n")
   expect text.contains("Extra connection: line reactor ") and not text.contains("line L between")
 }
@@ -77,13 +68,17 @@ test "a guess between two buses of one yard is noted" {
     + "line k z a; line l z a; line m z b; line n z b; load d a; load e b"
   plan = "junction Z 230; junction A 230; junction B 230;"
     + "line K Z A; line L Z A; line M Z B; load D A; load E B"
-  expect report_of(switchyard, plan, "terminal z Z").contains("would settle:\n  A\n")
+  expect report_of(inputs_of(switchyard, plan, "terminal z Z"), is_brief: true)
+    .contains("would settle:\n  A\n")
 }
 
 test "an isolated area's pieces of one junction are named in the switchyard's order" {
   switchyard = "terminal a 230; terminal z 230; terminal a3 230; terminal a2 230; line l a z;"
     + "line tie a2 a3"
   plan = "junction A 230; junction Z 230; line L A Z"
-  text = report_of(switchyard, plan, "terminal a A; terminal a2 A; terminal a3 A; terminal z Z")
+  text = report_of(
+    inputs_of(switchyard, plan, "terminal a A; terminal a2 A; terminal a3 A; terminal z Z"),
+    is_brief: true,
+  )
   expect text.contains("at A (pieces a3, a2)\n   Only the plan connects it to A (piece a).\n")
 }

@@ -1,12 +1,9 @@
-import ./samples { inputs_of }
+import ./samples { inputs_of, surveyed }
 
 // Lists each site's terminals and planned junctions, as in "a b=A, c=".
 fn sites_of(switchyard: Str, plan: Str, known: Str = "") -> Text {
   inputs = inputs_of(switchyard, plan, known)
-  sites = locate(
-    inputs,
-    Junctions.new(inputs.switchyard.model, inputs.switchyard.positions(), has_segments: false),
-  )
+  sites = locate(inputs, surveyed(inputs).junctions)
   var texts = List.filled(sites.count, (List<Text>(), List<Text>()))
   for number, point in inputs.switchyard.model.points {
     texts[sites.of_terminal[number]].0.push(point.name)

@@ -5,8 +5,7 @@ import ./diagnosis { diagnose }
 import ./differences { Comparison, Difference }
 import ./explanations { explain_all }
 import ./grid { Inputs, Kind }
-import ./report
-import ./samples { inputs_of }
+import ./samples { inputs_of, report_of, surveyed }
 import ./wording
 
 const terminal_count = 9
@@ -143,8 +142,6 @@ fn World.inputs(self) -> Inputs {
   inputs_of(switchyard, plan, known)
 }
 
-fn surveyed(inputs: Inputs) -> Survey { Survey.new(inputs, inputs.switchyard.positions()) }
-
 fn World.owners(self, comparison: Comparison, terminal: Int) -> List<Int> {
   comparison.matching.owners_at(terminal).map(owner => @planned[owner])
 }
@@ -160,8 +157,7 @@ const grids_per_run = 10
 test "junctions follow the switches, and pairs follow voltages and known matches" (seed: u32) {
   for run in 0..grids_per_run {
     world = random_world(Int(seed) * grids_per_run + run, run % 5)
-    inputs = world.inputs()
-    survey = surveyed(inputs)
+    survey = surveyed(world.inputs())
     comparison = diagnose(survey).comparison
     for terminal, junction in merged(world.ties) {
       expect comparison.matching.junctions.of_terminal[terminal] == junction
@@ -182,8 +178,7 @@ test "junctions follow the switches, and pairs follow voltages and known matches
 test "with no differences, every planned device is really there" (seed: u32) {
   for run in 0..grids_per_run {
     world = random_world(Int(seed) * grids_per_run + run, run % 3)
-    inputs = world.inputs()
-    survey = surveyed(inputs)
+    survey = surveyed(world.inputs())
     comparison = diagnose(survey).comparison
     if not comparison.differences.is_empty() { continue }
     for planned in world.planned_wires {
@@ -218,8 +213,7 @@ fn missing_count(comparison: Comparison, connection: Size) -> Int {
 test "nothing is reported missing that's there, as the junctions are paired" (seed: u32) {
   for run in 0..3 * grids_per_run {
     world = random_world(Int(seed) * 3 * grids_per_run + run, 3 * run)
-    inputs = world.inputs()
-    survey = surveyed(inputs)
+    survey = surveyed(world.inputs())
     comparison = diagnose(survey).comparison
     for number, connection in survey.connections.all {
       planned = world.planned_wires[connection.devices[0]]
@@ -244,8 +238,7 @@ test "nothing is reported missing that's there, as the junctions are paired" (se
 test "a change that's offered removes its difference, and adds only what it says" (seed: u32) {
   for run in 0..grids_per_run {
     world = random_world(Int(seed) * grids_per_run + run, 1 + run % 4)
-    inputs = world.inputs()
-    survey = surveyed(inputs)
+    survey = surveyed(world.inputs())
     diagnosed = diagnose(survey)
     comparison = diagnosed.comparison
     before = comparison.differences.flat_map(difference => difference.subjects())
@@ -307,8 +300,7 @@ fn World.are_twins(self, report: Comparison, first: Size, second: Size) -> Bool 
 test "a change is said to add as many extra devices of each sort as it does" (seed: u32) {
   for run in 0..grids_per_run {
     world = world_with_feeders(Int(seed) * grids_per_run + run)
-    inputs = world.inputs()
-    survey = surveyed(inputs)
+    survey = surveyed(world.inputs())
     diagnosed = diagnose(survey)
     before = diagnosed.comparison
     for finding in explain_all(diagnosed) {
@@ -358,8 +350,7 @@ fn world_with_outages(seed: Int) -> World {
 
 test "a change does no more damage than it says" (seed: u32) {
   for run in 0..grids_per_run {
-    inputs = world_with_outages(Int(seed) * grids_per_run + run).inputs()
-    survey = surveyed(inputs)
+    survey = surveyed(world_with_outages(Int(seed) * grids_per_run + run).inputs())
     diagnosed = diagnose(survey)
     for finding in explain_all(diagnosed) {
       explanation = finding.explanation else continue
@@ -375,8 +366,7 @@ test "a change does no more damage than it says" (seed: u32) {
 
 test "the census never rules out a switch that would leave no differences" (seed: u32) {
   for run in 0..grids_per_run {
-    inputs = random_world(Int(seed) * grids_per_run + run, 1 + run % 2).inputs()
-    survey = surveyed(inputs)
+    survey = surveyed(random_world(Int(seed) * grids_per_run + run, 1 + run % 2).inputs())
     diagnosed = diagnose(survey)
     if diagnosed.comparison.differences.is_empty() { continue }
     var cures = List<Size>()
@@ -394,8 +384,7 @@ test "with a culprit, every difference is at a junction that it joins, parts or 
 ) {
   for run in 0..grids_per_run {
     world = random_world(Int(seed) * grids_per_run + run, 1)
-    inputs = world.inputs()
-    survey = surveyed(inputs)
+    survey = surveyed(world.inputs())
     diagnosed = diagnose(survey)
     culprit = diagnosed.culprit else continue
     tie = world.ties[culprit]
@@ -420,13 +409,6 @@ test "with a culprit, every difference is at a junction that it joins, parts or 
   }
 }
 
-fn World.report(self) -> Text {
-  inputs = @inputs()
-  survey = surveyed(inputs)
-  diagnosed = diagnose(survey)
-  report.write(diagnosed.comparison, explain_all(diagnosed), lists_junctions: true)
-}
-
 // Sets the switches as a line such as "open s1, s2, and close s3" says.
 fn World.following(self, instructions: Str) -> World {
   var changed = copy self, is_closed = false
@@ -442,7 +424,7 @@ fn World.following(self, instructions: Str) -> World {
 test "the printed report has the real junctions, and changes that work" (seed: u32) {
   for run in 0..5 {
     world = random_world(Int(seed) * 5 + run, run)
-    sections = world.report().split_text("\n\n").list()
+    sections = report_of(world.inputs()).split_text("\n\n").list()
     entries = sections.filter(section => section.cut('.').0.to_int() is not none)
     expect sections[0].starts_with("No differences.") == entries.is_empty()
 
@@ -462,7 +444,7 @@ test "the printed report has the real junctions, and changes that work" (seed: u
     for entry in entries {
       (_, some(rest)) = entry.cut_text("To remove it: ") else continue
       headline = entry.lines()[0].cut(' ').1 else panic("a headline follows its number")
-      after = world.following(rest.lines()[0]).report()
+      after = report_of(world.following(rest.lines()[0]).inputs())
       expect not after.contains(". {headline}\n")
       not_found = ". " + headline.replace(", disconnected", ", not found") + "\n"
       expect not after.contains(not_found) or entries.any(other => other.contains(not_found))
@@ -479,11 +461,10 @@ fn branches_of(wires: [Wire]) -> List<Tie> {
 test "what's noted as apart from the main grid is so in both descriptions" (seed: u32) {
   for run in 0..grids_per_run {
     world = random_world(Int(seed) * grids_per_run + run, 1 + run % 4)
-    (_, some(rest)) = world.report().cut_text("in both descriptions:\n") else continue
+    (_, some(rest)) = report_of(world.inputs()).cut_text("in both descriptions:\n") else continue
     noted = rest.cut_text("\n\n").0.replace(",", "").words().filter_map(word => word[1..].to_int())
 
-    inputs = world.inputs()
-    survey = surveyed(inputs)
+    survey = surveyed(world.inputs())
     comparison = diagnose(survey).comparison
     terminals = List.filled_by(terminal_count, terminal => Int(terminal))
     paired = Set.of(terminals.flat_map(terminal => world.owners(comparison, terminal))).keys()
@@ -507,8 +488,7 @@ test "what's noted as apart from the main grid is so in both descriptions" (seed
 
 test "a true plan has no differences" (seed: u32) {
   for run in 0..grids_per_run {
-    inputs = random_world(Int(seed) * grids_per_run + run, 0).inputs()
-    survey = surveyed(inputs)
+    survey = surveyed(random_world(Int(seed) * grids_per_run + run, 0).inputs())
     expect diagnose(survey).comparison.differences == []
   }
 }
@@ -537,8 +517,7 @@ test "a dead area is in no difference, and any other junction that's left over i
 ) {
   for run in 0..3 * grids_per_run {
     world = random_world(Int(seed) * 3 * grids_per_run + run, run % 10)
-    inputs = world.inputs()
-    survey = surveyed(inputs)
+    survey = surveyed(world.inputs())
     comparison = diagnose(survey).comparison
     junctions = comparison.matching.junctions
     for terminal, is_dead in world.dead_terminals(comparison) {
@@ -564,7 +543,7 @@ test "a junction's contents are just the devices that have an end there, once ea
   for run in 0..grids_per_run {
     world = random_world(Int(seed) * grids_per_run + run, 1 + run)
     junction_of = merged(world.ties)
-    for line in entries_of(world.report())
+    for line in entries_of(report_of(world.inputs()))
         .flat_map(entry => entry.lines().map(each => Text(each))) {
       (label, some(contents)) = line.trim().cut_text(" kV) has ") else continue
       junction = label.cut(' ').0.strip_prefix("t")?.to_int() else continue
@@ -592,15 +571,14 @@ fn World.name_in_island(self, comparison: Comparison, planned: Int, terminal: In
 test "an isolated area names just its own pieces, even if a change would add it" (seed: u32) {
   for run in 0..grids_per_run {
     world = world_with_outages(Int(seed) * grids_per_run + run)
-    inputs = world.inputs()
-    survey = surveyed(inputs)
+    survey = surveyed(world.inputs())
     comparison = diagnose(survey).comparison
-    for index, entry in entries_of(world.report()) {
+    for index, entry in entries_of(report_of(world.inputs())) {
       lines = entry.lines()
       for line in lines {
         (_, some(added)) = line.cut_text("That would add: ") else continue
         (_, some(change)) = entry.cut_text("To remove it: ") else panic("a change adds it")
-        expect world.following(change.lines()[0]).report().contains(". {added}\n")
+        expect report_of(world.following(change.lines()[0]).inputs()).contains(". {added}\n")
       }
 
       (:isolated(area) | :isolated_in_plan(area)) = comparison.differences[index] else continue

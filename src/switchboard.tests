@@ -1,4 +1,4 @@
-import ./samples { inputs_of }
+import ./samples { inputs_of, surveyed }
 
 type Terminal = Int where 0 <= it < 6
 type Ties = List<(Terminal, Terminal, Bool)> where it.size <= 8
@@ -33,8 +33,7 @@ test "switches are grouped only if their flips do the same, and left out only if
     switchyard.add(if a < b { "line d{number} t{a} t{b};" } else { "load d{number} t{a};" })
   }
 
-  inputs = inputs_of(switchyard, "junction A 230", "terminal t{known} A")
-  survey = Survey.new(inputs, inputs.switchyard.positions())
+  survey = surveyed(inputs_of(switchyard, "junction A 230", "terminal t{known} A"))
   board = Switchboard.new(survey)
   all = List.filled_by(survey.positions.size, switch => Size(switch))
   grouped = board.group_by_effect(all)
@@ -53,6 +52,6 @@ test "the switches of a chain are one group, and so are those of like loads" {
       + "load e v; line l a b; switch s0 a t closed; switch s1 t u closed; switch s2 a v closed",
     "",
   )
-  survey = Survey.new(inputs, inputs.switchyard.positions())
+  survey = surveyed(inputs)
   expect Switchboard.new(survey).group_by_effect([2, 0, 1]) == [[2, 0, 1]]
 }
