@@ -4,6 +4,7 @@ import shlex
 import server/scenarios { CommandResult, run_command, start_command, write_file }
 import ./grid { Allowances }
 import ./meshes { Mesh, Tie, drawn_mesh, some_allowances }
+import ./printouts { change_of, entries_of, headline_of, note_of, rows_by_terminal }
 
 const example_switchyard: Str = embed "../example/switchyard.txt"
 const example_plan: Str = embed "../example/plan.txt"
@@ -138,9 +139,8 @@ fn expect_report(
 test "a switch with a prime in its name is offered as it has to be typed" with scenarios {
   switchyard = `terminal a 230; terminal b 230; load d a; shunt k b; switch "Q1'" a b open`
   with_grid(switchyard, "junction A 230; load D A; shunt K A", "", () => {
-    (_, some(rest)) =
-      run_command("yard plan").stdout.cut_text("To remove it: ") else panic("a change is offered")
-    expect shlex.split(rest.lines()[0]) == some(["close", "Q1'"])
+    change = change_of(run_command("yard plan").stdout) else panic("a change is offered")
+    expect shlex.split(change) == some(["close", "Q1'"])
   })
 }
 
@@ -287,26 +287,6 @@ fn write_mesh(mesh: Mesh) {
 // Such as "open s1".
 fn flip_text(tie: Tie) -> Text { "{if tie.is_closed { "open" } else { "close" }} {tie.name}" }
 
-fn entries_of(report: Str) -> List<Text> {
-  report.split_text("\n\n")
-    .filter(section => section.cut('.').0.to_int() is not none)
-    .map(section => Text(section))
-}
-
-// The planned junctions that a report's table gives each terminal.
-fn pairs_of(report: Str) -> Map<Text, List<Text>> {
-  (_, some(table)) = report.cut_text("In the plan") else panic("a report ends with its table")
-  var pairs = Map<Text, List<Text>>()
-  for row in table.lines()[1..] {
-    (owners, some(terminals)) = row.cut_text("230 kV") else panic("a row has a voltage")
-    for terminal in terminals.words() {
-      pairs[terminal] = owners.words().filter(word => word != "-").map(word => Text(word))
-    }
-  }
-
-  pairs
-}
-
 // This tries every switch, as a user who had to guess would, and reads only the reports' words.
 test "if one switch would leave no differences, the report is about just that one" (seed: u32)
     with scenarios {
@@ -333,16 +313,16 @@ test "if one switch would leave no differences, the report is about just that on
 
     // Every terminal is paired as it is once the switch is changed, apart from those at the switch.
     tie = offered[0]
-    before = pairs_of(report)
-    after = pairs_of(run_command("yard plan matches --{flip_text(tie)}").stdout)
-    at_switch = after[tie.from] + after[tie.to]
-    for terminal, owners in after {
-      expect before[terminal] == owners
-        or (before[terminal] + owners).all(owner => at_switch.has(owner))
+    before = rows_by_terminal(report)
+    after = rows_by_terminal(run_command("yard plan matches --{flip_text(tie)}").stdout)
+    at_switch = after[tie.from].owners + after[tie.to].owners
+    for terminal, row in after {
+      expect before[terminal].owners == row.owners
+        or (before[terminal].owners + row.owners).all(owner => at_switch.has(owner))
     }
 
-    expect Set.of(before.values().flat_map(owners => owners))
-      == Set.of(after.values().flat_map(owners => owners))
+    expect Set.of(before.values().flat_map(row => row.owners))
+      == Set.of(after.values().flat_map(row => row.owners))
     expect not report.contains(", not found")
   })
 }
@@ -661,11 +641,11 @@ test "with the options, a change that's offered removes its difference" (seed: u
   with_example(() => {
     write_mesh(mesh)
     for entry in entries_of(run_command(command).stdout) {
-      (_, some(rest)) = entry.cut_text("To remove it: ") else continue
-      words = rest.lines()[0].replace(",", "").words().map(word => Text(word))
+      change = change_of(entry) else continue
+      words = change.replace(",", "").words().map(word => Text(word))
       flips = mesh.ties.filter(tie => words.has(tie.name)).map(tie => "--{flip_text(tie)}")
       after = entries_of(run_command("{command} {flips.join(" ")}").stdout)
-      headlines = after.filter_map(each => each.lines()[0].cut(' ').1.map(text => Text(text)))
+      headlines = after.map(each => headline_of(each))
       expect headlines.all(headline => not entry.lines()[0].ends_with(". {headline}"))
 
       // No segment of an extra line is left in another that's extra.
@@ -691,11 +671,10 @@ test "what's taken as one is listed once, and is unbroken between its junctions"
   with_example(() => {
     write_mesh(mesh)
     report = run_command(command).stdout
-    (_, some(note)) = report.cut_text("Taken as one:\n") else return
-    pairs = pairs_of(report)
-    junction_of = junctions_of(report)
+    note = note_of(report, "Taken as one:") else return
+    junction_of = rows_by_terminal(report)
     var listed = Set<Text>()
-    for row in note.cut_text("\n\n").0.lines() {
+    for row in note.lines() {
       (connection, some(devices)) = row.cut_text(": ") else panic("a row has a colon")
       homes = connection.words().filter(word => word.starts_with("P")).map(word => Text(word))
       for device in devices.split_text(", ") {
@@ -710,29 +689,18 @@ test "what's taken as one is listed once, and is unbroken between its junctions"
             else panic("{device} is broken")
           all_ends = ends_of.values().flat_map(each => each)
           expect all_ends.count(end => junction_of[end] == junction_of[joint]) == 2
-          expect pairs[joint].is_empty()
+          expect junction_of[joint].owners.is_empty()
           ends.retain(end => junction_of[end] != junction_of[joint])
         }
 
         expect ends.size == homes.size
         expect [ends, ends.reversed()].any(order => {
-          pairs[order[0]].has(homes[0]) and pairs[order[order.size - 1]].has(homes[homes.size - 1])
+          junction_of[order[0]].owners.has(homes[0])
+            and junction_of[order[order.size - 1]].owners.has(homes[homes.size - 1])
         })
       }
     }
   })
-}
-
-// The row of a report's table that each terminal is in.
-fn junctions_of(report: Str) -> Map<Text, Int> {
-  (_, some(table)) = report.cut_text("In the plan") else panic("a report ends with its table")
-  var rows = Map<Text, Int>()
-  for number, row in table.lines()[1..] {
-    (_, some(terminals)) = row.cut_text("230 kV") else panic("a row has a voltage")
-    for terminal in terminals.words() { rows[terminal] = number }
-  }
-
-  rows
 }
 
 const twins_plan: Str = "junction HUB 230; junction EAST 230; junction WEST 230; generator G HUB;"
@@ -1007,12 +975,12 @@ test "dead areas that the plan leaves out are only noted, whatever is in them" w
       result = run_command(command)
       expect result.exit_code == 0
 
-      (_, some(rest)) = result.stdout.cut_text("not needed by the plan:\n") else panic("it's noted")
-      noted = rest.cut_text("\n\n").0.words().list()
-      pairs = pairs_of(result.stdout)
+      note = note_of(result.stdout, "not needed by the plan:") else panic("it's noted")
+      noted = note.words().list()
+      rows = rows_by_terminal(result.stdout)
       for line in mesh.wiring.filter(each => each.contains(" dead")) {
         [keyword, name, ..] = line.words().list() else panic("a line has a keyword and a name")
-        expect if keyword == "terminal" { pairs[name].is_empty() } else { noted.has(name) }
+        expect if keyword == "terminal" { rows[name].owners.is_empty() } else { noted.has(name) }
       }
     }
   })

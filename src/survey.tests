@@ -5,6 +5,7 @@ import ./diagnosis { diagnose }
 import ./differences { Comparison, Difference }
 import ./explanations { explain_all }
 import ./grid { Inputs, Kind }
+import ./printouts { change_of, entries_of, headline_of, note_of, rows_of }
 import ./samples { inputs_of, report_of, surveyed }
 import ./wording
 
@@ -424,27 +425,26 @@ fn World.following(self, instructions: Str) -> World {
 test "the printed report has the real junctions, and changes that work" (seed: u32) {
   for run in 0..5 {
     world = random_world(Int(seed) * 5 + run, run)
-    sections = report_of(world.inputs()).split_text("\n\n").list()
-    entries = sections.filter(section => section.cut('.').0.to_int() is not none)
-    expect sections[0].starts_with("No differences.") == entries.is_empty()
+    report = report_of(world.inputs())
+    entries = entries_of(report)
+    expect report.starts_with("No differences.") == entries.is_empty()
 
     junction_of = merged(world.ties)
-    rows = sections[sections.size - 1].lines()[1..]
+    rows = rows_of(report)
     expect rows.size == Set.of(junction_of).size
     for row in rows {
-      (owners, some(terminals)) = row.cut_text(" kV") else panic("a row has a voltage")
-      numbers = terminals.words().filter_map(word => word.trim_prefix("t").to_int())
+      numbers = row.terminals.filter_map(word => word.trim_prefix("t").to_int())
       expect numbers.size == junction_of.count(each => each == numbers[0])
       expect numbers.all(number => junction_of[number] == numbers[0])
-      for planned in owners.words().filter_map(word => word.strip_prefix("P")?.to_int()) {
+      for planned in row.owners.filter_map(word => word.strip_prefix("P")?.to_int()) {
         expect voltage_of(planned) == voltage_of(numbers[0])
       }
     }
 
     for entry in entries {
-      (_, some(rest)) = entry.cut_text("To remove it: ") else continue
-      headline = entry.lines()[0].cut(' ').1 else panic("a headline follows its number")
-      after = report_of(world.following(rest.lines()[0]).inputs())
+      change = change_of(entry) else continue
+      headline = headline_of(entry)
+      after = report_of(world.following(change).inputs())
       expect not after.contains(". {headline}\n")
       not_found = ". " + headline.replace(", disconnected", ", not found") + "\n"
       expect not after.contains(not_found) or entries.any(other => other.contains(not_found))
@@ -461,8 +461,8 @@ fn branches_of(wires: [Wire]) -> List<Tie> {
 test "what's noted as apart from the main grid is so in both descriptions" (seed: u32) {
   for run in 0..grids_per_run {
     world = random_world(Int(seed) * grids_per_run + run, 1 + run % 4)
-    (_, some(rest)) = report_of(world.inputs()).cut_text("in both descriptions:\n") else continue
-    noted = rest.cut_text("\n\n").0.replace(",", "").words().filter_map(word => word[1..].to_int())
+    note = note_of(report_of(world.inputs()), "in both descriptions:") else continue
+    noted = note.replace(",", "").words().filter_map(word => word[1..].to_int())
 
     survey = surveyed(world.inputs())
     comparison = diagnose(survey).comparison
@@ -530,15 +530,6 @@ test "a dead area is in no difference, and any other junction that's left over i
   }
 }
 
-// The entries of a report, without their numbers.
-fn entries_of(report: Str) -> List<Text> {
-  report.split_text("\n\n").filter_map(section => {
-    (number, rest) = section.cut_text(". ")
-    _ = try number.to_int()
-    Text(try rest)
-  })
-}
-
 test "a junction's contents are just the devices that have an end there, once each" (seed: u32) {
   for run in 0..grids_per_run {
     world = random_world(Int(seed) * grids_per_run + run, 1 + run)
@@ -577,8 +568,8 @@ test "an isolated area names just its own pieces, even if a change would add it"
       lines = entry.lines()
       for line in lines {
         (_, some(added)) = line.cut_text("That would add: ") else continue
-        (_, some(change)) = entry.cut_text("To remove it: ") else panic("a change adds it")
-        expect report_of(world.following(change.lines()[0]).inputs()).contains(". {added}\n")
+        change = change_of(entry) else panic("a change adds it")
+        expect report_of(world.following(change).inputs()).contains(". {added}\n")
       }
 
       (:isolated(area) | :isolated_in_plan(area)) = comparison.differences[index] else continue
