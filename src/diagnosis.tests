@@ -20,6 +20,19 @@ fn diagnosed(switchyard: Str, plan: Str, known: Str = "terminal z Z") -> List<Te
 const terminals: Str = "terminal z 230; terminal a 230; terminal t 230; terminal u 230; line l z a;"
 const one_bus: Str = "junction Z 230; junction A 230; line L Z A; load D A"
 
+fn expect_every_cure_suspected(seed: u32, allowances: Allowances) {
+  var rng = random.new(Int(seed))
+  var mesh = drawn_mesh(edit rng, 2 + rng.below(10), allowances)
+  if mesh.ties.is_empty() { return }
+  if rng.below(2) == 0 { mesh.known.clear() }
+  for _ in 0..rng.below(3) { mesh.flip(rng.below(mesh.ties.size)) }
+  survey = surveyed(mesh.inputs())
+  found = suspects(compare(survey))
+  for switch in 0..mesh.ties.size {
+    expect found.has(switch) or agreeing(survey, [switch]) is none
+  }
+}
+
 test "of two like loads, the extra one is the one that a switch takes out" {
   loads = each("load d a; load e t;", "load e t; load d a;")
   expect diagnosed(loads + "switch s a t closed", one_bus)
@@ -51,6 +64,38 @@ test "a known match isn't given up for a switch that would do without it" {
   expect diagnosed(switchyard, one_bus, "terminal z A").last() != "close s"
 }
 
+test "a switch is found that leaves a transformer beside a line in segments, and both out" {
+  switchyard = "terminal a 230; terminal b 230; terminal x 230; switch s x b closed;"
+    + "switch r a b open; line l a b; transformer t a b; line s1 a x; line s2 x b"
+  survey = surveyed(inputs_of(switchyard, "", "", Allowances { has_segments: true }))
+  expect diagnose(survey).culprit == 0
+}
+
+test "every switch that would leave no differences is a suspect" (seed: u32) {
+  set_time_limit(120s)
+  expect_every_cure_suspected(seed, Allowances {})
+  for allowances in some_allowances { expect_every_cure_suspected(seed, allowances) }
+}
+
+// The first pairing of this grid has 97 differences, so no neighborhood is small enough to mend.
+test "one switch is found when it has upset the pairing of over 100 junctions" {
+  var rng = random.new(7), mesh = Mesh {}
+  for area in 0..4 {
+    first_tie = mesh.ties.size
+    mesh.add_area(edit rng, "a{area}.", 35)
+    if area > 0 { mesh.link_areas("a{area - 1}.", "a{area}.") }
+    tie = first_tie + rng.below(mesh.ties.size - first_tie)
+    if area == 1 { mesh.flip(tie) }
+  }
+
+  mesh.known = ["terminal a0.0 Pa0.0"]
+  mesh.shuffle(edit rng)
+  inputs = mesh.inputs()
+  survey = surveyed(inputs)
+  expect diagnose(survey).culprit.map(switch => inputs.switchyard.switches[switch].name) == "s71"
+  expect diagnose(survey).comparison.differences.size == 1
+}
+
 test "a switch is found though a difference that none accounts for is elsewhere" {
   switchyard = "terminal b 230; terminal c 230; terminal d 230; switch coupler a b closed;"
     + "line m z t; line n a t; line o b t; load town b; line p z c; line q c d; generator g d"
@@ -61,33 +106,6 @@ test "a switch is found though a difference that none accounts for is elsewhere"
     "Merged junctions: A, B are one in the switchyard. a (230 kV) has line l, line n, line o, load town.",
     "Missing connection: shunt K at D, not found. The switchyard has no such shunt.",
   ]
-}
-
-test "every switch that would leave no differences is a suspect" (seed: u32) {
-  set_time_limit(120s)
-  expect_every_cure_suspected(seed, Allowances {})
-  for allowances in some_allowances { expect_every_cure_suspected(seed, allowances) }
-}
-
-test "a plan that's true but for what's allowed has no differences" (seed: u32) {
-  var rng = random.new(Int(seed))
-  for allowances in some_allowances {
-    survey = surveyed(drawn_mesh(edit rng, 2 + rng.below(12), allowances).inputs())
-    expect diagnose(survey).comparison.differences == []
-  }
-}
-
-fn expect_every_cure_suspected(seed: u32, allowances: Allowances) {
-  var rng = random.new(Int(seed))
-  var mesh = drawn_mesh(edit rng, 2 + rng.below(10), allowances)
-  if mesh.ties.is_empty() { return }
-  if rng.below(2) == 0 { mesh.known.clear() }
-  for _ in 0..rng.below(3) { mesh.flip(rng.below(mesh.ties.size)) }
-  survey = surveyed(mesh.inputs())
-  found = suspects(compare(survey))
-  for switch in 0..mesh.ties.size {
-    expect found.has(switch) or agreeing(survey, [switch]) is none
-  }
 }
 
 // The coupler misleads the first pairing, and the search fails at every bus with three feeders.
@@ -114,25 +132,6 @@ test "a switch in a quiet area is found, however crowded the rest of the grid is
 
   found = diagnosed(switchyard, plan)
   expect found[0].starts_with("Merged junctions: A, B ") and found.size == 1 + extra_count
-}
-
-// The first pairing of this grid has 97 differences, so no neighborhood is small enough to mend.
-test "one switch is found when it has upset the pairing of over 100 junctions" {
-  var rng = random.new(7), mesh = Mesh {}
-  for area in 0..4 {
-    first_tie = mesh.ties.size
-    mesh.add_area(edit rng, "a{area}.", 35)
-    if area > 0 { mesh.link_areas("a{area - 1}.", "a{area}.") }
-    tie = first_tie + rng.below(mesh.ties.size - first_tie)
-    if area == 1 { mesh.flip(tie) }
-  }
-
-  mesh.known = ["terminal a0.0 Pa0.0"]
-  mesh.shuffle(edit rng)
-  inputs = mesh.inputs()
-  survey = surveyed(inputs)
-  expect diagnose(survey).culprit.map(switch => inputs.switchyard.switches[switch].name) == "s71"
-  expect diagnose(survey).comparison.differences.size == 1
 }
 
 test "like junctions are a guess as they are with the culprit changed, unless it merges them" {
@@ -190,6 +189,14 @@ test "the number of feeders doesn't say which of two buses is which, unless one 
   expect comparison.matching.pairing.is_guess == [false, is_guess, is_guess]
 }
 
+test "a plan that's true but for what's allowed has no differences" (seed: u32) {
+  var rng = random.new(Int(seed))
+  for allowances in some_allowances {
+    survey = surveyed(drawn_mesh(edit rng, 2 + rng.below(12), allowances).inputs())
+    expect diagnose(survey).comparison.differences == []
+  }
+}
+
 test "a row of feeders is the bus, when the breaker of the line to it is open" {
   switchyard = terminals + "switch cb a t open; load d t; load e t"
   survey = surveyed(inputs_of(switchyard, one_bus, "terminal z Z", Allowances { lumped: [:load] }))
@@ -207,27 +214,6 @@ test "with --segments, a bus that has lost its equipment isn't taken for a joint
     survey = surveyed(mesh.inputs())
     expect diagnose(survey).comparison.differences is [:absent(_, 1) | :disconnected(_, [_])]
   }
-}
-
-// In 44 the open breaker leaves a planned junction with nothing attached. In 82 a stub is paired
-// with a spare's loose end, beside a split. In 58 the pairing goes wrong along a row of like buses.
-test "with either option, open breakers seldom leave a junction unpaired or a device not found" {
-  for seed in 0..100 {
-    var rng = random.new(seed)
-    var mesh = drawn_mesh(edit rng, 20, some_allowances[seed % some_allowances.size])
-    for _ in 0..3 { mesh.ties[rng.below(mesh.ties.size)].is_closed = false }
-    survey = surveyed(mesh.inputs())
-    expect seed is 44 | 58 | 82 or diagnose(survey).comparison.differences.all(difference => {
-      difference is :disconnected(_, _) | :split(_, _) | :isolated(_)
-    })
-  }
-}
-
-test "a switch is found that leaves a transformer beside a line in segments, and both out" {
-  switchyard = "terminal a 230; terminal b 230; terminal x 230; switch s x b closed;"
-    + "switch r a b open; line l a b; transformer t a b; line s1 a x; line s2 x b"
-  survey = surveyed(inputs_of(switchyard, "", "", Allowances { has_segments: true }))
-  expect diagnose(survey).culprit == 0
 }
 
 // The pairing is a heuristic, so this tries the same grids every time.
@@ -251,6 +237,28 @@ test "with --segments, a junction is where its matched lines meet, though a circ
   }
 }
 
+// In 44 the open breaker leaves a planned junction with nothing attached. In 82 a stub is paired
+// with a spare's loose end, beside a split. In 58 the pairing goes wrong along a row of like buses.
+test "with either option, open breakers seldom leave a junction unpaired or a device not found" {
+  for seed in 0..100 {
+    var rng = random.new(seed)
+    var mesh = drawn_mesh(edit rng, 20, some_allowances[seed % some_allowances.size])
+    for _ in 0..3 { mesh.ties[rng.below(mesh.ties.size)].is_closed = false }
+    survey = surveyed(mesh.inputs())
+    expect seed is 44 | 58 | 82 or diagnose(survey).comparison.differences.all(difference => {
+      difference is :disconnected(_, _) | :split(_, _) | :isolated(_)
+    })
+  }
+}
+
+test "a stub whose line is planned to the wrong bus isn't merged with the right one" {
+  switchyard = "terminal b 230; line m a b; load d a; switch s z a open"
+  plan = one_bus + "; junction B 230; line M B Z"
+  expect diagnosed(switchyard, plan, "terminal a A; line l L; line m M; load d D") == [
+    "Missing connection: line M between B and Z, disconnected. The switchyard's line m, at a, is on A instead of Z.",
+  ]
+}
+
 // The pairing is a heuristic, so this tries the same grids every time.
 test "a matched line that's planned to the next bus is never taken for a split and a merge" {
   set_time_limit(120s)
@@ -272,12 +280,4 @@ test "a matched line that's planned to the next bus is never taken for a split a
       found.flat_map(each => if each is :merged(_, planned) { planned } else { List<Size>() })
     expect not found.any(each => each is :split(planned, _) and merged.has(planned))
   }
-}
-
-test "a stub whose line is planned to the wrong bus isn't merged with the right one" {
-  switchyard = "terminal b 230; line m a b; load d a; switch s z a open"
-  plan = one_bus + "; junction B 230; line M B Z"
-  expect diagnosed(switchyard, plan, "terminal a A; line l L; line m M; load d D") == [
-    "Missing connection: line M between B and Z, disconnected. The switchyard's line m, at a, is on A instead of Z.",
-  ]
 }

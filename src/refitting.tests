@@ -12,65 +12,6 @@ fn differences_of(switchyard: Str, plan: Str, known: Str = "") -> List<Differenc
 const three_terminals: Str = "terminal b 230; terminal c 230; terminal d 230;"
 const three_junctions: Str = "junction C 230; junction D 230; junction B 230;"
 
-test "junctions that differ only in their numbers of circuits are told apart" {
-  switchyard = three_terminals
-    + "switch s d b open; line d0 c d; line d1 b c; line d3 c d; generator d5 b; line d6 c b;"
-    + "line d7 d b; line d8 c d; load d10 d; line d11 c d; line d12 b c; generator d13 d;"
-    + "generator d14 c; line d15 b c"
-  plan = three_junctions
-    + "line D0 C D; line D1 B C; generator D5 B; line D7 D B; line D8 C D; load D10 D;"
-    + "line D12 B C; generator D13 D; generator D14 C; line D15 B C"
-  expect differences_of(switchyard, plan, "line d15 D15") == []
-
-  // A real difference elsewhere doesn't bring the false one back.
-  feeder = "; terminal e 230; terminal f 230; terminal g 230; line x d e; line y e f; line z f g"
-  planned_feeder = "; junction E 230; junction F 230; junction G 230;"
-    + "line X D E; line Y E F; line Z F G; shunt H G"
-  found = differences_of(switchyard + feeder, plan + planned_feeder, "line d15 D15")
-  expect found is [:absent(_, 1)]
-}
-
-test "a spare line's loose end doesn't take a junction's place" {
-  switchyard =
-    three_terminals + "line x b c; line y d b; terminal u 230; line z u c;" + "switch s u d open"
-  expect differences_of(switchyard, three_junctions + "line X C B; line Y D B") == []
-}
-
-// The next two grids are cut down from those of test/large.py that were paired wrongly.
-const hub: Str = "terminal z 230; terminal a 230; terminal t 230; terminal b 230; load d a;"
-const planned_hub: Str = "junction Z 230; junction A 230; junction B 230; load D A;"
-
-test "a line's loose end isn't taken for another bus that has just one line" {
-  lines = each("line l z t; line m z b;", "line m z b; line l z t;")
-  switchyard =
-    hub + lines + "switch s a t open; terminal c 230; switch r b c open; shunt h c;" + "line n z c"
-  plan = planned_hub + "line L Z A; line M Z B; junction C 230; shunt H C; line N Z C"
-  device = if lines.starts_with("line l") { 1 } else { 2 }
-  found = differences_of(switchyard, plan, "terminal z Z; terminal a A")
-  expect found is [:disconnected(1, devices), :isolated(_)] and devices == [device]
-}
-
-test "a bus whose one line is open at the far end isn't merged into another" {
-  switchyard = hub + "line l z a; line m z a; line n b t; switch s z t open"
-  plan = planned_hub + "line L Z A; line N Z B"
-  found = differences_of(switchyard, plan, "terminal z Z")
-  expect found is [:disconnected(2, [3]), :isolated(_)]
-}
-
-test "a junction that's paired again is a guess only if another pairing fits too" {
-  (equipment, planned_equipment, are_twins) = each(("", "", true), ("load e c", "load E C", false))
-  inputs = inputs_of(
-    three_terminals + "line x b c; line y b d;" + equipment,
-    three_junctions + "line X B C; line Y B D;" + planned_equipment,
-  )
-  survey = surveyed(inputs)
-  wrong = Pairing { main: [some(0), none, some(2)], is_guess: [false, false, false] }
-  mended = refit(survey, wrong)
-  expect mended.is_guess == [are_twins, are_twins, false]
-  expect mended.main == [some(1), some(2), some(0)]
-    or (are_twins and mended.main == [some(2), some(1), some(0)])
-}
-
 // Buses that look much alike, with up to 4 circuits between two. The plan has some of those, or
 // all.
 fn true_descriptions(edit rng: Rng) -> (List<Text>, List<Text>, List<Text>) {
@@ -113,14 +54,6 @@ fn true_descriptions(edit rng: Rng) -> (List<Text>, List<Text>, List<Text>) {
   (switchyard, plan, known)
 }
 
-test "a true plan has no differences, however many circuits it has as one" (seed: u32) {
-  var rng = random.new(Int(seed))
-  for _ in 0..5 {
-    (switchyard, plan, known) = true_descriptions(edit rng)
-    expect differences_of(switchyard.join(";"), plan.join(";"), known.join(";")) == []
-  }
-}
-
 // Three loaded buses, with this many lines between the two that aren't bus 0, 1 or 2.
 fn triangle(keyword: Str, counts: [Int]) -> Text {
   var text = ""
@@ -132,6 +65,24 @@ fn triangle(keyword: Str, counts: [Int]) -> Text {
   }
 
   text
+}
+
+test "junctions that differ only in their numbers of circuits are told apart" {
+  switchyard = three_terminals
+    + "switch s d b open; line d0 c d; line d1 b c; line d3 c d; generator d5 b; line d6 c b;"
+    + "line d7 d b; line d8 c d; load d10 d; line d11 c d; line d12 b c; generator d13 d;"
+    + "generator d14 c; line d15 b c"
+  plan = three_junctions
+    + "line D0 C D; line D1 B C; generator D5 B; line D7 D B; line D8 C D; load D10 D;"
+    + "line D12 B C; generator D13 D; generator D14 C; line D15 B C"
+  expect differences_of(switchyard, plan, "line d15 D15") == []
+
+  // A real difference elsewhere doesn't bring the false one back.
+  feeder = "; terminal e 230; terminal f 230; terminal g 230; line x d e; line y e f; line z f g"
+  planned_feeder = "; junction E 230; junction F 230; junction G 230;"
+    + "line X D E; line Y E F; line Z F G; shunt H G"
+  found = differences_of(switchyard + feeder, plan + planned_feeder, "line d15 D15")
+  expect found is [:absent(_, 1)]
 }
 
 test "two triangles agree exactly when some pairing gives each planned line its circuits" {
@@ -148,6 +99,85 @@ test "two triangles agree exactly when some pairing gives each planned line its 
     found = differences_of(triangle("terminal", actual), triangle("junction", planned))
     expect found.is_empty() == can_agree
   }
+}
+
+test "a true plan has no differences, however many circuits it has as one" (seed: u32) {
+  var rng = random.new(Int(seed))
+  for _ in 0..5 {
+    (switchyard, plan, known) = true_descriptions(edit rng)
+    expect differences_of(switchyard.join(";"), plan.join(";"), known.join(";")) == []
+  }
+}
+
+test "a junction that's paired again is a guess only if another pairing fits too" {
+  (equipment, planned_equipment, are_twins) = each(("", "", true), ("load e c", "load E C", false))
+  inputs = inputs_of(
+    three_terminals + "line x b c; line y b d;" + equipment,
+    three_junctions + "line X B C; line Y B D;" + planned_equipment,
+  )
+  survey = surveyed(inputs)
+  wrong = Pairing { main: [some(0), none, some(2)], is_guess: [false, false, false] }
+  mended = refit(survey, wrong)
+  expect mended.is_guess == [are_twins, are_twins, false]
+  expect mended.main == [some(1), some(2), some(0)]
+    or (are_twins and mended.main == [some(2), some(1), some(0)])
+}
+
+test "a spare line's loose end doesn't take a junction's place" {
+  switchyard =
+    three_terminals + "line x b c; line y d b; terminal u 230; line z u c;" + "switch s u d open"
+  expect differences_of(switchyard, three_junctions + "line X C B; line Y D B") == []
+}
+
+// The next two grids are cut down from those of test/large.py that were paired wrongly.
+const hub: Str = "terminal z 230; terminal a 230; terminal t 230; terminal b 230; load d a;"
+const planned_hub: Str = "junction Z 230; junction A 230; junction B 230; load D A;"
+
+test "a line's loose end isn't taken for another bus that has just one line" {
+  lines = each("line l z t; line m z b;", "line m z b; line l z t;")
+  switchyard =
+    hub + lines + "switch s a t open; terminal c 230; switch r b c open; shunt h c;" + "line n z c"
+  plan = planned_hub + "line L Z A; line M Z B; junction C 230; shunt H C; line N Z C"
+  device = if lines.starts_with("line l") { 1 } else { 2 }
+  found = differences_of(switchyard, plan, "terminal z Z; terminal a A")
+  expect found is [:disconnected(1, devices), :isolated(_)] and devices == [device]
+}
+
+test "a bus whose one line is open at the far end isn't merged into another" {
+  switchyard = hub + "line l z a; line m z a; line n b t; switch s z t open"
+  plan = planned_hub + "line L Z A; line N Z B"
+  found = differences_of(switchyard, plan, "terminal z Z")
+  expect found is [:disconnected(2, [3]), :isolated(_)]
+}
+
+// Bars a63 and a112 have the same neighbors. One has a planned stub, and the other a spare line.
+test "a stub that's paired with a loose end doesn't hold its neighbor in the wrong place" {
+  var rng = random.new(762058878), mesh = Mesh {}
+  mesh.add_area(edit rng, "a", 140)
+  survey = surveyed(mesh.inputs())
+  expect compare(survey).differences == []
+}
+
+test "a lone bus with an extra load isn't taken for the open bay of a spare" {
+  switchyard = "terminal a 230; terminal t 230; switch s a t open;"
+    + "generator g a; load d a; load e a; load spare t"
+  expect differences_of(switchyard, "junction A 230; generator G A; load D A") is [:unplanned(_, _)]
+}
+
+test "a spare that's switched out changes nothing at a bus that has all its planned equipment" (
+  seed: u32,
+) {
+  var rng = random.new(Int(seed)), switchyard = "terminal a 230;", plan = "junction A 230;"
+  kinds: List<Text> = ["load", "generator", "shunt"]
+  planned_count = 2 + rng.below(3)
+  for number in 0..planned_count + 1 + rng.below(2) {
+    kind = kinds[rng.below(3)]
+    switchyard.add("{kind} d{number} a;")
+    if number < planned_count { plan.add("{kind} D{number} A;") }
+  }
+
+  spare = "terminal t 230; switch s a t open; {kinds[rng.below(3)]} spare t"
+  expect differences_of(switchyard + spare, plan) == differences_of(switchyard, plan)
 }
 
 // Otherwise some harmless switch would happen to set the pairing right, and be blamed.
@@ -189,36 +219,6 @@ test "a true plan has no differences, though its small islands look like spares"
   mesh.shuffle(edit rng)
   survey = surveyed(mesh.inputs())
   expect compare(survey).differences == []
-}
-
-// Bars a63 and a112 have the same neighbors. One has a planned stub, and the other a spare line.
-test "a stub that's paired with a loose end doesn't hold its neighbor in the wrong place" {
-  var rng = random.new(762058878), mesh = Mesh {}
-  mesh.add_area(edit rng, "a", 140)
-  survey = surveyed(mesh.inputs())
-  expect compare(survey).differences == []
-}
-
-test "a lone bus with an extra load isn't taken for the open bay of a spare" {
-  switchyard = "terminal a 230; terminal t 230; switch s a t open;"
-    + "generator g a; load d a; load e a; load spare t"
-  expect differences_of(switchyard, "junction A 230; generator G A; load D A") is [:unplanned(_, _)]
-}
-
-test "a spare that's switched out changes nothing at a bus that has all its planned equipment" (
-  seed: u32,
-) {
-  var rng = random.new(Int(seed)), switchyard = "terminal a 230;", plan = "junction A 230;"
-  kinds: List<Text> = ["load", "generator", "shunt"]
-  planned_count = 2 + rng.below(3)
-  for number in 0..planned_count + 1 + rng.below(2) {
-    kind = kinds[rng.below(3)]
-    switchyard.add("{kind} d{number} a;")
-    if number < planned_count { plan.add("{kind} D{number} A;") }
-  }
-
-  spare = "terminal t 230; switch s a t open; {kinds[rng.below(3)]} spare t"
-  expect differences_of(switchyard + spare, plan) == differences_of(switchyard, plan)
 }
 
 test "a bus isn't given up as dead for a line that lacks its equipment" {
