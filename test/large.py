@@ -5,12 +5,11 @@ The two descriptions share no names and no order, and three matches are known. B
 the number of substations, the number of switches to flip, and some seeds. The pairing is a
 heuristic, so a few other seeds fail. In 62 and 68 a change has a side effect.
 """
-import os
 import random
 import re
-import subprocess
 import sys
-import time
+
+from timed import entries_of, run
 
 # All but the first of these seeds have failed before. In 2, 20, 24, 28 and 40, a line's loose end
 # misled the pairing. In 11, a merged junction was parted in the wrong place. In 41 and 49, a
@@ -133,18 +132,14 @@ def make_grid():
     return grid
 
 
-def write(name, lines):
-    with open(name, "w") as file:
-        file.write("\n".join(rng.sample(lines, len(lines))) + "\n")
+def shuffled(lines):
+    return rng.sample(lines, len(lines))
 
 
-def run(options=()):
-    start = time.time()
-    command = [os.environ["PROGRAM"], "--brief", "switchyard", "plan", "matches", *options]
-    result = subprocess.run(command, capture_output=True, text=True)
-    assert result.returncode in (0, 1), result.stderr
-    print(f"{time.time() - start:.2f} s: {result.stdout.splitlines()[0]}")
-    return [entry for entry in result.stdout.split("\n\n") if re.match(r"\d+\. ", entry)]
+def differences(files, options=()):
+    _, report, seconds = run(files, max_seconds=None, options=options)
+    print(f"{seconds:.2f} s: {report.splitlines()[0]}")
+    return entries_of(report)
 
 
 def options_for(entry):
@@ -168,18 +163,17 @@ def check(seed):
     rng.seed(seed)
     grid = make_grid()
     position = {True: "closed", False: "open"}
-    write("plan", grid.plan)
     switches = [f"switch {s} {a} {b} {position[c]}" for s, a, b, c in grid.switches]
-    write("switchyard", grid.lines + switches)
+    files = {"plan": shuffled(grid.plan), "yard": shuffled(grid.lines + switches)}
     live = [(end, bus) for bus, ends in grid.attached.items() for end, is_in in ends if is_in]
-    write("matches", [f"terminal {end} {bus}" for end, bus in rng.sample(live, 3)])
+    files["matches"] = shuffled([f"terminal {end} {bus}" for end, bus in rng.sample(live, 3)])
     print(f"Seed {seed}: {len(grid.attached)} planned junctions, {len(grid.switches)} switches")
 
-    assert run() == [], "a true plan has differences"
+    assert differences(files) == [], "a true plan has differences"
 
     flipped = rng.sample(grid.switches, flip_count)
     flips = [f"--{'open' if c else 'close'}={s}" for s, _, _, c in flipped]
-    entries = run(flips)
+    entries = differences(files, flips)
     assert len(entries) > flip_count // 2, "flipped switches went unnoticed"
     for entry in entries:
         assert "To remove it" in entry, entry
@@ -188,13 +182,14 @@ def check(seed):
     mixed = [entry for entry in entries if "That would add" in entry]
     assert len(mixed) == side_effect_counts.get((station_count, flip_count, seed), 0), mixed
     for entry in mixed:
-        after = {headline(each) for each in run(with_changes(flips, [entry]))}
+        after = {headline(each) for each in differences(files, with_changes(flips, [entry]))}
         added = after - {headline(each) for each in entries}
         assert headline(entry) not in after, entry
         assert added == set(re.findall(r"That would add: (.*)", entry)), (entry, added)
 
     # Each explanation is tried alone by the program. Made all at once, they restore the plan.
-    assert run(with_changes(flips, entries)) == [], "the explanations left some differences"
+    left = differences(files, with_changes(flips, entries))
+    assert left == [], "the explanations left some differences"
 
 
 for station_count, flip_count, *seeds in sizes:

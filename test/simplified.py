@@ -3,7 +3,7 @@
 import random
 import re
 
-from timed import run
+from timed import entries_of, run
 
 options = ["--lump", "load", "--segments"]
 
@@ -93,7 +93,7 @@ def check_open_breakers(seed):
     grid = Grid(seed, 60)
     opened = grid.rng.sample(grid.breakers, 14)
     code, report, seconds = run(grid.files, options=options + [f"--open={s}" for s in opened])
-    entries = [entry for entry in report.split("\n\n") if re.match(r"\d+\. ", entry)]
+    entries = entries_of(report)
     assert code == 1 and len(entries) >= 8, report
 
     # Each difference is put down to breakers that were opened, and closing those ends them all.
