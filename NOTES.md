@@ -49,7 +49,6 @@ These are the ones that neither SPEC.md nor README.md gives.
   on the wrong bus instead.
 
 ### Junctions
-- A junction of the switchyard is called by its first terminal in the file.
 - One device that's cut off by an open switch is a missing connection. Two or more that are cut off
   together are a piece of a split junction, unless they're all branches to the same junction, or are
   in a dead area. A known terminal that's cut off is a piece too, even if nothing is attached to it.
